@@ -1,0 +1,38 @@
+# Notes
+
+## Open questions
+The brief leaves these open. Each says what the app does until the owner decides otherwise.
+
+- **Is the head who posted a commendation "in its diagram"?** Yes. The diagram starts at their seal, so they can't commend themselves, and nobody can pass its points back up to them.
+- **May someone pass on everything?** Yes. They stay in the diagram, holding 0.
+- **Can a pass be taken back?** No, since that would take points from someone who has been thanked. The page asks before it sends one.
+- **Whom may a head commend?** Anyone else in the company, since a deal's helpers are often in other departments.
+- **May an admin post commendations?** Yes. An admin can do all that a department head can.
+- **What does "reached only through others" cover?** Someone who was passed points, and was never the recipient of a commendation, in the period that's shown. It still applies if they passed everything further.
+
+## Rules that always hold
+1. The points held from a commendation add up to exactly one hundred.
+2. Everyone holds what they were given, less what they passed on.
+3. People pass on only whole points that they still hold, even from two screens at once.
+4. Nobody is given points from a commendation whose diagram they're already in.
+5. Only a department head posts a commendation, in their own name, and its recipient starts with all hundred points.
+6. Nobody passes on someone else's points, and a pass is never undone.
+7. Only the person who wrote something can reword it, and rewording moves no points.
+8. A commendation can be withdrawn only by the head who posted it, within a week, and before any points have been passed on.
+9. Points go only to people in the directory who haven't left, and everyone in a diagram stays in the directory.
+10. Nobody sees anything without signing in, and only heads and admins see email addresses.
+
+### Who may do what
+| Person | May |
+|-|-|
+| A visitor | Sign in, accept an invitation, and reset a forgotten password |
+| A colleague | See every commendation, note and total. Pass on their points, reword their notes, and correct their own name and department |
+| A department head | Also post, reword and withdraw their own commendations. See email addresses, invite colleagues, correct anyone's name and department, and mark a colleague as having left |
+| An admin | Also give roles, and mark heads and other admins as having left |
+
+## Other rules
+- Nobody joins by themselves, since commendations name customers and deals.
+- Someone who has been invited can be thanked before they first sign in. Their invitation can't be deleted after that.
+- Someone who has left can't sign in, and keeps their place in the diagrams and the totals.
+- Every pass has a note.
+- Totals are for all time, a fiscal year or half of one. A fiscal year starts on April 1 in Japan's time, and points count in the period when their commendation was posted.
