@@ -1,0 +1,25 @@
+// What a department head does with a commendation.
+import calls
+import server/backend { Staff, Tx }
+import ./access
+import ./diagram { Diagram, Note }
+import ./state { Commendation, State, Title }
+
+// Returns the new commendation's id.
+export mutation post(
+  _head: Staff,
+  edit db: State,
+  edit tx: Tx,
+  person_id: Text,
+  title: Title,
+  note: Note,
+) -> Text {
+  access.check_can_be_thanked(db, person_id)
+  diagram = Diagram(tx.user_id, person_id, note, tx.now) catch _ {
+    fail calls.invalid("You can't commend yourself.", field: "person_id")
+  }
+
+  id = tx.new_id()
+  db.commendations.insert(id, Commendation { title, diagram })
+  id
+}
