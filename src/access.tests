@@ -1,8 +1,12 @@
+import calls { Edit }
 import server/access_test { Customer }
-import server/scenarios { anonymous }
+import server/scenarios { TestClient, anonymous }
 import server/two_worlds
-import ./account { joined, signed_in }
+import ./account { joined, own_id, signed_in }
+import ./commendations { commend }
+import ./directory { Profile }
 import ./main { play }
+import ./passes { pass }
 import ./people { invited }
 
 // This fails if a user can see or change what's another's, or use what's only for staff. It finds
@@ -12,7 +16,11 @@ test "each route keeps users apart" with scenarios {
   access_test.run(play, set_up_users, [
     :shared("/_calls/account/join"),
     :shared("/_calls/reset/*"),
-    :shared("/_calls/commendations/*"),
+    :shared("/_calls/directory/list"),
+    :shared_input("/_calls/directory/correct", "name"),  // Two people may have the same name.
+    :shared("/_calls/reading/*"),
+    :shared("/_calls/commendations/post"),
+    :shared_input("/_calls/passes/pass_on", "person_id"),
   ])
 }
 
@@ -26,8 +34,12 @@ test "only staff can tell what a member's email address is" with scenarios {
     _ = worlds.secretly_either(
       owner: admin,
       outsiders: [bo, anonymous()],
-      () => admin.post_call(Server.people.invite("Ann", "ann@example.com", :member)),
-      () => admin.post_call(Server.people.invite("Ann", "amy@example.com", :member)),
+      () => admin.post_call(
+        Server.people.invite(Profile { name: "Ann" }, "ann@example.com", :member)
+      ),
+      () => admin.post_call(
+        Server.people.invite(Profile { name: "Ann" }, "amy@example.com", :member)
+      ),
     )
   })
 }
@@ -45,11 +57,19 @@ fn set_up_users(name: Str) -> Customer {
   expect signed_out.post("/_calls/sign_out", "").status() == 204
   ((clerk, _), (leaver, leaver_id)) =
     (invited("clerk-{name}", :head), invited("left-{name}", :head))
+  correct_own_name(user, name)
+  correct_own_name(leaver, "left-{name}")
+  id = commend(clerk, user, "Order for {name}")
+  user.send(pass(id, leaver, 10, "Papers for {name}"))
   Customer {
     people: [user],
     staff: [copy admin, copy clerk],  // They may see every user's data.
     staff_only: ["/_calls/people/*", "/_calls/commendations/post"],
-    refused: [(signed_out, "/_calls/account/my_name"), (clerk, only_for_admins)],
+    refused: [(signed_out, "/_calls/account/me"), (clerk, only_for_admins)],
     leavers: [(leaver, admin.new_call(Server.people.set_disabled(leaver_id, true)))],
   }
+}
+
+fn correct_own_name(user: TestClient, name: Str) {
+  _ = user.send(Server.directory.correct(own_id(user), Edit.of(Profile { name }, Profile { name })))
 }

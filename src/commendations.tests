@@ -1,6 +1,12 @@
-import server/scenarios { anonymous }
+import server/scenarios { TestClient, anonymous }
+import ./account { own_id }
 import ./main { play }
 import ./people { invited }
+
+// Returns the commendation's id.
+pub fn commend(head: TestClient, recipient: TestClient, title: Title = "Steel order") -> Text {
+  head.send(Server.commendations.post(own_id(recipient), title, "Well done."))
+}
 
 test "a head commends a colleague, but not themselves or a stranger" with scenarios {
   play(() => {

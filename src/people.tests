@@ -7,9 +7,9 @@ import ./reset
 import ./roles { Role }
 
 // Returns someone whom the admin has invited, and their account's id.
-pub fn invited(name: Str, role: Role = :member) -> (TestClient, Text) {
+pub fn invited(name: Str, role: Role = :member, department: Str = "") -> (TestClient, Text) {
   (admin, since) = (signed_in("admin"), checkpoint())
-  admin.send(Server.people.invite(name, "{name}@example.com", role))
+  admin.send(Server.people.invite(Profile { name, department }, "{name}@example.com", role))
   anonymous().send(Server.reset.set_password(mailed_code(name, since), "a-password"))
   (signed_in(name), id_of(admin, name))
 }
@@ -42,7 +42,7 @@ test "an admin invites someone as a head, demotes them, and disables them"
 test "a head can't give a role, or change their equals or an admin" with scenarios {
   play(() => {
     ((ann, _), _) = (invited("ann", :head), invited("bo", :head))
-    inviting = Server.people.invite("cy", "cy@example.com", :head)
+    inviting = Server.people.invite(Profile { name: "cy" }, "cy@example.com", :head)
     expect ann.send(inviting) fails e and e.kind is :forbidden
     for person in ann.send(Server.people.list()) {
       expect ann.send(Server.people.set_disabled(person.id, true)) fails e and e.kind is :forbidden

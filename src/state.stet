@@ -4,24 +4,43 @@ import unicode
 import server/members
 import server/saved_state
 import server/store
-import ./diagram { Diagram }
+import ./diagram { Diagram, Share }
 import ./roles { Role }
 
 // A form shows the message that follows each `where`.
 pub type UserName = Text
-  where not it.is_blank() and it.char_count() <= 100, "Enter a name of up to 100 characters."
+  where not unicode.trim(it).is_empty() and it.char_count() <= 100,
+    "Enter a name of up to 100 characters."
+
+pub type Department = Text where it.char_count() <= 60, "Keep the department to 60 characters."
 
 pub type Title = Text
   where not unicode.trim(it).is_empty() and it.char_count() <= 100,
     "Say what it's for, in up to 100 characters."
 
+// The department tells apart two people who have the same name.
+pub data Person { name: UserName, department: Department = "", has_left: Bool = false }
+
 pub data Commendation { title: Title, diagram: Diagram }
+
+// `person` has everyone in a commendation's diagram, including its head.
+pub data CommendationIndexes { person: store.Index<Text> }
+
+pub CommendationIndexes is store.Indexes<Text, Commendation> {
+  fn add_keys(edit self, _id: Text, commendation: Commendation) {
+    @person.add(commendation.diagram.head_id)
+    for share in commendation.diagram.shares { @person.add(share.person_id) }
+  }
+}
 
 // Everyone who is signed in may see all of these rows, so none is private. Email addresses are kept
 // with the accounts.
 pub type State {
-  pub names: store.Table<Text, UserName> = store.Table(),              // by account id
-  pub commendations: store.Table<Text, Commendation> = store.Table(),  // by id, oldest first
+  pub people: store.Table<Text, Person> = store.Table(),  // by account id
+
+  // The key is an id that sorts by when it was posted.
+  pub commendations: store.Table<Text, Commendation, store.InMemory, CommendationIndexes> =
+    store.Table(),
 }
 
 pub State is store.Tables
@@ -47,22 +66,58 @@ pub State is saved_state.Stored {
   // This runs after every change, whichever mutation, job or sign-up made it. If a rule is broken,
   // nothing is saved.
   fn rules(before: State, after: State, edit tx: saved_state.Tx) {
-    State { names, commendations } = after
+    State { people, commendations } = after
+    is_head = tx.role >= Role.head.rank()
 
-    only_own_name = names.all_changes(before.names, (member_id, _, _) => member_id == tx.user_id)
-    tx.guard_rule(
-      "only a head can set someone else's name",
-      only_own_name or tx.role >= Role.head.rank(),
-    )
+    only_own_entry = people.all_changes(before.people, (id, _, _) => id == tx.user_id)
+    tx.guard_rule("only a head changes someone else's directory entry", is_head or only_own_entry)
 
     is_posted_by_a_head = commendations.all_changes(before.commendations, (_, was, now) => {
       (none, some(posted)) = (was, now) else return true
-      tx.role >= Role.head.rank()
-        and posted.diagram.head_id == tx.user_id
-        and posted.diagram.posted_at() == tx.now
-        and not posted.diagram.is_passed_on()
+      is_head and is_fresh(posted.diagram, tx.user_id, tx.now)
     })
 
     tx.guard_rule("only a head posts a commendation, in their own name", is_posted_by_a_head)
+
+    only_own_points = commendations.all_changes(before.commendations, (_, was, now) => {
+      (some(earlier), some(later)) = (was, now) else return true
+      only_adds_passes_by(earlier.diagram, later.diagram, tx.user_id)
+    })
+
+    tx.guard_rule("nobody passes on another's points, or undoes a pass", only_own_points)
+
+    only_to_colleagues = commendations.all_changes(before.commendations, (_, was, now) => {
+      later = now else return true
+      shares = later.diagram.shares
+      every at in (was?.diagram.shares.size else 0)..shares.size {
+        people.get(shares[at].person_id)?.has_left == false
+      }
+    })
+
+    tx.guard_rule("points go only to colleagues who haven't left", only_to_colleagues)
+
+    nobody_is_lost = people.all_changes(before.people, (id, _, now) => {
+      now is not none or not after.is_in_a_diagram(id)
+    })
+
+    tx.guard_rule("everyone in a diagram stays in the directory", nobody_is_lost)
+  }
+}
+
+pub fn State.is_in_a_diagram(self, person_id: Str) -> Bool {
+  @commendations.count_by(it => it.person, person_id) > 0
+}
+
+fn is_fresh(diagram: Diagram, head_id: Str, now: Moment) -> Bool {
+  diagram.head_id == head_id and diagram.posted_at() == now and not diagram.is_passed_on()
+}
+
+// What each person holds follows from the passes, so it needs no rule here.
+fn only_adds_passes_by(earlier: Diagram, later: Diagram, giver_id: Str) -> Bool {
+  later.shares.size >= earlier.shares.size and every at, share in later.shares {
+    match earlier.shares.get(at) {
+      some(was) => share == Share { ..was, held: share.held }
+      none => share.giver_id == giver_id
+    }
   }
 }

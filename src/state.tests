@@ -8,20 +8,35 @@ fn commendation(head_id: Str, recipient_id: Str, at: Moment = posted_at) -> Comm
   Commendation { title: "Steel order", diagram }
 }
 
-// Returns whether the rules let `user_id` make this edit.
+fn with_pass(take saved: Commendation, from: Str, to: Str, points: diagram.Points) -> Commendation {
+  saved.diagram.pass_on(from, to, points, "Thanks.", posted_at) catch _ { panic("it's allowed") }
+  saved
+}
+
+fn add_pass(edit db: State, from: Str, to: Str) {
+  saved = db.commendations.get("steel") else panic("it's in the sample")
+  db.commendations.put("steel", with_pass(saved, from, to, 5))
+}
+
+// Returns whether the rules let `user_id` make this edit. Mori has commended Sato, who has passed
+// 30 points to Ito. Abe has no points, and Ono has left.
 fn is_allowed(user_id: Str, role: Role = :member, make_edit: fn(edit State)) -> Bool {
   var before = State {}
-  for name in ["mori", "sato", "ito"] { before.names.insert(name, name) }
+  for name in ["mori", "sato", "ito", "abe", "ono"] {
+    before.people.insert(name, Person { name, has_left: name == "ono" })
+  }
+
+  before.commendations.insert("steel", with_pass(commendation("mori", "sato"), "sato", "ito", 30))
   var after = copy before, tx = saved_state.fake_tx(user_id, posted_at, role.rank())
   make_edit(edit after)
   saved_state.run_rules(before, after, edit tx)
   tx.broken_rule is none
 }
 
-test "only a head can set someone else's name" {
-  expect is_allowed("sato", db => db.names.put("sato", "Sato"))
-  expect not is_allowed("ito", db => db.names.put("sato", "Sato"))
-  expect is_allowed("mori", :head, db => db.names.put("sato", "Sato"))
+test "only a head changes someone else's directory entry" {
+  expect is_allowed("sato", db => db.people.put("sato", Person { name: "Sato" }))
+  expect not is_allowed("ito", db => db.people.put("sato", Person { name: "Sato" }))
+  expect is_allowed("mori", :head, db => db.people.put("sato", Person { name: "Sato" }))
 }
 
 test "only a head posts a commendation, in their own name" {
@@ -32,4 +47,32 @@ test "only a head posts a commendation, in their own name" {
 
   misdated = commendation("mori", "sato", posted_at + 1h)
   expect not is_allowed("mori", :head, db => db.commendations.put("new", misdated))
+
+  already_split = with_pass(by_mori, "sato", "ito", 30)
+  expect not is_allowed("mori", :head, db => db.commendations.put("new", already_split))
+}
+
+test "nobody passes on another's points, or undoes a pass" {
+  expect is_allowed("ito", db => add_pass(edit db, "ito", "abe"))
+  expect not is_allowed(each("sato", "abe", "mori"), :admin, db => add_pass(edit db, "ito", "abe"))
+
+  undone = commendation("mori", "sato")
+  (reduced, redirected) =
+    (with_pass(undone, "sato", "ito", 29), with_pass(undone, "sato", "abe", 30))
+  expect not is_allowed("sato", db => db.commendations.put("steel", undone))
+  expect not is_allowed("sato", db => db.commendations.put("steel", reduced))
+  expect not is_allowed("sato", db => db.commendations.put("steel", redirected))
+}
+
+test "points go only to colleagues who haven't left" {
+  outsider = each("ono", "nobody")
+  expect not is_allowed("ito", db => add_pass(edit db, "ito", outsider))
+  expect not is_allowed("mori", :head, db => {
+    db.commendations.put("new", commendation("mori", outsider))
+  })
+}
+
+test "everyone in a diagram stays in the directory" {
+  expect is_allowed("mori", :head, db => db.people.remove("abe"))
+  expect not is_allowed("mori", :head, db => db.people.remove(each("mori", "sato", "ito")))
 }

@@ -1,0 +1,42 @@
+import server/scenarios { anonymous }
+import ./account { signed_in }
+import ./commendations
+import ./main { play }
+import ./people { invited }
+
+test "people correct their own entry, and only a head corrects another's" with scenarios {
+  play(() => {
+    ((mori, _), (sato, sato_id), (ito, _)) =
+      (invited("mori", :head), invited("sato"), invited("ito"))
+    (first, second) = (Profile { name: "sato" }, Profile { name: "Ken Sato", department: "Steel" })
+    expect ito.send(Server.directory.correct(sato_id, Edit.of(first, second))) fails e
+      and e.kind is :forbidden
+    _ = sato.send(Server.directory.correct(sato_id, Edit.of(first, second)))
+
+    third = Profile { name: "Ken Sato", department: "Foods" }
+    expect mori.send(Server.directory.correct(sato_id, Edit.of(first, third))) fails e
+      and e.code == "changed_elsewhere"
+    _ = mori.send(Server.directory.correct(sato_id, Edit.of(second, third)))
+    expect sato.send(Server.account.me()).colleague.department == "Foods"
+  })
+}
+
+test "someone who has left can't be commended until they come back" with scenarios {
+  play(() => {
+    (admin, (_, sato_id)) = (signed_in("admin"), invited("sato"))
+    posting = Server.commendations.post(sato_id, "Steel order", "Well done.")
+    admin.send(Server.people.set_disabled(sato_id, true))
+    expect admin.send(Server.directory.list()).map(it => it.name) == ["Admin"]
+    expect admin.send(posting) fails e and e.message == "That person has left the company."
+
+    admin.send(Server.people.set_disabled(sato_id, false))
+    expect admin.send(Server.directory.list()).size == 2
+    _ = admin.send(posting)
+  })
+}
+
+test "a visitor can't read the directory" with scenarios {
+  play(() => {
+    expect anonymous().send(Server.directory.list()) fails e and e.kind is :signed_out
+  })
+}
