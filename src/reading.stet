@@ -1,4 +1,6 @@
 // Commendations as the page shows them, with names in place of ids.
+import text_search
+import unicode
 import server/backend { User }
 import ./access
 import ./directory { Colleague, colleague }
@@ -18,7 +20,7 @@ pub data Branch {
 pub data Commendation { key id: Text, title: Text, head: Colleague, branches: List<Branch> }
   where branches.size > 0
 
-fn shown(db: State, id: Str, saved: state.Commendation) -> Commendation {
+pub fn shown(db: State, id: Str, saved: state.Commendation) -> Commendation {
   diagram = saved.diagram
   branches = diagram.shares.map(share => Branch {
     person: colleague(db, share.person_id),
@@ -34,4 +36,27 @@ fn shown(db: State, id: Str, saved: state.Commendation) -> Commendation {
 
 export query one(_user: User, db: State, id: Text) -> Commendation {
   shown(db, id, access.commendation(db, id))
+}
+
+// `next` is what to pass as `before` for the following page, if there is one.
+pub data Feed { commendations: List<Commendation>, next: Text? }
+
+const page_size = 10
+
+// Gives the newest first, and only those that have every word of the search.
+export query feed(_user: User, db: State, search: Text, before: Text?) -> Feed {
+  words = unicode.nfkc(search).split(' ').list().map(word => Text(word))
+  page = db.commendations.all().reversed().page(before else "", page_size, (id, saved) => {
+    commendation = shown(db, id, saved)
+    if search.is_empty() or commendation.mentions(words) { some(commendation) } else { none }
+  })
+
+  Feed { commendations: page.items, next: page.next }
+}
+
+// A Japanese keyboard types full-width letters and spaces, which NFKC turns into ordinary ones.
+fn Commendation.mentions(self, words: [Text]) -> Bool {
+  parts = @branches.map(it => "{it.person.name} {it.person.department} {it.note}")
+  text = unicode.nfkc("{@title} {@head.name} {parts.join(" ")}")
+  words.all(word => text_search.contains(text, word))
 }

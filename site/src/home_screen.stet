@@ -1,12 +1,49 @@
-// The first screen.
-import ../../src/account
-import ./layout { Layout }
+// The first screen, which has everyone's commendations with the newest first.
+import icons { Icon }
+import messages { translate }
+import ../../src/reading
+import ./commendation_card { CommendationCard }
+import ./layout { Shell }
 
-view HomeScreen() at "/" in Layout {
-  live me = await Server.account.me()
+view HomeScreen(edit search: Text = "", edit before: Text? = none) at "/" in Shell {
+  live feed = await Server.reading.feed(@search, @before)
 
-  <header>
-    <h1><a href="/account">{@me.colleague.name}</a></h1>
-    <button on.click={Server.sign_out("/")}>"Sign out"</button>
-  </header>
+  <main class="flow">
+    <header>
+      <hgroup>
+        <h1>{translate("Commendations")}</h1>
+        <p>{translate("Each is worth 100 points, which can be passed to whoever helped.")}</p>
+      </hgroup>
+    </header>
+    <div class="stack">
+      <label class="input">
+        <Icon name={icons.search}/>
+        <input
+          type="search"
+          aria-label={translate("Search")}
+          placeholder={translate("Search by name, department or words")}
+          value={edit @search}
+          on.input={@before = none}
+        />
+      </label>
+      for commendation in @feed.commendations { <CommendationCard commendation={commendation}/> }
+      if @feed.commendations.is_empty() { <EmptyFeed is_search={not @search.is_empty()}/> }
+      <nav class="row">
+        if @before is not none { <a href="/?search={@search}">{translate("Newest")}</a> }
+        if @feed.next is some(next) {
+          <a class="button end" href="/?search={@search}&before={next}">{translate("Older")}</a>
+        }
+      </nav>
+    </div>
+  </main>
+}
+
+view EmptyFeed(is_search: Bool) {
+  <p class="empty">
+    if is_search {
+      {translate("No commendation matches that.")}
+    } else {
+      {translate("Nobody has been commended yet. A department head posts the first one.")}
+    }
+  </p>
 }

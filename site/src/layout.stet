@@ -1,18 +1,75 @@
-// What the screens share.
+// The frames that go around the screens.
+import avatar { Avatar }
+import icons { Icon }
+import messages { translate }
+import router
+import widgets/dialog
+import widgets/menus
+import widgets/toasts
+import ../../src/account { Me }
 import ./sign_in { SignInAgain }
 
 // Goes around every screen.
 pub view Layout(children: view()) {
-  <title>"Pass the Thanks Along"</title>
+  <title>{translate("Pass the Thanks Along")}</title>
   if Server.session_ended { <SignInAgain/> }
 
-  // Put any header in here too. An invisible screen keeps its typing and its scroll position.
-  <div class.signed-out={Server.session_ended}>
-    <main class="flow narrow">children()</main>
-  </div>
+  // An invisible screen keeps its typing and its scroll position.
+  <div class.signed-out={Server.session_ended}>children()</div>
+  <dialog.ConfirmDialog/>
+  <toasts.ToastList/>
 
   // The last title wins, and the screen's may be private.
-  if Server.session_ended { <title>"Sign in again"</title> }
+  if Server.session_ended { <title>{translate("Sign in again")}</title> }
+}
+
+// Goes around the screens that a visitor can open.
+pub view Doorstep(children: view()) in Layout {
+  <main class="flow narrow"><Brand/>children()</main>
+}
+
+// Goes around the screens that need an account.
+pub view Shell(children: view()) in Layout {
+  live me = await Server.account.me()
+
+  task live { await Server.follow_changes() }
+
+  <div class="shell">
+    <header>
+      <Brand/>
+      <nav>
+        <NavLink to="/"><Icon name={icons.award}/>{translate("Commendations")}</NavLink>
+        if @me.is_head {
+          <NavLink to="/people"><Icon name={icons.users}/>{translate("People")}</NavLink>
+        }
+      </nav>
+      <div class="row"><AccountMenu me={@me}/></div>
+    </header>
+    children()
+  </div>
+}
+
+pub view Brand() {
+  <a class="brand" href="/"><img src="/logo.svg" alt=""/>{translate("Pass the Thanks Along")}</a>
+}
+
+view NavLink(to: Href, children: view()) {
+  live is_current = "/{router.segments().join("/")}" == "{to}"
+
+  <a href={to} aria-current={if @is_current { "page" }}>
+    children()
+  </a>
+}
+
+view AccountMenu(me: Me) {
+  <menus.Menu class="ghost" aria-label={translate("Your account")}>
+    view label() {
+      <Avatar name={me.colleague.name}/>
+      <span class="wide-only">{me.colleague.name}</span>
+    }
+    <menus.MenuLink href="/account">{translate("Settings")}</menus.MenuLink>
+    <menus.MenuItem on.click={Server.sign_out("/")}>{translate("Sign out")}</menus.MenuItem>
+  </menus.Menu>
 }
 
 // An input and its label. If what's typed is refused, Stet puts the reason after the label, inside

@@ -1,0 +1,57 @@
+import test_tabs { css }
+import server/scenarios { anonymous, becomes_true }
+import ./account { joined, signed_in }
+import ./commendations { commend }
+import ./main { play }
+import ./passes { pass }
+import ./people { invited }
+
+test "a visitor can't read any commendation" with scenarios {
+  play(() => {
+    id = commend(signed_in("admin"), joined("sato"))
+    expect anonymous().send(Server.reading.one(id)) fails e and e.kind is :signed_out
+    expect anonymous().send(Server.reading.feed("", none)) fails e and e.kind is :signed_out
+  })
+}
+
+test "a search finds titles, names, departments and notes, however they're typed" with scenarios {
+  play(() => {
+    (head, sato, (ito, _)) =
+      (signed_in("admin"), joined("sato"), invited("ito", department: "物流部"))
+    sato.send(pass(commend(head, sato, "Steel order"), ito, 30, "You fixed the L/C."))
+    _ = commend(head, sato, "Coffee order")
+
+    for search in ["steel", "ITO", "物流", "l/c", "ｓｔｅｅｌ\u{3000}sato "] {
+      found = sato.send(Server.reading.feed(search, none)).commendations
+      expect found.map(it => it.title) == ["Steel order"]
+    }
+
+    expect sato.send(Server.reading.feed("coffee ito", none)).commendations.is_empty()
+  })
+}
+
+test "the first screen shows new commendations as they're posted" with scenarios, test_tabs {
+  play(() => {
+    ((mori, _), sato) = (invited("mori", :head), joined("sato"))
+    tab = joined("ito").open_tab("/")
+    expect tab.has_text(css(".empty"), "Nobody has been commended yet.")
+    _ = commend(mori, sato)
+    expect becomes_true(2s, () => tab.is_visible("mori commended sato · Mar 1, 2027"))
+  })
+}
+
+test "older commendations are on the next page, and a search starts again"
+    with scenarios, test_tabs {
+  play(() => {
+    (head, sato) = (signed_in("admin"), joined("sato"))
+    for number in 1..=12 { _ = commend(head, sato, "Order {number}") }
+    (tab, titles) = (sato.open_tab("/"), css("article h2"))
+    expect tab.texts(titles).size == 10 and tab.texts(titles)[0] == "Order 12"
+    tab.click("Older")
+    expect tab.texts(titles) == ["Order 2", "Order 1"]
+    tab.type("Search", "11")
+    expect becomes_true(2s, () => tab.texts(titles) == ["Order 11"])
+    tab.type("Search", "tuna")
+    expect becomes_true(2s, () => tab.is_visible("No commendation matches that."))
+  })
+}
