@@ -3,6 +3,7 @@ import server/scenarios { anonymous, becomes_true }
 import ./account { joined, signed_in }
 import ./commendations { commend }
 import ./main { play }
+import ./office { open_office }
 import ./passes { pass }
 import ./people { invited }
 
@@ -53,5 +54,23 @@ test "older commendations are on the next page, and a search starts again"
     expect becomes_true(2s, () => tab.texts(titles) == ["Order 11"])
     tab.type("Search", "tuna")
     expect becomes_true(2s, () => tab.is_visible("No commendation matches that."))
+  })
+}
+
+test "each diagram shows who gave what to whom, and what they kept" with scenarios, test_tabs {
+  play(() => {
+    tab = open_office().abe.open_tab("/?search=steel+coil")
+    tab.resize(each(1280, 390), 800)
+    expect tab.texts(css(".holder")) == [
+      "Kenji Sato 45 Steel Sales kept",
+      "Haruka Ito 20 Shipping Documents kept",
+      "Naoko Abe 20 Trade Finance kept",
+      "Daichi Ono 15 Customs Desk kept",
+    ]
+    expect tab.texts(css(".diagram .points")) == ["100", "35", "20", "15"]
+    expect tab.texts(css(".holder.helper .name")) == ["Haruka Ito", "Naoko Abe", "Daichi Ono"]
+    expect tab.name_of(css(".diagram"))
+      == "Akira Mori gave Kenji Sato 100, who kept 45. Kenji Sato gave Haruka Ito 35, who kept 20. "
+        + "Kenji Sato gave Naoko Abe 20, who kept 20. Haruka Ito gave Daichi Ono 15, who kept 15."
   })
 }

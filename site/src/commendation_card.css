@@ -1,4 +1,5 @@
-h2 { font-size: 1.3rem }
+article > * { margin: 0 }
+h2 { font: 700 1.35rem/1.3 var(--font-heading) }
 h2 a { color: inherit; text-decoration: none }
 h2 a:hover { text-decoration: underline }
 .byline { font-size: 0.875rem }

@@ -2,6 +2,7 @@
 import locale
 import messages
 import ../../src/reading { Commendation }
+import ./diagram { Diagram }
 
 table Say                                | text: Literal? {
   commended(head: Text, recipient: Text) | `{head} commended {recipient}`
@@ -18,6 +19,7 @@ pub view CommendationCard(commendation: Commendation) {
       <Byline commendation={commendation}/>
     </hgroup>
     <p class="citation">{@first.note}</p>
+    <Diagram head={commendation.head} branches={commendation.branches}/>
   </article>
 }
 

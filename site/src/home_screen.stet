@@ -1,5 +1,4 @@
 // The first screen, which has everyone's commendations with the newest first.
-import icons { Icon }
 import messages { translate }
 import ../../src/reading
 import ./commendation_card { CommendationCard }
@@ -16,16 +15,13 @@ view HomeScreen(edit search: Text = "", edit before: Text? = none) at "/" in She
       </hgroup>
     </header>
     <div class="stack">
-      <label class="input">
-        <Icon name={icons.search}/>
-        <input
-          type="search"
-          aria-label={translate("Search")}
-          placeholder={translate("Search by name, department or words")}
-          value={edit @search}
-          on.input={@before = none}
-        />
-      </label>
+      <input
+        type="search"
+        aria-label={translate("Search")}
+        placeholder={translate("Search by name, department or words")}
+        value={edit @search}
+        on.input={@before = none}
+      />
       for commendation in @feed.commendations { <CommendationCard commendation={commendation}/> }
       if @feed.commendations.is_empty() { <EmptyFeed is_search={not @search.is_empty()}/> }
       <nav class="row">

@@ -1,0 +1,62 @@
+// A small trading house with a few commendations, for scenes and for screenshots.
+import server/scenarios { TestClient, anonymous, checkpoint }
+import ./account { mailed_code, own_id, signed_in }
+import ./commendations
+import ./directory { Profile }
+import ./passes { pass }
+import ./people
+import ./reset
+import ./roles { Role }
+
+pub data Office {
+  mori: TestClient,
+  sato: TestClient,
+  tanaka: TestClient,
+  ito: TestClient,
+  abe: TestClient,
+  ono: TestClient,
+  steel_id: Text,
+  coffee_id: Text,
+}
+
+// From the steel, Sato keeps 45, Ito 20, Abe 20 and Ono 15. From the coffee, Tanaka keeps 70, Ito
+// 22 and Sato 8.
+pub fn open_office() -> Office {
+  mori = hire("mori", "Akira Mori", "Metals Division", :head)
+  (sato, tanaka) =
+    (hire("sato", "Kenji Sato", "Steel Sales"), hire("tanaka", "Yuki Tanaka", "Foods Sales"))
+  (ito, abe) =
+    (hire("ito", "Haruka Ito", "Shipping Documents"), hire("abe", "Naoko Abe", "Trade Finance"))
+  ono = hire("ono", "Daichi Ono", "Customs Desk")
+
+  steel_id = mori.send(
+    Server.commendations.post(
+      own_id(sato),
+      "4,000 tons of steel coil to Haiphong",
+      "You won back our largest customer in Vietnam, and shipped a week ahead of the contract.",
+    )
+  )
+  sato.send(pass(steel_id, ito, 35, "You redid the bill of lading twice when the vessel changed."))
+  sato.send(pass(steel_id, abe, 20, "You caught the wrong date in the letter of credit."))
+  ito.send(
+    pass(steel_id, ono, 15, "You took the certificate of origin round by hand, in the rain.")
+  )
+
+  coffee_id = mori.send(
+    Server.commendations.post(
+      own_id(tanaka),
+      "First coffee contract in Colombia",
+      "Two years of patient visits have opened a new origin for the whole company.",
+    )
+  )
+  tanaka.send(pass(coffee_id, ito, 22, "Every plant health certificate was right the first time."))
+  tanaka.send(pass(coffee_id, sato, 8, "You introduced me to your forwarder in Buenaventura."))
+  Office { mori, sato, tanaka, ito, abe, ono, steel_id, coffee_id }
+}
+
+fn hire(login: Str, name: Str, department: Str, role: Role = :member) -> TestClient {
+  (admin, since) = (signed_in("admin"), checkpoint())
+  admin.send(Server.people.invite(Profile { name, department }, "{login}@example.com", role))
+  anonymous().send(Server.reset.set_password(mailed_code(login, since), "a-password"))
+  signed_in(login)
+}
