@@ -21,6 +21,10 @@ h1, h2, h3 { overflow-wrap: anywhere }
 .brand { font: 700 1.1rem var(--font-heading) }
 .brand img { width: 1.75rem; height: 1.75rem }
 
+/* Something that a person typed, with their line breaks. */
+.written { white-space: pre-line; overflow-wrap: anywhere }
+.badge.gold { background: var(--gold-wash); color: var(--gold-text); box-shadow: inset 0 0 0 1px var(--gold) }
+
 .sign-in { width: 100%; max-width: 24rem; margin-inline: auto }
 .signed-out { visibility: hidden }
 .sign-in-again { width: 26rem; border: 0; background: none; box-shadow: none }

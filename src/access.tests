@@ -20,6 +20,7 @@ test "each route keeps users apart" with scenarios {
     :shared_input("/_calls/directory/correct", "name"),  // Two people may have the same name.
     :shared("/_calls/reading/*"),
     :shared("/_calls/commendations/post"),
+    :shared("/_calls/commendations/possible_recipients"),
     :shared_input("/_calls/passes/pass_on", "person_id"),
   ])
 }
@@ -64,7 +65,7 @@ fn set_up_users(name: Str) -> Customer {
   Customer {
     people: [user],
     staff: [copy admin, copy clerk],  // They may see every user's data.
-    staff_only: ["/_calls/people/*", "/_calls/commendations/post"],
+    staff_only: ["/_calls/people/*", "/_calls/commendations/*"],
     refused: [(signed_out, "/_calls/account/me"), (clerk, only_for_admins)],
     leavers: [(leaver, admin.new_call(Server.people.set_disabled(leaver_id, true)))],
   }

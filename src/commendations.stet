@@ -3,7 +3,12 @@ import calls
 import server/backend { Staff, Tx }
 import ./access
 import ./diagram { Diagram, Note }
+import ./directory { Colleague }
 import ./state { Commendation, State, Title }
+
+export query possible_recipients(head: Staff, db: State) -> List<Colleague> {
+  directory.current_colleagues(db).filter(person => person.id != head.id)
+}
 
 // Returns the new commendation's id.
 export mutation post(

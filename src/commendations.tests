@@ -1,6 +1,8 @@
+import test_tabs { css, role }
 import server/scenarios { TestClient, anonymous }
 import ./account { own_id }
 import ./main { play }
+import ./office { open_office }
 import ./people { invited }
 
 // Returns the commendation's id.
@@ -25,5 +27,36 @@ test "nobody but a head can post a commendation" with scenarios {
     posting = Server.commendations.post(ito_id, "Steel order", "Well done.")
     expect sato.send(posting) fails e and e.kind is :forbidden
     expect anonymous().send(posting) fails e and e.kind is :signed_out
+  })
+}
+
+test "a head writes a commendation, and is told what's missing" with scenarios, test_tabs {
+  play(() => {
+    tab = open_office().mori.open_tab("/")
+    tab.click("Commend someone")
+    tab.type("Recipient", "Akira")
+    expect tab.count(role(:option)) == 0
+    tab.type("What it's for", "\u{3000}")
+    tab.type("Your words to them", "No shipment was late all year.")
+    tab.click("Post commendation")
+    expect tab.is_visible("Choose a colleague from the list.")
+    expect tab.is_visible("Say what it's for, in up to 100 characters.")
+
+    tab.type("Recipient", "customs")
+    tab.click("Daichi Ono · Customs Desk")
+    tab.type("What it's for", "A clean audit")
+    tab.click("Post commendation")
+    expect tab.texts(css("h1")) == ["A clean audit"]
+    expect tab.texts(css(".holdings li")) == ["Daichi Ono 100", "Total 100"]
+    expect tab.is_visible("No points have been passed on yet.")
+  })
+}
+
+test "a colleague isn't offered the form for a commendation" with scenarios, test_tabs {
+  play(() => {
+    tab = invited("sato").0.open_tab("/")
+    expect not tab.is_visible("Commend someone")
+    tab.visit("/commend")
+    expect tab.count(css("form")) == 0
   })
 }

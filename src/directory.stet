@@ -1,5 +1,6 @@
 // The names and departments that everyone in the company may see.
 import calls { Edit }
+import unicode
 import server/backend { User }
 import ./access
 import ./state { Department, Person, State, UserName }
@@ -27,13 +28,31 @@ pub fn colleague(db: State, id: Str) -> Colleague {
 }
 
 // Everyone who can be thanked, which leaves out those who have left.
-export query list(_user: User, db: State) -> List<Colleague> {
+pub fn current_colleagues(db: State) -> List<Colleague> {
   db.people.all().map(row => Colleague(row.key(), row.value())).filter(it => not it.has_left)
 }
+
+// People are chosen by name and department, so a namesake could get another's points.
+pub fn check_is_distinct(db: State, id: Str, profile: Profile) {
+  for row in db.people.all() {
+    if row.key() != id and Profile(row.value()).identity() == profile.identity() {
+      fail calls.invalid(
+        "Someone in that department has that name. Add something to tell them apart."
+      )
+    }
+  }
+}
+
+fn Profile.identity(self) -> Text {
+  unicode.name_key(unicode.nfkc("{@name}·{@department}")).replace(" ", "")
+}
+
+export query list(_user: User, db: State) -> List<Colleague> { current_colleagues(db) }
 
 export mutation correct(user: User, edit db: State, id: Text, change: Edit<Profile>) -> Profile {
   saved = access.person_to_correct(db, user, id)
   profile = change.over(Profile(saved))
+  check_is_distinct(db, id, profile)
   db.people.put(id, profile.to_person(saved.has_left))
   profile
 }

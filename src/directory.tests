@@ -40,3 +40,21 @@ test "a visitor can't read the directory" with scenarios {
     expect anonymous().send(Server.directory.list()) fails e and e.kind is :signed_out
   })
 }
+
+test "two people in one department can't have the same name" with scenarios {
+  play(() => {
+    (admin, (ito, ito_id)) = (signed_in("admin"), invited("ito"))
+    first = Profile { name: "佐藤 健", department: "Steel" }
+    lookalike = Profile { name: "佐藤\u{3000}健 ", department: "STEEL" }
+    admin.send(Server.people.invite(first, "sato@example.com", :member))
+    expect admin.send(Server.people.invite(lookalike, "sato2@example.com", :member)) fails e
+      and e.message.contains("tell them apart")
+    renaming = Server.directory.correct(ito_id, Edit.of(Profile { name: "ito" }, lookalike))
+    expect ito.send(renaming) fails e and e.message.contains("tell them apart")
+
+    // The same person can be invited again, and another department can have a namesake.
+    admin.send(Server.people.invite(first, "sato@example.com", :member))
+    namesake = Profile { ..first, department: "Foods" }
+    admin.send(Server.people.invite(namesake, "sato2@example.com", :member))
+  })
+}

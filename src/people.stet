@@ -72,6 +72,7 @@ Invitation is backend.Change {
     if @role is not :member { roles.check_at_least(staff.role, :admin) }
     member = password_reset.invite(edit tx, @email, members.as_staff(staff), database)
     members.set_role(edit tx, member.id, @role.rank(), members.as_staff(staff), database)
+    directory.check_is_distinct(db, member.id, @profile)
     has_left = db.people.get(member.id)?.has_left else false
     db.people.put(member.id, @profile.to_person(has_left))
   }

@@ -74,3 +74,19 @@ test "each diagram shows who gave what to whom, and what they kept" with scenari
         + "Kenji Sato gave Naoko Abe 20, who kept 20. Haruka Ito gave Daichi Ono 15, who kept 15."
   })
 }
+
+test "a commendation's screen has its notes, and who holds its points" with scenarios, test_tabs {
+  play(() => {
+    tab = open_office().abe.open_tab("/")
+    tab.click("4,000 tons of steel coil to Haiphong")
+    expect tab.texts(css(".holdings li"))
+      == ["Kenji Sato 45", "Haruka Ito 20", "Naoko Abe 20", "Daichi Ono 15", "Total 100"]
+    expect tab.texts(css(".note .row")) == [
+      "Kenji Sato thanked Haruka Ito 35 points",
+      "Kenji Sato thanked Naoko Abe 20 points",
+      "Haruka Ito thanked Daichi Ono 15 points",
+    ]
+    expect tab.texts(css(".note .written"))[1]
+      == "You caught the wrong date in the letter of credit."
+  })
+}

@@ -4,6 +4,8 @@ import calls { CallError }
 import site
 import ./layout { Doorstep }
 import ./account_screen
+import ./commend_screen
+import ./commendation_screen
 import ./home_screen
 import ./people_screen
 import ./reset_screens

@@ -1,8 +1,8 @@
 // A commendation as it's shown in a list.
-import locale
 import messages
 import ../../src/reading { Commendation }
 import ./diagram { Diagram }
+import ./words { japan_date }
 
 table Say                                | text: Literal? {
   commended(head: Text, recipient: Text) | `{head} commended {recipient}`
@@ -29,6 +29,3 @@ pub view Byline(commendation: Commendation) {
 
   <p class="byline muted">"{@who} · {japan_date(@first.given_at)}"</p>
 }
-
-// Dates are Japan's for every reader, so that they agree with the periods of the totals.
-pub fn japan_date(at: Moment) -> Text { locale.moment_date(at, zone: "Asia/Tokyo") }

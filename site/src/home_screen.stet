@@ -1,10 +1,13 @@
 // The first screen, which has everyone's commendations with the newest first.
+import icons { Icon }
 import messages { translate }
+import ../../src/account
 import ../../src/reading
 import ./commendation_card { CommendationCard }
 import ./layout { Shell }
 
 view HomeScreen(edit search: Text = "", edit before: Text? = none) at "/" in Shell {
+  live me = await Server.account.me()
   live feed = await Server.reading.feed(@search, @before)
 
   <main class="flow">
@@ -13,6 +16,12 @@ view HomeScreen(edit search: Text = "", edit before: Text? = none) at "/" in She
         <h1>{translate("Commendations")}</h1>
         <p>{translate("Each is worth 100 points, which can be passed to whoever helped.")}</p>
       </hgroup>
+      if @me.is_head {
+        <a class="button primary" href="/commend">
+          <Icon name={icons.stamp}/>
+          {translate("Commend someone")}
+        </a>
+      }
     </header>
     <div class="stack">
       <input
