@@ -32,3 +32,4 @@ h1, h2, h3 { overflow-wrap: anywhere }
 .sign-in-again > .row { order: -1 }
 .sign-in-again::backdrop { background: var(--background) }
 fieldset[name=code] { display: contents }
+input[role=combobox] { width: 100% }

@@ -2,8 +2,11 @@
 import calls { CallError }
 import server/backend { Tx }
 import ./access
-import ./diagram { Note, Points, Refusal }
+import ./diagram { Refusal }
 import ./state { State }
+
+pub type Note = diagram.Note
+pub type Points = diagram.Points
 
 // The giver's screen may be out of date, so what they hold is read here, in the transaction.
 export mutation pass_on(
@@ -27,9 +30,10 @@ fn explain(refusal: Refusal) -> CallError {
   match refusal {
     :not_a_holder => calls.forbidden("You weren't given any points from this commendation.")
     :already_in => calls.invalid("They're already in this diagram.", field: "person_id")
-    :holds_only(0) => calls.invalid("You've already passed on all of your points.")
+    :holds_only(0) => calls.invalid("Nothing was passed on, since you have no points left.")
     :holds_only(held) => {
-      calls.invalid(`You hold only {held} now.`, field: "points").with_value("held", "{held}")
+      calls.invalid(`Nothing was passed on, since you now hold only {held}.`)
+        .with_value("held", "{held}")
     }
   }
 }

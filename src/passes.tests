@@ -39,10 +39,11 @@ test "nobody passes on more than they hold" with scenarios {
     }
 
     sato.send(pass(id, ito, 30))
-    expect ito.send(pass(id, abe, 31)) fails e and e.message == "You hold only 30 now."
+    expect ito.send(pass(id, abe, 31)) fails e
+      and e.message == "Nothing was passed on, since you now hold only 30."
     sato.send(pass(id, abe, 70))
     expect sato.send(pass(id, joined("ono"), 1)) fails e
-      and e.message == "You've already passed on all of your points."
+      and e.message == "Nothing was passed on, since you have no points left."
     expect holdings(sato, id) == ["sato 0", "ito 30", "abe 70"]
   })
 }

@@ -11,8 +11,9 @@
   text-align: center;
 }
 
+.certificate > * { margin: 0; max-width: none }
 .kind { font-size: 0.75rem; font-weight: 600; letter-spacing: 0.3em; text-transform: uppercase; color: var(--gold-text) }
 .recipient { display: grid; font-size: 1.15rem }
 .recipient small { font-size: 0.8125rem; color: var(--muted-foreground) }
-.citation { max-width: 36rem; font: 1.1rem/1.6 var(--font-heading) }
+.certificate > .citation { max-width: 36rem; font: 1.1rem/1.6 var(--font-heading) }
 .signature { display: flex; flex-wrap: wrap; gap: 0 1rem; justify-content: space-between; width: 100%; color: var(--muted-foreground) }

@@ -1,14 +1,20 @@
 // One commendation, with its diagram and the notes that went with its points.
 import messages { translate }
 import extra/zoomable { Zoomable }
+import ../../src/account
 import ../../src/reading { Commendation }
 import ./certificate { Certificate }
 import ./diagram { Diagram }
 import ./layout { Shell }
 import ./notes { Notes }
+import ./pass_form { PassForm, Plan }
 
 view CommendationScreen(id: Text) at "/commendations/{id}" in Shell {
   live commendation = await Server.reading.one(id)
+  live me = await Server.account.me()
+  var plan = Plan {}
+  live own_branch = @commendation.branches.find_where(it => it.person.id == @me.colleague.id)
+  live preview = if @own_branch is some(giver) { @plan.preview(@commendation, giver) } else { none }
 
   <title>{@commendation.title}</title>
   <main class="flow">
@@ -17,10 +23,27 @@ view CommendationScreen(id: Text) at "/commendations/{id}" in Shell {
       <section class="card stack">
         <h2>{translate("Where the thanks went")}</h2>
         <Zoomable label={translate("Diagram")}>
-          <Diagram head={@commendation.head} branches={@commendation.branches}/>
+          <Diagram
+            head={@commendation.head}
+            branches={@preview else @commendation.branches}
+            has_draft={@preview is not none}
+          />
         </Zoomable>
+        if @preview is not none {
+          <p class="muted">{translate("This is a preview. Your pass hasn't been sent yet.")}</p>
+        }
       </section>
-      <aside class="stack"><Holdings commendation={@commendation}/></aside>
+      <aside class="stack">
+        if @own_branch is some(own) {
+          held = @commendation.branches[own].held
+          if held > 0 {
+            <PassForm commendation={@commendation} held={held} plan={edit @plan}/>
+          } else {
+            <p class="alert">{translate("You've passed on all of your points.")}</p>
+          }
+        }
+        <Holdings commendation={@commendation}/>
+      </aside>
       <Notes commendation={@commendation}/>
     </div>
   </main>
