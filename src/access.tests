@@ -19,6 +19,7 @@ test "each route keeps users apart" with scenarios {
     :shared("/_calls/directory/list"),
     :shared_input("/_calls/directory/correct", "name"),  // Two people may have the same name.
     :shared("/_calls/reading/*"),
+    :shared("/_calls/totals/*"),
     :shared("/_calls/commendations/post"),
     :shared("/_calls/commendations/possible_recipients"),
     :shared_input("/_calls/passes/pass_on", "person_id"),
