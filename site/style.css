@@ -24,6 +24,7 @@ h1, h2, h3 { overflow-wrap: anywhere }
 /* Something that a person typed, with their line breaks. */
 .written { white-space: pre-line; overflow-wrap: anywhere }
 .badge.gold { background: var(--gold-wash); color: var(--gold-text); box-shadow: inset 0 0 0 1px var(--gold) }
+tr:has(.only-through-others) { --row-background: var(--gold-wash) }
 
 .sign-in { width: 100%; max-width: 24rem; margin-inline: auto }
 .signed-out { visibility: hidden }

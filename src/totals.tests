@@ -1,3 +1,4 @@
+import test_tabs { css }
 import server/scenarios { TestClient, anonymous, wait }
 import ./account { signed_in }
 import ./commendations { commend }
@@ -40,5 +41,41 @@ test "a pass in April counts in the year of its commendation" with scenarios {
     expect summary(ito, Period { year: 2026, half: :first }).is_empty()
     expect summary(ito, Period { year: 2027, half: :first }) == ["Haruka Ito 100"]
     expect ito.send(Server.totals.over(Period { year: 2026 })).years == [2027, 2026]
+  })
+}
+
+test "the Totals screen has each person's figures, and their sums" with scenarios, test_tabs {
+  play(() => {
+    tab = open_office().abe.open_tab("/")
+    tab.click("Totals")
+    expect tab.texts(css("tbody tr")) == [
+      "YT Yuki Tanaka Foods Sales Directly 70 70 0 30",
+      "KS Kenji Sato Steel Sales Directly 53 45 8 55",
+      "HI Haruka Ito Shipping Documents Only through others 42 0 42 15",
+      "NA Naoko Abe Trade Finance Only through others 20 0 20 0",
+      "DO Daichi Ono Customs Desk Only through others 15 0 15 0",
+    ]
+    expect tab.texts(css(".stats dd")) == ["2", "200", "85", "3"]
+
+    tab.type("Year", "Fiscal 2026")
+    tab.type("Part of the year", "April to September")
+    expect tab.is_visible("Nobody was commended in this period.")
+    expect tab.texts(css(".stats dd")) == ["0", "0", "0", "0"]
+    tab.type("Part of the year", "October to March")
+    expect tab.address() == "/totals?year=2026&half=second" and tab.count(css("tbody tr")) == 5
+  })
+}
+
+test "the totals can be downloaded as a spreadsheet" with scenarios, test_tabs {
+  play(() => {
+    tab = open_office().mori.open_tab("/totals?year=2026")
+    tab.click("Download")
+    file = copy tab.downloads()[0]
+    expect file.name == "thanks-2026.csv"
+    lines = file.text().lines()
+    expect lines.size == 6
+    expect lines[0].ends_with("Name,Department,Reached,Kept,From heads,From colleagues,Passed on")
+    expect lines[2] == "Kenji Sato,Steel Sales,Directly,53,45,8,55"
+    expect lines[3] == "Haruka Ito,Shipping Documents,Only through others,42,0,42,15"
   })
 }

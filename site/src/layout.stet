@@ -39,6 +39,7 @@ pub view Shell(children: view()) in Layout {
       <Brand/>
       <nav>
         <NavLink to="/"><Icon name={icons.award}/>{translate("Commendations")}</NavLink>
+        <NavLink to="/totals"><Icon name={icons.chart_bar}/>{translate("Totals")}</NavLink>
         if @me.is_head {
           <NavLink to="/people"><Icon name={icons.users}/>{translate("People")}</NavLink>
         }

@@ -1,4 +1,5 @@
 // The ways that a colleague is named on the page.
+import icons { Icon }
 import messages { translate }
 import ../../src/directory { Colleague }
 
@@ -6,5 +7,12 @@ pub view PersonLink(person: Colleague) {
   <span>
     <strong>{person.name}</strong>
     if person.has_left { " " <span class="badge">{translate("Has left")}</span> }
+  </span>
+}
+
+pub view OnlyThroughOthers() {
+  <span class="badge gold only-through-others">
+    <Icon name={icons.sparkles}/>
+    {translate("Only through others")}
   </span>
 }
