@@ -6,7 +6,7 @@
    Vermilion is the ink of a department head's seal. */
 :root {
   --font-heading: "Hiragino Mincho ProN", "Yu Mincho", Georgia, "Liberation Serif", serif;
-  --paper: light-dark(#fbf9f4, #171614);
+  --background: light-dark(#fbf9f4, #171614);
   --indigo: light-dark(#27477a, #9db9e8);
   --indigo-wash: light-dark(#e8eef8, #1f2b40);
   --gold: light-dark(#d9a12b, #c99a35);
@@ -15,14 +15,16 @@
   --vermilion: light-dark(#c23a22, #f2846c);
 }
 
-body { background: var(--paper) }
 h1, h2, h3 { overflow-wrap: anywhere }
+.stats { padding-block: 0.5rem 1rem }
 .brand { display: flex; gap: 0.6rem; align-items: center; color: inherit; text-decoration: none }
 .brand { font: 700 1.1rem var(--font-heading) }
 .brand img { width: 1.75rem; height: 1.75rem }
 
 /* Something that a person typed, with their line breaks. */
 .written { white-space: pre-line; overflow-wrap: anywhere }
+.person { font-weight: 600; color: inherit; text-decoration: none; overflow-wrap: anywhere }
+.person:hover { text-decoration: underline }
 .badge.gold { background: var(--gold-wash); color: var(--gold-text); box-shadow: inset 0 0 0 1px var(--gold) }
 tr:has(.only-through-others) { --row-background: var(--gold-wash) }
 

@@ -18,7 +18,7 @@ pub fn Profile.to_person(self, has_left: Bool) -> Person {
   Person { name: @name, department: @department, has_left }
 }
 
-fn Colleague.new(id: Str, person: Person) -> Colleague {
+pub fn Colleague.new(id: Str, person: Person) -> Colleague {
   Colleague { id, name: person.name, department: person.department, has_left: person.has_left }
 }
 

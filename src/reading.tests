@@ -78,7 +78,7 @@ test "each diagram shows who gave what to whom, and what they kept" with scenari
 test "a commendation's screen has its notes, and who holds its points" with scenarios, test_tabs {
   play(() => {
     tab = open_office().abe.open_tab("/")
-    tab.click("4,000 tons of steel coil to Haiphong")
+    tab.click(css("h2 a", text: "4,000 tons of steel coil to Haiphong"))
     expect tab.texts(css(".holdings li"))
       == ["Kenji Sato 45", "Haruka Ito 20", "Naoko Abe 20", "Daichi Ono 15", "Total 100"]
     expect tab.texts(css(".note .row")) == [

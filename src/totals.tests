@@ -1,6 +1,6 @@
 import test_tabs { css }
 import server/scenarios { TestClient, anonymous, wait }
-import ./account { signed_in }
+import ./account { own_id, signed_in }
 import ./commendations { commend }
 import ./main { play }
 import ./office { open_office }
@@ -74,8 +74,51 @@ test "the totals can be downloaded as a spreadsheet" with scenarios, test_tabs {
     expect file.name == "thanks-2026.csv"
     lines = file.text().lines()
     expect lines.size == 6
-    expect lines[0].ends_with("Name,Department,Reached,Kept,From heads,From colleagues,Passed on")
+    expect lines[0].ends_with(
+      "Name,Department,Reached,Kept,Kept from heads,Kept from colleagues,Passed on"
+    )
     expect lines[2] == "Kenji Sato,Steel Sales,Directly,53,45,8,55"
     expect lines[3] == "Haruka Ito,Shipping Documents,Only through others,42,0,42,15"
+  })
+}
+
+test "a colleague's screen has all their thanks, the latest first" with scenarios, test_tabs {
+  play(() => {
+    office = open_office()
+    tab = office.abe.open_tab("/totals")
+    tab.click("Kenji Sato")
+    expect tab.texts(css(".stats dd")) == ["53", "55", "1", "1"]
+    expect tab.texts(css(".thanks h2"))
+      == ["First coffee contract in Colombia", "4,000 tons of steel coil to Haiphong"]
+    expect tab.texts(css(".thanks .row"))
+      == ["Yuki Tanaka Mar 1, 2027 Given 8, kept 8", "Akira Mori Mar 1, 2027 Given 100, kept 45"]
+    expect not tab.is_visible("Only through others") and tab.count(css(".thanks .button")) == 0
+
+    tab.click("Your thanks")
+    expect tab.is_visible("Only through others") and tab.count(css(".thanks .button")) == 1
+
+    // Posting a commendation isn't being thanked.
+    tab.visit("/colleagues/{own_id(office.mori)}")
+    expect tab.texts(css(".stats dd")) == ["0", "0", "0", "0"]
+      and tab.is_visible("Nothing has reached them yet.")
+    tab.visit("/colleagues/nobody")
+    expect tab.is_visible("That person isn't in the directory.")
+  })
+}
+
+test "the first screen has your own points, and those behind the scenes" with scenarios, test_tabs {
+  play(() => {
+    tab = open_office().ito.open_tab("/")
+    expect tab.texts(css(".own-points .amount")) == ["42"]
+    expect tab.texts(css(".own-points li")) == [
+      "First coffee contract in Colombia 22 points from Yuki Tanaka",
+      "4,000 tons of steel coil to Haiphong 35 points from Kenji Sato",
+    ]
+    expect tab.texts(css("article .row")) == [
+      "Read 2 notes of thanks You hold 22. Pass some on",
+      "Read 3 notes of thanks You hold 20. Pass some on",
+    ]
+    expect tab.texts(css(".behind .person")) == ["Haruka Ito", "Naoko Abe", "Daichi Ono"]
+    expect tab.texts(css(".behind .number")) == ["42", "20", "15"]
   })
 }

@@ -4,6 +4,7 @@ import calls { CallError }
 import site
 import ./layout { Doorstep }
 import ./account_screen
+import ./colleague_screen
 import ./commend_screen
 import ./commendation_screen
 import ./home_screen

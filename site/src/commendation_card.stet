@@ -6,11 +6,14 @@ import ./words { japan_date }
 
 table Say                                | text: Literal? {
   commended(head: Text, recipient: Text) | `{head} commended {recipient}`
+  notes(count: Int)                      | `{count, plural, one {Read the note of thanks} other {Read # notes of thanks}}`
+  pass_some(held: Int)                   | `You hold {held}. Pass some on`
 }
 
 Say is translated
 
-pub view CommendationCard(commendation: Commendation) {
+pub view CommendationCard(commendation: Commendation, reader_id: Str) {
+  live held = commendation.branches.first_where(it => it.person.id == reader_id)?.held else 0
   live first = commendation.branches[0]
 
   <article class="card stack">
@@ -20,10 +23,18 @@ pub view CommendationCard(commendation: Commendation) {
     </hgroup>
     <p class="citation">{@first.note}</p>
     <Diagram head={commendation.head} branches={commendation.branches}/>
+    <p class="row">
+      if commendation.branches.size > 1 {
+        <a href="/commendations/{commendation.id}">{say(:notes(commendation.branches.size - 1))}</a>
+      }
+      if @held > 0 {
+        <a class="button end" href="/commendations/{commendation.id}">{say(:pass_some(@held))}</a>
+      }
+    </p>
   </article>
 }
 
-pub view Byline(commendation: Commendation) {
+view Byline(commendation: Commendation) {
   live first = commendation.branches[0]
   live who = say(:commended(commendation.head.name, @first.person.name))
 

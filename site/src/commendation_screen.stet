@@ -8,6 +8,7 @@ import ./diagram { Diagram }
 import ./layout { Shell }
 import ./notes { Notes }
 import ./pass_form { PassForm, Plan }
+import ./person { PersonLink }
 
 view CommendationScreen(id: Text) at "/commendations/{id}" in Shell {
   live commendation = await Server.reading.one(id)
@@ -61,7 +62,9 @@ view Holdings(commendation: Commendation) {
     </div>
     <ul class="list">
       for branch in @largest_first key branch.person.id {
-        <li><div>{branch.person.name}</div><span class="number">"{branch.held}"</span></li>
+        <li>
+          <div><PersonLink person={branch.person}/></div><span class="number">"{branch.held}"</span>
+        </li>
       }
       <li class="total">
         <div>{translate("Total")}</div>

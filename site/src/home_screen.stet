@@ -2,12 +2,17 @@
 import icons { Icon }
 import messages { translate }
 import ../../src/account
+import ../../src/fiscal { Period }
 import ../../src/reading
+import ../../src/totals
 import ./commendation_card { CommendationCard }
+import ./home_panels { BehindTheScenes, OwnPoints }
 import ./layout { Shell }
 
 view HomeScreen(edit search: Text = "", edit before: Text? = none) at "/" in Shell {
   live me = await Server.account.me()
+  live record = await Server.totals.own_record()
+  live totals = await Server.totals.over(Period {})
   live feed = await Server.reading.feed(@search, @before)
 
   <main class="flow">
@@ -23,22 +28,30 @@ view HomeScreen(edit search: Text = "", edit before: Text? = none) at "/" in She
         </a>
       }
     </header>
-    <div class="stack">
-      <input
-        type="search"
-        aria-label={translate("Search")}
-        placeholder={translate("Search by name, department or words")}
-        value={edit @search}
-        on.input={@before = none}
-      />
-      for commendation in @feed.commendations { <CommendationCard commendation={commendation}/> }
-      if @feed.commendations.is_empty() { <EmptyFeed is_search={not @search.is_empty()}/> }
-      <nav class="row">
-        if @before is not none { <a href="/?search={@search}">{translate("Newest")}</a> }
-        if @feed.next is some(next) {
-          <a class="button end" href="/?search={@search}&before={next}">{translate("Older")}</a>
+    <div class="parts">
+      <div class="stack">
+        <input
+          type="search"
+          aria-label={translate("Search")}
+          placeholder={translate("Search by name, department or words")}
+          value={edit @search}
+          on.input={@before = none}
+        />
+        for commendation in @feed.commendations {
+          <CommendationCard commendation={commendation} reader_id={@me.colleague.id}/>
         }
-      </nav>
+        if @feed.commendations.is_empty() { <EmptyFeed is_search={not @search.is_empty()}/> }
+        <nav class="row">
+          if @before is not none { <a href="/?search={@search}">{translate("Newest")}</a> }
+          if @feed.next is some(next) {
+            <a class="button end" href="/?search={@search}&before={next}">{translate("Older")}</a>
+          }
+        </nav>
+      </div>
+      <aside class="stack">
+        <OwnPoints record={@record}/>
+        <BehindTheScenes standings={@totals.standings}/>
+      </aside>
     </div>
   </main>
 }

@@ -1,6 +1,7 @@
 // The frames that go around the screens.
 import avatar { Avatar }
 import icons { Icon }
+import locale
 import messages { translate }
 import router
 import widgets/dialog
@@ -40,6 +41,10 @@ pub view Shell(children: view()) in Layout {
       <nav>
         <NavLink to="/"><Icon name={icons.award}/>{translate("Commendations")}</NavLink>
         <NavLink to="/totals"><Icon name={icons.chart_bar}/>{translate("Totals")}</NavLink>
+        <NavLink to="/colleagues/{@me.colleague.id}">
+          <Icon name={icons.heart_handshake}/>
+          {translate("Your thanks")}
+        </NavLink>
         if @me.is_head {
           <NavLink to="/people"><Icon name={icons.users}/>{translate("People")}</NavLink>
         }
@@ -76,3 +81,8 @@ view AccountMenu(me: Me) {
 // An input and its label. If what's typed is refused, Stet puts the reason after the label, inside
 // the div.
 pub view Field(label: Str, ...input) {<div><label>{label} <input .../></label></div>}
+
+// One of the numbers in a `<dl class="stats">`.
+pub view Figure(label: Str, amount: Int) {
+  <div><dt>{label}</dt><dd>{locale.number(amount)}</dd></div>
+}

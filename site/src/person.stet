@@ -5,7 +5,7 @@ import ../../src/directory { Colleague }
 
 pub view PersonLink(person: Colleague) {
   <span>
-    <strong>{person.name}</strong>
+    <a class="person" href="/colleagues/{person.id}">{person.name}</a>
     if person.has_left { " " <span class="badge">{translate("Has left")}</span> }
   </span>
 }

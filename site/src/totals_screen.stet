@@ -1,10 +1,9 @@
 // What everyone kept over a period, with a highlight on those who were reached only through others.
 import icons { Icon }
-import locale
 import messages { translate }
 import ../../src/fiscal { Half, Period }
 import ../../src/totals { Totals }
-import ./layout { Shell }
+import ./layout { Figure, Shell }
 import ./totals_table { download, TotalsTable }
 
 table Say                 | text: Literal? {
@@ -77,8 +76,4 @@ view Figures(totals: Totals) {
       amount={@standings.count(it => it.is_only_through_others)}
     />
   </dl>
-}
-
-pub view Figure(label: Str, amount: Int) {
-  <div><dt>{label}</dt><dd>{locale.number(amount)}</dd></div>
 }

@@ -41,8 +41,12 @@ fn columns() -> List<Column> {
     data_table.column("person.department", translate("Department"), filter: true),
     data_table.column("is_only_through_others", translate("Reached"), options: ways),
     data_table.column("kept", translate("Kept"), cell_class: "card-top"),
-    data_table.column("kept_when_commended", translate("From heads")),
-    data_table.column("kept_when_thanked", translate("From colleagues")),
+    data_table.column("kept_when_commended", translate("Kept from heads"), cell_class: "wide-only"),
+    data_table.column(
+      "kept_when_thanked",
+      translate("Kept from colleagues"),
+      cell_class: "wide-only",
+    ),
     data_table.column("passed_on", translate("Passed on")),
   ]
 }

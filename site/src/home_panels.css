@@ -1,0 +1,5 @@
+section { --gap: 0.5rem }
+li { flex-wrap: nowrap; overflow-wrap: anywhere }
+.amount { font: 700 2.5rem/1.1 var(--font-heading); color: var(--indigo) }
+.behind { border-color: var(--gold); background: var(--gold-wash) }
+.behind .number { font-size: 1.1rem; font-weight: 700; color: var(--gold-text) }

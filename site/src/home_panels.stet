@@ -1,0 +1,61 @@
+// The two panels beside the list of commendations.
+import avatar { Avatar }
+import locale
+import messages { translate }
+import ../../src/totals { Record, Standing }
+import ./person { PersonLink }
+import ./words { points_text }
+
+table Say                         | text: Literal? {
+  gift(points: Text, giver: Text) | `{points} from {giver}`
+}
+
+Say is translated
+
+pub view OwnPoints(record: Record) {
+  <section class="card stack own-points">
+    <hgroup>
+      <h2>{translate("Points you've kept")}</h2>
+      <p class="amount">{locale.number(record.standing.kept)}</p>
+    </hgroup>
+    if record.thanks.is_empty() {
+      <p class="muted">{translate("When someone thanks you, it will show up here.")}</p>
+    } else {
+      <ul class="list">
+        for thanks in record.thanks[..min(3, record.thanks.size)] {
+          <li>
+            <div>
+              <a href="/commendations/{thanks.commendation_id}">{thanks.title}</a>
+              " "
+              <small>{say(:gift(points_text(thanks.received), thanks.giver.name))}</small>
+            </div>
+          </li>
+        }
+      </ul>
+    }
+  </section>
+}
+
+pub view BehindTheScenes(standings: List<Standing>) {
+  live helpers = standings.filter(standing => standing.is_only_through_others)
+
+  if @helpers.is_empty() { return }
+  <section class="card stack behind">
+    <hgroup>
+      <h2>{translate("Behind the scenes")}</h2>
+      <p>{translate("Thanks have reached these people only through others.")}</p>
+    </hgroup>
+    <ul class="list">
+      for standing in @helpers[..min(5, @helpers.size)] key standing.person.id {
+        <li>
+          <Avatar name={standing.person.name} aria-hidden="true"/>
+          <div>
+            <PersonLink person={standing.person}/><small>{standing.person.department}</small>
+          </div>
+          <span class="number">{locale.number(standing.kept)}</span>
+        </li>
+      }
+    </ul>
+    <a href="/totals">{translate("See all the totals")}</a>
+  </section>
+}
