@@ -3,7 +3,7 @@
 import calls
 import server/backend { User }
 import ./roles { Role }
-import ./state { Commendation, Person, State }
+import ./state { Commendation, Person, State, time_to_withdraw }
 
 pub fn is_head(user: User) -> Bool { user.role >= Role.head.rank() }
 pub fn is_admin(user: User) -> Bool { user.role >= Role.admin.rank() }
@@ -32,4 +32,37 @@ pub fn check_can_be_thanked(db: State, person_id: Str) {
 pub fn commendation(db: State, id: Str) -> Commendation {
   db.commendations.get(id)
     else fail calls.not_found("There's no such commendation. It may have been withdrawn.")
+}
+
+pub fn own_commendation(db: State, user: User, id: Str) -> Commendation {
+  found = commendation(db, id)
+  if found.diagram.head_id != user.id {
+    fail calls.forbidden("Only the head who posted a commendation can change it.")
+  }
+
+  found
+}
+
+// The page asks this too, so it offers a withdrawal just when the server would allow one.
+pub fn check_may_withdraw(db: State, user: User, id: Str, now: Moment) {
+  Commendation { diagram, .. } = own_commendation(db, user, id)
+  if diagram.is_passed_on() {
+    fail calls.invalid("Some of its points have been passed on, so it can't be withdrawn.")
+  }
+
+  if now - diagram.posted_at() > time_to_withdraw {
+    fail calls.invalid("It was posted over a week ago, so it can't be withdrawn.")
+  }
+}
+
+// Returns the position of the share that the user passed to this helper.
+pub fn own_pass(saved: Commendation, user: User, helper_id: Str) -> Size {
+  claim if succeeds { result < saved.diagram.shares.size }
+
+  if saved.diagram.position_of(helper_id) is some(at)
+      and saved.diagram.shares[at].giver_id == user.id {
+    return at
+  }
+
+  fail calls.forbidden("Only the person who wrote a note can change it.")
 }

@@ -4,6 +4,7 @@ import server/scenarios { TestClient, anonymous }
 import server/two_worlds
 import ./account { joined, own_id, signed_in }
 import ./commendations { commend }
+import ./diagram { Note }
 import ./directory { Profile }
 import ./main { play }
 import ./passes { pass }
@@ -63,10 +64,15 @@ fn set_up_users(name: Str) -> Customer {
   correct_own_name(leaver, "left-{name}")
   id = commend(clerk, user, "Order for {name}")
   user.send(pass(id, leaver, 10, "Papers for {name}"))
+  thanks = Edit.of(Note.of("Papers for {name}") else never, "Invoice for {name}")
+  _ = user.send(Server.passes.reword(id, leaver_id, thanks))
+  _ = commend(clerk, user, "Mistake about {name}")
   Customer {
     people: [user],
     staff: [copy admin, copy clerk],  // They may see every user's data.
-    staff_only: ["/_calls/people/*", "/_calls/commendations/*"],
+    staff_only: [
+      "/_calls/people/*", "/_calls/commendations/post", "/_calls/commendations/possible_recipients",
+    ],
     refused: [(signed_out, "/_calls/account/me"), (clerk, only_for_admins)],
     leavers: [(leaver, admin.new_call(Server.people.set_disabled(leaver_id, true)))],
   }

@@ -1,6 +1,6 @@
 // What a department head does with a commendation.
-import calls
-import server/backend { Staff, Tx }
+import calls { Edit }
+import server/backend { Now, Staff, Tx, User }
 import ./access
 import ./diagram { Diagram, Note }
 import ./directory { Colleague }
@@ -27,4 +27,26 @@ export mutation post(
   id = tx.new_id()
   db.commendations.insert(id, Commendation { title, diagram })
   id
+}
+
+pub data Wording { title: Title, note: Note }
+
+export mutation reword(user: User, edit db: State, id: Text, change: Edit<Wording>) -> Wording {
+  var saved = access.own_commendation(db, user, id)
+  wording = change.over(Wording { title: saved.title, note: saved.diagram.recipient().note })
+  saved.title = wording.title
+  saved.diagram.reword(0, wording.note)
+  db.commendations.put(id, saved)
+  wording
+}
+
+export query may_withdraw(user: User, db: State, now: Now, id: Text) -> Bool {
+  access.check_may_withdraw(db, user, id, now) catch _ { return false }
+  true
+}
+
+// This is for a commendation that went to the wrong person.
+export mutation withdraw(user: User, edit db: State, edit tx: Tx, id: Text) {
+  access.check_may_withdraw(db, user, id, tx.now)
+  db.commendations.remove(id)
 }

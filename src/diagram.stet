@@ -139,3 +139,15 @@ pub fn Diagram.pass_on(
     given_at: now,
   })
 }
+
+pub fn Diagram.reword(edit self, at: Size, note: Note) {
+  require at < @shares.size
+
+  // Nothing changes but that note.
+  claim @head_id == old @head_id and @shares.size == old @shares.size
+  claim every other, was in old @shares {
+    @shares[other] == if other == at { Share { ..was, note } } else { was }
+  }
+
+  @shares[at].note = note
+}

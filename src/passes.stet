@@ -1,6 +1,6 @@
 // Passing points on to someone who helped.
-import calls { CallError }
-import server/backend { Tx }
+import calls { CallError, Edit }
+import server/backend { Tx, User }
 import ./access
 import ./diagram { Refusal }
 import ./state { State }
@@ -36,4 +36,19 @@ fn explain(refusal: Refusal) -> CallError {
         .with_value("held", "{held}")
     }
   }
+}
+
+export mutation reword(
+  user: User,
+  edit db: State,
+  id: Text,
+  helper_id: Text,
+  change: Edit<Note>,
+) -> Note {
+  var commendation = access.commendation(db, id)
+  at = access.own_pass(commendation, user, helper_id)
+  note = change.over(commendation.diagram.shares[at].note)
+  commendation.diagram.reword(at, note)
+  db.commendations.put(id, commendation)
+  note
 }

@@ -3,8 +3,9 @@ import text_search
 import unicode
 import server/backend { User }
 import ./access
+import ./diagram { Note }
 import ./directory { Colleague, colleague }
-import ./state { State }
+import ./state { State, Title }
 
 // `giver` is the position of the branch that this one grows from, and is none for the recipient's.
 pub data Branch {
@@ -12,15 +13,15 @@ pub data Branch {
   giver: Size?,
   received: Int,
   held: Int,
-  note: Text,
+  note: Note,
   given_at: Moment,
 }
 
 // The recipient's branch is first, and every other comes after its giver's.
-pub data Commendation { key id: Text, title: Text, head: Colleague, branches: List<Branch> }
+pub data Commendation { key id: Text, title: Title, head: Colleague, branches: List<Branch> }
   where branches.size > 0
 
-pub fn shown(db: State, id: Str, saved: state.Commendation) -> Commendation {
+fn shown(db: State, id: Str, saved: state.Commendation) -> Commendation {
   diagram = saved.diagram
   branches = diagram.shares.map(share => Branch {
     person: colleague(db, share.person_id),

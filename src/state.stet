@@ -23,6 +23,8 @@ pub data Person { name: UserName, department: Department = "", has_left: Bool = 
 
 pub data Commendation { title: Title, diagram: Diagram }
 
+pub const time_to_withdraw = 24h * 7
+
 // `person` has everyone in a commendation's diagram, including its head.
 pub data CommendationIndexes { person: store.Index<Text> }
 
@@ -86,6 +88,25 @@ pub State is saved_state.Stored {
 
     tx.guard_rule("nobody passes on another's points, or undoes a pass", only_own_points)
 
+    only_own_words = commendations.all_changes(before.commendations, (_, was, now) => {
+      (some(earlier), some(later)) = (was, now) else return true
+      only_rewords_for(earlier, later, tx.user_id)
+    })
+
+    tx.guard_rule("only its writer rewords something", only_own_words)
+
+    is_withdrawn_in_time = commendations.all_changes(before.commendations, (_, was, now) => {
+      (some(removed), none) = (was, now) else return true
+      removed.diagram.head_id == tx.user_id
+        and not removed.diagram.is_passed_on()
+        and tx.now - removed.diagram.posted_at() <= time_to_withdraw
+    })
+
+    tx.guard_rule(
+      "only its head withdraws a commendation, within a week and before any pass",
+      is_withdrawn_in_time,
+    )
+
     only_to_colleagues = commendations.all_changes(before.commendations, (_, was, now) => {
       later = now else return true
       shares = later.diagram.shares
@@ -116,8 +137,15 @@ fn is_fresh(diagram: Diagram, head_id: Str, now: Moment) -> Bool {
 fn only_adds_passes_by(earlier: Diagram, later: Diagram, giver_id: Str) -> Bool {
   later.shares.size >= earlier.shares.size and every at, share in later.shares {
     match earlier.shares.get(at) {
-      some(was) => share == Share { ..was, held: share.held }
+      some(was) => share == Share { ..was, held: share.held, note: share.note }
       none => share.giver_id == giver_id
     }
   }
+}
+
+fn only_rewords_for(earlier: Commendation, later: Commendation, writer_id: Str) -> Bool {
+  (later.title == earlier.title or earlier.diagram.head_id == writer_id)
+    and every at, was in earlier.diagram.shares {
+      later.diagram.shares.get(at)?.note == was.note or was.giver_id == writer_id
+    }
 }

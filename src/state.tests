@@ -18,16 +18,22 @@ fn add_pass(edit db: State, from: Str, to: Str) {
   db.commendations.put("steel", with_pass(saved, from, to, 5))
 }
 
-// Returns whether the rules let `user_id` make this edit. Mori has commended Sato, who has passed
-// 30 points to Ito. Abe has no points, and Ono has left.
-fn is_allowed(user_id: Str, role: Role = :member, make_edit: fn(edit State)) -> Bool {
+// Returns whether the rules let `user_id` make this edit. Mori has commended Sato twice, and Sato
+// has passed Ito 30 points from the steel. Abe has no points, and Ono has left.
+fn is_allowed(
+  user_id: Str,
+  role: Role = :member,
+  later: Duration = 0s,
+  make_edit: fn(edit State),
+) -> Bool {
   var before = State {}
   for name in ["mori", "sato", "ito", "abe", "ono"] {
     before.people.insert(name, Person { name, has_left: name == "ono" })
   }
 
   before.commendations.insert("steel", with_pass(commendation("mori", "sato"), "sato", "ito", 30))
-  var after = copy before, tx = saved_state.fake_tx(user_id, posted_at, role.rank())
+  before.commendations.insert("coffee", commendation("mori", "sato"))
+  var after = copy before, tx = saved_state.fake_tx(user_id, posted_at + later, role.rank())
   make_edit(edit after)
   saved_state.run_rules(before, after, edit tx)
   tx.broken_rule is none
@@ -75,4 +81,27 @@ test "points go only to colleagues who haven't left" {
 test "everyone in a diagram stays in the directory" {
   expect is_allowed("mori", :head, db => db.people.remove("abe"))
   expect not is_allowed("mori", :head, db => db.people.remove(each("mori", "sato", "ito")))
+}
+
+fn reword(edit db: State, at: Size) {
+  _ = db.commendations.update("steel", saved => saved.diagram.reword(at, "Reworded."))
+}
+
+fn retitle(edit db: State) {
+  _ = db.commendations.update("steel", saved => { saved.title = "Iron" })
+}
+
+test "only its writer rewords something" {
+  expect is_allowed("mori", db => retitle(edit db)) and is_allowed("mori", db => reword(edit db, 0))
+  expect is_allowed("sato", db => reword(edit db, 1))
+  expect not is_allowed("sato", :admin, db => retitle(edit db))
+  expect not is_allowed("sato", :admin, db => reword(edit db, 0))
+  expect not is_allowed(each("mori", "ito"), :admin, db => reword(edit db, 1))
+}
+
+test "only its head withdraws a commendation, within a week and before any pass" {
+  expect is_allowed("mori", later: 168h, db => db.commendations.remove("coffee"))
+  expect not is_allowed("mori", later: 168h + 1ms, db => db.commendations.remove("coffee"))
+  expect not is_allowed("mori", db => db.commendations.remove("steel"))
+  expect not is_allowed("sato", :admin, db => db.commendations.remove("coffee"))
 }

@@ -5,6 +5,7 @@ import ../../src/account
 import ../../src/reading { Commendation }
 import ./certificate { Certificate }
 import ./diagram { Diagram }
+import ./head_actions { HeadActions }
 import ./layout { Shell }
 import ./notes { Notes }
 import ./pass_form { PassForm, Plan }
@@ -43,9 +44,10 @@ view CommendationScreen(id: Text) at "/commendations/{id}" in Shell {
             <p class="alert">{translate("You've passed on all of your points.")}</p>
           }
         }
+        if @commendation.head.id == @me.colleague.id { <HeadActions commendation={@commendation}/> }
         <Holdings commendation={@commendation}/>
       </aside>
-      <Notes commendation={@commendation}/>
+      <Notes commendation={@commendation} reader_id={@me.colleague.id}/>
     </div>
   </main>
 }

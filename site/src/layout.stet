@@ -86,3 +86,10 @@ pub view Field(label: Str, ...input) {<div><label>{label} <input .../></label></
 pub view Figure(label: Str, amount: Int) {
   <div><dt>{label}</dt><dd>{locale.number(amount)}</dd></div>
 }
+
+pub view SaveOrCancel(on.cancel) {
+  <footer>
+    <button type="button" on.click={on.cancel()}>{translate("Cancel")}</button>
+    <button class="primary">{translate("Save")}</button>
+  </footer>
+}

@@ -1,0 +1,102 @@
+// Scenes in which people reword what they wrote, or withdraw a commendation.
+import calls { Edit }
+import test_tabs { css, in_row }
+import server/scenarios { becomes_true, wait }
+import ./account { joined, own_id, signed_in }
+import ./commendations { commend, Wording }
+import ./diagram { Note }
+import ./main { play }
+import ./office { open_office }
+import ./passes { holdings, pass }
+
+with scenarios, test_tabs
+
+test "a head rewords a commendation, and its points stay where they are" {
+  play(() => {
+    office = open_office()
+    tab = office.mori.open_tab("/commendations/{office.coffee_id}")
+    tab.click("Reword")
+    tab.type("What it's for", "First coffee contract in Peru")
+    tab.type("Your words to them", "Three years of visits.")
+    tab.click("Save")
+    expect tab.texts(css("h1")) == ["First coffee contract in Peru"]
+    expect tab.is_visible("Three years of visits.") and not tab.is_visible("Withdraw")
+    expect holdings(office.mori, office.coffee_id)
+      == ["Yuki Tanaka 70", "Haruka Ito 22", "Kenji Sato 8"]
+  })
+}
+
+test "a giver rewords their own note, and is offered no other" {
+  play(() => {
+    office = open_office()
+    tab = office.ito.open_tab("/commendations/{office.steel_id}")
+    expect tab.count("Reword") == 1
+    tab.click(in_row("15 points", "Reword"))
+    tab.type("Your note", "It was snow, not rain.")
+    tab.click("Save")
+    expect tab.texts(css(".note .written"))[2] == "It was snow, not rain."
+  })
+}
+
+test "nobody else can reword or withdraw, not even an admin" {
+  play(() => {
+    office = open_office()
+    id = commend(office.mori, office.sato)
+    wording = Wording { title: "Steel order", note: "Well done." }
+    for other in [signed_in("admin"), copy office.sato] {
+      rewording = Server.commendations.reword(id, Edit.of(wording, wording))
+      expect other.send(rewording) fails e and e.kind is :forbidden
+      expect other.send(Server.commendations.withdraw(id)) fails e and e.kind is :forbidden
+    }
+
+    office.sato.send(pass(id, office.ito, 10))
+    change = Edit<Note>.of("Thanks.", "Thanks a lot.")
+    rewording = Server.passes.reword(id, own_id(office.ito), change)
+    expect office.ito.send(rewording) fails e and e.kind is :forbidden
+    expect office.mori.send(rewording) fails e and e.kind is :forbidden
+    _ = office.sato.send(rewording)
+    expect office.sato.send(rewording) fails e and e.code == "changed_elsewhere"
+  })
+}
+
+test "a head withdraws a mistake, and its recipient's screen says that it's gone" {
+  play(() => {
+    (head, sato) = (signed_in("admin"), joined("sato"))
+    address = "/commendations/{commend(head, sato)}"
+    (tab, satos_tab) = (head.open_tab(address), sato.open_tab(address))
+    tab.click("Withdraw")
+    tab.click("Withdraw it")
+    expect tab.address() == "/" and tab.is_visible("The commendation has been withdrawn.")
+    expect tab.count(css("article")) == 0
+    expect becomes_true(2s, () => satos_tab.has_text(css("h1"), "It may have been withdrawn."))
+  })
+}
+
+test "a withdrawal is refused if points are passed on while the head is being asked" {
+  play(() => {
+    (head, sato, ito) = (signed_in("admin"), joined("sato"), joined("ito"))
+    id = commend(head, sato)
+    tab = head.open_tab("/commendations/{id}")
+    tab.click("Withdraw")
+    tab.set_network(:late_request(2s))
+    tab.click("Withdraw it")
+    sato.send(pass(id, ito, 10))
+    wait(3s)
+    expect tab.has_text(css("body"), "Some of its points have been passed on")
+    expect holdings(ito, id) == ["sato 90", "ito 10"]
+  })
+}
+
+test "after a week a commendation can't be withdrawn, but can still be passed on" {
+  play(() => {
+    (head, sato, ito) = (signed_in("admin"), joined("sato"), joined("ito"))
+    id = commend(head, sato)
+    wait(167h)
+    expect head.send(Server.commendations.may_withdraw(id))
+    wait(2h)
+    expect not head.send(Server.commendations.may_withdraw(id))
+    expect head.send(Server.commendations.withdraw(id)) fails e
+      and e.message == "It was posted over a week ago, so it can't be withdrawn."
+    sato.send(pass(id, ito, 10))
+  })
+}
