@@ -3,12 +3,13 @@ import server/access_test { Customer }
 import server/scenarios { TestClient, anonymous }
 import server/two_worlds
 import ./account { joined, own_id, signed_in }
-import ./commendations { commend }
+import ./commendations { commend, Wording }
 import ./diagram { Note }
 import ./directory { Profile }
 import ./main { play }
 import ./passes { pass }
 import ./people { invited }
+import ./state { Title }
 
 // This fails if a user can see or change what's another's, or use what's only for staff. It finds
 // each export by itself. What the whole company is meant to see is listed as `:shared`.
@@ -58,26 +59,32 @@ const only_for_admins = """
 fn set_up_users(name: Str) -> Customer {
   (user, signed_out, admin) = (joined(name), joined("old-{name}"), signed_in("admin"))
   expect signed_out.post("/_calls/sign_out", "").status() == 204
-  ((clerk, _), (leaver, leaver_id)) =
-    (invited("clerk-{name}", :head), invited("left-{name}", :head))
+  ((head, _), (leaver, leaver_id)) = (invited("head-{name}", :head), invited("left-{name}", :head))
   correct_own_name(user, name)
   correct_own_name(leaver, "left-{name}")
-  id = commend(clerk, user, "Order for {name}")
+  id = commend(head, user, "Order for {name}")
   user.send(pass(id, leaver, 10, "Papers for {name}"))
   thanks = Edit.of(Note.of("Papers for {name}") else never, "Invoice for {name}")
   _ = user.send(Server.passes.reword(id, leaver_id, thanks))
-  _ = commend(clerk, user, "Mistake about {name}")
+  correct_mistakes(head, user, "Mistake about {name}")
   Customer {
     people: [user],
-    staff: [copy admin, copy clerk],  // They may see every user's data.
+    staff: [copy admin, copy head],  // They may see every user's data.
     staff_only: [
       "/_calls/people/*", "/_calls/commendations/post", "/_calls/commendations/possible_recipients",
     ],
-    refused: [(signed_out, "/_calls/account/me"), (clerk, only_for_admins)],
+    refused: [(signed_out, "/_calls/account/me"), (head, only_for_admins)],
     leavers: [(leaver, admin.new_call(Server.people.set_disabled(leaver_id, true)))],
   }
 }
 
 fn correct_own_name(user: TestClient, name: Str) {
   _ = user.send(Server.directory.correct(own_id(user), Edit.of(Profile { name }, Profile { name })))
+}
+
+fn correct_mistakes(head: TestClient, recipient: TestClient, title: Title) {
+  (reworded, withdrawn) = (commend(head, recipient, title), commend(head, recipient, title))
+  wording = Wording { title, note: "Well done." }
+  _ = head.send(Server.commendations.reword(reworded, Edit.of(wording, wording)))
+  head.send(Server.commendations.withdraw(withdrawn))
 }
