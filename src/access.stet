@@ -1,7 +1,7 @@
 // Who may do what. Queries and mutations get their rows from these functions, and don't test the
 // user themselves. Everyone who is signed in may read every commendation.
 import calls
-import server/backend { User }
+import server/backend { Staff, User }
 import ./roles { Role }
 import ./state { Commendation, Person, State, time_to_withdraw }
 
@@ -34,9 +34,9 @@ pub fn commendation(db: State, id: Str) -> Commendation {
     else fail calls.not_found("There's no such commendation. It may have been withdrawn.")
 }
 
-pub fn own_commendation(db: State, user: User, id: Str) -> Commendation {
+pub fn own_commendation(db: State, head: Staff, id: Str) -> Commendation {
   found = commendation(db, id)
-  if found.diagram.head_id != user.id {
+  if found.diagram.head_id != head.id {
     fail calls.forbidden("Only the head who posted a commendation can change it.")
   }
 
@@ -44,8 +44,8 @@ pub fn own_commendation(db: State, user: User, id: Str) -> Commendation {
 }
 
 // The page asks this too, so it offers a withdrawal just when the server would allow one.
-pub fn check_may_withdraw(db: State, user: User, id: Str, now: Moment) {
-  Commendation { diagram, .. } = own_commendation(db, user, id)
+pub fn check_may_withdraw(db: State, head: Staff, id: Str, now: Moment) {
+  Commendation { diagram, .. } = own_commendation(db, head, id)
   if diagram.is_passed_on() {
     fail calls.invalid("Some of its points have been passed on, so it can't be withdrawn.")
   }

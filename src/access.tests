@@ -70,9 +70,7 @@ fn set_up_users(name: Str) -> Customer {
   Customer {
     people: [user],
     staff: [copy admin, copy head],  // They may see every user's data.
-    staff_only: [
-      "/_calls/people/*", "/_calls/commendations/post", "/_calls/commendations/possible_recipients",
-    ],
+    staff_only: ["/_calls/people/*", "/_calls/commendations/*"],
     refused: [(signed_out, "/_calls/account/me"), (head, only_for_admins)],
     leavers: [(leaver, admin.new_call(Server.people.set_disabled(leaver_id, true)))],
   }

@@ -4,17 +4,18 @@ import server/backend { Password, Session, User }
 import ../share/joining { anyone_may_join }
 import ./access
 import ./account_mail
-import ./directory { Colleague }
+import ./directory { Profile }
 import ./state { database, Person, State }
 
 pub type UserName = state.UserName
 
 // Who is signed in, and what the page should offer them.
-pub data Me { colleague: Colleague, is_head: Bool, is_admin: Bool }
+pub data Me { id: Text, profile: Profile, is_head: Bool, is_admin: Bool }
 
 export query me(user: User, db: State) -> Me {
   Me {
-    colleague: directory.colleague(db, user.id),
+    id: user.id,
+    profile: Profile(access.person(db, user.id)),
     is_head: access.is_head(user),
     is_admin: access.is_admin(user),
   }

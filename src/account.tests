@@ -34,7 +34,7 @@ pub fn signed_in(name: Str) -> TestClient {
   as_user(name).with_login(anonymous().post_call(signing_in))
 }
 
-pub fn own_id(user: TestClient) -> Text { copy user.send(Server.account.me()).colleague.id }
+pub fn own_id(user: TestClient) -> Text { copy user.send(Server.account.me()).id }
 
 pub fn join_by_form(tab: BrowserTab, name: Str) {
   if not anyone_may_join {

@@ -1,6 +1,6 @@
 // What a department head does with a commendation.
 import calls { Edit }
-import server/backend { Now, Staff, Tx, User }
+import server/backend { Now, Staff, Tx }
 import ./access
 import ./diagram { Diagram, Note }
 import ./directory { Colleague }
@@ -31,8 +31,8 @@ export mutation post(
 
 pub data Wording { title: Title, note: Note }
 
-export mutation reword(user: User, edit db: State, id: Text, change: Edit<Wording>) -> Wording {
-  var saved = access.own_commendation(db, user, id)
+export mutation reword(head: Staff, edit db: State, id: Text, change: Edit<Wording>) -> Wording {
+  var saved = access.own_commendation(db, head, id)
   wording = change.over(Wording { title: saved.title, note: saved.diagram.recipient().note })
   saved.title = wording.title
   saved.diagram.reword(0, wording.note)
@@ -40,13 +40,13 @@ export mutation reword(user: User, edit db: State, id: Text, change: Edit<Wordin
   wording
 }
 
-export query may_withdraw(user: User, db: State, now: Now, id: Text) -> Bool {
-  access.check_may_withdraw(db, user, id, now) catch _ { return false }
+export query may_withdraw(head: Staff, db: State, now: Now, id: Text) -> Bool {
+  access.check_may_withdraw(db, head, id, now) catch _ { return false }
   true
 }
 
 // This is for a commendation that went to the wrong person.
-export mutation withdraw(user: User, edit db: State, edit tx: Tx, id: Text) {
-  access.check_may_withdraw(db, user, id, tx.now)
+export mutation withdraw(head: Staff, edit db: State, edit tx: Tx, id: Text) {
+  access.check_may_withdraw(db, head, id, tx.now)
   db.commendations.remove(id)
 }

@@ -1,3 +1,4 @@
+import test_tabs { css }
 import server/scenarios { anonymous }
 import ./account { signed_in }
 import ./commendations
@@ -17,7 +18,7 @@ test "people correct their own entry, and only a head corrects another's" with s
     expect mori.send(Server.directory.correct(sato_id, Edit.of(first, third))) fails e
       and e.code == "changed_elsewhere"
     _ = mori.send(Server.directory.correct(sato_id, Edit.of(second, third)))
-    expect sato.send(Server.account.me()).colleague.department == "Foods"
+    expect sato.send(Server.account.me()).profile.department == "Foods"
   })
 }
 
@@ -56,5 +57,18 @@ test "two people in one department can't have the same name" with scenarios {
     admin.send(Server.people.invite(first, "sato@example.com", :member))
     namesake = Profile { ..first, department: "Foods" }
     admin.send(Server.people.invite(namesake, "sato2@example.com", :member))
+  })
+}
+
+test "someone corrects their own name in Settings" with scenarios, test_tabs {
+  play(() => {
+    tab = invited("sato").0.open_tab("/")
+    expect not tab.is_visible("People")
+    tab.click("Your account")
+    tab.click("Settings")
+    tab.click("Edit details")
+    tab.type("Name", "Kenji Sato")
+    tab.click("Save")
+    expect tab.texts(css("main h2")) == ["Kenji Sato"]
   })
 }

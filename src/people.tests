@@ -1,5 +1,5 @@
-import test_tabs { open_tab }
-import server/scenarios { TestClient, anonymous, checkpoint }
+import test_tabs { css, role }
+import server/scenarios { TestClient, anonymous, checkpoint, wait }
 import ./account { mailed_code, signed_in }
 import ./main { play }
 import ./people
@@ -24,17 +24,21 @@ test "an admin invites someone as a head, demotes them, and disables them"
   play(() => {
     (office, since) = (signed_in("admin").open_tab("/"), checkpoint())
     office.click("People")
+    office.click("Invite someone")
     office.type("Their name", "ann")
     office.type("Their email", "ann@example.com")
-    office.type("Their role", "head")
+    office.type("Their role", "Department head")
     office.click("Invite")
     anonymous().send(Server.reset.set_password(mailed_code("ann", since), "a-password"))
 
     ann = signed_in("ann")
     expect ann.send(Server.people.list()).size == 2
-    office.click("Make ann@example.com member")
+    office.click("Actions for ann@example.com")
+    office.click("Change role to: Colleague")
     expect ann.send(Server.people.list()) fails e and e.kind is :forbidden
-    office.click("Disable ann@example.com")
+    office.click("Actions for ann@example.com")
+    office.click("Mark as having left")
+    office.click("They've left")
     expect ann.send(Server.people.list()) fails e and e.kind is :signed_out
   })
 }
@@ -56,5 +60,35 @@ test "an admin can disable another, even the first, but not themselves" with sce
     ann.send(Server.people.set_disabled(id_of(ann, "admin"), true))
     expect first.send(Server.people.list()) fails e and e.kind is :signed_out
     expect ann.send(Server.people.set_disabled(ann_id, true)) fails e and e.kind is :forbidden
+  })
+}
+
+test "a head corrects, resends and deletes an invitation" with scenarios, test_tabs {
+  play(() => {
+    mori = invited("mori", :head).0
+    mori.send(Server.people.invite(Profile { name: "ito" }, "ito@example.com", :member))
+    tab = mori.open_tab("/people")
+    tab.click("Actions for ito@example.com")
+    tab.click("Edit details")
+    tab.type("Department", "Shipping")
+    tab.click("Save")
+    expect tab.texts(css("tbody tr")) == [
+      "Admin admin@example.com Administrator Active",
+      "ito Shipping ito@example.com Colleague Invited",
+      "mori mori@example.com Department head Active",
+    ]
+
+    wait(1h)
+    since = checkpoint()
+    tab.click("Actions for ito@example.com")
+    tab.click("Send the invitation again")
+    code = mailed_code("ito", since)
+    tab.click("Actions for ito@example.com")
+    tab.click("Delete the invitation")
+    expect tab.count(css("tbody tr")) == 2
+    expect anonymous().send(Server.reset.set_password(code, "a-password")) fails _
+
+    tab.click("Actions for admin@example.com")
+    expect tab.texts(role(:menuitem)) == ["Edit details"]
   })
 }

@@ -17,7 +17,7 @@ view ColleagueScreen(id: Text) at "/colleagues/{id}" in Shell {
   live record = await Server.totals.record_of(id)
   live me = await Server.account.me()
   live standing = @record.standing
-  live is_own = id == @me.colleague.id
+  live is_own = id == @me.id
 
   <title>{@standing.person.name}</title>
   <main class="flow">

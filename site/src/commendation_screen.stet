@@ -15,7 +15,7 @@ view CommendationScreen(id: Text) at "/commendations/{id}" in Shell {
   live commendation = await Server.reading.one(id)
   live me = await Server.account.me()
   var plan = Plan {}
-  live own_branch = @commendation.branches.find_where(it => it.person.id == @me.colleague.id)
+  live own_branch = @commendation.branches.find_where(it => it.person.id == @me.id)
   live preview = if @own_branch is some(giver) { @plan.preview(@commendation, giver) } else { none }
 
   <title>{@commendation.title}</title>
@@ -44,10 +44,12 @@ view CommendationScreen(id: Text) at "/commendations/{id}" in Shell {
             <p class="alert">{translate("You've passed on all of your points.")}</p>
           }
         }
-        if @commendation.head.id == @me.colleague.id { <HeadActions commendation={@commendation}/> }
+        if @me.is_head and @commendation.head.id == @me.id {
+          <HeadActions commendation={@commendation}/>
+        }
         <Holdings commendation={@commendation}/>
       </aside>
-      <Notes commendation={@commendation} reader_id={@me.colleague.id}/>
+      <Notes commendation={@commendation} reader_id={@me.id}/>
     </div>
   </main>
 }

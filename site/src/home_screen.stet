@@ -38,7 +38,7 @@ view HomeScreen(edit search: Text = "", edit before: Text? = none) at "/" in She
           on.input={@before = none}
         />
         for commendation in @feed.commendations {
-          <CommendationCard commendation={commendation} reader_id={@me.colleague.id}/>
+          <CommendationCard commendation={commendation} reader_id={@me.id}/>
         }
         if @feed.commendations.is_empty() { <EmptyFeed is_search={not @search.is_empty()}/> }
         <nav class="row">

@@ -41,7 +41,7 @@ pub view Shell(children: view()) in Layout {
       <nav>
         <NavLink to="/"><Icon name={icons.award}/>{translate("Commendations")}</NavLink>
         <NavLink to="/totals"><Icon name={icons.chart_bar}/>{translate("Totals")}</NavLink>
-        <NavLink to="/colleagues/{@me.colleague.id}">
+        <NavLink to="/colleagues/{@me.id}">
           <Icon name={icons.heart_handshake}/>
           {translate("Your thanks")}
         </NavLink>
@@ -70,8 +70,8 @@ view NavLink(to: Href, children: view()) {
 view AccountMenu(me: Me) {
   <menus.Menu class="ghost" aria-label={translate("Your account")}>
     view label() {
-      <Avatar name={me.colleague.name}/>
-      <span class="wide-only">{me.colleague.name}</span>
+      <Avatar name={me.profile.name}/>
+      <span class="wide-only">{me.profile.name}</span>
     }
     <menus.MenuLink href="/account">{translate("Settings")}</menus.MenuLink>
     <menus.MenuItem on.click={Server.sign_out("/")}>{translate("Sign out")}</menus.MenuItem>

@@ -1,79 +1,144 @@
-// The staff's list of accounts. For anyone else the query is refused, and they get the error page.
+// The list of accounts, for heads and admins. Anyone else gets the error page.
+import icons { Icon }
+import messages { translate }
+import extra/data_table { Column, DataTable, FilterOption }
+import widgets/dialog
+import widgets/menus
+import widgets/toasts
 import ../../src/account
 import ../../src/people { Account }
 import ../../src/roles { Role }
-import ./layout { Field, Shell }
+import ./layout { Shell }
+import ./people_forms { InviteDialog, ProfileDialog, role_text }
+
+table Say                 | text: Literal? {
+  actions_for(name: Text) | `Actions for {name}`
+  has_left(name: Text)    | `Has {name} left the company?`
+  make(role: Text)        | `Change role to: {role}`
+}
+
+Say is translated
 
 view PeopleScreen() at "/people" in Shell {
   live everyone = await Server.people.list()
   live me = await Server.account.me()
+  live table = data_table.table(@everyone, it => it.id, columns(), default_sort: "profile.name")
+  var is_inviting = false
+  var editing_id: Text? = none
 
-  <title>"People"</title>
+  <title>{translate("People")}</title>
   <main class="flow">
-    <h1>"People"</h1>
-    <ul class="list">
-      for person in @everyone { <PersonRow person={person} is_admin={@me.is_admin}/> }
-    </ul>
-    <h2>"Invite someone"</h2>
-    <form
-      class="card"
-      on.submit={
-        await Server.people.invite(form)
-        form.reset()
+    <header>
+      <hgroup>
+        <h1>{translate("People")}</h1>
+        <p>
+          {translate("Invite the clerks too. Someone can be thanked as soon as they're invited.")}
+        </p>
+      </hgroup>
+      <button class="primary" on.click={@is_inviting = true}>
+        <Icon name={icons.user_plus}/>
+        {translate("Invite someone")}
+      </button>
+    </header>
+    <DataTable table={@table} label={translate("People")}>
+      view cell(person, field) {
+        match field {
+          "profile.name" => <a class="person" href="/colleagues/{person.id}">
+            {person.profile.name}
+          </a>
+          "role" => "{role_text(person.role)}"
+          "status" => <Status person={person}/>
+          "actions" => <Actions
+            person={person}
+            is_admin={@me.is_admin}
+            on.edit={@editing_id = person.id}
+          />
+          else => "{@table.cell_text(person, field)}"
+        }
       }
-    >
-      <Field label="Their name" name="name" required autocomplete="off"/>
-      <Field label="Their department" name="department" autocomplete="off"/>
-      <Field label="Their email" name="email" type="email" required autocomplete="off"/>
-      <label>
-        "Their role"
-        <select name="role">
-          for role in Role.all.filter(it => @me.is_admin or it is :member) key role {
-            <option value={role}>{role.name}</option>
-          }
-        </select>
-      </label>
-      if @me.is_admin {
-        <p class="muted">"An admin can demote or disable any other admin, including you."</p>
-      }
-      <button class="primary">"Invite"</button>
-    </form>
+    </DataTable>
+    if @is_inviting {
+      <InviteDialog is_admin={@me.is_admin} on.close={@is_inviting = false}/>
+    }
+    if @everyone.first_where(it => @editing_id == it.id) is some(person) {
+      <ProfileDialog
+        key={person.id}
+        id={person.id}
+        profile={person.profile}
+        on.close={@editing_id = none}
+      />
+    }
   </main>
 }
 
-view PersonRow(person: Account, is_admin: Bool) {
-  <li tabindex="-1">
-    <div>
-      "{person.profile.name} ({person.email})"
-      <small>
-        {person.role.name}
-        if person.is_invited { ", invited" }
-      </small>
-    </div>
-    if person.may_change {
-      for role in Role.all.filter(it => is_admin and it != person.role) key role {
-        <button
-          aria-label="Make {person.email} {role.name}"
-          on.click={await Server.people.set_role(person.id, role)}
-        >
-          "Make {role.name}"
-        </button>
-      }
-      verb = if person.is_disabled { "Enable" } else { "Disable" }
-      <button
-        aria-label="{verb} {person.email}"
-        on.click={await Server.people.set_disabled(person.id, not person.is_disabled)}
-      >
-        {verb}
-      </button>
-      if person.is_invited {
-        <button
-          aria-label="Delete {person.email}"
-          on.click={await Server.people.withdraw(person.id)}
-        >
-          "Delete"
-        </button>
-      }
-    }
-  </li>
+fn columns() -> List<Column> {
+  roles = Role.all.map(role => FilterOption { value: role.name, label: role_text(role) })
+  [
+    data_table.column("profile.name", translate("Name")),
+    data_table.column("profile.department", translate("Department"), filter: true),
+    data_table.column("email", translate("Email")),
+    data_table.column("role", translate("Role"), options: roles),
+    data_table.column("status", translate("Status"), has_data: false),
+    data_table.actions_column(translate("Actions")),
+  ]
+}
+
+view Status(person: Account) {
+  if person.is_disabled {
+    <span class="status">{translate("Has left")}</span>
+  } else if person.is_invited {
+    <span class="status warning">{translate("Invited")}</span>
+  } else {
+    <span class="status success">{translate("Active")}</span>
+  }
+}
+
+view Actions(person: Account, is_admin: Bool, on.edit) {
+  <menus.Menu class="ghost icon" aria-label={say(:actions_for(person.email))}>
+    view label() { <Icon name={icons.ellipsis}/> }
+    <menus.MenuItem on.click={on.edit()}>{translate("Edit details")}</menus.MenuItem>
+    if person.may_change { <AccountActions person={person} is_admin={is_admin}/> }
+  </menus.Menu>
+}
+
+view AccountActions(person: Account, is_admin: Bool) {
+  for role in Role.all if is_admin and role != person.role {
+    <menus.MenuItem on.click={await Server.people.set_role(person.id, role)}>
+      {say(:make(role_text(role)))}
+    </menus.MenuItem>
+  }
+  if person.is_invited and not person.is_disabled {
+    <menus.MenuItem on.click={await invite_again(person)}>
+      {translate("Send the invitation again")}
+    </menus.MenuItem>
+    <menus.MenuItem on.click={await Server.people.withdraw(person.id)}>
+      {translate("Delete the invitation")}
+    </menus.MenuItem>
+  }
+  if person.is_disabled {
+    <menus.MenuItem on.click={await Server.people.set_disabled(person.id, false)}>
+      {translate("Let them back in")}
+    </menus.MenuItem>
+  } else {
+    <menus.MenuItem on.click={await mark_as_left(person)}>
+      {translate("Mark as having left")}
+    </menus.MenuItem>
+  }
+}
+
+fn invite_again(person: Account) {
+  await Server.people.invite(person.profile, person.email, person.role)
+  toasts.show(translate("The invitation is on its way."), kind: :success)
+}
+
+fn mark_as_left(person: Account) {
+  is_sure = await dialog.confirm(
+    say(:has_left(person.profile.name)),
+    detail: translate(
+      "They'll be signed out and get no more points, but keep those that they have."
+    ),
+    accept: translate("They've left"),
+    is_destructive: true,
+  )
+  if is_sure { await Server.people.set_disabled(person.id, true) }
 }
