@@ -36,5 +36,6 @@ The brief leaves these open. Each says what the app does until the owner decides
 - Someone who has left can't sign in, and keeps their place in the diagrams and the totals.
 - Two people can't have both the same name and the same department, since that's how they're chosen.
 - Every pass has a note.
+- Whoever is given points gets an email, in Japanese and English, with the giver's words.
 - Dates are Japan's, wherever the reader is.
 - Totals are for all time, a fiscal year or half of one. A fiscal year starts on April 1 in Japan's time, and points count in the period when their commendation was posted.

@@ -5,6 +5,7 @@ import ./access
 import ./diagram { Diagram, Note }
 import ./directory { Colleague }
 import ./state { Commendation, State, Title }
+import ./thanks_mail
 
 export query possible_recipients(head: Staff, db: State) -> List<Colleague> {
   directory.current_colleagues(db).filter(person => person.id != head.id)
@@ -26,6 +27,7 @@ export mutation post(
 
   id = tx.new_id()
   db.commendations.insert(id, Commendation { title, diagram })
+  thanks_mail.queue(edit tx, id, person_id)
   id
 }
 

@@ -4,6 +4,7 @@ import server/backend { Tx, User }
 import ./access
 import ./diagram { Refusal }
 import ./state { State }
+import ./thanks_mail
 
 pub type Note = diagram.Note
 pub type Points = diagram.Points
@@ -24,6 +25,7 @@ export mutation pass_on(
   }
 
   db.commendations.put(id, commendation)
+  thanks_mail.queue(edit tx, id, person_id)
 }
 
 fn explain(refusal: Refusal) -> CallError {

@@ -10,6 +10,7 @@ import ./people
 import ./reading
 import ./reset
 import ./state { database }
+import ./thanks_mail
 import ./totals
 
 // To keep one user from filling the server, add `calls_per_tenant` (`stet doc OVERLOAD`).
@@ -32,6 +33,7 @@ pub fn add(edit router: backend.Router) {
   backend.add_sign_out(edit router, database)
   router.background(() => account_mail.send_codes(database))
   router.background(() => account_mail.send_links(database))
+  router.background(() => thanks_mail.send_queued())
 }
 
 // Says who sent each request.

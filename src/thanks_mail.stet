@@ -1,0 +1,71 @@
+// Tells people by email that points have reached them, since a clerk may have no other reason to
+// open the app.
+import json { Json }
+import smtp
+import server/backend { Tx }
+import server/jobs
+import server/mail
+import ./directory { colleague }
+import ./mail_settings { Mailer }
+import ./state { database }
+
+data Thanked { commendation_id: Text, person_id: Text }
+Thanked is Json { is_saved = true }
+
+data ThanksMails {}
+
+ThanksMails is jobs.Queue {
+  name = "thanks_mails"
+  Value = Thanked
+}
+
+// Call this in the change that gives them the points.
+pub fn queue(edit tx: Tx, commendation_id: Str, person_id: Str) {
+  ThanksMails {}.add(edit tx, person_id, Thanked { commendation_id, person_id })
+}
+
+// Runs until the server stops. `account_mail.send_links` logs what's wrong with the settings.
+pub fn send_queued() {
+  (mailer, site_url) = (mail_settings.mailer(), mail_settings.site_url()) catch _ { return }
+  ThanksMails {}.run_calls(database, :one_peer, job => send(mailer, site_url, job.value))
+}
+
+// If this fails, it's called again later. By then the commendation may have been withdrawn, or the
+// person may have left.
+fn send(mailer: Mailer, site_url: Href, thanked: Thanked) {
+  text = letter(site_url, thanked.commendation_id, thanked.person_id) else return
+  member = database.members().get(thanked.person_id) else return
+  if member.disabled { return }
+
+  address = smtp.Address.parse_international(member.name) else return
+  message = smtp.Mail {
+    sender: smtp.Mailbox { name: "Pass the Thanks Along", address: mailer.sender },
+    to: [smtp.Mailbox { name: "", address }],
+    subject: "感謝のポイントが届きました / You've been thanked",
+    text,
+  }
+
+  with mail.Transport = mailer.relay { jobs.require_sent(mail.try_send("", message)) }
+}
+
+// The server doesn't know which language the reader prefers, so this has both.
+fn letter(site_url: Href, commendation_id: Str, person_id: Str) -> Text? {
+  db = database.state()
+  commendation = try db.commendations.get(commendation_id)
+  share = commendation.diagram.shares[try commendation.diagram.position_of(person_id)]
+  giver = colleague(db, share.giver_id)
+  link: Href = "{site_url}/commendations/{commendation_id}"
+  """
+    {giver.name}さんから{share.received}ポイントが届きました。
+    {giver.name} gave you {share.received.with_noun("point", "points")}.
+
+    {commendation.title}
+
+    {share.note}
+
+    支えてくれた方がいれば、ポイントを分けられます。
+    If someone helped you, you can pass some on.
+    {link}
+
+    """
+}
