@@ -16,6 +16,8 @@
 }
 
 h1, h2, h3 { overflow-wrap: anywhere }
+main.narrow > form { width: 100%; max-width: none }
+form.card > footer { margin-block-start: 0 }
 .stats { padding-block: 0.5rem 1rem }
 .brand { display: flex; gap: 0.6rem; align-items: center; color: inherit; text-decoration: none }
 .brand { font: 700 1.1rem var(--font-heading) }
@@ -28,6 +30,7 @@ h1, h2, h3 { overflow-wrap: anywhere }
 .badge.gold { background: var(--gold-wash); color: var(--gold-text); box-shadow: inset 0 0 0 1px var(--gold) }
 tr:has(.only-through-others) { --row-background: var(--gold-wash) }
 
+.sign-in h2 { font: 700 1.5rem var(--font-heading) }
 .sign-in { width: 100%; max-width: 24rem; margin-inline: auto }
 .signed-out { visibility: hidden }
 .sign-in-again { width: 26rem; border: 0; background: none; box-shadow: none }

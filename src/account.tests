@@ -1,8 +1,9 @@
 // Scenes get their users from `joined`, `signed_in` and `join_by_form`, and from people.tests.
-import test_tabs { BrowserTab, open_tab }
+import test_tabs { BrowserTab, css, open_tab }
 import server/scenarios {
   Checkpoint, Reply, TestClient, anonymous, as_user, becomes_true, checkpoint, last_as_reply,
 }
+import ./commendations { commend }
 import ./main { play }
 import ./people { invited }
 
@@ -80,5 +81,19 @@ test "nobody joins without the code that was mailed to their address" with scena
     refusal = if anyone_may_join { "That code is wrong" } else { "You need an invitation" }
     expect post_join("bo", code).contains(refusal)
     expect anonymous().send(Server.account.sign_in("bo@example.com", "a-password")) fails _
+  })
+}
+
+test "a visitor sees an example, and signing in opens the link they came by"
+    with scenarios, test_tabs {
+  play(() => {
+    id = commend(signed_in("admin"), joined("ann"), "A secret deal")
+    tab = open_tab("/commendations/{id}")
+    expect tab.count(css(".diagram")) == 1 and not tab.screen().contains("A secret deal")
+    sign_in_by_form(tab, "ann", "a-password")
+    expect tab.texts(css("h1")) == ["A secret deal"]
+    tab.click("Your account")
+    tab.click("Sign out")
+    expect tab.is_visible("Sign in") and not tab.screen().contains("A secret deal")
   })
 }

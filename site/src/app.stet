@@ -1,8 +1,8 @@
 // The page. Each screen is a view with an address. To add one, write it in a file of its own and
 // import that file here.
 import calls { CallError }
-import site
-import ./layout { Doorstep }
+import messages { translate }
+import ./layout { Brand, Layout }
 import ./account_screen
 import ./colleague_screen
 import ./commend_screen
@@ -10,20 +10,20 @@ import ./commendation_screen
 import ./home_screen
 import ./people_screen
 import ./reset_screens
-import ./sign_in { SignInForm }
 import ./totals_screen
-
-// The page's settings, which an ordinary app leaves as they are.
-const config = site.Config {}
+import ./welcome { Welcome }
 
 // This takes a screen's place if there's no such address, or if a query that the screen awaits is
 // refused.
-view ErrorPage(error: CallError) at else in Doorstep {
+view ErrorPage(error: CallError) at else in Layout {
   // If a session has just ended, the layout is already offering a sign-in.
   if error.kind is :signed_out and not Server.session_ended {
-    <SignInForm/>
+    <Welcome/>
   } else {
-    <h1>{error.message}</h1>
-    <a href="/">"Go to the commendations"</a>
+    <main class="flow narrow">
+      <Brand/>
+      <h1>{error.message}</h1>
+      <a href="/">{translate("Go to the commendations")}</a>
+    </main>
   }
 }
