@@ -11,22 +11,19 @@ table Say | text: Literal? {
 
 Say is translated
 
-var direction = direction_for_window()
+var window_width = Window.size().0
 
 task follow_window {
   loop {
     await Window.wait_for(["resize"])
-    @direction = direction_for_window()
+    @window_width = Window.size().0
   }
-}
-
-fn direction_for_window() -> Direction {
-  if Window.size().0 < 640 { :down } else { :across }
 }
 
 // With `has_draft`, the last branch is a pass that hasn't been sent yet.
 pub view Diagram(head: Colleague, branches: List<Branch>, has_draft: Bool = false) {
   live nodes = branches.map(branch => Node { giver: branch.giver, received: branch.received })
+  live direction = tree_layout.best_direction(@nodes, @window_width)
   live layout = Layout(@nodes, @direction)
 
   <svg

@@ -3,7 +3,7 @@
 // `giver` is the position of an earlier node, and is none for the first.
 pub data Node { giver: Size?, received: Int }
 
-// A wide screen has the tree grow to the right. On a phone it grows down, like an outline.
+// A tree grows to the right if there's room. Otherwise it grows down, like an outline.
 pub type Direction = across | down
 
 pub data Point { x: F64, y: F64 }
@@ -30,6 +30,16 @@ pub fn Layout.new(nodes: [Node], direction: Direction) -> Layout {
   match direction {
     :across => across(nodes)
     :down => down(nodes)
+  }
+}
+
+// A tree is shrunk to fit, so one with more columns than these would be too small to read.
+pub fn best_direction(nodes: [Node], window_width: Int) -> Direction {
+  most_columns = if window_width < 640 { 0 } else if window_width < 800 { 3 } else { 4 }
+  if find_spots(nodes, own_rows: 0).all(spot => spot.depth < most_columns) {
+    :across
+  } else {
+    :down
   }
 }
 

@@ -19,6 +19,13 @@ test "on a phone, a card's branches follow it, before its next sibling" {
   expect cards.map(card => card.middle()) == [96.0, 160.0, 352.0, 224.0, 288.0]
 }
 
+test "a tree grows down on a phone, or when it has too many generations to read across" {
+  expect best_direction(sample, 390) == :down and best_direction(sample, 700) == :across
+  four = sample + [Node { giver: 4, received: 2 }]
+  expect best_direction(four, 700) == :down and best_direction(four, 1280) == :across
+  expect best_direction(four + [Node { giver: 5, received: 1 }], 1280) == :down
+}
+
 test "a ribbon is as thick as its points, and leaves beside its siblings" {
   ribbons = Layout(sample, :across).ribbons
   expect ribbons.map(it => it.thickness.to_fixed(1)) == ["36.0", "10.8", "7.2", "3.6", "1.8"]
