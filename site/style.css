@@ -15,6 +15,7 @@
   --vermilion: light-dark(#c23a22, #f2846c);
 }
 
+:lang(ja) :is(h1, h2) { letter-spacing: normal; word-break: auto-phrase }
 h1, h2, h3 { overflow-wrap: anywhere }
 main.narrow > form { width: 100%; max-width: none }
 form.card > footer { margin-block-start: 0 }

@@ -22,7 +22,7 @@ view ErrorPage(error: CallError) at else in Layout {
   } else {
     <main class="flow narrow">
       <Brand/>
-      <h1>{error.message}</h1>
+      <h1>{translate(error.message)}</h1>
       <a href="/">{translate("Go to the commendations")}</a>
     </main>
   }

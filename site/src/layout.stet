@@ -49,7 +49,7 @@ pub view Shell(children: view()) in Layout {
           <NavLink to="/people"><Icon name={icons.users}/>{translate("People")}</NavLink>
         }
       </nav>
-      <div class="row"><AccountMenu me={@me}/></div>
+      <div class="row"><LanguageLink/><AccountMenu me={@me}/></div>
     </header>
     children()
   </div>
@@ -57,6 +57,15 @@ pub view Shell(children: view()) in Layout {
 
 pub view Brand() {
   <a class="brand" href="/"><img src="/logo.svg" alt=""/>{translate("Pass the Thanks Along")}</a>
+}
+
+// Each language is named in itself, so that someone who can't read the page can still find it.
+pub view LanguageLink() {
+  if locale.language() == "ja" {
+    <a class="button ghost" href="?lang=en" lang="en">"English"</a>
+  } else {
+    <a class="button ghost" href="?lang=ja" lang="ja">"日本語"</a>
+  }
 }
 
 view NavLink(to: Href, children: view()) {

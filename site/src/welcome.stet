@@ -3,12 +3,12 @@ import messages { translate }
 import ../../src/directory { Colleague }
 import ../../src/reading { Branch }
 import ./diagram { Diagram }
-import ./layout { Brand }
+import ./layout { Brand, LanguageLink }
 import ./sign_in { SignInForm }
 
 pub view Welcome() {
   <main>
-    <header class="row"><Brand/></header>
+    <header class="row"><Brand/><LanguageLink/></header>
     <hgroup>
       <h1>{translate("No deal is closed alone.")}</h1>
       <p>

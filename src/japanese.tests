@@ -1,0 +1,41 @@
+// Scenes in which the page is in Japanese.
+import test_tabs { css, open_blank_tab, role }
+import server/scenarios { wait }
+import ./main { play }
+import ./office { open_office }
+import ./passes { pass }
+
+with scenarios, test_tabs
+
+test "a Japanese browser gets the page in Japanese, and can switch to English" {
+  play(() => {
+    tab = open_blank_tab()
+    tab.set_language("ja")
+    tab.visit("/")
+    expect tab.title() == "感謝のバトン" and tab.texts(css(".seal text")) == ["森"]
+    tab.click("English")
+    expect tab.is_visible("No deal is closed alone.")
+  })
+}
+
+test "points can be typed in full-width digits, and a refusal is in Japanese" {
+  play(() => {
+    office = open_office()
+    tab = office.tanaka.open_tab("/commendations/{office.coffee_id}")
+    tab.click("日本語")
+    tab.type("贈る相手", "ｏｎｏ")
+    tab.click(role(:option))
+    tab.type("ポイント", "５０")
+    tab.type("してくれたこと", "通関を急いでくれてありがとう。")
+    expect tab.is_visible("手元に20ポイント残ります。")
+    tab.click("感謝をつなぐ")
+    expect tab.is_visible("Daichi Onoさんに50ポイントを贈りますか？")
+
+    office.tanaka.send(pass(office.coffee_id, office.abe, 40))
+    wait(1s)
+    tab.click("贈る")
+    expect tab.is_visible("手元のポイントが30しかないため、贈れませんでした。")
+    tab.visit("/commendations/gone")
+    expect tab.is_visible("この表彰は見つかりません。取り下げられた可能性があります。")
+  })
+}
