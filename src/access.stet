@@ -1,9 +1,11 @@
 // Who may do what. Queries and mutations get their rows from these functions, and don't test the
 // user themselves. Everyone who is signed in may read every commendation.
 import calls
-import server/backend { Staff, User }
+import server/backend { User }
 import ./roles { Role }
-import ./state { Commendation, Person, State, time_to_withdraw }
+import ./state { Commendation, Person, State }
+
+const time_to_withdraw = 24h * 7
 
 pub fn is_head(user: User) -> Bool { user.role >= Role.head.rank() }
 pub fn is_admin(user: User) -> Bool { user.role >= Role.admin.rank() }
@@ -34,9 +36,9 @@ pub fn commendation(db: State, id: Str) -> Commendation {
     else fail calls.not_found("There's no such commendation. It may have been withdrawn.")
 }
 
-pub fn own_commendation(db: State, head: Staff, id: Str) -> Commendation {
+pub fn own_commendation(db: State, head_id: Str, id: Str) -> Commendation {
   found = commendation(db, id)
-  if found.diagram.head_id != head.id {
+  if found.diagram.head_id != head_id {
     fail calls.forbidden("Only the head who posted a commendation can change it.")
   }
 
@@ -44,8 +46,8 @@ pub fn own_commendation(db: State, head: Staff, id: Str) -> Commendation {
 }
 
 // The page asks this too, so it offers a withdrawal just when the server would allow one.
-pub fn check_may_withdraw(db: State, head: Staff, id: Str, now: Moment) {
-  Commendation { diagram, .. } = own_commendation(db, head, id)
+pub fn check_may_withdraw(db: State, head_id: Str, id: Str, now: Moment) {
+  Commendation { diagram, .. } = own_commendation(db, head_id, id)
   if diagram.is_passed_on() {
     fail calls.invalid("Some of its points have been passed on, so it can't be withdrawn.")
   }
@@ -56,11 +58,11 @@ pub fn check_may_withdraw(db: State, head: Staff, id: Str, now: Moment) {
 }
 
 // Returns the position of the share that the user passed to this helper.
-pub fn own_pass(saved: Commendation, user: User, helper_id: Str) -> Size {
+pub fn own_pass(saved: Commendation, giver_id: Str, helper_id: Str) -> Size {
   claim if succeeds { result < saved.diagram.shares.size }
 
   if saved.diagram.position_of(helper_id) is some(at)
-      and saved.diagram.shares[at].giver_id == user.id {
+      and saved.diagram.shares[at].giver_id == giver_id {
     return at
   }
 

@@ -13,7 +13,7 @@ export query possible_recipients(head: Staff, db: State) -> List<Colleague> {
 
 // Returns the new commendation's id.
 export mutation post(
-  _head: Staff,
+  _: Staff,
   edit db: State,
   edit tx: Tx,
   person_id: Text,
@@ -33,8 +33,14 @@ export mutation post(
 
 pub data Wording { title: Title, note: Note }
 
-export mutation reword(head: Staff, edit db: State, id: Text, change: Edit<Wording>) -> Wording {
-  var saved = access.own_commendation(db, head, id)
+export mutation reword(
+  _: Staff,
+  edit db: State,
+  edit tx: Tx,
+  id: Text,
+  change: Edit<Wording>,
+) -> Wording {
+  var saved = access.own_commendation(db, tx.user_id, id)
   wording = change.over(Wording { title: saved.title, note: saved.diagram.recipient().note })
   saved.title = wording.title
   saved.diagram.reword(0, wording.note)
@@ -43,12 +49,12 @@ export mutation reword(head: Staff, edit db: State, id: Text, change: Edit<Wordi
 }
 
 export query may_withdraw(head: Staff, db: State, now: Now, id: Text) -> Bool {
-  access.check_may_withdraw(db, head, id, now) catch _ { return false }
+  access.check_may_withdraw(db, head.id, id, now) catch _ { return false }
   true
 }
 
 // This is for a commendation that went to the wrong person.
-export mutation withdraw(head: Staff, edit db: State, edit tx: Tx, id: Text) {
-  access.check_may_withdraw(db, head, id, tx.now)
+export mutation withdraw(_: Staff, edit db: State, edit tx: Tx, id: Text) {
+  access.check_may_withdraw(db, tx.user_id, id, tx.now)
   db.commendations.remove(id)
 }

@@ -60,6 +60,11 @@ pub type Refusal = not_a_holder | already_in | holds_only(Int)
 // Starts a diagram in which the recipient holds everything.
 pub fn Diagram.new(head_id: Str, recipient_id: Str, note: Note, now: Moment) -> Diagram {
   claim succeeds == (recipient_id != head_id)
+  claim if succeeds {
+    result.head_id == head_id
+      and result.shares.size == 1
+      and result.shares[0].person_id == recipient_id
+  }
 
   if recipient_id == head_id { fail Refusal.already_in }
   share = Share {

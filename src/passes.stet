@@ -1,6 +1,6 @@
 // Passing points on to someone who helped.
 import calls { CallError, Edit }
-import server/backend { Tx, User }
+import server/backend { Tx }
 import ./access
 import ./diagram { Refusal }
 import ./state { State }
@@ -41,14 +41,14 @@ fn explain(refusal: Refusal) -> CallError {
 }
 
 export mutation reword(
-  user: User,
   edit db: State,
+  edit tx: Tx,
   id: Text,
   helper_id: Text,
   change: Edit<Note>,
 ) -> Note {
   var commendation = access.commendation(db, id)
-  at = access.own_pass(commendation, user, helper_id)
+  at = access.own_pass(commendation, tx.user_id, helper_id)
   note = change.over(commendation.diagram.shares[at].note)
   commendation.diagram.reword(at, note)
   db.commendations.put(id, commendation)

@@ -4,7 +4,8 @@ import unicode
 import server/members
 import server/saved_state
 import server/store
-import ./diagram { Diagram, Share }
+import ./changes
+import ./diagram { Diagram }
 import ./roles { Role }
 
 // A form shows the message that follows each `where`.
@@ -22,8 +23,6 @@ pub type Title = Text
 pub data Person { name: UserName, department: Department = "", has_left: Bool = false }
 
 pub data Commendation { title: Title, diagram: Diagram }
-
-pub const time_to_withdraw = 24h * 7
 
 // `person` has everyone in a commendation's diagram, including its head.
 pub data CommendationIndexes { person: store.Index<Text> }
@@ -55,7 +54,7 @@ pub const store_options: saved_state.Options = saved_state.Options {
     token_transport: :cookie,
     names: :confirmed_emails,
     // So that an admin who leaves can be removed by another. Any admin can then demote or disable
-    // the rest, so say that in your README.
+    // the rest.
     top_role: Role.admin.rank(),
   },
 }
@@ -66,86 +65,64 @@ pub State is saved_state.Stored {
   staff_role = Role.head.rank()  // The lowest rank for an export that takes `Staff`.
 
   // This runs after every change, whichever mutation, job or sign-up made it. If a rule is broken,
-  // nothing is saved.
+  // nothing is saved, and `stet prove` shows that no change breaks one. The rules about the points
+  // themselves are claims on Diagram.
   fn rules(before: State, after: State, edit tx: saved_state.Tx) {
     State { people, commendations } = after
-    is_head = tx.role >= Role.head.rank()
 
-    only_own_entry = people.all_changes(before.people, (id, _, _) => id == tx.user_id)
-    tx.guard_rule("only a head changes someone else's directory entry", is_head or only_own_entry)
-
-    is_posted_by_a_head = commendations.all_changes(before.commendations, (_, was, now) => {
-      (none, some(posted)) = (was, now) else return true
-      is_head and is_fresh(posted.diagram, tx.user_id, tx.now)
-    })
-
-    tx.guard_rule("only a head posts a commendation, in their own name", is_posted_by_a_head)
-
-    only_own_points = commendations.all_changes(before.commendations, (_, was, now) => {
-      (some(earlier), some(later)) = (was, now) else return true
-      only_adds_passes_by(earlier.diagram, later.diagram, tx.user_id)
-    })
-
-    tx.guard_rule("nobody passes on another's points, or undoes a pass", only_own_points)
-
-    only_own_words = commendations.all_changes(before.commendations, (_, was, now) => {
-      (some(earlier), some(later)) = (was, now) else return true
-      only_rewords_for(earlier, later, tx.user_id)
-    })
-
-    tx.guard_rule("only its writer rewords something", only_own_words)
-
-    is_withdrawn_in_time = commendations.all_changes(before.commendations, (_, was, now) => {
-      (some(removed), none) = (was, now) else return true
-      removed.diagram.head_id == tx.user_id
-        and not removed.diagram.is_passed_on()
-        and tx.now - removed.diagram.posted_at() <= time_to_withdraw
-    })
-
-    tx.guard_rule(
-      "only its head withdraws a commendation, within a week and before any pass",
-      is_withdrawn_in_time,
-    )
-
-    only_to_colleagues = commendations.all_changes(before.commendations, (_, was, now) => {
-      later = now else return true
-      shares = later.diagram.shares
-      every at in (was?.diagram.shares.size else 0)..shares.size {
-        people.get(shares[at].person_id)?.has_left == false
-      }
-    })
-
-    tx.guard_rule("points go only to colleagues who haven't left", only_to_colleagues)
+    may_edit_entries = tx.role >= Role.head.rank()
+      or people.all_changes(before.people, (id, _, _) => id == tx.user_id)
+    kept_entries =
+      tx.keeps_rule("only a head changes someone else's directory entry", may_edit_entries)
+    proved require kept_entries
 
     nobody_is_lost = people.all_changes(before.people, (id, _, now) => {
       now is not none or not after.is_in_a_diagram(id)
     })
 
-    tx.guard_rule("everyone in a diagram stays in the directory", nobody_is_lost)
+    kept_people = tx.keeps_rule("everyone in a diagram stays in the directory", nobody_is_lost)
+    proved require kept_people
+
+    fair_posts = commendations.all_changes(
+      before.commendations,
+      (_, was, now) => changes.is_posted_fairly(was, now, tx),
+    )
+    kept_posts = tx.keeps_rule("only a head posts a commendation, in their own name", fair_posts)
+    proved require kept_posts
+
+    own_passes = commendations.all_changes(
+      before.commendations,
+      (_, was, now) => changes.only_adds_own_passes(was, now, tx),
+    )
+    kept_passes = tx.keeps_rule("nobody passes on another's points, or undoes a pass", own_passes)
+    proved require kept_passes
+
+    own_words = commendations.all_changes(
+      before.commendations,
+      (_, was, now) => changes.only_changes_own_words(was, now, tx),
+    )
+    kept_words = tx.keeps_rule("only its writer rewords something", own_words)
+    proved require kept_words
+
+    fair_withdrawals = commendations.all_changes(
+      before.commendations,
+      (_, was, now) => changes.is_withdrawn_fairly(was, now, tx),
+    )
+    kept_withdrawals = tx.keeps_rule(
+      "only its head withdraws a commendation, within a week and before any pass",
+      fair_withdrawals,
+    )
+    proved require kept_withdrawals
+
+    to_colleagues = commendations.all_changes(
+      before.commendations,
+      (_, was, now) => changes.only_adds_colleagues(was, now, after),
+    )
+    kept_colleagues = tx.keeps_rule("points go only to colleagues who haven't left", to_colleagues)
+    proved require kept_colleagues
   }
 }
 
 pub fn State.is_in_a_diagram(self, person_id: Str) -> Bool {
   @commendations.count_by(it => it.person, person_id) > 0
-}
-
-fn is_fresh(diagram: Diagram, head_id: Str, now: Moment) -> Bool {
-  diagram.head_id == head_id and diagram.posted_at() == now and not diagram.is_passed_on()
-}
-
-// What each person holds follows from the passes, so it needs no rule here.
-fn only_adds_passes_by(earlier: Diagram, later: Diagram, giver_id: Str) -> Bool {
-  later.shares.size >= earlier.shares.size and every at, share in later.shares {
-    match earlier.shares.get(at) {
-      some(was) => share == Share { ..was, held: share.held, note: share.note }
-      none => share.giver_id == giver_id
-    }
-  }
-}
-
-fn only_rewords_for(earlier: Commendation, later: Commendation, writer_id: Str) -> Bool {
-  (later.title == earlier.title or earlier.diagram.head_id == writer_id)
-    and every at, was in earlier.diagram.shares {
-      later.diagram.shares.get(at)?.note == was.note or was.giver_id == writer_id
-    }
 }

@@ -14,6 +14,7 @@ view CommendScreen() at "/commend" in Shell {
       <h1>{translate("Commend someone")}</h1>
       <p>{translate("They get 100 points, and can pass some to the people who helped them.")}</p>
     </hgroup>
+    // allow(unchecked-edit): It only adds a commendation, and its fields start out blank.
     <form
       class="card"
       on.submit={

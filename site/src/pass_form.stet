@@ -46,6 +46,7 @@ pub view PassForm(commendation: Commendation, held: Int, edit plan: Plan) {
     true
   }
 
+  // allow(unchecked-edit): It only adds a pass, and its fields start out blank.
   <form class="card" on.submit={if await send(form) { form.reset() }}>
     <hgroup>
       <h2>{translate("Did someone help you?")}</h2>

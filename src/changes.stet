@@ -1,0 +1,51 @@
+// What a change may do to a commendation, for `State.rules`. `was` is none if it's being posted,
+// and `now` is none if it's being withdrawn. These don't call the mutations' helpers, so that a
+// mistake in one of those can't be in a rule too.
+import server/saved_state { Tx }
+import ./diagram { Share }
+import ./roles { Role }
+import ./state { Commendation, State }
+
+pub fn is_posted_fairly(was: Commendation?, now: Commendation?, tx: Tx) -> Bool {
+  (none, some(posted)) = (was, now) else return true
+  tx.role >= Role.head.rank()
+    and posted.diagram.head_id == tx.user_id
+    and posted.diagram.shares.size == 1
+    and posted.diagram.shares[0].given_at == tx.now
+}
+
+// What each person holds follows from the passes, by a claim on Diagram, so it needs no rule here.
+pub fn only_adds_own_passes(was: Commendation?, now: Commendation?, tx: Tx) -> Bool {
+  (some(earlier), some(later)) = (was, now) else return true
+  if later.diagram.shares.size < earlier.diagram.shares.size { return false }
+
+  every at, share in later.diagram.shares {
+    match earlier.diagram.shares.get(at) {
+      some(before) => share == Share { ..before, held: share.held, note: share.note }
+      none => share.giver_id == tx.user_id
+    }
+  }
+}
+
+pub fn only_changes_own_words(was: Commendation?, now: Commendation?, tx: Tx) -> Bool {
+  (some(earlier), some(later)) = (was, now) else return true
+  if later.title != earlier.title and earlier.diagram.head_id != tx.user_id { return false }
+
+  every at, share in earlier.diagram.shares {
+    later.diagram.shares.get(at)?.note == share.note or share.giver_id == tx.user_id
+  }
+}
+
+pub fn is_withdrawn_fairly(was: Commendation?, now: Commendation?, tx: Tx) -> Bool {
+  (some(removed), none) = (was, now) else return true
+  removed.diagram.head_id == tx.user_id
+    and removed.diagram.shares.size == 1
+    and tx.now - removed.diagram.shares[0].given_at <= 168h
+}
+
+pub fn only_adds_colleagues(was: Commendation?, now: Commendation?, db: State) -> Bool {
+  later = now else return true
+  every at in (was?.diagram.shares.size else 0)..later.diagram.shares.size {
+    db.people.get(later.diagram.shares[at].person_id)?.has_left == false
+  }
+}
