@@ -16,16 +16,24 @@
 }
 
 :lang(ja) :is(h1, h2) { letter-spacing: normal; word-break: auto-phrase }
-h1, h2, h3 { overflow-wrap: anywhere }
+h1, h2, h3, p { overflow-wrap: anywhere }
 main.narrow > form { width: 100%; max-width: none }
 form.card > footer { margin-block-start: 0 }
-.stats { padding-block: 0.5rem 1rem }
-.brand { display: flex; gap: 0.6rem; align-items: center; color: inherit; text-decoration: none }
-.brand { font: 700 1.1rem var(--font-heading) }
+.stats { grid-template-columns: repeat(2, 1fr); padding-block: 0.5rem 1rem }
+@media (min-width: 56rem) { .stats { grid-template-columns: repeat(4, 1fr) } }
+
+.brand { display: flex; gap: 0.6rem; align-items: center; font: 700 1.1rem/1.1 var(--font-heading); color: inherit; text-decoration: none }
 .brand img { width: 1.75rem; height: 1.75rem }
+.language { text-transform: uppercase }
+.own-name { max-width: 10rem; overflow: hidden; text-overflow: ellipsis; white-space: nowrap }
+.shell > header > .row { --gap: 0; flex-wrap: nowrap }
+
+/* A tablet's top bar has room for the links, but not for the names beside them too. */
+@media (max-width: 64rem) { .own-name { display: none } }
+@media (40rem <= width <= 56rem) { .shell .brand span { position: absolute; clip-path: inset(50%) } }
 
 /* Something that a person typed, with their line breaks. */
-.written { white-space: pre-line; overflow-wrap: anywhere }
+.written { white-space: pre-line }
 .person { font-weight: 600; color: inherit; text-decoration: none; overflow-wrap: anywhere }
 .person:hover { text-decoration: underline }
 .badge.gold { background: var(--gold-wash); color: var(--gold-text); box-shadow: inset 0 0 0 1px var(--gold) }

@@ -90,3 +90,21 @@ test "a commendation's screen has its notes, and who holds its points" with scen
       == "You caught the wrong date in the letter of credit."
   })
 }
+
+test "no screen is wider than a phone or a tablet, even with long words" with scenarios, test_tabs {
+  set_time_limit(2m)
+  play(() => {
+    (head, long) = (signed_in("admin"), "W".repeat(60))
+    ((sato, sato_id), ito) = (invited("sato", department: long), joined("ito"))
+    id = commend(head, sato, Title.of(long) else never)
+    sato.send(pass(id, ito, 5, Note.of(long) else never))
+    tab = head.open_tab("/")
+    for width in [360, 800] {
+      tab.resize(width, 800)
+      for path in ["/", "/totals", "/people", "/commendations/{id}", "/colleagues/{sato_id}"] {
+        tab.visit(path)
+        expect not tab.overflows_horizontally(css("html"))
+      }
+    }
+  })
+}

@@ -38,5 +38,5 @@ view Byline(commendation: Commendation) {
   live first = commendation.branches[0]
   live who = say(:commended(commendation.head.name, @first.person.name))
 
-  <p class="byline muted">"{@who} · {japan_date(@first.given_at)}"</p>
+  <p class="byline muted">"{@who} · " <span class="date">{japan_date(@first.given_at)}</span></p>
 }

@@ -56,16 +56,21 @@ pub view Shell(children: view()) in Layout {
 }
 
 pub view Brand() {
-  <a class="brand" href="/"><img src="/logo.svg" alt=""/>{translate("Pass the Thanks Along")}</a>
+  <a class="brand" href="/">
+    <img src="/logo.svg" alt=""/><span>{translate("Pass the Thanks Along")}</span>
+  </a>
 }
 
 // Each language is named in itself, so that someone who can't read the page can still find it.
 pub view LanguageLink() {
-  if locale.language() == "ja" {
-    <a class="button ghost" href="?lang=en" lang="en">"English"</a>
-  } else {
-    <a class="button ghost" href="?lang=ja" lang="ja">"日本語"</a>
-  }
+  live is_japanese = locale.language() == "ja"
+  live code = if @is_japanese { "en" } else { "ja" }
+  live name = if @is_japanese { "English" } else { "日本語" }
+
+  <a class="button ghost" href="?lang={@code}" aria-label={@name} title={@name}>
+    <Icon name={icons.languages}/>
+    <span class="language">{@code}</span>
+  </a>
 }
 
 view NavLink(to: Href, children: view()) {
@@ -80,7 +85,7 @@ view AccountMenu(me: Me) {
   <menus.Menu class="ghost" aria-label={translate("Your account")}>
     view label() {
       <Avatar name={me.profile.name}/>
-      <span class="wide-only">{me.profile.name}</span>
+      <span class="own-name">{me.profile.name}</span>
     }
     <menus.MenuLink href="/account">{translate("Settings")}</menus.MenuLink>
     <menus.MenuItem on.click={Server.sign_out("/")}>{translate("Sign out")}</menus.MenuItem>

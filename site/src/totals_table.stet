@@ -37,8 +37,10 @@ fn columns() -> List<Column> {
   ways =
     [false, true].map(is_only => FilterOption { value: "{is_only}", label: reach_text(is_only) })
   [
-    data_table.column("person.name", translate("Name")),
-    data_table.column("person.department", translate("Department"), filter: true),
+    data_table.column("person.name", translate("Name"), cell_class: "wrap", also_shows: [
+      "person.department",
+    ]),
+    data_table.column("person.department", translate("Department"), filter: true, hidden: true),
     data_table.column("is_only_through_others", translate("Reached"), options: ways),
     data_table.column("kept", translate("Kept"), cell_class: "card-top"),
     data_table.column("kept_when_commended", translate("Kept from heads"), cell_class: "wide-only"),
@@ -70,7 +72,9 @@ pub view TotalsTable(standings: List<Standing>) {
         "person.name" => {
           <span class="who">
             <Avatar name={row.person.name} aria-hidden="true"/>
-            <PersonLink person={row.person}/>
+            <span>
+              <PersonLink person={row.person}/> " " <small>{row.person.department}</small>
+            </span>
           </span>
         }
         "is_only_through_others" if row.is_only_through_others => <OnlyThroughOthers/>
@@ -84,7 +88,7 @@ pub view TotalsTable(standings: List<Standing>) {
 
 view KeptBar(row: Row, most: Int) {
   <span class="kept">
-    <span class="bar wide-only" aria-hidden="true">
+    <span class="bar" aria-hidden="true">
       <span style.flex-grow={row.kept_when_commended}></span>
       <span class="thanked" style.flex-grow={row.kept_when_thanked}></span>
       <span class="rest" style.flex-grow={most - row.kept}></span>
