@@ -43,6 +43,17 @@ test "a pass is previewed, confirmed, and then seen by everyone" {
   })
 }
 
+test "after one pass, the form offers everyone who is left for the next" {
+  play(() => {
+    office = open_office()
+    tab = office.tanaka.open_tab("/commendations/{office.coffee_id}")
+    fill_in(tab, "ono", "7")
+    send(tab)
+    tab.press_in("Helper", "down")
+    expect tab.texts(role(:option)) == ["Admin", "Naoko Abe · Trade Finance"]
+  })
+}
+
 test "only holders get the form, and it offers only people who aren't in the diagram" {
   play(() => {
     office = open_office()

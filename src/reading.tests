@@ -75,6 +75,18 @@ test "each diagram shows who gave what to whom, and what they kept" with scenari
   })
 }
 
+test "a ribbon runs from its giver to its helper, as thick as its points"
+    with scenarios, test_tabs {
+  play(() => {
+    tab = open_office().abe.open_tab("/?search=steel+coil")
+
+    // This is Ito's 15 points for Ono. Ito's card ends at 560, and Ono's begins at 616.
+    ribbon = css(".ribbon:nth-of-type(4)")
+    expect tab.attribute(ribbon, "d") == "M560 32 C588 32 588 32 616 32"
+    expect (tab.attribute(ribbon, "stroke-width")?.to_float() else 0.0).to_fixed(1) == "5.4"
+  })
+}
+
 test "a commendation's screen has its notes, and who holds its points" with scenarios, test_tabs {
   play(() => {
     tab = open_office().abe.open_tab("/")

@@ -64,6 +64,7 @@ pub view TotalsTable(standings: List<Standing>) {
 
   <DataTable
     table={@table}
+    class="totals"
     label={translate("Totals")}
     empty={translate("Nobody was commended in this period.")}
   >
