@@ -3,7 +3,7 @@ import server/scenarios { anonymous }
 import ./account { signed_in }
 import ./commendations
 import ./main { play }
-import ./people { invited }
+import ./people { id_of, invited }
 
 test "people correct their own entry, and only a head corrects another's" with scenarios {
   play(() => {
@@ -70,5 +70,19 @@ test "someone corrects their own name in Settings" with scenarios, test_tabs {
     tab.type("Name", "Kenji Sato")
     tab.click("Save")
     expect tab.texts(css("main h2")) == ["Kenji Sato"]
+  })
+}
+
+test "correcting a leaver or inviting them again doesn't bring them back" with scenarios {
+  play(() => {
+    (admin, ito) = (signed_in("admin"), Profile { name: "ito" })
+    admin.send(Server.people.invite(ito, "ito@example.com", :member))
+    id = id_of(admin, "ito")
+    admin.send(Server.people.set_disabled(id, true))
+
+    _ = admin.send(Server.directory.correct(id, Edit.of(ito, Profile { name: "Haruka Ito" })))
+    _ = admin.post_call(Server.people.invite(ito, "ito@example.com", :member))
+    expect admin.send(Server.directory.list()).map(it => it.name) == ["Admin"]
+    expect admin.send(Server.people.list()).count(it => it.is_disabled) == 1
   })
 }

@@ -1,4 +1,4 @@
-import test_tabs { css }
+import test_tabs { BrowserTab, css }
 import server/scenarios { TestClient, anonymous, wait }
 import ./account { own_id, signed_in }
 import ./commendations { commend }
@@ -121,4 +121,40 @@ test "the first screen has your own points, and those behind the scenes" with sc
     expect tab.texts(css(".behind .person")) == ["Haruka Ito", "Naoko Abe", "Daichi Ono"]
     expect tab.texts(css(".behind .number")) == ["42", "20", "15"]
   })
+}
+
+test "late thanks on an old commendation come first, with Japan's date" with scenarios, test_tabs {
+  play(() => {
+    office = open_office()
+    office.tanaka.send(pass(commend(office.mori, office.tanaka, "Tuna order"), office.abe, 9))
+    _ = commend(office.mori, office.abe, "A clean audit")
+    wait(7h)  // It's now past midnight in Japan, but not in UTC.
+    office.tanaka.send(pass(office.coffee_id, office.abe, 4))
+    office.abe.send(pass(office.coffee_id, office.ono, 4))
+
+    tab = office.abe.open_tab("/colleagues/{own_id(office.abe)}")
+    expect tab.texts(css(".stats dd")) == ["129", "4", "1", "3"]
+    expect tab.texts(css(".thanks .row"))[0] == "Yuki Tanaka Mar 2, 2027 Given 4, kept 0"
+    expect tab.count(css(".thanks li")) == 4 and tab.count("Pass some on") == 3
+  })
+}
+
+test "the bars are as long as the points that they stand for" with scenarios, test_tabs {
+  play(() => {
+    office = open_office()
+
+    // Sato kept 45 from a head and 8 from a colleague, on a scale that ends at Tanaka's 70.
+    tab = office.abe.open_tab("/totals")
+    expect shares_of(tab, css("tbody tr:nth-child(2) .bar span"), 70) == [45, 8, 17]
+    tab.visit("/commendations/{office.steel_id}")
+    expect shares_of(tab, css(".holdings .bar span"), 100) == [45, 20, 20, 15]
+  })
+}
+
+// Divides `whole` among the elements by their widths.
+fn shares_of(tab: BrowserTab, target: Str, whole: Int) -> List<Int> {
+  widths = tab.bounding_boxes(target).map(box => box.width)
+  var total = 0.0
+  for width in widths { total += width }
+  widths.map(width => (width / total * F64(whole)).round().to_int() else panic("it has a width"))
 }
