@@ -57,7 +57,7 @@ pub fn check_may_withdraw(db: State, head_id: Str, id: Str, now: Moment) {
   }
 }
 
-// Returns the position of the share that the user passed to this helper.
+// Returns the position of the share that this giver passed to this helper.
 pub fn own_pass(saved: Commendation, giver_id: Str, helper_id: Str) -> Size {
   claim if succeeds { result < saved.diagram.shares.size }
 

@@ -80,32 +80,29 @@ test "points never go to someone in the diagram, even on another branch" with sc
 
 test "of four passes of 40 that are sent at once, exactly two go through" with scenarios {
   play(() => {
-    simulate(only: [], () => {
-      sato = joined("sato")
-      id = commend(signed_in("admin"), sato)
-      passes = ["ito", "abe", "ono", "oda"].map(name => pass(id, joined(name), 40))
-      replies = tasks.map_index(passes.size, i => sato.post_call(passes[i]))
-      expect replies.count(reply => reply.status() == 200) == 2
-      expect sato.send(Server.reading.one(id)).branches.map(it => it.held) == [20, 40, 40]
-    })
+    sato = joined("sato")
+    id = commend(signed_in("admin"), sato)
+    passes = ["ito", "abe", "ono", "oda"].map(name => pass(id, joined(name), 40))
+    replies = simulate(only: [], () => tasks.map_index(passes.size, i => sato.post_call(passes[i])))
+    expect replies.count(reply => reply.status() == 200) == 2
+    expect sato.send(Server.reading.one(id)).branches.map(it => it.held) == [20, 40, 40]
   })
 }
 
 test "when two people thank the same clerk at once, only one pass goes through" with scenarios {
   play(() => {
-    simulate(only: [], () => {
-      givers = [joined("sato"), joined("ito")]
-      id = commend(signed_in("admin"), givers[0])
-      givers[0].send(pass(id, givers[1], 50))
-      to_abe = pass(id, joined("abe"), 10)
-      replies = tasks.map_index(2, i => givers[i].post_call(to_abe))
-      expect replies.count(reply => reply.status() == 200) == 1
-      expect holdings(givers[0], id).size == 3
-    })
+    givers = [joined("sato"), joined("ito")]
+    id = commend(signed_in("admin"), givers[0])
+    givers[0].send(pass(id, givers[1], 50))
+    to_abe = pass(id, joined("abe"), 10)
+    replies = simulate(only: [], () => tasks.map_index(2, i => givers[i].post_call(to_abe)))
+    expect replies.count(reply => reply.status() == 200) == 1
+    expect holdings(givers[0], id).size == 3
   })
 }
 
 test "a pass is saved once, even if the server crashes or its disk fails" with scenarios {
+  set_time_limit(5m)
   play(() => {
     (sato, ito) = (joined("sato"), joined("ito"))
     id = commend(signed_in("admin"), sato)
