@@ -7,6 +7,7 @@ The brief leaves these open. Each says what the app does until the owner decides
 - **May someone pass on everything?** Yes. They stay in the diagram, holding 0.
 - **Can a pass be taken back?** No, since that would take points from someone who has been thanked. The page asks before it sends one.
 - **Whom may a head commend?** Anyone else in the company, since a deal's helpers are often in other departments.
+- **What if someone was invited at a mistyped address, and has already been thanked?** Their points stay with that entry, since letting a head change an address would let them sign in as that person. Mark the entry as having left, and invite them again.
 - **May an admin post commendations?** Yes. An admin can do all that a department head can.
 - **What does "reached only through others" cover?** Someone who was passed points, and was never the recipient of a commendation, in the period that's shown. It still applies if they passed everything further.
 

@@ -37,7 +37,7 @@ form.card > footer { margin-block-start: 0 }
 .person { font-weight: 600; color: inherit; text-decoration: none; overflow-wrap: anywhere }
 .person:hover { text-decoration: underline }
 .badge.gold { background: var(--gold-wash); color: var(--gold-text); box-shadow: inset 0 0 0 1px var(--gold) }
-@media (max-width: 64rem) { .totals th, .totals th * { white-space: normal } }
+@media (max-width: 64rem) { .totals th, .totals th * { white-space: normal; line-height: 1.1; text-align: inherit } }
 tr:has(.only-through-others) { --row-background: var(--gold-wash) }
 
 .sign-in h2 { font: 700 1.5rem var(--font-heading) }

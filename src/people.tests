@@ -92,3 +92,11 @@ test "a head corrects, resends and deletes an invitation" with scenarios, test_t
     expect tab.texts(role(:menuitem)) == ["Edit details"]
   })
 }
+
+test "a new server's first screen leads its admin to the invitations" with scenarios, test_tabs {
+  play(() => {
+    tab = signed_in("admin").open_tab("/")
+    tab.click("Invite your colleagues")
+    expect tab.address() == "/people"
+  })
+}

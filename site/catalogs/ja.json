@@ -166,6 +166,7 @@
   "text: Older": "以前の表彰",
   "text: No commendation matches that.": "該当する表彰はありません。",
   "text: Nobody has been commended yet. A department head posts the first one.": "表彰はまだありません。最初の表彰は部長が投稿します。",
+  "text: Invite your colleagues": "メンバーを招待する",
   "text: Totals": "集計",
   "text: Your thanks": "届いた感謝",
   "text: People": "メンバー",

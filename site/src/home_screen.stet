@@ -40,7 +40,9 @@ view HomeScreen(edit search: Text = "", edit before: Text? = none) at "/" in She
         for commendation in @feed.commendations {
           <CommendationCard commendation={commendation} reader_id={@me.id}/>
         }
-        if @feed.commendations.is_empty() { <EmptyFeed is_search={not @search.is_empty()}/> }
+        if @feed.commendations.is_empty() {
+          <EmptyFeed is_search={not @search.is_empty()} is_head={@me.is_head}/>
+        }
         <nav class="row">
           if @before is not none { <a href="/?search={@search}">{translate("Newest")}</a> }
           if @feed.next is some(next) {
@@ -56,12 +58,15 @@ view HomeScreen(edit search: Text = "", edit before: Text? = none) at "/" in She
   </main>
 }
 
-view EmptyFeed(is_search: Bool) {
+view EmptyFeed(is_search: Bool, is_head: Bool) {
   <p class="empty">
     if is_search {
       {translate("No commendation matches that.")}
     } else {
       {translate("Nobody has been commended yet. A department head posts the first one.")}
+      if is_head {
+        " " <a href="/people">{translate("Invite your colleagues")}</a>
+      }
     }
   </p>
 }
