@@ -17,7 +17,7 @@ The brief leaves these open. Each says what the app does until the owner decides
 3. People pass on only whole points that they still hold, even from two screens at once.
 4. Nobody is given points from a commendation whose diagram they're already in.
 5. Only a department head posts a commendation, in their own name, and its recipient starts with all hundred points.
-6. Nobody passes on someone else's points, and a pass is never undone.
+6. Nobody passes on someone else's points, and a pass is never undone. Each commendation and pass keeps the date when it was made.
 7. Only the person who wrote something can reword it, and rewording moves no points.
 8. A commendation can be withdrawn only by the head who posted it, within a week, and before any points have been passed on.
 9. Points go only to people in the directory who haven't left, and everyone in a diagram stays in the directory.

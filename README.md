@@ -24,6 +24,7 @@ For every diagram (src/diagram.stet):
 For every change that the server can save (src/state.stet and src/changes.stet):
 - Only a head or an admin posts a commendation, in their own name, and its recipient starts with all the points.
 - Nobody passes on another's points, and no pass is altered or undone, apart from its wording.
+- Each commendation and pass is dated by the server's clock when it's saved.
 - Only the writer of a title or a note can reword it.
 - Only its head withdraws a commendation, within a week and before any pass.
 - Points go only to people who are in the directory and aren't marked as having left.

@@ -27,6 +27,13 @@ pub fn only_adds_own_passes(was: Commendation?, now: Commendation?, tx: Tx) -> B
   }
 }
 
+pub fn dates_new_passes_now(was: Commendation?, now: Commendation?, tx: Tx) -> Bool {
+  (some(earlier), some(later)) = (was, now) else return true
+  every at in earlier.diagram.shares.size..later.diagram.shares.size {
+    later.diagram.shares[at].given_at == tx.now
+  }
+}
+
 pub fn only_changes_own_words(was: Commendation?, now: Commendation?, tx: Tx) -> Bool {
   (some(earlier), some(later)) = (was, now) else return true
   if later.title != earlier.title and earlier.diagram.head_id != tx.user_id { return false }

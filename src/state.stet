@@ -97,6 +97,13 @@ pub State is saved_state.Stored {
     kept_passes = tx.keeps_rule("nobody passes on another's points, or undoes a pass", own_passes)
     proved require kept_passes
 
+    true_dates = commendations.all_changes(
+      before.commendations,
+      (_, was, now) => changes.dates_new_passes_now(was, now, tx),
+    )
+    kept_dates = tx.keeps_rule("a pass is dated when it's made", true_dates)
+    proved require kept_dates
+
     own_words = commendations.all_changes(
       before.commendations,
       (_, was, now) => changes.only_changes_own_words(was, now, tx),

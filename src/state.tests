@@ -105,3 +105,13 @@ test "only its head withdraws a commendation, within a week and before any pass"
   expect not is_allowed("mori", db => db.commendations.remove("steel"))
   expect not is_allowed("sato", :admin, db => db.commendations.remove("coffee"))
 }
+
+test "a pass is dated when it's made, and keeps that date" {
+  // `add_pass` dates its pass at the time of the posting.
+  expect is_allowed("ito", db => add_pass(edit db, "ito", "abe"))
+  expect not is_allowed("ito", later: each(1ms, -1ms), db => add_pass(edit db, "ito", "abe"))
+
+  var redated = commendation("mori", "sato")
+  redated.diagram.pass_on("sato", "ito", 30, "Thanks.", posted_at + 1h)
+  expect not is_allowed("sato", later: 1h, db => db.commendations.put("steel", redated))
+}
