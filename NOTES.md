@@ -8,6 +8,7 @@ The brief leaves these open. Each says what the app does until the owner decides
 - **Can a pass be taken back?** No, since that would take points from someone who has been thanked. The page asks before it sends one.
 - **Whom may a head commend?** Anyone else in the company, since a deal's helpers are often in other departments.
 - **What if someone was invited at a mistyped address, and has already been thanked?** Their points stay with that entry, since letting a head change an address would let them sign in as that person. Mark the entry as having left, and invite them again.
+- **May a head who has been made a colleague reword their old commendations?** No, since those speak with a head's authority. They can still reword the notes on their own passes.
 - **May an admin post commendations?** Yes. An admin can do all that a department head can.
 - **What does "reached only through others" cover?** Someone who was passed points, and was never the recipient of a commendation, in the period that's shown. It still applies if they passed everything further.
 
@@ -18,7 +19,7 @@ The brief leaves these open. Each says what the app does until the owner decides
 4. Nobody is given points from a commendation whose diagram they're already in.
 5. Only a department head posts a commendation, in their own name, and its recipient starts with all hundred points.
 6. Nobody passes on someone else's points, and a pass is never undone. Each commendation and pass keeps the date when it was made.
-7. Only the person who wrote something can reword it, and rewording moves no points.
+7. Only the person who wrote something can reword it, and rewording moves no points. To reword or withdraw a commendation, they still have to be a head.
 8. A commendation can be withdrawn only by the head who posted it, within a week, and before any points have been passed on.
 9. Points go only to people in the directory who haven't left, and everyone in a diagram stays in the directory.
 10. Nobody sees anything without signing in, and only heads and admins see email addresses.

@@ -27,6 +27,7 @@ For every change that the server can save (src/state.stet and src/changes.stet):
 - Each commendation and pass is dated by the server's clock when it's saved.
 - Only the writer of a title or a note can reword it.
 - Only its head withdraws a commendation, within a week and before any pass.
+- Someone who is no longer a head or an admin can't withdraw a commendation, or reword its title or its note.
 - Points go only to people who are in the directory and aren't marked as having left.
 - Only a head or an admin changes someone else's directory entry.
 - Someone who is found in a diagram isn't removed from the directory. The index that finds them is only tested.

@@ -57,11 +57,13 @@ pub fn check_may_withdraw(db: State, head_id: Str, id: Str, now: Moment) {
   }
 }
 
-// Returns the position of the share that this giver passed to this helper.
+// Returns the position of the share that this giver passed to this helper. The first share isn't a
+// pass: its note is the commendation's, which only a head may reword.
 pub fn own_pass(saved: Commendation, giver_id: Str, helper_id: Str) -> Size {
-  claim if succeeds { result < saved.diagram.shares.size }
+  claim if succeeds { 0 < result < saved.diagram.shares.size }
 
   if saved.diagram.position_of(helper_id) is some(at)
+      and at > 0
       and saved.diagram.shares[at].giver_id == giver_id {
     return at
   }

@@ -43,6 +43,13 @@ pub fn only_changes_own_words(was: Commendation?, now: Commendation?, tx: Tx) ->
   }
 }
 
+// A commendation's own part is its title and its first note, as opposed to its passes.
+pub fn leaves_heads_part(was: Commendation?, now: Commendation?) -> Bool {
+  earlier = was else return true
+  later = now else return false
+  later.title == earlier.title and later.diagram.shares[0].note == earlier.diagram.shares[0].note
+}
+
 pub fn is_withdrawn_fairly(was: Commendation?, now: Commendation?, tx: Tx) -> Bool {
   (some(removed), none) = (was, now) else return true
   removed.diagram.head_id == tx.user_id

@@ -8,6 +8,8 @@ import ./diagram { Note }
 import ./main { play }
 import ./office { open_office }
 import ./passes { holdings, pass }
+import ./people { invited }
+import ./reading
 
 with scenarios, test_tabs
 
@@ -56,6 +58,30 @@ test "nobody else can reword or withdraw, not even an admin" {
     expect office.mori.send(rewording) fails e and e.kind is :forbidden
     _ = office.sato.send(rewording)
     expect office.sato.send(rewording) fails e and e.code == "changed_elsewhere"
+  })
+}
+
+test "a head who is made a colleague can't change their commendation by any route" {
+  play(() => {
+    (admin, (mori, mori_id), (sato, sato_id)) =
+      (signed_in("admin"), invited("mori", :head), invited("sato"))
+    (posted, received) = (commend(mori, sato), commend(admin, mori))
+    mori.send(pass(received, sato, 10))
+    admin.send(Server.people.set_role(mori_id, :member))
+
+    wording = Wording { title: "Steel order", note: "Well done." }
+    rewording =
+      Server.commendations.reword(posted, Edit.of(wording, Wording { ..wording, note: "Lucky." }))
+    as_a_pass = Server.passes.reword(posted, sato_id, Edit<Note>.of("Well done.", "Lucky."))
+    expect mori.send(rewording) fails e and e.kind is :forbidden
+    expect mori.send(as_a_pass) fails e and e.kind is :forbidden
+    expect mori.send(Server.commendations.withdraw(posted)) fails e and e.kind is :forbidden
+    expect sato.send(Server.reading.one(posted)).branches[0].note == "Well done."
+
+    // The notes on their own passes are still theirs, and so is the rest once they're a head again.
+    _ = mori.send(Server.passes.reword(received, sato_id, Edit<Note>.of("Thanks.", "Thank you.")))
+    admin.send(Server.people.set_role(mori_id, :head))
+    expect mori.send(rewording).note == "Lucky."
   })
 }
 

@@ -111,6 +111,14 @@ pub State is saved_state.Stored {
     kept_words = tx.keeps_rule("only its writer rewords something", own_words)
     proved require kept_words
 
+    still_a_head = tx.role >= Role.head.rank()
+      or commendations.all_changes(
+        before.commendations,
+        (_, was, now) => changes.leaves_heads_part(was, now),
+      )
+    kept_rank = tx.keeps_rule("only a head rewords or withdraws a commendation", still_a_head)
+    proved require kept_rank
+
     fair_withdrawals = commendations.all_changes(
       before.commendations,
       (_, was, now) => changes.is_withdrawn_fairly(was, now, tx),

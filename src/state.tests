@@ -92,7 +92,8 @@ fn retitle(edit db: State) {
 }
 
 test "only its writer rewords something" {
-  expect is_allowed("mori", db => retitle(edit db)) and is_allowed("mori", db => reword(edit db, 0))
+  expect is_allowed("mori", :head, db => retitle(edit db))
+  expect is_allowed("mori", :head, db => reword(edit db, 0))
   expect is_allowed("sato", db => reword(edit db, 1))
   expect not is_allowed("sato", :admin, db => retitle(edit db))
   expect not is_allowed("sato", :admin, db => reword(edit db, 0))
@@ -100,9 +101,9 @@ test "only its writer rewords something" {
 }
 
 test "only its head withdraws a commendation, within a week and before any pass" {
-  expect is_allowed("mori", later: 168h, db => db.commendations.remove("coffee"))
-  expect not is_allowed("mori", later: 168h + 1ms, db => db.commendations.remove("coffee"))
-  expect not is_allowed("mori", db => db.commendations.remove("steel"))
+  expect is_allowed("mori", :head, later: 168h, db => db.commendations.remove("coffee"))
+  expect not is_allowed("mori", :head, later: 168h + 1ms, db => db.commendations.remove("coffee"))
+  expect not is_allowed("mori", :head, db => db.commendations.remove("steel"))
   expect not is_allowed("sato", :admin, db => db.commendations.remove("coffee"))
 }
 
@@ -114,4 +115,10 @@ test "a pass is dated when it's made, and keeps that date" {
   var redated = commendation("mori", "sato")
   redated.diagram.pass_on("sato", "ito", 30, "Thanks.", posted_at + 1h)
   expect not is_allowed("sato", later: 1h, db => db.commendations.put("steel", redated))
+}
+
+test "a head who has been made a colleague can't reword or withdraw their commendation" {
+  expect not is_allowed("mori", :member, db => retitle(edit db))
+  expect not is_allowed("mori", :member, db => reword(edit db, 0))
+  expect not is_allowed("mori", :member, db => db.commendations.remove("coffee"))
 }
