@@ -30,7 +30,7 @@ For every change that the server can save (src/state.stet and src/changes.stet):
 - Someone who is no longer a head or an admin can't withdraw a commendation, or reword its title or its note.
 - Points go only to people who are in the directory and aren't marked as having left.
 - Only a head or an admin changes someone else's directory entry.
-- Someone who is found in a diagram isn't removed from the directory. The index that finds them is only tested.
+- Everyone in every diagram is in the directory, and that includes its head. A new build also checks this of the saved rows, and won't start if it's false.
 
 For the totals of any set of diagrams (src/tally.stet):
 - Each person's total is what they hold in those diagrams, and together they come to 100 for each.

@@ -20,6 +20,7 @@ export mutation post(
   title: Title,
   note: Note,
 ) -> Text {
+  _ = access.person(db, tx.user_id)  // The head will be in the diagram too.
   access.check_can_be_thanked(db, person_id)
   diagram = Diagram(tx.user_id, person_id, note, tx.now) catch _ {
     fail calls.invalid("You can't commend yourself.", field: "person_id")

@@ -29,6 +29,10 @@ pub data CommendationIndexes { person: store.Index<Text> }
 
 pub CommendationIndexes is store.Indexes<Text, Commendation> {
   fn add_keys(edit self, _id: Text, commendation: Commendation) {
+    claim every id: Text {
+      @person.has(id) == ((old @person).has(id) or commendation.diagram.includes(id))
+    }
+
     @person.add(commendation.diagram.head_id)
     for share in commendation.diagram.shares { @person.add(share.person_id) }
   }
@@ -75,13 +79,6 @@ pub State is saved_state.Stored {
     kept_entries =
       tx.keeps_rule("only a head changes someone else's directory entry", may_edit_entries)
     proved require kept_entries
-
-    nobody_is_lost = people.all_changes(before.people, (id, _, now) => {
-      now is not none or not after.is_in_a_diagram(id)
-    })
-
-    kept_people = tx.keeps_rule("everyone in a diagram stays in the directory", nobody_is_lost)
-    proved require kept_people
 
     fair_posts = commendations.all_changes(
       before.commendations,
@@ -135,9 +132,58 @@ pub State is saved_state.Stored {
     )
     kept_colleagues = tx.keeps_rule("points go only to colleagues who haven't left", to_colleagues)
     proved require kept_colleagues
+
+    // No mutation needs the guards in `invariants` to stop it.
+    if not tx.skips_proof {
+      proved require if before.is_valid() { after.is_valid() }
+    }
+  }
+
+  // This runs after every change too, and on all the rows when a new build first starts.
+  fn invariants(before: State, after: State, edit checks: saved_state.Checks) {
+    State { people, commendations } = after
+
+    nobody_is_lost = people.all_changes(before.people, (id, _, now) => {
+      now is not none or not after.is_in_a_diagram(id)
+    })
+
+    kept_people = checks.keeps_rule("everyone in a diagram stays in the directory", nobody_is_lost)
+    proved require kept_people
+
+    no_strangers = commendations.all_changes(before.commendations, (_, _, now) => {
+      saved = now else return true
+      people.has(saved.diagram.head_id)
+        and saved.diagram.shares.all(share => people.has(share.person_id))
+    })
+
+    checks.guard_rule("a diagram has only people from the directory", no_strangers)
+
+    proved require if before.is_valid() and checks.have_passed() and no_strangers {
+      after.is_valid()
+    }
   }
 }
 
+// Everyone in every diagram is in the directory. This doesn't go by the index.
+pub spec fn State.is_valid(self) -> Bool {
+  every id: Text {
+    if @commendations.row(id) is some(saved) { @lists_everyone_in(saved.diagram) }
+  }
+}
+
+pub spec fn State.lists_everyone_in(self, diagram: Diagram) -> Bool {
+  @people.row(diagram.head_id) is not none
+    and every share in diagram.shares { @people.row(share.person_id) is not none }
+}
+
+pub proof fn new_state_is_valid() { claim State {}.is_valid() }
+
 pub fn State.is_in_a_diagram(self, person_id: Str) -> Bool {
+  claim if not result {
+    every id: Text {
+      if @commendations.row(id) is some(saved) { not saved.diagram.includes(person_id) }
+    }
+  }
+
   @commendations.count_by(it => it.person, person_id) > 0
 }

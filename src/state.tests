@@ -81,6 +81,9 @@ test "points go only to colleagues who haven't left" {
 test "everyone in a diagram stays in the directory" {
   expect is_allowed("mori", :head, db => db.people.remove("abe"))
   expect not is_allowed("mori", :head, db => db.people.remove(each("mori", "sato", "ito")))
+  expect not is_allowed("nobody", :head, db => {
+    db.commendations.put("new", commendation("nobody", "sato"))
+  })
 }
 
 fn reword(edit db: State, at: Size) {
