@@ -34,13 +34,15 @@ For every change that the server can save (src/state.stet and src/changes.stet):
 
 For the totals of any set of diagrams (src/tally.stet):
 - Each person's total is what they hold in those diagrams, and together they come to 100 for each.
+- "Kept from heads" is what they hold as a recipient, and "Kept from colleagues" is what they hold from passes. "Passed on" is the sum of their own passes.
+- Just the people who were given points are listed, even if they passed them all on.
 - Someone counts as reached only through others just when they were passed points, and were never a recipient.
 
 The proofs take Stet's store at its word.
 
 ## What's only tested
 - That the server saves the helper, the points and the words that were asked for, and saves them once through two screens, races, lost replies, crashes and restarts.
-- Which commendations are in a period, and the totals' other columns.
+- Which commendations are in a period.
 - Signing in, roles, and that visitors see no data and colleagues see no email addresses. Everyone who is signed in may see every row, so no table is private.
 - The mail, the search, the spreadsheet, and everything that the page draws.
 

@@ -44,6 +44,12 @@ test "passes and totals agree with a ledger" (steps: List<Step>) {
     (tally, received) = (tallies.get("{who}") else Tally {}, ledger.filter(it => it.to == who))
     expect tally.kept() == balance(ledger, who)
     expect tally.kept() + tally.passed_on == received.sum(it => it.points)
+    expect tally.passed_on
+      == ledger.filter(it => it.from == who and not it.is_first).sum(it => it.points)
+
+    commended_in = received.filter(it => it.is_first).map(it => it.commendation)
+    expect tally.kept_when_commended
+      == balance(ledger.filter(it => commended_in.has(it.commendation)), who)
     expect tally.is_only_through_others()
       == (not received.is_empty() and not received.any(it => it.is_first))
   }
