@@ -1,8 +1,8 @@
 // The names and departments that everyone in the company may see.
 import calls { Edit }
-import unicode
 import server/backend { User }
 import ./access
+import ./namesakes
 import ./state { Department, Person, State, UserName }
 
 pub data Colleague { key id: Text, name: Text, department: Text, has_left: Bool }
@@ -43,9 +43,7 @@ pub fn check_is_distinct(db: State, id: Str, profile: Profile) {
   }
 }
 
-fn Profile.identity(self) -> Text {
-  unicode.name_key(unicode.nfkc("{@name}·{@department}")).replace(" ", "")
-}
+fn Profile.identity(self) -> Text { namesakes.key(@name, @department) }
 
 export query list(_user: User, db: State) -> List<Colleague> { current_colleagues(db) }
 

@@ -46,7 +46,13 @@ test "two people in one department can't have the same name" with scenarios {
   play(() => {
     (admin, (ito, ito_id)) = (signed_in("admin"), invited("ito"))
     first = Profile { name: "佐藤 健", department: "Steel" }
-    lookalike = Profile { name: "佐藤\u{3000}健 ", department: "STEEL" }
+    lookalike = each(
+      Profile { name: "佐藤\u{3000}健 ", department: "STEEL" },
+      Profile { name: "佐藤\t健", department: "Steel" },
+      Profile { name: "佐藤\n健", department: "Steel" },
+      Profile { name: "佐藤\u{200b}健", department: "Steel" },
+      Profile { name: "佐藤 健 · Steel" },
+    )
     admin.send(Server.people.invite(first, "sato@example.com", :member))
     expect admin.send(Server.people.invite(lookalike, "sato2@example.com", :member)) fails e
       and e.message.contains("tell them apart")

@@ -1,0 +1,22 @@
+// People are chosen by name and department, so a namesake could get another's points.
+import unicode
+
+// Two people have the same key if the list that they're chosen from would show them alike. It shows
+// "name · department", or just the name if there's no department.
+pub fn key(name: Str, department: Str) -> Text {
+  var label = ""
+  for character in unicode.nfkd("{name}·{department}").chars {
+    if not is_blank(character) { label.push_char(character) }
+  }
+
+  unicode.name_key(unicode.trim_where(label, character => character == '·'))
+}
+
+const empty_braille_cell: Char = '\u{2800}'
+
+fn is_blank(character: Char) -> Bool {
+  character.is_space()
+    or unicode.is_default_ignorable(character)
+    or unicode.category(character) is :control | :format
+    or character == empty_braille_cell
+}
