@@ -23,6 +23,7 @@ The brief leaves these open. Each says what the app does until the owner decides
 8. A commendation can be withdrawn only by the head who posted it, within a week, and before any points have been passed on.
 9. Points go only to people in the directory who haven't left, and everyone in a diagram stays in the directory.
 10. Nobody sees anything without signing in, and only heads and admins see email addresses.
+11. Two people who haven't left can't have both the same name and the same department, since that's how they're chosen.
 
 ### Who may do what
 | Person | May |
@@ -36,7 +37,9 @@ The brief leaves these open. Each says what the app does until the owner decides
 - Nobody joins by themselves, since commendations name customers and deals.
 - Someone who has been invited can be thanked before they first sign in. Their invitation can't be deleted after that.
 - Someone who has left can't sign in, and keeps their place in the diagrams and the totals.
-- Two people can't have both the same name and the same department, since that's how they're chosen.
+- Names are compared without regard to case, width, spaces or invisible characters, and as the picker shows them, so "Sato · Steel" with no department is Sato in Steel.
+- A leaver's name is free for someone else. If it's taken, one of the two has to be renamed before the leaver is let back in.
+- An admin whom the settings add is called Admin, or Admin 2 and so on if that's taken.
 - Every pass has a note.
 - Whoever is given points gets an email, in Japanese and English, with the giver's words.
 - Dates are Japan's, wherever the reader is.

@@ -30,6 +30,7 @@ For every change that the server can save (src/state.stet and src/changes.stet):
 - Someone who is no longer a head or an admin can't withdraw a commendation, or reword its title or its note.
 - Points go only to people who are in the directory and aren't marked as having left.
 - Only a head or an admin changes someone else's directory entry.
+- Nobody is given the name and department of someone who hasn't left, whether they're invited, renamed or let back in. Which spellings count as the same is only tested, and letters of different scripts that look alike count as different. Namesakes that an earlier build let in stay until one is renamed.
 - Everyone in every diagram is in the directory, and that includes its head. A new build also checks this of the saved rows, and won't start if it's false.
 
 For the totals of any set of diagrams (src/tally.stet):

@@ -1,5 +1,6 @@
 // Joining, signing in, and a user's own account.
 import calls
+import error
 import server/backend { Password, Session, User }
 import ../share/joining { anyone_may_join }
 import ./access
@@ -37,7 +38,9 @@ export mutation join(
   if not anyone_may_join { fail calls.forbidden("You need an invitation to join.") }
   account_mail.check_can_send()
   backend.sign_up_with_code(edit session, email, password, code, database, (draft, user) => {
-    draft.state.people.insert(user.id, Person { name })
+    directory.save(edit draft.state, user.id, Person { name }) catch _ {
+      fail error.conflict("Someone has that name. Add something to tell you apart.")
+    }
   })
 }
 

@@ -32,25 +32,49 @@ pub fn current_colleagues(db: State) -> List<Colleague> {
   db.people.all().map(row => Colleague(row.key(), row.value())).filter(it => not it.has_left)
 }
 
-// People are chosen by name and department, so a namesake could get another's points.
-pub fn check_is_distinct(db: State, id: Str, profile: Profile) {
-  for row in db.people.all() {
-    if row.key() != id and Profile(row.value()).identity() == profile.identity() {
-      fail calls.invalid(
-        "Someone in that department has that name. Add something to tell them apart."
-      )
-    }
+// Adds or replaces an entry, unless that would make them someone's namesake.
+pub fn save(edit db: State, id: Str, person: Person) {
+  // This doesn't go by the index, as the rule in `State.rules` does.
+  spec has_namesake = any other_id: Text {
+    other_id != id
+      and (old db).people.row(other_id) is some(other)
+      and not other.has_left
+      and namesakes.key(other.name, other.department)
+        == namesakes.key(person.name, person.department)
   }
+
+  claim fails == (has_namesake and not person.has_left)
+
+  if is_taken(db, id, person) {
+    fail calls.invalid(
+      "Someone in that department has that name. Add something to tell them apart."
+    )
+  }
+
+  db.people.put(id, person)
 }
 
-fn Profile.identity(self) -> Text { namesakes.key(@name, @department) }
+// This never refuses, or a colleague called Admin could keep the server from getting an admin.
+pub fn add_admin(edit db: State, id: Str) {
+  var person = Person { name: "Admin" }, number = 1
+  while is_taken(db, id, person) {
+    number += 1
+    person.name = "Admin {number}"
+  }
+
+  db.people.put(id, person)
+}
+
+fn is_taken(db: State, id: Str, person: Person) -> Bool {
+  key = person.chosen_by() else return false
+  db.people.all_with_key(it => it.chosen_by, key).keys().any(other_id => other_id != id)
+}
 
 export query list(_user: User, db: State) -> List<Colleague> { current_colleagues(db) }
 
 export mutation correct(user: User, edit db: State, id: Text, change: Edit<Profile>) -> Profile {
   saved = access.person_to_correct(db, user, id)
   profile = change.over(Profile(saved))
-  check_is_distinct(db, id, profile)
-  db.people.put(id, profile.to_person(saved.has_left))
+  save(edit db, id, profile.to_person(saved.has_left))
   profile
 }

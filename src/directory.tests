@@ -1,9 +1,11 @@
 import test_tabs { css }
-import server/scenarios { anonymous }
-import ./account { signed_in }
+import server/scenarios { anonymous, checkpoint, kill, start }
+import ./account { mailed_code, signed_in }
 import ./commendations
 import ./main { play }
+import ./passes { holdings }
 import ./people { id_of, invited }
+import ./reset
 
 test "people correct their own entry, and only a head corrects another's" with scenarios {
   play(() => {
@@ -90,5 +92,49 @@ test "correcting a leaver or inviting them again doesn't bring them back" with s
     _ = admin.post_call(Server.people.invite(ito, "ito@example.com", :member))
     expect admin.send(Server.directory.list()).map(it => it.name) == ["Admin"]
     expect admin.send(Server.people.list()).count(it => it.is_disabled) == 1
+  })
+}
+
+test "someone who was thanked at a mistyped address can be invited again as they were"
+    with scenarios {
+  play(() => {
+    (admin, sato, since) =
+      (signed_in("admin"), Profile { name: "sato", department: "Steel" }, checkpoint())
+    admin.send(Server.people.invite(sato, "stao@example.com", :member))
+    (mistyped_id, strangers_code) = (id_of(admin, "stao"), mailed_code("stao", since))
+    id = admin.send(Server.commendations.post(mistyped_id, "Steel order", "Well done."))
+
+    admin.send(Server.people.set_disabled(mistyped_id, true))
+    (_, sato_id) = invited("sato", department: "Steel")
+    offered = admin.send(Server.commendations.possible_recipients())
+    expect offered.map(it => it.id) == [sato_id] and holdings(admin, id) == ["sato 100"]
+    expect anonymous().send(Server.reset.set_password(strangers_code, "a-password")) fails e
+      and e.code == "bad-link"
+  })
+}
+
+test "a leaver whose name has been taken comes back only under another" with scenarios {
+  play(() => {
+    (admin, (_, id), sato) = (signed_in("admin"), invited("sato"), Profile { name: "sato" })
+    admin.send(Server.people.set_disabled(id, true))
+    admin.send(Server.people.invite(sato, "sato2@example.com", :member))
+    expect admin.send(Server.people.set_disabled(id, false)) fails e
+      and e.message.contains("tell them apart")
+    expect admin.send(Server.people.list()).filter(it => it.is_disabled).map(it => it.id) == [id]
+
+    _ = admin.send(Server.directory.correct(id, Edit.of(sato, Profile { name: "Ken Sato" })))
+    admin.send(Server.people.set_disabled(id, false))
+    expect signed_in("sato").send(Server.directory.list()).map(it => it.name).sorted()
+      == ["Admin", "Ken Sato", "sato"]
+  })
+}
+
+test "an admin whom the settings add gets a name that's free" with scenarios {
+  play(() => {
+    signed_in("admin")
+      .send(Server.people.invite(Profile { name: "admin2" }, "ito@example.com", :member))
+    kill()
+    start(["ADMIN_EMAIL=rescue@example.com"])
+    expect signed_in("rescue").send(Server.account.me()).profile.name == "Admin 3"
   })
 }

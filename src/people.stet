@@ -9,11 +9,12 @@ import fields
 import server/backend { After, Staff, Tx }
 import server/members
 import server/password_reset
+import ./access
 import ./account_mail
 import ./directory { Profile }
 import ./roles
 import ./roles { Role }
-import ./state { database, State }
+import ./state { database, Person, State }
 
 // If the role went to whoever joined first, a stranger could take over a new server. If no admin
 // can sign in, a new ADMIN_EMAIL adds another, who can then disable the old ones.
@@ -23,9 +24,7 @@ pub fn add_first_admin() {
     "ADMIN_PASSWORD",
     database,
     Role.admin.rank(),
-    (draft, admin) => {
-      draft.state.people.insert(admin.id, state.Person { name: "Admin" })
-    },
+    (draft, admin) => directory.add_admin(edit draft.state, admin.id),
   )
 }
 
@@ -75,9 +74,8 @@ Invitation is backend.Change {
     if @role is not :member { roles.check_at_least(staff.role, :admin) }
     member = password_reset.invite(edit tx, @email, members.as_staff(staff), database)
     members.set_role(edit tx, member.id, @role.rank(), members.as_staff(staff), database)
-    directory.check_is_distinct(db, member.id, @profile)
     has_left = db.people.get(member.id)?.has_left else false
-    db.people.put(member.id, @profile.to_person(has_left))
+    directory.save(edit db, member.id, @profile.to_person(has_left))
   }
 }
 
@@ -110,5 +108,5 @@ export mutation set_disabled(
     members.enable(edit tx, id, members.as_staff(staff), database)
   }
 
-  _ = db.people.update(id, person => { person.has_left = is_disabled })
+  directory.save(edit db, id, Person { ..access.person(db, id), has_left: is_disabled })
 }

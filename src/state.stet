@@ -6,6 +6,7 @@ import server/saved_state
 import server/store
 import ./changes
 import ./diagram { Diagram }
+import ./namesakes
 import ./roles { Role }
 
 // A form shows the message that follows each `where`.
@@ -21,6 +22,21 @@ pub type Title = Text
 
 // The department tells apart two people who have the same name.
 pub data Person { name: UserName, department: Department = "", has_left: Bool = false }
+
+// Someone who has left can't be chosen, so their name is free for another.
+pub fn Person.chosen_by(self) -> Text? {
+  if @has_left { none } else { namesakes.key(@name, @department) }
+}
+
+// This isn't a unique index, since then the server wouldn't start if an earlier build had let two
+// namesakes in. `State.rules` keeps out any more.
+pub data PersonIndexes { chosen_by: store.Index<Text> }
+
+pub PersonIndexes is store.Indexes<Text, Person> {
+  fn add_keys(edit self, _id: Text, person: Person) {
+    if person.chosen_by() is some(key) { @chosen_by.add(key) }
+  }
+}
 
 pub data Commendation { title: Title, diagram: Diagram }
 
@@ -41,7 +57,8 @@ pub CommendationIndexes is store.Indexes<Text, Commendation> {
 // Everyone who is signed in may see all of these rows, so none is private. Email addresses are kept
 // with the accounts.
 pub type State {
-  pub people: store.Table<Text, Person> = store.Table(),  // by account id
+  // The key is their account's id.
+  pub people: store.Table<Text, Person, store.InMemory, PersonIndexes> = store.Table(),
 
   // The key is an id that sorts by when it was posted.
   pub commendations: store.Table<Text, Commendation, store.InMemory, CommendationIndexes> =
@@ -79,6 +96,15 @@ pub State is saved_state.Stored {
     kept_entries =
       tx.keeps_rule("only a head changes someone else's directory entry", may_edit_entries)
     proved require kept_entries
+
+    no_namesakes = people.all_changes(before.people, (id, was, now) => {
+      key = now?.chosen_by() else return true
+      was?.chosen_by() == some(key)
+        or people.all_with_key(it => it.chosen_by, key).keys().all(holder_id => holder_id == id)
+    })
+
+    kept_names = tx.keeps_rule("nobody takes another's name and department", no_namesakes)
+    proved require kept_names
 
     fair_posts = commendations.all_changes(
       before.commendations,

@@ -45,6 +45,21 @@ test "only a head changes someone else's directory entry" {
   expect is_allowed("mori", :head, db => db.people.put("sato", Person { name: "Sato" }))
 }
 
+test "nobody takes another's name and department, unless that person has left" {
+  for id in ["abe", "ono", "new"] {
+    expect not is_allowed("mori", :head, db => db.people.put(id, Person { name: "SA\tTO" }))
+    expect is_allowed("mori", :head, db => db.people.put(id, Person { name: "ono" }))
+    expect is_allowed("mori", :head, db => {
+      db.people.put(id, Person { name: "sato", department: "Foods" })
+    })
+  }
+
+  expect not is_allowed("mori", :head, db => {
+    db.people.put("new", Person { name: "ono" })
+    _ = db.people.update("ono", person => { person.has_left = false })
+  })
+}
+
 test "only a head posts a commendation, in their own name" {
   by_mori = commendation("mori", "sato")
   expect is_allowed("mori", :head, db => db.commendations.put("new", by_mori))
