@@ -7,7 +7,7 @@ The brief leaves these open. Each says what the app does until the owner decides
 - **May someone pass on everything?** Yes. They stay in the diagram, holding 0.
 - **Can a pass be taken back?** No, since that would take points from someone who has been thanked. The page asks before it sends one.
 - **Whom may a head commend?** Anyone else in the company, since a deal's helpers are often in other departments.
-- **What if someone was invited at a mistyped address, and has already been thanked?** Their points stay with that entry, since letting a head change an address would let them sign in as that person. Mark the entry as having left, and invite them again.
+- **What if someone was invited at a mistyped address, and has already been thanked?** Their points stay with that entry, since letting a head change an address would let them sign in as that person. Mark the entry as having left, and invite them again. Do that promptly, since whoever got the first invitation can accept it until then.
 - **May a head who has been made a colleague reword their old commendations?** No, since those speak with a head's authority. They can still reword the notes on their own passes.
 - **May an admin post commendations?** Yes. An admin can do all that a department head can.
 - **What does "reached only through others" cover?** Someone who was passed points, and was never the recipient of a commendation, in the period that's shown. It still applies if they passed everything further.
@@ -22,7 +22,7 @@ The brief leaves these open. Each says what the app does until the owner decides
 7. Only the person who wrote something can reword it, and rewording moves no points. To reword or withdraw a commendation, they still have to be a head.
 8. A commendation can be withdrawn only by the head who posted it, within a week, and before any points have been passed on.
 9. Points go only to people in the directory who haven't left, and everyone in a diagram stays in the directory.
-10. Nobody sees anything without signing in, and only heads and admins see email addresses.
+10. Nobody sees anything without signing in, and only heads and admins see email addresses. Thanks are mailed only to someone who has accepted their invitation, and hasn't left.
 11. Two people who haven't left can't have both the same name and the same department, since that's how they're chosen.
 
 ### Who may do what
@@ -41,6 +41,6 @@ The brief leaves these open. Each says what the app does until the owner decides
 - A leaver's name is free for someone else. If it's taken, one of the two has to be renamed before the leaver is let back in.
 - An admin whom the settings add is called Admin, or Admin 2 and so on if that's taken.
 - Every pass has a note.
-- Whoever is given points gets an email, in Japanese and English, with the giver's words.
+- Whoever is given points gets an email, in Japanese and English, with the commendation's title and the giver's words. If they've only been invited, it waits until they accept.
 - Dates are Japan's, wherever the reader is.
 - Totals are for all time, a fiscal year or half of one. A fiscal year starts on April 1 in Japan's time, and points count in the period when their commendation was posted.

@@ -39,6 +39,9 @@ For the totals of any set of diagrams (src/tally.stet):
 - Just the people who were given points are listed, even if they passed them all on.
 - Someone counts as reached only through others just when they were passed points, and were never a recipient.
 
+For mail (src/thanks_mail.stet):
+- A mail of thanks is sent only if that person's account, read just before, has accepted its invitation and isn't shut out. That it does arrive, and at their address, is only tested.
+
 The proofs take Stet's store at its word.
 
 ## What's only tested

@@ -28,7 +28,7 @@ export mutation post(
 
   id = tx.new_id()
   db.commendations.insert(id, Commendation { title, diagram })
-  thanks_mail.queue(edit tx, id, person_id)
+  thanks_mail.queue(edit db, edit tx, id, person_id)
   id
 }
 
@@ -57,5 +57,6 @@ export query may_withdraw(head: Staff, db: State, now: Now, id: Text) -> Bool {
 // This is for a commendation that went to the wrong person.
 export mutation withdraw(_: Staff, edit db: State, edit tx: Tx, id: Text) {
   access.check_may_withdraw(db, tx.user_id, id, tx.now)
+  db.held_mails.remove((access.commendation(db, id).diagram.recipient().person_id, id))
   db.commendations.remove(id)
 }

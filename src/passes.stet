@@ -25,7 +25,7 @@ export mutation pass_on(
   }
 
   db.commendations.put(id, commendation)
-  thanks_mail.queue(edit tx, id, person_id)
+  thanks_mail.queue(edit db, edit tx, id, person_id)
 }
 
 fn explain(refusal: Refusal) -> CallError {

@@ -54,8 +54,11 @@ pub CommendationIndexes is store.Indexes<Text, Commendation> {
   }
 }
 
-// Everyone who is signed in may see all of these rows, so none is private. Email addresses are kept
-// with the accounts.
+// A mail of thanks that's waiting for someone to accept their invitation.
+pub data HeldMail {}
+
+// Everyone who is signed in may see every person and commendation, so no row is private. Email
+// addresses are kept with the accounts.
 pub type State {
   // The key is their account's id.
   pub people: store.Table<Text, Person, store.InMemory, PersonIndexes> = store.Table(),
@@ -63,6 +66,9 @@ pub type State {
   // The key is an id that sorts by when it was posted.
   pub commendations: store.Table<Text, Commendation, store.InMemory, CommendationIndexes> =
     store.Table(),
+
+  // The key is the person's id and the commendation's.
+  pub held_mails: store.Table<(Text, Text), HeldMail> = store.Table(),
 }
 
 pub State is store.Tables
@@ -89,7 +95,7 @@ pub State is saved_state.Stored {
   // nothing is saved, and `stet prove` shows that no change breaks one. The rules about the points
   // themselves are claims on Diagram.
   fn rules(before: State, after: State, edit tx: saved_state.Tx) {
-    State { people, commendations } = after
+    State { people, commendations, held_mails: _ } = after
 
     may_edit_entries = tx.role >= Role.head.rank()
       or people.all_changes(before.people, (id, _, _) => id == tx.user_id)
@@ -167,7 +173,7 @@ pub State is saved_state.Stored {
 
   // This runs after every change too, and on all the rows when a new build first starts.
   fn invariants(before: State, after: State, edit checks: saved_state.Checks) {
-    State { people, commendations } = after
+    State { people, commendations, held_mails: _ } = after
 
     nobody_is_lost = people.all_changes(before.people, (id, _, now) => {
       now is not none or not after.is_in_a_diagram(id)

@@ -5,9 +5,10 @@ import smtp
 import server/backend { Tx }
 import server/jobs
 import server/mail
+import server/members
 import ./directory { colleague }
 import ./mail_settings { Mailer }
-import ./state { database }
+import ./state { database, HeldMail, State }
 
 data Thanked { commendation_id: Text, person_id: Text }
 Thanked is Json { is_saved = true }
@@ -19,9 +20,22 @@ ThanksMails is jobs.Queue {
   Value = Thanked
 }
 
-// Call this in the change that gives them the points.
-pub fn queue(edit tx: Tx, commendation_id: Str, person_id: Str) {
-  ThanksMails {}.add(edit tx, person_id, Thanked { commendation_id, person_id })
+// Call this in the change that gives them the points. An invited address may be a mistyped one, so
+// its mail is held until the invitation is accepted.
+pub fn queue(edit db: State, edit tx: Tx, commendation_id: Str, person_id: Str) {
+  if tx.members.get(person_id)?.invited == true {
+    db.held_mails.put((person_id, commendation_id), HeldMail {})
+  } else {
+    ThanksMails {}.add(edit tx, person_id, Thanked { commendation_id, person_id })
+  }
+}
+
+// Call this in the change in which they accept their invitation.
+pub fn release_held(edit db: State, edit tx: Tx, person_id: Str) {
+  for key in db.held_mails.all().under(person_id).keys() {
+    db.held_mails.remove(key)
+    ThanksMails {}.add(edit tx, person_id, Thanked { commendation_id: key.1, person_id })
+  }
 }
 
 // Runs until the server stops. `account_mail.send_links` logs what's wrong with the settings.
@@ -33,9 +47,16 @@ pub fn send_queued() {
 // If this fails, it's called again later. By then the commendation may have been withdrawn, or the
 // person may have left.
 fn send(mailer: Mailer, site_url: Href, thanked: Thanked) {
+  // Whatever is in the queue, nothing goes to someone who hasn't accepted, or who has left.
+  claim before mail.try_send(_, _) {
+    last members.Members.get(_, thanked.person_id) returned some(account)
+      and not account.invited
+      and not account.disabled
+  }
+
   text = letter(site_url, thanked.commendation_id, thanked.person_id) else return
   member = database.members().get(thanked.person_id) else return
-  if member.disabled { return }
+  if member.disabled or member.invited { return }
 
   address = smtp.Address.parse_international(member.name) else return
   message = smtp.Mail {

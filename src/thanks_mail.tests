@@ -1,8 +1,12 @@
-import server/scenarios { Checkpoint, checkpoint, last_as_reply, set_peer, wait }
-import ./account { joined, signed_in }
+import tasks
+import server/scenarios { Checkpoint, anonymous, checkpoint, last_as_reply, set_peer, wait }
+import ./account { joined, mailed_code, signed_in }
 import ./commendations { commend }
+import ./directory { Profile }
 import ./main { play }
 import ./passes { pass }
+import ./people { id_of, invited }
+import ./reset
 
 fn mails_to(name: Str, since: Checkpoint) -> List<Text> {
   since.outgoing_calls("MAIL {name}@example.com").map(call => copy last_as_reply([call]).body)
@@ -32,6 +36,71 @@ test "mail waits out an outage, and isn't sent for what's been withdrawn" with s
     _ = commend(head, sato)
     head.send(Server.commendations.withdraw(commend(head, ito)))
     wait(1m)
+    set_peer("smtp", :ok)
+    wait(30m)
+    expect mails_to("sato", since).size == 1 and mails_to("ito", since).is_empty()
+  })
+}
+
+// Returns their id, and the code with which they can accept.
+fn invite(name: Str) -> (Text, Text) {
+  (admin, since) = (signed_in("admin"), checkpoint())
+  admin.send(Server.people.invite(Profile { name }, "{name}@example.com", :member))
+  (id_of(admin, name), mailed_code(name, since))
+}
+
+test "an invited address is told nothing until it accepts, and then everything once"
+    with scenarios {
+  play(() => {
+    (admin, sato, (ito_id, code)) = (signed_in("admin"), joined("sato"), invite("ito"))
+    since = checkpoint()
+    sato.send(Server.passes.pass_on(commend(admin, sato), ito_id, 30, "You fixed the invoice."))
+    _ = admin.send(Server.commendations.post(ito_id, "A secret deal", "You kept it quiet."))
+    wait(24h * 4)  // This is longer than a queue keeps trying.
+    expect mails_to("sato", since).size == 1 and mails_to("ito", since).is_empty()
+    expect since.places_reached("A secret deal").is_empty()
+
+    anonymous().send(Server.reset.set_password(code, "a-password"))
+    wait(1m)
+    mails = mails_to("ito", since)
+    expect mails.size == 2 and mails.count(it => it.contains("You fixed the invoice.")) == 1
+    expect since.places_reached("A secret deal") == [:mail("ito@example.com")]
+
+    // A forgotten password is replaced by the same route.
+    later = checkpoint()
+    anonymous().send(Server.reset.send_link("ito@example.com"))
+    anonymous().send(Server.reset.set_password(mailed_code("ito", later), "another-password"))
+    wait(1m)
+    expect mails_to("ito", later).size == 1
+  })
+}
+
+test "someone who is thanked just as they accept gets one mail" with scenarios {
+  play(() => {
+    (admin, (ito_id, code)) = (signed_in("admin"), invite("ito"))
+    since = checkpoint()
+    set_peer("smtp", each(:ok, :down))
+    delay = each(0ms, 5ms, 500ms)
+    _ = tasks.all(
+      () => anonymous().send(Server.reset.set_password(code, "a-password")),
+      () => {
+        wait(delay)
+        admin.send(Server.commendations.post(ito_id, "Steel order", "Well done."))
+      },
+    )
+    set_peer("smtp", :ok)
+    wait(5m)
+    expect mails_to("ito", since).size == 1
+  })
+}
+
+test "someone who leaves while their mail is waiting doesn't get it" with scenarios {
+  play(() => {
+    (admin, sato, (ito, ito_id)) = (signed_in("admin"), joined("sato"), invited("ito"))
+    since = checkpoint()
+    set_peer("smtp", :down)
+    sato.send(pass(commend(admin, sato), ito, 30))
+    admin.send(Server.people.set_disabled(ito_id, true))
     set_peer("smtp", :ok)
     wait(30m)
     expect mails_to("sato", since).size == 1 and mails_to("ito", since).is_empty()
