@@ -33,6 +33,10 @@ For every change that the server can save (src/state.stet and src/changes.stet):
 - Nobody is given the name and department of someone who hasn't left, whether they're invited, renamed or let back in. Which spellings count as the same is only tested, and letters of different scripts that look alike count as different. Namesakes that an earlier build let in stay until one is renamed.
 - Everyone in every diagram is in the directory, and that includes its head. A new build also checks this of the saved rows, and won't start if it's false.
 
+For the two calls that give points, once the server has let a well-formed request through (src/commendations.stet and src/passes.stet):
+- A head can commend anyone else who hasn't left, and a holder can pass any points that they hold to anyone who hasn't left and isn't in the diagram.
+- The person, the points and the words that are saved are the ones that were sent.
+
 For the totals of any set of diagrams (src/tally.stet):
 - Each person's total is what they hold in those diagrams, and together they come to 100 for each.
 - "Kept from heads" is what they hold as a recipient, and "Kept from colleagues" is what they hold from passes. "Passed on" is the sum of their own passes.
@@ -45,7 +49,7 @@ For mail (src/thanks_mail.stet):
 The proofs take Stet's store at its word.
 
 ## What's only tested
-- That the server saves the helper, the points and the words that were asked for, and saves them once through two screens, races, lost replies, crashes and restarts.
+- That a pass is saved once through two screens, races, lost replies, crashes and restarts.
 - Which commendations are in a period.
 - Signing in, roles, and that visitors see no data and colleagues see no email addresses. Everyone who is signed in may see every row, so no table is private.
 - The mail, the search, the spreadsheet, and everything that the page draws.

@@ -20,6 +20,18 @@ export mutation post(
   title: Title,
   note: Note,
 ) -> Text {
+  // A head can commend anyone else who hasn't left, and it's saved just as it was asked for.
+  claim succeeds
+    == (person_id != tx.user_id
+      and (old db).people.row(tx.user_id) is not none
+      and (old db).people.row(person_id)?.has_left == false)
+  claim if succeeds {
+    db.commendations.row(result) is some(saved)
+      and saved.title == title
+      and saved.diagram.shares[0].person_id == person_id
+      and saved.diagram.shares[0].note == note
+  }
+
   _ = access.person(db, tx.user_id)  // The head will be in the diagram too.
   access.check_can_be_thanked(db, person_id)
   diagram = Diagram(tx.user_id, person_id, note, tx.now) catch _ {

@@ -2,7 +2,7 @@
 import calls { CallError, Edit }
 import server/backend { Tx }
 import ./access
-import ./diagram { Refusal }
+import ./diagram { Refusal, Share }
 import ./state { State }
 import ./thanks_mail
 
@@ -18,6 +18,33 @@ export mutation pass_on(
   points: Points,
   note: Note,
 ) {
+  spec was = (old db).commendations.row(id)
+
+  // A pass is refused only for a reason that the rules give.
+  claim succeeds
+    == (was is some(earlier)
+      and (old db).people.row(person_id)?.has_left == false
+      and not earlier.diagram.includes(person_id)
+      and any share in earlier.diagram.shares {
+        share.person_id == tx.user_id and share.held >= points
+      })
+
+  // It's saved just as it was asked for.
+  claim if succeeds {
+    was is some(earlier)
+      and db.commendations.row(id) is some(later)
+      and later.diagram.shares.size == earlier.diagram.shares.size + 1
+      and later.diagram.shares[earlier.diagram.shares.size] == Share {
+        person_id,
+        giver_id: tx.user_id,
+        received: points,
+        held: points,
+        note,
+        given_at: tx.now,
+      }
+      and db.commendations.differs_only_at((old db).commendations, id)
+  }
+
   var commendation = access.commendation(db, id)
   access.check_can_be_thanked(db, person_id)
   commendation.diagram.pass_on(tx.user_id, person_id, points, note, tx.now) catch refusal {

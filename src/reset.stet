@@ -14,7 +14,11 @@ export mutation send_link(edit session: Session, email: Text) by anyone {
 
 // A link works once. This signs the member out everywhere, and doesn't sign them in.
 export mutation set_password(edit session: Session, code: Text, password: Password) by anyone {
-  backend_password_reset.finish(session, code, password, database, (Draft { state, tx }, member) => {
-    thanks_mail.release_held(edit state, edit tx, member.id)
-  })
+  backend_password_reset.finish(
+    session,
+    code,
+    password,
+    database,
+    (Draft { state, tx }, member) => { thanks_mail.release_held(edit state, edit tx, member.id) },
+  )
 }
