@@ -43,6 +43,11 @@ For the totals of any set of diagrams (src/tally.stet):
 - Just the people who were given points are listed, even if they passed them all on.
 - Someone counts as reached only through others just when they were passed points, and were never a recipient.
 
+For what the server sends (src/reading.stet and src/totals.stet):
+- A commendation is sent with each person, their giver and their points as they're saved.
+- Each row of the Totals has that person's figures from the period's commendations, and the rows come to 100 for each. Which dates are in a period is only tested.
+- Looking up the name of someone in a diagram never fails, for any screen or mail.
+
 For mail (src/thanks_mail.stet):
 - A mail of thanks is sent only if that person's account, read just before, has accepted its invitation and isn't shut out. That it does arrive, and at their address, is only tested.
 

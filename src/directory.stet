@@ -22,9 +22,12 @@ pub fn Colleague.new(id: Str, person: Person) -> Colleague {
   Colleague { id, name: person.name, department: person.department, has_left: person.has_left }
 }
 
-// This is for the id of an account or of someone in a diagram, and not for one that a caller sent.
+// This is for someone in a diagram. Every saved State is valid, so each caller proves that it can't
+// reach the panic.
 pub fn colleague(db: State, id: Str) -> Colleague {
-  Colleague(id, db.people.get(id) else panic("they were put in the directory when invited"))
+  proved require if db.is_valid() { db.people.row(id) is not none }
+
+  Colleague(id, db.people.get(id) else panic("everyone in a diagram is in the directory"))
 }
 
 // Everyone who can be thanked, which leaves out those who have left.

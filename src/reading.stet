@@ -22,6 +22,21 @@ pub data Commendation { key id: Text, title: Title, head: Colleague, branches: L
   where branches.size > 0
 
 fn shown(db: State, id: Str, saved: state.Commendation) -> Commendation {
+  proved require if db.is_valid() { db.lists_everyone_in(saved.diagram) }
+
+  // The page is sent each share as it's saved, so what it's sent adds up to one hundred too.
+  claim result.branches.size == saved.diagram.shares.size
+  claim every at, share in saved.diagram.shares {
+    branch = result.branches[at]
+    branch.person.id == share.person_id
+      and branch.received == share.received
+      and branch.held == share.held
+      and match branch.giver {
+        some(giver) => giver < at and result.branches[giver].person.id == share.giver_id
+        none => at == 0
+      }
+  }
+
   diagram = saved.diagram
   branches = diagram.shares.map(share => Branch {
     person: colleague(db, share.person_id),
@@ -47,8 +62,9 @@ const page_size = 10
 // Gives the newest first, and only those that have every word of the search.
 export query feed(_user: User, db: State, search: Text, before: Text?) -> Feed {
   words = unicode.nfkc(search).split(' ').list().map(word => Text(word))
-  page = db.commendations.all().reversed().page(before else "", page_size, (id, saved) => {
-    commendation = shown(db, id, saved)
+  page = db.commendations.all().reversed().page(before else "", page_size, (id, _) => {
+    // It's looked up again, since a proof doesn't know that `page` passes only stored rows.
+    commendation = shown(db, id, access.commendation(db, id))
     if search.is_empty() or commendation.mentions(words) { some(commendation) } else { none }
   })
 

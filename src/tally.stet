@@ -110,7 +110,7 @@ fn Tally.add(edit self, share: Share, is_from_head: Bool) {
 
 // ## What the claims mean
 
-spec fn kept_in(tally: Tally) -> Int { tally.kept_when_commended + tally.kept_when_thanked }
+pub spec fn kept_in(tally: Tally) -> Int { tally.kept_when_commended + tally.kept_when_thanked }
 
 spec fn tally_in(tallies: Map<Text, Tally>, id: Text) -> Tally { tallies.get(id) else Tally {} }
 
@@ -138,7 +138,7 @@ spec fn passed_by(diagram: Diagram, id: Text) -> Int {
   diagram.shares[1..].sum(share => if share.giver_id == id { share.received } else { 0 })
 }
 
-spec fn has_columns(tally: Tally, diagrams: [Diagram], id: Text) -> Bool {
+pub spec fn has_columns(tally: Tally, diagrams: [Diagram], id: Text) -> Bool {
   tally.kept_when_commended == diagrams.sum(it => held_as_recipient(it.shares, id))
     and tally.kept_when_thanked == diagrams.sum(it => held_by(it.shares[1..], id))
     and tally.passed_on == diagrams.sum(it => passed_by(it, id))

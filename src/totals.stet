@@ -23,14 +23,64 @@ pub data Totals { commendation_count: Int, standings: List<Standing>, years: Lis
 
 // A pass counts in the period of its commendation, so a period's points always come in hundreds.
 export query over(_user: User, db: State, period: Period) -> Totals {
-  var diagrams = db.commendations.all().map(row => row.value().diagram)
+  spec counted = db.commendations.entries()
+    .map(entry => entry.1.diagram)
+    .filter(diagram => period.includes(diagram.posted_at()))
+
+  claim succeeds and result.commendation_count == counted.size
+  claim succeeds and are_standings_in(result.standings, counted)
+
+  var diagrams = all_diagrams(db)
   var years = Set.of(diagrams.map(diagram => fiscal.year_of(diagram.posted_at()))).into_list()
   years.sort_by(year => -year)
 
   diagrams.retain(diagram => period.includes(diagram.posted_at()))
-  var standings = tally.add_up(diagrams).map((id, total) => Standing(colleague(db, id), total))
+  prove identical(diagrams, counted)
+  Totals { commendation_count: diagrams.size, standings: standings_in(db, diagrams), years }
+}
+
+fn all_diagrams(db: State) -> List<Diagram> {
+  claim identical(result, db.commendations.entries().map(entry => entry.1.diagram))
+  claim if db.is_valid() {
+    every diagram in result { db.lists_everyone_in(diagram) }
+  }
+
+  var diagrams = List<Diagram>()
+  for (_, saved) in take db.commendations.all().to_list() { diagrams.push(take saved.diagram) }
+  diagrams
+}
+
+fn standings_in(db: State, diagrams: [Diagram]) -> List<Standing> {
+  proved require if db.is_valid() {
+    every diagram in diagrams { db.lists_everyone_in(diagram) }
+  }
+
+  claim are_standings_in(result, diagrams)
+
+  tallies = tally.add_up(diagrams)
+  var standings = List<Standing>()
+  for id, total in tallies {
+    invariant standings.sum(it => it.kept) == tallies.values()[..standings.size].sum(tally.kept_in)
+    invariant every row in standings { is_standing_in(row, diagrams) }
+
+    standings.push(Standing(colleague(db, id), total))
+  }
+
   standings.sort_by(standing => (-standing.kept, standing.person.name[..]))
-  Totals { commendation_count: diagrams.size, standings, years }
+  standings
+}
+
+// Each row has that person's own figures, and the rows account for every point.
+spec fn are_standings_in(standings: [Standing], diagrams: [Diagram]) -> Bool {
+  standings.sum(it => it.kept) == 100 * diagrams.size
+    and every row in standings { is_standing_in(row, diagrams) }
+}
+
+spec fn is_standing_in(row: Standing, diagrams: [Diagram]) -> Bool {
+  tally.has_columns(row.tally, diagrams, row.person.id)
+    and row.kept == tally.kept_in(row.tally)
+    and row.is_only_through_others
+      == (row.tally.times_thanked > 0 and row.tally.times_commended == 0)
 }
 
 // One person's share of one commendation.
