@@ -1,0 +1,198 @@
+// The real server is compared with a plain model of NOTES.md, which uses none of its code.
+import calls { Edit }
+import server/scenarios { TestClient, kill, start }
+import ./account { signed_in }
+import ./commendations
+import ./diagram { Points }
+import ./directory { Profile }
+import ./fiscal { Period }
+import ./main { play }
+import ./passes
+import ./people { id_of, invited }
+import ./reading
+import ./totals
+
+// Mori is a head. Abe and Ono are only invited, so they can be thanked but can't act.
+pub type Who = mori | sato | ito | abe | ono
+pub type Actor = Who where it is :mori | :sato | :ito
+pub type Clerk = Who where it is :abe | :ono
+
+pub table Amount | points: Points {
+  one            | 1
+  forty          | 40
+  sixty          | 60
+  everything     | 100
+}
+
+// A pass or a withdrawal is of the latest commendation.
+pub type Step =
+  | commend(head: Actor, to: Who)
+  | pass(from: Actor, to: Who, amount: Amount)
+  | withdraw(Actor)
+  | set_left(Clerk, Bool)
+  | uninvite(Clerk)
+  | rename_to_ken(Clerk)
+
+data Gift { from: Who, to: Who, points: Int }
+
+pub data Model {
+  // Each commendation is a list of gifts, with the head's first. A withdrawn one is empty.
+  commendations: List<List<Gift>> = [],
+  has_left: [Bool; 5] = [false; 5],
+  is_deleted: [Bool; 5] = [false; 5],
+  is_ken: [Bool; 5] = [false; 5],
+}
+
+fn Model.is_here(self, who: Who) -> Bool { not @has_left[Int(who)] and not @is_deleted[Int(who)] }
+
+fn Model.has_another_ken(self, who: Who) -> Bool {
+  Who.all.any(other => other != who and @is_here(other) and @is_ken[Int(other)])
+}
+
+fn received(gifts: [Gift], who: Who) -> Int {
+  gifts.filter(it => it.to == who).sum(it => it.points)
+}
+
+fn held(gifts: [Gift], who: Who) -> Int {
+  received(gifts, who) - gifts.filter(it => it.from == who).sum(it => it.points)
+}
+
+// Returns whether the step is allowed.
+pub fn Model.apply(edit self, step: Step) -> Bool {
+  match step {
+    :commend(from, to) => {
+      if from != :mori or to == from or not @is_here(to) { return false }
+      @commendations.push([Gift { from, to, points: 100 }])
+    }
+    :pass(from, to, amount) => {
+      if not @is_here(to) { return false }
+      edit gifts = @commendations[@commendations.size - 1]
+      if held(gifts, from) < amount.points { return false }
+      if gifts.any(it => it.from == to or it.to == to) { return false }
+      gifts.push(Gift { from, to, points: amount.points })
+    }
+    :withdraw(who) => {
+      edit gifts = @commendations[@commendations.size - 1]
+      if gifts.size != 1 or gifts[0].from != who { return false }
+      gifts.clear()
+    }
+    :set_left(who, has_left) => {
+      if @is_deleted[Int(who)] { return false }
+      if not has_left and @is_ken[Int(who)] and @has_another_ken(who) { return false }
+      @has_left[Int(who)] = has_left
+    }
+    :uninvite(who) => {
+      if @is_deleted[Int(who)] or @commendations.any(it => received(it, who) > 0) { return false }
+      @is_deleted[Int(who)] = true
+    }
+    :rename_to_ken(who) => {
+      if @is_deleted[Int(who)] or @is_ken[Int(who)] { return false }  // That edit is out of date.
+      if @is_here(who) and @has_another_ken(who) { return false }
+      @is_ken[Int(who)] = true
+    }
+  }
+
+  true
+}
+
+pub data Company { actors: List<TestClient>, ids: List<Text>, latest_id: Text = "" }
+
+// Mori has just commended Sato.
+pub fn found_company() -> (Company, Model) {
+  joiners = [invited("mori", :head), invited("sato"), invited("ito")]
+  var company = Company { actors: joiners.map(it => it.0), ids: joiners.map(it => it.1) }
+  for name in ["abe", "ono"] {
+    joiners[0].0.send(Server.people.invite(Profile { name }, "{name}@example.com", :member))
+    company.ids.push(id_of(joiners[0].0, name))
+  }
+
+  var model = Model {}
+  company.take_step(edit model, :commend(:mori, :sato))
+  (company, model)
+}
+
+// Returns whether the server accepts the step. A refusal has to be the mutation's own, and not the
+// 500 of a broken store rule.
+pub fn Company.send(self, step: Step) -> Bool {
+  mori = @actors[0]
+  reply = match step {
+    :commend(from, to) => {
+      @actors[Int(from)].post_call(Server.commendations.post(@ids[Int(to)], "Steel", "Well done."))
+    }
+    :pass(from, to, amount) => {
+      passing = Server.passes.pass_on(@latest_id, @ids[Int(to)], amount.points, "Thanks.")
+      @actors[Int(from)].post_call(passing)
+    }
+    :withdraw(who) => @actors[Int(who)].post_call(Server.commendations.withdraw(@latest_id))
+    :set_left(who, has_left) => mori.post_call(Server.people.set_disabled(@ids[Int(who)], has_left))
+    :uninvite(who) => mori.post_call(Server.people.withdraw(@ids[Int(who)]))
+    :rename_to_ken(who) => {
+      change = Edit.of(Profile { name: who.name }, Profile { name: "Ken" })
+      mori.post_call(Server.directory.correct(@ids[Int(who)], change))
+    }
+  }
+
+  expect reply.status() < 500
+  reply.status() == 200
+}
+
+pub fn Company.take_step(edit self, edit model: Model, step: Step) {
+  is_accepted = @send(step)
+  expect is_accepted == model.apply(step)
+  if is_accepted and step is :commend(_, _) {
+    @latest_id = copy @actors[0].send(Server.reading.feed("", none)).commendations[0].id
+  }
+}
+
+fn Company.who(self, id: Str) -> Who {
+  Who.all[@ids.find_where(it => it == id) else panic("they're one of the five")]
+}
+
+pub fn Company.expect_to_match(self, model: Model) {
+  reader = @actors[2]
+  standing = model.commendations.filter(gifts => not gifts.is_empty())
+  shown = reader.send(Server.reading.feed("", none)).commendations
+  expect shown.size == min(standing.size, 10)
+  for at, commendation in shown {
+    gifts = standing[standing.size - 1 - at]
+    branches = commendation.branches.map(branch => {
+      giver = branch.giver.map(it => commendation.branches[it].person) else commendation.head
+      "{@who(giver.id).name} {@who(branch.person.id).name} {branch.received} {branch.held}"
+    })
+
+    expect branches.sorted()
+      == gifts.map(it => "{it.from.name} {it.to.name} {it.points} {held(gifts, it.to)}").sorted()
+  }
+
+  rows = reader.send(Server.totals.over(Period {})).standings
+  listed = reader.send(Server.directory.list())
+  for who in Who.all {
+    id = @ids[Int(who)]
+    name = if model.is_ken[Int(who)] { "Ken" } else { who.name }
+    expect listed.any(it => it.id == id and it.name == name) == model.is_here(who)
+
+    theirs = standing.filter(gifts => received(gifts, who) > 0)
+    expect rows.count(it => it.person.id == id) == min(theirs.size, 1)
+    row = rows.first_where(it => it.person.id == id) else continue
+    direct = theirs.filter(gifts => gifts[0].to == who)
+    expect row.kept == theirs.sum(gifts => held(gifts, who))
+    expect row.tally.kept_when_commended == direct.sum(gifts => held(gifts, who))
+    expect row.tally.passed_on == theirs.sum(gifts => received(gifts, who) - held(gifts, who))
+    expect row.is_only_through_others == direct.is_empty()
+    expect row.person.has_left == model.has_left[Int(who)]
+    expect reader.send(Server.totals.record_of(id)).standing == row
+  }
+}
+
+type Steps = List<Step> where 20 <= it.size <= 60
+
+test "the server accepts, refuses and shows what the model does" (steps: Steps) with scenarios {
+  set_time_limit(5m)
+  play(() => {
+    var (company, model) = found_company()
+    for step in steps { company.take_step(edit model, step) }
+    kill()
+    start([])
+    company.expect_to_match(model)
+  })
+}
