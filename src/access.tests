@@ -44,6 +44,32 @@ test "only heads and admins can tell what a member's email address is" with scen
         Server.people.invite(Profile { name: "Ann" }, "amy@example.com", :member)
       ),
     )
+
+    // A refusal could name the address too, so Bo meets each one that's about Ann.
+    ann_id = copy bo.send(Server.directory.list()).filter(it => it.name == "Ann")[0].id
+    to_ann = Server.passes.pass_on(commend(admin, bo), ann_id, 10, "Thanks.")
+    bo.send(to_ann)
+    expect bo.send(to_ann) fails e and e.message.contains("already in this diagram")
+    renaming = Edit.of(Profile { name: "bo" }, Profile { name: "Ann" })
+    expect bo.send(Server.directory.correct(own_id(bo), renaming)) fails e
+      and e.message.contains("tell them apart")
+    admin.send(Server.people.set_disabled(ann_id, true))
+    expect bo.send(to_ann) fails e and e.message.contains("has left")
+  })
+}
+
+test "a visitor or a leaver can't tell who works here, or what they were commended for"
+    with scenarios {
+  set_time_limit(5m)
+  two_worlds.run(play, worlds => {
+    (admin, (sato, sato_id), (leaver, leaver_id)) =
+      (signed_in("admin"), invited("sato"), invited("ono"))
+    admin.send(Server.people.set_disabled(leaver_id, true))
+    _ = worlds.secretly(owner: sato, outsiders: [leaver, anonymous()], () => {
+      _ = commend(admin, sato, "A secret deal")
+      renaming = Edit.of(Profile { name: "sato" }, Profile { name: "Ken Sato" })
+      sato.post_call(Server.directory.correct(sato_id, renaming))
+    })
   })
 }
 

@@ -84,6 +84,13 @@ test "nobody joins without the code that was mailed to their address" with scena
   })
 }
 
+// The other tests follow `anyone_may_join`, so they'd all pass if it were turned on.
+test "nobody joins without an invitation" with scenarios {
+  play(() => {
+    expect post_join("ann", none).contains("You need an invitation to join.")
+  })
+}
+
 test "a visitor sees an example, and signing in opens the link they came by"
     with scenarios, test_tabs {
   play(() => {

@@ -1,7 +1,6 @@
 // The real server is compared with a plain model of NOTES.md, which uses none of its code.
 import calls { Edit }
 import server/scenarios { TestClient, kill, start }
-import ./account { signed_in }
 import ./commendations
 import ./diagram { Points }
 import ./directory { Profile }
