@@ -117,9 +117,9 @@ test "after a week a commendation can't be withdrawn, but can still be passed on
   play(() => {
     (head, sato, ito) = (signed_in("admin"), joined("sato"), joined("ito"))
     id = commend(head, sato)
-    wait(167h)
+    wait(168h - 1m)
     expect head.send(Server.commendations.may_withdraw(id))
-    wait(2h)
+    wait(2m)
     expect not head.send(Server.commendations.may_withdraw(id))
     expect head.send(Server.commendations.withdraw(id)) fails e
       and e.message == "It was posted over a week ago, so it can't be withdrawn."

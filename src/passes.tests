@@ -62,6 +62,20 @@ test "a caller can't send part of a point, none or a negative number" with scena
   })
 }
 
+test "a caller can't send a pass without a note" with scenarios {
+  play(() => {
+    (sato, ito) = (joined("sato"), joined("ito"))
+    id = commend(signed_in("admin"), sato)
+    call = pass(id, ito, 7)
+    for note in ["", " ", "\u{3000}"] {
+      body = call.body.replace("Thanks.", note)
+      expect sato.post_call(ExportCall { ..call, body }).status() == 400
+    }
+
+    expect holdings(sato, id) == ["sato 100"]
+  })
+}
+
 test "points never go to someone in the diagram, even on another branch" with scenarios {
   play(() => {
     (head, sato, ito, abe) = (signed_in("admin"), joined("sato"), joined("ito"), joined("abe"))

@@ -1,6 +1,6 @@
 import test_tabs { css }
 import server/scenarios { anonymous, becomes_true }
-import ./account { joined, signed_in }
+import ./account { joined, own_id, signed_in }
 import ./commendations { commend }
 import ./main { play }
 import ./office { open_office }
@@ -100,6 +100,16 @@ test "a commendation's screen has its notes, and who holds its points" with scen
     ]
     expect tab.texts(css(".note .written"))[1]
       == "You caught the wrong date in the letter of credit."
+  })
+}
+
+test "someone who has left keeps their place, and is marked" with scenarios, test_tabs {
+  play(() => {
+    office = open_office()
+    office.mori.send(Server.people.set_disabled(own_id(office.ito), true))
+    tab = office.abe.open_tab("/commendations/{office.coffee_id}")
+    expect tab.texts(css(".holdings li"))
+      == ["Yuki Tanaka 70", "Haruka Ito Has left 22", "Kenji Sato 8", "Total 100"]
   })
 }
 

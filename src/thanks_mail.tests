@@ -1,5 +1,7 @@
 import tasks
-import server/scenarios { Checkpoint, anonymous, checkpoint, last_as_reply, set_peer, wait }
+import server/scenarios {
+  Checkpoint, anonymous, checkpoint, kill, last_as_reply, set_peer, start, wait,
+}
 import ./account { joined, mailed_code, signed_in }
 import ./commendations { commend }
 import ./directory { Profile }
@@ -53,9 +55,12 @@ test "an invited address is told nothing until it accepts, and then everything o
     with scenarios {
   play(() => {
     (admin, sato, (ito_id, code)) = (signed_in("admin"), joined("sato"), invite("ito"))
-    since = checkpoint()
+    ((_, abes_code), since) = (invite("abe"), checkpoint())
     sato.send(Server.passes.pass_on(commend(admin, sato), ito_id, 30, "You fixed the invoice."))
     _ = admin.send(Server.commendations.post(ito_id, "A secret deal", "You kept it quiet."))
+    anonymous().send(Server.reset.set_password(abes_code, "a-password"))
+    kill()
+    start([])
     wait(24h * 4)  // This is longer than a queue keeps trying.
     expect mails_to("sato", since).size == 1 and mails_to("ito", since).is_empty()
     expect since.places_reached("A secret deal").is_empty()
@@ -104,5 +109,17 @@ test "someone who leaves while their mail is waiting doesn't get it" with scenar
     set_peer("smtp", :ok)
     wait(30m)
     expect mails_to("sato", since).size == 1 and mails_to("ito", since).is_empty()
+  })
+}
+
+test "a late mail says what they were given, and not what's left" with scenarios {
+  play(() => {
+    (sato, ito, since) = (joined("sato"), joined("ito"), checkpoint())
+    set_peer("smtp", :down)
+    sato.send(pass(commend(signed_in("admin"), sato), ito, 30))
+    set_peer("smtp", :ok)
+    wait(30m)
+    expect mails_to("sato", since)[0].lines()[..2]
+      == ["Adminさんから100ポイントが届きました。", "Admin gave you 100 points."]
   })
 }

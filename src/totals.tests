@@ -72,6 +72,7 @@ test "the totals can be downloaded as a spreadsheet" with scenarios, test_tabs {
     tab.click("Download")
     file = copy tab.downloads()[0]
     expect file.name == "thanks-2026.csv"
+    expect file.body.starts_with("\u{feff}")  // Without that, Excel misreads Japanese names.
     lines = file.text().lines()
     expect lines.size == 6
     expect lines[0].ends_with(
@@ -136,6 +137,13 @@ test "late thanks on an old commendation come first, with Japan's date" with sce
     expect tab.texts(css(".stats dd")) == ["129", "4", "1", "3"]
     expect tab.texts(css(".thanks .row"))[0] == "Yuki Tanaka Mar 2, 2027 Given 4, kept 0"
     expect tab.count(css(".thanks li")) == 4 and tab.count("Pass some on") == 3
+    expect tab.texts(css(".thanks .from-head h2")) == ["A clean audit"]
+    expect tab.texts(css(".thanks .written"))
+      == ["Thanks.", "Well done.", "Thanks.", "You caught the wrong date in the letter of credit."]
+
+    tab.visit("/commendations/{office.coffee_id}")
+    expect tab.texts(css(".note small"))
+      == ["Mar 1, 2027", "Mar 1, 2027", "Mar 2, 2027", "Mar 2, 2027"]
   })
 }
 
