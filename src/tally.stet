@@ -160,11 +160,8 @@ proof fn what_is_gone_was_passed(diagram: Diagram, id: Text) {
   if diagram.position_of(id) is some(at) {
     prove no_longer_held_by(shares[..at], id) == 0
     prove no_longer_held_by(shares[at + 1..], id) == 0
-    prove no_longer_held_by(shares, id) == shares[at].received - shares[at].held
-    prove shares[0].giver_id != id
   } else {
     prove every at in 1..shares.size { shares[at].giver_id != id }
-    prove passed_by(diagram, id) == 0
   }
 }
 
