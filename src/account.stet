@@ -39,7 +39,9 @@ export mutation join(
   account_mail.check_can_send()
   backend.sign_up_with_code(edit session, email, password, code, database, (draft, user) => {
     directory.save(edit draft.state, user.id, Person { name }) catch _ {
-      fail error.conflict("Someone has that name. Add something to tell you apart.")
+      fail error.conflict(
+        "Someone in that department has that name. Add something to tell them apart."
+      )
     }
   })
 }
