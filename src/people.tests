@@ -1,7 +1,9 @@
 import test_tabs { css, role }
 import server/scenarios { TestClient, anonymous, checkpoint, wait }
 import ./account { mailed_code, signed_in }
+import ./commendations
 import ./main { play }
+import ./passes { holdings }
 import ./people
 import ./reset
 import ./roles { Role }
@@ -98,5 +100,32 @@ test "a new server's first screen leads its admin to the invitations" with scena
     tab = signed_in("admin").open_tab("/")
     tab.click("Invite your colleagues")
     expect tab.address() == "/people"
+  })
+}
+
+test "inviting someone at another's address doesn't give them that person's points" with scenarios {
+  play(() => {
+    admin = signed_in("admin")
+    admin.send(Server.people.invite(Profile { name: "sato" }, "sato@example.com", :head))
+    id = admin.send(Server.commendations.post(id_of(admin, "sato"), "Steel order", "Well done."))
+
+    inviting = Server.people.invite(Profile { name: "ito" }, "Sato@example.com", :member)
+    expect admin.send(inviting) fails e and e.message.contains("has already been invited")
+    expect holdings(admin, id) == ["sato 100"]
+  })
+}
+
+test "a resend that arrives late doesn't bring back a deleted invitation"
+    with scenarios, test_tabs {
+  play(() => {
+    admin = signed_in("admin")
+    admin.send(Server.people.invite(Profile { name: "sato" }, "stao@example.com", :admin))
+    tab = admin.open_tab("/people")
+    tab.click("Actions for stao@example.com")
+    tab.set_network(:late_request(2s))
+    tab.click("Send the invitation again")
+    admin.send(Server.people.withdraw(id_of(admin, "stao")))
+    wait(10s)
+    expect admin.send(Server.people.list()).map(it => it.email) == ["admin@example.com"]
   })
 }
