@@ -71,6 +71,13 @@ data Invitation { profile: Profile, email: Text, role: Role }
 
 Invitation is backend.Change {
   fn save(self, staff: Staff, edit db: State, edit tx: Tx) {
+    // An entry that's already there may have been thanked, so it's left just as it is.
+    claim if succeeds {
+      every id: Text {
+        if (old db).people.row(id) is some(person) { db.people.row(id) == some(person) }
+      }
+    }
+
     if @role is not :member { roles.check_at_least(staff.role, :admin) }
     member = password_reset.invite(edit tx, @email, members.as_staff(staff), database)
     members.set_role(edit tx, member.id, @role.rank(), members.as_staff(staff), database)

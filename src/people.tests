@@ -1,3 +1,4 @@
+import calls { Edit }
 import test_tabs { css, role }
 import server/scenarios { TestClient, anonymous, checkpoint, wait }
 import ./account { mailed_code, signed_in }
@@ -127,5 +128,31 @@ test "a resend that arrives late doesn't bring back a deleted invitation"
     admin.send(Server.people.withdraw(id_of(admin, "stao")))
     wait(10s)
     expect admin.send(Server.people.list()).map(it => it.email) == ["admin@example.com"]
+  })
+}
+
+type Meanwhile = renamed | demoted | left | deleted | accepted
+
+test "a resend changes nobody's account, whatever has happened to it meanwhile"
+    with scenarios, test_tabs {
+  play(() => {
+    (admin, sato, since) = (signed_in("admin"), Profile { name: "sato" }, checkpoint())
+    admin.send(Server.people.invite(sato, "sato@example.com", :admin))
+    (id, code, tab) = (id_of(admin, "sato"), mailed_code("sato", since), admin.open_tab("/people"))
+    tab.click("Actions for sato@example.com")
+    tab.set_network(:late_request(2s))
+    tab.click("Send the invitation again")
+    match each(Meanwhile.all) {
+      :renamed =>
+        _ = admin.send(Server.directory.correct(id, Edit.of(sato, Profile { name: "Ken" })))
+      :demoted => admin.send(Server.people.set_role(id, :member))
+      :left => admin.send(Server.people.set_disabled(id, true))
+      :deleted => admin.send(Server.people.withdraw(id))
+      :accepted => anonymous().send(Server.reset.set_password(code, "a-password"))
+    }
+
+    accounts = admin.send(Server.people.list())
+    wait(10s)
+    expect admin.send(Server.people.list()) == accounts
   })
 }
