@@ -36,6 +36,7 @@ The brief leaves these open. Each says what the app does until the owner decides
 ## Other rules
 - Nobody joins by themselves, since commendations name customers and deals.
 - Someone who has been invited can be thanked before they first sign in. Their invitation can't be deleted after that.
+- An address that's already invited can't be invited under another name or role. Sending its invitation again changes only its link.
 - Someone who has left can't sign in, and keeps their place in the diagrams and the totals.
 - Names are compared without regard to case, width, spaces or invisible characters, and as the picker shows them, so "Sato · Steel" with no department is Sato in Steel.
 - A leaver's name is free for someone else. If it's taken, one of the two has to be renamed before the leaver is let back in.

@@ -53,6 +53,10 @@ test "only heads and admins can tell what a member's email address is" with scen
     renaming = Edit.of(Profile { name: "bo" }, Profile { name: "Ann" })
     expect bo.send(Server.directory.correct(own_id(bo), renaming)) fails e
       and e.message.contains("tell them apart")
+    for outsider in [copy bo, anonymous()] {
+      expect outsider.send(Server.people.invite_again(ann_id)) fails _
+    }
+
     admin.send(Server.people.set_disabled(ann_id, true))
     expect bo.send(to_ann) fails e and e.message.contains("has left")
   })
@@ -76,7 +80,7 @@ test "a visitor or a leaver can't tell who works here, or what they were commend
 // List what a lower role may use after `except`, so that a route that's added later is refused too.
 const only_for_admins = """
   /_calls/people/* except /_calls/people/list /_calls/people/invite /_calls/people/withdraw
-  /_calls/people/set_disabled
+  /_calls/people/invite_again /_calls/people/set_disabled
   """
 
 // This is called for each of two users, on one server. If the test can't make an export work, it

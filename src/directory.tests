@@ -62,7 +62,7 @@ test "two people in one department can't have the same name" with scenarios {
     expect ito.send(renaming) fails e and e.message.contains("tell them apart")
 
     // The same person can be invited again, and another department can have a namesake.
-    admin.send(Server.people.invite(first, "sato@example.com", :member))
+    admin.send(Server.people.invite_again(id_of(admin, "sato")))
     namesake = Profile { ..first, department: "Foods" }
     admin.send(Server.people.invite(namesake, "sato2@example.com", :member))
   })
@@ -90,6 +90,7 @@ test "correcting a leaver or inviting them again doesn't bring them back" with s
 
     _ = admin.send(Server.directory.correct(id, Edit.of(ito, Profile { name: "Haruka Ito" })))
     _ = admin.post_call(Server.people.invite(ito, "ito@example.com", :member))
+    _ = admin.post_call(Server.people.invite_again(id))
     expect admin.send(Server.directory.list()).map(it => it.name) == ["Admin"]
     expect admin.send(Server.people.list()).count(it => it.is_disabled) == 1
   })

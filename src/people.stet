@@ -54,9 +54,8 @@ export query list(staff: Staff) -> List<Account> {
   })
 }
 
-// Adds a member, and mails them a link. Until they've used it, inviting them again sends a new one.
-// Checking the mail settings needs a port, which a transaction can't use. So this returns `After`,
-// and Invitation's `save` is the transaction.
+// Adds a member, and mails them a link. Checking the mail settings needs a port, which a
+// transaction can't use. So this returns `After`, and Invitation's `save` is the transaction.
 export mutation invite(
   _: Staff,
   profile: Profile,
@@ -80,9 +79,30 @@ Invitation is backend.Change {
 
     if @role is not :member { roles.check_at_least(staff.role, :admin) }
     member = password_reset.invite(edit tx, @email, members.as_staff(staff), database)
+    if db.people.has(member.id) {
+      fail calls.invalid(
+        "That address has already been invited. You can send its invitation again from the list.",
+        field: "email",
+      )
+    }
+
     members.set_role(edit tx, member.id, @role.rank(), members.as_staff(staff), database)
-    has_left = db.people.get(member.id)?.has_left else false
-    directory.save(edit db, member.id, @profile.to_person(has_left))
+    directory.save(edit db, member.id, @profile.to_person(has_left: false))
+  }
+}
+
+// Mails a new link to someone who hasn't accepted, and ends their old one.
+export mutation invite_again(_: Staff, id: Text) -> After<Reminder, ()> {
+  account_mail.check_can_send()
+  After(Reminder { id })
+}
+
+data Reminder { id: Text }
+
+Reminder is backend.Change {
+  fn save(self, staff: Staff, edit _db: State, edit tx: Tx) {
+    member = tx.members.get(@id) else fail calls.not_found("That person isn't in the directory.")
+    _ = password_reset.invite(edit tx, member.name, members.as_staff(staff), database)
   }
 }
 

@@ -156,3 +156,13 @@ test "a resend changes nobody's account, whatever has happened to it meanwhile"
     expect admin.send(Server.people.list()) == accounts
   })
 }
+
+test "a head can't resend an invitation to be a head" with scenarios {
+  play(() => {
+    (admin, (mori, _)) = (signed_in("admin"), invited("mori", :head))
+    admin.send(Server.people.invite(Profile { name: "sato" }, "sato@example.com", :head))
+    resending = Server.people.invite_again(id_of(admin, "sato"))
+    expect mori.send(resending) fails e and e.kind is :forbidden
+    admin.send(resending)
+  })
+}

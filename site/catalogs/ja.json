@@ -284,6 +284,7 @@
   "text: Someone in that department has that name. Add something to tell them apart.": "同じ部署に同じ氏名の方がいます。区別できる表記にしてください。",
   "text: That account has been disabled.": "このアカウントは利用停止中です。",
   "text: That account needs a code to sign in, and this page can't take one.": "このアカウントには確認コードが必要ですが、このページでは入力できません。",
+  "text: That address has already been invited. You can send its invitation again from the list.": "このメールアドレスは招待済みです。招待は一覧から再送できます。",
   "text: That code is wrong or has expired.": "コードが正しくないか、期限が切れています。",
   "text: That didn't go through, because this has changed since you saw it. Please check it and try again.": "表示した後に内容が変更されたため、実行できませんでした。確認のうえ、もう一度お試しください。",
   "text: That email address already has an account. If it's yours, sign in.": "このメールアドレスは登録済みです。ご本人の場合はログインしてください。",

@@ -127,7 +127,7 @@ view AccountActions(person: Account, is_admin: Bool) {
 }
 
 fn invite_again(person: Account) {
-  await Server.people.invite(person.profile, person.email, person.role)
+  await Server.people.invite_again(person.id)
   toasts.show(translate("The invitation is on its way."), kind: :success)
 }
 
