@@ -1,3 +1,4 @@
+import calls { ExportCall }
 import test_tabs { css }
 import server/scenarios { anonymous, becomes_true }
 import ./account { joined, own_id, signed_in }
@@ -28,6 +29,19 @@ test "a search finds titles, names, departments and notes, however they're typed
     }
 
     expect sato.send(Server.reading.feed("coffee ito", none)).commendations.is_empty()
+  })
+}
+
+test "a whole note can be searched for, but nothing longer" with scenarios {
+  play(() => {
+    (admin, (sato, sato_id), note) = (signed_in("admin"), invited("sato"), "感 謝 ".repeat(150))
+    _ = admin.send(Server.commendations.post(sato_id, "Steel order", Note.of(note) else never))
+    call = Server.reading.feed("WORDS", none)
+    searching_for_note = ExportCall { ..call, body: call.body.replace("WORDS", note) }
+    expect sato.send(searching_for_note).commendations.size == 1
+
+    too_long = ExportCall { ..call, body: call.body.replace("WORDS", "{note}感") }
+    expect sato.post_call(too_long).status() == 400
   })
 }
 
