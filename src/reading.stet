@@ -59,9 +59,16 @@ pub data Feed { commendations: List<Commendation>, next: Text? }
 
 const page_size = 10
 
+// Each word is looked for in every commendation, so this bounds the work. A whole note fits.
+pub type Search = Text where it.char_count() <= 600
+
+fn words_of(search: Search) -> List<Text> {
+  unicode.nfkc(search).split(' ').list().map(word => Text(word))
+}
+
 // Gives the newest first, and only those that have every word of the search.
 export query feed(_user: User, db: State, search: Text, before: Text?) -> Feed {
-  words = unicode.nfkc(search).split(' ').list().map(word => Text(word))
+  words = words_of(search)
   page = db.commendations.all().reversed().page(before else "", page_size, (id, _) => {
     // It's looked up again, since a proof doesn't know that `page` passes only stored rows.
     commendation = shown(db, id, access.commendation(db, id))
