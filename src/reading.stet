@@ -62,13 +62,9 @@ const page_size = 10
 // Each word is looked for in every commendation, so this bounds the work. A whole note fits.
 pub type Search = Text where it.char_count() <= 600
 
-fn words_of(search: Search) -> List<Text> {
-  unicode.nfkc(search).split(' ').list().map(word => Text(word))
-}
-
 // Gives the newest first, and only those that have every word of the search.
-export query feed(_user: User, db: State, search: Text, before: Text?) -> Feed {
-  words = words_of(search)
+export query feed(_user: User, db: State, search: Search, before: Text?) -> Feed {
+  words = Set.of(folded(search).split(' ').list().map(word => Text(word))).into_list()
   page = db.commendations.all().reversed().page(before else "", page_size, (id, _) => {
     // It's looked up again, since a proof doesn't know that `page` passes only stored rows.
     commendation = shown(db, id, access.commendation(db, id))
@@ -78,9 +74,11 @@ export query feed(_user: User, db: State, search: Text, before: Text?) -> Feed {
   Feed { commendations: page.items, next: page.next }
 }
 
-// A Japanese keyboard types full-width letters and spaces, which NFKC turns into ordinary ones.
 fn Commendation.mentions(self, words: [Text]) -> Bool {
   parts = @branches.map(it => "{it.person.name} {it.person.department} {it.note}")
-  text = unicode.nfkc("{@title} {@head.name} {parts.join(" ")}")
-  words.all(word => text_search.contains(text, word))
+  text = folded("{@title} {@head.name} {parts.join(" ")}")
+  words.all(word => text.contains(word))
 }
+
+// A Japanese keyboard types full-width letters and spaces, which NFKC turns into ordinary ones.
+fn folded(text: Str) -> Text { text_search.fold(unicode.nfkc(text)) }

@@ -68,6 +68,10 @@ test "older commendations are on the next page, and a search starts again"
     expect becomes_true(2s, () => tab.texts(titles) == ["Order 11"])
     tab.type("Search", "tuna")
     expect becomes_true(2s, () => tab.is_visible("No commendation matches that."))
+
+    // A link with too long a search still opens the screen.
+    tab.visit("/?search={"x".repeat(601)}")
+    expect tab.texts(titles).size == 10
   })
 }
 

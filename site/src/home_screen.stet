@@ -3,13 +3,13 @@ import icons { Icon }
 import messages { translate }
 import ../../src/account
 import ../../src/fiscal { Period }
-import ../../src/reading
+import ../../src/reading { Search }
 import ../../src/totals
 import ./commendation_card { CommendationCard }
 import ./home_panels { BehindTheScenes, OwnPoints }
 import ./layout { Shell }
 
-view HomeScreen(edit search: Text = "", edit before: Text? = none) at "/" in Shell {
+view HomeScreen(edit search: Search = "", edit before: Text? = none) at "/" in Shell {
   live me = await Server.account.me()
   live record = await Server.totals.own_record()
   live totals = await Server.totals.over(Period {})
@@ -32,6 +32,7 @@ view HomeScreen(edit search: Text = "", edit before: Text? = none) at "/" in She
       <div class="stack">
         <input
           type="search"
+          maxlength="600"
           aria-label={translate("Search")}
           placeholder={translate("Search by name, department or words")}
           value={edit @search}
