@@ -3,10 +3,11 @@ import test_tabs { css }
 import server/scenarios { anonymous, becomes_true }
 import ./account { joined, own_id, signed_in }
 import ./commendations { commend }
+import ./directory { Profile }
 import ./main { play }
 import ./office { open_office }
 import ./passes { pass }
-import ./people { invited }
+import ./people { id_of, invited }
 
 test "a visitor can't read any commendation" with scenarios {
   play(() => {
@@ -29,6 +30,16 @@ test "a search finds titles, names, departments and notes, however they're typed
     }
 
     expect sato.send(Server.reading.feed("coffee ito", none)).commendations.is_empty()
+  })
+}
+
+test "a name is found without its space, and so is the head's department" with scenarios {
+  play(() => {
+    (mori, _) = invited("mori", :head, department: "Metals")
+    mori.send(Server.people.invite(Profile { name: "佐藤\u{3000}健" }, "sato@example.com", :member))
+    _ = mori.send(Server.commendations.post(id_of(mori, "sato"), "Steel order", "Well done."))
+    expect mori.send(Server.reading.feed("佐藤健", none)).commendations.size == 1
+    expect mori.send(Server.reading.feed("metals", none)).commendations.size == 1
   })
 }
 
