@@ -64,7 +64,7 @@ pub type Search = Text where it.char_count() <= 600
 
 // Gives the newest first, and only those that have every word of the search.
 export query feed(_user: User, db: State, search: Search, before: Text?) -> Feed {
-  words = Set.of(folded(search).split(' ').list().map(word => Text(word))).into_list()
+  words = words_of(search)
   page = db.commendations.all().reversed().page(before else "", page_size, (id, _) => {
     // It's looked up again, since a proof doesn't know that `page` passes only stored rows.
     commendation = shown(db, id, access.commendation(db, id))
@@ -72,6 +72,10 @@ export query feed(_user: User, db: State, search: Search, before: Text?) -> Feed
   })
 
   Feed { commendations: page.items, next: page.next }
+}
+
+fn words_of(search: Search) -> List<Text> {
+  Set.of(folded(search).split(' ').list().map(word => Text(word))).into_list()
 }
 
 fn Commendation.mentions(self, words: [Text]) -> Bool {

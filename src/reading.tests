@@ -159,3 +159,48 @@ test "no screen is wider than a phone or a tablet, even with long words" with sc
     }
   })
 }
+
+table Space | text: Str {
+  nothing   | ""
+  narrow    | " "
+  wide      | "\u{3000}"
+  unbroken  | "\u{a0}"
+  tab       | "\t"
+}
+
+fn someone(name: Str, department: Str) -> Colleague {
+  Colleague { id: name, name, department, has_left: false }
+}
+
+test "everyone's name and department is found, however it's spaced" (saved: Space, typed: Space) {
+  parts = [
+    ("森", "明"), ("金属", "本部"), ("佐藤", "健"), ("鉄鋼", "一課"), ("伊東", "遥"),
+    ("船積", "二係"),
+  ]
+  texts = parts.map(((first, last)) => "{first}{saved.text}{last}")
+  first = Branch {
+    person: someone(texts[2], texts[3]),
+    giver: none,
+    received: 100,
+    held: 70,
+    note: "A visit of note.",
+    given_at: Moment.epoch(),
+  }
+
+  pass = Branch { ..first, person: someone(texts[4], texts[5]), giver: 0, received: 30, held: 30 }
+  commendation = Commendation {
+    id: "1",
+    title: "Steel",
+    head: someone(texts[0], texts[1]),
+    branches: [first, pass],
+  }
+
+  for (start, end) in parts {
+    expect commendation.mentions(words_of(Search.of("{start}{typed.text}{end}") else never))
+  }
+
+  // A name doesn't run on into a department, nor one word of a note into the next.
+  for absent in ["健鉄鋼", "ito", "佐藤{typed.text}明子"] {
+    expect not commendation.mentions(words_of(Search.of(absent) else never))
+  }
+}
