@@ -43,6 +43,6 @@ The brief leaves these open. Each says what the app does until the owner decides
 - An admin whom the settings add is called Admin, or Admin 2 and so on if that's taken.
 - Every pass has a note.
 - Whoever is given points gets an email, in Japanese and English, with the commendation's title and the giver's words. If they've only been invited, it waits until they accept.
-- A search can have up to 600 characters, as a note can.
+- A search looks at titles, notes, and the name and department of everyone in a diagram, with or without their spaces. It can have up to 600 characters, as a note can.
 - Dates are Japan's, wherever the reader is.
 - Totals are for all time, a fiscal year or half of one. A fiscal year starts on April 1 in Japan's time, and points count in the period when their commendation was posted.

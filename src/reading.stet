@@ -75,13 +75,18 @@ export query feed(_user: User, db: State, search: Search, before: Text?) -> Feed
 }
 
 fn words_of(search: Search) -> List<Text> {
-  Set.of(folded(search).split(' ').list().map(word => Text(word))).into_list()
+  Set.of(unicode.words(folded(search)).map(word => Text(word))).into_list()
 }
 
 fn Commendation.mentions(self, words: [Text]) -> Bool {
-  parts = @branches.map(it => "{it.person.name} {it.person.department} {it.note}")
-  text = folded("{@title} {@head.name} {parts.join(" ")}")
+  parts = @branches.map(it => "{search_terms(it.person)} {it.note}")
+  text = folded("{@title} {search_terms(@head)} {parts.join(" ")}")
   words.all(word => text.contains(word))
+}
+
+// A Japanese name is written with a wide space, a narrow one or none.
+fn search_terms(person: Colleague) -> Text {
+  "{unicode.words(person.name).join("")} {unicode.words(person.department).join("")}"
 }
 
 // A Japanese keyboard types full-width letters and spaces, which NFKC turns into ordinary ones.
