@@ -68,6 +68,16 @@ test "two people in one department can't have the same name" with scenarios {
   })
 }
 
+test "a name that's typed backward isn't turned round to look like another's" with scenarios {
+  play(() => {
+    ((sato, _), (abe, abe_id)) = (invited("sato"), invited("abe"))
+    backward = Profile { name: "\u{202e}otas" }
+    _ = abe.send(Server.directory.correct(abe_id, Edit.of(Profile { name: "abe" }, backward)))
+    expect sato.send(Server.directory.list()).map(it => it.name).sorted()
+      == ["Admin", "otas", "sato"]
+  })
+}
+
 test "someone corrects their own name in Settings" with scenarios, test_tabs {
   play(() => {
     tab = invited("sato").0.open_tab("/")
