@@ -92,8 +92,8 @@ pub State is saved_state.Stored {
   staff_role = Role.head.rank()  // The lowest rank for an export that takes `Staff`.
 
   // This runs after every change, whichever mutation, job or sign-up made it. If a rule is broken,
-  // nothing is saved, and `stet prove` shows that no change breaks one. The rules about the points
-  // themselves are claims on Diagram.
+  // nothing is saved, and `stet prove` shows that no change breaks a `keeps_rule`. The rules about
+  // the points themselves are claims on Diagram.
   fn rules(before: State, after: State, edit tx: saved_state.Tx) {
     State { people, commendations, held_mails: _ } = after
 
@@ -111,6 +111,13 @@ pub State is saved_state.Stored {
 
     kept_names = tx.keeps_rule("nobody takes another's name and department", no_namesakes)
     proved require kept_names
+
+    in_typed_order = people.all_new_values(
+      before.people,
+      person => "{person.name}{person.department}",
+      text => not text.chars.any(namesakes.is_direction_mark),
+    )
+    tx.guard_rule("a name and a department are shown in the order they're typed", in_typed_order)
 
     fair_posts = commendations.all_changes(
       before.commendations,

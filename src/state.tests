@@ -60,6 +60,23 @@ test "nobody takes another's name and department, unless that person has left" {
   })
 }
 
+test "no name or department is given any of Unicode's direction marks" {
+  ranges = unicode.property_ranges("Bidi_Control") else panic("it's a property")
+  for range in ranges.chunks(2) {
+    for code in range[0]..=range[1] {
+      text = "A{Char.of(code) else never}be"
+      for person in [Person { name: text }, Person { name: "Abe", department: text }] {
+        expect not is_allowed("abe", db => db.people.put("abe", person))
+      }
+    }
+  }
+
+  // A name may need a variation selector, a joiner, or letters that run from right to left.
+  for name in ["辻\u{e0100}本", "علی\u{200c}رضا"] {
+    expect is_allowed("abe", db => db.people.put("abe", Person { name }))
+  }
+}
+
 test "only a head posts a commendation, in their own name" {
   by_mori = commendation("mori", "sato")
   expect is_allowed("mori", :head, db => db.commendations.put("new", by_mori))
