@@ -39,6 +39,7 @@ The brief leaves these open. Each says what the app does until the owner decides
 - An address that's already invited can't be invited under another name or role. Sending its invitation again changes only its link.
 - Someone who has left can't sign in, and keeps their place in the diagrams and the totals.
 - Names are compared without regard to case, width, spaces or invisible characters, and as the picker shows them, so "Sato · Steel" with no department is Sato in Steel.
+- Unicode's direction marks are dropped from a name or a department when it's saved, since they could make it look like someone else's.
 - A leaver's name is free for someone else. If it's taken, one of the two has to be renamed before the leaver is let back in.
 - An admin whom the settings add is called Admin, or Admin 2 and so on if that's taken.
 - Every pass has a note.

@@ -37,8 +37,9 @@ export mutation join(
 
   if not anyone_may_join { fail calls.forbidden("You need an invitation to join.") }
   account_mail.check_can_send()
+  person = Profile { name }.to_person(has_left: false)
   backend.sign_up_with_code(edit session, email, password, code, database, (draft, user) => {
-    directory.save(edit draft.state, user.id, Person { name }) catch _ {
+    directory.save(edit draft.state, user.id, person) catch _ {
       fail error.conflict(
         "Someone in that department has that name. Add something to tell them apart."
       )

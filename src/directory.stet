@@ -14,8 +14,13 @@ pub fn Profile.new(person: Person) -> Profile {
   Profile { name: person.name, department: person.department }
 }
 
+// Direction marks are dropped and not refused, since a pasted name may bring one that nobody can
+// see.
 pub fn Profile.to_person(self, has_left: Bool) -> Person {
-  Person { name: @name, department: @department, has_left }
+  name = UserName.of(namesakes.without_direction_marks(@name))
+    else fail calls.invalid("Enter a name of up to 100 characters.", field: "name")
+
+  Person { name, department: namesakes.without_direction_marks(@department), has_left }
 }
 
 pub fn Colleague.new(id: Str, person: Person) -> Colleague {
@@ -77,7 +82,7 @@ export query list(_user: User, db: State) -> List<Colleague> { current_colleague
 
 export mutation correct(user: User, edit db: State, id: Text, change: Edit<Profile>) -> Profile {
   saved = access.person_to_correct(db, user, id)
-  profile = change.over(Profile(saved))
-  save(edit db, id, profile.to_person(saved.has_left))
-  profile
+  corrected = change.over(Profile(saved)).to_person(saved.has_left)
+  save(edit db, id, corrected)
+  Profile(corrected)
 }

@@ -78,6 +78,21 @@ test "a name that's typed backward isn't turned round to look like another's" wi
   })
 }
 
+test "a pasted name loses its direction marks, and has to have something else" with scenarios {
+  play(() => {
+    (admin, (_, id)) = (signed_in("admin"), invited("ito"))
+    pasted = Profile { name: "\u{202a}Sato\u{202c}", department: "\u{2067}Steel\u{200e}" }
+    admin.send(Server.people.invite(pasted, "sato@example.com", :member))
+    expect admin.send(Server.people.list()).last()?.profile
+      == Profile { name: "Sato", department: "Steel" }
+
+    to_mark = Edit.of(Profile { name: "ito" }, Profile { name: "\u{200f} " })
+    expect admin.send(Server.directory.correct(id, to_mark)) fails e and e.field == "name"
+    to_pasted = Edit.of(Profile { name: "ito" }, Profile { name: "Ito\u{200e}" })
+    expect admin.send(Server.directory.correct(id, to_pasted)).name == "Ito"
+  })
+}
+
 test "someone corrects their own name in Settings" with scenarios, test_tabs {
   play(() => {
     tab = invited("sato").0.open_tab("/")

@@ -12,9 +12,20 @@ pub fn key(name: Str, department: Str) -> Text {
   unicode.name_key(unicode.trim_where(label, character => character == '·'))
 }
 
-// A browser reorders the text after one of these, so it could look like any other, whatever its key.
+// A browser reorders the text after one of these, so it could look like any other, whatever its
+// key.
 pub fn is_direction_mark(character: Char) -> Bool {
-  character is '\u{61c}' | '\u{200e}'..='\u{200f}' | '\u{202a}'..='\u{202e}' | '\u{2066}'..='\u{2069}'
+  character is '\u{61c}' | '\u{200e}'..='\u{200f}' | '\u{202a}'..='\u{202e}'
+    | '\u{2066}'..='\u{2069}'
+}
+
+pub fn without_direction_marks(text: Str) -> Text {
+  var plain = ""
+  for character in text.chars {
+    if not is_direction_mark(character) { plain.push_char(character) }
+  }
+
+  plain
 }
 
 const empty_braille_cell: Char = '\u{2800}'
