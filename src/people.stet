@@ -77,6 +77,15 @@ Invitation is backend.Change {
       }
     }
 
+    // The new entry is nobody's namesake.
+    claim if succeeds {
+      every id: Text {
+        if (old db).people.row(id) is none and db.people.row(id)?.chosen_by() is some(key) {
+          every other_id: Text { other_id == id or db.people.row(other_id)?.chosen_by() != key }
+        }
+      }
+    }
+
     if @role is not :member { roles.check_at_least(staff.role, :admin) }
     member = password_reset.invite(edit tx, @email, members.as_staff(staff), database)
     if db.people.has(member.id) {
