@@ -39,3 +39,16 @@ test "points can be typed in full-width digits, and a refusal is in Japanese" {
     expect tab.is_visible("この表彰は見つかりません。取り下げられた可能性があります。")
   })
 }
+
+test "switching the language keeps the period of the totals, and a search" {
+  play(() => {
+    tab = open_office().abe.open_tab("/totals?year=2026&half=first")
+    tab.click("日本語")
+    expect tab.is_visible("この期間の表彰はありません。")
+    tab.visit("/?search=coffee")
+    tab.click("English")
+    expect tab.texts(css("article h2")) == ["First coffee contract in Colombia"]
+    tab.click("日本語")
+    expect tab.value("検索") == "coffee"
+  })
+}
