@@ -1,9 +1,13 @@
 // Scenes in which the page is in Japanese.
 import test_tabs { css, open_blank_tab, role }
-import server/scenarios { wait }
+import server/scenarios { anonymous, checkpoint, wait }
+import ./account { mailed_code, signed_in }
+import ./directory { Profile }
 import ./main { play }
 import ./office { open_office }
 import ./passes { pass }
+import ./people { id_of, invited }
+import ./reset
 
 with scenarios, test_tabs
 
@@ -50,5 +54,36 @@ test "switching the language keeps the period of the totals, and a search" {
     expect tab.texts(css("article h2")) == ["First coffee contract in Colombia"]
     tab.click("日本語")
     expect tab.value("検索") == "coffee"
+  })
+}
+
+const catalog: [u8] = embed "../site/catalogs/ja.json"
+
+type Meanwhile = accepted | deleted | promoted | left
+
+// `stet build` doesn't list the account library's refusals among what's untranslated.
+test "whatever overtakes a change to an account, the refusal is in Japanese" {
+  play(() => {
+    (admin, (mori, _), since) = (signed_in("admin"), invited("mori", :head), checkpoint())
+    mori.send(Server.people.invite(Profile { name: "sato" }, "sato@example.com", :member))
+    (id, code) = (id_of(mori, "sato"), mailed_code("sato", since))
+    match each(Meanwhile.all) {
+      :accepted => anonymous().send(Server.reset.set_password(code, "a-password"))
+      :deleted => admin.send(Server.people.withdraw(id))
+      :promoted => admin.send(Server.people.set_role(id, :head))
+      :left => admin.send(Server.people.set_disabled(id, true))
+    }
+
+    var refusals = List<Text>()
+    for call in [
+      Server.people.invite_again(id),
+      Server.people.set_disabled(id, true),
+      Server.people.set_disabled(id, false),
+      Server.people.withdraw(id),
+    ] {
+      mori.send(call) catch refusal { refusals.push(refusal.message) }
+    }
+
+    expect refusals.filter(message => not catalog.contains("\"text: {message}\": ")) == []
   })
 }
