@@ -87,3 +87,18 @@ test "whatever overtakes a change to an account, the refusal is in Japanese" {
     expect refusals.filter(message => not catalog.contains("\"text: {message}\": ")) == []
   })
 }
+
+test "a head is told in Japanese that an invitation was accepted before it could be deleted" {
+  play(() => {
+    ((mori, _), since) = (invited("mori", :head), checkpoint())
+    mori.send(Server.people.invite(Profile { name: "sato" }, "sato@example.com", :member))
+    (code, tab) = (mailed_code("sato", since), mori.open_tab("/people"))
+    tab.click("日本語")
+    tab.click("sato@example.comの操作")
+    tab.set_network(:late_request(2s))
+    tab.click("招待を削除")
+    anonymous().send(Server.reset.set_password(code, "a-password"))
+    wait(3s)
+    expect tab.has_text(css("body"), "招待を削除できません。")
+  })
+}

@@ -283,6 +283,7 @@
   "text: Some of its points have been passed on, so it can't be withdrawn.": "すでにポイントが分けられているため、取り下げられません。",
   "text: Someone in that department has that name. Add something to tell them apart.": "同じ部署に同じ氏名の方がいます。区別できる表記にしてください。",
   "text: That account has been disabled.": "このアカウントは利用停止中です。",
+  "text: That account may be in use, so it can't be withdrawn.": "すでに利用が始まっている可能性があるため、招待を削除できません。",
   "text: That account needs a code to sign in, and this page can't take one.": "このアカウントには確認コードが必要ですが、このページでは入力できません。",
   "text: That address has already been invited. You can send its invitation again from the list.": "このメールアドレスは招待済みです。招待は一覧から再送できます。",
   "text: That code is wrong or has expired.": "コードが正しくないか、期限が切れています。",
@@ -303,6 +304,7 @@
   "text: The password is too short. It needs at least {count} characters.": "パスワードは{count}文字以上にしてください。",
   "text: There have been too many attempts. Try again later.": "試行回数が多すぎます。しばらくしてからお試しください。",
   "text: There's no such commendation. It may have been withdrawn.": "この表彰は見つかりません。取り下げられた可能性があります。",
+  "text: There's nothing here.": "見つかりません。",
   "text: They're already in this diagram.": "この方は、すでにこの表彰の図に含まれています。",
   "text: They've already been thanked, so mark them as having left instead.": "すでに感謝が届いているため、削除できません。退職済みにしてください。",
   "text: This link has been used or has expired.": "このリンクは使用済みか、期限が切れています。",
@@ -312,6 +314,7 @@
   "text: You aren't allowed to do that.": "この操作を行う権限がありません。",
   "text: You can't commend yourself.": "自分自身は表彰できません。",
   "text: You don't have enough storage left for that.": "保存容量が足りません。",
+  "text: You don't have permission to do that.": "この操作を行う権限がありません。",
   "text: You need an invitation to join.": "登録には招待が必要です。",
   "text: You sign in with your organization's account, so you can't add another way to sign in.": "組織のアカウントでログインしているため、別のログイン方法は追加できません。",
   "text: You weren't given any points from this commendation.": "この表彰のポイントは受け取っていません。",
