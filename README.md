@@ -44,7 +44,7 @@ For the totals of any set of diagrams (src/tally.stet):
 - Someone counts as reached only through others just when they were passed points, and were never a recipient.
 
 For what the server sends (src/reading.stet and src/totals.stet):
-- A commendation is sent with each person, their giver and their points as they're saved.
+- A commendation is sent as it's saved, on its own screen and in the list: its title, its head, and each person with their giver, points, note and date. Their names and departments are the directory's. Which commendations the list has, and their order, is only tested.
 - Each row of the Totals has that person's figures from the period's commendations, and the rows come to 100 for each. Which dates are in a period is only tested.
 - Looking up the name of someone in a diagram never fails, for any screen or mail.
 

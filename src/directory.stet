@@ -27,6 +27,13 @@ pub fn Colleague.new(id: Str, person: Person) -> Colleague {
   Colleague { id, name: person.name, department: person.department, has_left: person.has_left }
 }
 
+pub spec fn Colleague.is_as_listed(self, db: State) -> Bool {
+  db.people.row(@id) is some(person)
+    and @name == person.name
+    and @department == person.department
+    and @has_left == person.has_left
+}
+
 // This is for someone in a diagram. Every saved State is valid, so each caller proves that it can't
 // reach the panic.
 pub fn colleague(db: State, id: Str) -> Colleague {

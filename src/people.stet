@@ -81,7 +81,9 @@ Invitation is backend.Change {
     claim if succeeds {
       every id: Text {
         if (old db).people.row(id) is none and db.people.row(id)?.chosen_by() is some(key) {
-          every other_id: Text { other_id == id or db.people.row(other_id)?.chosen_by() != key }
+          every other_id: Text {
+            other_id == id or db.people.row(other_id)?.chosen_by() != key
+          }
         }
       }
     }

@@ -21,22 +21,33 @@ pub data Branch {
 pub data Commendation { key id: Text, title: Title, head: Colleague, branches: List<Branch> }
   where branches.size > 0
 
-fn shown(db: State, id: Str, saved: state.Commendation) -> Commendation {
-  proved require if db.is_valid() { db.lists_everyone_in(saved.diagram) }
+// The page is sent each share as it's saved, so what it's sent adds up to one hundred too.
+spec fn Commendation.is_as_saved(self, db: State) -> Bool {
+  saved = db.commendations.row(@id) else return false
+  @title == saved.title
+    and @head.id == saved.diagram.head_id
+    and @head.is_as_listed(db)
+    and @branches.size == saved.diagram.shares.size
+    and every at, share in saved.diagram.shares {
+      branch = @branches[at]
+      branch.person.id == share.person_id
+        and branch.person.is_as_listed(db)
+        and branch.received == share.received
+        and branch.held == share.held
+        and branch.note == share.note
+        and branch.given_at == share.given_at
+        and match branch.giver {
+          some(giver) => giver < at and @branches[giver].person.id == share.giver_id
+          none => at == 0
+        }
+    }
+}
 
-  // The page is sent each share as it's saved, so what it's sent adds up to one hundred too.
-  claim result.branches.size == saved.diagram.shares.size
-  claim every at, share in saved.diagram.shares {
-    branch = result.branches[at]
-    branch.person.id == share.person_id
-      and branch.received == share.received
-      and branch.held == share.held
-      and match branch.giver {
-        some(giver) => giver < at and result.branches[giver].person.id == share.giver_id
-        none => at == 0
-      }
-  }
+fn shown(db: State, id: Str) -> Commendation {
+  claim succeeds == (db.commendations.row(id) is not none)
+  claim if succeeds { result.id == id and result.is_as_saved(db) }
 
+  saved = access.commendation(db, id)
   diagram = saved.diagram
   branches = diagram.shares.map(share => Branch {
     person: colleague(db, share.person_id),
@@ -51,7 +62,10 @@ fn shown(db: State, id: Str, saved: state.Commendation) -> Commendation {
 }
 
 export query one(_user: User, db: State, id: Text) -> Commendation {
-  shown(db, id, access.commendation(db, id))
+  claim succeeds == (db.commendations.row(id) is not none)
+  claim if succeeds { result.id == id and result.is_as_saved(db) }
+
+  shown(db, id)
 }
 
 // `next` is what to pass as `before` for the following page, if there is one.
@@ -64,14 +78,16 @@ pub type Search = Text where it.char_count() <= 600
 
 // Gives the newest first, and only those that have every word of the search.
 export query feed(_user: User, db: State, search: Search, before: Text?) -> Feed {
+  claim if succeeds {
+    every commendation in result.commendations { commendation.is_as_saved(db) }
+  }
+
   words = words_of(search)
   page = db.commendations.all().reversed().page(before else "", page_size, (id, _) => {
-    // It's looked up again, since a proof doesn't know that `page` passes only stored rows.
-    commendation = shown(db, id, access.commendation(db, id))
-    if search.is_empty() or commendation.mentions(words) { some(commendation) } else { none }
+    if words.is_empty() or shown(db, id).mentions(words) { some(id) } else { none }
   })
 
-  Feed { commendations: page.items, next: page.next }
+  Feed { commendations: page.items.map(id => shown(db, id)), next: page.next }
 }
 
 fn words_of(search: Search) -> List<Text> {

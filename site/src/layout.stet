@@ -67,7 +67,12 @@ pub view LanguageLink() {
   live code = if @is_japanese { "en" } else { "ja" }
   live name = if @is_japanese { "English" } else { "日本語" }
 
-  <a class="button ghost" href={router.with_current_query("?lang={@code}")} aria-label={@name} title={@name}>
+  <a
+    class="button ghost"
+    href={router.with_current_query("?lang={@code}")}
+    aria-label={@name}
+    title={@name}
+  >
     <Icon name={icons.languages}/>
     <span class="language">{@code}</span>
   </a>
