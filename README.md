@@ -45,7 +45,7 @@ For the totals of any set of diagrams (src/tally.stet):
 
 For what the server sends (src/reading.stet and src/totals.stet):
 - A commendation is sent as it's saved, on its own screen and in the list: its title, its head, and each person with their giver, points, note and date. Their names and departments are the directory's. Which commendations the list has, and their order, is only tested.
-- Each row of the Totals has that person's figures from the period's commendations, and the rows come to 100 for each. Which dates are in a period is only tested.
+- Everyone who was given points from the period's commendations has a row in the Totals. Each row has that person's name and figures, and the rows come to 100 for each commendation. A commendation counts by the date that it was posted. Which dates are in a period is only tested.
 - Looking up the name of someone in a diagram never fails, for any screen or mail.
 
 For mail (src/thanks_mail.stet):
@@ -56,7 +56,7 @@ The proofs take Stet's store and accounts at their word. The rules about changes
 ## What's only tested
 - That a pass is saved once through two screens, races, lost replies, crashes and restarts.
 - That rewording, withdrawing and changes to the directory go through when they should. src/model.tests compares the server with a plain model on generated steps, and src/races.tests starts competing calls in every order.
-- Which commendations are in a period, the order of the Totals, that they have a row for someone who kept nothing, and a colleague's own screen.
+- Which dates are in a period, the order of the Totals, and a colleague's own screen.
 - Signing in, roles, and that visitors see no data and colleagues see no email addresses. src/access.tests checks that neither gets a different reply, or refusal, when what they mustn't see changes. Everyone who is signed in may see every person and commendation, so no table is private.
 - That marking someone as having left also shuts them out.
 - That mail for someone who is only invited waits until they accept, and is then sent.

@@ -25,10 +25,10 @@ pub data Totals { commendation_count: Int, standings: List<Standing>, years: Lis
 export query over(_user: User, db: State, period: Period) -> Totals {
   spec counted = db.commendations.entries()
     .map(entry => entry.1.diagram)
-    .filter(diagram => period.includes(diagram.posted_at()))
+    .filter(diagram => period.includes(diagram.shares[0].given_at))
 
   claim succeeds and result.commendation_count == counted.size
-  claim succeeds and are_standings_in(result.standings, counted)
+  claim succeeds and are_standings_in(result.standings, db, counted)
 
   var diagrams = all_diagrams(db)
   var years = Set.of(diagrams.map(diagram => fiscal.year_of(diagram.posted_at()))).into_list()
@@ -55,29 +55,47 @@ fn standings_in(db: State, diagrams: [Diagram]) -> List<Standing> {
     every diagram in diagrams { db.lists_everyone_in(diagram) }
   }
 
-  claim are_standings_in(result, diagrams)
+  claim are_standings_in(result, db, diagrams)
 
   tallies = tally.add_up(diagrams)
+  prove every diagram in diagrams {
+    every share in diagram.shares { tallies.has(share.person_id) }
+  }
+
   var standings = List<Standing>()
   for id, total in tallies {
     invariant standings.sum(it => it.kept) == tallies.values()[..standings.size].sum(tally.kept_in)
-    invariant every row in standings { is_standing_in(row, diagrams) }
+    invariant every row in standings { is_standing_in(row, db, diagrams) }
+    invariant every done_id, _ in tallies {
+      _rest.has(done_id) or any row in standings { row.person.id == done_id }
+    }
 
     standings.push(Standing(colleague(db, id), total))
   }
 
   standings.sort_by(standing => (-standing.kept, standing.person.name[..]))
+  prove every id, _ in tallies {
+    any row in standings { row.person.id == id }
+  }
+
   standings
 }
 
-// Each row has that person's own figures, and the rows account for every point.
-spec fn are_standings_in(standings: [Standing], diagrams: [Diagram]) -> Bool {
+// Each row has that person's own figures, and the rows account for every point. Everyone who was
+// given points has a row, even if they kept none.
+spec fn are_standings_in(standings: [Standing], db: State, diagrams: [Diagram]) -> Bool {
   standings.sum(it => it.kept) == 100 * diagrams.size
-    and every row in standings { is_standing_in(row, diagrams) }
+    and every row in standings { is_standing_in(row, db, diagrams) }
+    and every diagram in diagrams {
+      every share in diagram.shares {
+        any row in standings { row.person.id == share.person_id }
+      }
+    }
 }
 
-spec fn is_standing_in(row: Standing, diagrams: [Diagram]) -> Bool {
-  tally.has_columns(row.tally, diagrams, row.person.id)
+spec fn is_standing_in(row: Standing, db: State, diagrams: [Diagram]) -> Bool {
+  row.person.is_as_listed(db)
+    and tally.has_columns(row.tally, diagrams, row.person.id)
     and row.kept == tally.kept_in(row.tally)
     and row.is_only_through_others
       == (row.tally.times_thanked > 0 and row.tally.times_commended == 0)
