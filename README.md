@@ -35,7 +35,7 @@ For every change that the server can save (src/state.stet and src/changes.stet):
 
 For the two calls that give points, once the server has let a well-formed request through (src/commendations.stet and src/passes.stet):
 - A head can commend anyone else who hasn't left, and a holder can pass any points that they hold to anyone who hasn't left and isn't in the diagram.
-- The person, the points and the words that are saved are the ones that were sent.
+- The person, the points and the words that are saved are the ones that were sent, and no other commendation changes.
 
 For the totals of any set of diagrams (src/tally.stet):
 - Each person's total is what they hold in those diagrams, and together they come to 100 for each.

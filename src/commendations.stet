@@ -30,6 +30,8 @@ export mutation post(
       and saved.title == title
       and saved.diagram.shares[0].person_id == person_id
       and saved.diagram.shares[0].note == note
+      and (old db).commendations.row(result) is none
+      and db.commendations.differs_only_at((old db).commendations, result)
   }
 
   _ = access.person(db, tx.user_id)  // The head will be in the diagram too.

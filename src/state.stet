@@ -218,10 +218,8 @@ pub spec fn State.lists_everyone_in(self, diagram: Diagram) -> Bool {
 pub proof fn new_state_is_valid() { claim State {}.is_valid() }
 
 pub fn State.is_in_a_diagram(self, person_id: Str) -> Bool {
-  claim if not result {
-    every id: Text {
-      if @commendations.row(id) is some(saved) { not saved.diagram.includes(person_id) }
-    }
+  claim result == any id: Text {
+    @commendations.row(id) is some(saved) and saved.diagram.includes(person_id)
   }
 
   @commendations.count_by(it => it.person, person_id) > 0
