@@ -1,5 +1,6 @@
 // Tells people by email that points have reached them, since a clerk may have no other reason to
 // open the app.
+import error
 import json { Json }
 import smtp
 import server/backend { Tx }
@@ -58,7 +59,8 @@ fn send(mailer: Mailer, site_url: Href, thanked: Thanked) {
   member = database.members().get(thanked.person_id) else return
   if member.disabled or member.invited { return }
 
-  address = smtp.Address.parse_international(member.name) else return
+  address = smtp.Address.parse_international(member.name)
+    else fail jobs.give_up(error.other("the account's address can't be mailed"))
   message = smtp.Mail {
     sender: smtp.Mailbox { name: "Pass the Thanks Along", address: mailer.sender },
     to: [smtp.Mailbox { name: "", address }],
@@ -73,7 +75,8 @@ fn send(mailer: Mailer, site_url: Href, thanked: Thanked) {
 fn letter(site_url: Href, commendation_id: Str, person_id: Str) -> Text? {
   db = database.state()
   commendation = try db.commendations.get(commendation_id)
-  share = commendation.diagram.shares[try commendation.diagram.position_of(person_id)]
+  at = commendation.diagram.position_of(person_id) else panic("a pass is never undone")
+  share = commendation.diagram.shares[at]
   giver = colleague(db, share.giver_id)
   link: Href = "{site_url}/commendations/{commendation_id}"
   """
