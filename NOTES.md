@@ -3,11 +3,15 @@
 ## Open questions
 The brief leaves these open. Each says what the app does until the owner decides otherwise.
 
+- **Should whoever gets an invitation see everything at once?** They do, so a stranger at a mistyped address can accept it and read every commendation. An invitation also outlasts its sender, so a head who is leaving can invite a private address and get back in as a colleague. Only the People screen would show either. The alternative is to allow only the company's mail domains, or to have an admin approve each new account.
+- **May colleagues change their own name and department?** They may, and nobody is told. So someone can copy a clerk's entry with a letter that only looks the same, such as a Cyrillic а or カ for 力, and be passed that clerk's points. The alternative is that only heads change entries.
+- **May any head rename anyone?** Yes, and the screens keep no history of names. Points stay with the entry, so a head who swaps two people's names makes each seem to have the other's. The alternative is to leave renaming someone who has been thanked to admins.
+- **May a head reword a commendation after its points have been passed on?** Yes, and nothing marks it as reworded, so the helpers' notes can end up under a different deal. The alternative is to fix its words at the first pass.
 - **Is the head who posted a commendation "in its diagram"?** Yes. The diagram starts at their seal, so they can't commend themselves, and nobody can pass its points back up to them.
 - **May someone pass on everything?** Yes. They stay in the diagram, holding 0.
 - **Can a pass be taken back?** No, since that would take points from someone who has been thanked. The page asks before it sends one.
 - **Whom may a head commend?** Anyone else in the company, since a deal's helpers are often in other departments.
-- **What if someone was invited at a mistyped address, and has already been thanked?** Their points stay with that entry, since letting a head change an address would let them sign in as that person. Mark the entry as having left, and invite them again. Do that promptly, since whoever got the first invitation can accept it until then.
+- **What if someone was invited at a mistyped address, and has already been thanked?** Their points stay with that entry, since letting a head change an address would let them sign in as that person. Mark the entry as having left, and invite them again. Do that promptly, since whoever got the first invitation can accept it until then. The app takes the two entries for two people, so the new one can be passed points in a diagram that has the old one, and the old one's points can't be passed on.
 - **May a head who has been made a colleague reword their old commendations?** No, since those speak with a head's authority. They can still reword the notes on their own passes.
 - **May an admin post commendations?** Yes. An admin can do all that a department head can.
 - **What does "reached only through others" cover?** Someone who was passed points, and was never the recipient of a commendation, in the period that's shown. It still applies if they passed everything further.

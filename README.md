@@ -29,8 +29,8 @@ For every change that the server can save (src/state.stet and src/changes.stet):
 - Only its head withdraws a commendation, within a week and before any pass.
 - Someone who is no longer a head or an admin can't withdraw a commendation, or reword its title or its note.
 - Points go only to people who are in the directory and aren't marked as having left.
-- Only a head or an admin changes someone else's directory entry.
-- Two people who haven't left never come to have the same name and department, whether one is invited, renamed or let back in. Which spellings count as the same is only tested. Different letters that look alike count as different, and so does a name that's typed backward behind a right-to-left mark. Namesakes that an earlier build let in stay until one is renamed.
+- Only a head or an admin changes someone else's directory entry, and an invitation changes no entry that's already there.
+- Two people who haven't left never come to have the same name and department, whether one is invited, renamed or let back in. Which spellings count as the same is only tested. Different letters that look alike count as different. Namesakes that an earlier build let in stay until one is renamed.
 - Everyone in every diagram is in the directory, and that includes its head. A new build also checks this of the saved rows, and won't start if it's false.
 
 For the two calls that give points, once the server has let a well-formed request through (src/commendations.stet and src/passes.stet):
@@ -51,14 +51,15 @@ For what the server sends (src/reading.stet and src/totals.stet):
 For mail (src/thanks_mail.stet):
 - A mail of thanks is sent only if that person's account, read just before, has accepted its invitation and isn't shut out. That it does arrive, and at their address, is only tested.
 
-The proofs take Stet's store and accounts at their word. The rules about changes are also checked at run time, on every save, and no change may skip their proofs.
+The proofs take Stet's store and accounts at their word. The rules about changes are also checked at run time, on every save, and no change may skip their proofs. One rule is checked on every save but isn't proved: a name or a department is never given a direction mark, which could turn it round to look like another. One that an earlier build saved stays until that entry is corrected.
 
 ## What's only tested
 - That a pass is saved once through two screens, races, lost replies, crashes and restarts.
 - That rewording, withdrawing and changes to the directory go through when they should. src/model.tests compares the server with a plain model on generated steps, and src/races.tests starts competing calls in every order.
 - Which dates are in a period, the order of the Totals, and a colleague's own screen.
 - Signing in, roles, and that visitors see no data and colleagues see no email addresses. src/access.tests checks that neither gets a different reply, or refusal, when what they mustn't see changes. Everyone who is signed in may see every person and commendation, so no table is private.
-- That marking someone as having left also shuts them out.
+- That marking someone as having left also shuts them out, and that correcting an entry doesn't change whether they've left.
+- That sending an invitation again changes no name or role, and doesn't bring back one that was deleted.
 - That mail for someone who is only invited waits until they accept, and is then sent.
 - The mail's words, the search, the spreadsheet, and everything that the page draws.
 
