@@ -40,7 +40,7 @@ The brief leaves these open. Each says what the app does until the owner decides
 ## Other rules
 - Nobody joins by themselves, since commendations name customers and deals.
 - Someone who has been invited can be thanked before they first sign in. Their invitation can't be deleted after that.
-- An address that's already invited can't be invited under another name or role. Sending its invitation again changes only its link.
+- Inviting an address that's already invited is refused. "Send the invitation again" changes only its link.
 - Someone who has left can't sign in, and keeps their place in the diagrams and the totals.
 - Names are compared without regard to case, width, spaces or invisible characters, and as the picker shows them, so "Sato · Steel" with no department is Sato in Steel.
 - Unicode's direction marks are dropped from a name or a department when it's saved, since they could make it look like someone else's.
