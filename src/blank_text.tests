@@ -1,0 +1,89 @@
+// Scenes in which someone sends a title, a note or a name that has nothing to see.
+import calls { Edit }
+import server/scenarios { TestClient }
+import ./account { signed_in }
+import ./commendations { commend, Wording }
+import ./diagram { Note }
+import ./directory { Profile }
+import ./main { play }
+import ./passes { pass }
+import ./people { invited }
+import ./reading
+
+with scenarios
+
+table Place           | refusal: Str {
+  title               | "Say what it's for, in up to 100 characters."
+  heads_note          | "Say what they did, in up to 600 characters."
+  pass_note           | "Say what they did, in up to 600 characters."
+  invited_name        | "Enter a name of up to 100 characters."
+  reworded_title      | "Say what it's for, in up to 100 characters."
+  reworded_heads_note | "Say what they did, in up to 600 characters."
+  reworded_pass_note  | "Say what they did, in up to 600 characters."
+  corrected_name      | "Enter a name of up to 100 characters."
+}
+
+// The admin has commended Sato, who has passed some points to Ito and none to Abe.
+data Deal { id: Text, admin: TestClient, sato: TestClient, ito_id: Text, abe_id: Text }
+
+fn close_deal() -> Deal {
+  (admin, (sato, _), (ito, ito_id), (_, abe_id)) =
+    (signed_in("admin"), invited("sato"), invited("ito"), invited("abe"))
+  id = commend(admin, sato)
+  sato.send(pass(id, ito, 10))
+  Deal { id, admin, sato, ito_id, abe_id }
+}
+
+fn Deal.send(self, place: Place, text: Text) {
+  match place {
+    :title => _ = @admin.send(Server.commendations.post(@abe_id, text, "Well done."))
+    :heads_note => _ = @admin.send(Server.commendations.post(@abe_id, "Steel order", text))
+    :pass_note => @sato.send(Server.passes.pass_on(@id, @abe_id, 10, text))
+    :invited_name =>
+      @admin.send(Server.people.invite(Profile { name: text }, "ono@example.com", :member))
+    :reworded_title => @reword(Wording { title: text, note: "Well done." })
+    :reworded_heads_note => @reword(Wording { title: "Steel order", note: text })
+    :reworded_pass_note =>
+      _ = @sato.send(Server.passes.reword(@id, @ito_id, Edit<Note>.of("Thanks.", text)))
+    :corrected_name => {
+      renaming = Edit.of(Profile { name: "abe" }, Profile { name: text })
+      _ = @admin.send(Server.directory.correct(@abe_id, renaming))
+    }
+  }
+}
+
+fn Deal.reword(self, wording: Wording) {
+  posted = Wording { title: "Steel order", note: "Well done." }
+  _ = @admin.send(Server.commendations.reword(@id, Edit.of(posted, wording)))
+}
+
+// Returns every title, note and name.
+fn Deal.texts(self) -> List<Text> {
+  var texts = @sato.send(Server.directory.list()).map(it => it.name)
+  for commendation in @sato.send(Server.reading.feed("", none)).commendations {
+    texts.push(commendation.title)
+    for branch in commendation.branches { texts.push(branch.note) }
+  }
+
+  texts
+}
+
+test "text of only spaces and invisible characters is refused, whether new or reworded" {
+  play(() => {
+    (deal, place) = (close_deal(), each(Place.all))
+    texts = deal.texts()
+    for blank in ["\u{200b}", "\u{3164}", "\u{2800}", "\u{0}", " \u{200b}\u{3000}"] {
+      expect deal.send(place, blank) fails e and e.message == place.refusal
+    }
+
+    expect deal.texts() == texts
+  })
+}
+
+test "an emoji that's joined by invisible characters is saved unchanged" {
+  play(() => {
+    (deal, bow) = (close_deal(), "🙇\u{200d}♀\u{fe0f}")
+    deal.send(each(Place.all), bow)
+    expect deal.texts().count(it => it == bow) == 1
+  })
+}
