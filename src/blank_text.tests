@@ -87,3 +87,20 @@ test "an emoji that's joined by invisible characters is saved unchanged" {
     expect deal.texts().count(it => it == bow) == 1
   })
 }
+
+fn characters_with(property: Str) -> Text {
+  var characters = ""
+  for range in (unicode.property_ranges(property) else panic("it's a property")).chunks(2) {
+    for code in range[0]..=range[1] { characters.push_char(Char.of(code) else never) }
+  }
+
+  characters
+}
+
+test "all that Unicode calls a space, ignorable, a control or a format is blank" {
+  blanks = characters_with(each("White_Space", "Default_Ignorable_Code_Point", "Control", "Format"))
+  expect is_all_blank(blanks)
+  for visible in ["a", "佐", "。", "ー", "-", "0", "⠁", "🙇"] {
+    expect not is_all_blank("{blanks}{visible}") and not is_all_blank("{visible}{blanks}")
+  }
+}

@@ -2,6 +2,7 @@
 // and `now` is none if it's being withdrawn. These don't call the mutations' helpers, so that a
 // mistake in one of those can't be in a rule too.
 import server/saved_state { Tx }
+import ./blank_text { is_all_blank }
 import ./diagram { Share }
 import ./roles { Role }
 import ./state { Commendation, State }
@@ -40,6 +41,15 @@ pub fn only_changes_own_words(was: Commendation?, now: Commendation?, tx: Tx) ->
 
   every at, share in earlier.diagram.shares {
     later.diagram.shares.get(at)?.note == share.note or share.giver_id == tx.user_id
+  }
+}
+
+pub fn adds_no_blank_words(was: Commendation?, now: Commendation?) -> Bool {
+  later = now else return true
+  if is_all_blank(later.title) and was?.title != later.title { return false }
+
+  every at, share in later.diagram.shares {
+    not is_all_blank(share.note) or was?.diagram.shares.get(at)?.note == share.note
   }
 }
 

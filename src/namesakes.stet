@@ -1,5 +1,6 @@
 // People are chosen by name and department, so a namesake could get another's points.
 import unicode
+import ./blank_text { is_blank }
 
 // Two people have the same key if the list that they're chosen from would show them alike. It shows
 // "name · department", or just the name if there's no department.
@@ -26,13 +27,4 @@ pub fn without_direction_marks(text: Str) -> Text {
   }
 
   plain
-}
-
-const empty_braille_cell: Char = '\u{2800}'
-
-fn is_blank(character: Char) -> Bool {
-  character.is_space()
-    or unicode.is_default_ignorable(character)
-    or unicode.category(character) is :control | :format
-    or character == empty_braille_cell
 }

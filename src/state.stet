@@ -4,6 +4,7 @@ import unicode
 import server/members
 import server/saved_state
 import server/store
+import ./blank_text { is_all_blank }
 import ./changes
 import ./diagram { Diagram }
 import ./namesakes
@@ -118,6 +119,18 @@ pub State is saved_state.Stored {
       text => not text.chars.any(namesakes.is_direction_mark),
     )
     tx.guard_rule("a name and a department are shown in the order they're typed", in_typed_order)
+
+    visible_names =
+      people.all_new_values(before.people, person => person.name, name => not is_all_blank(name))
+    kept_names_visible = tx.keeps_rule("nobody is given a blank name", visible_names)
+    proved require kept_names_visible
+
+    visible_words = commendations.all_changes(
+      before.commendations,
+      (_, was, now) => changes.adds_no_blank_words(was, now),
+    )
+    kept_words_visible = tx.keeps_rule("no blank title or note is written", visible_words)
+    proved require kept_words_visible
 
     fair_posts = commendations.all_changes(
       before.commendations,

@@ -118,12 +118,12 @@ test "everyone in a diagram stays in the directory" {
   })
 }
 
-fn reword(edit db: State, at: Size) {
-  _ = db.commendations.update("steel", saved => saved.diagram.reword(at, "Reworded."))
+fn reword(edit db: State, at: Size, note: diagram.Note = "Reworded.") {
+  _ = db.commendations.update("steel", saved => saved.diagram.reword(at, note))
 }
 
-fn retitle(edit db: State) {
-  _ = db.commendations.update("steel", saved => { saved.title = "Iron" })
+fn retitle(edit db: State, title: Title = "Iron") {
+  _ = db.commendations.update("steel", saved => { saved.title = title })
 }
 
 test "only its writer rewords something" {
@@ -156,4 +156,25 @@ test "a head who has been made a colleague can't reword or withdraw their commen
   expect not is_allowed("mori", :member, db => retitle(edit db))
   expect not is_allowed("mori", :member, db => reword(edit db, 0))
   expect not is_allowed("mori", :member, db => db.commendations.remove("coffee"))
+}
+
+test "no name, title or note is made blank" {
+  blank = "\u{200b}"
+  expect not is_allowed("mori", :head, db => db.people.put(each("abe", "new"), Person {
+    name: blank,
+  }))
+
+  expect not is_allowed("mori", :head, db => retitle(edit db, blank))
+  expect not is_allowed("mori", :head, db => reword(edit db, 0, blank))
+  expect not is_allowed("sato", db => reword(edit db, 1, blank))
+  expect not is_allowed("ito", db => {
+    add_pass(edit db, "ito", "abe")
+    reword(edit db, 2, blank)
+  })
+
+  var (untitled, wordless) = (commendation("mori", "sato"), commendation("mori", "sato"))
+  untitled.title = blank
+  wordless.diagram.reword(0, blank)
+  expect not is_allowed("mori", :head, db => db.commendations.put("new", untitled))
+  expect not is_allowed("mori", :head, db => db.commendations.put("new", wordless))
 }
