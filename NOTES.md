@@ -28,6 +28,7 @@ The brief leaves these open. Each says what the app does until the owner decides
 9. Points go only to people in the directory who haven't left, and everyone in a diagram stays in the directory.
 10. Nobody sees anything without signing in, and only heads and admins see email addresses. Thanks are mailed only to someone who has accepted their invitation, and hasn't left.
 11. Two people who haven't left can't have both the same name and the same department, since that's how they're chosen.
+12. No title, note or name is written with only spaces and invisible characters. Text that has anything else keeps its invisible characters, as an emoji may need them.
 
 ### Who may do what
 | Person | May |
@@ -47,6 +48,7 @@ The brief leaves these open. Each says what the app does until the owner decides
 - A leaver's name is free for someone else. If it's taken, one of the two has to be renamed before the leaver is let back in.
 - An admin whom the settings add is called Admin, or Admin 2 and so on if that's taken.
 - Every pass has a note.
+- Blank text that an earlier build saved stays until someone edits it, and blocks nothing. Only the fields that an edit changes are checked, and a name that isn't edited is left exactly as it is.
 - Whoever is given points gets an email, in Japanese and English, with the commendation's title and the giver's words. If they've only been invited, it waits until they accept.
 - A search looks at titles, notes, and the name and department of everyone in a diagram, with or without their spaces. It can have up to 600 characters, as a note can.
 - Dates are Japan's, wherever the reader is.

@@ -31,10 +31,11 @@ For every change that the server can save (src/state.stet and src/changes.stet):
 - Points go only to people who are in the directory and aren't marked as having left.
 - Only a head or an admin changes someone else's directory entry, and an invitation changes no entry that's already there.
 - Two people who haven't left never come to have the same name and department, whether one is invited, renamed or let back in. Which spellings count as the same is only tested. Different letters that look alike count as different. Namesakes that an earlier build let in stay until one is renamed.
+- No title, note or name is made blank, which means only spaces and invisible characters. Which characters those are is only tested. Blank text that an earlier build saved stays until it's edited.
 - Everyone in every diagram is in the directory, and that includes its head. A new build also checks this of the saved rows, and won't start if it's false.
 
 For the two calls that give points, once the server has let a well-formed request through (src/commendations.stet and src/passes.stet):
-- A head can commend anyone else who hasn't left, and a holder can pass any points that they hold to anyone who hasn't left and isn't in the diagram.
+- A head can commend anyone else who hasn't left, and a holder can pass any points that they hold to anyone who hasn't left and isn't in the diagram, so long as their words aren't blank.
 - The person, the points and the words that are saved are the ones that were sent, and no other commendation changes.
 
 For the totals of any set of diagrams (src/tally.stet):
@@ -51,7 +52,7 @@ For what the server sends (src/reading.stet and src/totals.stet):
 For mail (src/thanks_mail.stet):
 - A mail of thanks is sent only if that person's account, read just before, has accepted its invitation and isn't shut out. That it does arrive, and at their address, is only tested.
 
-The proofs take Stet's store and accounts at their word. The rules about changes are also checked at run time, on every save, and no change may skip their proofs. One rule is checked on every save but isn't proved: a name or a department is never given a direction mark, which could turn it round to look like another. One that an earlier build saved stays until that entry is corrected.
+The proofs take Stet's store and accounts at their word. The rules about changes are also checked at run time, on every save, and no change may skip their proofs. One rule is checked on every save but isn't proved: a name or a department is never given a direction mark, which could turn it round to look like another. One that an earlier build saved stays in a name until that's retyped, and in a department until its entry is corrected.
 
 ## What's only tested
 - That a pass is saved once through two screens, races, lost replies, crashes and restarts.

@@ -5,6 +5,7 @@ import server/backend { Password, Session, User }
 import ../share/joining { anyone_may_join }
 import ./access
 import ./account_mail
+import ./blank_text
 import ./directory { Profile }
 import ./state { database, Person, State }
 
@@ -37,7 +38,8 @@ export mutation join(
 
   if not anyone_may_join { fail calls.forbidden("You need an invitation to join.") }
   account_mail.check_can_send()
-  person = Profile { name }.to_person(has_left: false)
+  blank_text.check_name(name)
+  person = Profile { name }.to_new_person()
   backend.sign_up_with_code(edit session, email, password, code, database, (draft, user) => {
     directory.save(edit draft.state, user.id, person) catch _ {
       fail error.conflict(

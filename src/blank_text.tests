@@ -1,5 +1,6 @@
 // Scenes in which someone sends a title, a note or a name that has nothing to see.
 import calls { Edit }
+import test_tabs { css }
 import server/scenarios { TestClient }
 import ./account { signed_in }
 import ./commendations { commend, Wording }
@@ -103,4 +104,25 @@ test "all that Unicode calls a space, ignorable, a control or a format is blank"
   for visible in ["a", "佐", "。", "ー", "-", "0", "⠁", "🙇"] {
     expect not is_all_blank("{blanks}{visible}") and not is_all_blank("{visible}{blanks}")
   }
+}
+
+test "a form says that a blank title or note is missing, and keeps what was typed" with test_tabs {
+  play(() => {
+    deal = close_deal()
+    (heads_tab, satos_tab) = (
+      deal.admin.open_tab("/commendations/{deal.id}"),
+      deal.sato.open_tab("/commendations/{deal.id}"),
+    )
+    heads_tab.click("Reword")
+    heads_tab.type("What it's for", "\u{3164}")
+    heads_tab.type("Your words to them", "Very well done.")
+    heads_tab.click("Save")
+    expect heads_tab.is_visible(Place.title.refusal)
+    expect heads_tab.value("Your words to them") == "Very well done."
+
+    satos_tab.click("Reword")
+    satos_tab.type("Your note", "\u{2800}")
+    satos_tab.click("Save")
+    expect satos_tab.has_text(css(".note form"), Place.pass_note.refusal)
+  })
 }

@@ -2,6 +2,7 @@
 import calls { Edit }
 import server/backend { Now, Staff, Tx }
 import ./access
+import ./blank_text { is_all_blank }
 import ./diagram { Diagram, Note }
 import ./directory { Colleague }
 import ./state { Commendation, State, Title }
@@ -24,7 +25,9 @@ export mutation post(
   claim succeeds
     == (person_id != tx.user_id
       and (old db).people.row(tx.user_id) is not none
-      and (old db).people.row(person_id)?.has_left == false)
+      and (old db).people.row(person_id)?.has_left == false
+      and not is_all_blank(title)
+      and not is_all_blank(note))
   claim if succeeds {
     db.commendations.row(result) is some(saved)
       and saved.title == title
@@ -34,6 +37,8 @@ export mutation post(
       and db.commendations.differs_only_at((old db).commendations, result)
   }
 
+  blank_text.check_title(title)
+  blank_text.check_note(note)
   _ = access.person(db, tx.user_id)  // The head will be in the diagram too.
   access.check_can_be_thanked(db, person_id)
   diagram = Diagram(tx.user_id, person_id, note, tx.now) catch _ {
@@ -56,7 +61,10 @@ export mutation reword(
   change: Edit<Wording>,
 ) -> Wording {
   var saved = access.own_commendation(db, tx.user_id, id)
-  wording = change.over(Wording { title: saved.title, note: saved.diagram.recipient().note })
+  earlier = Wording { title: saved.title, note: saved.diagram.recipient().note }
+  wording = change.over(earlier)
+  if wording.title != earlier.title { blank_text.check_title(wording.title) }
+  if wording.note != earlier.note { blank_text.check_note(wording.note) }
   saved.title = wording.title
   saved.diagram.reword(0, wording.note)
   db.commendations.put(id, saved)

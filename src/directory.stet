@@ -2,7 +2,8 @@
 import calls { Edit }
 import server/backend { User }
 import ./access
-import ./namesakes
+import ./blank_text { is_all_blank }
+import ./namesakes { without_direction_marks }
 import ./state { Department, Person, State, UserName }
 
 pub data Colleague { key id: Text, name: Text, department: Text, has_left: Bool }
@@ -14,13 +15,21 @@ pub fn Profile.new(person: Person) -> Profile {
   Profile { name: person.name, department: person.department }
 }
 
+pub fn Profile.to_new_person(self) -> Person {
+  Person { name: name_to_save(@name), department: without_direction_marks(@department) }
+}
+
+// A name that wasn't edited stays as it is, even one that an earlier build shouldn't have saved.
+fn Profile.applied_to(self, saved: Person) -> Person {
+  name = if @name == saved.name { saved.name } else { name_to_save(@name) }
+  Person { ..saved, name, department: without_direction_marks(@department) }
+}
+
 // Direction marks are dropped and not refused, since a pasted name may bring one that nobody can
 // see.
-pub fn Profile.to_person(self, has_left: Bool) -> Person {
-  name = UserName.of(namesakes.without_direction_marks(@name))
+fn name_to_save(typed: Str) -> UserName {
+  UserName.of(without_direction_marks(typed))
     else fail calls.invalid("Enter a name of up to 100 characters.", field: "name")
-
-  Person { name, department: namesakes.without_direction_marks(@department), has_left }
 }
 
 pub fn Colleague.new(id: Str, person: Person) -> Colleague {
@@ -47,7 +56,8 @@ pub fn current_colleagues(db: State) -> List<Colleague> {
   db.people.all().map(row => Colleague(row.key(), row.value())).filter(it => not it.has_left)
 }
 
-// Adds or replaces an entry, unless that would make them someone's namesake.
+// Adds or replaces an entry, unless that would give them a blank name, or make them someone's
+// namesake.
 pub fn save(edit db: State, id: Str, person: Person) {
   // This doesn't go by the index, as the rule in `State.rules` does.
   spec has_namesake = any other_id: Text {
@@ -58,8 +68,10 @@ pub fn save(edit db: State, id: Str, person: Person) {
         == namesakes.key(person.name, person.department)
   }
 
-  claim fails == (has_namesake and not person.has_left)
+  spec is_made_blank = is_all_blank(person.name) and (old db).people.row(id)?.name != person.name
+  claim fails == (is_made_blank or (has_namesake and not person.has_left))
 
+  if db.people.get(id)?.name != person.name { blank_text.check_name(person.name) }
   if is_taken(db, id, person) {
     fail calls.invalid(
       "Someone in that department has that name. Add something to tell them apart."
@@ -77,7 +89,7 @@ pub fn add_admin(edit db: State, id: Str) {
     person.name = "Admin {number}"
   }
 
-  db.people.put(id, person)
+  save(edit db, id, person) catch _ { panic("that name is free, and isn't blank") }
 }
 
 fn is_taken(db: State, id: Str, person: Person) -> Bool {
@@ -89,7 +101,7 @@ export query list(_user: User, db: State) -> List<Colleague> { current_colleague
 
 export mutation correct(user: User, edit db: State, id: Text, change: Edit<Profile>) -> Profile {
   saved = access.person_to_correct(db, user, id)
-  corrected = change.over(Profile(saved)).to_person(saved.has_left)
+  corrected = change.over(Profile(saved)).applied_to(saved)
   save(edit db, id, corrected)
   Profile(corrected)
 }

@@ -15,10 +15,12 @@ pub fn key(name: Str, department: Str) -> Text {
 
 // A browser reorders the text after one of these, so it could look like any other, whatever its
 // key.
-pub fn is_direction_mark(character: Char) -> Bool {
+fn is_direction_mark(character: Char) -> Bool {
   character is '\u{61c}' | '\u{200e}'..='\u{200f}' | '\u{202a}'..='\u{202e}'
     | '\u{2066}'..='\u{2069}'
 }
+
+pub fn is_in_typed_order(text: Str) -> Bool { not text.chars.any(is_direction_mark) }
 
 pub fn without_direction_marks(text: Str) -> Text {
   var plain = ""

@@ -1,7 +1,7 @@
 const blanks: List<Text> = [
   "", " ", "\t", "\n", "\r\n", "\u{1}", "\u{85}", "\u{a0}", "\u{ad}", "\u{200b}", "\u{200d}",
   "\u{2028}", "\u{2060}", "\u{2800}", "\u{3000}", "\u{3164}", "\u{fe00}", "\u{feff}", "\u{fff9}",
-  "\u{e0100}",
+  "\u{fffc}", "\u{13441}", "\u{13442}", "\u{16fe4}", "\u{1d159}", "\u{e0100}",
 ]
 
 test "no kind of space or invisible character tells two people apart" {

@@ -2,6 +2,7 @@
 import calls { CallError, Edit }
 import server/backend { Tx }
 import ./access
+import ./blank_text { is_all_blank }
 import ./diagram { Refusal, Share }
 import ./state { State }
 import ./thanks_mail
@@ -25,6 +26,7 @@ export mutation pass_on(
     == (was is some(earlier)
       and (old db).people.row(person_id)?.has_left == false
       and not earlier.diagram.includes(person_id)
+      and not is_all_blank(note)
       and any share in earlier.diagram.shares {
         share.person_id == tx.user_id and share.held >= points
       })
@@ -45,6 +47,7 @@ export mutation pass_on(
       and db.commendations.differs_only_at((old db).commendations, id)
   }
 
+  blank_text.check_note(note)
   var commendation = access.commendation(db, id)
   access.check_can_be_thanked(db, person_id)
   commendation.diagram.pass_on(tx.user_id, person_id, points, note, tx.now) catch refusal {
@@ -77,6 +80,7 @@ export mutation reword(
   var commendation = access.commendation(db, id)
   at = access.own_pass(commendation, tx.user_id, helper_id)
   note = change.over(commendation.diagram.shares[at].note)
+  if note != commendation.diagram.shares[at].note { blank_text.check_note(note) }
   commendation.diagram.reword(at, note)
   db.commendations.put(id, commendation)
   note

@@ -11,6 +11,7 @@ import server/members
 import server/password_reset
 import ./access
 import ./account_mail
+import ./blank_text { is_all_blank }
 import ./directory { Profile }
 import ./roles
 import ./roles { Role }
@@ -88,6 +89,15 @@ Invitation is backend.Change {
       }
     }
 
+    // Nor is its name blank.
+    claim if succeeds {
+      every id: Text {
+        if (old db).people.row(id) is none and db.people.row(id) is some(person) {
+          not is_all_blank(person.name)
+        }
+      }
+    }
+
     if @role is not :member { roles.check_at_least(staff.role, :admin) }
     member = password_reset.invite(edit tx, @email, members.as_staff(staff), database)
     if db.people.has(member.id) {
@@ -98,7 +108,7 @@ Invitation is backend.Change {
     }
 
     members.set_role(edit tx, member.id, @role.rank(), members.as_staff(staff), database)
-    directory.save(edit db, member.id, @profile.to_person(has_left: false))
+    directory.save(edit db, member.id, @profile.to_new_person())
   }
 }
 

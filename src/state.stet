@@ -7,7 +7,7 @@ import server/store
 import ./blank_text { is_all_blank }
 import ./changes
 import ./diagram { Diagram }
-import ./namesakes
+import ./namesakes { is_in_typed_order }
 import ./roles { Role }
 
 // A form shows the message that follows each `where`.
@@ -115,9 +115,9 @@ pub State is saved_state.Stored {
 
     in_typed_order = people.all_new_values(
       before.people,
-      person => "{person.name}{person.department}",
-      text => not text.chars.any(namesakes.is_direction_mark),
-    )
+      it => it.name,
+      name => is_in_typed_order(name),
+    ) and people.all_new_values(before.people, it => it.department, text => is_in_typed_order(text))
     tx.guard_rule("a name and a department are shown in the order they're typed", in_typed_order)
 
     visible_names =

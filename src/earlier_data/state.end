@@ -1,0 +1,2 @@
+
+1139060589 16364 29 2 4432
