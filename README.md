@@ -29,7 +29,8 @@ For every change that the server can save (src/state.stet and src/changes.stet):
 - Only its head withdraws a commendation, within a week and before any pass.
 - Someone who is no longer a head or an admin can't withdraw a commendation, or reword its title or its note.
 - Points go only to people who are in the directory and aren't marked as having left.
-- Only a head or an admin changes someone else's directory entry, and an invitation changes no entry that's already there.
+- A colleague changes no directory entry, not even their own, and an invitation changes no entry that's already there.
+- Only an admin changes the name of someone who is in a diagram, even as its head.
 - Two people who haven't left never come to have the same name and department, whether one is invited, renamed or let back in. Which spellings count as the same is only tested. Different letters that look alike count as different. Namesakes that an earlier build let in stay until one is renamed.
 - No title, note or name is made blank, which means only spaces and invisible characters. Which characters those are is only tested. Blank text that an earlier build saved stays until it's edited.
 - Everyone in every diagram is in the directory, and that includes its head. A new build also checks this of the saved rows, and won't start if it's false.

@@ -14,12 +14,13 @@ pub fn person(db: State, id: Str) -> Person {
   db.people.get(id) else fail calls.not_found("That person isn't in the directory.")
 }
 
-pub fn person_to_correct(db: State, user: User, id: Str) -> Person {
-  if id != user.id and not is_head(user) {
-    fail calls.forbidden("Only a department head can change someone else's details.")
+// Points are shown under a name, so changing it could give the credit to someone else.
+pub fn check_may_rename(db: State, rank: Int, id: Str) {
+  if rank < Role.admin.rank() and db.is_in_a_diagram(id) {
+    fail calls.forbidden(
+      "Only an administrator can change the name of someone who is in a diagram."
+    )
   }
-
-  person(db, id)
 }
 
 // Refuses to let points go to someone who couldn't receive them.

@@ -19,7 +19,6 @@ test "each route keeps users apart" with scenarios {
     :shared("/_calls/account/join"),
     :shared("/_calls/reset/*"),
     :shared("/_calls/directory/list"),
-    :shared_input("/_calls/directory/correct", "name"),  // Two people may have the same name.
     :shared("/_calls/reading/*"),
     :shared("/_calls/totals/*"),
     :shared("/_calls/commendations/post"),
@@ -51,8 +50,7 @@ test "only heads and admins can tell what a member's email address is" with scen
     bo.send(to_ann)
     expect bo.send(to_ann) fails e and e.message.contains("already in this diagram")
     renaming = Edit.of(Profile { name: "bo" }, Profile { name: "Ann" })
-    expect bo.send(Server.directory.correct(own_id(bo), renaming)) fails e
-      and e.message.contains("tell them apart")
+    expect bo.send(Server.directory.correct(own_id(bo), renaming)) fails e and e.kind is :forbidden
     for outsider in [copy bo, anonymous()] {
       expect outsider.send(Server.people.invite_again(ann_id)) fails _
     }
@@ -72,7 +70,7 @@ test "a visitor or a leaver can't tell who works here, or what they were commend
     _ = worlds.secretly(owner: sato, outsiders: [leaver, anonymous()], () => {
       _ = commend(admin, sato, "A secret deal")
       renaming = Edit.of(Profile { name: "sato" }, Profile { name: "Ken Sato" })
-      sato.post_call(Server.directory.correct(sato_id, renaming))
+      admin.post_call(Server.directory.correct(sato_id, renaming))
     })
   })
 }
@@ -89,8 +87,8 @@ fn set_up_users(name: Str) -> Customer {
   (user, signed_out, admin) = (joined(name), joined("old-{name}"), signed_in("admin"))
   expect signed_out.post("/_calls/sign_out", "").status() == 204
   ((head, _), (leaver, leaver_id)) = (invited("head-{name}", :head), invited("left-{name}", :head))
-  correct_own_name(user, name)
-  correct_own_name(leaver, "left-{name}")
+  correct_name(head, own_id(user), name)
+  correct_name(head, leaver_id, "left-{name}")
   id = commend(head, user, "Order for {name}")
   user.send(pass(id, leaver, 10, "Papers for {name}"))
   thanks = Edit.of(Note.of("Papers for {name}") else never, "Invoice for {name}")
@@ -99,14 +97,14 @@ fn set_up_users(name: Str) -> Customer {
   Customer {
     people: [user],
     staff: [copy admin, copy head],  // They may see every user's data.
-    staff_only: ["/_calls/people/*", "/_calls/commendations/*"],
+    staff_only: ["/_calls/people/*", "/_calls/commendations/*", "/_calls/directory/correct"],
     refused: [(signed_out, "/_calls/account/me"), (head, only_for_admins)],
     leavers: [(leaver, admin.new_call(Server.people.set_disabled(leaver_id, true)))],
   }
 }
 
-fn correct_own_name(user: TestClient, name: Str) {
-  _ = user.send(Server.directory.correct(own_id(user), Edit.of(Profile { name }, Profile { name })))
+fn correct_name(head: TestClient, id: Str, name: Str) {
+  _ = head.send(Server.directory.correct(id, Edit.of(Profile { name }, Profile { name })))
 }
 
 fn correct_mistakes(head: TestClient, recipient: TestClient, title: Title) {

@@ -1,6 +1,6 @@
 // The names and departments that everyone in the company may see.
 import calls { Edit }
-import server/backend { User }
+import server/backend { Staff, Tx, User }
 import ./access
 import ./blank_text { is_all_blank }
 import ./namesakes { without_direction_marks }
@@ -99,9 +99,16 @@ fn is_taken(db: State, id: Str, person: Person) -> Bool {
 
 export query list(_user: User, db: State) -> List<Colleague> { current_colleagues(db) }
 
-export mutation correct(user: User, edit db: State, id: Text, change: Edit<Profile>) -> Profile {
-  saved = access.person_to_correct(db, user, id)
+export mutation correct(
+  _: Staff,
+  edit db: State,
+  edit tx: Tx,
+  id: Text,
+  change: Edit<Profile>,
+) -> Profile {
+  saved = access.person(db, id)
   corrected = change.over(Profile(saved)).applied_to(saved)
+  if corrected.name != saved.name { access.check_may_rename(db, tx.role, id) }
   save(edit db, id, corrected)
   Profile(corrected)
 }

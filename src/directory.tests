@@ -1,27 +1,82 @@
 import test_tabs { css }
-import server/scenarios { anonymous, checkpoint, kill, start }
+import server/scenarios { anonymous, checkpoint, kill, start, wait }
 import ./account { mailed_code, signed_in }
-import ./commendations
+import ./commendations { commend }
 import ./main { play }
-import ./passes { holdings }
+import ./passes { holdings, pass }
 import ./people { id_of, invited }
 import ./reset
 
-test "people correct their own entry, and only a head corrects another's" with scenarios {
+test "a colleague corrects no entry, and a head's correction can't undo another" with scenarios {
   play(() => {
     ((mori, _), (sato, sato_id), (ito, _)) =
       (invited("mori", :head), invited("sato"), invited("ito"))
     (first, second) = (Profile { name: "sato" }, Profile { name: "Ken Sato", department: "Steel" })
-    expect ito.send(Server.directory.correct(sato_id, Edit.of(first, second))) fails e
-      and e.kind is :forbidden
-    _ = sato.send(Server.directory.correct(sato_id, Edit.of(first, second)))
+    for colleague in [copy sato, copy ito] {
+      for wanted in [Profile { name: "Ken Sato" }, Profile { ..first, department: "Steel" }] {
+        expect colleague.send(Server.directory.correct(sato_id, Edit.of(first, wanted))) fails e
+          and e.kind is :forbidden
+      }
+    }
 
+    _ = mori.send(Server.directory.correct(sato_id, Edit.of(first, second)))
     third = Profile { name: "Ken Sato", department: "Foods" }
     expect mori.send(Server.directory.correct(sato_id, Edit.of(first, third))) fails e
       and e.code == "changed_elsewhere"
     _ = mori.send(Server.directory.correct(sato_id, Edit.of(second, third)))
     expect sato.send(Server.account.me()).profile.department == "Foods"
   })
+}
+
+test "once someone is in a diagram, a head changes their department and an admin their name"
+    with scenarios {
+  play(() => {
+    ((mori, _), (sato, _), (ono, id)) = (invited("mori", :head), invited("sato"), invited("ono"))
+    named = Profile { name: "Daichi Ono" }
+    _ = mori.send(Server.directory.correct(id, Edit.of(Profile { name: "ono" }, named)))
+    sato.send(pass(commend(mori, sato), ono, 30))
+
+    for wanted in [Profile { name: "Ito" }, Profile { name: "Ito", department: "Customs" }] {
+      expect mori.send(Server.directory.correct(id, Edit.of(named, wanted))) fails e
+        and e.kind is :forbidden
+      expect ono.send(Server.account.me()).profile == named
+    }
+
+    (moved, renamed) = (
+      Profile { ..named, department: "Customs" },
+      Profile { name: "Dai Ono", department: "Customs" },
+    )
+    _ = mori.send(Server.directory.correct(id, Edit.of(named, moved)))
+    _ = signed_in("admin").send(Server.directory.correct(id, Edit.of(moved, renamed)))
+    expect ono.send(Server.account.me()).profile == renamed
+  })
+}
+
+test "a head renames themselves in Settings, except while they head a diagram"
+    with scenarios, test_tabs {
+  play(() => {
+    mori = invited("mori", :head).0
+    (id, tab) = (commend(mori, invited("sato").0), mori.open_tab("/account"))
+    tab.click("Edit details")
+    expect tab.has_text(css("form .muted"), "ask an administrator to change their name.")
+    tab.type("Name", "Akira Mori")
+    tab.click("Save")
+    expect tab.is_visible(
+      "Only an administrator can change the name of someone who is in a diagram."
+    )
+
+    mori.send(Server.commendations.withdraw(id))
+    wait(1s)
+    tab.click("Save")
+    expect tab.texts(css("main h2")) == ["Akira Mori"]
+  })
+}
+
+// Otherwise a head, who can't rename them, couldn't change their department either.
+test "a new department leaves an earlier build's direction marks in the name" {
+  saved = Person { name: "\u{202a}Ono" }
+  expect Profile { ..Profile(saved), department: "Customs" }.applied_to(saved)
+    == Person { ..saved, department: "Customs" }
 }
 
 test "someone who has left can't be commended until they come back" with scenarios {
@@ -46,7 +101,7 @@ test "a visitor can't read the directory" with scenarios {
 
 test "two people in one department can't have the same name" with scenarios {
   play(() => {
-    (admin, (ito, ito_id)) = (signed_in("admin"), invited("ito"))
+    (admin, (ito, ito_id)) = (signed_in("admin"), invited("ito", :head))
     first = Profile { name: "佐藤 健", department: "Steel" }
     lookalike = each(
       Profile { name: "佐藤\u{3000}健 ", department: "STEEL" },
@@ -70,7 +125,7 @@ test "two people in one department can't have the same name" with scenarios {
 
 test "a name that's typed backward isn't turned round to look like another's" with scenarios {
   play(() => {
-    ((sato, _), (abe, abe_id)) = (invited("sato"), invited("abe"))
+    ((sato, _), (abe, abe_id)) = (invited("sato"), invited("abe", :head))
     backward = Profile { name: "\u{202e}otas" }
     _ = abe.send(Server.directory.correct(abe_id, Edit.of(Profile { name: "abe" }, backward)))
     expect sato.send(Server.directory.list()).map(it => it.name).sorted()
@@ -93,16 +148,16 @@ test "a pasted name loses its direction marks, and has to have something else" w
   })
 }
 
-test "someone corrects their own name in Settings" with scenarios, test_tabs {
+test "Settings tells a colleague whom to ask, and offers no form" with scenarios, test_tabs {
   play(() => {
     tab = invited("sato").0.open_tab("/")
     expect not tab.is_visible("People")
     tab.click("Your account")
     tab.click("Settings")
-    tab.click("Edit details")
-    tab.type("Name", "Kenji Sato")
-    tab.click("Save")
-    expect tab.texts(css("main h2")) == ["Kenji Sato"]
+    expect tab.texts(css("main h2")) == ["sato"] and not tab.is_visible("Edit details")
+    expect tab.has_text(css("main"), "To change your name or department, ask a department head.")
+    tab.click("日本語")
+    expect tab.has_text(css("main"), "氏名・部署の変更は、部長に依頼してください。")
   })
 }
 

@@ -86,6 +86,7 @@ pub fn Model.apply(edit self, step: Step) -> Bool {
     }
     :rename_to_ken(who) => {
       if @is_deleted[Int(who)] or @is_ken[Int(who)] { return false }  // That edit is out of date.
+      if @commendations.any(it => received(it, who) > 0) { return false }  // Mori isn't an admin.
       if @is_here(who) and @has_another_ken(who) { return false }
       @is_ken[Int(who)] = true
     }

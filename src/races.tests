@@ -100,6 +100,11 @@ test "two people race for one name" {
   ]) == 2
 }
 
+test "a head's renaming of a clerk races with a pass to them" {
+  set_time_limit(5m)
+  expect race([:rename_to_ken(:abe), :pass(:sato, :abe, :one)]) == 2
+}
+
 type Lag = Int where 0 <= it <= 4
 
 // Stet runs the server's tasks in a different order for each input.

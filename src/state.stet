@@ -4,6 +4,7 @@ import unicode
 import server/members
 import server/saved_state
 import server/store
+import ../share/joining { anyone_may_join }
 import ./blank_text { is_all_blank }
 import ./changes
 import ./diagram { Diagram }
@@ -99,10 +100,21 @@ pub State is saved_state.Stored {
     State { people, commendations, held_mails: _ } = after
 
     may_edit_entries = tx.role >= Role.head.rank()
-      or people.all_changes(before.people, (id, _, _) => id == tx.user_id)
-    kept_entries =
-      tx.keeps_rule("only a head changes someone else's directory entry", may_edit_entries)
+      or people.all_changes(
+        before.people,
+        (id, was, _) => anyone_may_join and id == tx.user_id and was is none,
+      )
+    kept_entries = tx.keeps_rule("a colleague changes no directory entry", may_edit_entries)
     proved require kept_entries
+
+    credit_stays = tx.role >= Role.admin.rank()
+      or people.all_changes(before.people, (id, was, now) => {
+        (some(earlier), some(later)) = (was, now) else return true
+        later.name == earlier.name or not after.is_in_a_diagram(id)
+      })
+
+    kept_credit = tx.keeps_rule("only an admin renames someone who is in a diagram", credit_stays)
+    proved require kept_credit
 
     no_namesakes = people.all_changes(before.people, (id, was, now) => {
       key = now?.chosen_by() else return true

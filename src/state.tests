@@ -39,10 +39,26 @@ fn is_allowed(
   tx.broken_rule is none
 }
 
-test "only a head changes someone else's directory entry" {
-  expect is_allowed("sato", db => db.people.put("sato", Person { name: "Sato" }))
-  expect not is_allowed("ito", db => db.people.put("sato", Person { name: "Sato" }))
-  expect is_allowed("mori", :head, db => db.people.put("sato", Person { name: "Sato" }))
+test "a colleague changes no directory entry, not even their own" {
+  changed = each(Person { name: "Abe" }, Person { name: "abe", department: "Steel" })
+  expect not is_allowed(each("abe", "ito"), db => db.people.put("abe", changed))
+  expect is_allowed("mori", :head, db => db.people.put("abe", changed))
+}
+
+test "only an admin renames someone who is in a diagram" {
+  id = each("mori", "sato", "ito")
+  expect not is_allowed("mori", :head, db => db.people.put(id, Person { name: "Ken" }))
+  expect is_allowed("mori", :admin, db => db.people.put(id, Person { name: "Ken" }))
+  expect is_allowed("mori", :head, db => db.people.put(id, Person {
+    name: id,
+    department: "Steel",
+  }))
+
+  // Nor can one change both rename someone and thank them.
+  expect not is_allowed("ito", :head, db => {
+    db.people.put("abe", Person { name: "Ken" })
+    add_pass(edit db, "ito", "abe")
+  })
 }
 
 test "nobody takes another's name and department, unless that person has left" {
@@ -66,14 +82,14 @@ test "no name or department is given any of Unicode's direction marks" {
     for code in range[0]..=range[1] {
       text = "A{Char.of(code) else never}be"
       for person in [Person { name: text }, Person { name: "Abe", department: text }] {
-        expect not is_allowed("abe", db => db.people.put("abe", person))
+        expect not is_allowed("mori", :head, db => db.people.put("abe", person))
       }
     }
   }
 
   // A name may need a variation selector, a joiner, or letters that run from right to left.
   for name in ["辻\u{e0100}本", "علی\u{200c}رضا"] {
-    expect is_allowed("abe", db => db.people.put("abe", Person { name }))
+    expect is_allowed("mori", :head, db => db.people.put("abe", Person { name }))
   }
 }
 

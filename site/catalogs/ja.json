@@ -117,6 +117,8 @@
   "text: Say what it's for, in up to 100 characters.": "件名を100文字以内で入力してください。",
   "text: Settings": "設定",
   "text: Edit details": "氏名・部署を編集",
+  "text: To change your name or department, ask a department head. Once you're in a diagram, ask an administrator to change your name.": "氏名・部署の変更は、部長に依頼してください。表彰の図に含まれた後の氏名の変更は、管理者に依頼してください。",
+  "text: Once someone is in a diagram, ask an administrator to change their name.": "表彰の図に含まれている方の氏名の変更は、管理者に依頼してください。",
   "text: Current password": "現在のパスワード",
   "text: New password": "新しいパスワード",
   "text: Change password": "パスワードを変更",
@@ -276,7 +278,7 @@
   "text: It was posted over a week ago, so it can't be withdrawn.": "投稿から1週間を過ぎているため、取り下げられません。",
   "text: Nothing was passed on, since you have no points left.": "手元にポイントが残っていないため、贈れませんでした。",
   "text: Nothing was passed on, since you now hold only {held}.": "手元のポイントが{held}しかないため、贈れませんでした。",
-  "text: Only a department head can change someone else's details.": "他の方の氏名・部署を変更できるのは部長だけです。",
+  "text: Only an administrator can change the name of someone who is in a diagram.": "表彰の図に含まれている方の氏名を変更できるのは、管理者だけです。",
   "text: Only the head who posted a commendation can change it.": "表彰を変更できるのは、投稿した部長だけです。",
   "text: Only the person who wrote a note can change it.": "メッセージを変更できるのは、書いた本人だけです。",
   "text: Sign in again first.": "もう一度ログインしてください。",

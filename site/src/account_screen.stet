@@ -16,11 +16,26 @@ view AccountScreen() at "/account" in Shell {
     <div class="card row">
       <Avatar name={@me.profile.name} aria-hidden="true"/>
       <hgroup><h2>{@me.profile.name}</h2><p>{@me.profile.department}</p></hgroup>
-      <button class="end" on.click={@is_editing = true}>{translate("Edit details")}</button>
+      if @me.is_head {
+        <button class="end" on.click={@is_editing = true}>{translate("Edit details")}</button>
+      }
     </div>
+    if not @me.is_head {
+      <p class="muted">
+        {translate(
+          "To change your name or department, ask a department head. Once you're in a diagram, ask an administrator to change your name."
+        )}
+      </p>
+    }
     <PasswordForm/>
     if @is_editing {
-      <ProfileDialog key={@me.id} id={@me.id} profile={@me.profile} on.close={@is_editing = false}/>
+      <ProfileDialog
+        key={@me.id}
+        id={@me.id}
+        profile={@me.profile}
+        is_admin={@me.is_admin}
+        on.close={@is_editing = false}
+      />
     }
   </main>
 }

@@ -62,7 +62,7 @@ pub view InviteDialog(is_admin: Bool, on.close) {
   </dialog.AlertDialog>
 }
 
-pub view ProfileDialog(id: Text, profile: Profile, on.close) {
+pub view ProfileDialog(id: Text, profile: Profile, is_admin: Bool, on.close) {
   var draft = Draft.of(profile)
 
   <dialog.AlertDialog aria-label={translate("Edit details")} on.close={on.close()}>
@@ -83,6 +83,11 @@ pub view ProfileDialog(id: Text, profile: Profile, on.close) {
         autocomplete="off"
       />
       <Departments/>
+      if not is_admin {
+        <p class="muted">
+          {translate("Once someone is in a diagram, ask an administrator to change their name.")}
+        </p>
+      }
       <SaveOrCancel on.cancel={on.close()}/>
     </form>
   </dialog.AlertDialog>

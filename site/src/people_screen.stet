@@ -65,6 +65,7 @@ view PeopleScreen() at "/people" in Shell {
         key={person.id}
         id={person.id}
         profile={person.profile}
+        is_admin={@me.is_admin}
         on.close={@editing_id = none}
       />
     }
