@@ -26,6 +26,7 @@ For every change that the server can save (src/state.stet and src/changes.stet):
 - Nobody passes on another's points, and no pass is altered or undone, apart from its wording.
 - Each commendation and pass is dated by the server's clock when it's saved.
 - Only the writer of a title or a note can reword it.
+- A change to a commendation's title or note after its first pass marks it as reworded, by the server's clock. Nothing else sets, moves or clears that mark.
 - Only its head withdraws a commendation, within a week and before any pass.
 - Someone who is no longer a head or an admin can't withdraw a commendation, or reword its title or its note.
 - Points go only to people who are in the directory and aren't marked as having left.
@@ -46,7 +47,7 @@ For the totals of any set of diagrams (src/tally.stet):
 - Someone counts as reached only through others just when they were passed points, and were never a recipient.
 
 For what the server sends (src/reading.stet and src/totals.stet):
-- A commendation is sent as it's saved, on its own screen and in the list: its title, its head, and each person with their giver, points, note and date. Their names and departments are the directory's. Which commendations the list has, and their order, is only tested.
+- A commendation is sent as it's saved, on its own screen and in the list: its title, its head, when it was reworded, and each person with their giver, points, note and date. Their names and departments are the directory's. Which commendations the list has, and their order, is only tested.
 - Everyone who was given points from the period's commendations has a row in the Totals. Each row has that person's name and figures, and the rows come to 100 for each commendation. A commendation counts by the date that it was posted. Which dates are in a period is only tested.
 - Looking up the name of someone in a diagram never fails, for any screen or mail.
 

@@ -60,6 +60,12 @@ pub fn leaves_heads_part(was: Commendation?, now: Commendation?) -> Bool {
   later.title == earlier.title and later.diagram.shares[0].note == earlier.diagram.shares[0].note
 }
 
+pub fn marks_late_rewording(was: Commendation?, now: Commendation?, tx: Tx) -> Bool {
+  later = now else return true
+  is_late = later.diagram.shares.size > 1 and not leaves_heads_part(was, now)
+  later.reworded_at == if is_late { some(tx.now) } else { was?.reworded_at }
+}
+
 pub fn is_withdrawn_fairly(was: Commendation?, now: Commendation?, tx: Tx) -> Bool {
   (some(removed), none) = (was, now) else return true
   removed.diagram.head_id == tx.user_id

@@ -65,6 +65,7 @@ export mutation reword(
   wording = change.over(earlier)
   if wording.title != earlier.title { blank_text.check_title(wording.title) }
   if wording.note != earlier.note { blank_text.check_note(wording.note) }
+  if wording != earlier and saved.diagram.is_passed_on() { saved.reworded_at = tx.now }
   saved.title = wording.title
   saved.diagram.reword(0, wording.note)
   db.commendations.put(id, saved)

@@ -1,7 +1,9 @@
 // Scenes in which people reword what they wrote, or withdraw a commendation.
 import calls { Edit }
+import tasks
 import test_tabs { css, in_row }
-import server/scenarios { becomes_true, wait }
+import time
+import server/scenarios { becomes_true, checkpoint, kill, move_clock, start, wait }
 import ./account { joined, own_id, signed_in }
 import ./commendations { commend, Wording }
 import ./diagram { Note }
@@ -25,6 +27,89 @@ test "a head rewords a commendation, and its points stay where they are" {
     expect tab.is_visible("Three years of visits.") and not tab.is_visible("Withdraw")
     expect holdings(office.mori, office.coffee_id)
       == ["Yuki Tanaka 70", "Haruka Ito 22", "Kenji Sato 8"]
+  })
+}
+
+// Moves the clock to 00:30 in Japan, when it's still the day before in UTC.
+fn skip_to_may(day: Int) {
+  morning = time.parse("2027-05-0{day}T00:30:00+09:00") else never
+  move_clock(Duration.from_ms(morning.ms() - checkpoint().at))
+}
+
+test "a commendation says when it was last reworded after its first pass" {
+  play(() => {
+    skip_to_may(1)
+    (mori, sato, ito, abe) =
+      (invited("mori", :head).0, joined("sato"), joined("ito"), joined("abe"))
+    id = commend(mori, sato)
+    (posted, passed) = (
+      Wording { title: "Steel order", note: "Well done." },
+      Wording { title: "Steel coil", note: "Very well done." },
+    )
+    retitled = Wording { ..passed, title: "Iron ore" }
+    tab = abe.open_tab("/commendations/{id}")
+
+    skip_to_may(2)
+    _ = mori.send(Server.commendations.reword(id, Edit.of(posted, passed)))
+    skip_to_may(3)
+    sato.send(pass(id, ito, 30))
+    skip_to_may(4)
+    _ = mori.send(Server.commendations.reword(id, Edit.of(passed, passed)))
+    _ = sato.send(Server.passes.reword(id, own_id(ito), Edit<Note>.of("Thanks.", "Thank you.")))
+    tab.reload()
+    expect tab.is_visible("Thank you.") and not tab.screen().contains("Reworded")
+
+    skip_to_may(5)
+    _ = mori.send(Server.commendations.reword(id, Edit.of(passed, retitled)))
+    for reader in [copy mori, copy sato, copy ito, copy abe] {
+      expect reader.open_tab("/commendations/{id}").is_visible("Reworded May 5, 2027")
+    }
+
+    skip_to_may(6)
+    _ = mori.send(Server.commendations.reword(id, Edit.of(retitled, passed)))
+
+    // Neither the same words nor another pass moves the mark.
+    skip_to_may(7)
+    _ = mori.send(Server.commendations.reword(id, Edit.of(passed, passed)))
+    ito.send(pass(id, abe, 10))
+    tab.reload()
+    expect tab.texts(css(".reworded")) == ["Reworded May 6, 2027"]
+    expect tab.texts(css(".signature > span"))[0] == "May 1, 2027"
+
+    // A change to the note alone counts too.
+    _ = mori.send(Server.commendations.reword(id, Edit.of(passed, Wording {
+      ..passed,
+      note: "Lucky.",
+    })))
+
+    kill()
+    start([])
+    tab.visit("/commendations/{id}?lang=ja")
+    expect tab.texts(css(".reworded")) == ["2027/05/07に文面を変更"]
+  })
+}
+
+test "a rewording that overlaps the first pass is marked, unless it was saved first" {
+  play(() => {
+    (head, sato, ito) = (signed_in("admin"), joined("sato"), joined("ito"))
+    id = commend(head, sato)
+    (passing, posted) = (pass(id, ito, 30), Wording { title: "Steel order", note: "Well done." })
+    rewording =
+      Server.commendations.reword(id, Edit.of(posted, Wording { ..posted, title: "Iron" }))
+    is_pass_first = each(true, false)
+    _ = tasks.all(
+      () => {
+        if not is_pass_first { wait(3ms) }
+        sato.send(passing)
+      },
+      () => {
+        if is_pass_first { wait(3ms) }
+        head.send(rewording)
+      },
+    )
+    shown = ito.send(Server.reading.one(id))
+    expect shown.title == "Iron" and holdings(ito, id) == ["sato 70", "ito 30"]
+    expect (shown.reworded_at is not none) == is_pass_first
   })
 }
 

@@ -47,6 +47,7 @@ test "blank text that's already saved blocks no pass, nor marking someone as hav
 
     shown = sato.send(Server.reading.one(id))
     expect shown.title == "\u{200b}" and shown.branches[1].person.has_left
+    expect shown.reworded_at is none
     expect shown.branches.map(it => it.note) == ["\u{2800}", "\u{0}", "Thanks."]
     expect holdings(sato, id) == ["sato 60", "\u{3164} 30", "ito 10"]
     mori.send(Server.people.set_disabled(id_of(mori, "clerk"), false))

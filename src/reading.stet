@@ -17,14 +17,21 @@ pub data Branch {
   given_at: Moment,
 }
 
-// The recipient's branch is first, and every other comes after its giver's.
-pub data Commendation { key id: Text, title: Title, head: Colleague, branches: List<Branch> }
-  where branches.size > 0
+// The recipient's branch is first, and every other comes after its giver's. `reworded_at` is
+// when the head's words were last changed after the first pass.
+pub data Commendation {
+  key id: Text,
+  title: Title,
+  head: Colleague,
+  branches: List<Branch>,
+  reworded_at: Moment?,
+} where branches.size > 0
 
 // The page is sent each share as it's saved, so what it's sent adds up to one hundred too.
 spec fn Commendation.is_as_saved(self, db: State) -> Bool {
   saved = db.commendations.row(@id) else return false
   @title == saved.title
+    and @reworded_at == saved.reworded_at
     and @head.id == saved.diagram.head_id
     and @head.is_as_listed(db)
     and @branches.size == saved.diagram.shares.size
@@ -58,7 +65,13 @@ fn shown(db: State, id: Str) -> Commendation {
     given_at: share.given_at,
   })
 
-  Commendation { id, title: saved.title, head: colleague(db, diagram.head_id), branches }
+  Commendation {
+    id,
+    title: saved.title,
+    head: colleague(db, diagram.head_id),
+    branches,
+    reworded_at: saved.reworded_at,
+  }
 }
 
 export query one(_user: User, db: State, id: Text) -> Commendation {

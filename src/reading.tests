@@ -189,6 +189,7 @@ test "everyone's name and department is found, however it's spaced" (saved: Spac
 
   pass = Branch { ..first, person: someone(texts[4], texts[5]), giver: 0, received: 30, held: 30 }
   commendation = Commendation {
+    reworded_at: none,
     id: "1",
     title: "Steel",
     head: someone(texts[0], texts[1]),

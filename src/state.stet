@@ -40,7 +40,8 @@ pub PersonIndexes is store.Indexes<Text, Person> {
   }
 }
 
-pub data Commendation { title: Title, diagram: Diagram }
+// `reworded_at` is when its title or its note was last changed after its first pass.
+pub data Commendation { title: Title, diagram: Diagram, reworded_at: Moment? = none }
 
 // `person` has everyone in a commendation's diagram, including its head.
 pub data CommendationIndexes { person: store.Index<Text> }
@@ -171,6 +172,14 @@ pub State is saved_state.Stored {
     )
     kept_words = tx.keeps_rule("only its writer rewords something", own_words)
     proved require kept_words
+
+    true_marks = commendations.all_changes(
+      before.commendations,
+      (_, was, now) => changes.marks_late_rewording(was, now, tx),
+    )
+    kept_marks =
+      tx.keeps_rule("a commendation is marked just when it's reworded after a pass", true_marks)
+    proved require kept_marks
 
     still_a_head = tx.role >= Role.head.rank()
       or commendations.all_changes(

@@ -134,12 +134,19 @@ test "everyone in a diagram stays in the directory" {
   })
 }
 
+// These two mark a change to the head's words, so that they don't break that rule too.
 fn reword(edit db: State, at: Size, note: diagram.Note = "Reworded.") {
   _ = db.commendations.update("steel", saved => saved.diagram.reword(at, note))
+  if at == 0 { mark(edit db, posted_at) }
 }
 
 fn retitle(edit db: State, title: Title = "Iron") {
   _ = db.commendations.update("steel", saved => { saved.title = title })
+  mark(edit db, posted_at)
+}
+
+fn mark(edit db: State, at: Moment?) {
+  _ = db.commendations.update("steel", saved => { saved.reworded_at = at })
 }
 
 test "only its writer rewords something" {
@@ -193,4 +200,40 @@ test "no name, title or note is made blank" {
   wordless.diagram.reword(0, blank)
   expect not is_allowed("mori", :head, db => db.commendations.put("new", untitled))
   expect not is_allowed("mori", :head, db => db.commendations.put("new", wordless))
+}
+
+test "a commendation is marked just when it's reworded after a pass" {
+  expect not is_allowed("mori", :head, db => {
+    retitle(edit db)
+    mark(edit db, none)
+  })
+
+  expect not is_allowed("mori", :head, db => {
+    reword(edit db, 0)
+    mark(edit db, none)
+  })
+
+  expect not is_allowed("mori", :head, later: each(1ms, -1ms), db => retitle(edit db))
+
+  // Nothing else clears a mark, or makes one.
+  passed = with_pass(commendation("mori", "sato"), "sato", "ito", 30)
+  tx = saved_state.fake_tx("mori", posted_at, Role.head.rank())
+  expect not changes.marks_late_rewording(
+    Commendation { ..passed, reworded_at: posted_at },
+    passed,
+    tx,
+  )
+  expect not is_allowed("mori", :head, db => retitle(edit db, "Steel order"))
+  expect not is_allowed("sato", db => {
+    reword(edit db, 1)
+    mark(edit db, posted_at)
+  })
+
+  coffee = Commendation { ..commendation("mori", "sato"), title: "Coffee" }
+  id = each("coffee", "new")
+  expect is_allowed("mori", :head, db => db.commendations.put(id, coffee))
+  expect not is_allowed("mori", :head, db => db.commendations.put(id, Commendation {
+    ..coffee,
+    reworded_at: posted_at,
+  }))
 }

@@ -123,7 +123,7 @@ fn record(db: State, id: Text) -> Record {
   person = Colleague(id, access.person(db, id))
   var diagrams = List<Diagram>(), thanks = List<Thanks>()
   for row in db.commendations.all_with_key(it => it.person, id).reversed() {
-    Commendation { title, diagram } = row.value()
+    Commendation { title, diagram, .. } = row.value()
     at = diagram.position_of(id) else continue  // They're the head who posted it.
     Share { giver_id, received, held, note, given_at, .. } = diagram.shares[at]
     thanks.push(Thanks {

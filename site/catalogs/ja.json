@@ -35,6 +35,7 @@
   "deps/extra/zoomable/buttons.Say.zoom_out: Zoom out": "縮小",
   "deps/extra/zoomable/buttons.Say.zoom_fit: Show all": "全体を表示",
   "site/src/colleague_screen.Say.share: Given {received}, kept {held}": "受取 {received}・手元 {held}",
+  "site/src/certificate.Say.reworded: Reworded {date}": "{date}に文面を変更",
   "site/src/commendation_card.Say.commended: {head} commended {recipient}": "{head}さんが{recipient}さんを表彰",
   "site/src/commendation_card.Say.notes: {count, plural, one {Read the note of thanks} other {Read # notes of thanks}}": "感謝のメッセージを読む（{count}件）",
   "site/src/commendation_card.Say.pass_some: You hold {held}. Pass some on": "手元の{held}ポイントを分ける",

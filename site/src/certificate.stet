@@ -4,6 +4,12 @@ import ../../src/reading { Commendation }
 import ./person { PersonLink }
 import ./words { japan_date }
 
+table Say | text: Literal? {
+  reworded(date: Text) | `Reworded {date}`
+}
+
+Say is translated
+
 pub view Certificate(commendation: Commendation) {
   live first = commendation.branches[0]
 
@@ -15,6 +21,9 @@ pub view Certificate(commendation: Commendation) {
       <small>{@first.person.department}</small>
     </p>
     <p class="citation written">{@first.note}</p>
+    if commendation.reworded_at is some(at) {
+      <p class="reworded badge">{say(:reworded(japan_date(at)))}</p>
+    }
     <p class="signature">
       <span>{japan_date(@first.given_at)}</span>
       <span>{commendation.head.department} " " <PersonLink person={commendation.head}/></span>
