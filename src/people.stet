@@ -6,6 +6,7 @@
 // read what's private to them. People choose their own passwords, by a link that's mailed to them.
 import calls
 import fields
+import settings { Given }
 import server/backend { After, Staff, Tx }
 import server/members
 import server/password_reset
@@ -13,6 +14,7 @@ import ./access
 import ./account_mail
 import ./blank_text { is_all_blank }
 import ./directory { Profile }
+import ./invite_domains { InviteDomains }
 import ./roles
 import ./roles { Role }
 import ./state { database, Person, State }
@@ -53,6 +55,14 @@ export query list(staff: Staff) -> List<Account> {
     may_change: member.role < staff.role
       or (member.role == staff.role and staff.role >= Role.admin.rank() and member.id != staff.id),
   })
+}
+
+// Mails a link to this address, and adds a member for it unless it's already invited.
+fn send_invitation(staff: Staff, edit tx: Tx, address: Str) -> members.Member {
+  claim before password_reset.invite(_, invited, _, _) { InviteDomains.check(_, invited) returned _ }
+
+  Given<InviteDomains>.get().check(address)
+  password_reset.invite(edit tx, address, members.as_staff(staff), database)
 }
 
 // Adds a member, and mails them a link. Checking the mail settings needs a port, which a
@@ -99,7 +109,7 @@ Invitation is backend.Change {
     }
 
     if @role is not :member { roles.check_at_least(staff.role, :admin) }
-    member = password_reset.invite(edit tx, @email, members.as_staff(staff), database)
+    member = send_invitation(staff, edit tx, @email)
     if db.people.has(member.id) {
       fail calls.invalid(
         "That address has already been invited. You can send its invitation again from the list.",
@@ -123,7 +133,7 @@ data Reminder { id: Text }
 Reminder is backend.Change {
   fn save(self, staff: Staff, edit _db: State, edit tx: Tx) {
     member = tx.members.get(@id) else fail calls.not_found("That person isn't in the directory.")
-    _ = password_reset.invite(edit tx, member.name, members.as_staff(staff), database)
+    _ = send_invitation(staff, edit tx, member.name)
   }
 }
 

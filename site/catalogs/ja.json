@@ -277,6 +277,7 @@
   "text: A password has to be 1 to 4,096 bytes.": "パスワードは1〜4,096バイトにしてください。",
   "text: A service that this site needs isn't available. Please try again.": "必要なサービスを利用できません。もう一度お試しください。",
   "text: It was posted over a week ago, so it can't be withdrawn.": "投稿から1週間を過ぎているため、取り下げられません。",
+  "text: Invitations can go only to addresses at these domains: {domains}": "招待できるのは、次のドメインのメールアドレスだけです：{domains}",
   "text: Nothing was passed on, since you have no points left.": "手元にポイントが残っていないため、贈れませんでした。",
   "text: Nothing was passed on, since you now hold only {held}.": "手元のポイントが{held}しかないため、贈れませんでした。",
   "text: Only an administrator can change the name of someone who is in a diagram.": "表彰の図に含まれている方の氏名を変更できるのは、管理者だけです。",
