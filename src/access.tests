@@ -53,6 +53,8 @@ test "only heads and admins can tell what a member's email address is" with scen
     expect bo.send(Server.directory.correct(own_id(bo), renaming)) fails e and e.kind is :forbidden
     for outsider in [copy bo, anonymous()] {
       expect outsider.send(Server.people.invite_again(ann_id)) fails _
+      guess = Edit<Text>.of("ann@example.com", "amy@example.com")
+      expect outsider.send(Server.people.correct_address(ann_id, guess)) fails _
     }
 
     admin.send(Server.people.set_disabled(ann_id, true))

@@ -10,6 +10,7 @@ import server/compression
 import server/config
 import server/earlier_pages
 import server/http
+import server/members
 import server/password_reset
 import server/saved_state
 import ./invite_domains
@@ -19,6 +20,9 @@ import ./state { database }
 
 // No invitation gets round INVITE_DOMAINS.
 claim never uses password_reset.invite except [people.send_invitation]
+
+// Nothing else changes an address.
+claim never uses members.set_name except [people.AddressCorrection.save]
 
 fn main() {
   system.private_file_modes()  // so that this machine's other users can't read what it saves

@@ -2,9 +2,10 @@
 // admins can also demote or disable each other. Nobody can change their own, so an admin is always
 // left.
 //
-// Nothing here sets a password or an address, since whoever can do that can sign in as anyone, and
-// read what's private to them. People choose their own passwords, by a link that's mailed to them.
-import calls
+// Nothing here sets a password, or the address of someone who has accepted their invitation, since
+// whoever can do that can sign in as them. People choose their own passwords, by a link that's
+// mailed to them.
+import calls { CallError, Edit }
 import fields
 import settings { Given }
 import server/backend { After, Staff, Tx }
@@ -59,10 +60,19 @@ export query list(staff: Staff) -> List<Account> {
 
 // Mails a link to this address, and adds a member for it unless it's already invited.
 fn send_invitation(staff: Staff, edit tx: Tx, address: Str) -> members.Member {
-  claim before password_reset.invite(_, invited, _, _) { InviteDomains.check(_, invited) returned _ }
+  claim before password_reset.invite(_, invited, _, _) {
+    InviteDomains.check(_, invited) returned _
+  }
 
   Given<InviteDomains>.get().check(address)
   password_reset.invite(edit tx, address, members.as_staff(staff), database)
+}
+
+fn already_invited() -> CallError {
+  calls.invalid(
+    "That address has already been invited. You can send its invitation again from the list.",
+    field: "email",
+  )
 }
 
 // Adds a member, and mails them a link. Checking the mail settings needs a port, which a
@@ -110,13 +120,7 @@ Invitation is backend.Change {
 
     if @role is not :member { roles.check_at_least(staff.role, :admin) }
     member = send_invitation(staff, edit tx, @email)
-    if db.people.has(member.id) {
-      fail calls.invalid(
-        "That address has already been invited. You can send its invitation again from the list.",
-        field: "email",
-      )
-    }
-
+    if db.people.has(member.id) { fail already_invited() }
     members.set_role(edit tx, member.id, @role.rank(), members.as_staff(staff), database)
     directory.save(edit db, member.id, @profile.to_new_person())
   }
@@ -134,6 +138,51 @@ Reminder is backend.Change {
   fn save(self, staff: Staff, edit _db: State, edit tx: Tx) {
     member = tx.members.get(@id) else fail calls.not_found("That person isn't in the directory.")
     _ = send_invitation(staff, edit tx, member.name)
+  }
+}
+
+// Moves an invitation that was mistyped to the right address, and ends the old one's links. Points
+// and waiting mail go by the account's id, so they stay with it.
+export mutation correct_address(
+  _: Staff,
+  id: Text,
+  change: Edit<Text>,
+) -> After<AddressCorrection, Text> {
+  account_mail.check_can_send()
+  After(AddressCorrection { id, change })
+}
+
+data AddressCorrection { id: Text, change: Edit<Text> }
+
+AddressCorrection is backend.Change {
+  fn save(self, staff: Staff, edit _db: State, edit tx: Tx) -> Text {
+    // Only an admin changes an address, and only of someone who hasn't accepted and hasn't left.
+    claim before members.set_name(_, id, _, _, _) {
+      (old tx).role >= Role.admin.rank()
+        and last members.Members.get(_, id) returned some(account)
+        and account.invited
+        and not account.disabled
+    }
+
+    // It moves no points, and leaves every entry and waiting mail as it is.
+    claim identical(_db, old _db)
+
+    roles.check_at_least(tx.role, :admin)
+    member = tx.members.get(@id) else fail calls.not_found("That person isn't in the directory.")
+    if not member.invited {
+      fail calls.invalid("They've accepted their invitation, so their address can't be changed.")
+    }
+
+    if member.disabled { fail calls.invalid("That person has left the company.") }
+    address = @change.over(member.name)
+    Given<InviteDomains>.get().check(address)
+    if tx.members.by_name(address) is some(holder) and holder.invited and not holder.disabled {
+      fail already_invited()
+    }
+
+    // `as_staff` wouldn't cover someone who was invited to be an admin.
+    members.set_name(edit tx, @id, address, members.allowed_by_app(), database)
+    send_invitation(staff, edit tx, address).name
   }
 }
 

@@ -10,7 +10,7 @@ import ./passes { pass }
 import ./people { id_of, invited }
 import ./reset
 
-fn mails_to(name: Str, since: Checkpoint) -> List<Text> {
+pub fn mails_to(name: Str, since: Checkpoint) -> List<Text> {
   since.outgoing_calls("MAIL {name}@example.com").map(call => copy last_as_reply([call]).body)
 }
 

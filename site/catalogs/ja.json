@@ -311,6 +311,7 @@
   "text: There's nothing here.": "見つかりません。",
   "text: They're already in this diagram.": "この方は、すでにこの表彰の図に含まれています。",
   "text: They've already been thanked, so mark them as having left instead.": "すでに感謝が届いているため、削除できません。退職済みにしてください。",
+  "text: They've accepted their invitation, so their address can't be changed.": "招待が承諾済みのため、メールアドレスは変更できません。",
   "text: This link has been used or has expired.": "このリンクは使用済みか、期限が切れています。",
   "text: This site can't send email yet.": "メールの送信がまだ設定されていません。",
   "text: This site has no room to save that. Please try again later.": "保存する容量がありません。しばらくしてからお試しください。",

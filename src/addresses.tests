@@ -1,0 +1,206 @@
+// Scenes in which an invitation has gone to a mistyped address.
+import calls { Edit, ExportCall }
+import tasks
+import server/scenarios {
+  TestClient, anonymous, checkpoint, kill, move_clock, set_peer, start, wait,
+}
+import ./account { mailed_code, signed_in }
+import ./commendations { commend }
+import ./directory { Profile }
+import ./main { play }
+import ./passes { holdings, pass }
+import ./people { id_of, invited }
+import ./reset
+import ./roles { Role }
+import ./thanks_mail { mails_to }
+
+with scenarios
+
+// Invites Ono at onno@example.com, and returns his id and the code that went there.
+fn mistype(admin: TestClient, role: Role = :member) -> (Text, Text) {
+  since = checkpoint()
+  admin.send(
+    Server.people.invite(Profile { name: "ono", department: "Customs" }, "onno@example.com", role)
+  )
+  (id_of(admin, "onno"), mailed_code("onno", since))
+}
+
+fn correction(
+  id: Str,
+  to: Text = "ono@example.com",
+  from: Text = "onno@example.com",
+) -> ExportCall<Text> {
+  Server.people.correct_address(id, Edit.of(from, to))
+}
+
+fn acceptance(code: Str) -> ExportCall<()> { Server.reset.set_password(code, "a-password") }
+
+test "an admin corrects an address, and the clerk gets his points and his mail" {
+  play(() => {
+    (admin, (mori, _), (sato, _), (ito, _)) =
+      (signed_in("admin"), invited("mori", :head), invited("sato"), invited("ito"))
+    ((ono_id, old_code), since) = (mistype(admin), checkpoint())
+    id = commend(mori, sato)
+    sato.send(Server.passes.pass_on(id, ono_id, 30, "You cleared customs."))
+    for other in [copy mori, copy sato] {
+      expect other.send(correction(ono_id)) fails e and e.kind is :forbidden
+    }
+
+    expect admin.send(correction(ono_id)) == "ono@example.com"
+    expect anonymous().send(acceptance(old_code)) fails e and e.code == "bad-link"
+    code = mailed_code("ono", since)
+    expect mails_to("ono", since)[0].contains("a week of being invited")
+    kill()
+    start([])
+    anonymous().send(acceptance(code))
+    wait(1m)
+    expect mails_to("ono", since).count(it => it.contains("You cleared customs.")) == 1
+    expect mails_to("ono", since).size == 2 and mails_to("onno", since).is_empty()
+
+    signed_in("ono").send(pass(id, ito, 10))
+    expect ito.send(Server.directory.list()).count(it => it.name == "ono") == 1
+    expect holdings(ito, id) == ["sato 70", "ono 20", "ito 10"]
+    expect admin.send(correction(ono_id, "dai@example.com", from: "ono@example.com")) fails e
+      and e.message == "They've accepted their invitation, so their address can't be changed."
+  })
+}
+
+test "a correction keeps the entry and its role, and frees the old address" {
+  play(() => {
+    admin = signed_in("admin")
+    (id, _) = mistype(admin, each(Role.all))
+    was = copy admin.send(Server.people.list())[1]
+    _ = admin.send(correction(id))
+    expect admin.send(Server.people.list())[1..]
+      == [people.Account { ..was, email: "ono@example.com" }]
+    admin.send(Server.people.invite(Profile { name: "onno" }, "onno@example.com", :member))
+    expect id_of(admin, "onno") != id
+  })
+}
+
+test "a new address is refused as an invitation's is, and that changes nothing" {
+  play(() => {
+    (admin, _, (_, leaver_id)) = (signed_in("admin"), invited("sato"), invited("leaver"))
+    for name in ["ito", "abe"] {
+      admin.send(Server.people.invite(Profile { name }, "{name}@example.com", :member))
+    }
+
+    for id in [leaver_id, id_of(admin, "abe")] { admin.send(Server.people.set_disabled(id, true)) }
+    (id, code) = mistype(admin)
+    start(["INVITE_DOMAINS=example.com"])
+    (accounts, since) = (admin.send(Server.people.list()), checkpoint())
+    for address in [
+      "sato@example.com", "SATO@example.com", "ito@example.com", "Ito@Example.com",
+      "leaver@example.com", "abe@example.com", "onno@example.com", "ONNO@example.com",
+      "ono@home.test", "o no@example.com", "@example.com", "ono", "",
+    ] {
+      inviting = Server.people.invite(Profile { name: "new" }, address, :member)
+      expect admin.send(inviting) fails expected
+        and admin.send(correction(id, address)) fails e
+        and e.message == expected.message
+    }
+
+    wait(1m)
+    expect admin.send(Server.people.list()) == accounts and since.outgoing_calls("MAIL").is_empty()
+    anonymous().send(acceptance(code))
+  })
+}
+
+test "a correction is refused for a leaver, a deleted invitation or an out-of-date form" {
+  play(() => {
+    admin = signed_in("admin")
+    (id, _) = mistype(admin)
+    admin.send(Server.people.set_disabled(id, true))
+    expect admin.send(correction(id)) fails e and e.message == "That person has left the company."
+
+    admin.send(Server.people.set_disabled(id, false))
+    _ = admin.send(correction(id))
+    expect admin.send(correction(id, "dai@example.com")) fails e and e.code == "changed_elsewhere"
+
+    admin.send(Server.people.withdraw(id))
+    expect admin.send(correction(id)) fails e and e.kind is :not_found
+  })
+}
+
+test "no link that went to the old address works, and it can't ask for another" {
+  play(() => {
+    admin = signed_in("admin")
+    (id, first_code) = mistype(admin)
+    wait(1h)
+    since = checkpoint()
+    anonymous().send(Server.reset.send_link("onno@example.com"))
+    second_code = mailed_code("onno", since)
+
+    // One more is still waiting for the relay when the address is corrected.
+    set_peer("smtp", each(:down, :slow(20s)))
+    admin.send(Server.people.invite_again(id))
+    wait(1s)
+    _ = admin.send(correction(id))
+    set_peer("smtp", :ok)
+    wait(1h)
+    anonymous().send(Server.reset.send_link("onno@example.com"))
+    wait(1m)
+    for code in [first_code, second_code, mailed_code("onno", since)] {
+      expect anonymous().send(acceptance(code)) fails e and e.code == "bad-link"
+    }
+
+    // The new address has been invited, and can have a lost link replaced.
+    expect not mails_to("ono", since).is_empty()
+    later = checkpoint()
+    anonymous().send(Server.reset.send_link("ono@example.com"))
+    anonymous().send(acceptance(mailed_code("ono", later)))
+  })
+}
+
+test "an invitation that has expired is renewed by a correction" {
+  play(() => {
+    admin = signed_in("admin")
+    (id, _) = mistype(admin)
+    move_clock(24h * 8)
+    since = checkpoint()
+    _ = admin.send(correction(id))
+    code = mailed_code("ono", since)
+    move_clock(24h * 6)
+    anonymous().send(acceptance(code))
+  })
+}
+
+// Returns whether the correction went through. A positive `lead` starts it before the old link.
+fn race_with_old_link(lead: Duration) -> Bool {
+  var is_corrected = false
+  play(() => {
+    admin = signed_in("admin")
+    ((id, code), since) = (mistype(admin), checkpoint())
+    (correcting, accepting) = tasks.all(
+      () => {
+        wait(max(-lead, 0s))
+        admin.post_call(correction(id))
+      },
+      () => {
+        wait(max(lead, 0s))
+        anonymous().post_call(acceptance(code))
+      },
+    )
+    is_corrected = correcting.status() == 200
+    expect correcting.status() < 500 and accepting.status() < 500
+    expect is_corrected != (accepting.status() == 200)
+
+    wait(1m)
+    account = copy admin.send(Server.people.list())[1]
+    expect account.is_invited == is_corrected
+    expect account.email == if is_corrected { "ono@example.com" } else { "onno@example.com" }
+    expect mails_to("ono", since).size == if is_corrected { 1 } else { 0 }
+  })
+
+  is_corrected
+}
+
+test "if the old link is used as the address is corrected, exactly one goes through" {
+  set_time_limit(5m)
+  var outcomes = Set<Bool>()
+  for lead in [-500, -20, -8, -5, -3, -2, -1, 0, 1, 2, 3, 5] {
+    outcomes.add(race_with_old_link(1ms * lead))
+  }
+
+  expect outcomes.size == 2
+}
