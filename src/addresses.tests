@@ -1,6 +1,7 @@
 // Scenes in which an invitation has gone to a mistyped address.
 import calls { Edit, ExportCall }
 import tasks
+import test_tabs { css }
 import server/scenarios {
   TestClient, anonymous, checkpoint, kill, move_clock, set_peer, start, wait,
 }
@@ -203,4 +204,54 @@ test "if the old link is used as the address is corrected, exactly one goes thro
   }
 
   expect outcomes.size == 2
+}
+
+test "an admin corrects an address on the People screen, and is told why one is refused"
+    with test_tabs {
+  play(() => {
+    (admin, _) = (signed_in("admin"), invited("sato"))
+    _ = mistype(admin)
+    (tab, since) = (admin.open_tab("/people"), checkpoint())
+    tab.click("Actions for onno@example.com")
+    tab.click("Correct the address")
+    expect tab.value("Their email") == "onno@example.com"
+    tab.type("Their email", "sato@example.com")
+    tab.click("Save")
+    expect tab.is_visible("That name or email address already has an account.")
+
+    tab.type("Their email", "ono@example.com")
+    tab.click("Save")
+    expect tab.is_visible("The invitation is on its way.") and not tab.is_visible("Their email")
+    expect tab.texts(css("tbody tr"))[1] == "ono Customs ono@example.com Colleague Invited"
+    anonymous().send(acceptance(mailed_code("ono", since)))
+  })
+}
+
+test "a correction is offered only to an admin, for someone who hasn't accepted or left"
+    with test_tabs {
+  play(() => {
+    (admin, (mori, _)) = (signed_in("admin"), invited("mori", :head))
+    (id, _) = mistype(admin)
+    (viewer, address, has_left) =
+      each((copy mori, "onno", false), (copy admin, "mori", false), (copy admin, "onno", true))
+    admin.send(Server.people.set_disabled(id, has_left))
+    tab = viewer.open_tab("/people")
+    tab.click("Actions for {address}@example.com")
+    expect tab.is_visible("Edit details") and not tab.is_visible("Correct the address")
+  })
+}
+
+test "an admin is told in Japanese that the invitation was accepted while they typed"
+    with test_tabs {
+  play(() => {
+    admin = signed_in("admin")
+    ((_, code), tab) = (mistype(admin), admin.open_tab("/people?lang=ja"))
+    tab.click("onno@example.comの操作")
+    tab.click("メールアドレスを訂正")
+    tab.type("メールアドレス", "ono@example.com")
+    anonymous().send(acceptance(code))
+    wait(2s)
+    tab.click("保存")
+    expect tab.is_visible("招待が承諾済みのため、メールアドレスは変更できません。")
+  })
 }

@@ -211,6 +211,8 @@
   "text: They'll be signed out and get no more points, but keep those that they have.": "ログアウトされ、新しいポイントは届かなくなります。手元のポイントは残ります。",
   "text: They've left": "退職済みにする",
   "text: Send the invitation again": "招待を再送",
+  "text: Correct the address": "メールアドレスを訂正",
+  "text: An invitation will go to the new address, and links to the old one will stop working. They keep their points.": "新しいアドレスに招待メールを送ります。以前のアドレスに送ったリンクは使えなくなります。ポイントはそのまま残ります。",
   "text: Delete the invitation": "招待を削除",
   "text: Let them back in": "在籍に戻す",
   "text: Mark as having left": "退職済みにする…",

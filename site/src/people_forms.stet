@@ -1,10 +1,10 @@
-// The forms for inviting someone, and for correcting a name or a department.
+// The forms for inviting someone, and for correcting a name, a department or an address.
 import editing { Draft }
 import messages { translate }
 import widgets/dialog
 import widgets/toasts
 import ../../src/directory { Profile }
-import ../../src/people
+import ../../src/people { Account }
 import ../../src/roles { Role }
 import ./layout { Field, SaveOrCancel }
 
@@ -88,6 +88,29 @@ pub view ProfileDialog(id: Text, profile: Profile, is_admin: Bool, on.close) {
           {translate("Once someone is in a diagram, ask an administrator to change their name.")}
         </p>
       }
+      <SaveOrCancel on.cancel={on.close()}/>
+    </form>
+  </dialog.AlertDialog>
+}
+
+pub view AddressDialog(person: Account, on.close) {
+  var draft = Draft.of(person.email)
+
+  <dialog.AlertDialog aria-label={translate("Correct the address")} on.close={on.close()}>
+    <form
+      edits={edit @draft}
+      key={person.id}
+      on.submit={
+        await Server.people.correct_address(person.id, form)
+        toasts.show(translate("The invitation is on its way."), kind: :success)
+        on.close()
+      }
+    >
+      <hgroup><h2>{translate("Correct the address")}</h2><p>{person.profile.name}</p></hgroup>
+      <Field label={translate("Their email")} value={edit @draft} type="email" required autocomplete="off"/>
+      <p class="muted">
+        {translate("An invitation will go to the new address, and links to the old one will stop working. They keep their points.")}
+      </p>
       <SaveOrCancel on.cancel={on.close()}/>
     </form>
   </dialog.AlertDialog>

@@ -9,7 +9,7 @@ import ../../src/account
 import ../../src/people { Account }
 import ../../src/roles { Role }
 import ./layout { Shell }
-import ./people_forms { InviteDialog, ProfileDialog, role_text }
+import ./people_forms { AddressDialog, InviteDialog, ProfileDialog, role_text }
 
 table Say                 | text: Literal? {
   actions_for(name: Text) | `Actions for {name}`
@@ -25,6 +25,7 @@ view PeopleScreen() at "/people" in Shell {
   live table = data_table.table(@everyone, it => it.id, columns(), default_sort: "profile.name")
   var is_inviting = false
   var editing_id: Text? = none
+  var readdressing_id: Text? = none
 
   <title>{translate("People")}</title>
   <main class="flow">
@@ -52,6 +53,7 @@ view PeopleScreen() at "/people" in Shell {
             person={person}
             is_admin={@me.is_admin}
             on.edit={@editing_id = person.id}
+            on.readdress={@readdressing_id = person.id}
           />
           else => "{@table.cell_text(person, field)}"
         }
@@ -68,6 +70,9 @@ view PeopleScreen() at "/people" in Shell {
         is_admin={@me.is_admin}
         on.close={@editing_id = none}
       />
+    }
+    if @everyone.first_where(it => @readdressing_id == it.id) is some(person) {
+      <AddressDialog key={person.id} person={person} on.close={@readdressing_id = none}/>
     }
   </main>
 }
@@ -94,10 +99,13 @@ view Status(person: Account) {
   }
 }
 
-view Actions(person: Account, is_admin: Bool, on.edit) {
+view Actions(person: Account, is_admin: Bool, on.edit, on.readdress) {
   <menus.Menu class="ghost icon" aria-label={say(:actions_for(person.email))}>
     view label() { <Icon name={icons.ellipsis}/> }
     <menus.MenuItem on.click={on.edit()}>{translate("Edit details")}</menus.MenuItem>
+    if is_admin and person.is_invited and not person.is_disabled {
+      <menus.MenuItem on.click={on.readdress()}>{translate("Correct the address")}</menus.MenuItem>
+    }
     if person.may_change { <AccountActions person={person} is_admin={is_admin}/> }
   </menus.Menu>
 }
