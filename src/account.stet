@@ -41,7 +41,7 @@ export mutation join(
   blank_text.check_name(name)
   person = Profile { name }.to_new_person()
   backend.sign_up_with_code(edit session, email, password, code, database, (draft, user) => {
-    directory.save(edit draft.state, user.id, person) catch _ {
+    directory.add(edit draft.state, user.id, person) catch _ {
       fail error.conflict(
         "Someone in that department has that name. Add something to tell them apart."
       )

@@ -81,6 +81,12 @@ pub fn save(edit db: State, id: Str, person: Person) {
   db.people.put(id, person)
 }
 
+// This is for an account that has just been made.
+pub fn add(edit db: State, id: Str, person: Person) {
+  if db.people.has(id) { panic("a new account has no entry") }
+  save(edit db, id, person)
+}
+
 // This never refuses, or a colleague called Admin could keep the server from getting an admin.
 pub fn add_admin(edit db: State, id: Str) {
   var person = Person { name: "Admin" }, number = 1
@@ -89,7 +95,7 @@ pub fn add_admin(edit db: State, id: Str) {
     person.name = "Admin {number}"
   }
 
-  save(edit db, id, person) catch _ { panic("that name is free, and isn't blank") }
+  add(edit db, id, person) catch _ { panic("that name is free, and isn't blank") }
 }
 
 fn is_taken(db: State, id: Str, person: Person) -> Bool {

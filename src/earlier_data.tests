@@ -7,7 +7,7 @@ import server/scenarios { TestClient, anonymous, checkpoint }
 import ./account { mailed_code, signed_in }
 import ./diagram { Note }
 import ./directory { Profile }
-import ./main { play }
+import ./main { play_on }
 import ./passes { holdings }
 import ./people { id_of }
 import ./reading
@@ -34,7 +34,7 @@ fn play_on_earlier_data(scene: fn(TestClient, TestClient, Text)) {
     ("data/state.1", second_file),
     ("data/state.end", end_file),
   ]
-  play(files: files, () => {
+  play_on(files, () => {
     (mori, sato) = (with_new_password("mori"), with_new_password("sato"))
     scene(mori, sato, copy sato.send(Server.reading.feed("", none)).commendations[0].id)
   })

@@ -4,7 +4,6 @@ import unicode
 import server/members
 import server/saved_state
 import server/store
-import ../share/joining { anyone_may_join }
 import ./blank_text { is_all_blank }
 import ./changes
 import ./diagram { Diagram }
@@ -100,11 +99,9 @@ pub State is saved_state.Stored {
   fn rules(before: State, after: State, edit tx: saved_state.Tx) {
     State { people, commendations, held_mails: _ } = after
 
+    // The exception is for `account.join`, where someone's entry is made with their account.
     may_edit_entries = tx.role >= Role.head.rank()
-      or people.all_changes(
-        before.people,
-        (id, was, _) => anyone_may_join and id == tx.user_id and was is none,
-      )
+      or people.all_changes(before.people, (id, was, _) => was is none and id == tx.user_id)
     kept_entries = tx.keeps_rule("a colleague changes no directory entry", may_edit_entries)
     proved require kept_entries
 

@@ -4,7 +4,7 @@ import ../../src/reading { Commendation }
 import ./person { PersonLink }
 import ./words { japan_date }
 
-table Say | text: Literal? {
+table Say              | text: Literal? {
   reworded(date: Text) | `Reworded {date}`
 }
 

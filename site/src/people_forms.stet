@@ -107,9 +107,17 @@ pub view AddressDialog(person: Account, on.close) {
       }
     >
       <hgroup><h2>{translate("Correct the address")}</h2><p>{person.profile.name}</p></hgroup>
-      <Field label={translate("Their email")} value={edit @draft} type="email" required autocomplete="off"/>
+      <Field
+        label={translate("Their email")}
+        value={edit @draft}
+        type="email"
+        required
+        autocomplete="off"
+      />
       <p class="muted">
-        {translate("An invitation will go to the new address, and links to the old one will stop working. They keep their points.")}
+        {translate(
+          "An invitation will go to the new address, and links to the old one will stop working. They keep their points."
+        )}
       </p>
       <SaveOrCancel on.cancel={on.close()}/>
     </form>
