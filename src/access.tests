@@ -8,7 +8,7 @@ import ./diagram { Note }
 import ./directory { Profile }
 import ./main { play }
 import ./passes { pass }
-import ./people { invited }
+import ./people { Address, invited }
 import ./state { Title }
 
 // This fails if a user can see or change what's another's, or use what's only for staff. It finds
@@ -53,7 +53,7 @@ test "only heads and admins can tell what a member's email address is" with scen
     expect bo.send(Server.directory.correct(own_id(bo), renaming)) fails e and e.kind is :forbidden
     for outsider in [copy bo, anonymous()] {
       expect outsider.send(Server.people.invite_again(ann_id)) fails _
-      guess = Edit<Text>.of("ann@example.com", "amy@example.com")
+      guess = Edit.of(Address { email: "ann@example.com" }, Address { email: "amy@example.com" })
       expect outsider.send(Server.people.correct_address(ann_id, guess)) fails _
     }
 

@@ -10,7 +10,7 @@ import ./commendations { commend }
 import ./directory { Profile }
 import ./main { play }
 import ./passes { holdings, pass }
-import ./people { id_of, invited }
+import ./people { Address, id_of, invited }
 import ./reset
 import ./roles { Role }
 import ./thanks_mail { mails_to }
@@ -30,8 +30,8 @@ fn correction(
   id: Str,
   to: Text = "ono@example.com",
   from: Text = "onno@example.com",
-) -> ExportCall<Text> {
-  Server.people.correct_address(id, Edit.of(from, to))
+) -> ExportCall<Address> {
+  Server.people.correct_address(id, Edit.of(Address { email: from }, Address { email: to }))
 }
 
 fn acceptance(code: Str) -> ExportCall<()> { Server.reset.set_password(code, "a-password") }
@@ -47,7 +47,7 @@ test "an admin corrects an address, and the clerk gets his points and his mail" 
       expect other.send(correction(ono_id)) fails e and e.kind is :forbidden
     }
 
-    expect admin.send(correction(ono_id)) == "ono@example.com"
+    expect admin.send(correction(ono_id)).email == "ono@example.com"
     expect anonymous().send(acceptance(old_code)) fails e and e.code == "bad-link"
     code = mailed_code("ono", since)
     expect mails_to("ono", since)[0].contains("a week of being invited")
@@ -218,6 +218,11 @@ test "an admin corrects an address on the People screen, and is told why one is 
     tab.type("Their email", "sato@example.com")
     tab.click("Save")
     expect tab.is_visible("That name or email address already has an account.")
+    tab.type("Their email", "onno@example.com")
+    tab.click("Save")
+    expect tab.is_visible(
+      "That address has already been invited. You can send its invitation again from the list."
+    )
 
     tab.type("Their email", "ono@example.com")
     tab.click("Save")

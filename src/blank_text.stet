@@ -25,9 +25,10 @@ pub fn check_title(title: Str) {
   }
 }
 
-pub fn check_note(note: Str) {
+// A form that edits only a note has no name for its field, so pass none for that.
+pub fn check_note(note: Str, field: Str? = "note") {
   if is_all_blank(note) {
-    fail calls.invalid("Say what they did, in up to 600 characters.", field: "note")
+    fail calls.invalid("Say what they did, in up to 600 characters.", field: field)
   }
 }
 

@@ -1,6 +1,6 @@
 // Scenes in which someone sends a title, a note or a name that has nothing to see.
 import calls { Edit }
-import test_tabs { css }
+import test_tabs
 import server/scenarios { TestClient }
 import ./account { signed_in }
 import ./commendations { commend, Wording }
@@ -123,6 +123,6 @@ test "a form says that a blank title or note is missing, and keeps what was type
     satos_tab.click("Reword")
     satos_tab.type("Your note", "\u{2800}")
     satos_tab.click("Save")
-    expect satos_tab.has_text(css(".note form"), Place.pass_note.refusal)
+    expect satos_tab.is_visible(Place.pass_note.refusal)
   })
 }

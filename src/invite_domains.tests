@@ -105,3 +105,17 @@ test "the form lists the domains, in both languages" with scenarios, test_tabs {
     )
   })
 }
+
+test "a refused resend lists the domains, in Japanese alone" with scenarios, test_tabs {
+  play(() => {
+    admin = signed_in("admin")
+    invite(admin, "ono@home.test")
+    start([two_domains])
+    tab = admin.open_tab("/people?lang=ja")
+    tab.click("ono@home.testの操作")
+    tab.click("招待を再送")
+    expect tab.is_visible(
+      "招待できるのは、次のドメインのメールアドレスだけです：example.co.jp, example.com"
+    )
+  })
+}

@@ -80,7 +80,7 @@ export mutation reword(
   var commendation = access.commendation(db, id)
   at = access.own_pass(commendation, tx.user_id, helper_id)
   note = change.over(commendation.diagram.shares[at].note)
-  if note != commendation.diagram.shares[at].note { blank_text.check_note(note) }
+  if note != commendation.diagram.shares[at].note { blank_text.check_note(note, field: none) }
   commendation.diagram.reword(at, note)
   db.commendations.put(id, commendation)
   note

@@ -141,21 +141,24 @@ Reminder is backend.Change {
   }
 }
 
+// This is a record so that a refusal can name its field, as an invitation's does.
+pub data Address { email: Text }
+
 // Moves an invitation that was mistyped to the right address, and ends the old one's links. Points
 // and waiting mail go by the account's id, so they stay with it.
 export mutation correct_address(
   _: Staff,
   id: Text,
-  change: Edit<Text>,
-) -> After<AddressCorrection, Text> {
+  change: Edit<Address>,
+) -> After<AddressCorrection, Address> {
   account_mail.check_can_send()
   After(AddressCorrection { id, change })
 }
 
-data AddressCorrection { id: Text, change: Edit<Text> }
+data AddressCorrection { id: Text, change: Edit<Address> }
 
 AddressCorrection is backend.Change {
-  fn save(self, staff: Staff, edit _db: State, edit tx: Tx) -> Text {
+  fn save(self, staff: Staff, edit _db: State, edit tx: Tx) -> Address {
     // Only an admin changes an address, and only of someone who hasn't accepted and hasn't left.
     claim before members.set_name(_, id, _, _, _) {
       (old tx).role >= Role.admin.rank()
@@ -174,7 +177,7 @@ AddressCorrection is backend.Change {
     }
 
     if member.disabled { fail calls.invalid("That person has left the company.") }
-    address = @change.over(member.name)
+    address = @change.over(Address { email: member.name }).email
     Given<InviteDomains>.get().check(address)
     if tx.members.by_name(address) is some(holder) and holder.invited and not holder.disabled {
       fail already_invited()
@@ -182,7 +185,7 @@ AddressCorrection is backend.Change {
 
     // `as_staff` wouldn't cover someone who was invited to be an admin.
     members.set_name(edit tx, @id, address, members.allowed_by_app(), database)
-    send_invitation(staff, edit tx, address).name
+    Address { email: send_invitation(staff, edit tx, address).name }
   }
 }
 

@@ -4,7 +4,7 @@ import messages { translate }
 import widgets/dialog
 import widgets/toasts
 import ../../src/directory { Profile }
-import ../../src/people { Account }
+import ../../src/people { Account, Address }
 import ../../src/roles { Role }
 import ./layout { Field, SaveOrCancel }
 
@@ -94,7 +94,7 @@ pub view ProfileDialog(id: Text, profile: Profile, is_admin: Bool, on.close) {
 }
 
 pub view AddressDialog(person: Account, on.close) {
-  var draft = Draft.of(person.email)
+  var draft = Draft.of(Address { email: person.email })
 
   <dialog.AlertDialog aria-label={translate("Correct the address")} on.close={on.close()}>
     <form
@@ -109,7 +109,7 @@ pub view AddressDialog(person: Account, on.close) {
       <hgroup><h2>{translate("Correct the address")}</h2><p>{person.profile.name}</p></hgroup>
       <Field
         label={translate("Their email")}
-        value={edit @draft}
+        value={edit @draft.email}
         type="email"
         required
         autocomplete="off"
