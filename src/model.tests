@@ -1,13 +1,14 @@
 // The real server is compared with a plain model of NOTES.md, which uses none of its code.
-import calls { Edit }
+import calls { Edit, ExportCall }
 import server/scenarios { TestClient, kill, start }
-import ./commendations
+import ./account { signed_in }
+import ./commendations { Wording }
 import ./diagram { Points }
 import ./directory { Profile }
 import ./fiscal { Period }
 import ./main { play }
 import ./passes
-import ./people { id_of, invited }
+import ./people { Address, id_of, invited }
 import ./reading
 import ./totals
 
@@ -23,14 +24,18 @@ pub table Amount | points: Points {
   everything     | 100
 }
 
-// A pass or a withdrawal is of the latest commendation.
+// A pass, a withdrawal or a new title is of the latest commendation. The admin takes the last two
+// steps, and Mori takes the others that are about a clerk.
 pub type Step =
   | commend(head: Actor, to: Who)
   | pass(from: Actor, to: Who, amount: Amount)
   | withdraw(Actor)
+  | retitle(Actor)
   | set_left(Clerk, Bool)
   | uninvite(Clerk)
   | rename_to_ken(Clerk)
+  | admin_renames_to_ken(Clerk)
+  | give_kens_address(Clerk)
 
 data Gift { from: Who, to: Who, points: Int }
 
@@ -40,6 +45,10 @@ pub data Model {
   has_left: [Bool; 5] = [false; 5],
   is_deleted: [Bool; 5] = [false; 5],
   is_ken: [Bool; 5] = [false; 5],
+  has_kens_address: Who? = none,
+
+  // For each commendation that has been retitled, by its position, whether that followed a pass.
+  retitled: Map<Int, Bool> = Map(),
 }
 
 fn Model.is_here(self, who: Who) -> Bool { not @has_left[Int(who)] and not @is_deleted[Int(who)] }
@@ -75,6 +84,11 @@ pub fn Model.apply(edit self, step: Step) -> Bool {
       if gifts.size != 1 or gifts[0].from != who { return false }
       gifts.clear()
     }
+    :retitle(who) => {
+      at = @commendations.size - 1
+      if @commendations[at].first()?.from != who or @retitled.has(at) { return false }
+      @retitled[at] = @commendations[at].size > 1
+    }
     :set_left(who, has_left) => {
       if @is_deleted[Int(who)] { return false }
       if not has_left and @is_ken[Int(who)] and @has_another_ken(who) { return false }
@@ -83,24 +97,42 @@ pub fn Model.apply(edit self, step: Step) -> Bool {
     :uninvite(who) => {
       if @is_deleted[Int(who)] or @commendations.any(it => received(it, who) > 0) { return false }
       @is_deleted[Int(who)] = true
+      if @has_kens_address == who { @has_kens_address = none }
     }
-    :rename_to_ken(who) => {
+    :rename_to_ken(who) | :admin_renames_to_ken(who) => {
       if @is_deleted[Int(who)] or @is_ken[Int(who)] { return false }  // That edit is out of date.
-      if @commendations.any(it => received(it, who) > 0) { return false }  // Mori isn't an admin.
+      if step is :rename_to_ken(_) and @commendations.any(it => received(it, who) > 0) {
+        return false
+      }
+
       if @is_here(who) and @has_another_ken(who) { return false }
       @is_ken[Int(who)] = true
+    }
+    :give_kens_address(who) => {
+      if not @is_here(who) or @has_kens_address is not none { return false }
+      @has_kens_address = who
     }
   }
 
   true
 }
 
-pub data Company { actors: List<TestClient>, ids: List<Text>, latest_id: Text = "" }
+pub data Company {
+  admin: TestClient,
+  actors: List<TestClient>,
+  ids: List<Text>,
+  latest_id: Text = "",
+}
 
 // Mori has just commended Sato.
 pub fn found_company() -> (Company, Model) {
   joiners = [invited("mori", :head), invited("sato"), invited("ito")]
-  var company = Company { actors: joiners.map(it => it.0), ids: joiners.map(it => it.1) }
+  var company = Company {
+    admin: signed_in("admin"),
+    actors: joiners.map(it => it.0),
+    ids: joiners.map(it => it.1),
+  }
+
   for name in ["abe", "ono"] {
     joiners[0].0.send(Server.people.invite(Profile { name }, "{name}@example.com", :member))
     company.ids.push(id_of(joiners[0].0, name))
@@ -124,16 +156,31 @@ pub fn Company.send(self, step: Step) -> Bool {
       @actors[Int(from)].post_call(passing)
     }
     :withdraw(who) => @actors[Int(who)].post_call(Server.commendations.withdraw(@latest_id))
+    :retitle(who) => {
+      posted = Wording { title: "Steel", note: "Well done." }
+      change = Edit.of(posted, Wording { ..posted, title: "Iron" })
+      @actors[Int(who)].post_call(Server.commendations.reword(@latest_id, change))
+    }
     :set_left(who, has_left) => mori.post_call(Server.people.set_disabled(@ids[Int(who)], has_left))
     :uninvite(who) => mori.post_call(Server.people.withdraw(@ids[Int(who)]))
-    :rename_to_ken(who) => {
-      change = Edit.of(Profile { name: who.name }, Profile { name: "Ken" })
-      mori.post_call(Server.directory.correct(@ids[Int(who)], change))
+    :rename_to_ken(who) => mori.post_call(@renaming(who))
+    :admin_renames_to_ken(who) => @admin.post_call(@renaming(who))
+    :give_kens_address(who) => {
+      change =
+        Edit.of(Address { email: "{who.name}@example.com" }, Address { email: "ken@example.com" })
+      @admin.post_call(Server.people.correct_address(@ids[Int(who)], change))
     }
   }
 
   expect reply.status() < 500
   reply.status() == 200
+}
+
+fn Company.renaming(self, who: Who) -> ExportCall<Profile> {
+  Server.directory.correct(
+    @ids[Int(who)],
+    Edit.of(Profile { name: who.name }, Profile { name: "Ken" }),
+  )
 }
 
 pub fn Company.take_step(edit self, edit model: Model, step: Step) {
@@ -153,8 +200,13 @@ pub fn Company.expect_to_match(self, model: Model) {
   standing = model.commendations.filter(gifts => not gifts.is_empty())
   shown = reader.send(Server.reading.feed("", none)).commendations
   expect shown.size == min(standing.size, 10)
-  for at, commendation in shown {
-    gifts = standing[standing.size - 1 - at]
+  var position = model.commendations.size
+  for commendation in shown {
+    position =
+      model.commendations[..position].find_last_where(gifts => not gifts.is_empty()) else never
+    gifts = model.commendations[position]
+    expect (commendation.title == "Iron") == model.retitled.has(position)
+    expect (commendation.reworded_at is not none) == (model.retitled.get(position) == true)
     branches = commendation.branches.map(branch => {
       giver = branch.giver.map(it => commendation.branches[it].person) else commendation.head
       "{@who(giver.id).name} {@who(branch.person.id).name} {branch.received} {branch.held}"
@@ -166,10 +218,13 @@ pub fn Company.expect_to_match(self, model: Model) {
 
   rows = reader.send(Server.totals.over(Period {})).standings
   listed = reader.send(Server.directory.list())
+  accounts = @admin.send(Server.people.list())
   for who in Who.all {
     id = @ids[Int(who)]
     name = if model.is_ken[Int(who)] { "Ken" } else { who.name }
     expect listed.any(it => it.id == id and it.name == name) == model.is_here(who)
+    email = if model.has_kens_address == who { "ken@example.com" } else { "{who.name}@example.com" }
+    expect accounts.any(it => it.id == id and it.email == email) != model.is_deleted[Int(who)]
 
     theirs = standing.filter(gifts => received(gifts, who) > 0)
     expect rows.count(it => it.person.id == id) == min(theirs.size, 1)

@@ -105,6 +105,11 @@ test "a head's renaming of a clerk races with a pass to them" {
   expect race([:rename_to_ken(:abe), :pass(:sato, :abe, :one)]) == 2
 }
 
+test "two corrections race for one address, as one of their owners leaves" {
+  set_time_limit(5m)
+  expect race([:give_kens_address(:abe), :give_kens_address(:ono), :set_left(:abe, true)]) == 2
+}
+
 type Lag = Int where 0 <= it <= 4
 
 // Stet runs the server's tasks in a different order for each input.
