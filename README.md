@@ -2,7 +2,7 @@
 
 At a trading house, praise reaches the salesperson and misses the clerks who prepared the papers. Here a department head posts a commendation worth 100 points. Its recipient can pass some to their helpers with a note, and they can pass some further. Everyone sees each commendation as a branching diagram. The totals show what people kept, and highlight those whom thanks reached only through others.
 
-The page is in English and Japanese, and follows other people's changes as they happen. NOTES.md has the rules, who may do what, and the questions that the brief left open.
+The page is in English and Japanese, and follows other people's changes as they happen. NOTES.md has the rules, who may do what, and any open questions.
 
 ## Starting it
 It's written in Stet, and needs Node 22.15 or later.
@@ -14,6 +14,11 @@ Open http://127.0.0.1:8081, sign in, and invite department heads and colleagues 
     stet prove --thorough            # proves the claims
     stet test --thorough --scripts   # runs the tests, some of them in Chromium
     stet accept                      # records the saved types, after they change
+
+## Limits
+- Letters that only look alike count as different, such as a Cyrillic а and a Latin a, or カ and 力. So two entries can look the same in the list of helpers.
+- Admins are trusted with names, and with the addresses of people who haven't accepted. An admin could swap two names, or move an invitation to an address of their own and accept it, points and all. Heads are trusted with departments.
+- An invitation outlasts its sender, and works for whoever gets it. So when a head leaves, look through the People screen for their invitations. Correct a mistyped address promptly, since that can't be done once someone has accepted.
 
 ## What's proved
 For every diagram (src/diagram.stet):
@@ -30,9 +35,9 @@ For every change that the server can save (src/state.stet and src/changes.stet):
 - Only its head withdraws a commendation, within a week and before any pass.
 - Someone who is no longer a head or an admin can't withdraw a commendation, or reword its title or its note.
 - Points go only to people who are in the directory and aren't marked as having left.
-- A colleague changes no directory entry, not even their own, and an invitation changes no entry that's already there.
+- A colleague changes or removes no directory entry, not even their own, and adds none for anyone else. An invitation changes no entry that's already there.
 - Only an admin changes the name of someone who is in a diagram, even as its head.
-- Two people who haven't left never come to have the same name and department, whether one is invited, renamed or let back in. Which spellings count as the same is only tested. Different letters that look alike count as different. Namesakes that an earlier build let in stay until one is renamed.
+- Two people who haven't left never come to have the same name and department, whether one is invited, renamed or let back in. Which spellings count as the same is only tested. Namesakes that an earlier build let in stay until one is renamed.
 - No title, note or name is made blank, which means only spaces and invisible characters. Which characters those are is only tested. Blank text that an earlier build saved stays until it's edited.
 - Everyone in every diagram is in the directory, and that includes its head. A new build also checks this of the saved rows, and won't start if it's false.
 
@@ -51,6 +56,10 @@ For what the server sends (src/reading.stet and src/totals.stet):
 - Everyone who was given points from the period's commendations has a row in the Totals. Each row has that person's name and figures, and the rows come to 100 for each commendation. A commendation counts by the date that it was posted. Which dates are in a period is only tested.
 - Looking up the name of someone in a diagram never fails, for any screen or mail.
 
+For invitations (src/people.stet and src/main.stet):
+- Only an admin changes an address, and only if that account, read in the same change, hasn't accepted and isn't shut out. That changes no entry, points or waiting mail.
+- Inviting, sending an invitation again and correcting an address each send a link only to an address that has passed the check against INVITE_DOMAINS. Which addresses pass it is only tested.
+
 For mail (src/thanks_mail.stet):
 - A mail of thanks is sent only if that person's account, read just before, has accepted its invitation and isn't shut out. That it does arrive, and at their address, is only tested.
 
@@ -63,8 +72,10 @@ The proofs take Stet's store and accounts at their word. The rules about changes
 - Signing in, roles, and that visitors see no data and colleagues see no email addresses. src/access.tests checks that neither gets a different reply, or refusal, when what they mustn't see changes. Everyone who is signed in may see every person and commendation, so no table is private.
 - That marking someone as having left also shuts them out, and that correcting an entry doesn't change whether they've left.
 - That sending an invitation again changes no name or role, and doesn't bring back one that was deleted.
+- That a corrected address is refused just when an invitation's would be, keeps its role, ends the old links and gets a new one. If the old link is used at the same moment, exactly one of the two goes through.
+- That the previous build's data opens, and that its blank text blocks nothing. src/earlier_data/ is a small sample.
 - That mail for someone who is only invited waits until they accept, and is then sent.
-- The mail's words, the search, the spreadsheet, and everything that the page draws.
+- The mail's words, the search, the spreadsheet, and everything that the page draws, including "Reworded".
 
 The page has been tried only in Chromium, with no Japanese font, so nobody has seen how the Japanese looks. A native speaker hasn't read it either. It's in site/catalogs/ja.json, and `stet build` lists what's untranslated.
 
@@ -82,7 +93,7 @@ Stet's pages are experimental.
 For a hosting service, run `stet release --verify --target x86_64-linux-gnu` and then `stet deploy docker`, which adds a Dockerfile and out/backup. Ship everything in out/, and give it these settings. `stet doc DEPLOY BACKUPS` has the rest.
 - HOST=0.0.0.0 serves other machines, and PORT is 8080 by default. HOSTS lists the names that people call it by, separated by commas, such as notes.example.com or a router's nas.lan or nas.fritz.box. The server refuses any other, apart from an address or a local name such as localhost.
 - STET_BEHIND_PROXY=https says that a proxy in front of it handles TLS. With no proxy, as on a local network, set it to `none`. Passwords and cookies then travel unencrypted.
-- DATA is the folder that it saves in, which has to be on a disk that lasts. After the first start, set DATA_THERE=1, so that it won't start empty if that disk is missing. Back it up with `out/backup --from FOLDER --to NEW_FOLDER`, and never with cp.
+- DATA is the folder that it saves in, which has to be on a disk that lasts. After the first start, set DATA_THERE=1, so that it won't start empty if that disk is missing. Once a commendation has been marked as reworded, a build from before that mark won't start on it. Back it up with `out/backup --from FOLDER --to NEW_FOLDER`, and never with cp.
 - ADMIN_EMAIL and ADMIN_PASSWORD add an admin. Use an address that's yours, since its mail can reset the password. If no admin can sign in, a new address adds another.
 - INVITE_DOMAINS lists the mail domains that people may be invited at, separated by commas, such as `example.co.jp, example.com`. **We recommend setting it,** since commendations name customers, and a head who is leaving could otherwise invite their own private address. A domain has to match exactly, in any case, so list each subdomain too. It applies to inviting, sending an invitation again and correcting an address, and not to ADMIN_EMAIL, accounts that have accepted or links already sent. If it's unset or empty, any domain will do.
 - SMTP is the mail relay's HOST:PORT, and SMTP_LOGIN is user:password@HOST if it needs a login. MAIL_FROM is the sender's address, and SITE_URL is where a mail's links lead.

@@ -10,6 +10,8 @@ limits src/main.stet
   nobody may use saved_state.Tx.skip_proof
   // These would change an accepted address, or make its account an invitation again.
   nobody may use members.change_name, backend.change_name, members.set_password
+  // These would invite someone without checking INVITE_DOMAINS.
+  nobody may use password_reset.queue_code, password_reset.invite_by_hand
 
 // The sites that the page may load from or send to. It checks each address against this as it runs (stet doc NEEDS, Pages).
 limits site
