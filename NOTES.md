@@ -1,7 +1,7 @@
 # Notes
 
 ## Open questions
-The ticket on keeping the credit leaves these open. Each says what the app does until the owner decides otherwise.
+The ticket on keeping the credit leaves this open. It says what the app does until the owner decides otherwise.
 
 - **Should INVITE_DOMAINS stop "Forgot your password?" for someone who was invited before it was set?** It doesn't. They can get their lost link replaced, and the new one expires when the first would have. To shut them out sooner, delete the invitation, correct its address or mark them as having left.
 
@@ -17,7 +17,7 @@ The ticket on keeping the credit leaves these open. Each says what the app does 
 9. Points go only to people in the directory who haven't left, and everyone in a diagram stays in the directory.
 10. Nobody sees anything without signing in, and only heads and admins see email addresses. Thanks are mailed only to someone who has accepted their invitation, and hasn't left.
 11. Two people who haven't left can't have both the same name and the same department, since that's how they're chosen.
-12. No title, note or name is written with only spaces and invisible characters. Text that has anything else keeps its invisible characters, as an emoji may need them.
+12. No title, note or name is written with only spaces and invisible characters. They aren't dropped from other text, as an emoji may need them, apart from a name's direction marks.
 13. Only an admin changes the name of someone who is in a diagram, even as its head, and a colleague changes no entry.
 14. An address never changes once its invitation has been accepted, and correcting one moves no points.
 15. A commendation's title and note never change after its first pass without its screen saying so.

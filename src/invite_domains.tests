@@ -85,6 +85,20 @@ test "the setting stops a resend, but no sent link, accepted account or first ad
   })
 }
 
+test "a lost link from before the setting is replaced, and lasts no longer" with scenarios {
+  play(() => {
+    invite(signed_in("admin"), "ito@example.com")
+    wait(24h * 6)
+    start(["INVITE_DOMAINS=example.co.jp"])
+    since = checkpoint()
+    anonymous().send(Server.reset.send_link("ito@example.com"))
+    accepting = Server.reset.set_password(mailed_code("ito", since), "a-password")
+    is_in_time = each(true, false)
+    wait(if is_in_time { 23h } else { 25h })
+    expect (anonymous().post_call(accepting).status() == 200) == is_in_time
+  })
+}
+
 test "the form lists the domains, in both languages" with scenarios, test_tabs {
   play(() => {
     start([two_domains])
