@@ -1,9 +1,9 @@
 # Notes
 
 ## Open questions
-The ticket on keeping the credit leaves this open. It says what the app does until the owner decides otherwise.
+The ticket on getting thanks past the salesperson leaves this open. It says what the app does until the owner decides otherwise.
 
-- **Should INVITE_DOMAINS stop "Forgot your password?" for someone who was invited before it was set?** It doesn't. They can get their lost link replaced, and the new one expires when the first would have. To shut them out sooner, delete the invitation, correct its address or mark them as having left.
+- **Who follows up a waiting commendation once its head has left, or has been made a colleague?** Nobody but its recipient, who still has it listed and is still reminded. Putting it on another head's list would let them tell when "Keep all 100" was chosen.
 
 ## Rules that always hold
 1. The points held from a commendation add up to exactly one hundred.
@@ -22,13 +22,17 @@ The ticket on keeping the credit leaves this open. It says what the app does unt
 14. An address never changes once its invitation has been accepted, and correcting one moves no points.
 15. A commendation's title and note never change after its first pass without its screen saying so.
 16. If INVITE_DOMAINS lists any domains, nobody is invited, invited again or given a corrected address at another.
+17. Passes that are sent together are all made exactly as confirmed, in the order listed, or none is, even from two screens. There are 1 to 20 of them, and nobody is listed twice.
+18. Only its recipient chooses "Keep all 100", and only while a commendation is *waiting*: they've passed nothing on, haven't chosen that already, and aren't marked as having left. It moves no points, and can't be unchosen.
+19. Only the recipient and the head who posted a commendation can tell whether "Keep all 100" was chosen.
+20. Nobody is reminded early, or about a commendation that isn't waiting.
 
 ### Who may do what
 | Person | May |
 |-|-|
 | A visitor | Sign in, accept an invitation, and reset a forgotten password |
-| A colleague | See every commendation, note and total. Pass on their points, and reword their notes |
-| A department head | Also post, reword and withdraw their own commendations. See email addresses, invite colleagues, correct anyone's department, rename anyone who is in no diagram, and mark a colleague as having left |
+| A colleague | See every commendation, note and total. Pass on their points, reword their notes, and choose to keep all of a commendation that they received |
+| A department head | Also post, reword and withdraw their own commendations, and see which of those are waiting. See email addresses, invite colleagues, correct anyone's department, rename anyone who is in no diagram, and mark a colleague as having left |
 | An admin | All that a head may, including posting. Also give roles, rename anyone, correct the address of someone who hasn't accepted and hasn't left, and mark heads and other admins as having left |
 
 ## Other rules
@@ -40,16 +44,27 @@ The ticket on keeping the credit leaves this open. It says what the app does unt
 - Settings tells a colleague whom to ask for a change to their name or department.
 - Someone who has been invited can be thanked before they first sign in. Their invitation can't be deleted after that.
 - Inviting an address that's already invited is refused. "Send the invitation again" changes only its link.
+- INVITE_DOMAINS doesn't stop "Forgot your password?" for someone who was invited before it was set. Their new link expires when the first would have. To shut them out sooner, delete the invitation, correct its address or mark them as having left.
 - A corrected address is checked as a new invitation's is, so one that's already invited is refused, even if it's the entry's own. The entry keeps its name, role, points and waiting mail. Every link that went to the old address stops working, and an invitation goes to the new one.
 - Someone who has left can't sign in, and keeps their place in the diagrams and the totals.
 - Names are compared without regard to case, width, spaces or invisible characters, and as the picker shows them, so "Sato · Steel" with no department is Sato in Steel.
 - Unicode's direction marks are dropped from a name or a department when it's saved, since they could make it look like someone else's.
 - A leaver's name is free for someone else. If it's taken, one of the two has to be renamed before the leaver is let back in.
 - An admin whom the settings add is called Admin, or Admin 2 and so on if that's taken.
-- Every pass has a note.
+- Every pass has a note. A helper whose own note is blank gets the shared one, and if that's blank too, all the passes are refused. Afterwards each pass has its own mail, and is reworded by itself.
+- A refusal of passes names the first helper at fault, or says what the giver now holds. The form keeps what was typed.
+- "Split evenly" is offered for two or more helpers. It gives each the same whole number, and the remainder stays with the giver. It fills in nothing if the amount is more than they hold, or less than one each.
+- The diagram previews each helper who has a figure, so long as the giver holds that many in all.
+- After "Keep all 100", the recipient can still pass points on, and the head can still withdraw as before.
+- The first screen lists the reader's own waiting commendations, and for a head or an admin the waiting ones that they posted. Each list has the oldest first, five to a page, and isn't shown if it's empty.
+- If a commendation is waiting 168 hours after it was posted, its recipient gets one reminder within the hour, in Japanese and English, with its current title and a link. If the server is down then, it goes once it's back. For a recipient who was only invited, the hours start when they accept.
+- If it isn't waiting at that time, no reminder is ever sent, even to a leaver who is let back in. One that's held up on its way out is dropped if the commendation has stopped waiting.
+- A commendation that was posted by a build from before reminders is listed while it's waiting, and never causes a reminder, even if its recipient accepts their invitation later.
 - Blank text that an earlier build saved stays until someone edits it, and blocks nothing. Only the fields that an edit changes are checked, and a name that isn't edited is left exactly as it is.
 - Whoever is given points gets an email, in Japanese and English, with the commendation's title and the giver's words. If they've only been invited, it waits until they accept.
 - A search looks at titles, notes, and the name and department of everyone in a diagram, with or without their spaces. It can have up to 600 characters, as a note can.
 - Dates are Japan's, wherever the reader is.
 - Totals are for all time, a fiscal year or half of one. A fiscal year starts on April 1 in Japan's time, and points count in the period when their commendation was posted.
+- The Totals download has the rows that match the table's search and filters, from every page, in the table's order.
+- Each entry under "Points you've kept" says what was given and what was kept.
 - "Reached only through others" covers someone who was passed points, and was never the recipient of a commendation, in the period that's shown. It still applies if they passed everything further.
