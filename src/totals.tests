@@ -112,8 +112,8 @@ test "the first screen has your own points, and those behind the scenes" with sc
     tab = open_office().ito.open_tab("/")
     expect tab.texts(css(".own-points .amount")) == ["42"]
     expect tab.texts(css(".own-points li")) == [
-      "First coffee contract in Colombia 22 points from Yuki Tanaka",
-      "4,000 tons of steel coil to Haiphong 35 points from Kenji Sato",
+      "First coffee contract in Colombia Given 22 by Yuki Tanaka, kept 22",
+      "4,000 tons of steel coil to Haiphong Given 35 by Kenji Sato, kept 20",
     ]
     expect tab.texts(css("article .row")) == [
       "Read 2 notes of thanks You hold 22. Pass some on",

@@ -40,7 +40,7 @@
   "site/src/commendation_card.Say.notes: {count, plural, one {Read the note of thanks} other {Read # notes of thanks}}": "感謝のメッセージを読む（{count}件）",
   "site/src/commendation_card.Say.pass_some: You hold {held}. Pass some on": "手元の{held}ポイントを分ける",
   "site/src/diagram.Say.gave: {giver} gave {person} {received}, who kept {held}.": "{giver}さんから{person}さんへ{received}ポイント、手元に{held}ポイント。",
-  "site/src/home_panels.Say.gift: {points} from {giver}": "{giver}さんから{points}",
+  "site/src/home_panels.Say.gift: Given {received} by {giver}, kept {held}": "{giver}さんから受取 {received}・手元 {held}",
   "site/src/pass_form.Say.you_hold: You hold {held, plural, one {# point} other {# points}}. Pass some to a colleague who made this possible.": "手元に{held}ポイントあります。支えてくれた方に分けませんか。",
   "site/src/pass_form.Say.you_keep: You'll keep {kept, plural, one {# point} other {# points}}.": "手元に{kept}ポイント残ります。",
   "site/src/pass_form.Say.too_many: You hold only {held}.": "手元には{held}ポイントしかありません。",

@@ -4,10 +4,9 @@ import locale
 import messages { translate }
 import ../../src/totals { Record, Standing }
 import ./person { PersonLink }
-import ./words { points_text }
 
 table Say                         | text: Literal? {
-  gift(points: Text, giver: Text) | `{points} from {giver}`
+  gift(received: Int, giver: Text, held: Int) | `Given {received} by {giver}, kept {held}`
 }
 
 Say is translated
@@ -27,7 +26,7 @@ pub view OwnPoints(record: Record) {
             <div>
               <a href="/commendations/{thanks.commendation_id}">{thanks.title}</a>
               " "
-              <small>{say(:gift(points_text(thanks.received), thanks.giver.name))}</small>
+              <small>{say(:gift(thanks.received, thanks.giver.name, thanks.held))}</small>
             </div>
           </li>
         }
