@@ -17,6 +17,13 @@ pub fn invited(name: Str, role: Role = :member, department: Str = "") -> (TestCl
   (signed_in(name), id_of(admin, name))
 }
 
+// Returns the id of someone who can be thanked, but hasn't accepted.
+pub fn only_invited(staff: TestClient, name: Str) -> Text {
+  login = name.lower_ascii().replace(" ", "")
+  staff.send(Server.people.invite(Profile { name }, "{login}@example.com", :member))
+  id_of(staff, login)
+}
+
 pub fn id_of(staff: TestClient, name: Str) -> Text {
   everyone = staff.send(Server.people.list())
   copy (everyone.first_where(it => it.email == "{name}@example.com") else panic("not listed")).id

@@ -1,10 +1,11 @@
 import test_tabs { BrowserTab, css }
 import server/scenarios { TestClient, anonymous, wait }
-import ./account { own_id, signed_in }
+import ./account { joined, own_id, signed_in }
 import ./commendations { commend }
 import ./main { play }
 import ./office { open_office }
 import ./passes { pass }
+import ./people { only_invited }
 
 // Returns lines such as "Haruka Ito 42 *", where the star is for being reached only through others.
 fn summary(reader: TestClient, period: Period = Period {}) -> List<Text> {
@@ -80,6 +81,56 @@ test "the totals can be downloaded as a spreadsheet" with scenarios, test_tabs {
     )
     expect lines[2] == "Kenji Sato,Steel Sales,Directly,53,45,8,55"
     expect lines[3] == "Haruka Ito,Shipping Documents,Only through others,42,0,42,15"
+  })
+}
+
+// Returns Sato, who is one of ten recipients. He has thanked "Clerk 01" to "Clerk 30", with 1, 2 or
+// 3 points by the remainder of their number after dividing by three.
+fn forty_people() -> TestClient {
+  (admin, sato) = (signed_in("admin"), joined("sato"))
+  id = commend(admin, sato)
+  for number in reverse 1..=30 {
+    clerk_id = only_invited(admin, "Clerk {number.zero_pad(2)}")
+    sato.send(Server.passes.pass_on(id, clerk_id, 1 + number % 3, "Thanks."))
+  }
+
+  for number in 1..=9 {
+    _ = admin.send(
+      Server.commendations.post(only_invited(admin, "Seller {number}"), "Tea", "Good.")
+    )
+  }
+
+  sato
+}
+
+fn downloaded_names(tab: BrowserTab) -> List<Text> {
+  tab.click("Download")
+  file = copy tab.downloads().last() else panic("nothing was downloaded")
+  file.text().lines()[1..].map(line => Text(line.cut(',').0))
+}
+
+test "the download has just the matching rows, from every page, in the table's order"
+    with scenarios, test_tabs {
+  set_time_limit(2m)
+  play(() => {
+    tab = forty_people().open_tab("/totals")
+    expect downloaded_names(tab).size == 40
+    tab.click("Filter by Reached")
+    tab.click(css("label", text: "Only through others 30"))
+    tab.press("escape")
+    tab.click(css("th button", text: "Name"))
+    expect tab.count(css("tbody tr")) == 25
+    clerks = List.filled_by(30, at => "Clerk {(at + 1).zero_pad(2)}")
+    expect downloaded_names(tab) == clerks
+
+    tab.click(css("th button", text: "Name"))
+    tab.click("Next page")
+    expect downloaded_names(tab) == clerks.reversed()
+    tab.type("Search", "clerk 3")
+    expect downloaded_names(tab) == tab.texts(css("tbody .person"))
+    expect downloaded_names(tab)[..3] == ["Clerk 30", "Clerk 29", "Clerk 26"]
+    tab.type("Search", "seller")
+    expect downloaded_names(tab) == []
   })
 }
 

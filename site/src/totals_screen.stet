@@ -1,10 +1,11 @@
 // What everyone kept over a period, with a highlight on those who were reached only through others.
 import icons { Icon }
 import messages { translate }
+import extra/data_table
 import ../../src/fiscal { Half, Period }
 import ../../src/totals { Totals }
 import ./layout { Figure, Shell }
-import ./totals_table { download, TotalsTable }
+import ./totals_table { columns, download, Row, TotalsTable }
 
 table Say                 | text: Literal? {
   fiscal_year(year: Text) | `Fiscal {year}`
@@ -14,6 +15,8 @@ Say is translated
 
 view TotalsScreen(edit year: Int? = none, edit half: Half? = none) at "/totals" in Shell {
   live totals = await Server.totals.over(Period { year: @year, half: @half })
+  live rows = @totals.standings.map(standing => Row(standing))
+  live table = data_table.table(@rows, row => row.person.id, columns(), default_sort: "-kept")
 
   <title>{translate("Totals")}</title>
   <main class="flow">
@@ -24,14 +27,14 @@ view TotalsScreen(edit year: Int? = none, edit half: Half? = none) at "/totals" 
       </hgroup>
       <div class="row">
         <PeriodPicker years={@totals.years} year={edit @year} half={edit @half}/>
-        <button on.click={download(@totals.standings, Period { year: @year, half: @half })}>
+        <button on.click={download(@table.matching_rows(), Period { year: @year, half: @half })}>
           <Icon name={icons.download}/>
           {translate("Download")}
         </button>
       </div>
     </header>
     <Figures totals={@totals}/>
-    <TotalsTable standings={@totals.standings}/>
+    <TotalsTable table={@table}/>
     <p class="muted">
       {translate(
         "Gold rows are people whom no head commended in this period, but whose colleagues passed thanks to them."

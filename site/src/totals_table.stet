@@ -21,7 +21,7 @@ pub data Row {
 
 pub Row is fields.Fields
 
-fn Row.new(standing: Standing) -> Row {
+pub fn Row.new(standing: Standing) -> Row {
   Standing { person, kept, tally, is_only_through_others } = standing
   Row {
     person,
@@ -33,7 +33,7 @@ fn Row.new(standing: Standing) -> Row {
   }
 }
 
-fn columns() -> List<Column> {
+pub fn columns() -> List<Column> {
   ways =
     [false, true].map(is_only => FilterOption { value: "{is_only}", label: reach_text(is_only) })
   [
@@ -57,13 +57,11 @@ fn reach_text(is_only_through_others: Bool) -> Text {
   if is_only_through_others { translate("Only through others") } else { translate("Directly") }
 }
 
-pub view TotalsTable(standings: List<Standing>) {
-  live rows = standings.map(standing => Row(standing))
-  live most_kept = @rows.map(row => row.kept).max() else 0
-  live table = data_table.table(@rows, row => row.person.id, columns(), default_sort: "-kept")
+pub view TotalsTable(table: data_table.table<Row>) {
+  live most_kept = table.records.map(row => row.kept).max() else 0
 
   <DataTable
-    table={@table}
+    table={table}
     class="totals"
     label={translate("Totals")}
     empty={translate("Nobody was commended in this period.")}
@@ -81,7 +79,7 @@ pub view TotalsTable(standings: List<Standing>) {
         "is_only_through_others" if row.is_only_through_others => <OnlyThroughOthers/>
         "is_only_through_others" => "{reach_text(false)}"
         "kept" => <KeptBar row={row} most={@most_kept}/>
-        else => "{@table.cell_text(row, field)}"
+        else => "{table.cell_text(row, field)}"
       }
     }
   </DataTable>
@@ -98,10 +96,10 @@ view KeptBar(row: Row, most: Int) {
   </span>
 }
 
-pub fn download(standings: [Standing], period: Period) {
+pub fn download(rows: [Row], period: Period) {
   var sheet = csv.Writer.for_people(',', [:words, :words])
   sheet.write_row(columns().map(column => column.label))
-  for row in standings.map(standing => Row(standing)) {
+  for row in rows {
     figures = [row.kept, row.kept_when_commended, row.kept_when_thanked, row.passed_on]
     sheet.write_cell(row.person.name)
     sheet.write_cell(row.person.department)
