@@ -39,6 +39,16 @@ export query over(_user: User, db: State, period: Period) -> Totals {
   Totals { commendation_count: diagrams.size, standings: standings_in(db, diagrams), years }
 }
 
+const most_behind_the_scenes = 5
+
+// Of those who were only ever reached through others, these kept most.
+export query behind_the_scenes(_user: User, db: State) -> List<Standing> {
+  var standings = standings_in(db, all_diagrams(db))
+  standings.retain(standing => standing.is_only_through_others)
+  standings.truncate(most_behind_the_scenes)
+  standings
+}
+
 fn all_diagrams(db: State) -> List<Diagram> {
   claim identical(result, db.commendations.entries().map(entry => entry.1.diagram))
   claim if db.is_valid() {

@@ -175,6 +175,23 @@ test "the first screen has your own points, and those behind the scenes" with sc
   })
 }
 
+test "the first screen is sent only the five people that it shows" with scenarios, test_tabs {
+  set_time_limit(2m)
+  play(() => {
+    sato = forty_people()
+    tab = sato.open_tab("/?search=nothing")  // The diagrams would have the other names.
+    expect tab.texts(css(".behind .person"))
+      == ["Clerk 02", "Clerk 05", "Clerk 08", "Clerk 11", "Clerk 14"]
+    expect tab.received_text().contains("Clerk 14")
+    expect not tab.received_text().contains("Clerk 17")
+      and not tab.received_text().contains("Seller")
+
+    everyone = sato.send(Server.totals.over(Period {})).standings
+    expect sato.send(Server.totals.behind_the_scenes())
+      == everyone.filter(it => it.is_only_through_others)[..5]
+  })
+}
+
 test "late thanks on an old commendation come first, with Japan's date" with scenarios, test_tabs {
   play(() => {
     office = open_office()

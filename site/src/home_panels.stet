@@ -36,16 +36,14 @@ pub view OwnPoints(record: Record) {
 }
 
 pub view BehindTheScenes(standings: List<Standing>) {
-  live helpers = standings.filter(standing => standing.is_only_through_others)
-
-  if @helpers.is_empty() { return }
+  if standings.is_empty() { return }
   <section class="card stack behind">
     <hgroup>
       <h2>{translate("Behind the scenes")}</h2>
       <p>{translate("Thanks have reached these people only through others.")}</p>
     </hgroup>
     <ul class="list">
-      for standing in @helpers[..min(5, @helpers.size)] key standing.person.id {
+      for standing in standings key standing.person.id {
         <li>
           <Avatar name={standing.person.name} aria-hidden="true"/>
           <div>

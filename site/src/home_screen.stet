@@ -2,7 +2,6 @@
 import icons { Icon }
 import messages { translate }
 import ../../src/account
-import ../../src/fiscal { Period }
 import ../../src/reading { Search }
 import ../../src/totals
 import ./commendation_card { CommendationCard }
@@ -12,7 +11,7 @@ import ./layout { Shell }
 view HomeScreen(edit search: Search = "", edit before: Text? = none) at "/" in Shell {
   live me = await Server.account.me()
   live record = await Server.totals.own_record()
-  live totals = await Server.totals.over(Period {})
+  live behind_the_scenes = await Server.totals.behind_the_scenes()
   live feed = await Server.reading.feed(@search, @before)
 
   <main class="flow">
@@ -53,7 +52,7 @@ view HomeScreen(edit search: Search = "", edit before: Text? = none) at "/" in S
       </div>
       <aside class="stack">
         <OwnPoints record={@record}/>
-        <BehindTheScenes standings={@totals.standings}/>
+        <BehindTheScenes standings={@behind_the_scenes}/>
       </aside>
     </div>
   </main>
