@@ -2,6 +2,7 @@
 // user themselves. Everyone who is signed in may read every commendation.
 import calls
 import server/backend { User }
+import ./diagram { Diagram }
 import ./roles { Role }
 import ./state { Commendation, Person, State }
 
@@ -56,6 +57,12 @@ pub fn check_may_withdraw(db: State, head_id: Str, id: Str, now: Moment) {
   if now - diagram.posted_at() > time_to_withdraw {
     fail calls.invalid("It was posted over a week ago, so it can't be withdrawn.")
   }
+}
+
+// Returns the position of the share that this giver would pass points from.
+pub fn own_share(diagram: Diagram, giver_id: Str) -> Size {
+  diagram.position_of(giver_id)
+    else fail calls.forbidden("You weren't given any points from this commendation.")
 }
 
 // Returns the position of the share that this giver passed to this helper. The first share isn't a

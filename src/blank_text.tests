@@ -7,7 +7,7 @@ import ./commendations { commend, Wording }
 import ./diagram { Note }
 import ./directory { Profile }
 import ./main { play }
-import ./passes { pass }
+import ./passes { pass, pass_to }
 import ./people { invited }
 import ./reading
 
@@ -16,7 +16,7 @@ with scenarios
 table Place           | refusal: Str {
   title               | "Say what it's for, in up to 100 characters."
   heads_note          | "Say what they did, in up to 600 characters."
-  pass_note           | "Say what they did, in up to 600 characters."
+  pass_note           | "Say what abe did, in up to 600 characters."
   invited_name        | "Enter a name of up to 100 characters."
   reworded_title      | "Say what it's for, in up to 100 characters."
   reworded_heads_note | "Say what they did, in up to 600 characters."
@@ -39,7 +39,7 @@ fn Deal.send(self, place: Place, text: Text) {
   match place {
     :title => _ = @admin.send(Server.commendations.post(@abe_id, text, "Well done."))
     :heads_note => _ = @admin.send(Server.commendations.post(@abe_id, "Steel order", text))
-    :pass_note => @sato.send(Server.passes.pass_on(@id, @abe_id, 10, text))
+    :pass_note => @sato.send(pass_to(@id, @abe_id, 10, text))
     :invited_name =>
       @admin.send(Server.people.invite(Profile { name: text }, "ono@example.com", :member))
     :reworded_title => @reword(Wording { title: text, note: "Well done." })
@@ -123,6 +123,6 @@ test "a form says that a blank title or note is missing, and keeps what was type
     satos_tab.click("Reword")
     satos_tab.type("Your note", "\u{2800}")
     satos_tab.click("Save")
-    expect satos_tab.is_visible(Place.pass_note.refusal)
+    expect satos_tab.is_visible(Place.reworded_pass_note.refusal)
   })
 }

@@ -8,7 +8,7 @@ import ./account { mailed_code, signed_in }
 import ./diagram { Note }
 import ./directory { Profile }
 import ./main { play_on }
-import ./passes { holdings }
+import ./passes { holdings, pass_to }
 import ./people { id_of }
 import ./reading
 import ./reset
@@ -42,7 +42,7 @@ fn play_on_earlier_data(scene: fn(TestClient, TestClient, Text)) {
 
 test "blank text that's already saved blocks no pass, nor marking someone as having left" {
   play_on_earlier_data((mori, sato, id) => {
-    sato.send(Server.passes.pass_on(id, id_of(mori, "ito"), 10, "Thanks."))
+    sato.send(pass_to(id, id_of(mori, "ito"), 10, "Thanks."))
     mori.send(Server.people.set_disabled(id_of(mori, "clerk"), true))
 
     shown = sato.send(Server.reading.one(id))

@@ -7,7 +7,7 @@ import ./diagram { Points }
 import ./directory { Profile }
 import ./fiscal { Period }
 import ./main { play }
-import ./passes
+import ./passes { pass_to }
 import ./people { Address, id_of, invited }
 import ./reading
 import ./totals
@@ -152,7 +152,7 @@ pub fn Company.send(self, step: Step) -> Bool {
       @actors[Int(from)].post_call(Server.commendations.post(@ids[Int(to)], "Steel", "Well done."))
     }
     :pass(from, to, amount) => {
-      passing = Server.passes.pass_on(@latest_id, @ids[Int(to)], amount.points, "Thanks.")
+      passing = pass_to(@latest_id, @ids[Int(to)], amount.points, "Thanks.")
       @actors[Int(from)].post_call(passing)
     }
     :withdraw(who) => @actors[Int(who)].post_call(Server.commendations.withdraw(@latest_id))

@@ -1,73 +1,100 @@
-// Passing points on to someone who helped.
+// Passing points on to the people who helped.
 import calls { CallError, Edit }
 import server/backend { Tx }
+import ../share/helpers { most_helpers }
 import ./access
 import ./blank_text { is_all_blank }
-import ./diagram { Refusal, Share }
+import ./diagram { Diagram, Refusal, Share }
 import ./state { State }
 import ./thanks_mail
 
 pub type Note = diagram.Note
 pub type Points = diagram.Points
 
-// The giver's screen may be out of date, so what they hold is read here, in the transaction.
-export mutation pass_on(
-  edit db: State,
-  edit tx: Tx,
-  id: Text,
-  person_id: Text,
-  points: Points,
-  note: Note,
-) {
+// A note as it was typed, which may be blank.
+pub type Words = Text where it.char_count() <= 600, "Say what they did, in up to 600 characters."
+
+pub data Pass { person_id: Text, points: Points, own_note: Words = "" }
+pub type Passes = List<Pass> where 1 <= it.size <= most_helpers, "Choose from 1 to 20 helpers."
+
+// The giver's screen may be out of date, so what they hold is read here, in the transaction. A
+// helper whose own note is blank gets the shared `note`.
+export mutation pass_on(edit db: State, edit tx: Tx, id: Text, passes: Passes, note: Words) {
   spec was = (old db).commendations.row(id)
 
-  // A pass is refused only for a reason that the rules give.
+  // Passes are refused only for a reason that the rules give, and then none of them is made.
   claim succeeds
-    == (was is some(earlier)
-      and (old db).people.row(person_id)?.has_left == false
-      and not earlier.diagram.includes(person_id)
-      and not is_all_blank(note)
-      and any share in earlier.diagram.shares {
-        share.person_id == tx.user_id and share.held >= points
-      })
+    == (was is some(earlier) and are_allowed(old db, earlier.diagram, tx.user_id, passes, note))
+  claim if fails { identical(db, old db) }
 
-  // It's saved just as it was asked for.
+  // They're all saved just as they were asked for.
   claim if succeeds {
     was is some(earlier)
       and db.commendations.row(id) is some(later)
-      and later.diagram.shares.size == earlier.diagram.shares.size + 1
-      and later.diagram.shares[earlier.diagram.shares.size] == Share {
-        person_id,
-        giver_id: tx.user_id,
-        received: points,
-        held: points,
-        note,
-        given_at: tx.now,
-      }
+      and are_added(earlier.diagram, later.diagram, tx.user_id, passes, note, tx.now)
       and db.commendations.differs_only_at((old db).commendations, id)
   }
 
-  blank_text.check_note(note)
   var commendation = access.commendation(db, id)
-  access.check_can_be_thanked(db, person_id)
-  commendation.diagram.pass_on(tx.user_id, person_id, points, note, tx.now) catch refusal {
-    fail explain(refusal)
-  }
-
+  commendation.diagram = with_passes(db, commendation.diagram, tx.user_id, passes, note, tx.now)
   db.commendations.put(id, commendation)
-  thanks_mail.queue(edit db, edit tx, id, person_id)
+  for pass in passes { thanks_mail.queue(edit db, edit tx, id, pass.person_id) }
 }
 
-fn explain(refusal: Refusal) -> CallError {
-  match refusal {
-    :not_a_holder => calls.forbidden("You weren't given any points from this commendation.")
-    :already_in => calls.invalid("They're already in this diagram.", field: "person_id")
-    :holds_only(0) => calls.invalid("Nothing was passed on, since you have no points left.")
-    :holds_only(held) => {
-      calls.invalid(`Nothing was passed on, since you now hold only {held}.`)
-        .with_value("held", "{held}")
+// This works on a copy, so a refusal leaves no pass behind.
+fn with_passes(
+  db: State,
+  earlier: Diagram,
+  giver_id: Str,
+  passes: Passes,
+  shared_note: Words,
+  now: Moment,
+) -> Diagram {
+  giver = access.own_share(earlier, giver_id)
+  var later = copy earlier
+  for at, pass in passes {
+    field: Text = "passes[{at}].person_id"
+    helper = db.people.get(pass.person_id)
+      else fail calls.invalid("That person isn't in the directory.", field: field)
+    if helper.has_left {
+      fail calls.invalid(`{name} has left the company.`, field: field)
+        .with_value("name", helper.name)
+    }
+
+    note = note_for(pass, shared_note)
+      else fail calls.invalid(`Say what {name} did, in up to 600 characters.`, field: "note")
+        .with_value("name", helper.name)
+    later.pass_on(giver_id, pass.person_id, pass.points, note, now) catch refusal {
+      fail match refusal {
+        :not_a_holder => panic("the giver has a share")
+        :holds_only(_) => holds_only(earlier.shares[giver].held)
+        :already_in if earlier.includes(pass.person_id) => {
+          calls.invalid(`{name} is already in this diagram.`, field: field)
+            .with_value("name", helper.name)
+        }
+        :already_in =>
+          calls.invalid(`{name} is listed twice.`, field: field).with_value("name", helper.name)
+      }
     }
   }
+
+  later
+}
+
+// Returns none if both notes are blank.
+fn note_for(pass: Pass, shared_note: Words) -> Note? {
+  words = if is_all_blank(pass.own_note) { shared_note } else { pass.own_note }
+  if is_all_blank(words) { return none }
+  Note.of(words) else panic("white space is blank")
+}
+
+fn holds_only(held: Int) -> CallError {
+  if held == 0 {
+    return calls.invalid("Nothing was passed on, since you have no points left.")
+  }
+
+  calls.invalid(`Nothing was passed on, since you now hold only {held}.`)
+    .with_value("held", "{held}")
 }
 
 export mutation reword(
@@ -84,4 +111,51 @@ export mutation reword(
   commendation.diagram.reword(at, note)
   db.commendations.put(id, commendation)
   note
+}
+
+// ## What the claims mean
+
+spec fn are_allowed(
+  db: State,
+  diagram: Diagram,
+  giver_id: Str,
+  passes: [Pass],
+  shared_note: Str,
+) -> Bool {
+  (any share in diagram.shares {
+    share.person_id == giver_id and share.held >= passes.sum(pass => Int(pass.points))
+  })
+    and every at, pass in passes {
+      db.people.row(pass.person_id)?.has_left == false
+        and not diagram.includes(pass.person_id)
+        and not (is_all_blank(pass.own_note) and is_all_blank(shared_note))
+        and every before in 0..at { passes[before].person_id != pass.person_id }
+    }
+}
+
+// The passes follow the earlier shares in the order listed, and only their giver loses anything.
+spec fn are_added(
+  earlier: Diagram,
+  later: Diagram,
+  giver_id: Str,
+  passes: [Pass],
+  shared_note: Str,
+  now: Moment,
+) -> Bool {
+  later.head_id == earlier.head_id
+    and later.shares.size == earlier.shares.size + passes.size
+    and (every at, was in earlier.shares {
+      given = if was.person_id == giver_id { passes.sum(pass => Int(pass.points)) } else { 0 }
+      later.shares[at] == Share { ..was, held: later.shares[at].held }
+        and later.shares[at].held == was.held - given
+    })
+    and every at, pass in passes {
+      share = later.shares[earlier.shares.size + at]
+      share.person_id == pass.person_id
+        and share.giver_id == giver_id
+        and share.received == pass.points
+        and share.held == pass.points
+        and share.note == (if is_all_blank(pass.own_note) { shared_note } else { pass.own_note })
+        and share.given_at == now
+    }
 }

@@ -9,7 +9,12 @@ import ./people { id_of, invited }
 import ./reading
 
 pub fn pass(id: Str, helper: TestClient, points: Points, note: Note = "Thanks.") -> ExportCall<()> {
-  Server.passes.pass_on(id, own_id(helper), points, note)
+  pass_to(id, own_id(helper), points, note)
+}
+
+// This also suits someone who hasn't signed in.
+pub fn pass_to(id: Str, person_id: Str, points: Points, note: Note) -> ExportCall<()> {
+  Server.passes.pass_on(id, [Pass { person_id, points }], note)
 }
 
 // Returns lines such as "sato 70", in the order that people were given points.
@@ -82,9 +87,9 @@ test "points never go to someone in the diagram, even on another branch" with sc
     id = commend(head, sato)
     sato.send(pass(id, ito, 30))
     sato.send(pass(id, abe, 70))
-    for there in [copy head, copy sato, copy ito, copy abe] {
+    for (there, name) in [(head, "Admin"), (sato, "sato"), (ito, "ito"), (abe, "abe")] {
       expect ito.send(pass(id, there, 1)) fails e
-        and e.message == "They're already in this diagram."
+        and e.message == "{name} is already in this diagram."
     }
 
     // Each commendation has a diagram of its own.
@@ -132,7 +137,7 @@ test "someone can be thanked before they first sign in, and then isn't deleted" 
     (admin, sato) = (signed_in("admin"), joined("sato"))
     admin.send(Server.people.invite(Profile { name: "ito" }, "ito@example.com", :member))
     (id, ito_id) = (commend(admin, sato), id_of(admin, "ito"))
-    sato.send(Server.passes.pass_on(id, ito_id, 30, "Thanks."))
+    sato.send(pass_to(id, ito_id, 30, "Thanks."))
     expect admin.send(Server.people.withdraw(ito_id)) fails e
       and e.message == "They've already been thanked, so mark them as having left instead."
   })
@@ -145,7 +150,7 @@ test "someone who has left keeps their points, and gets no more" with scenarios 
     sato.send(pass(first, ito, 30))
     too_late = pass(second, ito, 30)
     admin.send(Server.people.set_disabled(ito_id, true))
-    expect sato.send(too_late) fails e and e.message == "That person has left the company."
+    expect sato.send(too_late) fails e and e.message == "ito has left the company."
     expect holdings(sato, first) == ["sato 70", "ito 30"]
   })
 }

@@ -129,7 +129,7 @@ test "someone whose helper has just been thanked by another is told so" {
     office.ito.send(pass(office.coffee_id, office.ono, 2))
     wait(1s)
     tab.click("Pass them on")
-    expect tab.is_visible("They're already in this diagram.")
+    expect tab.has_text(css("form"), "Daichi Ono is already in this diagram.")
     expect tab.texts(css(".holder .held")) == ["70", "20", "8", "2"]
   })
 }

@@ -6,7 +6,7 @@ import ./account { joined, mailed_code, signed_in }
 import ./commendations { commend }
 import ./directory { Profile }
 import ./main { play }
-import ./passes { pass }
+import ./passes { pass, pass_to }
 import ./people { id_of, invited }
 import ./reset
 
@@ -56,7 +56,7 @@ test "an invited address is told nothing until it accepts, and then everything o
   play(() => {
     (admin, sato, (ito_id, code)) = (signed_in("admin"), joined("sato"), invite("ito"))
     ((_, abes_code), since) = (invite("abe"), checkpoint())
-    sato.send(Server.passes.pass_on(commend(admin, sato), ito_id, 30, "You fixed the invoice."))
+    sato.send(pass_to(commend(admin, sato), ito_id, 30, "You fixed the invoice."))
     _ = admin.send(Server.commendations.post(ito_id, "A secret deal", "You kept it quiet."))
     anonymous().send(Server.reset.set_password(abes_code, "a-password"))
     kill()

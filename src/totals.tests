@@ -4,7 +4,7 @@ import ./account { joined, own_id, signed_in }
 import ./commendations { commend }
 import ./main { play }
 import ./office { open_office }
-import ./passes { pass }
+import ./passes { pass, pass_to }
 import ./people { only_invited }
 
 // Returns lines such as "Haruka Ito 42 *", where the star is for being reached only through others.
@@ -91,7 +91,7 @@ fn forty_people() -> TestClient {
   id = commend(admin, sato)
   for number in reverse 1..=30 {
     clerk_id = only_invited(admin, "Clerk {number.zero_pad(2)}")
-    sato.send(Server.passes.pass_on(id, clerk_id, 1 + number % 3, "Thanks."))
+    sato.send(pass_to(id, clerk_id, 1 + number % 3, "Thanks."))
   }
 
   for number in 1..=9 {

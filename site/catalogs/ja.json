@@ -311,7 +311,11 @@
   "text: There have been too many attempts. Try again later.": "試行回数が多すぎます。しばらくしてからお試しください。",
   "text: There's no such commendation. It may have been withdrawn.": "この表彰は見つかりません。取り下げられた可能性があります。",
   "text: There's nothing here.": "見つかりません。",
-  "text: They're already in this diagram.": "この方は、すでにこの表彰の図に含まれています。",
+  "text: {name} is already in this diagram.": "{name}さんは、すでにこの表彰の図に含まれています。",
+  "text: {name} is listed twice.": "{name}さんが2回選ばれています。",
+  "text: {name} has left the company.": "{name}さんは退職されています。",
+  "text: Say what {name} did, in up to 600 characters.": "{name}さんがしてくれたことを600文字以内で書いてください。",
+  "text: Choose from 1 to 20 helpers.": "贈る相手を1〜20人選んでください。",
   "text: They've already been thanked, so mark them as having left instead.": "すでに感謝が届いているため、削除できません。退職済みにしてください。",
   "text: They've accepted their invitation, so their address can't be changed.": "招待が承諾済みのため、メールアドレスは変更できません。",
   "text: This link has been used or has expired.": "このリンクは使用済みか、期限が切れています。",

@@ -5,7 +5,7 @@ import messages { translate }
 import ../../src/totals { Record, Standing }
 import ./person { PersonLink }
 
-table Say                         | text: Literal? {
+table Say                                     | text: Literal? {
   gift(received: Int, giver: Text, held: Int) | `Given {received} by {giver}, kept {held}`
 }
 

@@ -3,7 +3,7 @@ import messages { translate }
 import widgets/dialog
 import widgets/toasts
 import ../../src/directory { Colleague }
-import ../../src/passes { Note, Points }
+import ../../src/passes { Note, Pass, Points }
 import ../../src/reading { Branch, Commendation }
 import ./person_picker { PersonPicker }
 import ./words { points_text }
@@ -40,7 +40,7 @@ pub view PassForm(commendation: Commendation, held: Int, edit plan: Plan) {
     )
     if not is_sure { return false }
 
-    await Server.passes.pass_on(commendation.id, person_id, points, note)
+    await Server.passes.pass_on(commendation.id, [Pass { person_id, points }], note)
     toasts.show(say(:done(points_text(points), helper)), kind: :success)
     @plan = Plan {}
     true

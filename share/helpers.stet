@@ -1,0 +1,2 @@
+// How many people can be thanked in one go.
+pub const most_helpers = 20
