@@ -49,3 +49,4 @@ tr:has(.only-through-others) { --row-background: var(--gold-wash) }
 .sign-in-again::backdrop { background: var(--background) }
 fieldset[name=code] { display: contents }
 input[role=combobox] { width: 100% }
+dialog.confirm p { white-space: pre-line }

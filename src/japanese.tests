@@ -29,7 +29,7 @@ test "points can be typed in full-width digits, and a refusal is in Japanese" {
     tab.click("日本語")
     tab.type("贈る相手", "ｏｎｏ")
     tab.click(role(:option))
-    tab.type("ポイント", "５０")
+    tab.type("Daichi Ono · Customs Deskへのポイント", "５０")
     tab.type("してくれたこと", "通関を急いでくれてありがとう。")
     expect tab.is_visible("手元に20ポイント残ります。")
     tab.click("感謝をつなぐ")

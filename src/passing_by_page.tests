@@ -7,14 +7,17 @@ import ./passes { holdings, pass }
 
 with scenarios, test_tabs
 
+// This is the only helper's field for their points.
+fn points_field() -> Text { css(".points input") }
+
 fn fill_in(tab: BrowserTab, helper: Str, points: Str) {
-  tab.type("Helper", helper)
+  tab.type("Helpers", helper)
   tab.click(role(:option))
-  tab.type("Points", points)
+  tab.type(points_field(), points)
   tab.type("What they did", "You stayed late for the invoice.")
 }
 
-fn send(tab: BrowserTab) {
+pub fn send(tab: BrowserTab) {
   tab.click("Pass the thanks along")
   tab.click("Pass them on")
 }
@@ -32,11 +35,12 @@ test "a pass is previewed, confirmed, and then seen by everyone" {
     ito.click("Pass the thanks along")
     expect ito.is_visible("Pass 7 points to Daichi Ono?")
     ito.click("Cancel")
-    expect holdings(office.ito, office.coffee_id).size == 3 and ito.value("Points") == "7"
+    expect holdings(office.ito, office.coffee_id).size == 3 and ito.value(points_field()) == "7"
 
     send(ito)
     expect ito.is_visible("You passed 7 points to Daichi Ono.")
-    expect ito.count(css(".draft")) == 0 and ito.value("Helper") == "" and ito.value("Points") == ""
+    expect ito.count(css(".draft")) == 0 and ito.count(css(".chip, .points input")) == 0
+    expect ito.value("Helpers") == "" and ito.value("What they did") == ""
     expect becomes_true(2s, () => onlooker.is_visible("You stayed late for the invoice."))
     expect onlooker.texts(css(".holdings li"))
       == ["Yuki Tanaka 70", "Haruka Ito 15", "Kenji Sato 8", "Daichi Ono 7", "Total 100"]
@@ -49,7 +53,7 @@ test "after one pass, the form offers everyone who is left for the next" {
     tab = office.tanaka.open_tab("/commendations/{office.coffee_id}")
     fill_in(tab, "ono", "7")
     send(tab)
-    tab.press_in("Helper", "down")
+    tab.press_in("Helpers", "down")
     expect tab.texts(role(:option)) == ["Admin", "Naoko Abe · Trade Finance"]
   })
 }
@@ -62,7 +66,7 @@ test "only holders get the form, and it offers only people who aren't in the dia
     expect office.mori.open_tab(address).count(css("form")) == 0
 
     tab = office.sato.open_tab(address)
-    tab.type("Helper", "a")
+    tab.type("Helpers", "a")
     expect tab.texts(role(:option))
       == ["Admin", "Daichi Ono · Customs Desk", "Naoko Abe · Trade Finance"]
   })
@@ -75,9 +79,9 @@ test "too many points or part of one is explained, and what was typed stays" {
     fill_in(tab, "ono", "9")
     tab.click("Pass the thanks along")
     expect tab.is_visible("You hold only 8.")
-      and tab.is_focused("Points")
+      and tab.is_focused(points_field())
       and tab.count(css(".draft")) == 0
-    tab.type("Points", "2.5")
+    tab.type(points_field(), "2.5")
     tab.click("Pass the thanks along")
     expect tab.has_text(css(".field-error"), "whole number")
 
@@ -129,7 +133,7 @@ test "someone whose helper has just been thanked by another is told so" {
     office.ito.send(pass(office.coffee_id, office.ono, 2))
     wait(1s)
     tab.click("Pass them on")
-    expect tab.has_text(css("form"), "Daichi Ono is already in this diagram.")
+    expect tab.is_visible("Daichi Ono is already in this diagram.")
     expect tab.texts(css(".holder .held")) == ["70", "20", "8", "2"]
   })
 }
@@ -143,6 +147,6 @@ test "a pass is made once, whatever the network does" {
     send(tab)
     wait(45s)
     expect tab.texts(css(".holder .held")) == ["65", "22", "8", "5"]
-    expect tab.value("Points") == "" and tab.count(css(".field-error")) == 0
+    expect tab.count(points_field()) == 0 and tab.count(css(".field-error")) == 0
   })
 }

@@ -46,6 +46,14 @@
   "site/src/pass_form.Say.too_many: You hold only {held}.": "手元には{held}ポイントしかありません。",
   "site/src/pass_form.Say.question: Pass {points} to {helper}?": "{helper}さんに{points}を贈りますか？",
   "site/src/pass_form.Say.done: You passed {points} to {helper}.": "{helper}さんに{points}を贈りました。",
+  "site/src/pass_form.Say.question_for_several: Pass {points} to {count} helpers?": "{count}人に合計{points}を贈りますか？",
+  "site/src/pass_form.Say.done_for_several: You passed {points} to {count} helpers.": "{count}人に合計{points}を贈りました。",
+  "site/src/pass_form.Say.line: {helper}: {points}": "{helper}：{points}",
+  "site/src/pass_form.Say.points_for: Points for {helper}": "{helper}へのポイント",
+  "site/src/pass_form.Say.note_for: A note just for {helper}": "{helper}への個別のメッセージ",
+  "site/src/pass_form.Say.add_note_for: Write their own note: {helper}": "個別のメッセージを書く：{helper}",
+  "site/src/pass_form.Say.needs_points: Give {helper} a whole number of points, from 1 to 100.": "{helper}さんへのポイントを1〜100の整数で入力してください。",
+  "site/src/pass_form.Say.needs_note: Say what {helper} did, in up to 600 characters.": "{helper}さんがしてくれたことを600文字以内で書いてください。",
   "site/src/people_screen.Say.actions_for: Actions for {name}": "{name}の操作",
   "site/src/people_screen.Say.has_left: Has {name} left the company?": "{name}さんを退職済みにしますか？",
   "site/src/people_screen.Say.make: Change role to: {role}": "役割を「{role}」に変更",
@@ -147,7 +155,7 @@
   "text: Total": "合計",
   "text: Where the thanks went": "感謝のゆくえ",
   "text: Diagram": "つながりの図",
-  "text: This is a preview. Your pass hasn't been sent yet.": "プレビューです。まだ送信されていません。",
+  "text: This is a preview. Nothing has been sent yet.": "プレビューです。まだ送信されていません。",
   "text: You've passed on all of your points.": "手元のポイントはすべて贈りました。",
   "text: kept": "手元",
   "text: Reword this commendation": "表彰の文面を直す",
@@ -187,7 +195,9 @@
   "text: Points": "ポイント",
   "text: Points, on a slider": "ポイント（スライダー）",
   "text: Did someone help you?": "支えてくれた方はいますか？",
-  "text: Helper": "贈る相手",
+  "text: Helpers": "贈る相手",
+  "text: Write their own note": "個別のメッセージを書く",
+  "text: This goes to each helper who has no note of their own.": "個別のメッセージがない方には、このメッセージが届きます。",
   "text: What they did": "してくれたこと",
   "text: Pass the thanks along": "感謝をつなぐ",
   "text: The invitation is on its way.": "招待メールを送信します。",
@@ -273,6 +283,10 @@
   "text: A made-up example. The points that people keep always add up to 100.": "架空の例です。手元のポイントの合計は、いつでも100になります。",
   "text: No matches": "該当なし",
   "text: Suggestions": "候補",
+  "text: Editing": "編集中",
+  "text: Remove": "外す",
+  "text: Removed": "外しました",
+  "text: Added": "追加しました",
   "text: OK": "OK",
   "text: Notifications": "通知",
   "text: This browser is too old for this page, so parts of it may not work.": "ブラウザーが古いため、一部の機能が動かない可能性があります。",

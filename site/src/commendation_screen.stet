@@ -8,7 +8,8 @@ import ./diagram { Diagram }
 import ./head_actions { HeadActions }
 import ./layout { Shell }
 import ./notes { Notes }
-import ./pass_form { PassForm, Plan }
+import ./pass_form { PassForm }
+import ./pass_plan { Plan }
 import ./person { PersonLink }
 
 view CommendationScreen(id: Text) at "/commendations/{id}" in Shell {
@@ -28,11 +29,11 @@ view CommendationScreen(id: Text) at "/commendations/{id}" in Shell {
           <Diagram
             head={@commendation.head}
             branches={@preview else @commendation.branches}
-            has_draft={@preview is not none}
+            first_draft={@commendation.branches.size}
           />
         </Zoomable>
         if @preview is not none {
-          <p class="muted">{translate("This is a preview. Your pass hasn't been sent yet.")}</p>
+          <p class="muted">{translate("This is a preview. Nothing has been sent yet.")}</p>
         }
       </section>
       <aside class="stack">

@@ -20,8 +20,9 @@ task follow_window {
   }
 }
 
-// With `has_draft`, the last branch is a pass that hasn't been sent yet.
-pub view Diagram(head: Colleague, branches: List<Branch>, has_draft: Bool = false) {
+// The branches from `first_draft` on are passes that haven't been sent yet.
+pub view Diagram(head: Colleague, branches: List<Branch>, first_draft: Size? = none) {
+  live sent = first_draft else branches.size
   live nodes = branches.map(branch => Node { giver: branch.giver, received: branch.received })
   live direction = tree_layout.best_direction(@nodes, @window_width)
   live layout = Layout(@nodes, @direction)
@@ -37,7 +38,7 @@ pub view Diagram(head: Colleague, branches: List<Branch>, has_draft: Bool = fals
       <path
         class="ribbon"
         class.helper={at > 0}
-        class.draft={has_draft and at == branches.size - 1}
+        class.draft={at >= @sent}
         d={path_of(ribbon, @direction)}
         stroke-width={ribbon.thickness}
       />
@@ -46,7 +47,7 @@ pub view Diagram(head: Colleague, branches: List<Branch>, has_draft: Bool = fals
     for at, branch in branches key at {
       card = @layout.cards[at]
       <text class="points" x={card.x - 6.0} y={card.middle()}>"{branch.received}"</text>
-      <Holder branch={branch} card={card} is_draft={has_draft and at == branches.size - 1}/>
+      <Holder branch={branch} card={card} is_draft={at >= @sent}/>
     }
   </svg>
 }

@@ -1,108 +1,194 @@
-// The form with which someone passes some of their points to a helper.
+// The form with which someone passes some of their points to their helpers.
 import messages { translate }
+import unicode
 import widgets/dialog
 import widgets/toasts
+import ../../share/helpers { most_helpers }
 import ../../src/directory { Colleague }
-import ../../src/passes { Note, Pass, Points }
-import ../../src/reading { Branch, Commendation }
-import ./person_picker { PersonPicker }
+import ../../src/passes { Pass, Words }
+import ../../src/reading { Commendation }
+import ./pass_plan { Helper, is_in, Plan }
+import ./person_picker { label_of, PeoplePicker }
 import ./words { points_text }
 
-table Say                              | text: Literal? {
-  you_hold(held: Int)                  | `You hold {held, plural, one {# point} other {# points}}. Pass some to a colleague who made this possible.`
-  you_keep(kept: Int)                  | `You'll keep {kept, plural, one {# point} other {# points}}.`
-  too_many(held: Int)                  | `You hold only {held}.`
-  question(points: Text, helper: Text) | `Pass {points} to {helper}?`
-  done(points: Text, helper: Text)     | `You passed {points} to {helper}.`
+table Say                                        | text: Literal? {
+  you_hold(held: Int)                            | `You hold {held, plural, one {# point} other {# points}}. Pass some to a colleague who made this possible.`
+  you_keep(kept: Int)                            | `You'll keep {kept, plural, one {# point} other {# points}}.`
+  too_many(held: Int)                            | `You hold only {held}.`
+  question(points: Text, helper: Text)           | `Pass {points} to {helper}?`
+  done(points: Text, helper: Text)               | `You passed {points} to {helper}.`
+  question_for_several(points: Text, count: Int) | `Pass {points} to {count} helpers?`
+  done_for_several(points: Text, count: Int)     | `You passed {points} to {count} helpers.`
+  line(helper: Text, points: Text)               | `{helper}: {points}`
+  points_for(helper: Text)                       | `Points for {helper}`
+  note_for(helper: Text)                         | `A note just for {helper}`
+  add_note_for(helper: Text)                     | `Write their own note: {helper}`
+  needs_points(helper: Text)                     | `Give {helper} a whole number of points, from 1 to 100.`
+  needs_note(helper: Text)                       | `Say what {helper} did, in up to 600 characters.`
 }
 
 Say is translated
 
-// What's been chosen so far. The screen keeps it, so that the diagram can show it too.
-pub data Plan { helper: Colleague? = none, points: Points? = none }
-
 pub view PassForm(commendation: Commendation, held: Int, edit plan: Plan) {
   live colleagues = Server.directory.list()
   live newcomers = (@colleagues else []).filter(person => not is_in(commendation, person))
+  live people = @plan.helpers.map(helper => helper.person)
+  live left = held - @plan.total()
 
-  // Returns false if nothing was sent.
-  fn send(person_id: Text, points: Points, note: Note) -> Bool {
-    if points > held {
-      Window.focus("points")  // The field is already saying what's wrong.
+  // Returns false if nothing was sent. The picker sees that there are 1 to 20 passes.
+  fn send(passes: List<Pass>, note: Words) -> Bool {
+    if @left < 0 {
+      // The line under the last helper is already saying what's wrong.
+      Window.focus("points-{@plan.helpers[@plan.helpers.size - 1].row}")
       return false
     }
 
-    helper = copy (@colleagues else []).first_where(person => person.id == person_id)?.name else ""
+    (question, done) = summaries(passes, @people)
+    warning = translate("Everyone will see your note, and a pass can't be taken back.")
     is_sure = await dialog.confirm(
-      say(:question(points_text(points), helper)),
-      detail: translate("Everyone will see your note, and a pass can't be taken back."),
+      question,
+      detail: "{listing(passes, @people)}\n\n{warning}",
       accept: translate("Pass them on"),
     )
     if not is_sure { return false }
 
-    await Server.passes.pass_on(commendation.id, [Pass { person_id, points }], note)
-    toasts.show(say(:done(points_text(points), helper)), kind: :success)
+    await Server.passes.pass_on(commendation.id, copy passes, note)
+    toasts.show(done, kind: :success)
     @plan = Plan {}
     true
   }
 
-  // allow(unchecked-edit): It only adds a pass, and its fields start out blank.
+  // allow(unchecked-edit): It only adds passes, and its fields start out blank.
   <form class="card" on.submit={if await send(form) { form.reset() }}>
     <hgroup>
       <h2>{translate("Did someone help you?")}</h2>
       <p>{say(:you_hold(held))}</p>
     </hgroup>
-    <PersonPicker label={translate("Helper")} people={@newcomers} on.choose={@plan.helper = value}/>
-    <PointsField held={held} points={edit @plan.points}/>
-    <div>
-      <label>
-        {translate("What they did")} <textarea name="note" rows="3" required></textarea>
-      </label>
-    </div>
+    <PeoplePicker
+      label={translate("Helpers")}
+      people={@newcomers}
+      chosen={@people}
+      most={most_helpers}
+      when_full={translate("Choose from 1 to 20 helpers.")}
+      on.choose={@plan.choose(value)}
+    />
+    for at, helper in @plan.helpers {
+      <HelperFields helper={edit @plan.helpers[at]} held={held} is_alone={@people.size == 1}/>
+    }
+    if @plan.total() > 0 {
+      <output class={if @left < 0 { "danger" } else { "muted" }}>
+        {say(if @left < 0 { :too_many(held) } else { :you_keep(@left) })}
+      </output>
+    }
+    <SharedNote helpers={@plan.helpers} note={edit @plan.shared_note}/>
     <button class="primary">{translate("Pass the thanks along")}</button>
   </form>
 }
 
-view PointsField(held: Int, edit points: Points?) {
-  <div class="points">
-    <label>
-      {translate("Points")}
+fn chosen(people: [Colleague], id: Str) -> Colleague {
+  people.first_where(person => person.id == id) else panic("each row is a chosen person's")
+}
+
+// Returns what to ask before the passes are sent, and what to say afterward.
+fn summaries(passes: [Pass], people: [Colleague]) -> (Text, Text) {
+  points = points_text(passes.sum(pass => Int(pass.points)))
+  if passes.size > 1 {
+    return (
+      say(:question_for_several(points, passes.size)),
+      say(:done_for_several(points, passes.size)),
+    )
+  }
+
+  name = copy chosen(people, passes[0].person_id).name
+  (say(:question(points, name)), say(:done(points, name)))
+}
+
+// This goes by the passes themselves, so what's confirmed is what's sent.
+fn listing(passes: [Pass], people: [Colleague]) -> Text {
+  passes
+    .map(pass => say(:line(label_of(chosen(people, pass.person_id)), points_text(pass.points))))
+    .join("\n")
+}
+
+view HelperFields(edit helper: Helper, held: Int, is_alone: Bool) {
+  live row = @helper.row
+  live name = @helper.person.name
+  live label = label_of(@helper.person)
+
+  // The name puts a refusal of this person under their row.
+  <fieldset class="helper" name="passes[{@row}].person_id">
+    <input type="hidden" name="passes[{@row}].person_id" value={@helper.person.id}/>
+    <div class="points">
+      <p><strong>{@name}</strong> " " <small>{@helper.person.department}</small></p>
       <input
-        id="points"
-        name="points"
+        id="points-{@row}"
+        name="passes[{@row}].points"
+        aria-label={say(:points_for(@label))}
+        placeholder={translate("Points")}
         inputmode="numeric"
         autocomplete="off"
-        required
-        value={edit @points}
+        form-problem={if @helper.points() is none { say(:needs_points(@name)) }}
+        value={edit @helper.typed_points}
       />
+    </div>
+    if is_alone {
+      <input
+        type="range"
+        aria-label={translate("Points, on a slider")}
+        min="0"
+        max={held}
+        value={Int(@helper.points() else 0)}
+        on.input={@helper.typed_points = "{value}"}
+      />
+    }
+    if @helper.own_note is some(own_note) {
+      <div>
+        <textarea
+          name="passes[{@row}].own_note"
+          rows="2"
+          aria-label={say(:note_for(@label))}
+          placeholder={say(:note_for(@name))}
+          autofocus
+          form-problem={if Words.of(own_note) is none { say(:needs_note(@name)) }}
+          on.input={@helper.own_note = value}
+        ></textarea>
+      </div>
+    } else if not is_alone {
+      <button
+        type="button"
+        class="link"
+        aria-label={say(:add_note_for(@label))}
+        on.click={@helper.own_note = ""}
+      >
+        {translate("Write their own note")}
+      </button>
+    }
+  </fieldset>
+}
+
+// It may be left blank only if each helper has their own. The server finds the rarer blanks.
+view SharedNote(helpers: List<Helper>, edit note: Text) {
+  live without_note =
+    helpers.first_where(helper => unicode.trim(helper.own_note else "").is_empty())
+
+  <div>
+    <label>
+      {translate("What they did")}
+      <textarea
+        name="note"
+        rows="3"
+        form-problem={
+          if @without_note is some(helper) and unicode.trim(@note).is_empty() {
+            say(:needs_note(helper.person.name))
+          }
+        }
+        value={edit @note}
+      ></textarea>
     </label>
-    <input
-      type="range"
-      aria-label={translate("Points, on a slider")}
-      min="0"
-      max={held}
-      value={Int(@points else 0)}
-      on.input={@points = Points.of(value)}
-    />
-    if @points is some(points) {
-      <output class={if points > held { "danger" } else { "muted" }}>
-        {say(if points > held { :too_many(held) } else { :you_keep(held - points) })}
-      </output>
+    if helpers.size > 1 {
+      <small class="muted">
+        {translate("This goes to each helper who has no note of their own.")}
+      </small>
     }
   </div>
-}
-
-fn is_in(commendation: Commendation, person: Colleague) -> Bool {
-  person.id == commendation.head.id or commendation.branches.any(it => it.person.id == person.id)
-}
-
-// Returns the branches as they'd be after this pass, or none if it couldn't be made.
-pub fn Plan.preview(self, commendation: Commendation, giver: Size) -> List<Branch>? {
-  (helper, points) = (try @helper, try @points)
-  var branches = copy commendation.branches
-  if points > branches[giver].held or is_in(commendation, helper) { return none }
-
-  branches[giver].held -= points
-  branches.push(Branch { ..branches[giver], person: helper, giver, received: points, held: points })
-  branches
 }

@@ -1,15 +1,15 @@
-// A form's field for choosing a colleague, which gives the form their `person_id`.
+// A form's fields for choosing one colleague, or several.
 import locale
 import messages { translate }
 import text_search
 import unicode
-import widgets/combobox { Option, SearchableSelect }
+import widgets/combobox { MultiSelect, Option, SearchableSelect }
 import ../../src/directory { Colleague }
 
 const most_options = 50
 
-// `on.choose` hears whom the field names now, if anyone.
-pub view PersonPicker(label: Str, people: List<Colleague>, on.choose: Colleague?) {
+// This gives the form their `person_id`.
+pub view PersonPicker(label: Str, people: List<Colleague>) {
   var typed = ""
 
   <div>
@@ -22,9 +22,47 @@ pub view PersonPicker(label: Str, people: List<Colleague>, on.choose: Colleague?
         not_an_option={translate("Choose a colleague from the list.")}
         required
         on.search={@typed = value}
-        on.change={on.choose(people.first_where(person => label_of(person) == value))}
       />
     </label>
+  </div>
+}
+
+// Someone who is chosen stays so, even if they're no longer among `people`. Once `most` are chosen,
+// the list says `when_full`.
+pub view PeoplePicker(
+  label: Str,
+  people: List<Colleague>,
+  chosen: List<Colleague>,
+  most: Int,
+  when_full: Str,
+  on.choose: List<Colleague>,
+) {
+  var typed = ""
+  live is_full = chosen.size >= most
+  live others = people.filter(person => not chosen.any(it => it.id == person.id))
+
+  fn choose(options: [Option]) {
+    known = chosen + people
+    on.choose(options.filter_map(option => copy known.first_where(it => it.id == option.value)))
+  }
+
+  <div class="people-picker">
+    <label for="people-picker">{label}</label>
+    <MultiSelect
+      id="people-picker"
+      name="person_ids"
+      chosen={chosen.map(person => Option { value: person.id, label: label_of(person) })}
+      options={if @is_full { [] } else { options_for(@others, @typed) }}
+      no_options={if @is_full { some(when_full) } else { none }}
+      placeholder={translate("Type a name or a department")}
+      required={chosen.is_empty()}
+      on.search={@typed = value}
+      on.change={choose(value)}
+    >
+      view chip(option) {
+        {chosen.first_where(it => it.id == option.value)?.name else ""}
+      }
+    </MultiSelect>
   </div>
 }
 
@@ -42,6 +80,6 @@ fn options_for(people: [Colleague], typed: Str) -> List<Option> {
 fn without_spaces(text: Str) -> Text { unicode.nfkc(text).replace(" ", "") }
 
 // The server doesn't let two people have both the same name and the same department.
-fn label_of(person: Colleague) -> Text {
+pub fn label_of(person: Colleague) -> Text {
   if person.department.is_empty() { person.name } else { "{person.name} · {person.department}" }
 }

@@ -1,0 +1,1 @@
+.people-picker { display: grid; grid-template-columns: minmax(0, 1fr); gap: 0.35rem }
