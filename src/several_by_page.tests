@@ -27,16 +27,26 @@ fn write_own_note(tab: BrowserTab, name: Str, note: Str) {
   tab.type("A note just for {name} · Papers", note)
 }
 
+fn split(tab: BrowserTab, amount: Str) {
+  tab.type("Points to split", amount)
+  tab.click("Split evenly")
+}
+
 fn problems(tab: BrowserTab) -> List<Text> { tab.texts(css(".field-error, .form-error")) }
 
 test "several helpers are previewed, confirmed once and thanked in the order listed" {
   play(() => {
     desk = open_desk()
     tab = open_form(desk)
-    list(tab, [("kato", "9"), ("ito", "20"), ("abe", "16"), ("ono", "16")])
+    list(tab, [("kato", "9"), ("ito", ""), ("abe", "0"), ("ono", "3")])
     write_own_note(tab, "kato", "This isn't sent.")
     write_own_note(tab, "abe", "You found the typo.")
     tab.click("Remove: kato · Papers")
+    split(tab, "50")
+    expect ["ito", "abe", "ono"].all(name => tab.value(points_for(name)) == "16")
+    expect tab.is_visible("You'll keep 52 points.")
+
+    tab.type(points_for("ito"), "20")
     tab.type("What they did", "Thank you all.")
     expect tab.is_visible("You'll keep 48 points.")
     expect tab.texts(css(".holder .held")) == ["48", "20", "16", "16"]
@@ -51,6 +61,38 @@ test "several helpers are previewed, confirmed once and thanked in the order lis
     expect tab.is_visible("You passed 52 points to 3 helpers.") and tab.count(css(".draft")) == 0
     expect holdings(desk.mori, desk.id) == ["sato 48", "ito 20", "abe 16", "ono 16"]
     expect desk.notes() == ["Thank you all.", "You found the typo.", "Thank you all."]
+  })
+}
+
+test "an amount that's more than is held, or less than one each, fills in nothing" {
+  play(() => {
+    desk = open_desk()
+    desk.sato.send(desk.thank([desk.to("ito", 80)]))
+    tab = open_form(desk)
+    list(tab, [("tanaka", "7"), ("kato", "")])
+    for (amount, problem) in [
+      ("1", "That's less than one each. Split at least 2."),
+      ("21", "That's more than the 20 that you hold."),
+      ("-4", "That's less than one each. Split at least 2."),
+      ("4.5", "Enter a whole number of points to split."),
+      ("", "Enter a whole number of points to split."),
+    ] {
+      split(tab, amount)
+      expect tab.is_visible(problem)
+      expect tab.value(points_for("tanaka")) == "7" and tab.value(points_for("kato")) == ""
+    }
+
+    split(tab, "2")
+    expect tab.texts(css(".holder .held")) == ["18", "80", "1", "1"]
+
+    // Enter splits too, and doesn't send the form. What's left in that field doesn't stop it.
+    tab.type("What they did", "Thank you both.")
+    tab.type("Points to split", "２０")
+    tab.press_in("Points to split", "enter")
+    expect tab.is_visible("You'll keep 0 points.") and tab.count(css("dialog")) == 0
+    split(tab, "lots")
+    send(tab)
+    expect holdings(desk.sato, desk.id) == ["sato 0", "ito 80", "tanaka 10", "kato 10"]
   })
 }
 

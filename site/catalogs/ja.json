@@ -40,6 +40,9 @@
   "site/src/commendation_card.Say.notes: {count, plural, one {Read the note of thanks} other {Read # notes of thanks}}": "感謝のメッセージを読む（{count}件）",
   "site/src/commendation_card.Say.pass_some: You hold {held}. Pass some on": "手元の{held}ポイントを分ける",
   "site/src/diagram.Say.gave: {giver} gave {person} {received}, who kept {held}.": "{giver}さんから{person}さんへ{received}ポイント、手元に{held}ポイント。",
+  "site/src/even_split.Say.not_a_number: Enter a whole number of points to split.": "分けるポイントを整数で入力してください。",
+  "site/src/even_split.Say.too_many: That's more than the {held} that you hold.": "手元の{held}ポイントを超えています。",
+  "site/src/even_split.Say.too_few: That's less than one each. Split at least {count}.": "1人あたり1ポイントに足りません。{count}ポイント以上を入力してください。",
   "site/src/home_panels.Say.gift: Given {received} by {giver}, kept {held}": "{giver}さんから受取 {received}・手元 {held}",
   "site/src/pass_form.Say.you_hold: You hold {held, plural, one {# point} other {# points}}. Pass some to a colleague who made this possible.": "手元に{held}ポイントあります。支えてくれた方に分けませんか。",
   "site/src/pass_form.Say.you_keep: You'll keep {kept, plural, one {# point} other {# points}}.": "手元に{kept}ポイント残ります。",
@@ -196,6 +199,8 @@
   "text: Points, on a slider": "ポイント（スライダー）",
   "text: Did someone help you?": "支えてくれた方はいますか？",
   "text: Helpers": "贈る相手",
+  "text: Points to split": "分けるポイント",
+  "text: Split evenly": "均等に分ける",
   "text: Write their own note": "個別のメッセージを書く",
   "text: This goes to each helper who has no note of their own.": "個別のメッセージがない方には、このメッセージが届きます。",
   "text: What they did": "してくれたこと",

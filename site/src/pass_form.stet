@@ -7,6 +7,7 @@ import ../../share/helpers { most_helpers }
 import ../../src/directory { Colleague }
 import ../../src/passes { Pass, Words }
 import ../../src/reading { Commendation }
+import ./even_split { EvenSplit }
 import ./pass_plan { Helper, is_in, Plan }
 import ./person_picker { label_of, PeoplePicker }
 import ./words { points_text }
@@ -72,6 +73,7 @@ pub view PassForm(commendation: Commendation, held: Int, edit plan: Plan) {
       when_full={translate("Choose from 1 to 20 helpers.")}
       on.choose={@plan.choose(value)}
     />
+    if @people.size > 1 { <EvenSplit held={held} plan={edit @plan}/> }
     for at, helper in @plan.helpers {
       <HelperFields helper={edit @plan.helpers[at]} held={held} is_alone={@people.size == 1}/>
     }

@@ -12,7 +12,7 @@ pub data Helper { key row: Int, person: Colleague, typed_points: Text = "", own_
 pub fn Helper.points(self) -> Points? { Points.of(try whole_number(@typed_points)) }
 
 // A Japanese keyboard types full-width digits.
-fn whole_number(typed: Str) -> Int? { unicode.nfkc(typed).trim().to_int() }
+pub fn whole_number(typed: Str) -> Int? { unicode.nfkc(typed).trim().to_int() }
 
 pub data Plan { helpers: List<Helper> = [], shared_note: Text = "" }
 
