@@ -47,6 +47,16 @@ pub fn own_commendation(db: State, head_id: Str, id: Str) -> Commendation {
   found
 }
 
+// The refusal is the same whether or not it has been kept.
+pub fn received_commendation(db: State, recipient_id: Str, id: Str) -> Commendation {
+  found = commendation(db, id)
+  if found.diagram.recipient().person_id != recipient_id {
+    fail calls.forbidden("Only its recipient can choose to keep a commendation's points.")
+  }
+
+  found
+}
+
 // The page asks this too, so it offers a withdrawal just when the server would allow one.
 pub fn check_may_withdraw(db: State, head_id: Str, id: Str, now: Moment) {
   Commendation { diagram, .. } = own_commendation(db, head_id, id)

@@ -8,8 +8,9 @@ import ./diagram { Note }
 import ./directory { Profile }
 import ./main { play }
 import ./passes { pass, pass_to }
-import ./people { Address, invited }
+import ./people { Address, invited, only_invited }
 import ./state { Title }
+import ./waiting
 
 // This fails if a user can see or change what's another's, or use what's only for staff. It finds
 // each export by itself. What the whole company is meant to see is listed as `:shared`.
@@ -62,6 +63,25 @@ test "only heads and admins can tell what a member's email address is" with scen
   })
 }
 
+test "only its recipient and its head can tell whether a commendation was kept" with scenarios {
+  set_time_limit(5m)
+  two_worlds.run(play, worlds => {
+    ((mori, _), (sato, _), (ito, _), (oda, _)) =
+      (invited("mori", :head), invited("sato"), invited("ito"), invited("oda", :head))
+    (id, admin) = (commend(mori, sato), signed_in("admin"))
+    _ = worlds.secretly(owner: sato, outsiders: [ito, oda, admin], () => {
+      sato.post_call(Server.waiting.keep_all(id))
+    })
+
+    for outsider in [copy ito, copy oda, copy admin] {
+      expect outsider.send(Server.waiting.keep_all(id)) fails _
+    }
+
+    // The test can't find arguments for this route by itself.
+    oda.send(Server.people.invite_again(only_invited(oda, "ono")))
+  })
+}
+
 test "a visitor or a leaver can't tell who works here, or what they were commended for"
     with scenarios {
   set_time_limit(5m)
@@ -95,6 +115,8 @@ fn set_up_users(name: Str) -> Customer {
   user.send(pass(id, leaver, 10, "Papers for {name}"))
   thanks = Edit.of(Note.of("Papers for {name}") else never, "Invoice for {name}")
   _ = user.send(Server.passes.reword(id, leaver_id, thanks))
+  user.send(Server.waiting.keep_all(commend(head, user, "Kept by {name}")))
+  _ = commend(head, user, "Waiting for {name}")
   correct_mistakes(head, user, "Mistake about {name}")
   Customer {
     people: [user],

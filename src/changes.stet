@@ -79,3 +79,14 @@ pub fn only_adds_colleagues(was: Commendation?, now: Commendation?, db: State) -
     db.people.get(later.diagram.shares[at].person_id)?.has_left == false
   }
 }
+
+pub fn is_kept_fairly(was: Commendation?, now: Commendation?, tx: Tx, db: State) -> Bool {
+  later = now else return true
+  earlier = was else return not later.is_kept
+  later.is_kept == earlier.is_kept
+    or (later.is_kept
+      and earlier.diagram.shares.size == 1
+      and later.diagram.shares.size == 1
+      and earlier.diagram.shares[0].person_id == tx.user_id
+      and db.people.get(tx.user_id)?.has_left == false)
+}

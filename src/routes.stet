@@ -12,6 +12,7 @@ import ./reset
 import ./state { database }
 import ./thanks_mail
 import ./totals
+import ./waiting
 
 // To keep one user from filling the server, add `calls_per_tenant` (`stet doc OVERLOAD`).
 pub fn config() -> http.Config {
@@ -30,6 +31,7 @@ pub fn add(edit router: backend.Router) {
   reading.add_routes(edit router)
   reset.add_routes(edit router)
   totals.add_routes(edit router)
+  waiting.add_routes(edit router)
   backend.add_sign_out(edit router, database)
   router.background(() => account_mail.send_codes(database))
   router.background(() => account_mail.send_links(database))

@@ -39,8 +39,14 @@ pub PersonIndexes is store.Indexes<Text, Person> {
   }
 }
 
-// `reworded_at` is when its title or its note was last changed after its first pass.
-pub data Commendation { title: Title, diagram: Diagram, reworded_at: Moment? = none }
+// `reworded_at` is when its title or its note was last changed after its first pass. `is_kept` is
+// whether its recipient chose "Keep all 100", which only they and its head may be able to tell.
+pub data Commendation {
+  title: Title,
+  diagram: Diagram,
+  reworded_at: Moment? = none,
+  is_kept: Bool = false,
+}
 
 // `person` has everyone in a commendation's diagram, including its head.
 pub data CommendationIndexes { person: store.Index<Text> }
@@ -59,8 +65,8 @@ pub CommendationIndexes is store.Indexes<Text, Commendation> {
 // A mail of thanks that's waiting for someone to accept their invitation.
 pub data HeldMail {}
 
-// Everyone who is signed in may see every person and commendation, so no row is private. Email
-// addresses are kept with the accounts.
+// Everyone who is signed in may see every person and commendation, apart from `is_kept`, so no row
+// is private. Email addresses are kept with the accounts.
 pub type State {
   // The key is their account's id.
   pub people: store.Table<Text, Person, store.InMemory, PersonIndexes> = store.Table(),
@@ -203,6 +209,16 @@ pub State is saved_state.Stored {
     kept_colleagues = tx.keeps_rule("points go only to colleagues who haven't left", to_colleagues)
     proved require kept_colleagues
 
+    own_choice = commendations.all_changes(
+      before.commendations,
+      (_, was, now) => changes.is_kept_fairly(was, now, tx, before),
+    )
+    kept_choice = tx.keeps_rule(
+      "only its recipient keeps a waiting commendation, for good and moving no points",
+      own_choice,
+    )
+    proved require kept_choice
+
     // No mutation needs the guards in `invariants` to stop it.
     if not tx.skips_proof {
       proved require if before.is_valid() { after.is_valid() }
@@ -254,4 +270,15 @@ pub fn State.is_in_a_diagram(self, person_id: Str) -> Bool {
   }
 
   @commendations.count_by(it => it.person, person_id) > 0
+}
+
+pub fn State.is_waiting(self, commendation: Commendation) -> Bool {
+  claim result
+    == (commendation.diagram.shares.size == 1
+      and not commendation.is_kept
+      and @people.row(commendation.diagram.shares[0].person_id)?.has_left == false)
+
+  not commendation.diagram.is_passed_on()
+    and not commendation.is_kept
+    and @people.get(commendation.diagram.recipient().person_id)?.has_left == false
 }

@@ -237,3 +237,28 @@ test "a commendation is marked just when it's reworded after a pass" {
     reworded_at: posted_at,
   }))
 }
+
+fn keep(edit db: State, id: Str) {
+  _ = db.commendations.update(id, saved => { saved.is_kept = true })
+}
+
+test "only its recipient keeps a waiting commendation, for good and moving no points" {
+  expect is_allowed("sato", db => keep(edit db, "coffee"))
+  expect not is_allowed(each("mori", "ito"), :admin, db => keep(edit db, "coffee"))
+  expect not is_allowed("sato", db => keep(edit db, "steel"))
+
+  waiting = commendation("mori", "sato")
+  kept = Commendation { ..waiting, is_kept: true }
+  expect not is_allowed("mori", :head, db => db.commendations.put("new", kept))
+  expect not is_allowed(
+    "sato",
+    db => db.commendations.put("coffee", with_pass(kept, "sato", "ito", 1)),
+  )
+
+  var db = State {}
+  tx = saved_state.fake_tx("sato", posted_at, Role.member.rank())
+  db.people.put("sato", Person { name: "sato" })
+  expect not changes.is_kept_fairly(kept, waiting, tx, db)
+  db.people.put("sato", Person { name: "sato", has_left: true })
+  expect not changes.is_kept_fairly(waiting, kept, tx, db)
+}

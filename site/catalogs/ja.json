@@ -160,6 +160,12 @@
   "text: Diagram": "つながりの図",
   "text: This is a preview. Nothing has been sent yet.": "プレビューです。まだ送信されていません。",
   "text: You've passed on all of your points.": "手元のポイントはすべて贈りました。",
+  "text: If nobody helped this time, you can keep all the points.": "今回は分ける相手がいない場合は、すべて手元に残せます。",
+  "text: Keep all 100": "100ポイントすべて残す",
+  "text: Keep all 100 points?": "100ポイントをすべて手元に残しますか？",
+  "text: This can't be undone, but you can still pass points on later. Only you and the head who posted it can tell.": "この選択は取り消せませんが、後からポイントを分けることはできます。選んだことがわかるのは、あなたと表彰した部長だけです。",
+  "text: Keep them": "手元に残す",
+  "text: You've chosen to keep all 100. You can still pass some on.": "100ポイントをすべて手元に残しました。後から分けることもできます。",
   "text: kept": "手元",
   "text: Reword this commendation": "表彰の文面を直す",
   "text: Reword": "文面を直す",
@@ -303,6 +309,7 @@
   "text: Nothing was passed on, since you now hold only {held}.": "手元のポイントが{held}しかないため、贈れませんでした。",
   "text: Only an administrator can change the name of someone who is in a diagram.": "表彰の図に含まれている方の氏名を変更できるのは、管理者だけです。",
   "text: Only the head who posted a commendation can change it.": "表彰を変更できるのは、投稿した部長だけです。",
+  "text: Only its recipient can choose to keep a commendation's points.": "ポイントをすべて残すことを選べるのは、受賞者本人だけです。",
   "text: Only the person who wrote a note can change it.": "メッセージを変更できるのは、書いた本人だけです。",
   "text: Sign in again first.": "もう一度ログインしてください。",
   "text: Some of its points have been passed on, so it can't be withdrawn.": "すでにポイントが分けられているため、取り下げられません。",
@@ -349,5 +356,6 @@
   "text: You sign in with your organization's account, so you can't add another way to sign in.": "組織のアカウントでログインしているため、別のログイン方法は追加できません。",
   "text: You weren't given any points from this commendation.": "この表彰のポイントは受け取っていません。",
   "text: You've already been invited. To choose a password, open the link in your invitation. If that's lost or has expired, ask to be invited again.": "すでに招待されています。招待メールのリンクからパスワードを設定してください。見つからない場合や期限切れの場合は、再招待を依頼してください。",
+  "text: You've already passed some on, or chosen to keep them all.": "すでにポイントを分けたか、すべて残すことを選んでいます。",
   "text: Your account has been created. Please sign in.": "アカウントを作成しました。ログインしてください。"
 }

@@ -3,9 +3,11 @@ import messages { translate }
 import extra/zoomable { Zoomable }
 import ../../src/account
 import ../../src/reading { Commendation }
+import ../../src/waiting
 import ./certificate { Certificate }
 import ./diagram { Diagram }
 import ./head_actions { HeadActions }
+import ./keep_all { KeepAll }
 import ./layout { Shell }
 import ./notes { Notes }
 import ./pass_form { PassForm }
@@ -15,6 +17,7 @@ import ./person { PersonLink }
 view CommendationScreen(id: Text) at "/commendations/{id}" in Shell {
   live commendation = await Server.reading.one(id)
   live me = await Server.account.me()
+  live keeping = await Server.waiting.keeping(id)
   var plan = Plan {}
   live own_branch = @commendation.branches.find_where(it => it.person.id == @me.id)
   live preview = if @own_branch is some(giver) { @plan.preview(@commendation, giver) } else { none }
@@ -45,6 +48,7 @@ view CommendationScreen(id: Text) at "/commendations/{id}" in Shell {
             <p class="alert">{translate("You've passed on all of your points.")}</p>
           }
         }
+        <KeepAll id={id} keeping={@keeping}/>
         if @me.is_head and @commendation.head.id == @me.id {
           <HeadActions commendation={@commendation}/>
         }

@@ -3,8 +3,8 @@ import messages { translate }
 import ../../src/passes { Points }
 import ./pass_plan { Plan, whole_number }
 
-table Say | text: Literal? {
-  not_a_number | `Enter a whole number of points to split.`
+table Say             | text: Literal? {
+  not_a_number        | `Enter a whole number of points to split.`
   too_many(held: Int) | `That's more than the {held} that you hold.`
   too_few(count: Int) | `That's less than one each. Split at least {count}.`
 }
