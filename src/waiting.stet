@@ -2,6 +2,7 @@
 import calls
 import server/backend { Tx, User }
 import ./access
+import ./directory { Colleague, colleague }
 import ./state { Commendation, State }
 
 // The id isn't called `id`, since the log would then say which commendation was kept.
@@ -44,4 +45,56 @@ export query keeping(user: User, db: State, id: Text) -> Keeping {
   saved = access.received_commendation(db, user.id, id) catch _ { return :not_offered }
   if db.is_waiting(saved) { return :offered }
   if saved.is_kept and not saved.diagram.is_passed_on() { :chosen } else { :not_offered }
+}
+
+pub data Entry { key id: Text, title: Text, recipient: Colleague, posted_at: Moment }
+
+// One page of a list, which has `total` entries in all. Pages are numbered from 1.
+pub data Page { entries: List<Entry>, number: Size, page_count: Size, total: Size }
+
+const page_size = 5
+
+// `posted` is empty for a colleague, even one who used to be a head.
+pub data Lists { received: Page, posted: Page }
+
+export query lists(user: User, db: State, received_page: Int, posted_page: Int) -> Lists {
+  // Nobody is sent a commendation that isn't waiting, or that isn't theirs.
+  claim succeeds and every entry in result.received.entries {
+    db.commendations.row(entry.id) is some(saved)
+      and db.is_waiting(saved)
+      and saved.diagram.shares[0].person_id == user.id
+  }
+
+  claim succeeds and every entry in result.posted.entries {
+    db.commendations.row(entry.id) is some(saved)
+      and db.is_waiting(saved)
+      and saved.diagram.head_id == user.id
+  }
+
+  var received = List<Text>(), posted = List<Text>()
+  for row in db.commendations.all_with_key(it => it.person, user.id) {  // The oldest is first.
+    saved = row.value()
+    if not db.is_waiting(saved) { continue }
+    if saved.diagram.recipient().person_id == user.id { received.push(row.key()) }
+    if saved.diagram.head_id == user.id and access.is_head(user) { posted.push(row.key()) }
+  }
+
+  Lists { received: page_of(db, received, received_page), posted: page_of(db, posted, posted_page) }
+}
+
+// A list can shrink while it's being read, so a page past its end gives the last one.
+fn page_of(db: State, ids: [Text], wanted: Int) -> Page {
+  page_count = max(1, ids.size.ceil_div(page_size))
+  number = wanted.clamp(1, page_count)
+  entries = ids[(number - 1) * page_size..min(number * page_size, ids.size)].map(id => {
+    saved = db.commendations.get(id) else panic("it was just found")
+    Entry {
+      id,
+      title: saved.title,
+      recipient: colleague(db, saved.diagram.recipient().person_id),
+      posted_at: saved.diagram.posted_at(),
+    }
+  })
+
+  Page { entries, number, page_count, total: ids.size }
 }

@@ -1,11 +1,12 @@
-import test_tabs { css }
-import server/scenarios { wait }
+import calls { Edit }
+import test_tabs { BrowserTab, css }
+import server/scenarios { TestClient, wait }
 import ./account { own_id, signed_in }
-import ./commendations { commend }
+import ./commendations { commend, Wording }
 import ./fiscal { Period }
 import ./main { play }
 import ./passes { holdings, pass }
-import ./people { invited }
+import ./people { invited, only_invited }
 import ./reading
 import ./totals
 
@@ -66,5 +67,78 @@ test "the recipient is asked before keeping it all, and still has the form after
     wait(2s)
     expect not tab.screen().contains("eep all 100")
     expect not ito.open_tab("/commendations/{id}").is_visible("Keep all 100")
+  })
+}
+
+// These two return the titles on the first page of each list.
+pub fn received_by(reader: TestClient) -> List<Text> {
+  reader.send(Server.waiting.lists(1, 1)).received.entries.map(it => it.title)
+}
+
+pub fn posted_by(reader: TestClient) -> List<Text> {
+  reader.send(Server.waiting.lists(1, 1)).posted.entries.map(it => it.title)
+}
+
+fn listed(tab: BrowserTab, list: Str) -> List<Text> {
+  tab.texts(css("section[aria-label='{list}'] li"))
+}
+
+test "the first screen lists what's waiting for you, and what you posted that's waiting" {
+  play(() => {
+    ((mori, _), (sato, _), (ito, _), (oda, _)) =
+      (invited("mori", :head), invited("sato"), invited("ito"), invited("oda", :head))
+    ids = [
+      commend(mori, sato, "A"),
+      commend(mori, sato, "B"),
+      commend(mori, sato, "C"),
+      commend(mori, sato, "D"),
+    ]
+    wait(7h)  // It's now past midnight in Japan, but not in UTC.
+    _ = commend(signed_in("admin"), mori, "E")
+    (satos, moris) = (sato.open_tab("/"), mori.open_tab("/"))
+    expect satos.texts(css(".waiting li a")) == ["A", "B", "C", "D"]
+    expect listed(moris, "Posted by you, and waiting")
+      == ["A", "B", "C", "D"].map(title => "{title} sato Mar 1, 2027")
+    expect listed(moris, "Waiting for you") == ["E Mar 2, 2027"]
+    expect posted_by(signed_in("admin")) == ["E"] and satos.count(css(".waiting")) == 1
+
+    sato.send(pass(ids[1], ito, 1))
+    sato.send(Server.waiting.keep_all(ids[2]))
+    mori.send(Server.commendations.withdraw(ids[3]))
+    wait(2s)
+    expect listed(satos, "Waiting for you") == ["A Mar 1, 2027"]
+    expect listed(moris, "Posted by you, and waiting") == ["A sato Mar 1, 2027"]
+    for other in [copy oda, copy ito] { expect other.open_tab("/").count(css(".waiting")) == 0 }
+
+    satos.click(css(".waiting li a"))
+    expect satos.address() == "/commendations/{ids[0]}"
+  })
+}
+
+test "a head who has been made a colleague no longer has their list" {
+  play(() => {
+    ((mori, mori_id), (sato, _)) = (invited("mori", :head), invited("sato"))
+    _ = commend(mori, sato, "A")
+    signed_in("admin").send(Server.people.set_role(mori_id, :member))
+    expect posted_by(signed_in("mori")) == [] and received_by(sato) == ["A"]
+  })
+}
+
+test "a long list has five to a page, and its last page can go" {
+  play(() => {
+    ((mori, _), (sato, _)) = (invited("mori", :head), invited("sato"))
+    ids = List.filled_by(11, at => commend(mori, sato, "Deal {at + 1}"))
+    tab = sato.open_tab("/")
+    expect tab.texts(css(".waiting h2")) == ["Waiting for you 11"]
+    expect tab.texts(css(".waiting li a")) == List.filled_by(5, at => "Deal {at + 1}")
+    tab.click("Page 3")
+    expect tab.texts(css(".waiting li a")) == ["Deal 11"]
+
+    sato.send(Server.waiting.keep_all(ids[0]))
+    wait(2s)
+    expect tab.texts(css(".waiting li a")) == List.filled_by(5, at => "Deal {at + 7}")
+    for (wanted, number) in [(Int.min_value(), 1), (0, 1), (2, 2), (Int.max_value(), 2)] {
+      expect mori.send(Server.waiting.lists(1, wanted)).posted.number == number
+    }
   })
 }

@@ -178,6 +178,10 @@
   "text: Thanks have reached these people only through others.": "同僚を通じてのみ感謝が届いた方々です。",
   "text: See all the totals": "集計をすべて見る",
   "text: Points you've kept": "あなたの手元のポイント",
+  "text: Waiting for you": "あなたへの未対応の表彰",
+  "text: Pass some points to whoever helped, or choose to keep them.": "支えてくれた方にポイントを分けるか、すべて残すかを選べます。",
+  "text: Posted by you, and waiting": "あなたが投稿した未対応の表彰",
+  "text: Nothing has been passed on from these yet.": "まだポイントが分けられていない表彰です。",
   "text: Commendations": "表彰",
   "text: Each is worth 100 points, which can be passed to whoever helped.": "表彰は1件100ポイント。支えてくれた方に分けることができます。",
   "text: Search": "検索",

@@ -4,14 +4,22 @@ import messages { translate }
 import ../../src/account
 import ../../src/reading { Search }
 import ../../src/totals
+import ../../src/waiting
 import ./commendation_card { CommendationCard }
 import ./home_panels { BehindTheScenes, OwnPoints }
 import ./layout { Shell }
+import ./waiting_list { WaitingList }
 
-view HomeScreen(edit search: Search = "", edit before: Text? = none) at "/" in Shell {
+view HomeScreen(
+  edit search: Search = "",
+  edit before: Text? = none,
+  edit received_page: Int = 1,
+  edit posted_page: Int = 1,
+) at "/" in Shell {
   live me = await Server.account.me()
   live record = await Server.totals.own_record()
   live behind_the_scenes = await Server.totals.behind_the_scenes()
+  live waiting = await Server.waiting.lists(@received_page, @posted_page)
   live feed = await Server.reading.feed(@search, @before)
 
   <main class="flow">
@@ -27,6 +35,23 @@ view HomeScreen(edit search: Search = "", edit before: Text? = none) at "/" in S
         </a>
       }
     </header>
+    if @waiting.received.total + @waiting.posted.total > 0 {
+      <div class="columns">
+        <WaitingList
+          title={translate("Waiting for you")}
+          hint={translate("Pass some points to whoever helped, or choose to keep them.")}
+          page={@waiting.received}
+          on.turn={@received_page = value}
+        />
+        <WaitingList
+          title={translate("Posted by you, and waiting")}
+          hint={translate("Nothing has been passed on from these yet.")}
+          page={@waiting.posted}
+          names_recipients={true}
+          on.turn={@posted_page = value}
+        />
+      </div>
+    }
     <div class="parts">
       <div class="stack">
         <input
