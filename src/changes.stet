@@ -1,11 +1,11 @@
-// What a change may do to a commendation, for `State.rules`. `was` is none if it's being posted,
-// and `now` is none if it's being withdrawn. These don't call the mutations' helpers, so that a
-// mistake in one of those can't be in a rule too.
+// What a change may do to a commendation or its reminder, for `State.rules`. `was` is none if it's
+// being added, and `now` is none if it's being removed. These don't call the mutations' helpers, so
+// that a mistake in one of those can't be in a rule too.
 import server/saved_state { Tx }
 import ./blank_text { is_all_blank }
 import ./diagram { Share }
 import ./roles { Role }
-import ./state { Commendation, State }
+import ./state { Commendation, Reminder, State }
 
 pub fn is_posted_fairly(was: Commendation?, now: Commendation?, tx: Tx) -> Bool {
   (none, some(posted)) = (was, now) else return true
@@ -89,4 +89,13 @@ pub fn is_kept_fairly(was: Commendation?, now: Commendation?, tx: Tx, db: State)
       and later.diagram.shares.size == 1
       and earlier.diagram.shares[0].person_id == tx.user_id
       and db.people.get(tx.user_id)?.has_left == false)
+}
+
+// A reminder gets its time as it's added, or else in its recipient's own change, as they accept.
+pub fn is_timed_fairly(recipient_id: Str, was: Reminder?, now: Reminder?, tx: Tx) -> Bool {
+  later = now else return true
+  if later.due_at == was?.due_at { return true }
+  was?.due_at is none
+    and later.due_at == some(tx.now + 168h)
+    and (was is none or tx.user_id == recipient_id)
 }

@@ -5,6 +5,7 @@ import ./access
 import ./blank_text { is_all_blank }
 import ./diagram { Diagram, Note }
 import ./directory { Colleague }
+import ./reminders
 import ./state { Commendation, State, Title }
 import ./thanks_mail
 
@@ -48,6 +49,7 @@ export mutation post(
   id = tx.new_id()
   db.commendations.insert(id, Commendation { title, diagram })
   thanks_mail.queue(edit db, edit tx, id, person_id)
+  reminders.schedule(edit db, tx, person_id, id)
   id
 }
 
@@ -80,6 +82,8 @@ export query may_withdraw(head: Staff, db: State, now: Now, id: Text) -> Bool {
 // This is for a commendation that went to the wrong person.
 export mutation withdraw(_: Staff, edit db: State, edit tx: Tx, id: Text) {
   access.check_may_withdraw(db, tx.user_id, id, tx.now)
-  db.held_mails.remove((access.commendation(db, id).diagram.recipient().person_id, id))
+  key = (copy access.commendation(db, id).diagram.recipient().person_id, id)
+  db.held_mails.remove(key)
+  db.reminders.remove(key)
   db.commendations.remove(id)
 }

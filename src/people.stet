@@ -16,6 +16,7 @@ import ./account_mail
 import ./blank_text { is_all_blank }
 import ./directory { Profile }
 import ./invite_domains { InviteDomains }
+import ./reminders
 import ./roles
 import ./roles { Role }
 import ./state { database, Person, State }
@@ -215,6 +216,7 @@ export mutation set_disabled(
   if is_disabled {
     members.disable(edit tx, id, members.as_staff(staff), database)
   } else {
+    reminders.settle_all_due(edit db, edit tx, id)
     members.enable(edit tx, id, members.as_staff(staff), database)
   }
 

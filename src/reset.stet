@@ -3,6 +3,7 @@ import server/backend { Password, Session }
 import server/backend_password_reset
 import server/saved_state { Draft }
 import ./account_mail
+import ./reminders
 import ./state { database }
 import ./thanks_mail
 
@@ -19,6 +20,9 @@ export mutation set_password(edit session: Session, code: Text, password: Passwo
     code,
     password,
     database,
-    (Draft { state, tx }, member) => { thanks_mail.release_held(edit state, edit tx, member.id) },
+    (Draft { state, tx }, member) => {
+      thanks_mail.release_held(edit state, edit tx, member.id)
+      reminders.start_held(edit state, tx)
+    },
   )
 }

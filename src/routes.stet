@@ -8,6 +8,7 @@ import ./directory
 import ./passes
 import ./people
 import ./reading
+import ./reminders
 import ./reset
 import ./state { database }
 import ./thanks_mail
@@ -36,6 +37,8 @@ pub fn add(edit router: backend.Router) {
   router.background(() => account_mail.send_codes(database))
   router.background(() => account_mail.send_links(database))
   router.background(() => thanks_mail.send_queued())
+  router.background(() => reminders.queue_when_due())
+  router.background(() => reminders.send_queued())
 }
 
 // Says who sent each request.

@@ -65,6 +65,15 @@ pub CommendationIndexes is store.Indexes<Text, Commendation> {
 // A mail of thanks that's waiting for someone to accept their invitation.
 pub data HeldMail {}
 
+// A reminder whose time hasn't come. It has no time until its recipient accepts their invitation.
+pub data Reminder { due_at: Moment? }
+
+pub data ReminderIndexes { due: store.Due }
+
+pub ReminderIndexes is store.Indexes<(Text, Text), Reminder> {
+  fn add_keys(edit self, _key: (Text, Text), reminder: Reminder) { @due.add(reminder.due_at) }
+}
+
 // Everyone who is signed in may see every person and commendation, apart from `is_kept`, so no row
 // is private. Email addresses are kept with the accounts.
 pub type State {
@@ -77,6 +86,10 @@ pub type State {
 
   // The key is the person's id and the commendation's.
   pub held_mails: store.Table<(Text, Text), HeldMail> = store.Table(),
+
+  // The key is the recipient's id and the commendation's. Earlier builds' commendations have none.
+  pub reminders: store.Table<(Text, Text), Reminder, store.InMemory, ReminderIndexes> =
+    store.Table(),
 }
 
 pub State is store.Tables
@@ -103,7 +116,7 @@ pub State is saved_state.Stored {
   // nothing is saved, and `stet prove` shows that no change breaks a `keeps_rule`. The rules about
   // the points themselves are claims on Diagram.
   fn rules(before: State, after: State, edit tx: saved_state.Tx) {
-    State { people, commendations, held_mails: _ } = after
+    State { people, commendations, held_mails: _, reminders } = after
 
     // The exception is for `account.join`, where someone's entry is made with their account.
     may_edit_entries = tx.role >= Role.head.rank()
@@ -219,6 +232,22 @@ pub State is saved_state.Stored {
     )
     proved require kept_choice
 
+    only_once = reminders.all_changes(before.reminders, (key, was, now) => {
+      was is not none
+        or now is none
+        or (not before.commendations.has(key.1) and commendations.has(key.1))
+    })
+
+    kept_once = tx.keeps_rule("a reminder is only added as its commendation is posted", only_once)
+    proved require kept_once
+
+    not_early = reminders.all_changes(
+      before.reminders,
+      (key, was, now) => changes.is_timed_fairly(key.0, was, now, tx),
+    )
+    kept_time = tx.keeps_rule("a reminder's time is set once, to 168 hours later", not_early)
+    proved require kept_time
+
     // No mutation needs the guards in `invariants` to stop it.
     if not tx.skips_proof {
       proved require if before.is_valid() { after.is_valid() }
@@ -227,7 +256,7 @@ pub State is saved_state.Stored {
 
   // This runs after every change too, and on all the rows when a new build first starts.
   fn invariants(before: State, after: State, edit checks: saved_state.Checks) {
-    State { people, commendations, held_mails: _ } = after
+    State { people, commendations, held_mails: _, reminders: _ } = after
 
     nobody_is_lost = people.all_changes(before.people, (id, _, now) => {
       now is not none or not after.is_in_a_diagram(id)

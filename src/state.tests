@@ -262,3 +262,32 @@ test "only its recipient keeps a waiting commendation, for good and moving no po
   db.people.put("sato", Person { name: "sato", has_left: true })
   expect not changes.is_kept_fairly(waiting, kept, tx, db)
 }
+
+fn post_with_reminder(edit db: State, due_at: Moment?) {
+  db.commendations.put("new", commendation("mori", "sato"))
+  db.reminders.put(("sato", "new"), Reminder { due_at })
+}
+
+test "a reminder is only added as its commendation is posted" {
+  due_at = each(none, some(posted_at + 168h))
+  expect is_allowed("mori", :head, db => post_with_reminder(edit db, due_at))
+  expect not is_allowed(
+    "mori",
+    :head,
+    db => db.reminders.put(("sato", each("coffee", "nothing")), Reminder { due_at }),
+  )
+}
+
+test "a reminder's time is set once, to 168 hours later" {
+  off = each(1ms, -1ms)
+  expect not is_allowed("mori", :head, db => post_with_reminder(edit db, posted_at + 168h + off))
+
+  tx = saved_state.fake_tx("sato", posted_at, Role.member.rank())
+  (held, timed) = (Reminder { due_at: none }, Reminder { due_at: posted_at + 168h })
+  mistimed = Reminder { due_at: posted_at + 168h + off }
+  expect changes.is_timed_fairly("sato", held, timed, tx)
+  expect not changes.is_timed_fairly("ito", held, timed, tx)
+  for (was, now) in [(held, mistimed), (mistimed, timed), (timed, held)] {
+    expect not changes.is_timed_fairly("sato", was, now, tx)
+  }
+}

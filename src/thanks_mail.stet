@@ -48,15 +48,20 @@ pub fn send_queued() {
 // If this fails, it's called again later. By then the commendation may have been withdrawn, or the
 // person may have left.
 fn send(mailer: Mailer, site_url: Href, thanked: Thanked) {
-  // Whatever is in the queue, nothing goes to someone who hasn't accepted, or who has left.
+  text = letter(site_url, thanked.commendation_id, thanked.person_id) else return
+  send_to(mailer, thanked.person_id, "感謝のポイントが届きました / You've been thanked", text)
+}
+
+// Reminders go this way too. Mails that have the same `key` count as copies, unless it's empty.
+pub fn send_to(mailer: Mailer, person_id: Str, subject: Str, text: Str, key: Str = "") {
+  // Whatever is in a queue, nothing goes to someone who hasn't accepted, or who has left.
   claim before mail.try_send(_, _) {
-    last members.Members.get(_, thanked.person_id) returned some(account)
+    last members.Members.get(_, person_id) returned some(account)
       and not account.invited
       and not account.disabled
   }
 
-  text = letter(site_url, thanked.commendation_id, thanked.person_id) else return
-  member = database.members().get(thanked.person_id) else return
+  member = database.members().get(person_id) else return
   if member.disabled or member.invited { return }
 
   address = smtp.Address.parse_international(member.name)
@@ -64,11 +69,11 @@ fn send(mailer: Mailer, site_url: Href, thanked: Thanked) {
   message = smtp.Mail {
     sender: smtp.Mailbox { name: "Pass the Thanks Along", address: mailer.sender },
     to: [smtp.Mailbox { name: "", address }],
-    subject: "感謝のポイントが届きました / You've been thanked",
+    subject,
     text,
   }
 
-  with mail.Transport = mailer.relay { jobs.require_sent(mail.try_send("", message)) }
+  with mail.Transport = mailer.relay { jobs.require_sent(mail.try_send(key, message)) }
 }
 
 // The server doesn't know which language the reader prefers, so this has both.

@@ -45,7 +45,7 @@ test "mail waits out an outage, and isn't sent for what's been withdrawn" with s
 }
 
 // Returns their id, and the code with which they can accept.
-fn invite(name: Str) -> (Text, Text) {
+pub fn invite(name: Str) -> (Text, Text) {
   (admin, since) = (signed_in("admin"), checkpoint())
   admin.send(Server.people.invite(Profile { name }, "{name}@example.com", :member))
   (id_of(admin, name), mailed_code(name, since))
