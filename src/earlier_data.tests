@@ -20,7 +20,7 @@ const second_file: [u8] = embed "earlier_data/state.1"
 const end_file: [u8] = embed "earlier_data/state.end"
 
 // A test hashes passwords in its own way, so the saved ones don't work.
-fn with_new_password(name: Str) -> TestClient {
+pub fn with_new_password(name: Str) -> TestClient {
   since = checkpoint()
   anonymous().send(Server.reset.send_link("{name}@example.com"))
   anonymous().send(Server.reset.set_password(mailed_code(name, since), "a-password"))

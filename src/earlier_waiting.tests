@@ -1,0 +1,60 @@
+// Scenes that start on earlier_data/waiting/, which is a DATA folder that the build at 159e7d1
+// wrote, before there were reminders. In it Mori, a head, has posted "Steel order" to Sato, and
+// then "A clean audit" to Ono, who is only invited. Nothing has been passed on, to Ito, Abe or
+// anyone.
+import server/scenarios { anonymous, checkpoint, wait }
+import ./account { mailed_code, signed_in }
+import ./earlier_data { with_new_password }
+import ./main { play_on }
+import ./passes { holdings, Pass }
+import ./people { id_of }
+import ./reminders { reminders_to }
+import ./reset
+import ./thanks_mail { mails_to }
+import ./waiting { posted_by, received_by }
+
+with scenarios
+
+const first_file: [u8] = embed "earlier_data/waiting/state.0"
+const second_file: [u8] = embed "earlier_data/waiting/state.1"
+const end_file: [u8] = embed "earlier_data/waiting/state.end"
+
+fn play_on_waiting_data(scene: fn()) {
+  play_on(
+    [("data/state.0", first_file), ("data/state.1", second_file), ("data/state.end", end_file)],
+    scene,
+  )
+}
+
+test "an earlier build's commendations are listed, and never cause a reminder" {
+  play_on_waiting_data(() => {
+    since = checkpoint()
+    (mori, sato) = (with_new_password("mori"), with_new_password("sato"))
+    expect posted_by(mori) == ["Steel order", "A clean audit"]
+      and received_by(sato) == ["Steel order"]
+
+    mori.send(Server.people.invite_again(id_of(mori, "ono")))
+    anonymous().send(Server.reset.set_password(mailed_code("ono", since), "a-password"))
+    wait(24h * 30)
+    expect mails_to("ono", since).count(mail => mail.contains("mori gave you 100 points.")) == 1
+    expect reminders_to("sato", since) == [] and reminders_to("ono", since) == []
+    expect posted_by(signed_in("mori")) == ["Steel order", "A clean audit"]
+  })
+}
+
+test "an earlier build's commendation can be kept, or passed to several helpers" {
+  play_on_waiting_data(() => {
+    (mori, sato) = (with_new_password("mori"), with_new_password("sato"))
+    id = copy sato.send(Server.waiting.lists(1, 1)).received.entries[0].id
+    if each(true, false) {
+      sato.send(Server.waiting.keep_all(id))
+      expect holdings(sato, id) == ["sato 100"]
+    } else {
+      passes = ["ito", "abe"].map(name => Pass { person_id: id_of(mori, name), points: 15 })
+      sato.send(Server.passes.pass_on(id, passes, "Thank you both."))
+      expect holdings(sato, id) == ["sato 70", "ito 15", "abe 15"]
+    }
+
+    expect posted_by(mori) == ["A clean audit"] and received_by(sato) == []
+  })
+}
