@@ -1,16 +1,18 @@
 // The real server is compared with a plain model of NOTES.md, which uses none of its code.
 import calls { Edit, ExportCall }
-import server/scenarios { TestClient, kill, start }
+import server/scenarios { Checkpoint, TestClient, checkpoint, kill, start, wait }
 import ./account { signed_in }
 import ./commendations { Wording }
 import ./diagram { Points }
 import ./directory { Profile }
 import ./fiscal { Period }
 import ./main { play }
-import ./passes { pass_to }
+import ./passes { Pass, pass_to }
 import ./people { Address, id_of, invited }
 import ./reading
+import ./reminders { reminders_to }
 import ./totals
+import ./waiting
 
 // Mori is a head. Abe and Ono are only invited, so they can be thanked but can't act.
 pub type Who = mori | sato | ito | abe | ono
@@ -24,11 +26,14 @@ pub table Amount | points: Points {
   everything     | 100
 }
 
-// A pass, a withdrawal or a new title is of the latest commendation. The admin takes the last two
-// steps, and Mori takes the others that are about a clerk.
+// Passing, keeping, withdrawing or retitling is of the latest commendation. The admin takes the
+// last two steps, and Mori takes the others that are about a clerk.
 pub type Step =
   | commend(head: Actor, to: Who)
   | pass(from: Actor, to: Who, amount: Amount)
+  | pass_to_two(from: Actor, first: Who, second: Who, each_gets: Amount)
+  | keep_all(Actor)
+  | wait_four_days
   | withdraw(Actor)
   | retitle(Actor)
   | set_left(Clerk, Bool)
@@ -49,6 +54,15 @@ pub data Model {
 
   // For each commendation that has been retitled, by its position, whether that followed a pass.
   retitled: Map<Int, Bool> = Map(),
+
+  // These go by a commendation's position too.
+  kept: Set<Int> = Set(),
+  days_old: List<Int> = [],
+  reminders: [Int; 5] = [0; 5],
+}
+
+fn Model.is_waiting(self, at: Int) -> Bool {
+  @commendations[at].size == 1 and not @kept.has(at) and @is_here(@commendations[at][0].to)
 }
 
 fn Model.is_here(self, who: Who) -> Bool { not @has_left[Int(who)] and not @is_deleted[Int(who)] }
@@ -71,6 +85,7 @@ pub fn Model.apply(edit self, step: Step) -> Bool {
     :commend(from, to) => {
       if from != :mori or to == from or not @is_here(to) { return false }
       @commendations.push([Gift { from, to, points: 100 }])
+      @days_old.push(0)
     }
     :pass(from, to, amount) => {
       if not @is_here(to) { return false }
@@ -79,7 +94,30 @@ pub fn Model.apply(edit self, step: Step) -> Bool {
       if gifts.any(it => it.from == to or it.to == to) { return false }
       gifts.push(Gift { from, to, points: amount.points })
     }
+    :pass_to_two(from, first, second, amount) => {
+      var trial = copy self
+      if not (trial.apply(:pass(from, first, amount))
+          and trial.apply(:pass(from, second, amount))) {
+        return false
+      }
+
+      self = trial
+    }
+    :keep_all(who) => {
+      at = @commendations.size - 1
+      if not @is_waiting(at) or @commendations[at][0].to != who { return false }
+      @kept.add(at)
+    }
+    :wait_four_days => {
+      for at in 0..@commendations.size {
+        @days_old[at] += 4
+        if @days_old[at] == 8 and @is_waiting(at) and Clerk.of(@commendations[at][0].to) is none {
+          @reminders[Int(@commendations[at][0].to)] += 1
+        }
+      }
+    }
     :withdraw(who) => {
+      if @days_old[@commendations.size - 1] > 7 { return false }
       edit gifts = @commendations[@commendations.size - 1]
       if gifts.size != 1 or gifts[0].from != who { return false }
       gifts.clear()
@@ -121,6 +159,7 @@ pub data Company {
   admin: TestClient,
   actors: List<TestClient>,
   ids: List<Text>,
+  founded: Checkpoint,
   latest_id: Text = "",
 }
 
@@ -131,6 +170,7 @@ pub fn found_company() -> (Company, Model) {
     admin: signed_in("admin"),
     actors: joiners.map(it => it.0),
     ids: joiners.map(it => it.1),
+    founded: checkpoint(),
   }
 
   for name in ["abe", "ono"] {
@@ -154,6 +194,15 @@ pub fn Company.send(self, step: Step) -> Bool {
     :pass(from, to, amount) => {
       passing = pass_to(@latest_id, @ids[Int(to)], amount.points, "Thanks.")
       @actors[Int(from)].post_call(passing)
+    }
+    :pass_to_two(from, first, second, amount) => {
+      passes = [first, second].map(to => Pass { person_id: @ids[Int(to)], points: amount.points })
+      @actors[Int(from)].post_call(Server.passes.pass_on(@latest_id, passes, "Thanks."))
+    }
+    :keep_all(who) => @actors[Int(who)].post_call(Server.waiting.keep_all(@latest_id))
+    :wait_four_days => {
+      wait(24h * 4)
+      return true
     }
     :withdraw(who) => @actors[Int(who)].post_call(Server.commendations.withdraw(@latest_id))
     :retitle(who) => {
@@ -186,6 +235,10 @@ fn Company.renaming(self, who: Who) -> ExportCall<Profile> {
 pub fn Company.take_step(edit self, edit model: Model, step: Step) {
   is_accepted = @send(step)
   expect is_accepted == model.apply(step)
+  if step is :wait_four_days {  // Their sessions would end otherwise.
+    (@admin, @actors) = (signed_in("admin"), ["mori", "sato", "ito"].map(name => signed_in(name)))
+  }
+
   if is_accepted and step is :commend(_, _) {
     @latest_id = copy @actors[0].send(Server.reading.feed("", none)).commendations[0].id
   }
@@ -216,6 +269,7 @@ pub fn Company.expect_to_match(self, model: Model) {
       == gifts.map(it => "{it.from.name} {it.to.name} {it.points} {held(gifts, it.to)}").sorted()
   }
 
+  @expect_follow_ups_to_match(model)
   rows = reader.send(Server.totals.over(Period {})).standings
   listed = reader.send(Server.directory.list())
   accounts = @admin.send(Server.people.list())
@@ -236,6 +290,25 @@ pub fn Company.expect_to_match(self, model: Model) {
     expect row.is_only_through_others == direct.is_empty()
     expect row.person.has_left == model.has_left[Int(who)]
     expect reader.send(Server.totals.record_of(id)).standing == row
+  }
+}
+
+fn Company.expect_follow_ups_to_match(self, model: Model) {
+  var recipients = List<Who>()
+  for at, gifts in model.commendations {
+    if model.is_waiting(at) { recipients.push(gifts[0].to) }
+  }
+
+  for at, actor in @actors {
+    lists = actor.send(Server.waiting.lists(1, 1))
+    posted = if Who.all[at] is :mori { copy recipients } else { [] }
+    expect lists.received.total == recipients.count(who => who == Who.all[at])
+    expect lists.posted.total == posted.size
+    expect lists.posted.entries.map(it => @who(it.recipient.id)) == posted[..min(5, posted.size)]
+  }
+
+  for who in Who.all {
+    expect reminders_to(who.name, @founded).size == model.reminders[Int(who)]
   }
 }
 

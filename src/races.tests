@@ -92,6 +92,19 @@ test "a pass races with its helper's leaving, and with the deletion of their inv
   expect race([:pass(:sato, :abe, :one), :set_left(:abe, true), :uninvite(:abe)]) == 3
 }
 
+test "a pair of passes races with another pair, and with a helper's leaving" {
+  set_time_limit(5m)
+  expect race([
+    :pass_to_two(:sato, :ito, :abe, :one), :pass_to_two(:sato, :ono, :abe, :one),
+    :set_left(:ono, true),
+  ]) == 2
+}
+
+test "keeping it all races with a pair of passes, and with a withdrawal" {
+  set_time_limit(5m)
+  expect race([:keep_all(:sato), :pass_to_two(:sato, :ito, :abe, :forty), :withdraw(:mori)]) == 4
+}
+
 test "two people race for one name" {
   set_time_limit(5m)
   expect race([:rename_to_ken(:abe), :rename_to_ken(:ono)]) == 2

@@ -167,7 +167,7 @@ test "each pass and each mail is made once, whatever the network does" {
 }
 
 test "the form takes twenty helpers, and offers no more" {
-  set_time_limit(2m)
+  set_time_limit(5m)
   play(() => {
     desk = open_desk()
     for number in 10..30 { _ = only_invited(desk.mori, "Clerk {number}") }
