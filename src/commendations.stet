@@ -38,6 +38,12 @@ export mutation post(
       and db.commendations.differs_only_at((old db).commendations, result)
   }
 
+  // Its recipient gets a reminder, whose hours don't start while they're only invited.
+  claim if succeeds {
+    db.reminders.row((person_id, result)) is some(reminder)
+      and (reminder.due_at is none) == ((old tx).members.get(person_id)?.invited == true)
+  }
+
   blank_text.check_title(title)
   blank_text.check_note(note)
   _ = access.person(db, tx.user_id)  // The head will be in the diagram too.
@@ -48,8 +54,8 @@ export mutation post(
 
   id = tx.new_id()
   db.commendations.insert(id, Commendation { title, diagram })
-  thanks_mail.queue(edit db, edit tx, id, person_id)
   reminders.schedule(edit db, tx, person_id, id)
+  thanks_mail.queue(edit db, edit tx, id, person_id)
   id
 }
 

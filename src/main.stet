@@ -15,6 +15,8 @@ import server/password_reset
 import server/saved_state
 import ./invite_domains
 import ./people
+import ./reminders
+import ./reset
 import ./routes
 import ./state { database }
 
@@ -23,6 +25,9 @@ claim never uses password_reset.invite except [people.send_invitation]
 
 // Nothing else changes an address.
 claim never uses members.set_name except [people.AddressCorrection.save]
+
+// Only choosing a password starts the hours for someone who was invited.
+claim never uses reminders.start_held except [reset.set_password]
 
 fn main() {
   system.private_file_modes()  // so that this machine's other users can't read what it saves

@@ -50,9 +50,17 @@ fn with_passes(
   shared_note: Words,
   now: Moment,
 ) -> Diagram {
+  claim succeeds == are_allowed(db, earlier, giver_id, passes, shared_note)
+  claim if succeeds {
+    are_added(earlier, result, giver_id, passes, shared_note, now)
+  }
+
   giver = access.own_share(earlier, giver_id)
   var later = copy earlier
   for at, pass in passes {
+    invariant are_allowed(db, earlier, giver_id, passes[..at], shared_note)
+    invariant are_added(earlier, later, giver_id, passes[..at], shared_note, now)
+
     field: Text = "passes[{at}].person_id"
     helper = db.people.get(pass.person_id)
       else fail calls.invalid("That person isn't in the directory.", field: field)

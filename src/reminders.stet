@@ -15,7 +15,7 @@ ReminderMails is jobs.Queue { name = "reminder_mails" }
 pub fn schedule(edit db: State, tx: Tx, recipient_id: Str, commendation_id: Str) {
   is_invited = tx.members.get(recipient_id)?.invited == true
   due_at = if is_invited { none } else { some(tx.now + delay) }
-  db.reminders.put((recipient_id, commendation_id), Reminder { due_at })
+  db.reminders.insert((recipient_id, commendation_id), Reminder { due_at })
 }
 
 // Call this in the change in which someone accepts their invitation. Resetting a password is the

@@ -43,6 +43,8 @@ const most_behind_the_scenes = 5
 
 // Of those who were only ever reached through others, these kept most.
 export query behind_the_scenes(_user: User, db: State) -> List<Standing> {
+  claim succeeds and result.size <= 5 and every row in result { row.is_only_through_others }
+
   var standings = standings_in(db, all_diagrams(db))
   standings.retain(standing => standing.is_only_through_others)
   standings.truncate(most_behind_the_scenes)
