@@ -49,4 +49,6 @@ tr:has(.only-through-others) { --row-background: var(--gold-wash) }
 .sign-in-again::backdrop { background: var(--background) }
 fieldset[name=code] { display: contents }
 input[role=combobox] { width: 100% }
-dialog.confirm p { white-space: pre-line }
+
+/* A long list of helpers scrolls, so that the question and its buttons stay on a phone's screen. */
+dialog.confirm p { white-space: pre-line; max-height: 60dvh; overflow-y: auto }

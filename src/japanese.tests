@@ -2,6 +2,7 @@
 import test_tabs { css, open_blank_tab, role }
 import server/scenarios { anonymous, checkpoint, wait }
 import ./account { mailed_code, signed_in }
+import ./commendations { commend }
 import ./directory { Profile }
 import ./main { play }
 import ./office { open_office }
@@ -41,6 +42,34 @@ test "points can be typed in full-width digits, and a refusal is in Japanese" {
     expect tab.is_visible("手元のポイントが30しかないため、贈れませんでした。")
     tab.visit("/commendations/gone")
     expect tab.is_visible("この表彰は見つかりません。取り下げられた可能性があります。")
+  })
+}
+
+test "waiting, keeping and thanking several helpers are in Japanese" {
+  play(() => {
+    office = open_office()
+    id = commend(office.mori, office.sato)
+    tab = office.sato.open_tab("/")
+    tab.click("日本語")
+    expect tab.texts(css(".waiting h2")) == ["あなたへの未対応の表彰 1"]
+    tab.click(css(".waiting li a"))
+    tab.click("100ポイントすべて残す")
+    tab.click("手元に残す")
+    for name in ["ito", "abe"] {
+      tab.type("贈る相手", name)
+      tab.click(role(:option))
+    }
+
+    tab.type("分けるポイント", "２５")
+    tab.click("均等に分ける")
+    tab.type("してくれたこと", "ありがとうございました。")
+    tab.click("感謝をつなぐ")
+    expect tab.is_visible("2人に合計24ポイントを贈りますか？")
+
+    office.sato.send(pass(id, office.abe, 1))
+    wait(1s)
+    tab.click("贈る")
+    expect tab.is_visible("Naoko Abeさんは、すでにこの表彰の図に含まれています。")
   })
 }
 

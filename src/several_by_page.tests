@@ -4,9 +4,10 @@ import server/scenarios { checkpoint, wait }
 import ./main { play }
 import ./passes { holdings }
 import ./passing_by_page { send }
-import ./people { only_invited }
+import ./people { invited, only_invited }
 import ./several_helpers { Desk, open_desk }
 import ./thanks_mail { mails_to }
+import ./commendations
 
 with scenarios, test_tabs
 
@@ -175,13 +176,40 @@ test "the form takes twenty helpers, and offers no more" {
     for number in 10..30 {
       tab.type("Helpers", "Clerk {number}")
       tab.click(role(:option))
-      tab.type("Points for Clerk {number}", "5")
     }
 
     tab.type("Helpers", "ito")
     expect tab.count(role(:option)) == 0 and tab.is_visible("Choose from 1 to 20 helpers.")
+    split(tab, "100")
     tab.type("What they did", "Thank you all.")
     send(tab)
     expect tab.texts(css(".holder .held")) == ["0"] + List<Text>.filled(20, "5")
+  })
+}
+
+test "the waiting lists, the form and its question fit a phone, even with long words" {
+  set_time_limit(2m)
+  play(() => {
+    (desk, long) = (open_desk(), "W".repeat(60))
+    (_, long_id) = invited("w".repeat(40), department: long)
+    for _ in 0..6 {
+      _ = desk.mori.send(Server.commendations.post(long_id, long, "Well done."))
+    }
+
+    (heads_tab, tab) = (desk.mori.open_tab("/"), open_form(desk))
+    heads_tab.resize(360, 640)
+    expect not heads_tab.overflows_horizontally(css("html"))
+    expect heads_tab.bounding_box(css(".waiting")).height < 450.0
+
+    tab.resize(360, 640)
+    list(tab, [("ito", "1")])
+    tab.type("Helpers", "www")
+    tab.click(role(:option))
+    split(tab, "10")
+    tab.type("What they did", long)
+    expect not tab.overflows_horizontally(css("html"))
+      and not tab.overflows_horizontally(css("form"))
+    tab.click("Pass the thanks along")
+    expect not tab.overflows_horizontally(css("dialog p"))
   })
 }

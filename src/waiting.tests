@@ -85,8 +85,12 @@ fn listed(tab: BrowserTab, list: Str) -> List<Text> {
 
 test "the first screen lists what's waiting for you, and what you posted that's waiting" {
   play(() => {
-    ((mori, _), (sato, _), (ito, _), (oda, _)) =
-      (invited("mori", :head), invited("sato"), invited("ito"), invited("oda", :head))
+    ((mori, _), (sato, _), (ito, _), (oda, _)) = (
+      invited("mori", :head),
+      invited("sato", department: "Steel"),
+      invited("ito"),
+      invited("oda", :head),
+    )
     ids = [
       commend(mori, sato, "A"),
       commend(mori, sato, "B"),
@@ -98,7 +102,7 @@ test "the first screen lists what's waiting for you, and what you posted that's 
     (satos, moris) = (sato.open_tab("/"), mori.open_tab("/"))
     expect satos.texts(css(".waiting li a")) == ["A", "B", "C", "D"]
     expect listed(moris, "Posted by you, and waiting")
-      == ["A", "B", "C", "D"].map(title => "{title} sato Mar 1, 2027")
+      == ["A", "B", "C", "D"].map(title => "{title} sato · Steel Mar 1, 2027")
     expect listed(moris, "Waiting for you") == ["E Mar 2, 2027"]
     expect posted_by(signed_in("admin")) == ["E"] and satos.count(css(".waiting")) == 1
 
@@ -107,7 +111,7 @@ test "the first screen lists what's waiting for you, and what you posted that's 
     mori.send(Server.commendations.withdraw(ids[3]))
     wait(2s)
     expect listed(satos, "Waiting for you") == ["A Mar 1, 2027"]
-    expect listed(moris, "Posted by you, and waiting") == ["A sato Mar 1, 2027"]
+    expect listed(moris, "Posted by you, and waiting") == ["A sato · Steel Mar 1, 2027"]
     for other in [copy oda, copy ito] { expect other.open_tab("/").count(css(".waiting")) == 0 }
 
     satos.click(css(".waiting li a"))

@@ -1,4 +1,5 @@
 .parts { display: grid; grid-template-columns: minmax(0, 1fr); gap: 1.25rem; align-items: start }
+aside { grid-template-columns: minmax(0, 1fr) }
 
 @media screen and (min-width: 64rem) {
   .parts { grid-template-columns: minmax(0, 1fr) 20rem; grid-template-rows: auto auto 1fr }

@@ -1,4 +1,4 @@
-form { border-color: var(--gold) }
+form { grid-template-columns: minmax(0, 1fr); border-color: var(--gold); overflow-wrap: anywhere }
 .helper { display: grid; gap: 0.35rem; min-width: 0; margin: 0; padding: 0; border: 0 }
 .helper .link { justify-self: start; font-size: 0.85rem }
 .points { display: grid; grid-template-columns: minmax(0, 1fr) 5.5rem; gap: 0.35rem 0.75rem; align-items: center }

@@ -9,7 +9,8 @@ import ../../src/passes { Pass, Words }
 import ../../src/reading { Commendation }
 import ./even_split { EvenSplit }
 import ./pass_plan { Helper, is_in, Plan }
-import ./person_picker { label_of, PeoplePicker }
+import ./person { label_of }
+import ./person_picker { PeoplePicker }
 import ./words { points_text }
 
 table Say                                        | text: Literal? {

@@ -16,3 +16,8 @@ pub view OnlyThroughOthers() {
     {translate("Only through others")}
   </span>
 }
+
+// The server doesn't let two people have both the same name and the same department.
+pub fn label_of(person: Colleague) -> Text {
+  if person.department.is_empty() { person.name } else { "{person.name} · {person.department}" }
+}

@@ -5,6 +5,7 @@ import text_search
 import unicode
 import widgets/combobox { MultiSelect, Option, SearchableSelect }
 import ../../src/directory { Colleague }
+import ./person { label_of }
 
 const most_options = 50
 
@@ -78,8 +79,3 @@ fn options_for(people: [Colleague], typed: Str) -> List<Option> {
 
 // A Japanese name is written with a wide space, a narrow one or none.
 fn without_spaces(text: Str) -> Text { unicode.nfkc(text).replace(" ", "") }
-
-// The server doesn't let two people have both the same name and the same department.
-pub fn label_of(person: Colleague) -> Text {
-  if person.department.is_empty() { person.name } else { "{person.name} · {person.department}" }
-}

@@ -2,6 +2,7 @@
 import locale
 import extra/data_table/pagination { Pagination }
 import ../../src/waiting { Page }
+import ./person { label_of }
 import ./words { japan_date }
 
 pub view WaitingList(
@@ -20,12 +21,14 @@ pub view WaitingList(
     <ol class="list">
       for entry in page.entries {
         <li>
-          <a href="/commendations/{entry.id}">{entry.title}</a>
-          " "
-          if names_recipients {
-            <small class="recipient">{entry.recipient.name}</small> " "
-          }
-          <small>{japan_date(entry.posted_at)}</small>
+          <div>
+            <a href="/commendations/{entry.id}">{entry.title}</a>
+            " "
+            <small>
+              if names_recipients { <span class="recipient">{label_of(entry.recipient)}</span> " " }
+              <span>{japan_date(entry.posted_at)}</span>
+            </small>
+          </div>
         </li>
       }
     </ol>
