@@ -52,7 +52,7 @@ The ticket on getting thanks past the salesperson leaves this open. It says what
 - A leaver's name is free for someone else. If it's taken, one of the two has to be renamed before the leaver is let back in.
 - An admin whom the settings add is called Admin, or Admin 2 and so on if that's taken.
 - Every pass has a note. A helper whose own note is blank gets the shared one, and if that's blank too, all the passes are refused. Afterwards each pass has its own mail, and is reworded by itself.
-- A refusal of passes names the first helper at fault, or says what the giver now holds. The form keeps what was typed.
+- A refusal of passes names the first helper at fault, or says what the giver now holds. One whose invitation has just been deleted has no name left, so that refusal is shown at their row. The form keeps what was typed.
 - "Split evenly" is offered for two or more helpers. It gives each the same whole number, and the remainder stays with the giver. It fills in nothing if the amount is more than they hold, or less than one each.
 - The diagram previews each helper who has a figure, so long as the giver holds that many in all.
 - After "Keep all 100", the recipient can still pass points on, and the head can still withdraw as before.

@@ -1,6 +1,6 @@
 # Pass the Thanks Along (感謝のバトン)
 
-At a trading house, praise reaches the salesperson and misses the clerks who prepared the papers. Here a department head posts a commendation worth 100 points. Its recipient can pass some to their helpers with a note, and they can pass some further. Everyone sees each commendation as a branching diagram. The totals show what people kept, and highlight those whom thanks reached only through others.
+At a trading house, praise reaches the salesperson and misses the clerks who prepared the papers. Here a department head posts a commendation worth 100 points. Its recipient can pass some to up to 20 helpers at a time, with a note, and they can pass some further. Until the recipient passes some on or chooses to keep them all, it's listed as waiting, and after a week they get one reminder. Everyone sees each commendation as a branching diagram. The totals show what people kept, and highlight those whom thanks reached only through others.
 
 The page is in English and Japanese, and follows other people's changes as they happen. NOTES.md has the rules, who may do what, and any open questions.
 
@@ -19,6 +19,8 @@ Open http://127.0.0.1:8081, sign in, and invite department heads and colleagues 
 - Letters that only look alike count as different, such as a Cyrillic а and a Latin a, or カ and 力. So two entries can look the same in the list of helpers.
 - Admins are trusted with names, and with the addresses of people who haven't accepted. An admin could swap two names, or move an invitation to an address of their own and accept it, points and all. Heads are trusted with departments.
 - An invitation outlasts its sender, and works for whoever gets it. So when a head leaves, look through the People screen for their invitations. Correct a mistyped address promptly, since that can't be done once someone has accepted.
+- The app tells no other head or admin about "Keep all 100", but whoever runs the server could find out. The choice is in its data, and its log says who made one and when, though not of which commendation.
+- A reminder is tried for three days if the mail relay is down, as a mail of thanks is. If the server dies just as the relay takes one, it can be sent twice. Both copies have the same key, by which many mailboxes hide the second.
 
 ## What's proved
 For every diagram (src/diagram.stet):
@@ -34,6 +36,8 @@ For every change that the server can save (src/state.stet and src/changes.stet):
 - A change to a commendation's title or note after its first pass marks it as reworded, by the server's clock. Nothing else sets, moves or clears that mark.
 - Only its head withdraws a commendation, within a week and before any pass.
 - Someone who is no longer a head or an admin can't withdraw a commendation, or reword its title or its note.
+- Only its recipient chooses to keep a commendation, and only while it's waiting. That change moves no points, and nothing undoes it.
+- A reminder is added only as its commendation is posted, so an earlier build's commendations never get one. Its time is set once, to 168 hours after that change or after a later one of its recipient's own.
 - Points go only to people who are in the directory and aren't marked as having left.
 - A colleague changes or removes no directory entry, not even their own, and adds none for anyone else. An invitation changes no entry that's already there.
 - Only an admin changes the name of someone who is in a diagram, even as its head.
@@ -42,8 +46,19 @@ For every change that the server can save (src/state.stet and src/changes.stet):
 - Everyone in every diagram is in the directory, and that includes its head. A new build also checks this of the saved rows, and won't start if it's false.
 
 For the two calls that give points, once the server has let a well-formed request through (src/commendations.stet and src/passes.stet):
-- A head can commend anyone else who hasn't left, and a holder can pass any points that they hold to anyone who hasn't left and isn't in the diagram, so long as their words aren't blank.
-- The person, the points and the words that are saved are the ones that were sent, and no other commendation changes.
+- A head can commend anyone else who hasn't left, so long as the words aren't blank.
+- A list of passes goes through just when the giver holds their sum, and each helper is listed once, hasn't left, isn't in the diagram and has a note, their own or else the shared one. Otherwise none of them is made. Whom the refusal names is only tested.
+- The people, the points and the words that are saved are the ones that were sent, in that order, and no other commendation changes. That the page sends what it asked about is only tested.
+
+For "Split evenly" (site/src/even_split.stet):
+- It gives a share just when the amount is held and is at least one each, and that's the largest whole share that the amount covers. Reading the amount and filling in the fields are only tested.
+
+For what's waiting (src/waiting.stet, src/reminders.stet and src/commendations.stet):
+- The recipient of a waiting commendation can always keep it, and that changes no other row of the app's.
+- Everything in someone's two lists is waiting, and is one that they received or posted. That the lists leave nothing out, their order, and that only a head or an admin has the second are only tested.
+- Asked whether "Keep all 100" is on offer or was chosen, the server gives everyone but the recipient the same answer. That no other reply gives the choice away is only tested.
+- Every new commendation gets a reminder for its recipient, which has no time while they're only invited. Only choosing a password gives it one then.
+- A reminder's mail is queued only once its time has come, and if its commendation is then waiting. It's sent only if that's still waiting when it's read just before, and only to its recipient's account. That it does go, once and within the hour, is only tested.
 
 For the totals of any set of diagrams (src/tally.stet):
 - Each person's total is what they hold in those diagrams, and together they come to 100 for each.
@@ -61,19 +76,19 @@ For invitations (src/people.stet and src/main.stet):
 - Inviting, sending an invitation again and correcting an address each send a link only to an address that has passed the check against INVITE_DOMAINS. Which addresses pass it is only tested.
 
 For mail (src/thanks_mail.stet):
-- A mail of thanks is sent only if that person's account, read just before, has accepted its invitation and isn't shut out. That it does arrive, and at their address, is only tested.
+- A mail of thanks or a reminder is sent only if that person's account, read just before, has accepted its invitation and isn't shut out. That it does arrive, and at their address, is only tested.
 
 The proofs take Stet's store and accounts at their word. The rules about changes are also checked at run time, on every save, and no change may skip their proofs. One rule is checked on every save but isn't proved: a name or a department is never given a direction mark, which could turn it round to look like another. One that an earlier build saved stays in a name until that's retyped, and in a department until its entry is corrected.
 
 ## What's only tested
-- That a pass is saved once through two screens, races, lost replies, crashes and restarts.
+- That passes are saved once through two screens, races, lost replies, crashes and restarts.
 - That rewording, withdrawing and changes to the directory go through when they should. src/model.tests compares the server with a plain model on generated steps, and src/races.tests starts competing calls in every order.
-- Which dates are in a period, the order of the Totals, and a colleague's own screen.
-- Signing in, roles, and that visitors see no data and colleagues see no email addresses. src/access.tests checks that neither gets a different reply, or refusal, when what they mustn't see changes. Everyone who is signed in may see every person and commendation, so no table is private.
+- Which dates are in a period, the order of the Totals, which five people are "Behind the scenes", and a colleague's own screen.
+- Signing in, roles, and that visitors see no data and colleagues see no email addresses. src/access.tests checks that neither gets a different reply, or refusal, when what they mustn't see changes. It checks the same of "Keep all 100", for a colleague, another head and an admin. Apart from that choice, everyone who is signed in may see every person and commendation, so no table is private.
 - That marking someone as having left also shuts them out, and that correcting an entry doesn't change whether they've left.
 - That sending an invitation again changes no name or role, and doesn't bring back one that was deleted.
 - That a corrected address is refused just when an invitation's would be, keeps its role, ends the old links and gets a new one. If the old link is used at the same moment, exactly one of the two goes through.
-- That the previous build's data opens, and that its blank text blocks nothing. src/earlier_data/ is a small sample.
+- That earlier builds' data opens, that its blank text blocks nothing, and that its waiting commendations are listed. src/earlier_data/ has two small samples.
 - That mail for someone who is only invited waits until they accept, and is then sent.
 - The mail's words, the search, the spreadsheet, and everything that the page draws, including "Reworded".
 
@@ -82,7 +97,7 @@ The page has been tried only in Chromium, with no Japanese font, so nobody has s
 ## The code
 Start with src/diagram.stet, then src/state.stet for what's saved and src/access.stet for who may do what. The other files in src/ export what the screens in site/src/ call. src/office.tests sets up the small company that many of the scenes use.
 
-The page uses Stet's look, data tables, zoomable, combobox, dialogs, menus, toasts, avatars and icons. It leaves out three parts that might have fitted:
+The page uses Stet's look, data tables and their pagination, zoomable, combobox and its MultiSelect, dialogs, menus, toasts, avatars and icons. It leaves out three parts that might have fitted:
 - extra/tree_view draws rows that fold, and can't show how many points went along a branch. So the diagram is an SVG of its own.
 - widgets/relative_time says "3 months ago", where a commendation should bear its date.
 - widgets/tooltips would have served only two titles, which the browser shows by itself.
@@ -93,7 +108,7 @@ Stet's pages are experimental.
 For a hosting service, run `stet release --verify --target x86_64-linux-gnu` and then `stet deploy docker`, which adds a Dockerfile and out/backup. Ship everything in out/, and give it these settings. `stet doc DEPLOY BACKUPS` has the rest.
 - HOST=0.0.0.0 serves other machines, and PORT is 8080 by default. HOSTS lists the names that people call it by, separated by commas, such as notes.example.com or a router's nas.lan or nas.fritz.box. The server refuses any other, apart from an address or a local name such as localhost.
 - STET_BEHIND_PROXY=https says that a proxy in front of it handles TLS. With no proxy, as on a local network, set it to `none`. Passwords and cookies then travel unencrypted.
-- DATA is the folder that it saves in, which has to be on a disk that lasts. After the first start, set DATA_THERE=1, so that it won't start empty if that disk is missing. Once a commendation has been marked as reworded, a build from before that mark won't start on it. Back it up with `out/backup --from FOLDER --to NEW_FOLDER`, and never with cp.
+- DATA is the folder that it saves in, which has to be on a disk that lasts. After the first start, set DATA_THERE=1, so that it won't start empty if that disk is missing. Once a commendation has been marked as reworded, kept or given a reminder, a build from before that feature may refuse to start on it. Back it up with `out/backup --from FOLDER --to NEW_FOLDER`, and never with cp.
 - ADMIN_EMAIL and ADMIN_PASSWORD add an admin. Use an address that's yours, since its mail can reset the password. If no admin can sign in, a new address adds another.
 - INVITE_DOMAINS lists the mail domains that people may be invited at, separated by commas, such as `example.co.jp, example.com`. **We recommend setting it,** since commendations name customers, and a head who is leaving could otherwise invite their own private address. A domain has to match exactly, in any case, so list each subdomain too. It applies to inviting, sending an invitation again and correcting an address, and not to ADMIN_EMAIL, accounts that have accepted or links already sent. If it's unset or empty, any domain will do.
 - SMTP is the mail relay's HOST:PORT, and SMTP_LOGIN is user:password@HOST if it needs a login. MAIL_FROM is the sender's address, and SITE_URL is where a mail's links lead.
