@@ -25,7 +25,9 @@ pub view WaitingList(
             <a href="/commendations/{entry.id}">{entry.title}</a>
             " "
             <small>
-              if names_recipients { <span class="recipient">{label_of(entry.recipient)}</span> " " }
+              if names_recipients {
+                <span class="recipient">{label_of(entry.recipient)}</span> " "
+              }
               <span>{japan_date(entry.posted_at)}</span>
             </small>
           </div>
