@@ -1,9 +1,7 @@
 # Notes
 
 ## Open questions
-The ticket on getting thanks past the salesperson leaves this open. It says what the app does until the owner decides otherwise.
-
-- **Who follows up a waiting commendation once its head has left, or has been made a colleague?** Nobody but its recipient, who still has it listed and is still reminded. Putting it on another head's list would let them tell when "Keep all 100" was chosen.
+None.
 
 ## Rules that always hold
 1. The points held from a commendation add up to exactly one hundred.
@@ -26,6 +24,8 @@ The ticket on getting thanks past the salesperson leaves this open. It says what
 18. Only its recipient chooses "Keep all 100", and only while a commendation is *waiting*: they've passed nothing on, haven't chosen that already, and aren't marked as having left. It moves no points, and can't be unchosen.
 19. Only the recipient and the head who posted a commendation can tell whether "Keep all 100" was chosen.
 20. Nobody is reminded early, or about a commendation that isn't waiting.
+21. Choosing a department only fills in the form. Points go to just the people named in the confirmation.
+22. The points that a card shows as held, with those of the people it doesn't draw, come to 100.
 
 ### Who may do what
 | Person | May |
@@ -53,18 +53,24 @@ The ticket on getting thanks past the salesperson leaves this open. It says what
 - An admin whom the settings add is called Admin, or Admin 2 and so on if that's taken.
 - Every pass has a note. A helper whose own note is blank gets the shared one, and if that's blank too, all the passes are refused. Afterwards each pass has its own mail, and is reworded by itself.
 - A refusal of passes names the first helper at fault, or says what the giver now holds. One whose invitation has just been deleted has no name left, so that refusal is shown at their row. The form keeps what was typed.
+- When what's typed under "Helpers" matches a department, the list offers "Everyone in" it, with how many people that would add. That counts those who are only invited, but nobody who has left, is in the diagram or is already listed. A department that would add nobody isn't offered, and none is until something has been typed. "Commend someone" offers none.
+- That list has whoever has just the name that was typed, then others whose name matches, then the departments, and then the rest of the people. Enter chooses the first, so a name is never taken for a department.
+- Choosing a department lists its people by name, with no points, after the helpers already listed, who keep their place, points and note. They're then ordinary helpers, and the list doesn't follow later moves into or out of the department. If it would make more than 20 helpers, nobody is added, and the form says why.
+- Departments that differ only in case, width, spaces or invisible characters are one, which is spelled as its first person by name has it. One that's blank is no department.
 - "Split evenly" is offered for two or more helpers. It gives each the same whole number, and the remainder stays with the giver. It fills in nothing if the amount is more than they hold, or less than one each.
 - The diagram previews each helper who has a figure, so long as the giver holds that many in all.
 - After "Keep all 100", the recipient can still pass points on, and the head can still withdraw as before.
 - The first screen lists the reader's own waiting commendations, and for a head or an admin the waiting ones that they posted. Each list has the oldest first, five to a page, and isn't shown if it's empty.
+- Once a waiting commendation's head has left, or has been made a colleague, it's on no head's list, since another head could then tell when "Keep all 100" was chosen. Its recipient still has it listed, and is still reminded.
 - If a commendation is waiting 168 hours after it was posted, its recipient gets one reminder within the hour, in Japanese and English, with its current title and a link. If the server is down then, it goes once it's back. For a recipient who was only invited, the hours start when they accept.
 - If it isn't waiting at that time, no reminder is ever sent, even to a leaver who is let back in. One that's held up on its way out is dropped if the commendation has stopped waiting.
 - A commendation that was posted by a build from before reminders is listed while it's waiting, and never causes a reminder, even if its recipient accepts their invitation later.
 - Blank text that an earlier build saved stays until someone edits it, and blocks nothing. Only the fields that an edit changes are checked, and a name that isn't edited is left exactly as it is.
 - Whoever is given points gets an email, in Japanese and English, with the commendation's title and the giver's words. If they've only been invited, it waits until they accept.
+- A card on the first screen draws the recipient and the first five helpers who were thanked, by anyone. If there are more, it says how many and what they hold together, with a link to the commendation's own screen, which draws everyone.
 - A search looks at titles, notes, and the name and department of everyone in a diagram, with or without their spaces. It can have up to 600 characters, as a note can.
 - Dates are Japan's, wherever the reader is.
 - Totals are for all time, a fiscal year or half of one. A fiscal year starts on April 1 in Japan's time, and points count in the period when their commendation was posted.
 - The Totals download has the rows that match the table's search and filters, from every page, in the table's order.
-- Each entry under "Points you've kept" says what was given and what was kept.
+- "Points you've kept" has the latest three entries, and each says what was given and what was kept. If there are more, it says how many and what was kept from them, with a link to "Your thanks".
 - "Reached only through others" covers someone who was passed points, and was never the recipient of a commendation, in the period that's shown. It still applies if they passed everything further.
