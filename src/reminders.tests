@@ -173,3 +173,20 @@ test "a reminder waits out a mail outage, and is dropped if its commendation sto
     expect reminders_to("sato", since).size == if meanwhile is :nothing { 1 } else { 0 }
   })
 }
+
+test "once its head has left or been demoted, only its recipient follows a commendation up" {
+  play(() => {
+    ((mori, mori_id), (sato, _), (oda, _), admin) =
+      (invited("mori", :head), invited("sato"), invited("oda", :head), signed_in("admin"))
+    since = checkpoint()
+    _ = commend(mori, sato, "A")
+    admin.send(
+      each(Server.people.set_disabled(mori_id, true), Server.people.set_role(mori_id, :member))
+    )
+    expect received_by(sato) == ["A"] and posted_by(oda) == [] and posted_by(admin) == []
+
+    wait(169h)
+    expect reminders_to("sato", since).size == 1
+    expect ["mori", "oda", "admin"].all(name => reminders_to(name, since).is_empty())
+  })
+}
