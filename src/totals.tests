@@ -175,6 +175,36 @@ test "the first screen has your own points, and those behind the scenes" with sc
   })
 }
 
+test "your own points say what was kept from the entries that aren't listed"
+    with scenarios, test_tabs {
+  play(() => {
+    office = open_office()  // Sato has kept 45, and then 8.
+    _ = commend(office.mori, office.sato, "Tuna order")
+    (tab, earlier) = (office.sato.open_tab("/"), css(".own-points .earlier"))
+    expect tab.count(css(".own-points li")) == 3 and tab.count(earlier) == 0
+
+    _ = commend(office.mori, office.sato, "Tea order")
+    wait(2s)
+    expect tab.texts(css(".own-points .amount")) == ["253"]
+    expect tab.texts(css(".own-points li small")) == [
+      "Given 100 by Akira Mori, kept 100",
+      "Given 100 by Akira Mori, kept 100",
+      "Given 8 by Yuki Tanaka, kept 8",
+    ]
+    expect tab.texts(earlier) == ["You kept 45 from 1 more commendation. Your thanks"]
+
+    // One that he passed on in full is still an entry.
+    office.sato.send(pass(office.coffee_id, office.ono, 8))
+    _ = commend(office.mori, office.sato, "Rice order")
+    wait(2s)
+    expect tab.texts(earlier) == ["You kept 45 from 2 more commendations. Your thanks"]
+    tab.click("日本語")
+    expect tab.texts(earlier) == ["ほか2件の表彰から、手元に45ポイント。 届いた感謝"]
+    tab.click(css(".own-points .earlier a"))
+    expect tab.texts(css("h1")) == ["Kenji Sato"] and tab.count(css(".thanks li")) == 5
+  })
+}
+
 test "the first screen is sent only the five people that it shows" with scenarios, test_tabs {
   set_time_limit(2m)
   play(() => {

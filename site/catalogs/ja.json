@@ -44,6 +44,7 @@
   "site/src/even_split.Say.too_many: That's more than the {held} that you hold.": "手元の{held}ポイントを超えています。",
   "site/src/even_split.Say.too_few: That's less than one each. Split at least {count}.": "1人あたり1ポイントに足りません。{count}ポイント以上を入力してください。",
   "site/src/home_panels.Say.gift: Given {received} by {giver}, kept {held}": "{giver}さんから受取 {received}・手元 {held}",
+  "site/src/home_panels.Say.earlier: You kept {kept, number} from {count, plural, one {# more commendation} other {# more commendations}}.": "ほか{count, number}件の表彰から、手元に{kept, number}ポイント。",
   "site/src/pass_form.Say.you_hold: You hold {held, plural, one {# point} other {# points}}. Pass some to a colleague who made this possible.": "手元に{held}ポイントあります。支えてくれた方に分けませんか。",
   "site/src/pass_form.Say.you_keep: You'll keep {kept, plural, one {# point} other {# points}}.": "手元に{kept}ポイント残ります。",
   "site/src/pass_form.Say.too_many: You hold only {held}.": "手元には{held}ポイントしかありません。",

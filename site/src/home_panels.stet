@@ -7,11 +7,16 @@ import ./person { PersonLink }
 
 table Say                                     | text: Literal? {
   gift(received: Int, giver: Text, held: Int) | `Given {received} by {giver}, kept {held}`
+  earlier(kept: Int, count: Int)              | `You kept {kept, number} from {count, plural, one {# more commendation} other {# more commendations}}.`
 }
 
 Say is translated
 
+const most_entries = 3
+
 pub view OwnPoints(record: Record) {
+  live listed = min(most_entries, record.thanks.size)
+
   <section class="card stack own-points">
     <hgroup>
       <h2>{translate("Points you've kept")}</h2>
@@ -21,7 +26,7 @@ pub view OwnPoints(record: Record) {
       <p class="muted">{translate("When someone thanks you, it will show up here.")}</p>
     } else {
       <ul class="list">
-        for thanks in record.thanks[..min(3, record.thanks.size)] {
+        for thanks in record.thanks[..@listed] {
           <li>
             <div>
               <a href="/commendations/{thanks.commendation_id}">{thanks.title}</a>
@@ -31,6 +36,13 @@ pub view OwnPoints(record: Record) {
           </li>
         }
       </ul>
+    }
+    earlier = record.thanks[@listed..]
+    if not earlier.is_empty() {
+      <p class="earlier">
+        "{say(:earlier(earlier.sum(thanks => thanks.held), earlier.size))} "
+        <a href="/colleagues/{record.standing.person.id}">{translate("Your thanks")}</a>
+      </p>
     }
   </section>
 }
