@@ -39,6 +39,7 @@
   "site/src/commendation_card.Say.commended: {head} commended {recipient}": "{head}さんが{recipient}さんを表彰",
   "site/src/commendation_card.Say.notes: {count, plural, one {Read the note of thanks} other {Read # notes of thanks}}": "感謝のメッセージを読む（{count}件）",
   "site/src/commendation_card.Say.pass_some: You hold {held}. Pass some on": "手元の{held}ポイントを分ける",
+  "site/src/commendation_card.Say.more: {count, plural, one {# more helper holds} other {# more helpers hold}} {held, plural, one {# point} other {# points}}.": "ほか{count}人の手元に、合計{held}ポイント。",
   "site/src/diagram.Say.gave: {giver} gave {person} {received}, who kept {held}.": "{giver}さんから{person}さんへ{received}ポイント、手元に{held}ポイント。",
   "site/src/even_split.Say.not_a_number: Enter a whole number of points to split.": "分けるポイントを整数で入力してください。",
   "site/src/even_split.Say.too_many: That's more than the {held} that you hold.": "手元の{held}ポイントを超えています。",
@@ -178,6 +179,7 @@
   "text: Behind the scenes": "縁の下の力持ち",
   "text: Thanks have reached these people only through others.": "同僚を通じてのみ感謝が届いた方々です。",
   "text: See all the totals": "集計をすべて見る",
+  "text: See everyone": "全員を見る",
   "text: Points you've kept": "あなたの手元のポイント",
   "text: Waiting for you": "あなたへの未対応の表彰",
   "text: Pass some points to whoever helped, or choose to keep them.": "支えてくれた方にポイントを分けるか、すべて残すかを選べます。",

@@ -6,4 +6,4 @@ h2 a:hover { text-decoration: underline }
 .citation { display: -webkit-box; -webkit-box-orient: vertical; -webkit-line-clamp: 2; overflow: hidden; overflow-wrap: anywhere }
 .row { max-width: none }
 .row:empty { display: none }
-.date { white-space: nowrap }
+.date, .more a { white-space: nowrap }

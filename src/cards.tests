@@ -1,0 +1,70 @@
+// Scenes in which a commendation has more helpers than its card on the first screen draws.
+import test_tabs { BrowserTab, css }
+import server/scenarios { wait }
+import ./account { signed_in }
+import ./main { play }
+import ./passes { Pass }
+import ./people { only_invited }
+import ./several_helpers { open_desk }
+
+with scenarios, test_tabs
+
+fn drawn(tab: BrowserTab) -> List<Text> {
+  held = tab.texts(css(".holder .held"))
+  names = tab.texts(css(".holder .name"))
+  List.filled_by(names.size, at => "{names[at]} {held[at]}")
+}
+
+fn more(tab: BrowserTab) -> List<Text> { tab.texts(css("article .more")) }
+
+test "a card draws the first five helpers, and says what the others hold" {
+  set_time_limit(2m)
+  play(() => {
+    desk = open_desk()
+    clerks = List.filled_by(19, at => only_invited(desk.mori, "Clerk {19 - at}"))
+    desk.sato.send(
+      desk.thank([desk.to("ito", 4)] + clerks.map(person_id => Pass { person_id, points: 4 }))
+    )
+    (tab, four) = (desk.mori.open_tab("/"), [19, 18, 17, 16].map(number => "Clerk {number} 4"))
+    expect drawn(tab) == ["sato 20", "ito 4"] + four
+    expect more(tab) == ["15 more helpers hold 60 points. See everyone"]
+
+    signed_in("ito").send(desk.thank([desk.to("abe", 3)]))
+    wait(2s)
+    expect drawn(tab) == ["sato 20", "ito 1"] + four
+    expect more(tab) == ["16 more helpers hold 63 points. See everyone"]
+    for width in [1280, 360] {
+      tab.resize(width, 800)
+      expect tab.bounding_box(css("article")).height < 700.0
+      expect not tab.overflows_horizontally(css("html"))
+    }
+
+    tab.click("See everyone")
+    expect tab.address() == "/commendations/{desk.id}" and drawn(tab).size == 22
+
+    // Abe isn't drawn, but can find the card, and it knows what she holds.
+    abes = signed_in("abe").open_tab("/?search=abe")
+    expect abes.texts(css("article .row")) == ["Read 21 notes of thanks You hold 3. Pass some on"]
+    abes.click("日本語")
+    expect more(abes) == ["ほか16人の手元に、合計63ポイント。 全員を見る"]
+  })
+}
+
+test "five helpers are all drawn, and points that move among the others are counted once" {
+  play(() => {
+    desk = open_desk()
+    five = ["ito", "abe", "ono", "tanaka", "kato"]
+    desk.sato.send(desk.thank(five.map(name => desk.to(name, 10))))
+    tab = desk.sato.open_tab("/")
+    expect drawn(tab) == ["sato 50"] + five.map(name => "{name} 10") and more(tab) == []
+
+    desk.sato.send(desk.thank([desk.to("oda", 1)]))
+    wait(2s)
+    expect more(tab) == ["1 more helper holds 1 point. See everyone"]
+
+    signed_in("oda").send(desk.thank([desk.to(only_invited(desk.mori, "Ueda"), 1)]))
+    wait(2s)
+    expect drawn(tab) == ["sato 49"] + five.map(name => "{name} 10")
+    expect more(tab) == ["2 more helpers hold 1 point. See everyone"]
+  })
+}
