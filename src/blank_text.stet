@@ -1,22 +1,9 @@
 // Text that has nothing to see. The types of a title, a note and a name only rule out white space,
 // and can't be narrowed, since earlier builds saved such text. `State.rules` keeps out any more.
 import calls
-import unicode
+import ../share/invisible { is_blank }
 
 pub fn is_all_blank(text: Str) -> Bool { text.chars.all(is_blank) }
-
-pub fn is_blank(character: Char) -> Bool {
-  character.is_space()
-    or unicode.is_default_ignorable(character)
-    or unicode.category(character) is :control | :format
-    or empty_symbols.has(character)
-}
-
-// Unicode lists these with the visible characters: an empty braille cell, the stand-in for a pasted
-// picture, two hieroglyphic blanks, a Khitan filler and a musical note with no head.
-const empty_symbols: [Char] = [
-  '\u{2800}', '\u{fffc}', '\u{13441}', '\u{13442}', '\u{16fe4}', '\u{1d159}',
-]
 
 // These refuse in the words that a form has for an empty field.
 pub fn check_title(title: Str) {

@@ -1,6 +1,7 @@
 // Scenes in which someone sends a title, a note or a name that has nothing to see.
 import calls { Edit }
 import test_tabs
+import unicode
 import server/scenarios { TestClient }
 import ./account { signed_in }
 import ./commendations { commend, Wording }

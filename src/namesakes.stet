@@ -1,15 +1,11 @@
 // People are chosen by name and department, so a namesake could get another's points.
 import unicode
-import ./blank_text { is_blank }
+import ../share/invisible { visible_letters }
 
 // Two people have the same key if the list that they're chosen from would show them alike. It shows
 // "name · department", or just the name if there's no department.
 pub fn key(name: Str, department: Str) -> Text {
-  var label = ""
-  for character in unicode.nfkd("{name}·{department}").chars {
-    if not is_blank(character) { label.push_char(character) }
-  }
-
+  label = visible_letters("{name}·{department}")
   unicode.name_key(unicode.trim_where(label, character => character == '·'))
 }
 
