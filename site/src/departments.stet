@@ -1,0 +1,41 @@
+// Departments, whose people can all be listed as helpers at once.
+import locale
+import text_search
+import unicode
+import ../../share/invisible { visible_letters }
+import ../../src/directory { Colleague }
+
+// `name` is as the first of its people has it, and they're in order of name.
+pub data Department { key: Text, name: Text, people: List<Colleague> }
+
+// Spellings that differ only in case, width, spaces or invisible characters have the same key. It's
+// empty for no department.
+fn key_of(spelling: Str) -> Text { unicode.name_key(visible_letters(spelling)) }
+
+// Returns the departments that these people are in, in order of name.
+pub fn departments_of(take people: List<Colleague>) -> List<Department> {
+  locale.sort_by(edit people, person => person.name)
+  var by_key = Map<Text, Department>()
+  for person in people {
+    key = key_of(person.department)
+    if key.is_empty() { continue }
+    edit department =
+      by_key.get_or_insert(key, Department { key, name: person.department, people: [] })
+    department.people.push(person)
+  }
+
+  var departments = by_key.values()
+  locale.sort_by(edit departments, department => department.name)
+  departments
+}
+
+// Returns the departments that match what's typed, each with just the people that it would add.
+pub fn on_offer(departments: [Department], typed: Str, addable_ids: Set<Text>) -> List<Department> {
+  wanted = key_of(typed)
+  if wanted.is_empty() { return [] }
+
+  departments
+    .filter(department => text_search.contains(department.key, wanted))
+    .map(it => Department { ..it, people: it.people.filter(person => addable_ids.has(person.id)) })
+    .filter(department => not department.people.is_empty())
+}

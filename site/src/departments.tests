@@ -1,0 +1,54 @@
+import messages
+
+with Intl = messages.English {}
+
+fn staff(entries: [(Str, Str)]) -> List<Colleague> {
+  entries.map(((name, department)) => Colleague { id: name, name, department, has_left: false })
+}
+
+// Returns lines such as "Steel: Ito Kato".
+fn offers(people: [Colleague], typed: Str, except: [Str] = []) -> List<Text> {
+  addable_ids = Set.of(people.map(person => person.id).filter(id => not except.has(id)))
+  on_offer(departments_of(people), typed, addable_ids).map(department => {
+    "{department.name}: {department.people.map(person => person.name).join(" ")}"
+  })
+}
+
+test "departments that differ only in case, width, spaces or invisible characters are one" {
+  people = staff([
+    ("Noda", "船積書類"),
+    ("Hara", "船積 書類"),
+    ("Ueno", "\u{feff}船\u{200b}積\u{3000}書類\u{2800}"),
+    ("Kudo", "ＩＴ"),
+    ("Imai", "it"),
+    ("Doi", "ｶﾞｽ"),
+    ("Endo", "ガス"),
+  ])
+  expect offers(people, "船積") == ["船積 書類: Hara Noda Ueno"]
+  expect offers(people, "積\u{200b} 書") == ["船積 書類: Hara Noda Ueno"]
+  expect offers(people, "Ｉt") == ["it: Imai Kudo"] and offers(people, "ガ") == ["ｶﾞｽ: Doi Endo"]
+}
+
+test "departments that differ in anything else are apart, though one search may find both" {
+  people = staff([
+    ("Sano", "Shipping Documents 2"), ("Ito", "Shipping Documents"), ("Abe", "Cafe"),
+    ("Ono", "Café"), ("Doi", "ガス"), ("Endo", "カス"),
+  ])
+  expect offers(people, "ship") == ["Shipping Documents: Ito", "Shipping Documents 2: Sano"]
+  expect offers(people, "cafe") == ["Cafe: Abe", "Café: Ono"]
+  expect offers(people, "ス").sorted() == ["カス: Endo", "ガス: Doi"]
+}
+
+test "nothing blank is a department, or matches one" {
+  blank = each("", " ", "\u{3000}", "\u{200b}", "\u{3164}\t")
+  expect departments_of(staff([("Ota", blank), ("Oda", blank)])) == []
+  expect offers(staff([("Ito", "Steel Sales")]), blank) == []
+}
+
+test "a department has just the people that it would add, and keeps its spelling" {
+  people = staff([("Ueda", "STEEL"), ("ito", "Steel"), ("Kato", "steel")])
+  expect offers(people, "steel") == ["Steel: ito Kato Ueda"]
+  expect offers(people, "steel", except: ["ito"]) == ["Steel: Kato Ueda"]
+  expect offers(people, "steel", except: ["ito", "Kato", "Ueda"]) == []
+  expect offers(people, "Kato") == []
+}
