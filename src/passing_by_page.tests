@@ -67,8 +67,12 @@ test "only holders get the form, and it offers only people who aren't in the dia
 
     tab = office.sato.open_tab(address)
     tab.type("Helpers", "a")
-    expect tab.texts(role(:option))
-      == ["Admin", "Daichi Ono · Customs Desk", "Naoko Abe · Trade Finance"]
+    expect tab.texts(role(:option)) == [
+      "Admin",
+      "Daichi Ono · Customs Desk",
+      "Naoko Abe · Trade Finance",
+      "Everyone in Trade Finance (1 person)",
+    ]
   })
 }
 

@@ -11,16 +11,16 @@ import ./roles { Role }
 
 // Returns someone whom the admin has invited, and their account's id.
 pub fn invited(name: Str, role: Role = :member, department: Str = "") -> (TestClient, Text) {
-  (admin, since) = (signed_in("admin"), checkpoint())
-  admin.send(Server.people.invite(Profile { name, department }, "{name}@example.com", role))
-  anonymous().send(Server.reset.set_password(mailed_code(name, since), "a-password"))
-  (signed_in(name), id_of(admin, name))
+  (admin, since, login) = (signed_in("admin"), checkpoint(), name.lower_ascii())
+  admin.send(Server.people.invite(Profile { name, department }, "{login}@example.com", role))
+  anonymous().send(Server.reset.set_password(mailed_code(login, since), "a-password"))
+  (signed_in(login), id_of(admin, login))
 }
 
 // Returns the id of someone who can be thanked, but hasn't accepted.
-pub fn only_invited(staff: TestClient, name: Str) -> Text {
+pub fn only_invited(staff: TestClient, name: Str, department: Str = "") -> Text {
   login = name.lower_ascii().replace(" ", "")
-  staff.send(Server.people.invite(Profile { name }, "{login}@example.com", :member))
+  staff.send(Server.people.invite(Profile { name, department }, "{login}@example.com", :member))
   id_of(staff, login)
 }
 

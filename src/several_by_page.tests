@@ -28,7 +28,7 @@ fn write_own_note(tab: BrowserTab, name: Str, note: Str) {
   tab.type("A note just for {name} · Papers", note)
 }
 
-fn split(tab: BrowserTab, amount: Str) {
+pub fn split(tab: BrowserTab, amount: Str) {
   tab.type("Points to split", amount)
   tab.click("Split evenly")
 }
@@ -138,7 +138,8 @@ test "nobody is offered twice, and one who was thanked meanwhile can be taken of
     list(tab, [("kato", "1"), ("ito", "10"), ("abe", "10"), ("ono", "5")])
     tab.click("Remove: kato · Papers")
     tab.type("Helpers", "papers")
-    expect tab.texts(role(:option)) == ["kato · Papers", "oda · Papers", "tanaka · Papers"]
+    expect tab.texts(role(:option))
+      == ["Everyone in Papers (3 people)", "kato · Papers", "oda · Papers", "tanaka · Papers"]
     tab.type("Helpers", "")
 
     tab.type("What they did", "Thank you all.")
@@ -204,7 +205,9 @@ test "the waiting lists, the form and its question fit a phone, even with long w
     tab.resize(360, 640)
     list(tab, [("ito", "1")])
     tab.type("Helpers", "www")
-    tab.click(role(:option))
+    expect tab.bounding_boxes(role(:option)).all(box => 0.0 <= box.x and box.x + box.width <= 360.0)
+    expect not tab.overflows_horizontally(css("[role=listbox]"))
+    tab.click("Everyone in {long} (1 person)")
     split(tab, "10")
     tab.type("What they did", long)
     expect not tab.overflows_horizontally(css("html"))

@@ -29,13 +29,18 @@ pub fn departments_of(take people: List<Colleague>) -> List<Department> {
   departments
 }
 
-// Returns the departments that match what's typed, each with just the people that it would add.
-pub fn on_offer(departments: [Department], typed: Str, addable_ids: Set<Text>) -> List<Department> {
+// Returns each department with just the people that it would add, unless that's nobody.
+pub fn with_only(departments: [Department], ids: Set<Text>) -> List<Department> {
+  departments
+    .map(it => Department { ..it, people: it.people.filter(person => ids.has(person.id)) })
+    .filter(department => not department.people.is_empty())
+}
+
+// One whose whole name was typed comes first.
+pub fn search(departments: [Department], typed: Str) -> List<Department> {
   wanted = key_of(typed)
   if wanted.is_empty() { return [] }
-
   departments
     .filter(department => text_search.contains(department.key, wanted))
-    .map(it => Department { ..it, people: it.people.filter(person => addable_ids.has(person.id)) })
-    .filter(department => not department.people.is_empty())
+    .sorted_by(department => department.key != wanted)
 }

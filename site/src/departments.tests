@@ -9,7 +9,7 @@ fn staff(entries: [(Str, Str)]) -> List<Colleague> {
 // Returns lines such as "Steel: Ito Kato".
 fn offers(people: [Colleague], typed: Str, except: [Str] = []) -> List<Text> {
   addable_ids = Set.of(people.map(person => person.id).filter(id => not except.has(id)))
-  on_offer(departments_of(people), typed, addable_ids).map(department => {
+  search(with_only(departments_of(people), addable_ids), typed).map(department => {
     "{department.name}: {department.people.map(person => person.name).join(" ")}"
   })
 }
@@ -37,6 +37,11 @@ test "departments that differ in anything else are apart, though one search may 
   expect offers(people, "ship") == ["Shipping Documents: Ito", "Shipping Documents 2: Sano"]
   expect offers(people, "cafe") == ["Cafe: Abe", "Café: Ono"]
   expect offers(people, "ス").sorted() == ["カス: Endo", "ガス: Doi"]
+}
+
+test "a department whose whole name is typed comes before those that only contain it" {
+  people = staff([("Endo", "Auditors"), ("Kudo", "ＩＴ"), ("Ono", "Credit")])
+  expect offers(people, "it") == ["ＩＴ: Kudo", "Auditors: Endo", "Credit: Ono"]
 }
 
 test "nothing blank is a department, or matches one" {

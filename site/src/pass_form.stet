@@ -7,6 +7,7 @@ import ../../share/helpers { most_helpers }
 import ../../src/directory { Colleague }
 import ../../src/passes { Pass, Words }
 import ../../src/reading { Commendation }
+import ./departments { departments_of }
 import ./even_split { EvenSplit }
 import ./pass_plan { Helper, is_in, Plan }
 import ./person { label_of }
@@ -34,6 +35,7 @@ Say is translated
 pub view PassForm(commendation: Commendation, held: Int, edit plan: Plan) {
   live colleagues = Server.directory.list()
   live newcomers = (@colleagues else []).filter(person => not is_in(commendation, person))
+  live departments = departments_of(@colleagues else [])
   live people = @plan.helpers.map(helper => helper.person)
   live left = held - @plan.total()
 
@@ -69,6 +71,7 @@ pub view PassForm(commendation: Commendation, held: Int, edit plan: Plan) {
     <PeoplePicker
       label={translate("Helpers")}
       people={@newcomers}
+      departments={@departments}
       chosen={@people}
       most={most_helpers}
       when_full={translate("Choose from 1 to 20 helpers.")}

@@ -5,7 +5,15 @@ import text_search
 import unicode
 import widgets/combobox { MultiSelect, Option, SearchableSelect }
 import ../../src/directory { Colleague }
+import ./departments { Department, search, with_only }
 import ./person { label_of }
+
+table Say                                | text: Literal? {
+  everyone(department: Text, count: Int) | `Everyone in {department} ({count, plural, one {# person} other {# people}})`
+  too_many(department: Text, total: Int, most: Int) | `Nobody was added. Everyone in {department} would make {total, number} helpers, and you can thank up to {most} at a time.`
+}
+
+Say is translated
 
 const most_options = 50
 
@@ -18,7 +26,7 @@ pub view PersonPicker(label: Str, people: List<Colleague>) {
       {label}
       <SearchableSelect
         name="person_id"
-        options={options_for(people, @typed)}
+        options={options_for(matching(people, @typed))}
         placeholder={translate("Type a name or a department")}
         not_an_option={translate("Choose a colleague from the list.")}
         required
@@ -29,20 +37,45 @@ pub view PersonPicker(label: Str, people: List<Colleague>) {
 }
 
 // Someone who is chosen stays so, even if they're no longer among `people`. Once `most` are chosen,
-// the list says `when_full`.
+// the list says `when_full`. Picking a department chooses those of `people` who are in it.
 pub view PeoplePicker(
   label: Str,
   people: List<Colleague>,
+  departments: List<Department>,
   chosen: List<Colleague>,
   most: Int,
   when_full: Str,
   on.choose: List<Colleague>,
 ) {
   var typed = ""
+  var refusal: Say? = none
   live is_full = chosen.size >= most
   live others = people.filter(person => not chosen.any(it => it.id == person.id))
+  live addable = with_only(departments, Set.of(@others.map(person => person.id)))
+
+  task forget_refusal {
+    restart on chosen.size
+
+    @refusal = none
+  }
+
+  fn add_everyone(department: Department) {
+    total = chosen.size + department.people.size
+    if total > most {
+      @refusal = :too_many(department.name, total, most)
+
+      // On a phone, the field may be the last thing in view.
+      Window.scroll_into_view("people-refusal")
+    } else {
+      on.choose(chosen + copy department.people)
+    }
+  }
 
   fn choose(options: [Option]) {
+    if @addable.first_where(it => options.has(everyone_in(it))) is some(department) {
+      return add_everyone(department)
+    }
+
     known = chosen + people
     on.choose(options.filter_map(option => copy known.first_where(it => it.id == option.value)))
   }
@@ -53,7 +86,7 @@ pub view PeoplePicker(
       id="people-picker"
       name="person_ids"
       chosen={chosen.map(person => Option { value: person.id, label: label_of(person) })}
-      options={if @is_full { [] } else { options_for(@others, @typed) }}
+      options={if @is_full { [] } else { options_with_departments(@others, @addable, @typed) }}
       no_options={if @is_full { some(when_full) } else { none }}
       placeholder={translate("Type a name or a department")}
       required={chosen.is_empty()}
@@ -64,17 +97,52 @@ pub view PeoplePicker(
         {chosen.first_where(it => it.id == option.value)?.name else ""}
       }
     </MultiSelect>
+    if @refusal is some(refusal) {
+      <small id="people-refusal" class="danger" role="alert">{say(refusal)}</small>
+    }
   </div>
 }
 
-fn options_for(people: [Colleague], typed: Str) -> List<Option> {
+fn matching(people: [Colleague], typed: Str) -> List<Colleague> {
   wanted = without_spaces(typed)
-  var options = people
-    .map(person => Option { value: person.id, label: label_of(person) })
-    .filter(option => text_search.contains(without_spaces(option.label), wanted))
-  locale.sort_by(edit options, option => option.label)
-  options.truncate(most_options)
-  options
+  var found =
+    people.filter(person => text_search.contains(without_spaces(label_of(person)), wanted))
+  locale.sort_by(edit found, person => label_of(person))
+  found
+}
+
+fn options_for(people: [Colleague]) -> List<Option> {
+  people[..min(people.size, most_options)].map(person => Option {
+    value: person.id,
+    label: label_of(person),
+  })
+}
+
+// Enter picks the first option, so a name goes before any department: "Ito" is also in "Auditors".
+// A department goes before its own people, who would otherwise bury it.
+fn options_with_departments(
+  people: [Colleague],
+  departments: [Department],
+  typed: Str,
+) -> List<Option> {
+  wanted = text_search.fold(without_spaces(typed))
+  found = matching(people, typed).sorted_by(person => {
+    name = folded_name(person)
+    (name != wanted, not name.contains(wanted))
+  })
+
+  options = options_for(found)
+  named = found[..options.size].count(person => folded_name(person).contains(wanted))
+  options[..named] + search(departments, typed).map(everyone_in) + options[named..]
+}
+
+fn folded_name(person: Colleague) -> Text { text_search.fold(without_spaces(person.name)) }
+
+fn everyone_in(department: Department) -> Option {
+  Option {
+    value: "everyone in {department.key}",
+    label: say(:everyone(department.name, department.people.size)),
+  }
 }
 
 // A Japanese name is written with a wide space, a narrow one or none.
