@@ -53,6 +53,7 @@ spec fn Commendation.is_as_saved(self, db: State) -> Bool {
 fn shown(db: State, id: Str) -> Commendation {
   claim succeeds == (db.commendations.row(id) is not none)
   claim if succeeds { result.id == id and result.is_as_saved(db) }
+  claim if succeeds { result.branches.sum(it => it.held) == 100 }
 
   saved = access.commendation(db, id)
   diagram = saved.diagram
@@ -93,6 +94,10 @@ pub type Search = Text where it.char_count() <= 600
 export query feed(_user: User, db: State, search: Search, before: Text?) -> Feed {
   claim if succeeds {
     every commendation in result.commendations { commendation.is_as_saved(db) }
+  }
+
+  claim if succeeds {
+    every commendation in result.commendations { commendation.branches.sum(it => it.held) == 100 }
   }
 
   words = words_of(search)

@@ -31,6 +31,18 @@ pub fn departments_of(take people: List<Colleague>) -> List<Department> {
 
 // Returns each department with just the people that it would add, unless that's nobody.
 pub fn with_only(departments: [Department], ids: Set<Text>) -> List<Department> {
+  claim every offer in result {
+    offer.people.size > 0 and every person in offer.people { ids.has(person.id) }
+  }
+
+  // Nobody who could be added is forgotten.
+  claim every department in departments {
+    every person in department.people {
+      not ids.has(person.id)
+        or any offer in result { offer.key == department.key and offer.people.has(person) }
+    }
+  }
+
   departments
     .map(it => Department { ..it, people: it.people.filter(person => ids.has(person.id)) })
     .filter(department => not department.people.is_empty())

@@ -21,6 +21,21 @@ pub fn Plan.lists(self, id: Str) -> Bool { @helpers.any(helper => helper.person.
 
 // Lists just these people. Those who were already listed keep what was typed.
 pub fn Plan.choose(edit self, people: [Colleague]) {
+  spec kept = (old @helpers).filter(helper => people.any(person => person.id == helper.person.id))
+
+  // Those who stay come first, in their order and with their points and notes.
+  claim @helpers.size >= kept.size and @helpers[..kept.size] == kept
+  claim @shared_note == old @shared_note
+
+  // Everyone chosen is listed, and nobody is added with points or without being chosen.
+  claim every person in people {
+    any helper in @helpers { helper.person.id == person.id }
+  }
+
+  claim every helper in @helpers[kept.size..] {
+    people.has(helper.person) and helper.typed_points == "" and helper.own_note is none
+  }
+
   next_row = 1 + (@helpers.map(helper => helper.row).max() else 0)
   @helpers.retain(helper => people.any(person => person.id == helper.person.id))
   for at, person in people {
