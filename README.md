@@ -1,6 +1,6 @@
 # Pass the Thanks Along (感謝のバトン)
 
-At a trading house, praise reaches the salesperson and misses the clerks who prepared the papers. Here a department head posts a commendation worth 100 points. Its recipient can pass some to up to 20 helpers at a time, with a note, and they can pass some further. Until the recipient passes some on or chooses to keep them all, it's listed as waiting, and after a week they get one reminder. Everyone sees each commendation as a branching diagram. The totals show what people kept, and highlight those whom thanks reached only through others.
+At a trading house, praise reaches the salesperson and misses the clerks who prepared the papers. Here a department head posts a commendation worth 100 points. Its recipient can pass some to up to 20 helpers at a time, with a note, choosing them one by one or a whole department at once. They can pass some further. Until the recipient passes some on or chooses to keep them all, it's listed as waiting, and after a week they get one reminder. Everyone sees each commendation as a branching diagram. The totals show what people kept, and highlight those whom thanks reached only through others.
 
 The page is in English and Japanese, and follows other people's changes as they happen. NOTES.md has the rules, who may do what, and any open questions.
 
@@ -16,7 +16,7 @@ Open http://127.0.0.1:8081, sign in, and invite department heads and colleagues 
     stet accept                      # records the saved types, after they change
 
 ## Limits
-- Letters that only look alike count as different, such as a Cyrillic а and a Latin a, or カ and 力. So two entries can look the same in the list of helpers.
+- Letters that only look alike count as different, such as a Cyrillic а and a Latin a, or カ and 力. So two people, or two departments, can look the same in the list of helpers.
 - Admins are trusted with names, and with the addresses of people who haven't accepted. An admin could swap two names, or move an invitation to an address of their own and accept it, points and all. Heads are trusted with departments.
 - An invitation outlasts its sender, and works for whoever gets it. So when a head leaves, look through the People screen for their invitations. Correct a mistyped address promptly, since that can't be done once someone has accepted.
 - The app tells no other head or admin about "Keep all 100", but whoever runs the server could find out. The choice is in its data, and its log says who made one and when, though not of which commendation.
@@ -53,6 +53,13 @@ For the two calls that give points, once the server has let a well-formed reques
 For "Split evenly" (site/src/even_split.stet):
 - It gives a share just when the amount is held and is at least one each, and that's the largest whole share that the amount covers. Reading the amount and filling in the fields are only tested.
 
+For choosing helpers (site/src/pass_plan.stet and site/src/departments.stet):
+- When the list of helpers changes, those who stay keep their order, points and notes. Everyone who was chosen is listed, and nobody else is added. They come after the others, with no points or note.
+- A department on offer has all of its people who can be added, at least one, and nobody who can't be. Who is in a department, who can be added, their order and the limit of 20 in the form are only tested. So is that choosing one saves nothing.
+
+For a card on the first screen (site/src/commendation_card.stet and src/reading.stet):
+- The points that it's sent come to 100. It picks the recipient and the first five helpers to draw, and its count and its points for the rest make up the whole. That it then shows those figures is only tested.
+
 For what's waiting (src/waiting.stet, src/reminders.stet and src/commendations.stet):
 - The recipient of a waiting commendation can always keep it, and that changes no other row of the app's.
 - Everything in someone's two lists is waiting, and is one that they received or posted. That the lists leave nothing out, their order, and that only a head or an admin has the second are only tested.
@@ -83,7 +90,7 @@ The proofs take Stet's store and accounts at their word. The rules about changes
 ## What's only tested
 - That passes are saved once through two screens, races, lost replies, crashes and restarts.
 - That rewording, withdrawing and changes to the directory go through when they should. src/model.tests compares the server with a plain model on generated steps, and src/races.tests starts competing calls in every order.
-- Which dates are in a period, the order of the Totals, which five people are "Behind the scenes", and a colleague's own screen.
+- Which dates are in a period, the order of the Totals, which five people are "Behind the scenes", a colleague's own screen, and what "Points you've kept" says of the entries that it doesn't list.
 - Signing in, roles, and that visitors see no data and colleagues see no email addresses. src/access.tests checks that neither gets a different reply, or refusal, when what they mustn't see changes. It checks the same of "Keep all 100", for a colleague, another head and an admin. Apart from that choice, everyone who is signed in may see every person and commendation, so no table is private.
 - That marking someone as having left also shuts them out, and that correcting an entry doesn't change whether they've left.
 - That sending an invitation again changes no name or role, and doesn't bring back one that was deleted.
