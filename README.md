@@ -26,7 +26,7 @@ Open http://127.0.0.1:8081, sign in, and invite department heads and colleagues 
 For every diagram (src/diagram.stet):
 - The points that are held add up to exactly 100. Each person holds a whole number that's never negative, which is what they were given less what they passed on.
 - Nobody is in it twice, and that includes the head who posted it.
-- It accepts a pass just when the giver holds the points and the helper isn't in it yet. Only those two people's points change.
+- A pass is accepted if the giver holds the points and the helper isn't in the diagram yet, and otherwise it's refused. Only those two people's points change.
 
 For every change that the server can save (src/state.stet and src/changes.stet):
 - Only a head or an admin posts a commendation, in their own name, and its recipient starts with all the points.
@@ -37,41 +37,42 @@ For every change that the server can save (src/state.stet and src/changes.stet):
 - Only its head withdraws a commendation, within a week and before any pass.
 - Someone who is no longer a head or an admin can't withdraw a commendation, or reword its title or its note.
 - Only its recipient chooses to keep a commendation, and only while it's waiting. That change moves no points, and nothing undoes it.
-- A reminder is added only as its commendation is posted, so an earlier build's commendations never get one. Its time is set once, to 168 hours after that change or after a later one of its recipient's own.
+- A reminder is set up only when its commendation is posted, so an earlier build's commendations never get one. Its time is set once, to 168 hours ahead, either then or later by something that its recipient does.
 - Points go only to people who are in the directory and aren't marked as having left.
 - A colleague changes or removes no directory entry, not even their own, and adds none for anyone else. An invitation changes no entry that's already there.
-- Only an admin changes the name of someone who is in a diagram, even as its head.
+- Only an admin changes the name of someone who is in a diagram, even as its head. This doesn't cover their department, which any head can change.
 - Two people who haven't left never come to have the same name and department, whether one is invited, renamed or let back in. Which spellings count as the same is only tested. Namesakes that an earlier build let in stay until one is renamed.
 - No title, note or name is made blank, which means only spaces and invisible characters. Which characters those are is only tested. Blank text that an earlier build saved stays until it's edited.
 - Everyone in every diagram is in the directory, and that includes its head. A new build also checks this of the saved rows, and won't start if it's false.
 
 For the two calls that give points, once the server has let a well-formed request through (src/commendations.stet and src/passes.stet):
 - A head can commend anyone else who hasn't left, so long as the words aren't blank.
-- A list of passes goes through just when the giver holds their sum, and each helper is listed once, hasn't left, isn't in the diagram and has a note, their own or else the shared one. Otherwise none of them is made. Whom the refusal names is only tested.
-- The people, the points and the words that are saved are the ones that were sent, in that order, and no other commendation changes. That the page sends what it asked about is only tested.
+- Passes that are sent together are all made, or none is. They're made if the giver holds their sum, and each helper is listed once, hasn't left, isn't in the diagram and has a note, either their own or the shared one. Otherwise they're refused. Whom the refusal names is only tested.
+- The people, the points and the words that are saved are the ones that were sent, in that order, and no other commendation changes. That the page sends what its confirmation showed is only tested.
 
 For "Split evenly" (site/src/even_split.stet):
-- It gives a share just when the amount is held and is at least one each, and that's the largest whole share that the amount covers. Reading the amount and filling in the fields are only tested.
+- Each helper's share is the amount divided by the number of helpers, rounded down. It's refused only if the amount is more than the giver holds, or less than one each. Reading the amount and filling in the fields are only tested.
 
 For choosing helpers (site/src/pass_plan.stet and site/src/departments.stet):
-- When the list of helpers changes, those who stay keep their order, points and notes. Everyone who was chosen is listed, and nobody else is added. They come after the others, with no points or note.
-- A department on offer has all of its people who can be added, at least one, and nobody who can't be. Who is in a department, who can be added, their order and the limit of 20 in the form are only tested. So is that choosing one saves nothing.
+- When the list of helpers changes, those who stay keep their order, points and notes. Those who were just chosen come after them, with no points or note, and nobody else is added.
+- Working out whom a department would add forgets none of its people who can be added, and includes nobody who can't be. A department that would add nobody is left out.
+- The rest of choosing is only tested: whom the typed words find, whom Enter or a click picks, who is in a department, and who can be added. It's also only tested that a department adds just its own people, in order of name, that the form stops at 20, and that choosing saves nothing.
 
 For a card on the first screen (site/src/commendation_card.stet and src/reading.stet):
-- The points that it's sent come to 100. It picks the recipient and the first five helpers to draw, and its count and its points for the rest make up the whole. That it then shows those figures is only tested.
+- It picks the recipient and the first five helpers to draw, and counts everyone else. The points of those drawn and of the rest come to 100. That it then shows those figures is only tested.
 
 For what's waiting (src/waiting.stet, src/reminders.stet and src/commendations.stet):
-- The recipient of a waiting commendation can always keep it, and that changes no other row of the app's.
-- Everything in someone's two lists is waiting, and is one that they received or posted. That the lists leave nothing out, their order, and that only a head or an admin has the second are only tested.
+- The recipient of a waiting commendation can always choose "Keep all 100", and that changes no other commendation or person.
+- "Waiting for you" has only waiting commendations that the reader received, and "Posted by you, and waiting" only ones that they posted. That the lists leave nothing out, their order, and that only a head or an admin has the second are only tested.
 - Asked whether "Keep all 100" is on offer or was chosen, the server gives everyone but the recipient the same answer. That no other reply gives the choice away is only tested.
-- Every new commendation gets a reminder for its recipient, which has no time while they're only invited. Only choosing a password gives it one then.
-- A reminder's mail is queued only once its time has come, and if its commendation is then waiting. It's sent only if that's still waiting when it's read just before, and only to its recipient's account. That it does go, once and within the hour, is only tested.
+- Every new commendation gets a reminder for its recipient. If they're only invited, its 168 hours don't start yet. That they start when the invitation is accepted is only tested.
+- A reminder is mailed only once its time has come, and only to its recipient. The commendation has to be waiting at that time, and again just before the mail is sent. That it does go, once and within the hour, is only tested.
 
 For the totals of any set of diagrams (src/tally.stet):
 - Each person's total is what they hold in those diagrams, and together they come to 100 for each.
 - "Kept from heads" is what they hold as a recipient, and "Kept from colleagues" is what they hold from passes. "Passed on" is the sum of their own passes.
-- Just the people who were given points are listed, even if they passed them all on.
-- Someone counts as reached only through others just when they were passed points, and were never a recipient.
+- Everyone who was given points is listed, even if they passed them all on, and nobody else is.
+- "Only through others" marks exactly those who were passed points, and were never a recipient.
 
 For what the server sends (src/reading.stet and src/totals.stet):
 - A commendation is sent as it's saved, on its own screen and in the list: its title, its head, when it was reworded, and each person with their giver, points, note and date. Their names and departments are the directory's. Which commendations the list has, and their order, is only tested.
@@ -79,18 +80,18 @@ For what the server sends (src/reading.stet and src/totals.stet):
 - Looking up the name of someone in a diagram never fails, for any screen or mail.
 
 For invitations (src/people.stet and src/main.stet):
-- Only an admin changes an address, and only if that account, read in the same change, hasn't accepted and isn't shut out. That changes no entry, points or waiting mail.
-- Inviting, sending an invitation again and correcting an address each send a link only to an address that has passed the check against INVITE_DOMAINS. Which addresses pass it is only tested.
+- Only an admin changes an address, and only if its owner hasn't accepted and isn't shut out. That changes no entry, points or waiting mail.
+- Inviting, sending an invitation again and correcting an address each send a link only to an address that has passed the check against INVITE_DOMAINS. Which addresses pass it is only tested. "Forgot your password?" doesn't make that check.
 
 For mail (src/thanks_mail.stet):
-- A mail of thanks or a reminder is sent only if that person's account, read just before, has accepted its invitation and isn't shut out. That it does arrive, and at their address, is only tested.
+- A mail of thanks or a reminder is sent only after checking that the person has accepted their invitation and isn't shut out. That it does arrive, and at their address, is only tested.
 
-The proofs take Stet's store and accounts at their word. The rules about changes are also checked at run time, on every save, and no change may skip their proofs. One rule is checked on every save but isn't proved: a name or a department is never given a direction mark, which could turn it round to look like another. One that an earlier build saved stays in a name until that's retyped, and in a department until its entry is corrected.
+The proofs take Stet's store and accounts at their word. Those about mail and reminders cover the one place that sends each today, and wouldn't notice a second. The rules about changes are also checked at run time, on every save, and no change may skip their proofs. One rule is checked on every save but isn't proved: a name or a department is never given a direction mark, which could turn it round to look like another. One that an earlier build saved stays in a name until that's retyped, and in a department until its entry is corrected.
 
 ## What's only tested
 - That passes are saved once through two screens, races, lost replies, crashes and restarts.
 - That rewording, withdrawing and changes to the directory go through when they should. src/model.tests compares the server with a plain model on generated steps, and src/races.tests starts competing calls in every order.
-- Which dates are in a period, the order of the Totals, which five people are "Behind the scenes", a colleague's own screen, and what "Points you've kept" says of the entries that it doesn't list.
+- Which dates are in a period, the order of the Totals, and who and what is shown in "Behind the scenes", on a colleague's own screen and in "Points you've kept", including its total.
 - Signing in, roles, and that visitors see no data and colleagues see no email addresses. src/access.tests checks that neither gets a different reply, or refusal, when what they mustn't see changes. It checks the same of "Keep all 100", for a colleague, another head and an admin. Apart from that choice, everyone who is signed in may see every person and commendation, so no table is private.
 - That marking someone as having left also shuts them out, and that correcting an entry doesn't change whether they've left.
 - That sending an invitation again changes no name or role, and doesn't bring back one that was deleted.
