@@ -36,3 +36,40 @@ I tried each of these, and they may be as you want them.
 - Removing and adding helpers 60 times, their own notes, full-width digits, an Enter that ends Japanese input, switching language, and jumping back from one commendation to another.
 - The page's proved rules: "Split evenly", what a department adds, and a card's figures, on a wide screen and a phone, with the longest names and title.
 - 1,000 clerks and 3,003 commendations, killed and restarted. The totals came to 300,300, and the five main queries each took under 0.1 s. A name like "=1+1" is safe in the download.
+
+## 2027-01-09, second review, of ba66ff9
+I looked where the first review didn't: mail, accounts, screens that change while they're open, and the data files. I found two more bugs, both rare, and saw each in the built program with Chromium. The code hasn't changed, so the three above are still open. The third of those is also in "Commend someone", where "辻本" doesn't find 辻\u{E0100}本.
+
+### Bugs, worst first
+1. **If a listed helper is renamed, the confirmation names one person and the points go to another.**
+   - Input: Umeda was entered by mistake as "Ueda" in Ship, and is in no diagram. Sato lists "Ueda · Ship" with 40 points and a note. Mori, a head, corrects that name to Umeda, and invites the real Ueda to Ship. Some 45 seconds later Sato, who hasn't reloaded, presses "Pass the thanks along" and confirms.
+   - Right answer: the form and the confirmation say Umeda, or the pass is refused. Points go to just the people named in the confirmation (NOTES.md, rule 21), and a pass can't be taken back. The page knew of the change, since "Helpers" was by then offering the new "Ueda · Ship".
+   - What it did: it asked "Pass 40 points to Ueda?", listed "Ueda · Ship: 40 points", and then said "You passed 40 points to Ueda." Umeda got the points and the mail, and Ueda got nothing. "Commend someone" does the same: with "Noda · Ship" in the field, it commended the person who had just been renamed Nomura.
+2. **The first screen can say that nobody has been commended, when there are ten commendations.**
+   - Input: Mori has posted eleven. He presses "Older", opens the one there, withdraws it, and presses the browser's Back button. Ito has the same older page open.
+   - Right answer: the remaining commendations, or a sentence that says there are no older ones.
+   - What it did: both were told "Nobody has been commended yet. A department head posts the first one.", and Mori was offered "Invite your colleagues". A reload said the same. Nothing was lost, and "Newest" was still offered.
+
+### For the owner to decide
+I tried each of these, and they may be as you want them.
+- **Should an admin who is shut out be able to get back in?** An admin invited a private address as an admin, and was then marked as having left. The link still worked, and that account shut out the first admin. This is a worse case of the invitation that outlasts its sender, above.
+- **How should a leaver's invitations be found?** README.md says to look through the People screen. That doesn't say who invited whom, and it can't filter or sort by status. Searching it for "Invited" found none of twelve.
+- **Should making someone an admin ask first?** "Change role to: Administrator" takes effect at one click, and is next to "Mark as having left", which does ask.
+- **Should a password that's the person's own address be refused?** It was accepted both on an invitation and in Settings.
+- **Should the Totals download mark who has left?** Kato in Ship left, and another Kato joined Ship. The screen tells them apart, but the file has two rows "Kato,Ship", with 30 and 5.
+- **Should points stay with the department where they were earned?** Ito was thanked in Ship and then moved to Foods. The Totals and the download put all of Ito's points under Foods.
+- **Should a mail of thanks be as hard to double as a reminder?** When I killed the server just as the relay took one, it came twice with different Message-IDs, so a mailbox would show both. README.md's "Both copies have the same key" is true only of reminders.
+- **Should mail outlast a longer outage?** In a scene with the relay down for four days, a mail of thanks never came, as README.md warns.
+- **Should an address that can't be mailed be refused?** "z%y@example.com" got "The invitation is on its way." Addresses like it, and "x@-a.com", were saved and never mailed.
+
+### What else I tried, and found right
+- Mail through a real SMTP relay: long, Japanese and odd notes, docomo's addresses with two dots, and a full or missing mailbox among good ones. Tricks with ß, ı, a ligature, % or a second @ got no link past INVITE_DOMAINS.
+- Two admins demoting each other at once, 150 times. ADMIN_EMAIL set to a colleague's address, and to an invited one. In scenes, the reminder of someone who accepts while another is signed in, or after 400 days.
+- With a form half filled in: a reload, Back, an ended session, signing out in another tab, a demotion, a withdrawal, and all the points going from another screen. Two edits of one note or one entry, and Enter held down on the pass form.
+- Watching the live updates as a colleague, which didn't give away "Keep all 100".
+- Searches with &, # and +, half-width kana, 575 Japanese characters, and a slow or lost connection. Bad addresses in the browser, nine tabs at once, departments with commas in the filter and the download, and every screen in Japanese, as text.
+- Diagrams with 100 helpers and with a chain of 14, on a wide screen and a phone.
+- 1,500 clerks and 10,000 commendations with ten helpers each. The slowest search took 0.3 s, and 480 simulated open screens didn't slow a post.
+- A second server on the same folder, and a data file that was cut short or had a bit changed. The server refused to start, except that after a kill it went on without the missing end, and logged that.
+
+I couldn't try `stet deploy docker`, out/backup or `--verify`, since this toolchain lacks the tools for them. `stet release` itself passed.
