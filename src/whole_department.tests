@@ -30,20 +30,20 @@ fn open_shipping_desk() -> Desk {
   Desk { id: commend(mori, sato), mori, sato, ids }
 }
 
-fn open_form(desk: Desk) -> BrowserTab { desk.sato.open_tab("/commendations/{desk.id}") }
+pub fn open_form(desk: Desk) -> BrowserTab { desk.sato.open_tab("/commendations/{desk.id}") }
 
-fn offers(tab: BrowserTab, typed: Str) -> List<Text> {
+pub fn offers(tab: BrowserTab, typed: Str) -> List<Text> {
   tab.type("Helpers", typed)
   tab.texts(role(:option))
 }
 
-fn choose_first(tab: BrowserTab, typed: Str) {
+pub fn choose_first(tab: BrowserTab, typed: Str) {
   tab.type("Helpers", typed)
   tab.press_in("Helpers", "enter")
 }
 
 // Returns lines such as "Abe 10", or just the name of a helper who has no points yet.
-fn listed(tab: BrowserTab) -> List<Text> {
+pub fn listed(tab: BrowserTab) -> List<Text> {
   names = tab.texts(css("fieldset.helper strong"))
   List.filled_by(names.size, at => {
     points = tab.value(css("fieldset.helper:nth-of-type({at + 1}) .points input"))
