@@ -26,6 +26,7 @@ None.
 20. Nobody is reminded early, or about a commendation that isn't waiting.
 21. Choosing a department only fills in the form. Points go to just the people named in the confirmation.
 22. The points that a card shows as held, with those of the people it doesn't draw, come to 100.
+23. Typing the whole name of someone who can be thanked, and pressing Enter under "Helpers", lists a person with just that name.
 
 ### Who may do what
 | Person | May |
@@ -54,7 +55,8 @@ None.
 - Every pass has a note. A helper whose own note is blank gets the shared one, and if that's blank too, all the passes are refused. Afterwards each pass has its own mail, and is reworded by itself.
 - A refusal of passes names the first helper at fault, or says what the giver now holds. One whose invitation has just been deleted has no name left, so that refusal is shown at their row. The form keeps what was typed.
 - When what's typed under "Helpers" matches a department, the list offers "Everyone in" it, with how many people that would add. That counts those who are only invited, but nobody who has left, is in the diagram or is already listed. A department that would add nobody isn't offered, and none is until something has been typed. "Commend someone" offers none.
-- That list has whoever has just the name that was typed, then others whose name matches, then the departments, and then the rest of the people. A department whose whole name was typed goes before other departments. Enter chooses the first entry.
+- Under "Helpers" and in "Commend someone", whoever has just the name that was typed comes first, accents included, and so does someone whose name and department were both typed. Names that differ from it only in accents are next.
+- "Helpers" then has others whose name matches, then the departments, and then the rest of the people. A department whose whole name was typed goes before other departments. Enter chooses the first entry. If the name is a listed helper's, and only other names or departments are on offer, that entry says they're already listed, and adds nobody.
 - Choosing a department lists its people by name, with no points, after the helpers already listed, who keep their place, points and note. They're then ordinary helpers, and the list doesn't follow later moves into or out of the department. If it would make more than 20 helpers, nobody is added, and the form says why.
 - Departments that differ only in case, width, spaces or invisible characters are one, which is spelled as its first person by name has it. One that's blank is no department.
 - "Split evenly" is offered for two or more helpers. It gives each the same whole number, and the remainder stays with the giver. It fills in nothing if the amount is more than they hold, or less than one each.

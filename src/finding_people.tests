@@ -60,7 +60,7 @@ test "typing the name of a helper who is already listed doesn't make Enter list 
     for _ in 0..3 { choose_first(tab, "Ono") }
     expect listed(tab) == ["Ono", "Ono"]
 
-    expect offers(tab, "ono") == ["Ōno · Steel"]
+    expect offers(tab, "ono") == ["Ono is already listed", "Ōno · Steel"]
     tab.click("Ōno · Steel")
     expect listed(tab) == ["Ono", "Ono", "Ōno"]
   })

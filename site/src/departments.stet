@@ -1,16 +1,11 @@
 // Departments, whose people can all be listed as helpers at once.
 import locale
 import text_search
-import unicode
-import ../../share/invisible { visible_letters }
+import ../../share/names { key_of }
 import ../../src/directory { Colleague }
 
 // `name` is as the first of its people has it, and they're in order of name.
 pub data Department { key: Text, name: Text, people: List<Colleague> }
-
-// Spellings that differ only in case, width, spaces or invisible characters have the same key. It's
-// empty for no department.
-fn key_of(spelling: Str) -> Text { unicode.name_key(visible_letters(spelling)) }
 
 // Returns the departments that these people are in, in order of name.
 pub fn departments_of(take people: List<Colleague>) -> List<Department> {

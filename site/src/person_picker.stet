@@ -4,6 +4,7 @@ import messages { translate }
 import text_search
 import unicode
 import widgets/combobox { MultiSelect, Option, SearchableSelect }
+import ../../share/names { key_of }
 import ../../src/directory { Colleague }
 import ./departments { Department, search, with_only }
 import ./person { label_of }
@@ -11,6 +12,7 @@ import ./person { label_of }
 table Say                                | text: Literal? {
   everyone(department: Text, count: Int) | `Everyone in {department} ({count, plural, one {# person} other {# people}})`
   too_many(department: Text, total: Int, most: Int) | `Nobody was added. Everyone in {department} would make {total, number} helpers, and you can thank up to {most} at a time.`
+  already_listed(name: Text)             | `{name} is already listed`
 }
 
 Say is translated
@@ -86,7 +88,7 @@ pub view PeoplePicker(
       id="people-picker"
       name="person_ids"
       chosen={chosen.map(person => Option { value: person.id, label: label_of(person) })}
-      options={if @is_full { [] } else { options_with_departments(@others, @addable, @typed) }}
+      options={if @is_full { [] } else { helper_options(@others, @addable, chosen, @typed) }}
       no_options={if @is_full { some(when_full) } else { none }}
       placeholder={translate("Type a name or a department")}
       required={chosen.is_empty()}
@@ -103,12 +105,20 @@ pub view PeoplePicker(
   </div>
 }
 
+// Whoever has just the name that was typed, with or without their department, comes first. Next are
+// those who have it with other accents.
 fn matching(people: [Colleague], typed: Str) -> List<Colleague> {
-  wanted = without_spaces(typed)
-  var found =
-    people.filter(person => text_search.contains(without_spaces(label_of(person)), wanted))
+  (key, wanted) = (key_of(typed), folded(typed))
+  var found = people.filter(person => folded(label_of(person)).contains(wanted))
   locale.sort_by(edit found, person => label_of(person))
-  found
+  found.sorted_by(person => {
+    (key_of(person.name) != key, key_of(label_of(person)) != key, folded(person.name) != wanted)
+  })
+}
+
+fn named(people: [Colleague], typed: Str) -> Colleague? {
+  key = key_of(typed)
+  copy people.first_where(person => key_of(person.name) == key)
 }
 
 fn options_for(people: [Colleague]) -> List<Option> {
@@ -118,6 +128,20 @@ fn options_for(people: [Colleague]) -> List<Option> {
   })
 }
 
+// If the name is a listed helper's, Enter would pick somebody else. So the first option then says
+// that they're listed, and adds nobody.
+fn helper_options(
+  others: [Colleague],
+  departments: [Department],
+  chosen: [Colleague],
+  typed: Str,
+) -> List<Option> {
+  options = options_with_departments(others, departments, typed)
+  helper = named(chosen, typed) else return options
+  if options.is_empty() or named(others, typed) is not none { return options }
+  [Option { value: "nobody", label: say(:already_listed(helper.name)) }] + options
+}
+
 // Enter picks the first option, so a name goes before any department: "Ito" is also in "Auditors".
 // A department goes before its own people, who would otherwise bury it.
 fn options_with_departments(
@@ -125,18 +149,12 @@ fn options_with_departments(
   departments: [Department],
   typed: Str,
 ) -> List<Option> {
-  wanted = text_search.fold(without_spaces(typed))
-  found = matching(people, typed).sorted_by(person => {
-    name = folded_name(person)
-    (name != wanted, not name.contains(wanted))
-  })
-
+  wanted = folded(typed)
+  found = matching(people, typed).sorted_by(person => not folded(person.name).contains(wanted))
   options = options_for(found)
-  named = found[..options.size].count(person => folded_name(person).contains(wanted))
-  options[..named] + search(departments, typed).map(everyone_in) + options[named..]
+  by_name = found[..options.size].count(person => folded(person.name).contains(wanted))
+  options[..by_name] + search(departments, typed).map(everyone_in) + options[by_name..]
 }
-
-fn folded_name(person: Colleague) -> Text { text_search.fold(without_spaces(person.name)) }
 
 fn everyone_in(department: Department) -> Option {
   Option {
@@ -146,4 +164,4 @@ fn everyone_in(department: Department) -> Option {
 }
 
 // A Japanese name is written with a wide space, a narrow one or none.
-fn without_spaces(text: Str) -> Text { unicode.nfkc(text).replace(" ", "") }
+fn folded(text: Str) -> Text { text_search.fold(unicode.nfkc(text).replace(" ", "")) }

@@ -35,7 +35,7 @@ fn both_lists(entries: [Entry], search: Str) -> List<List<Entry?>> {
   })
 
   [
-    options_with_departments(people, departments.departments_of(people), search),
+    helper_options(people, departments.departments_of(people), [], search),
     options_for(matching(people, search)),
   ].map(options => options.map(option => option.value.to_int().map(at => copy entries[at])))
 }
