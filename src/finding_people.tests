@@ -1,6 +1,6 @@
 // Scenes in which someone looks for a colleague by typing their name.
 import test_tabs { css, role }
-import server/scenarios
+import server/scenarios { wait }
 import ./commendations { commend }
 import ./directory { Profile }
 import ./main { play }
@@ -63,5 +63,62 @@ test "typing the name of a helper who is already listed doesn't make Enter list 
     expect offers(tab, "ono") == ["Ono is already listed", "Ōno · Steel"]
     tab.click("Ōno · Steel")
     expect listed(tab) == ["Ono", "Ono", "Ōno"]
+  })
+}
+
+// As it's pasted from the staff register. U+E0100 only selects a form of 辻.
+const tsujimoto = "辻\u{e0100}本 誠"
+const kaneko = "Ka\u{200b}neko"
+const ken = "佐藤\u{3000}健"
+
+fn open_register_desk() -> Desk {
+  desk_with([
+    (tsujimoto, "経理"),
+    ("辻本 誠一", "総務"),
+    (kaneko, "船\u{200b}積 書類"),
+    (ken, "Steel"),
+  ])
+}
+
+test "someone is offered when their name is typed without its invisible characters" {
+  play(() => {
+    desk = open_register_desk()
+    tab = open_form(desk)
+    choose_first(tab, "辻本 誠")
+    choose_first(tab, "Kaneko")
+    expect tab.texts(css("fieldset.helper small")) == ["経理", "船\u{200b}積 書類"]
+
+    heads_tab = desk.mori.open_tab("/commend")
+    heads_tab.type("Recipient", "辻本")
+    expect heads_tab.texts(role(:option)) == ["{tsujimoto} · 経理", "辻本 誠一 · 総務"]
+  })
+}
+
+test "each search finds a name or a department without its invisible characters or its spaces" {
+  set_time_limit(2m)
+  play(() => {
+    desk = open_register_desk()
+    desk.sato.send(desk.thank([tsujimoto, kaneko, ken].map(name => desk.to(name, 5))))
+    _ = commend(desk.mori, desk.sato, "Coffee order")
+    (home, totals, people) =
+      (desk.mori.open_tab("/"), desk.mori.open_tab("/totals"), desk.mori.open_tab("/people"))
+    for (search, name, address) in [
+      ("辻本", tsujimoto, "clerk0@example.com"),
+      ("辻\u{e0100}本誠 経理", tsujimoto, "clerk0@example.com"),
+      ("Kaneko", kaneko, "clerk2@example.com"),
+      ("船積書類", kaneko, "clerk2@example.com"),
+      ("佐藤健", ken, "clerk3@example.com"),
+      ("佐\u{e0100}藤 健", ken, "clerk3@example.com"),
+    ] {
+      for tab in [copy home, copy totals, copy people] { tab.type("Search", search) }
+      wait(2s)
+      expect home.texts(css("article h2")) == ["Steel order"]
+      expect people.count(css("tbody a.person")) == if search == "辻本" { 2 } else { 1 }
+      expect people.is_visible(address) and totals.count(css("tbody a.person")) == 1
+
+      totals.click("Download")
+      rows = (totals.downloads().last() else never).text().lines()
+      expect rows.size == 2 and rows[1].starts_with("{name},")
+    }
   })
 }
