@@ -122,3 +122,57 @@ test "each search finds a name or a department without its invisible characters 
     }
   })
 }
+
+// What may come between two letters without changing a name.
+table Gap            | text: Str {
+  nothing            | ""
+  space              | " "
+  wide_space         | "\u{3000}"
+  no_break_space     | "\u{a0}"
+  zero_width_space   | "\u{200b}"
+  joiner             | "\u{200d}"
+  soft_hyphen        | "\u{ad}"
+  variation_selector | "\u{e0100}"
+  byte_order_mark    | "\u{feff}"
+  hangul_filler      | "\u{3164}"
+  empty_braille      | "\u{2800}"
+}
+
+fn spelled(letters: [Str; 3], gaps: [Gap; 2]) -> Text {
+  "{letters[0]}{gaps[0].text}{letters[1]}{gaps[1].text}{letters[2]}"
+}
+
+test "all five places find a name and a department, whatever is saved or typed between its letters" (
+  saved: [Gap; 2],
+  typed: [Gap; 2],
+) {
+  set_time_limit(5m)
+  play(() => {
+    (name, department): ([Str; 3], [Str; 3]) = (["辻", "本", "誠"], ["経", "ﾘ", "ﾌﾞ"])
+    desk = desk_with([(spelled(name, saved), spelled(department, saved)), ("辻本 明", "総務")])
+    searches = [spelled(name, typed), spelled(department, typed)]
+    (tab, heads_tab) = (open_form(desk), desk.mori.open_tab("/commend"))
+    for search in searches {
+      heads_tab.type("Recipient", search)
+      [found] = heads_tab.texts(role(:option)) else panic("one person should be offered")
+      expect found.contains("誠") and offers(tab, search).last() == found
+    }
+
+    tab.close()
+    desk.sato.send(desk.thank([desk.to(spelled(name, saved), 5)]))
+    _ = commend(desk.mori, desk.sato, "Coffee order")
+    for (path, results, wanted) in [
+      ("/", "article h2", "Steel order"),
+      ("/totals", "tbody a.person", "誠"),
+      ("/people", "tbody a.person", "誠"),
+    ] {
+      heads_tab.visit(path)
+      for search in searches {
+        heads_tab.type("Search", search)
+        wait(1s)
+        [found] = heads_tab.texts(css(results)) else panic("there should be one result")
+        expect found.contains(wanted)
+      }
+    }
+  })
+}

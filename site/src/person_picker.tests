@@ -2,20 +2,23 @@ import messages
 
 with Intl = messages.English {}
 
-// `counts_as` is what's left once case, width and spaces are set aside, and `bare` has no accent
-// either. They're written out, so that the tests share none of the page's rules.
-table Letter     | typed: Str | counts_as: Str | bare: Str {
-  o              | "o"        | "o"            | "o"
-  capital_o      | "O"        | "o"            | "o"
-  wide_o         | "ｏ"       | "o"            | "o"
-  long_o         | "ō"        | "ō"            | "o"
-  capital_long_o | "Ō"        | "ō"            | "o"
-  o_and_macron   | "o\u{304}" | "ō"            | "o"
-  ta             | "タ"       | "タ"           | "タ"
-  da             | "ダ"       | "ダ"           | "ダ"
-  narrow_da      | "ﾀﾞ"       | "ダ"           | "ダ"
-  space          | " "        | ""             | ""
-  wide_space     | "\u{3000}" | ""             | ""
+// `counts_as` is what's left once case, width, spaces and invisible characters are set aside, and
+// `bare` has no accent either. They're written out, so that the tests share none of the page's
+// rules.
+table Letter     | typed: Str  | counts_as: Str | bare: Str {
+  o              | "o"         | "o"            | "o"
+  capital_o      | "O"         | "o"            | "o"
+  wide_o         | "ｏ"        | "o"            | "o"
+  long_o         | "ō"         | "ō"            | "o"
+  capital_long_o | "Ō"         | "ō"            | "o"
+  o_and_macron   | "o\u{304}"  | "ō"            | "o"
+  ta             | "タ"        | "タ"           | "タ"
+  da             | "ダ"        | "ダ"           | "ダ"
+  narrow_da      | "ﾀﾞ"        | "ダ"           | "ダ"
+  space          | " "         | ""             | ""
+  wide_space     | "\u{3000}"  | ""             | ""
+  zero_width     | "\u{200b}"  | ""             | ""
+  selector       | "\u{e0100}" | ""             | ""
 }
 
 type Spelling = List<Letter> where it.size <= 3
