@@ -70,7 +70,8 @@ None.
 - Blank text that an earlier build saved stays until someone edits it, and blocks nothing. Only the fields that an edit changes are checked, and a name that isn't edited is left exactly as it is.
 - Whoever is given points gets an email, in Japanese and English, with the commendation's title and the giver's words. If they've only been invited, it waits until they accept.
 - A card on the first screen draws the recipient and the first five helpers who were thanked, by anyone. If there are more, it says how many and what they hold together, with a link to the commendation's own screen, which draws everyone.
-- A search looks at titles, notes, and the name and department of everyone in a diagram, with or without their spaces. It can have up to 600 characters, as a note can.
+- A search looks at titles, notes, and the name and department of everyone in a diagram. It can have up to 600 characters, as a note can.
+- "Helpers", "Commend someone" and the searches on the first screen, Totals and People all find a name or a department with or without its spaces and invisible characters, whichever of those were saved or typed.
 - Dates are Japan's, wherever the reader is.
 - Totals are for all time, a fiscal year or half of one. A fiscal year starts on April 1 in Japan's time, and points count in the period when their commendation was posted.
 - The Totals download has the rows that match the table's search and filters, from every page, in the table's order.

@@ -15,9 +15,12 @@ const empty_symbols: [Char] = [
 ]
 
 // Returns what can be seen of the text, with each letter at its ordinary width.
-pub fn visible_letters(text: Str) -> Text {
+pub fn visible_letters(text: Str) -> Text { without_blanks(unicode.nfkd(text)) }
+
+// Leaves out spaces and invisible characters, and changes nothing else.
+pub fn without_blanks(text: Str) -> Text {
   var letters = ""
-  for character in unicode.nfkd(text).chars {
+  for character in text.chars {
     if not is_blank(character) { letters.push_char(character) }
   }
 

@@ -118,7 +118,7 @@ test "each search finds a name or a department without its invisible characters 
 
       totals.click("Download")
       rows = (totals.downloads().last() else never).text().lines()
-      expect rows.size == 2 and rows[1].starts_with("{name},")
+      expect rows.size == 2 and rows[1].replace("\"", "").starts_with("{name},")
     }
   })
 }

@@ -2,6 +2,7 @@
 import text_search
 import unicode
 import server/backend { User }
+import ../share/invisible { without_blanks }
 import ./access
 import ./diagram { Note }
 import ./directory { Colleague, colleague }
@@ -108,19 +109,24 @@ export query feed(_user: User, db: State, search: Search, before: Text?) -> Feed
   Feed { commendations: page.items.map(id => shown(db, id)), next: page.next }
 }
 
-fn words_of(search: Search) -> List<Text> {
-  Set.of(unicode.words(folded(search)).map(word => Text(word))).into_list()
+// A title or a note is searched as it was written, and a name without its invisible characters.
+data Word { typed: Text, visible: Text }
+
+fn words_of(search: Search) -> List<Word> {
+  Set.of(unicode.words(folded(search)).map(word => Text(word)))
+    .into_list()
+    .map(typed => Word { visible: without_blanks(typed), typed })
 }
 
-fn Commendation.mentions(self, words: [Text]) -> Bool {
+fn Commendation.mentions(self, words: [Word]) -> Bool {
   parts = @branches.map(it => "{search_terms(it.person)} {it.note}")
   text = folded("{@title} {search_terms(@head)} {parts.join(" ")}")
-  words.all(word => text.contains(word))
+  words.all(word => text.contains(word.visible) or text.contains(word.typed))
 }
 
 // A Japanese name is written with a wide space, a narrow one or none.
 fn search_terms(person: Colleague) -> Text {
-  "{unicode.words(person.name).join("")} {unicode.words(person.department).join("")}"
+  "{without_blanks(person.name)} {without_blanks(person.department)}"
 }
 
 // A Japanese keyboard types full-width letters and spaces, which NFKC turns into ordinary ones.

@@ -1,7 +1,8 @@
 // The list of accounts, for heads and admins. Anyone else gets the error page.
+import fields
 import icons { Icon }
 import messages { translate }
-import extra/data_table { Column, DataTable, FilterOption }
+import extra/data_table { Column, DataTable, FilterOption, Query }
 import widgets/dialog
 import widgets/menus
 import widgets/toasts
@@ -10,6 +11,7 @@ import ../../src/people { Account }
 import ../../src/roles { Role }
 import ./layout { Shell }
 import ./people_forms { AddressDialog, InviteDialog, ProfileDialog, role_text }
+import ./table_search { SearchTerms, with_visible_search }
 
 table Say                 | text: Literal? {
   actions_for(name: Text) | `Actions for {name}`
@@ -19,10 +21,27 @@ table Say                 | text: Literal? {
 
 Say is translated
 
+data Row { person: Account, terms: SearchTerms }
+
+Row is fields.Fields
+
+fn Row.new(person: Account) -> Row {
+  Row { person, terms: SearchTerms(person.profile.name, person.profile.department) }
+}
+
 view PeopleScreen() at "/people" in Shell {
   live everyone = await Server.people.list()
   live me = await Server.account.me()
-  live table = data_table.table(@everyone, it => it.id, columns(), default_sort: "profile.name")
+  live rows = @everyone.map(person => Row(person))
+  var query = Query {}
+  live table = data_table.table(
+    @rows,
+    row => row.person.id,
+    columns(),
+    @query,
+    default_sort: "person.profile.name",
+    on.query: @query = with_visible_search(value),
+  )
   var is_inviting = false
   var editing_id: Text? = none
   var readdressing_id: Text? = none
@@ -42,12 +61,13 @@ view PeopleScreen() at "/people" in Shell {
       </button>
     </header>
     <DataTable table={@table} label={translate("People")}>
-      view cell(person, field) {
+      view cell(row, field) {
+        person = row.person
         match field {
-          "profile.name" => <a class="person" href="/colleagues/{person.id}">
+          "person.profile.name" => <a class="person" href="/colleagues/{person.id}">
             {person.profile.name}
           </a>
-          "role" => "{role_text(person.role)}"
+          "person.role" => "{role_text(person.role)}"
           "status" => <Status person={person}/>
           "actions" => <Actions
             person={person}
@@ -55,7 +75,7 @@ view PeopleScreen() at "/people" in Shell {
             on.edit={@editing_id = person.id}
             on.readdress={@readdressing_id = person.id}
           />
-          else => "{@table.cell_text(person, field)}"
+          else => "{@table.cell_text(row, field)}"
         }
       }
     </DataTable>
@@ -80,10 +100,15 @@ view PeopleScreen() at "/people" in Shell {
 fn columns() -> List<Column> {
   roles = Role.all.map(role => FilterOption { value: role.name, label: role_text(role) })
   [
-    data_table.column("profile.name", translate("Name")),
-    data_table.column("profile.department", translate("Department"), filter: true),
-    data_table.column("email", translate("Email")),
-    data_table.column("role", translate("Role"), options: roles),
+    data_table.column("person.profile.name", translate("Name"), also_shows: ["terms.name"]),
+    data_table.column(
+      "person.profile.department",
+      translate("Department"),
+      filter: true,
+      also_shows: ["terms.department"],
+    ),
+    data_table.column("person.email", translate("Email")),
+    data_table.column("person.role", translate("Role"), options: roles),
     data_table.column("status", translate("Status"), has_data: false),
     data_table.actions_column(translate("Actions")),
   ]

@@ -1,10 +1,8 @@
 // A form's fields for choosing one colleague, or several.
 import locale
 import messages { translate }
-import text_search
-import unicode
 import widgets/combobox { MultiSelect, Option, SearchableSelect }
-import ../../share/names { key_of }
+import ../../share/names { key_of, search_key }
 import ../../src/directory { Colleague }
 import ./departments { Department, search, with_only }
 import ./person { label_of }
@@ -108,11 +106,11 @@ pub view PeoplePicker(
 // Whoever has just the name that was typed, with or without their department, comes first. Next are
 // those who have it with other accents.
 fn matching(people: [Colleague], typed: Str) -> List<Colleague> {
-  (key, wanted) = (key_of(typed), folded(typed))
-  var found = people.filter(person => folded(label_of(person)).contains(wanted))
+  (key, wanted) = (key_of(typed), search_key(typed))
+  var found = people.filter(person => search_key(label_of(person)).contains(wanted))
   locale.sort_by(edit found, person => label_of(person))
   found.sorted_by(person => {
-    (key_of(person.name) != key, key_of(label_of(person)) != key, folded(person.name) != wanted)
+    (key_of(person.name) != key, key_of(label_of(person)) != key, search_key(person.name) != wanted)
   })
 }
 
@@ -149,10 +147,10 @@ fn options_with_departments(
   departments: [Department],
   typed: Str,
 ) -> List<Option> {
-  wanted = folded(typed)
-  found = matching(people, typed).sorted_by(person => not folded(person.name).contains(wanted))
+  wanted = search_key(typed)
+  found = matching(people, typed).sorted_by(person => not search_key(person.name).contains(wanted))
   options = options_for(found)
-  by_name = found[..options.size].count(person => folded(person.name).contains(wanted))
+  by_name = found[..options.size].count(person => search_key(person.name).contains(wanted))
   options[..by_name] + search(departments, typed).map(everyone_in) + options[by_name..]
 }
 
@@ -162,6 +160,3 @@ fn everyone_in(department: Department) -> Option {
     label: say(:everyone(department.name, department.people.size)),
   }
 }
-
-// A Japanese name is written with a wide space, a narrow one or none.
-fn folded(text: Str) -> Text { text_search.fold(unicode.nfkc(text).replace(" ", "")) }

@@ -1,10 +1,11 @@
 // What everyone kept over a period, with a highlight on those who were reached only through others.
 import icons { Icon }
 import messages { translate }
-import extra/data_table
+import extra/data_table { Query }
 import ../../src/fiscal { Half, Period }
 import ../../src/totals { Totals }
 import ./layout { Figure, Shell }
+import ./table_search { with_visible_search }
 import ./totals_table { columns, download, Row, TotalsTable }
 
 table Say                 | text: Literal? {
@@ -16,7 +17,15 @@ Say is translated
 view TotalsScreen(edit year: Int? = none, edit half: Half? = none) at "/totals" in Shell {
   live totals = await Server.totals.over(Period { year: @year, half: @half })
   live rows = @totals.standings.map(standing => Row(standing))
-  live table = data_table.table(@rows, row => row.person.id, columns(), default_sort: "-kept")
+  var query = Query {}
+  live table = data_table.table(
+    @rows,
+    row => row.person.id,
+    columns(),
+    @query,
+    default_sort: "-kept",
+    on.query: @query = with_visible_search(value),
+  )
 
   <title>{translate("Totals")}</title>
   <main class="flow">

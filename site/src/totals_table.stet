@@ -9,9 +9,11 @@ import ../../src/directory { Colleague }
 import ../../src/fiscal { Period }
 import ../../src/totals { Standing }
 import ./person { OnlyThroughOthers, PersonLink }
+import ./table_search { SearchTerms }
 
 pub data Row {
   person: Colleague,
+  terms: SearchTerms,
   is_only_through_others: Bool,
   kept: Int,
   kept_when_commended: Int,
@@ -24,6 +26,7 @@ pub Row is fields.Fields
 pub fn Row.new(standing: Standing) -> Row {
   Standing { person, kept, tally, is_only_through_others } = standing
   Row {
+    terms: SearchTerms(person.name, person.department),
     person,
     is_only_through_others,
     kept,
@@ -38,7 +41,7 @@ pub fn columns() -> List<Column> {
     [false, true].map(is_only => FilterOption { value: "{is_only}", label: reach_text(is_only) })
   [
     data_table.column("person.name", translate("Name"), cell_class: "wrap", also_shows: [
-      "person.department",
+      "person.department", "terms.name", "terms.department",
     ]),
     data_table.column("person.department", translate("Department"), filter: true, hidden: true),
     data_table.column("is_only_through_others", translate("Reached"), options: ways),
