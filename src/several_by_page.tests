@@ -33,7 +33,7 @@ pub fn split(tab: BrowserTab, amount: Str) {
   tab.click("Split evenly")
 }
 
-fn problems(tab: BrowserTab) -> List<Text> { tab.texts(css(".field-error, .form-error")) }
+pub fn problems(tab: BrowserTab) -> List<Text> { tab.texts(css(".field-error, .form-error")) }
 
 test "several helpers are previewed, confirmed once and thanked in the order listed" {
   play(() => {

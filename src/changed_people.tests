@@ -1,0 +1,147 @@
+// Scenes in which someone's name or department changes after they've been chosen in a form.
+import calls { Edit }
+import test_tabs { BrowserTab, css }
+import server/scenarios { checkpoint, wait }
+import ./account { signed_in }
+import ./directory { Profile }
+import ./finding_people { desk_with }
+import ./main { play }
+import ./passes { holdings }
+import ./passing_by_page { send }
+import ./people { invited, only_invited }
+import ./reading
+import ./several_by_page { problems }
+import ./several_helpers { Desk }
+import ./thanks_mail { mails_to }
+import ./whole_department { choose_first, listed, open_form }
+
+with scenarios, test_tabs
+
+const note = "You found the typo."
+
+// The admin gives a new name and department to whoever was first entered as `who` in Ship.
+fn correct(desk: Desk, who: Str, name: Str, department: Str = "Ship") {
+  change = Edit.of(Profile { name: who, department: "Ship" }, Profile { name, department })
+  _ = signed_in("admin").send(Server.directory.correct(desk.ids[who], change))
+}
+
+// These helpers are all in Ship.
+fn fill_in(desk: Desk, helpers: [(Str, Str)]) -> BrowserTab {
+  tab = open_form(desk)
+  for (name, points) in helpers {
+    choose_first(tab, name)
+    tab.type("Points for {name} · Ship", points)
+  }
+
+  tab.type("What they did", note)
+  tab
+}
+
+test "the form and its confirmation follow a renamed helper, and not whoever takes their name" {
+  play(() => {
+    desk = desk_with([("Ueda", "Ship")])
+    tab = fill_in(desk, [("Ueda", "40")])
+    correct(desk, "Ueda", "Umeda")
+    _ = only_invited(desk.mori, "Ueda", department: "Ship")
+    wait(1m)
+    expect listed(tab) == ["Umeda 40"] and tab.value("What they did") == note
+    expect tab.is_visible("Remove: Umeda · Ship") and tab.texts(css(".draft .name")) == ["Umeda"]
+
+    tab.click("Pass the thanks along")
+    expect tab.is_visible("Pass 40 points to Umeda?")
+    tab.click("Pass them on")
+    expect holdings(desk.mori, desk.id) == ["Sato 60", "Umeda 40"]
+  })
+}
+
+test "if a helper changes during the confirmation, nothing is saved until it's sent again" {
+  play(() => {
+    (name, department) = each(("Umeda", "Ship"), ("Ueda", "Foods"))
+    desk = desk_with([("Ueda", "Ship")])
+    _ = invited("Abe", department: "Ship")
+    tab = fill_in(desk, [("Abe", "10"), ("Ueda", "40")])
+    tab.click("Write their own note: Ueda · Ship")
+    tab.type("A note just for Ueda · Ship", "Quick work.")
+    tab.click("Pass the thanks along")
+    if each(false, true) { tab.set_network(:offline) }  // The page then doesn't hear of it.
+    correct(desk, "Ueda", name, department)
+    wait(5s)
+    since = checkpoint()
+    tab.click("Pass them on")
+    tab.set_network(:ok)
+    wait(1m)
+    expect holdings(desk.mori, desk.id) == ["Sato 100"] and mails_to("abe", since) == []
+
+    label = "{name} · {department}"
+    expect problems(tab) == ["Ueda · Ship is now {label}. Nothing was sent. Check, and send again."]
+    expect listed(tab) == ["Abe 10", "{name} 40"] and tab.value("What they did") == note
+    expect tab.value("A note just for {label}") == "Quick work."
+
+    send(tab)
+    wait(1m)
+    expect holdings(desk.mori, desk.id) == ["Sato 50", "Abe 10", "{name} 40"]
+    expect desk.notes() == [note, "Quick work."] and mails_to("abe", since).size == 1
+  })
+}
+
+test "saving a helper's entry unchanged, or renaming someone else, doesn't stop a pass" {
+  play(() => {
+    desk = desk_with([("Abe", "Ship"), ("Ueda", "Ship"), ("Noda", "Ship")])
+    tab = fill_in(desk, [("Abe", "10"), ("Ueda", "40")])
+    tab.click("Pass the thanks along")
+    correct(desk, "Ueda", "Ueda")
+    correct(desk, "Noda", "Nomura")
+    wait(5s)
+    tab.click("Pass them on")
+    expect holdings(desk.mori, desk.id) == ["Sato 50", "Abe 10", "Ueda 40"]
+  })
+}
+
+fn start_commending_noda(desk: Desk) -> BrowserTab {
+  tab = desk.mori.open_tab("/commend")
+  tab.type("Recipient", "nod")
+  tab.click("Noda · Ship")
+  tab.type("What it's for", "A clean audit")
+  tab.type("Your words to them", note)
+  tab
+}
+
+// The newest is first.
+fn recipients(desk: Desk) -> List<Text> {
+  feed = desk.mori.send(Server.reading.feed("", none))
+  feed.commendations.map(it => it.branches[0].person.name)
+}
+
+test "the recipient's field follows them, and not whoever takes their name" {
+  play(() => {
+    desk = desk_with([("Noda", "Ship")])
+    tab = start_commending_noda(desk)
+    correct(desk, "Noda", "Nomura")
+    _ = only_invited(desk.mori, "Noda", department: "Ship")
+    wait(1m)
+    expect tab.value("Recipient") == "Nomura · Ship"
+    tab.click("Post commendation")
+    expect recipients(desk) == ["Nomura", "Sato"]
+  })
+}
+
+test "a commendation is refused if its recipient has changed unseen, and can be sent again" {
+  play(() => {
+    desk = desk_with([("Noda", "Ship")])
+    tab = start_commending_noda(desk)
+    tab.set_network(:offline)
+    correct(desk, "Noda", "Nomura")
+    _ = only_invited(desk.mori, "Noda", department: "Ship")
+    expect tab.value("Recipient") == "Noda · Ship"
+    tab.click("Post commendation")
+    tab.set_network(:ok)
+    wait(1m)
+    expect recipients(desk) == ["Sato"] and tab.value("Recipient") == "Nomura · Ship"
+    expect problems(tab)
+      == ["Noda · Ship is now Nomura · Ship. Nothing was sent. Check, and send again."]
+    expect tab.value("What it's for") == "A clean audit" and tab.value("Your words to them") == note
+
+    tab.click("Post commendation")
+    expect recipients(desk) == ["Nomura", "Sato"]
+  })
+}
