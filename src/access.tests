@@ -8,7 +8,7 @@ import ./diagram { Note }
 import ./directory { Profile }
 import ./main { play }
 import ./passes { pass, pass_to }
-import ./people { Address, invited, only_invited }
+import ./people { Address, chosen, invited, only_invited }
 import ./state { Title }
 import ./waiting
 
@@ -47,7 +47,7 @@ test "only heads and admins can tell what a member's email address is" with scen
 
     // A refusal could name the address too, so Bo meets each one that's about Ann.
     ann_id = copy bo.send(Server.directory.list()).filter(it => it.name == "Ann")[0].id
-    to_ann = pass_to(commend(admin, bo), ann_id, 10, "Thanks.")
+    to_ann = pass_to(commend(admin, bo), chosen(admin, ann_id), 10, "Thanks.")
     bo.send(to_ann)
     expect bo.send(to_ann) fails e and e.message.contains("already in this diagram")
     renaming = Edit.of(Profile { name: "bo" }, Profile { name: "Ann" })

@@ -4,6 +4,7 @@ import server/scenarios {
   Checkpoint, Reply, TestClient, anonymous, as_user, becomes_true, checkpoint, last_as_reply,
 }
 import ./commendations { commend }
+import ./directory { Chosen }
 import ./main { play }
 import ./people { invited }
 
@@ -36,6 +37,12 @@ pub fn signed_in(name: Str) -> TestClient {
 }
 
 pub fn own_id(user: TestClient) -> Text { copy user.send(Server.account.me()).id }
+
+// Returns them as a form would show them now.
+pub fn as_chosen(user: TestClient) -> Chosen {
+  me = user.send(Server.account.me())
+  Chosen { person_id: me.id, name: me.profile.name, department: me.profile.department }
+}
 
 pub fn join_by_form(tab: BrowserTab, name: Str) {
   if not anyone_may_join {

@@ -10,7 +10,7 @@ import ./commendations { commend }
 import ./directory { Profile }
 import ./main { play }
 import ./passes { holdings, pass, pass_to }
-import ./people { Address, id_of, invited }
+import ./people { Address, chosen, id_of, invited }
 import ./reset
 import ./roles { Role }
 import ./thanks_mail { mails_to }
@@ -42,7 +42,7 @@ test "an admin corrects an address, and the clerk gets his points and his mail" 
       (signed_in("admin"), invited("mori", :head), invited("sato"), invited("ito"))
     ((ono_id, old_code), since) = (mistype(admin), checkpoint())
     id = commend(mori, sato)
-    sato.send(pass_to(id, ono_id, 30, "You cleared customs."))
+    sato.send(pass_to(id, chosen(signed_in("admin"), ono_id), 30, "You cleared customs."))
     for other in [copy mori, copy sato] {
       expect other.send(correction(ono_id)) fails e and e.kind is :forbidden
     }

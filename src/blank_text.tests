@@ -9,7 +9,7 @@ import ./diagram { Note }
 import ./directory { Profile }
 import ./main { play }
 import ./passes { pass, pass_to }
-import ./people { invited }
+import ./people { chosen, invited }
 import ./reading
 
 with scenarios
@@ -38,9 +38,11 @@ fn close_deal() -> Deal {
 
 fn Deal.send(self, place: Place, text: Text) {
   match place {
-    :title => _ = @admin.send(Server.commendations.post(@abe_id, text, "Well done."))
-    :heads_note => _ = @admin.send(Server.commendations.post(@abe_id, "Steel order", text))
-    :pass_note => @sato.send(pass_to(@id, @abe_id, 10, text))
+    :title =>
+      _ = @admin.send(Server.commendations.post(chosen(@admin, @abe_id), text, "Well done."))
+    :heads_note =>
+      _ = @admin.send(Server.commendations.post(chosen(@admin, @abe_id), "Steel order", text))
+    :pass_note => @sato.send(pass_to(@id, chosen(@admin, @abe_id), 10, text))
     :invited_name =>
       @admin.send(Server.people.invite(Profile { name: text }, "ono@example.com", :member))
     :reworded_title => @reword(Wording { title: text, note: "Well done." })

@@ -4,7 +4,7 @@ import server/scenarios { wait }
 import ./account { signed_in }
 import ./main { play }
 import ./passes { Pass }
-import ./people { only_invited }
+import ./people { chosen, only_invited }
 import ./several_helpers { open_desk }
 
 with scenarios, test_tabs
@@ -23,7 +23,9 @@ test "a card draws the first five helpers, and says what the others hold" {
     desk = open_desk()
     clerks = List.filled_by(19, at => only_invited(desk.mori, "Clerk {19 - at}"))
     desk.sato.send(
-      desk.thank([desk.to("ito", 4)] + clerks.map(person_id => Pass { person_id, points: 4 }))
+      desk.thank(
+        [desk.to("ito", 4)] + clerks.map(id => Pass { helper: chosen(desk.mori, id), points: 4 })
+      )
     )
     (tab, four) = (desk.mori.open_tab("/"), [19, 18, 17, 16].map(number => "Clerk {number} 4"))
     expect drawn(tab) == ["sato 20", "ito 4"] + four

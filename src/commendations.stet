@@ -4,7 +4,7 @@ import server/backend { Now, Staff, Tx }
 import ./access
 import ./blank_text { is_all_blank }
 import ./diagram { Diagram, Note }
-import ./directory { Colleague }
+import ./directory { Chosen, Colleague }
 import ./reminders
 import ./state { Commendation, State, Title }
 import ./thanks_mail
@@ -18,44 +18,47 @@ export mutation post(
   _: Staff,
   edit db: State,
   edit tx: Tx,
-  person_id: Text,
+  recipient: Chosen,
   title: Title,
   note: Note,
 ) -> Text {
   // A head can commend anyone else who hasn't left, and it's saved just as it was asked for.
   claim succeeds
-    == (person_id != tx.user_id
+    == (recipient.person_id != tx.user_id
       and (old db).people.row(tx.user_id) is not none
-      and (old db).people.row(person_id)?.has_left == false
+      and (old db).people.row(recipient.person_id)?.has_left == false
       and not is_all_blank(title)
       and not is_all_blank(note))
   claim if succeeds {
     db.commendations.row(result) is some(saved)
       and saved.title == title
-      and saved.diagram.shares[0].person_id == person_id
+      and saved.diagram.shares[0].person_id == recipient.person_id
       and saved.diagram.shares[0].note == note
       and (old db).commendations.row(result) is none
       and db.commendations.differs_only_at((old db).commendations, result)
   }
 
+  // Nobody is commended under a name or a department that the head wasn't shown.
+  claim if succeeds { recipient.is_as_listed(db) }
+
   // Its recipient gets a reminder, whose hours don't start while they're only invited.
   claim if succeeds {
-    db.reminders.row((person_id, result)) is some(reminder)
-      and (reminder.due_at is none) == ((old tx).members.get(person_id)?.invited == true)
+    db.reminders.row((recipient.person_id, result)) is some(reminder)
+      and (reminder.due_at is none) == ((old tx).members.get(recipient.person_id)?.invited == true)
   }
 
   blank_text.check_title(title)
   blank_text.check_note(note)
   _ = access.person(db, tx.user_id)  // The head will be in the diagram too.
-  access.check_can_be_thanked(db, person_id)
-  diagram = Diagram(tx.user_id, person_id, note, tx.now) catch _ {
-    fail calls.invalid("You can't commend yourself.", field: "person_id")
+  access.check_can_be_thanked(db, recipient.person_id)
+  diagram = Diagram(tx.user_id, recipient.person_id, note, tx.now) catch _ {
+    fail calls.invalid("You can't commend yourself.", field: "recipient")
   }
 
   id = tx.new_id()
   db.commendations.insert(id, Commendation { title, diagram })
-  reminders.schedule(edit db, tx, person_id, id)
-  thanks_mail.queue(edit db, edit tx, id, person_id)
+  reminders.schedule(edit db, tx, recipient.person_id, id)
+  thanks_mail.queue(edit db, edit tx, id, recipient.person_id)
   id
 }
 

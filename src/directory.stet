@@ -1,5 +1,6 @@
 // The names and departments that everyone in the company may see.
 import calls { Edit }
+import json { Json }
 import server/backend { Staff, Tx, User }
 import ./access
 import ./blank_text { is_all_blank }
@@ -7,6 +8,17 @@ import ./namesakes { without_direction_marks }
 import ./state { Department, Person, State, UserName }
 
 pub data Colleague { key id: Text, name: Text, department: Text, has_left: Bool }
+
+// Someone who is to be given points, as the giver was shown them.
+pub data Chosen { person_id: Text, name: Text, department: Text }
+
+pub Chosen is Json
+
+pub spec fn Chosen.is_as_listed(self, db: State) -> Bool {
+  db.people.row(@person_id) is some(person)
+    and @name == person.name
+    and @department == person.department
+}
 
 // The part of a directory entry that people type.
 pub data Profile { name: UserName, department: Department = "" }

@@ -4,7 +4,7 @@ import ./account { mailed_code, signed_in }
 import ./commendations { commend }
 import ./main { play }
 import ./passes { holdings, pass }
-import ./people { id_of, invited }
+import ./people { chosen, id_of, invited }
 import ./reset
 
 test "a colleague corrects no entry, and a head's correction can't undo another" with scenarios {
@@ -82,7 +82,7 @@ test "a new department leaves an earlier build's direction marks in the name" {
 test "someone who has left can't be commended until they come back" with scenarios {
   play(() => {
     (admin, (_, sato_id)) = (signed_in("admin"), invited("sato"))
-    posting = Server.commendations.post(sato_id, "Steel order", "Well done.")
+    posting = Server.commendations.post(chosen(admin, sato_id), "Steel order", "Well done.")
     admin.send(Server.people.set_disabled(sato_id, true))
     expect admin.send(Server.directory.list()).map(it => it.name) == ["Admin"]
     expect admin.send(posting) fails e and e.message == "That person has left the company."
@@ -183,7 +183,9 @@ test "someone who was thanked at a mistyped address can be invited again as they
       (signed_in("admin"), Profile { name: "sato", department: "Steel" }, checkpoint())
     admin.send(Server.people.invite(sato, "stao@example.com", :member))
     (mistyped_id, strangers_code) = (id_of(admin, "stao"), mailed_code("stao", since))
-    id = admin.send(Server.commendations.post(mistyped_id, "Steel order", "Well done."))
+    id = admin.send(
+      Server.commendations.post(chosen(admin, mistyped_id), "Steel order", "Well done.")
+    )
 
     admin.send(Server.people.set_disabled(mistyped_id, true))
     (_, sato_id) = invited("sato", department: "Steel")

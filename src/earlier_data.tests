@@ -9,7 +9,7 @@ import ./diagram { Note }
 import ./directory { Profile }
 import ./main { play_on }
 import ./passes { holdings, pass_to }
-import ./people { id_of }
+import ./people { chosen, id_of }
 import ./reading
 import ./reset
 
@@ -42,7 +42,7 @@ fn play_on_earlier_data(scene: fn(TestClient, TestClient, Text)) {
 
 test "blank text that's already saved blocks no pass, nor marking someone as having left" {
   play_on_earlier_data((mori, sato, id) => {
-    sato.send(pass_to(id, id_of(mori, "ito"), 10, "Thanks."))
+    sato.send(pass_to(id, chosen(mori, id_of(mori, "ito")), 10, "Thanks."))
     mori.send(Server.people.set_disabled(id_of(mori, "clerk"), true))
 
     shown = sato.send(Server.reading.one(id))

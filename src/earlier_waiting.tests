@@ -7,7 +7,7 @@ import ./account { mailed_code, signed_in }
 import ./earlier_data { with_new_password }
 import ./main { play_on }
 import ./passes { holdings, Pass }
-import ./people { id_of }
+import ./people { chosen, id_of }
 import ./reminders { reminders_to }
 import ./reset
 import ./thanks_mail { mails_to }
@@ -50,7 +50,8 @@ test "an earlier build's commendation can be kept, or passed to several helpers"
       sato.send(Server.waiting.keep_all(id))
       expect holdings(sato, id) == ["sato 100"]
     } else {
-      passes = ["ito", "abe"].map(name => Pass { person_id: id_of(mori, name), points: 15 })
+      passes =
+        ["ito", "abe"].map(name => Pass { helper: chosen(mori, id_of(mori, name)), points: 15 })
       sato.send(Server.passes.pass_on(id, passes, "Thank you both."))
       expect holdings(sato, id) == ["sato 70", "ito 15", "abe 15"]
     }

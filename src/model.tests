@@ -4,11 +4,11 @@ import server/scenarios { Checkpoint, TestClient, checkpoint, kill, start, wait 
 import ./account { signed_in }
 import ./commendations { Wording }
 import ./diagram { Points }
-import ./directory { Profile }
+import ./directory { Chosen, Profile }
 import ./fiscal { Period }
 import ./main { play }
 import ./passes { Pass, pass_to }
-import ./people { Address, id_of, invited }
+import ./people { Address, chosen, id_of, invited }
 import ./reading
 import ./reminders { reminders_to }
 import ./totals
@@ -26,8 +26,9 @@ pub table Amount | points: Points {
   everything     | 100
 }
 
-// Passing, keeping, withdrawing or retitling is of the latest commendation. The admin takes the
-// last two steps, and Mori takes the others that are about a clerk.
+// Passing, keeping, withdrawing or retitling is of the latest commendation. The admin renames as
+// an admin, gives an address and moves people, and Mori takes the other steps that are about a
+// clerk. Everyone's forms show the directory as it was at the last `look_again`.
 pub type Step =
   | commend(head: Actor, to: Who)
   | pass(from: Actor, to: Who, amount: Amount)
@@ -41,6 +42,8 @@ pub type Step =
   | rename_to_ken(Clerk)
   | admin_renames_to_ken(Clerk)
   | give_kens_address(Clerk)
+  | move_to_foods(Actor)
+  | look_again
 
 data Gift { from: Who, to: Who, points: Int }
 
@@ -51,6 +54,8 @@ pub data Model {
   is_deleted: [Bool; 5] = [false; 5],
   is_ken: [Bool; 5] = [false; 5],
   has_kens_address: Who? = none,
+  is_in_foods: [Bool; 5] = [false; 5],
+  has_changed_unseen: [Bool; 5] = [false; 5],
 
   // For each commendation that has been retitled, by its position, whether that followed a pass.
   retitled: Map<Int, Bool> = Map(),
@@ -66,6 +71,10 @@ fn Model.is_waiting(self, at: Int) -> Bool {
 }
 
 fn Model.is_here(self, who: Who) -> Bool { not @has_left[Int(who)] and not @is_deleted[Int(who)] }
+
+fn Model.can_be_given_points(self, who: Who) -> Bool {
+  @is_here(who) and not @has_changed_unseen[Int(who)]
+}
 
 fn Model.has_another_ken(self, who: Who) -> Bool {
   Who.all.any(other => other != who and @is_here(other) and @is_ken[Int(other)])
@@ -83,12 +92,12 @@ fn held(gifts: [Gift], who: Who) -> Int {
 pub fn Model.apply(edit self, step: Step) -> Bool {
   match step {
     :commend(from, to) => {
-      if from != :mori or to == from or not @is_here(to) { return false }
+      if from != :mori or to == from or not @can_be_given_points(to) { return false }
       @commendations.push([Gift { from, to, points: 100 }])
       @days_old.push(0)
     }
     :pass(from, to, amount) => {
-      if not @is_here(to) { return false }
+      if not @can_be_given_points(to) { return false }
       edit gifts = @commendations[@commendations.size - 1]
       if held(gifts, from) < amount.points { return false }
       if gifts.any(it => it.from == to or it.to == to) { return false }
@@ -145,11 +154,18 @@ pub fn Model.apply(edit self, step: Step) -> Bool {
 
       if @is_here(who) and @has_another_ken(who) { return false }
       @is_ken[Int(who)] = true
+      @has_changed_unseen[Int(who)] = true
     }
     :give_kens_address(who) => {
       if not @is_here(who) or @has_kens_address is not none { return false }
       @has_kens_address = who
     }
+    :move_to_foods(who) => {
+      if @is_in_foods[Int(who)] { return false }  // That edit is out of date.
+      @is_in_foods[Int(who)] = true
+      @has_changed_unseen[Int(who)] = true
+    }
+    :look_again => @has_changed_unseen = [false; 5]
   }
 
   true
@@ -161,6 +177,7 @@ pub data Company {
   ids: List<Text>,
   founded: Checkpoint,
   latest_id: Text = "",
+  shown: List<Chosen> = [],
 }
 
 // Mori has just commended Sato.
@@ -178,6 +195,7 @@ pub fn found_company() -> (Company, Model) {
     company.ids.push(id_of(joiners[0].0, name))
   }
 
+  company.shown = company.ids.map(id => chosen(company.admin, id))
   var model = Model {}
   company.take_step(edit model, :commend(:mori, :sato))
   (company, model)
@@ -189,14 +207,16 @@ pub fn Company.send(self, step: Step) -> Bool {
   mori = @actors[0]
   reply = match step {
     :commend(from, to) => {
-      @actors[Int(from)].post_call(Server.commendations.post(@ids[Int(to)], "Steel", "Well done."))
+      @actors[Int(from)].post_call(
+        Server.commendations.post(@shown[Int(to)], "Steel", "Well done.")
+      )
     }
     :pass(from, to, amount) => {
-      passing = pass_to(@latest_id, @ids[Int(to)], amount.points, "Thanks.")
+      passing = pass_to(@latest_id, @shown[Int(to)], amount.points, "Thanks.")
       @actors[Int(from)].post_call(passing)
     }
     :pass_to_two(from, first, second, amount) => {
-      passes = [first, second].map(to => Pass { person_id: @ids[Int(to)], points: amount.points })
+      passes = [first, second].map(to => Pass { helper: @shown[Int(to)], points: amount.points })
       @actors[Int(from)].post_call(Server.passes.pass_on(@latest_id, passes, "Thanks."))
     }
     :keep_all(who) => @actors[Int(who)].post_call(Server.waiting.keep_all(@latest_id))
@@ -219,6 +239,11 @@ pub fn Company.send(self, step: Step) -> Bool {
         Edit.of(Address { email: "{who.name}@example.com" }, Address { email: "ken@example.com" })
       @admin.post_call(Server.people.correct_address(@ids[Int(who)], change))
     }
+    :move_to_foods(who) => {
+      change = Edit.of(Profile { name: who.name }, Profile { name: who.name, department: "Foods" })
+      @admin.post_call(Server.directory.correct(@ids[Int(who)], change))
+    }
+    :look_again => return true
   }
 
   expect reply.status() < 500
@@ -237,6 +262,12 @@ pub fn Company.take_step(edit self, edit model: Model, step: Step) {
   expect is_accepted == model.apply(step)
   if step is :wait_four_days {  // Their sessions would end otherwise.
     (@admin, @actors) = (signed_in("admin"), ["mori", "sato", "ito"].map(name => signed_in(name)))
+  }
+
+  if step is :look_again {
+    for who in Who.all {
+      if not model.is_deleted[Int(who)] { @shown[Int(who)] = chosen(@admin, @ids[Int(who)]) }
+    }
   }
 
   if is_accepted and step is :commend(_, _) {

@@ -1,6 +1,6 @@
 // A small trading house with a few commendations, for scenes and for screenshots.
 import server/scenarios { TestClient, anonymous, checkpoint }
-import ./account { mailed_code, own_id, signed_in }
+import ./account { as_chosen, mailed_code, own_id, signed_in }
 import ./commendations
 import ./directory { Profile }
 import ./passes { pass }
@@ -31,7 +31,7 @@ pub fn open_office() -> Office {
 
   steel_id = mori.send(
     Server.commendations.post(
-      own_id(sato),
+      as_chosen(sato),
       "4,000 tons of steel coil to Haiphong",
       "You won back our largest customer in Vietnam, and shipped a week ahead of the contract.",
     )
@@ -44,7 +44,7 @@ pub fn open_office() -> Office {
 
   coffee_id = mori.send(
     Server.commendations.post(
-      own_id(tanaka),
+      as_chosen(tanaka),
       "First coffee contract in Colombia",
       "Two years of patient visits have opened a new origin for the whole company.",
     )

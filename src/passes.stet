@@ -5,6 +5,7 @@ import ../share/helpers { most_helpers }
 import ./access
 import ./blank_text { is_all_blank }
 import ./diagram { Diagram, Refusal, Share }
+import ./directory { Chosen }
 import ./state { State }
 import ./thanks_mail
 
@@ -14,7 +15,7 @@ pub type Points = diagram.Points
 // A note as it was typed, which may be blank.
 pub type Words = Text where it.char_count() <= 600, "Say what they did, in up to 600 characters."
 
-pub data Pass { person_id: Text, points: Points, own_note: Words = "" }
+pub data Pass { helper: Chosen, points: Points, own_note: Words = "" }
 pub type Passes = List<Pass> where 1 <= it.size <= most_helpers, "Choose from 1 to 20 helpers."
 
 // The giver's screen may be out of date, so what they hold is read here, in the transaction. A
@@ -35,10 +36,17 @@ export mutation pass_on(edit db: State, edit tx: Tx, id: Text, passes: Passes, n
       and db.commendations.differs_only_at((old db).commendations, id)
   }
 
+  // Nobody is given points under a name or a department that the giver wasn't shown.
+  claim if succeeds {
+    every pass in passes { pass.helper.is_as_listed(db) }
+  }
+
   var commendation = access.commendation(db, id)
   commendation.diagram = with_passes(db, commendation.diagram, tx.user_id, passes, note, tx.now)
   db.commendations.put(id, commendation)
-  for pass in passes { thanks_mail.queue(edit db, edit tx, id, pass.person_id) }
+  for pass in passes {
+    thanks_mail.queue(edit db, edit tx, id, pass.helper.person_id)
+  }
 }
 
 // This works on a copy, so a refusal leaves no pass behind.
@@ -61,8 +69,8 @@ fn with_passes(
     invariant are_allowed(db, earlier, giver_id, passes[..at], shared_note)
     invariant are_added(earlier, later, giver_id, passes[..at], shared_note, now)
 
-    field: Text = "passes[{at}].person_id"
-    helper = db.people.get(pass.person_id)
+    field: Text = "passes[{at}].helper"
+    helper = db.people.get(pass.helper.person_id)
       else fail calls.invalid("That person isn't in the directory.", field: field)
     if helper.has_left {
       fail calls.invalid(`{name} has left the company.`, field: field)
@@ -72,11 +80,11 @@ fn with_passes(
     note = note_for(pass, shared_note)
       else fail calls.invalid(`Say what {name} did, in up to 600 characters.`, field: "note")
         .with_value("name", helper.name)
-    later.pass_on(giver_id, pass.person_id, pass.points, note, now) catch refusal {
+    later.pass_on(giver_id, pass.helper.person_id, pass.points, note, now) catch refusal {
       fail match refusal {
         :not_a_holder => panic("the giver has a share")
         :holds_only(_) => holds_only(earlier.shares[giver].held)
-        :already_in if earlier.includes(pass.person_id) => {
+        :already_in if earlier.includes(pass.helper.person_id) => {
           calls.invalid(`{name} is already in this diagram.`, field: field)
             .with_value("name", helper.name)
         }
@@ -134,10 +142,10 @@ spec fn are_allowed(
     share.person_id == giver_id and share.held >= passes.sum(pass => Int(pass.points))
   })
     and every at, pass in passes {
-      db.people.row(pass.person_id)?.has_left == false
-        and not diagram.includes(pass.person_id)
+      db.people.row(pass.helper.person_id)?.has_left == false
+        and not diagram.includes(pass.helper.person_id)
         and not (is_all_blank(pass.own_note) and is_all_blank(shared_note))
-        and every before in 0..at { passes[before].person_id != pass.person_id }
+        and every before in 0..at { passes[before].helper.person_id != pass.helper.person_id }
     }
 }
 
@@ -159,7 +167,7 @@ spec fn are_added(
     })
     and every at, pass in passes {
       share = later.shares[earlier.shares.size + at]
-      share.person_id == pass.person_id
+      share.person_id == pass.helper.person_id
         and share.giver_id == giver_id
         and share.received == pass.points
         and share.held == pass.points

@@ -1,20 +1,20 @@
 import calls { ExportCall }
 import tasks
 import server/scenarios { TestClient, kill, start }
-import ./account { joined, own_id, signed_in }
+import ./account { as_chosen, joined, own_id, signed_in }
 import ./commendations { commend }
 import ./directory { Profile }
 import ./main { play }
-import ./people { id_of, invited }
+import ./people { chosen, id_of, invited }
 import ./reading
 
 pub fn pass(id: Str, helper: TestClient, points: Points, note: Note = "Thanks.") -> ExportCall<()> {
-  pass_to(id, own_id(helper), points, note)
+  pass_to(id, as_chosen(helper), points, note)
 }
 
 // This also suits someone who hasn't signed in.
-pub fn pass_to(id: Str, person_id: Str, points: Points, note: Note) -> ExportCall<()> {
-  Server.passes.pass_on(id, [Pass { person_id, points }], note)
+pub fn pass_to(id: Str, helper: Chosen, points: Points, note: Note) -> ExportCall<()> {
+  Server.passes.pass_on(id, [Pass { helper, points }], note)
 }
 
 // Returns lines such as "sato 70", in the order that people were given points.
@@ -137,7 +137,7 @@ test "someone can be thanked before they first sign in, and then isn't deleted" 
     (admin, sato) = (signed_in("admin"), joined("sato"))
     admin.send(Server.people.invite(Profile { name: "ito" }, "ito@example.com", :member))
     (id, ito_id) = (commend(admin, sato), id_of(admin, "ito"))
-    sato.send(pass_to(id, ito_id, 30, "Thanks."))
+    sato.send(pass_to(id, chosen(signed_in("admin"), ito_id), 30, "Thanks."))
     expect admin.send(Server.people.withdraw(ito_id)) fails e
       and e.message == "They've already been thanked, so mark them as having left instead."
   })

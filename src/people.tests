@@ -3,6 +3,7 @@ import test_tabs { css, role }
 import server/scenarios { TestClient, anonymous, checkpoint, wait }
 import ./account { mailed_code, signed_in }
 import ./commendations
+import ./directory { Chosen }
 import ./main { play }
 import ./passes { holdings }
 import ./people
@@ -22,6 +23,12 @@ pub fn only_invited(staff: TestClient, name: Str, department: Str = "") -> Text 
   login = name.lower_ascii().replace(" ", "")
   staff.send(Server.people.invite(Profile { name, department }, "{login}@example.com", :member))
   id_of(staff, login)
+}
+
+// Returns someone as a form would show them now, even if they've left.
+pub fn chosen(staff: TestClient, id: Str) -> Chosen {
+  account = staff.send(Server.people.list()).first_where(it => it.id == id) else panic("not listed")
+  Chosen { person_id: id, name: account.profile.name, department: account.profile.department }
 }
 
 pub fn id_of(staff: TestClient, name: Str) -> Text {
@@ -115,7 +122,8 @@ test "inviting someone at another's address doesn't give them that person's poin
   play(() => {
     admin = signed_in("admin")
     admin.send(Server.people.invite(Profile { name: "sato" }, "sato@example.com", :head))
-    id = admin.send(Server.commendations.post(id_of(admin, "sato"), "Steel order", "Well done."))
+    sato = chosen(admin, id_of(admin, "sato"))
+    id = admin.send(Server.commendations.post(sato, "Steel order", "Well done."))
 
     inviting = Server.people.invite(Profile { name: "ito" }, "Sato@example.com", :member)
     expect admin.send(inviting) fails e and e.message.contains("has already been invited")

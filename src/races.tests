@@ -118,6 +118,13 @@ test "a head's renaming of a clerk races with a pass to them" {
   expect race([:rename_to_ken(:abe), :pass(:sato, :abe, :one)]) == 2
 }
 
+test "a pair of passes races with an admin's changes to both helpers" {
+  set_time_limit(5m)
+  expect race([
+    :pass_to_two(:sato, :ito, :abe, :one), :move_to_foods(:ito), :admin_renames_to_ken(:abe),
+  ]) == 2
+}
+
 test "two corrections race for one address, as one of their owners leaves" {
   set_time_limit(5m)
   expect race([:give_kens_address(:abe), :give_kens_address(:ono), :set_left(:abe, true)]) == 2

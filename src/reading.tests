@@ -7,7 +7,7 @@ import ./directory { Profile }
 import ./main { play }
 import ./office { open_office }
 import ./passes { pass }
-import ./people { id_of, invited }
+import ./people { chosen, id_of, invited }
 
 test "a visitor can't read any commendation" with scenarios {
   play(() => {
@@ -37,7 +37,8 @@ test "a name is found without its space, and so is the head's department" with s
   play(() => {
     (mori, _) = invited("mori", :head, department: "Metals")
     mori.send(Server.people.invite(Profile { name: "佐藤\u{3000}健" }, "sato@example.com", :member))
-    _ = mori.send(Server.commendations.post(id_of(mori, "sato"), "Steel order", "Well done."))
+    sato = chosen(mori, id_of(mori, "sato"))
+    _ = mori.send(Server.commendations.post(sato, "Steel order", "Well done."))
     expect mori.send(Server.reading.feed("佐藤健", none)).commendations.size == 1
     expect mori.send(Server.reading.feed("metals", none)).commendations.size == 1
   })
@@ -46,7 +47,9 @@ test "a name is found without its space, and so is the head's department" with s
 test "a whole note can be searched for, but nothing longer" with scenarios {
   play(() => {
     (admin, (sato, sato_id), note) = (signed_in("admin"), invited("sato"), "感 謝 ".repeat(150))
-    _ = admin.send(Server.commendations.post(sato_id, "Steel order", Note.of(note) else never))
+    _ = admin.send(
+      Server.commendations.post(chosen(admin, sato_id), "Steel order", Note.of(note) else never)
+    )
     call = Server.reading.feed("WORDS", none)
     searching_for_note = ExportCall { ..call, body: call.body.replace("WORDS", note) }
     expect sato.send(searching_for_note).commendations.size == 1

@@ -6,7 +6,7 @@ import ./account { mailed_code, signed_in }
 import ./commendations { commend, Wording }
 import ./main { play }
 import ./passes { pass }
-import ./people { invited }
+import ./people { chosen, invited }
 import ./reset
 import ./thanks_mail { invite, mails_to }
 import ./waiting { posted_by, received_by }
@@ -87,7 +87,7 @@ test "a reminder that falls due while the server is down goes once it's back" {
 test "for someone who was only invited, the hours start when they accept, and only then" {
   play(() => {
     ((mori, _), (ono_id, code), since) = (invited("mori", :head), invite("ono"), checkpoint())
-    _ = mori.send(Server.commendations.post(ono_id, "A clean audit", "Well done."))
+    _ = mori.send(Server.commendations.post(chosen(mori, ono_id), "A clean audit", "Well done."))
     expect posted_by(mori) == ["A clean audit"]
     wait(24h * 4)
     accepted = checkpoint()
@@ -108,7 +108,8 @@ test "for someone who was only invited, the hours start when they accept, and on
 test "someone who accepts weeks later still gets their week, and their reminder" {
   play(() => {
     ((ono_id, _), since) = (invite("ono"), checkpoint())
-    _ = signed_in("admin").send(Server.commendations.post(ono_id, "A clean audit", "Well done."))
+    admin = signed_in("admin")
+    _ = admin.send(Server.commendations.post(chosen(admin, ono_id), "A clean audit", "Well done."))
     wait(24h * 20)
     accepted = checkpoint()
     signed_in("admin").send(Server.people.invite_again(ono_id))

@@ -4,7 +4,7 @@ import server/scenarios { checkpoint, wait }
 import ./main { play }
 import ./passes { holdings }
 import ./passing_by_page { send }
-import ./people { invited, only_invited }
+import ./people { chosen, invited, only_invited }
 import ./several_helpers { Desk, open_desk }
 import ./thanks_mail { mails_to }
 import ./commendations
@@ -194,7 +194,7 @@ test "the waiting lists, the form and its question fit a phone, even with long w
     (desk, long) = (open_desk(), "W".repeat(60))
     (_, long_id) = invited("w".repeat(40), department: long)
     for _ in 0..6 {
-      _ = desk.mori.send(Server.commendations.post(long_id, long, "Well done."))
+      _ = desk.mori.send(Server.commendations.post(chosen(desk.mori, long_id), long, "Well done."))
     }
 
     (heads_tab, tab) = (desk.mori.open_tab("/"), open_form(desk))

@@ -1,14 +1,16 @@
 // Scenes in which someone sends the server several passes at once.
 import calls { Edit, ExportCall }
+import json
 import tasks
 import server/scenarios { TestClient, checkpoint, wait }
 import ./account { signed_in }
 import ./commendations { commend }
 import ./main { play }
 import ./passes { holdings, Note, Pass, Passes, Points, Words }
-import ./people { invited, only_invited }
+import ./people { chosen, invited, only_invited }
 import ./reading
 import ./thanks_mail { mails_to }
+import ./directory { Chosen }
 
 with scenarios
 
@@ -26,7 +28,8 @@ pub fn open_desk() -> Desk {
 }
 
 pub fn Desk.to(self, name: Str, points: Points, own_note: Words = "") -> Pass {
-  Pass { person_id: @ids.get(name) else name, points, own_note }
+  stranger = Chosen { person_id: name, name, department: "" }
+  Pass { helper: @ids.get(name).map(id => chosen(@mori, id)) else stranger, points, own_note }
 }
 
 pub fn Desk.thank(self, passes: Passes, note: Words = "Thank you all.") -> ExportCall<()> {
@@ -58,7 +61,7 @@ test "passes that are sent together are ordinary passes, in the order listed" {
     }
 
     change = Edit<Note>.of("Thank you all.", "You cleared customs.")
-    _ = desk.sato.send(Server.passes.reword(desk.id, desk.to("ono", 1).person_id, change))
+    _ = desk.sato.send(Server.passes.reword(desk.id, desk.to("ono", 1).helper.person_id, change))
     expect desk.notes() == ["Thank you all.", "You found the typo.", "You cleared customs."]
   })
 }
@@ -78,7 +81,7 @@ test "one fault refuses all the passes, and the refusal names the first helper a
   play(() => {
     (desk, ito) = (open_desk(), signed_in("ito"))
     desk.sato.send(desk.thank([desk.to("ito", 20), desk.to("abe", 16), desk.to("ono", 16)]))
-    desk.mori.send(Server.people.set_disabled(desk.to("oda", 1).person_id, true))
+    desk.mori.send(Server.people.set_disabled(desk.to("oda", 1).helper.person_id, true))
     wait(1m)
 
     (tanaka, since) = (desk.to("tanaka", 5), checkpoint())
@@ -158,13 +161,13 @@ test "twenty helpers can be thanked at once, but not twenty-one" {
   set_time_limit(2m)
   play(() => {
     desk = open_desk()
-    clerk_ids = List.filled_by(21, at => only_invited(desk.mori, "Clerk {at}"))
-    ones = desk.thank(clerk_ids[..20].map(person_id => Pass { person_id, points: 1 }))
-    body = ones.body.replace("[", "[\{\"person_id\":\"{clerk_ids[20]}\",\"points\":1},")
+    clerks = List.filled_by(21, at => chosen(desk.mori, only_invited(desk.mori, "Clerk {at}")))
+    ones = desk.thank(clerks[..20].map(helper => Pass { helper, points: 1 }))
+    body = ones.body.replace("[", "[\{\"helper\":{json.encode(clerks[20])},\"points\":1},")
     reply = desk.sato.post_call(ExportCall { ..ones, body })
     expect reply.status() == 400 and reply.contains("1 to 20 helpers")
 
-    desk.sato.send(desk.thank(clerk_ids[..20].map(person_id => Pass { person_id, points: 5 })))
+    desk.sato.send(desk.thank(clerks[..20].map(helper => Pass { helper, points: 5 })))
     expect holdings(desk.sato, desk.id) == ["sato 0"] + List.filled_by(20, at => "Clerk {at} 5")
   })
 }

@@ -7,7 +7,7 @@ import ./commendations { commend }
 import ./directory { Profile }
 import ./main { play }
 import ./passes { pass, pass_to }
-import ./people { id_of, invited }
+import ./people { chosen, id_of, invited }
 import ./reset
 
 pub fn mails_to(name: Str, since: Checkpoint) -> List<Text> {
@@ -56,8 +56,10 @@ test "an invited address is told nothing until it accepts, and then everything o
   play(() => {
     (admin, sato, (ito_id, code)) = (signed_in("admin"), joined("sato"), invite("ito"))
     ((_, abes_code), since) = (invite("abe"), checkpoint())
-    sato.send(pass_to(commend(admin, sato), ito_id, 30, "You fixed the invoice."))
-    _ = admin.send(Server.commendations.post(ito_id, "A secret deal", "You kept it quiet."))
+    sato.send(pass_to(commend(admin, sato), chosen(admin, ito_id), 30, "You fixed the invoice."))
+    _ = admin.send(
+      Server.commendations.post(chosen(admin, ito_id), "A secret deal", "You kept it quiet.")
+    )
     anonymous().send(Server.reset.set_password(abes_code, "a-password"))
     kill()
     start([])
@@ -85,12 +87,12 @@ test "someone who is thanked just as they accept gets one mail" with scenarios {
     (admin, (ito_id, code)) = (signed_in("admin"), invite("ito"))
     since = checkpoint()
     set_peer("smtp", each(:ok, :down))
-    delay = each(0ms, 5ms, 500ms)
+    (ito, delay) = (chosen(admin, ito_id), each(0ms, 5ms, 500ms))
     _ = tasks.all(
       () => anonymous().send(Server.reset.set_password(code, "a-password")),
       () => {
         wait(delay)
-        admin.send(Server.commendations.post(ito_id, "Steel order", "Well done."))
+        admin.send(Server.commendations.post(ito, "Steel order", "Well done."))
       },
     )
     set_peer("smtp", :ok)

@@ -5,7 +5,7 @@ import ./commendations { commend }
 import ./main { play }
 import ./office { open_office }
 import ./passes { pass, pass_to }
-import ./people { only_invited }
+import ./people { chosen, only_invited }
 
 // Returns lines such as "Haruka Ito 42 *", where the star is for being reached only through others.
 fn summary(reader: TestClient, period: Period = Period {}) -> List<Text> {
@@ -91,13 +91,12 @@ fn forty_people() -> TestClient {
   id = commend(admin, sato)
   for number in reverse 1..=30 {
     clerk_id = only_invited(admin, "Clerk {number.zero_pad(2)}")
-    sato.send(pass_to(id, clerk_id, 1 + number % 3, "Thanks."))
+    sato.send(pass_to(id, chosen(admin, clerk_id), 1 + number % 3, "Thanks."))
   }
 
   for number in 1..=9 {
-    _ = admin.send(
-      Server.commendations.post(only_invited(admin, "Seller {number}"), "Tea", "Good.")
-    )
+    seller = chosen(admin, only_invited(admin, "Seller {number}"))
+    _ = admin.send(Server.commendations.post(seller, "Tea", "Good."))
   }
 
   sato

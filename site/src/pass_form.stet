@@ -11,7 +11,7 @@ import ./departments { departments_of }
 import ./even_split { EvenSplit }
 import ./pass_plan { Helper, is_in, Plan }
 import ./person { label_of }
-import ./person_picker { PeoplePicker }
+import ./person_picker { form_value, PeoplePicker }
 import ./words { points_text }
 
 table Say                                        | text: Literal? {
@@ -105,14 +105,16 @@ fn summaries(passes: [Pass], people: [Colleague]) -> (Text, Text) {
     )
   }
 
-  name = copy chosen(people, passes[0].person_id).name
+  name = copy chosen(people, passes[0].helper.person_id).name
   (say(:question(points, name)), say(:done(points, name)))
 }
 
 // This goes by the passes themselves, so what's confirmed is what's sent.
 fn listing(passes: [Pass], people: [Colleague]) -> Text {
   passes
-    .map(pass => say(:line(label_of(chosen(people, pass.person_id)), points_text(pass.points))))
+    .map(
+      pass => say(:line(label_of(chosen(people, pass.helper.person_id)), points_text(pass.points)))
+    )
     .join("\n")
 }
 
@@ -122,8 +124,13 @@ view HelperFields(edit helper: Helper, held: Int, is_alone: Bool) {
   live label = label_of(@helper.person)
 
   // The name puts a refusal of this person under their row.
-  <fieldset class="helper" name="passes[{@row}].person_id">
-    <input type="hidden" name="passes[{@row}].person_id" value={@helper.person.id}/>
+  <fieldset class="helper" name="passes[{@row}].helper">
+    <input
+      type="hidden"
+      name="passes[{@row}].helper"
+      form-json=""
+      form-value={form_value(@helper.person)}
+    />
     <div class="points">
       <p><strong>{@name}</strong> " " <small>{@helper.person.department}</small></p>
       <input

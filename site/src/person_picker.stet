@@ -1,9 +1,10 @@
 // A form's fields for choosing one colleague, or several.
+import json
 import locale
 import messages { translate }
 import widgets/combobox { MultiSelect, Option, SearchableSelect }
 import ../../share/names { key_of, search_key }
-import ../../src/directory { Colleague }
+import ../../src/directory { Chosen, Colleague }
 import ./departments { Department, search, with_only }
 import ./person { label_of }
 
@@ -16,6 +17,11 @@ table Say                                | text: Literal? {
 Say is translated
 
 const most_options = 50
+
+// A form sends the name and department that it shows, for the server to check.
+pub fn form_value(person: Colleague) -> Text {
+  json.encode(Chosen { person_id: person.id, name: person.name, department: person.department })
+}
 
 // This gives the form their `person_id`.
 pub view PersonPicker(label: Str, people: List<Colleague>) {
