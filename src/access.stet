@@ -27,9 +27,9 @@ pub fn check_may_rename(db: State, rank: Int, id: Str) {
 // Refuses to let points go to someone who couldn't receive them.
 pub fn check_can_be_thanked(db: State, person_id: Str) {
   found = db.people.get(person_id)
-    else fail calls.invalid("That person isn't in the directory.", field: "recipient")
+    else fail calls.invalid("That person isn't in the directory.", field: "recipient.person_id")
   if found.has_left {
-    fail calls.invalid("That person has left the company.", field: "recipient")
+    fail calls.invalid("That person has left the company.", field: "recipient.person_id")
   }
 }
 

@@ -64,7 +64,8 @@ test "five helpers are all drawn, and points that move among the others are coun
     wait(2s)
     expect more(tab) == ["1 more helper holds 1 point. See everyone"]
 
-    signed_in("oda").send(desk.thank([desk.to(only_invited(desk.mori, "Ueda"), 1)]))
+    ueda = chosen(desk.mori, only_invited(desk.mori, "Ueda"))
+    signed_in("oda").send(desk.thank([Pass { helper: ueda, points: 1 }]))
     wait(2s)
     expect drawn(tab) == ["sato 49"] + five.map(name => "{name} 10")
     expect more(tab) == ["2 more helpers hold 1 point. See everyone"]

@@ -1,6 +1,6 @@
 // Scenes in which someone's name or department changes after they've been chosen in a form.
 import calls { Edit }
-import test_tabs { BrowserTab, css }
+import test_tabs { BrowserTab, css, role }
 import server/scenarios { checkpoint, wait }
 import ./account { signed_in }
 import ./directory { Profile }
@@ -84,6 +84,51 @@ test "if a helper changes during the confirmation, nothing is saved until it's s
   })
 }
 
+test "the refusal names every helper who has changed, in Japanese too" {
+  play(() => {
+    desk = desk_with([("Abe", "Ship"), ("Ueda", "Ship"), ("Noda", "Ship")])
+    tab = open_form(desk)
+    tab.click("日本語")
+    for (name, points) in [("Ueda", "40"), ("Abe", "10"), ("Noda", "5")] {
+      tab.type("贈る相手", name)
+      tab.press_in("贈る相手", "enter")
+      tab.type("{name} · Shipへのポイント", points)
+    }
+
+    tab.type("してくれたこと", note)
+    tab.click("感謝をつなぐ")
+    correct(desk, "Ueda", "Umeda")
+    correct(desk, "Noda", "Ueda")
+    wait(5s)
+    tab.click("贈る")
+    expect listed(tab) == ["Umeda 40", "Abe 10", "Ueda 5"]
+    expect problems(tab).map(it => Text(it.cut_text("。").0)) == [
+      "「Ueda · Ship」は「Umeda · Ship」に変更されました",
+      "「Noda · Ship」は「Ueda · Ship」に変更されました",
+    ]
+  })
+}
+
+test "a name or a department with odd characters isn't taken for one that has changed" {
+  play(() => {
+    (name, department) = (" \"U\\e\r\nd\u{0}a\u{304}\u{e0100} ", "\tＳhip ")
+    desk = desk_with([(name, department)])
+    (tab, heads_tab) = (open_form(desk), desk.mori.open_tab("/commend"))
+    choose_first(tab, "eda")
+    tab.type(css(".points input"), "40")
+    tab.type("What they did", note)
+    send(tab)
+    expect holdings(desk.mori, desk.id) == ["Sato 60", "{name} 40"]
+
+    heads_tab.type("Recipient", "eda")
+    heads_tab.click(role(:option))
+    heads_tab.type("What it's for", "A clean audit")
+    heads_tab.type("Your words to them", note)
+    heads_tab.click("Post commendation")
+    expect recipients(desk) == [name, "Sato"]
+  })
+}
+
 test "saving a helper's entry unchanged, or renaming someone else, doesn't stop a pass" {
   play(() => {
     desk = desk_with([("Abe", "Ship"), ("Ueda", "Ship"), ("Noda", "Ship")])
@@ -116,6 +161,7 @@ test "the recipient's field follows them, and not whoever takes their name" {
   play(() => {
     desk = desk_with([("Noda", "Ship")])
     tab = start_commending_noda(desk)
+    if each(false, true) { tab.type("Recipient", "noda · ship") }  // That chooses them too.
     correct(desk, "Noda", "Nomura")
     _ = only_invited(desk.mori, "Noda", department: "Ship")
     wait(1m)

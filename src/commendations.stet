@@ -22,11 +22,13 @@ export mutation post(
   title: Title,
   note: Note,
 ) -> Text {
-  // A head can commend anyone else who hasn't left, and it's saved just as it was asked for.
+  // A head can commend anyone else who hasn't left or changed, and it's saved just as it was asked
+  // for.
   claim succeeds
     == (recipient.person_id != tx.user_id
       and (old db).people.row(tx.user_id) is not none
       and (old db).people.row(recipient.person_id)?.has_left == false
+      and recipient.is_as_listed(old db)
       and not is_all_blank(title)
       and not is_all_blank(note))
   claim if succeeds {
@@ -51,8 +53,10 @@ export mutation post(
   blank_text.check_note(note)
   _ = access.person(db, tx.user_id)  // The head will be in the diagram too.
   access.check_can_be_thanked(db, recipient.person_id)
+  person = access.person(db, recipient.person_id)
+  if recipient.change_to(person) is some(refusal) { fail refusal }
   diagram = Diagram(tx.user_id, recipient.person_id, note, tx.now) catch _ {
-    fail calls.invalid("You can't commend yourself.", field: "recipient")
+    fail calls.invalid("You can't commend yourself.", field: "recipient.person_id")
   }
 
   id = tx.new_id()

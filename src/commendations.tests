@@ -4,6 +4,7 @@ import ./account { as_chosen, own_id }
 import ./main { play }
 import ./office { open_office }
 import ./people { invited }
+import ./several_by_page { problems }
 
 // Returns the commendation's id.
 pub fn commend(head: TestClient, recipient: TestClient, title: Title = "Steel order") -> Text {
@@ -60,5 +61,31 @@ test "a colleague isn't offered the form for a commendation" with scenarios, tes
     expect not tab.is_visible("Commend someone")
     tab.visit("/commend")
     expect tab.count(css("form")) == 0
+  })
+}
+
+test "typing over the recipient unchooses them, and Escape takes that back"
+    with scenarios, test_tabs {
+  play(() => {
+    tab = open_office().mori.open_tab("/commend")
+    tab.click("Post commendation")
+    expect problems(tab)[0] == "This is required."
+    tab.type("What it's for", "A clean audit")
+    tab.type("Your words to them", "No shipment was late all year.")
+    tab.type("Recipient", "ono")
+    tab.click("Daichi Ono · Customs Desk")
+    tab.type("Recipient", "Abe")
+    tab.press_in("Recipient", "enter")
+    expect problems(tab) == ["Choose a colleague from the list."]
+    tab.press_in("Recipient", "down")
+    tab.press_in("Recipient", "enter")
+    expect tab.value("Recipient") == "Naoko Abe · Trade Finance" and problems(tab) == []
+
+    tab.type("Recipient", "Ito")
+    tab.press_in("Recipient", "escape")  // This only closes the list.
+    expect tab.value("Recipient") == "Ito"
+    tab.press_in("Recipient", "escape")
+    tab.click("Post commendation")
+    expect tab.texts(css(".holdings li")) == ["Naoko Abe 100", "Total 100"]
   })
 }

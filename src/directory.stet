@@ -1,7 +1,7 @@
 // The names and departments that everyone in the company may see.
-import calls { Edit }
-import json { Json }
+import calls { CallError, Edit }
 import server/backend { Staff, Tx, User }
+import ../share/names { label }
 import ./access
 import ./blank_text { is_all_blank }
 import ./namesakes { without_direction_marks }
@@ -12,12 +12,19 @@ pub data Colleague { key id: Text, name: Text, department: Text, has_left: Bool 
 // Someone who is to be given points, as the giver was shown them.
 pub data Chosen { person_id: Text, name: Text, department: Text }
 
-pub Chosen is Json
-
 pub spec fn Chosen.is_as_listed(self, db: State) -> Bool {
   db.people.row(@person_id) is some(person)
     and @name == person.name
     and @department == person.department
+}
+
+// Returns the refusal to give if this is no longer their name or their department. It names no
+// field, since a field's message would vanish as the form caught up with the change.
+pub fn Chosen.change_to(self, person: Person) -> CallError? {
+  if @name == person.name and @department == person.department { return none }
+  calls.invalid(`{was} is now {now}. Nothing was sent. Check, and send again.`)
+    .with_value("was", label(@name, @department))
+    .with_value("now", label(person.name, person.department))
 }
 
 // The part of a directory entry that people type.

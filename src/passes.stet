@@ -69,7 +69,7 @@ fn with_passes(
     invariant are_allowed(db, earlier, giver_id, passes[..at], shared_note)
     invariant are_added(earlier, later, giver_id, passes[..at], shared_note, now)
 
-    field: Text = "passes[{at}].helper"
+    field: Text = "passes[{at}].helper.person_id"
     helper = db.people.get(pass.helper.person_id)
       else fail calls.invalid("That person isn't in the directory.", field: field)
     if helper.has_left {
@@ -77,6 +77,7 @@ fn with_passes(
         .with_value("name", helper.name)
     }
 
+    if pass.helper.change_to(helper) is not none { fail changed_helpers(db, passes) }
     note = note_for(pass, shared_note)
       else fail calls.invalid(`Say what {name} did, in up to 600 characters.`, field: "note")
         .with_value("name", helper.name)
@@ -95,6 +96,13 @@ fn with_passes(
   }
 
   later
+}
+
+// This names them all, since the form will then follow them all, and the next try will go through.
+fn changed_helpers(db: State, passes: Passes) -> CallError {
+  calls.invalid_fields(
+    passes.filter_map(pass => pass.helper.change_to(try db.people.get(pass.helper.person_id)))
+  )
 }
 
 // Returns none if both notes are blank.
@@ -143,6 +151,7 @@ spec fn are_allowed(
   })
     and every at, pass in passes {
       db.people.row(pass.helper.person_id)?.has_left == false
+        and pass.helper.is_as_listed(db)
         and not diagram.includes(pass.helper.person_id)
         and not (is_all_blank(pass.own_note) and is_all_blank(shared_note))
         and every before in 0..at { passes[before].helper.person_id != pass.helper.person_id }

@@ -1,6 +1,5 @@
 // Scenes in which someone sends the server several passes at once.
 import calls { Edit, ExportCall }
-import json
 import tasks
 import server/scenarios { TestClient, checkpoint, wait }
 import ./account { signed_in }
@@ -163,7 +162,8 @@ test "twenty helpers can be thanked at once, but not twenty-one" {
     desk = open_desk()
     clerks = List.filled_by(21, at => chosen(desk.mori, only_invited(desk.mori, "Clerk {at}")))
     ones = desk.thank(clerks[..20].map(helper => Pass { helper, points: 1 }))
-    body = ones.body.replace("[", "[\{\"helper\":{json.encode(clerks[20])},\"points\":1},")
+    last = "\{\"person_id\":\"{clerks[20].person_id}\",\"name\":\"Clerk 20\",\"department\":\"\"}"
+    body = ones.body.replace("[", "[\{\"helper\":{last},\"points\":1},")
     reply = desk.sato.post_call(ExportCall { ..ones, body })
     expect reply.status() == 400 and reply.contains("1 to 20 helpers")
 

@@ -132,7 +132,7 @@ test "points go to just the people in the confirmation, whoever moves before or 
     _ = only_invited(desk.mori, "Sano", department: shipping)
     wait(2s)
     expect tab.texts(css("dialog p"))[0].starts_with(
-      "Ito · {shipping}: 5 points Kato · {shipping}: 5 points Ueda · {shipping}: 5 points Everyone will"
+      "Ito · {shipping}: 5 points Kato · Foods: 5 points Ueda · {shipping}: 5 points Everyone will"
     )
     tab.click("Pass them on")
     expect holdings(desk.mori, desk.id) == ["Sato 85", "Ito 5", "Kato 5", "Ueda 5"]

@@ -349,6 +349,7 @@
   "text: There's nothing here.": "見つかりません。",
   "text: {name} is already in this diagram.": "{name}さんは、すでにこの表彰の図に含まれています。",
   "text: {name} is listed twice.": "{name}さんが2回選ばれています。",
+  "text: {was} is now {now}. Nothing was sent. Check, and send again.": "「{was}」は「{now}」に変更されました。まだ送信されていません。確認してから、もう一度送信してください。",
   "text: {name} has left the company.": "{name}さんは退職されています。",
   "text: Say what {name} did, in up to 600 characters.": "{name}さんがしてくれたことを600文字以内で書いてください。",
   "text: Choose from 1 to 20 helpers.": "贈る相手を1〜20人選んでください。",

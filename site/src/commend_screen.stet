@@ -2,20 +2,11 @@
 import messages { translate }
 import router
 import ../../src/commendations
-import ../../src/passes { Note }
-import ../../src/state { Title }
-import ../../src/directory { Chosen }
 import ./layout { Field, Shell }
 import ./person_picker { PersonPicker }
 
 view CommendScreen() at "/commend" in Shell {
   live people = await Server.commendations.possible_recipients()
-
-  fn post(person_id: Text, title: Title, note: Note) -> Text {
-    person = @people.first_where(it => it.id == person_id) else panic("they were offered")
-    recipient = Chosen { person_id, name: person.name, department: person.department }
-    await Server.commendations.post(recipient, title, note)
-  }
 
   <title>{translate("Commend someone")}</title>
   <main class="flow narrow">
@@ -27,7 +18,7 @@ view CommendScreen() at "/commend" in Shell {
     <form
       class="card"
       on.submit={
-        id = await post(form)
+        id = await Server.commendations.post(form)
         router.replace("/commendations/{id}")
       }
     >

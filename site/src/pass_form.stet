@@ -4,15 +4,16 @@ import unicode
 import widgets/dialog
 import widgets/toasts
 import ../../share/helpers { most_helpers }
-import ../../src/directory { Colleague }
+import ../../share/names
 import ../../src/passes { Pass, Words }
 import ../../src/reading { Commendation }
 import ./departments { departments_of }
 import ./even_split { EvenSplit }
 import ./pass_plan { Helper, is_in, Plan }
 import ./person { label_of }
-import ./person_picker { form_value, PeoplePicker }
+import ./person_picker { PeoplePicker }
 import ./words { points_text }
+import ../../src/directory
 
 table Say                                        | text: Literal? {
   you_hold(held: Int)                            | `You hold {held, plural, one {# point} other {# points}}. Pass some to a colleague who made this possible.`
@@ -39,6 +40,12 @@ pub view PassForm(commendation: Commendation, held: Int, edit plan: Plan) {
   live people = @plan.helpers.map(helper => helper.person)
   live left = held - @plan.total()
 
+  task follow_directory {
+    restart on @colleagues
+
+    @plan.follow(@colleagues else [])
+  }
+
   // Returns false if nothing was sent. The picker sees that there are 1 to 20 passes.
   fn send(passes: List<Pass>, note: Words) -> Bool {
     if @left < 0 {
@@ -47,11 +54,11 @@ pub view PassForm(commendation: Commendation, held: Int, edit plan: Plan) {
       return false
     }
 
-    (question, done) = summaries(passes, @people)
+    (question, done) = summaries(passes)
     warning = translate("Everyone will see your note, and a pass can't be taken back.")
     is_sure = await dialog.confirm(
       question,
-      detail: "{listing(passes, @people)}\n\n{warning}",
+      detail: "{listing(passes)}\n\n{warning}",
       accept: translate("Pass them on"),
     )
     if not is_sure { return false }
@@ -91,12 +98,8 @@ pub view PassForm(commendation: Commendation, held: Int, edit plan: Plan) {
   </form>
 }
 
-fn chosen(people: [Colleague], id: Str) -> Colleague {
-  people.first_where(person => person.id == id) else panic("each row is a chosen person's")
-}
-
 // Returns what to ask before the passes are sent, and what to say afterward.
-fn summaries(passes: [Pass], people: [Colleague]) -> (Text, Text) {
+fn summaries(passes: [Pass]) -> (Text, Text) {
   points = points_text(passes.sum(pass => Int(pass.points)))
   if passes.size > 1 {
     return (
@@ -105,15 +108,17 @@ fn summaries(passes: [Pass], people: [Colleague]) -> (Text, Text) {
     )
   }
 
-  name = copy chosen(people, passes[0].helper.person_id).name
+  name = passes[0].helper.name
   (say(:question(points, name)), say(:done(points, name)))
 }
 
 // This goes by the passes themselves, so what's confirmed is what's sent.
-fn listing(passes: [Pass], people: [Colleague]) -> Text {
+fn listing(passes: [Pass]) -> Text {
   passes
     .map(
-      pass => say(:line(label_of(chosen(people, pass.helper.person_id)), points_text(pass.points)))
+      pass => say(
+        :line(names.label(pass.helper.name, pass.helper.department), points_text(pass.points))
+      )
     )
     .join("\n")
 }
@@ -124,13 +129,10 @@ view HelperFields(edit helper: Helper, held: Int, is_alone: Bool) {
   live label = label_of(@helper.person)
 
   // The name puts a refusal of this person under their row.
-  <fieldset class="helper" name="passes[{@row}].helper">
-    <input
-      type="hidden"
-      name="passes[{@row}].helper"
-      form-json=""
-      form-value={form_value(@helper.person)}
-    />
+  <fieldset class="helper" name="passes[{@row}].helper.person_id">
+    <input type="hidden" name="passes[{@row}].helper.person_id" value={@helper.person.id}/>
+    <input type="hidden" name="passes[{@row}].helper.name" value={@name}/>
+    <input type="hidden" name="passes[{@row}].helper.department" value={@helper.person.department}/>
     <div class="points">
       <p><strong>{@name}</strong> " " <small>{@helper.person.department}</small></p>
       <input

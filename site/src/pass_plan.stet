@@ -4,6 +4,7 @@ import unicode
 import ../../src/directory { Colleague }
 import ../../src/passes { Points }
 import ../../src/reading { Branch, Commendation }
+import ./person { as_now }
 
 // `row` numbers their fields in the form, and stays the same when another helper is removed.
 // `own_note` is none until its field has been opened.
@@ -41,6 +42,21 @@ pub fn Plan.choose(edit self, people: [Colleague]) {
   for at, person in people {
     if not @lists(person.id) { @helpers.push(Helper { row: next_row + at, person }) }
   }
+}
+
+// Gives each helper the name and department that they have now. One who is no longer among `people`
+// stays as they were, for the server to refuse.
+pub fn Plan.follow(edit self, people: [Colleague]) {
+  // Each row stays with the same person, and keeps what was typed.
+  claim @shared_note == old @shared_note and @helpers.size == (old @helpers).size
+  claim every at, was in old @helpers {
+    now = @helpers[at].person
+    now.id == was.person.id
+      and @helpers[at] == Helper { ..was, person: now }
+      and if people.any(it => it.id == now.id) { people.has(now) } else { now == was.person }
+  }
+
+  @helpers = @helpers.map(helper => Helper { ..helper, person: as_now(helper.person, people) })
 }
 
 pub fn is_in(commendation: Commendation, person: Colleague) -> Bool {

@@ -1,6 +1,7 @@
 // The ways that a colleague is named on the page.
 import icons { Icon }
 import messages { translate }
+import ../../share/names
 import ../../src/directory { Colleague }
 
 pub view PersonLink(person: Colleague) {
@@ -17,7 +18,9 @@ pub view OnlyThroughOthers() {
   </span>
 }
 
-// The server doesn't let two people have both the same name and the same department.
-pub fn label_of(person: Colleague) -> Text {
-  if person.department.is_empty() { person.name } else { "{person.name} · {person.department}" }
+pub fn label_of(person: Colleague) -> Text { names.label(person.name, person.department) }
+
+// Someone who isn't among `people` is returned as they were.
+pub fn as_now(person: Colleague, people: [Colleague]) -> Colleague {
+  people.first_where(it => it.id == person.id) else person
 }

@@ -1,12 +1,12 @@
 // A form's fields for choosing one colleague, or several.
-import json
 import locale
 import messages { translate }
-import widgets/combobox { MultiSelect, Option, SearchableSelect }
+import unicode
+import widgets/combobox { Combobox, MultiSelect, Option }
 import ../../share/names { key_of, search_key }
-import ../../src/directory { Chosen, Colleague }
+import ../../src/directory { Colleague }
 import ./departments { Department, search, with_only }
-import ./person { label_of }
+import ./person { as_now, label_of }
 
 table Say                                | text: Literal? {
   everyone(department: Text, count: Int) | `Everyone in {department} ({count, plural, one {# person} other {# people}})`
@@ -18,27 +18,55 @@ Say is translated
 
 const most_options = 50
 
-// A form sends the name and department that it shows, for the server to check.
-pub fn form_value(person: Colleague) -> Text {
-  json.encode(Chosen { person_id: person.id, name: person.name, department: person.department })
-}
-
-// This gives the form their `person_id`.
+// This gives the form its `recipient`, who is chosen by a pick or by typing their whole label. The
+// field then follows them if that changes, as a SearchableSelect's wouldn't.
 pub view PersonPicker(label: Str, people: List<Colleague>) {
   var typed = ""
+  var chosen: Colleague? = none
+  var last_pick: Text? = none
+  live text = if @typed.is_empty() and @chosen is some(person) { label_of(person) } else { @typed }
 
-  <div>
+  fn show(person: Colleague?) {
+    @chosen = person
+    @typed = ""
+  }
+
+  task follow_directory {
+    restart on people
+
+    if @chosen is some(was) and as_now(was, people) != was { show(as_now(was, people)) }
+  }
+
+  <div on.keydown.escape={show(people.first_where(person => person.id == @last_pick))}>
     <label>
       {label}
-      <SearchableSelect
-        name="person_id"
+      <Combobox
+        name="recipient.person_id"
+        text={@text}
         options={options_for(matching(people, @typed))}
         placeholder={translate("Type a name or a department")}
-        not_an_option={translate("Choose a colleague from the list.")}
         required
-        on.search={@typed = value}
-      />
+        form-value={@chosen?.id else ""}
+        form-problem={
+          if @chosen is none and not @typed.is_empty() {
+            translate("Choose a colleague from the list.")
+          }
+        }
+        on.input={
+          @typed = value
+          @chosen =
+            people.first_where(it => unicode.name_key(label_of(it)) == unicode.name_key(value))
+        }
+        on.pick={
+          @last_pick = value.value
+          show(people.first_where(person => person.id == value.value))
+        }
+      >
+        view row(option) { {option.label} }
+      </Combobox>
     </label>
+    <input type="hidden" name="recipient.name" value={@chosen?.name else ""}/>
+    <input type="hidden" name="recipient.department" value={@chosen?.department else ""}/>
   </div>
 }
 
