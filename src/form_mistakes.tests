@@ -1,11 +1,11 @@
 // Scenes in which the form for passing points is sent with something missing or mistyped.
-import test_tabs { css }
+import test_tabs { BrowserTab, css }
 import server/scenarios
 import ./finding_people { desk_with }
 import ./main { play }
 import ./passes { holdings }
 import ./passing_by_page { send }
-import ./several_by_page { problems }
+import ./several_by_page { problems, split }
 import ./whole_department { choose_first, listed, open_form }
 
 with scenarios, test_tabs
@@ -48,5 +48,75 @@ test "text that's left under Helpers is ignored once someone is listed" {
     expect tab.is_visible("Pass 10 points to Abe?")
     tab.click("Pass them on")
     expect holdings(desk.mori, desk.id) == ["Sato 90", "Abe 10"]
+  })
+}
+
+// Any of these may be typed in any of the form's fields.
+table Entry  | text: Str {
+  nothing    | ""
+  spaces     | " \u{3000}"
+  invisible  | "\u{200b}"
+  stranger   | "Suzuki"
+  head       | "Mori"
+  clerk      | "Ito"
+  department | "Ship"
+  seven      | "７"
+  hundred    | "100"
+  zero       | "0"
+  negative   | "-9223372036854775808"
+  huge       | "99999999999999999999"
+  fraction   | "2.5"
+  too_long   | "感".repeat(601)
+}
+
+// A step does nothing if its field isn't there.
+type Step =
+  | search(Entry)
+  | enter_name(Entry)
+  | remove_first
+  | points(Entry)
+  | split(Entry)
+  | own_note(Entry)
+  | shared_note(Entry)
+
+type Steps = List<Step> where 10 <= it.size <= 20
+
+fn take_step(tab: BrowserTab, step: Step) {
+  (row, count) = ("fieldset.helper:nth-of-type(1)", listed(tab).size)
+  match step {
+    :search(entry) => tab.type("Helpers", entry.text)
+    :enter_name(entry) => choose_first(tab, entry.text)
+    :remove_first if count > 0 => {
+      tab.click("Remove: {tab.texts(css("{row} p"))[0].replace(" ", " · ")}")
+    }
+    :points(entry) if count > 0 => tab.type(css("{row} .points input"), entry.text)
+    :split(entry) if count > 1 => split(tab, entry.text)
+    :own_note(entry) if count > 1 => {
+      if tab.count(css("{row} textarea")) == 0 { tab.click(css("{row} button")) }
+      tab.type(css("{row} textarea"), entry.text)
+    }
+    :shared_note(entry) => tab.type("What they did", entry.text)
+    else => {}
+  }
+}
+
+// A panic in the page fails the test too.
+test "whatever is typed or left out, sending the form either asks to confirm or says what's wrong" (
+  steps: Steps,
+) {
+  set_time_limit(5m)
+  play(() => {
+    tab = open_form(desk_with([("Ito", "Ship"), ("Abe", "Ship")]))
+    tab.type("What they did", note)
+    for step in steps {
+      take_step(tab, step)
+      if tab.count(css("dialog")) == 0 { tab.press_in("Pass the thanks along", "enter") }
+      if tab.count(css("dialog")) == 0 {
+        expect tab.count(css("form .field-error, form output.danger")) > 0
+      } else {
+        expect not listed(tab).is_empty()
+        tab.click("Cancel")
+      }
+    }
   })
 }
