@@ -28,6 +28,7 @@ None.
 22. The points that a card shows as held, with those of the people it doesn't draw, come to 100.
 23. Typing the whole name of someone who can be thanked, and pressing Enter under "Helpers", lists a person with just that name.
 24. Points go only to someone whose name and department are, when it's saved, those that the giver was shown.
+25. Nothing that's typed or left out in the form for passing points makes the page fail.
 
 ### Who may do what
 | Person | May |
@@ -55,6 +56,7 @@ None.
 - An admin whom the settings add is called Admin, or Admin 2 and so on if that's taken.
 - Every pass has a note. A helper whose own note is blank gets the shared one, and if that's blank too, all the passes are refused. Afterwards each pass has its own mail, and is reworded by itself.
 - A refusal of passes names the first helper at fault, or all who have changed if that's the fault, or says what the giver now holds. One whose invitation has just been deleted has no name left, so that refusal is shown at their row. The form keeps what was typed.
+- If the form for passes is sent with text under "Helpers" and nobody listed, it asks there for someone from the list, and keeps what was typed. Once someone is listed, such text is ignored.
 - The form for passes and "Commend someone" show a chosen person's current name and department, and the choice never moves to whoever takes their name. A confirmation keeps the words that it opened with. If any character of either differs at the moment of saving, nothing is saved or mailed. The form then says what each person who changed was and is, and keeps what was typed.
 - When what's typed under "Helpers" matches a department, the list offers "Everyone in" it, with how many people that would add. That counts those who are only invited, but nobody who has left, is in the diagram or is already listed. A department that would add nobody isn't offered, and none is until something has been typed. "Commend someone" offers none.
 - Under "Helpers" and in "Commend someone", whoever has just the name that was typed comes first, accents included, and so does someone whose name and department were both typed. Names that differ from it only in accents are next.

@@ -1,11 +1,12 @@
 // The form with which someone passes some of their points to their helpers.
+import calls
 import messages { translate }
 import unicode
 import widgets/dialog
 import widgets/toasts
 import ../../share/helpers { most_helpers }
 import ../../share/names
-import ../../src/passes { Pass, Words }
+import ../../src/passes { Pass, Passes, Words }
 import ../../src/reading { Commendation }
 import ./departments { departments_of }
 import ./even_split { EvenSplit }
@@ -46,8 +47,14 @@ pub view PassForm(commendation: Commendation, held: Int, edit plan: Plan) {
     @plan.follow(@colleagues else [])
   }
 
-  // Returns false if nothing was sent. The picker sees that there are 1 to 20 passes.
+  // Returns false if nothing was sent.
   fn send(passes: List<Pass>, note: Words) -> Bool {
+    // Any text under "Helpers" satisfies `required`, though it lists nobody. The picker stops at 20.
+    if passes.is_empty() {
+      Window.focus("people-picker")
+      fail calls.invalid("Choose a colleague from the list.", field: "person_ids")
+    }
+
     if @left < 0 {
       // The line under the last helper is already saying what's wrong.
       Window.focus("points-{@plan.helpers[@plan.helpers.size - 1].row}")
@@ -99,7 +106,7 @@ pub view PassForm(commendation: Commendation, held: Int, edit plan: Plan) {
 }
 
 // Returns what to ask before the passes are sent, and what to say afterward.
-fn summaries(passes: [Pass]) -> (Text, Text) {
+fn summaries(passes: Passes) -> (Text, Text) {
   points = points_text(passes.sum(pass => Int(pass.points)))
   if passes.size > 1 {
     return (

@@ -1,4 +1,5 @@
 .people-picker { display: grid; grid-template-columns: minmax(0, 1fr); gap: 0.35rem }
+.people-picker fieldset { display: contents }
 
 /* A department's count comes last, and would be cut off on a phone. */
 .people-picker :global([role=option]) { white-space: normal; overflow-wrap: anywhere; padding-block: 0.25rem }

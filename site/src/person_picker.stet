@@ -116,21 +116,24 @@ pub view PeoplePicker(
 
   <div class="people-picker">
     <label for="people-picker">{label}</label>
-    <MultiSelect
-      id="people-picker"
-      name="person_ids"
-      chosen={chosen.map(person => Option { value: person.id, label: label_of(person) })}
-      options={if @is_full { [] } else { helper_options(@others, @addable, chosen, @typed) }}
-      no_options={if @is_full { some(when_full) } else { none }}
-      placeholder={translate("Type a name or a department")}
-      required={chosen.is_empty()}
-      on.search={@typed = value}
-      on.change={choose(value)}
-    >
-      view chip(option) {
-        {chosen.first_where(it => it.id == option.value)?.name else ""}
-      }
-    </MultiSelect>
+    // The name puts a refusal of the whole list under this field.
+    <fieldset name="person_ids">
+      <MultiSelect
+        id="people-picker"
+        name="person_ids"
+        chosen={chosen.map(person => Option { value: person.id, label: label_of(person) })}
+        options={if @is_full { [] } else { helper_options(@others, @addable, chosen, @typed) }}
+        no_options={if @is_full { some(when_full) } else { none }}
+        placeholder={translate("Type a name or a department")}
+        required={chosen.is_empty()}
+        on.search={@typed = value}
+        on.change={choose(value)}
+      >
+        view chip(option) {
+          {chosen.first_where(it => it.id == option.value)?.name else ""}
+        }
+      </MultiSelect>
+    </fieldset>
     if @refusal is some(refusal) {
       <small id="people-refusal" class="danger" role="alert">{say(refusal)}</small>
     }
