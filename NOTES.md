@@ -76,6 +76,7 @@ None.
 - A card on the first screen draws the recipient and the first five helpers who were thanked, by anyone. If there are more, it says how many and what they hold together, with a link to the commendation's own screen, which draws everyone.
 - A search looks at titles, notes, and the name and department of everyone in a diagram. It can have up to 600 characters, as a note can.
 - "Helpers", "Commend someone" and the searches on the first screen, Totals and People all find a name or a department with or without its spaces and invisible characters, whichever of those were saved or typed.
+- An "Older" page with nothing on it says that there are no older commendations, so long as a newer one exists and matches the search. Otherwise it says what the first page would.
 - Dates are Japan's, wherever the reader is.
 - Totals are for all time, a fiscal year or half of one. A fiscal year starts on April 1 in Japan's time, and points count in the period when their commendation was posted.
 - The Totals download has the rows that match the table's search and filters, from every page, in the table's order.

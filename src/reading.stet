@@ -2,6 +2,7 @@
 import text_search
 import unicode
 import server/backend { User }
+import server/store
 import ../share/invisible { without_blanks }
 import ./access
 import ./diagram { Note }
@@ -83,8 +84,9 @@ export query one(_user: User, db: State, id: Text) -> Commendation {
   shown(db, id)
 }
 
-// `next` is what to pass as `before` for the following page, if there is one.
-pub data Feed { commendations: List<Commendation>, next: Text? }
+// `next` is what to pass as `before` for the following page, if there is one. `is_past_end` says
+// that this page is empty, and the first one isn't.
+pub data Feed { commendations: List<Commendation>, next: Text?, is_past_end: Bool }
 
 const page_size = 10
 
@@ -102,11 +104,20 @@ export query feed(_user: User, db: State, search: Search, before: Text?) -> Feed
   }
 
   words = words_of(search)
-  page = db.commendations.all().reversed().page(before else "", page_size, (id, _) => {
+  page = matching_ids(db, words, before else "")
+  Feed {
+    commendations: page.items.map(id => shown(db, id)),
+    next: page.next,
+    is_past_end: page.items.is_empty()
+      and before is not none
+      and not matching_ids(db, words, "").items.is_empty(),
+  }
+}
+
+fn matching_ids(db: State, words: [Word], cursor: Str) -> store.Page<Text> {
+  db.commendations.all().reversed().page(cursor, page_size, (id, _) => {
     if words.is_empty() or shown(db, id).mentions(words) { some(id) } else { none }
   })
-
-  Feed { commendations: page.items.map(id => shown(db, id)), next: page.next }
 }
 
 // A title or a note is searched as it was written, and a name without its invisible characters.

@@ -194,6 +194,7 @@
   "text: Search by name, department or words": "氏名・部署・キーワードで検索",
   "text: Newest": "最新へ",
   "text: Older": "以前の表彰",
+  "text: There are no older commendations.": "これより前の表彰はありません。",
   "text: No commendation matches that.": "該当する表彰はありません。",
   "text: Nobody has been commended yet. A department head posts the first one.": "表彰はまだありません。最初の表彰は部長が投稿します。",
   "text: Invite your colleagues": "メンバーを招待する",

@@ -65,7 +65,9 @@ view HomeScreen(
         for commendation in @feed.commendations {
           <CommendationCard commendation={commendation} reader_id={@me.id}/>
         }
-        if @feed.commendations.is_empty() {
+        if @feed.is_past_end {
+          <p class="empty">{translate("There are no older commendations.")}</p>
+        } else if @feed.commendations.is_empty() {
           <EmptyFeed is_search={not @search.is_empty()} is_head={@me.is_head}/>
         }
         <nav class="row">
