@@ -336,6 +336,7 @@
   "text: That isn't a valid name or email address.": "名前またはメールアドレスが正しくありません。",
   "text: That isn't your current password.": "現在のパスワードが違います。",
   "text: That isn't your password.": "パスワードが違います。",
+  "text: That isn't valid.": "入力内容が正しくありません。",
   "text: That name or email address already has an account.": "この名前またはメールアドレスは登録済みです。",
   "text: That name or email address already has an account. If it's yours, sign in.": "この名前またはメールアドレスは登録済みです。ご本人の場合はログインしてください。",
   "text: That password is too common.": "推測されやすいパスワードは使えません。",

@@ -61,7 +61,7 @@ pub view PassForm(commendation: Commendation, held: Int, edit plan: Plan) {
       return false
     }
 
-    (question, done) = summaries(passes)
+    (question, done) = summaries(copy passes)
     warning = translate("Everyone will see your note, and a pass can't be taken back.")
     is_sure = await dialog.confirm(
       question,
