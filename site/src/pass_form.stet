@@ -49,7 +49,8 @@ pub view PassForm(commendation: Commendation, held: Int, edit plan: Plan) {
 
   // Returns false if nothing was sent.
   fn send(passes: List<Pass>, note: Words) -> Bool {
-    // Any text under "Helpers" satisfies `required`, though it lists nobody. The picker stops at 20.
+    // Any text under "Helpers" satisfies `required`, though it lists nobody. The picker stops
+    // at 20.
     if passes.is_empty() {
       Window.focus("people-picker")
       fail calls.invalid("Choose a colleague from the list.", field: "person_ids")

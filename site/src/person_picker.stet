@@ -24,6 +24,7 @@ pub view PersonPicker(label: Str, people: List<Colleague>) {
   var typed = ""
   var chosen: Colleague? = none
   var last_pick: Text? = none
+  live candidates = candidates_of(people)
   live text = if @typed.is_empty() and @chosen is some(person) { label_of(person) } else { @typed }
 
   fn show(person: Colleague?) {
@@ -43,7 +44,7 @@ pub view PersonPicker(label: Str, people: List<Colleague>) {
       <Combobox
         name="recipient.person_id"
         text={@text}
-        options={options_for(matching(people, @typed))}
+        options={options_for(matching(@candidates, @typed))}
         placeholder={translate("Type a name or a department")}
         required
         form-value={@chosen?.id else ""}
@@ -85,6 +86,7 @@ pub view PeoplePicker(
   var refusal: Say? = none
   live is_full = chosen.size >= most
   live others = people.filter(person => not chosen.any(it => it.id == person.id))
+  live candidates = candidates_of(@others)
   live addable = with_only(departments, Set.of(@others.map(person => person.id)))
 
   task forget_refusal {
@@ -121,8 +123,8 @@ pub view PeoplePicker(
       <MultiSelect
         id="people-picker"
         name="person_ids"
-        chosen={chosen.map(person => Option { value: person.id, label: label_of(person) })}
-        options={if @is_full { [] } else { helper_options(@others, @addable, chosen, @typed) }}
+        chosen={chosen.map(option_for)}
+        options={if @is_full { [] } else { helper_options(@candidates, @addable, chosen, @typed) }}
         no_options={if @is_full { some(when_full) } else { none }}
         placeholder={translate("Type a name or a department")}
         required={chosen.is_empty()}
@@ -140,55 +142,67 @@ pub view PeoplePicker(
   </div>
 }
 
+// Someone who can be offered. Their keys are worked out once, and not at each keystroke.
+data Candidate { option: Option, name: Keys, label: Keys }
+data Keys { exact: Text, loose: Text }
+
+fn Keys.new(spelling: Str) -> Keys {
+  Keys { exact: key_of(spelling), loose: search_key(spelling) }
+}
+
+fn option_for(person: Colleague) -> Option { Option { value: person.id, label: label_of(person) } }
+
+// They're in order of label.
+fn candidates_of(people: [Colleague]) -> List<Candidate> {
+  var candidates = people.map(person => Candidate {
+    option: option_for(person),
+    name: Keys(person.name),
+    label: Keys(label_of(person)),
+  })
+
+  locale.sort_by(edit candidates, it => it.option.label)
+  candidates
+}
+
 // Whoever has just the name that was typed, with or without their department, comes first. Next are
 // those who have it with other accents.
-fn matching(people: [Colleague], typed: Str) -> List<Colleague> {
-  (key, wanted) = (key_of(typed), search_key(typed))
-  var found = people.filter(person => search_key(label_of(person)).contains(wanted))
-  locale.sort_by(edit found, person => label_of(person))
-  found.sorted_by(person => {
-    (key_of(person.name) != key, key_of(label_of(person)) != key, search_key(person.name) != wanted)
-  })
+fn matching(candidates: [Candidate], typed: Str) -> List<Candidate> {
+  Keys { exact, loose } = Keys(typed)
+  candidates
+    .filter(it => it.label.loose.contains(loose))
+    .sorted_by(it => (it.name.exact != exact, it.label.exact != exact, it.name.loose != loose))
 }
 
-fn named(people: [Colleague], typed: Str) -> Colleague? {
-  key = key_of(typed)
-  copy people.first_where(person => key_of(person.name) == key)
-}
-
-fn options_for(people: [Colleague]) -> List<Option> {
-  people[..min(people.size, most_options)].map(person => Option {
-    value: person.id,
-    label: label_of(person),
-  })
+fn options_for(found: [Candidate]) -> List<Option> {
+  found[..min(found.size, most_options)].map(it => it.option)
 }
 
 // If the name is a listed helper's, Enter would pick somebody else. So the first option then says
 // that they're listed, and adds nobody.
 fn helper_options(
-  others: [Colleague],
+  others: [Candidate],
   departments: [Department],
   chosen: [Colleague],
   typed: Str,
 ) -> List<Option> {
-  options = options_with_departments(others, departments, typed)
-  helper = named(chosen, typed) else return options
-  if options.is_empty() or named(others, typed) is not none { return options }
+  (options, key) = (options_with_departments(others, departments, typed), key_of(typed))
+  helper = chosen.first_where(person => key_of(person.name) == key) else return options
+  if options.is_empty() or others.any(it => it.name.exact == key) { return options }
   [Option { value: "nobody", label: say(:already_listed(helper.name)) }] + options
 }
 
 // Enter picks the first option, so a name goes before any department: "Ito" is also in "Auditors".
 // A department goes before its own people, who would otherwise bury it.
 fn options_with_departments(
-  people: [Colleague],
+  candidates: [Candidate],
   departments: [Department],
   typed: Str,
 ) -> List<Option> {
   wanted = search_key(typed)
-  found = matching(people, typed).sorted_by(person => not search_key(person.name).contains(wanted))
+  found = matching(candidates, typed).sorted_by(it => not it.name.loose.contains(wanted))
   options = options_for(found)
-  by_name = found[..options.size].count(person => search_key(person.name).contains(wanted))
-  options[..by_name] + search(departments, typed).map(everyone_in) + options[by_name..]
+  named = found[..options.size].count(it => it.name.loose.contains(wanted))
+  options[..named] + search(departments, typed).map(everyone_in) + options[named..]
 }
 
 fn everyone_in(department: Department) -> Option {

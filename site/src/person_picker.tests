@@ -38,8 +38,8 @@ fn both_lists(entries: [Entry], search: Str) -> List<List<Entry?>> {
   })
 
   [
-    helper_options(people, departments.departments_of(people), [], search),
-    options_for(matching(people, search)),
+    helper_options(candidates_of(people), departments.departments_of(people), [], search),
+    options_for(matching(candidates_of(people), search)),
   ].map(options => options.map(option => option.value.to_int().map(at => copy entries[at])))
 }
 
