@@ -52,3 +52,6 @@ input[role=combobox] { width: 100% }
 
 /* A long list of helpers scrolls, so that the question and its buttons stay on a phone's screen. */
 dialog.confirm p { white-space: pre-line; max-height: 60dvh; overflow-y: auto }
+
+/* A refusal at the end of a form is scrolled clear of a phone's bottom bar. */
+.form-error { scroll-margin-bottom: 5rem }

@@ -109,6 +109,25 @@ test "the refusal names every helper who has changed, in Japanese too" {
   })
 }
 
+test "on a phone, the refusal is clear of the bottom bar" {
+  set_time_limit(2m)
+  play(() => {
+    desk = desk_with([("Abe", "Ship"), ("Ueda", "Ship")])
+    tab = fill_in(desk, [("Abe", "10"), ("Ueda", "40")])
+    tab.resize(390, 800)
+    tab.click("Pass the thanks along")
+    correct(desk, "Ueda", "Umeda")
+    wait(5s)
+
+    // The button is now just above the bar.
+    button = tab.bounding_box("Pass the thanks along")
+    tab.resize(390, (button.y + button.height).to_int_clamped(0, 800) + 70)
+    tab.click("Pass them on")
+    box = tab.bounding_box(css(".form-error"))
+    expect 0.0 < box.y and box.y + box.height <= tab.bounding_box(css(".shell > header nav")).y
+  })
+}
+
 test "a name or a department with odd characters isn't taken for one that has changed" {
   play(() => {
     (name, department) = (" \"U\\e\r\nd\u{0}a\u{304}\u{e0100} ", "\tＳhip ")
