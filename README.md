@@ -18,9 +18,12 @@ Open http://127.0.0.1:8081, sign in, and invite department heads and colleagues 
 ## Limits
 - Letters that only look alike count as different, such as a Cyrillic а and a Latin a, or カ and 力. So two people, or two departments, can look the same in the list of helpers.
 - Admins are trusted with names, and with the addresses of people who haven't accepted. An admin could swap two names, or move an invitation to an address of their own and accept it, points and all. Heads are trusted with departments.
-- An invitation outlasts its sender, and works for whoever gets it. So when a head leaves, look through the People screen for their invitations. Correct a mistyped address promptly, since that can't be done once someone has accepted.
+- Accounts and invitations outlast whoever set them up, and the People screen doesn't say who that was. When an admin leaves, check every other admin there, whether active or invited. When a head leaves, look there for anyone you don't know.
+- An invitation works for whoever gets it. Correct a mistyped address promptly, since that can't be done once someone has accepted.
+- An address that can't be mailed may be accepted, and its invitation then never comes.
+- Totals go by each person's department today, as it's spelled.
 - The app tells no other head or admin about "Keep all 100", but whoever runs the server could find out. The choice is in its data, and its log says who made one and when, though not of which commendation.
-- A reminder is tried for three days if the mail relay is down, as a mail of thanks is. If the server dies just as the relay takes one, it can be sent twice. Both copies have the same key, by which many mailboxes hide the second.
+- A reminder is tried for three days if the mail relay is down, as a mail of thanks is. If the server dies just as the relay takes one, either can be sent twice. Both copies of a reminder have the same key, by which many mailboxes hide the second. A doubled mail of thanks may show twice.
 
 ## What's proved
 For every diagram (src/diagram.stet):
@@ -46,8 +49,9 @@ For every change that the server can save (src/state.stet and src/changes.stet):
 - Everyone in every diagram is in the directory, and that includes its head. A new build also checks this of the saved rows, and won't start if it's false.
 
 For the two calls that give points, once the server has let a well-formed request through (src/commendations.stet and src/passes.stet):
-- A head can commend anyone else who hasn't left, so long as the words aren't blank.
-- Passes that are sent together are all made, or none is. They're made if the giver holds their sum, and each helper is listed once, hasn't left, isn't in the diagram and has a note, either their own or the shared one. Otherwise they're refused. Whom the refusal names is only tested.
+- Nobody is given points unless the name and department that were sent for them are exactly the directory's at that moment. That the page sends the ones that it showed, and what the refusal says, are only tested.
+- A head can commend anyone else who hasn't left or changed in that way, so long as the words aren't blank.
+- Passes that are sent together are all made, or none is. They're made if the giver holds their sum, and each helper is listed once, hasn't left or changed, isn't in the diagram and has a note, either their own or the shared one. Otherwise they're refused. Whom the refusal names is only tested.
 - The people, the points and the words that are saved are the ones that were sent, in that order, and no other commendation changes. That the page sends what its confirmation showed is only tested.
 
 For "Split evenly" (site/src/even_split.stet):
@@ -55,8 +59,9 @@ For "Split evenly" (site/src/even_split.stet):
 
 For choosing helpers (site/src/pass_plan.stet and site/src/departments.stet):
 - When the list of helpers changes, those who stay keep their order, points and notes. Those who were just chosen come after them, with no points or note, and nobody else is added.
+- When the form catches up with the directory, each row stays with the same person and keeps its points and note. It takes their current name and department, if they're still listed. That it does catch up, and that "Commend someone" does, are only tested.
 - Working out whom a department would add forgets none of its people who can be added, and includes nobody who can't be. A department that would add nobody is left out.
-- The rest of choosing is only tested: whom the typed words find, whom Enter or a click picks, who is in a department, and who can be added. It's also only tested that a department adds just its own people, in order of name, that the form stops at 20, and that choosing saves nothing.
+- The rest of choosing is only tested: whom the typed words find and in what order, whom Enter or a click picks, who is in a department, and who can be added. It's also only tested that a department adds just its own people, in order of name, that the form stops at 20, and that choosing saves nothing.
 
 For a card on the first screen (site/src/commendation_card.stet and src/reading.stet):
 - It picks the recipient and the first five helpers to draw, and counts everyone else. The points of those drawn and of the rest come to 100. That it then shows those figures is only tested.
@@ -98,6 +103,8 @@ The proofs take Stet's store and accounts at their word. Those about mail and re
 - That a corrected address is refused just when an invitation's would be, keeps its role, ends the old links and gets a new one. If the old link is used at the same moment, exactly one of the two goes through.
 - That earlier builds' data opens, that its blank text blocks nothing, and that its waiting commendations are listed. src/earlier_data/ has two small samples.
 - That mail for someone who is only invited waits until they accept, and is then sent.
+- That a whole name comes first under "Helpers" and in "Commend someone", and that those and the three searches find a name without its spaces or invisible characters. The tests draw names from a small set of awkward characters.
+- That nothing typed or left out makes the form for passing points fail, and that an empty page of commendations says truly why it's empty.
 - The mail's words, the search, the spreadsheet, and everything that the page draws, including "Reworded".
 
 The page has been tried only in Chromium, with no Japanese font, so nobody has seen how the Japanese looks. A native speaker hasn't read it either. It's in site/catalogs/ja.json, and `stet build` lists what's untranslated.
@@ -105,8 +112,9 @@ The page has been tried only in Chromium, with no Japanese font, so nobody has s
 ## The code
 Start with src/diagram.stet, then src/state.stet for what's saved and src/access.stet for who may do what. The other files in src/ export what the screens in site/src/ call. src/office.tests sets up the small company that many of the scenes use.
 
-The page uses Stet's look, data tables and their pagination, zoomable, combobox and its MultiSelect, dialogs, menus, toasts, avatars and icons. It leaves out three parts that might have fitted:
+The page uses Stet's look, data tables and their pagination, zoomable, combobox and its MultiSelect, dialogs, menus, toasts, avatars and icons. It leaves out four parts that might have fitted:
 - extra/tree_view draws rows that fold, and can't show how many points went along a branch. So the diagram is an SVG of its own.
+- combobox's SearchableSelect keeps the label that was picked, where a recipient's has to follow a change of name. So that field is a plain Combobox.
 - widgets/relative_time says "3 months ago", where a commendation should bear its date.
 - widgets/tooltips would have served only two titles, which the browser shows by itself.
 
