@@ -2,14 +2,14 @@ import calls { Edit }
 import server/access_test { Customer }
 import server/scenarios { TestClient, anonymous }
 import server/two_worlds
-import ./account { joined, own_id, signed_in }
 import ./commendations { commend, Wording }
 import ./diagram { Note }
 import ./directory { Profile }
 import ./main { play }
 import ./passes { pass, pass_to }
-import ./people { Address, chosen, invited, only_invited }
+import ./people { Address }
 import ./state { Title }
+import ./testing/accounts { chosen, correct_entry, hire, invite, own_id, signed_in }
 import ./waiting
 
 // This fails if a user can see or change what's another's, or use what's only for staff. It finds
@@ -33,7 +33,7 @@ test "each route keeps users apart" with scenarios {
 test "only heads and admins can tell what a member's email address is" with scenarios {
   set_time_limit(5m)
   two_worlds.run(play, worlds => {
-    (admin, (bo, _)) = (signed_in("admin"), invited("bo"))
+    (admin, bo) = (signed_in("admin"), hire("bo"))
     _ = worlds.secretly_either(
       owner: admin,
       outsiders: [bo, anonymous()],
@@ -66,8 +66,7 @@ test "only heads and admins can tell what a member's email address is" with scen
 test "only its recipient and its head can tell whether a commendation was kept" with scenarios {
   set_time_limit(5m)
   two_worlds.run(play, worlds => {
-    ((mori, _), (sato, _), (ito, _), (oda, _)) =
-      (invited("mori", :head), invited("sato"), invited("ito"), invited("oda", :head))
+    (mori, sato, ito, oda) = (hire("mori", :head), hire("sato"), hire("ito"), hire("oda", :head))
     (id, admin) = (commend(mori, sato), signed_in("admin"))
     _ = worlds.secretly(owner: sato, outsiders: [ito, oda, admin], () => {
       sato.post_call(Server.waiting.keep_all(id))
@@ -78,7 +77,7 @@ test "only its recipient and its head can tell whether a commendation was kept" 
     }
 
     // The test can't find arguments for this route by itself.
-    oda.send(Server.people.invite_again(only_invited(oda, "ono")))
+    oda.send(Server.people.invite_again(invite(oda, "ono").id))
   })
 }
 
@@ -86,8 +85,8 @@ test "a visitor or a leaver can't tell who works here, or what they were commend
     with scenarios {
   set_time_limit(5m)
   two_worlds.run(play, worlds => {
-    (admin, (sato, sato_id), (leaver, leaver_id)) =
-      (signed_in("admin"), invited("sato"), invited("ono"))
+    (admin, sato, leaver) = (signed_in("admin"), hire("sato"), hire("ono"))
+    (sato_id, leaver_id) = (own_id(sato), own_id(leaver))
     admin.send(Server.people.set_disabled(leaver_id, true))
     _ = worlds.secretly(owner: sato, outsiders: [leaver, anonymous()], () => {
       _ = commend(admin, sato, "A secret deal")
@@ -106,11 +105,12 @@ const only_for_admins = """
 // This is called for each of two users, on one server. If the test can't make an export work, it
 // prints a line to add here, and a release waits for that.
 fn set_up_users(name: Str) -> Customer {
-  (user, signed_out, admin) = (joined(name), joined("old-{name}"), signed_in("admin"))
+  (user, signed_out, admin) = (hire(name), hire("old-{name}"), signed_in("admin"))
   expect signed_out.post("/_calls/sign_out", "").status() == 204
-  ((head, _), (leaver, leaver_id)) = (invited("head-{name}", :head), invited("left-{name}", :head))
-  correct_name(head, own_id(user), name)
-  correct_name(head, leaver_id, "left-{name}")
+  (head, leaver) = (hire("head-{name}", :head), hire("left-{name}", :head))
+  leaver_id = own_id(leaver)
+  correct_entry(head, own_id(user), name)
+  correct_entry(head, leaver_id, "left-{name}")
   id = commend(head, user, "Order for {name}")
   user.send(pass(id, leaver, 10, "Papers for {name}"))
   thanks = Edit.of(Note.of("Papers for {name}") else never, "Invoice for {name}")
@@ -125,10 +125,6 @@ fn set_up_users(name: Str) -> Customer {
     refused: [(signed_out, "/_calls/account/me"), (head, only_for_admins)],
     leavers: [(leaver, admin.new_call(Server.people.set_disabled(leaver_id, true)))],
   }
-}
-
-fn correct_name(head: TestClient, id: Str, name: Str) {
-  _ = head.send(Server.directory.correct(id, Edit.of(Profile { name }, Profile { name })))
 }
 
 fn correct_mistakes(head: TestClient, recipient: TestClient, title: Title) {

@@ -1,30 +1,23 @@
-// Scenes in which an invitation has gone to a mistyped address.
+// Scenes in which Ono's invitation has gone to a mistyped address, onno@example.com.
 import calls { Edit, ExportCall }
 import tasks
 import test_tabs { css }
 import server/scenarios {
   TestClient, anonymous, checkpoint, kill, move_clock, set_peer, start, wait,
 }
-import ./account { mailed_code, signed_in }
 import ./commendations { commend }
 import ./directory { Profile }
 import ./main { play }
 import ./passes { holdings, pass, pass_to }
-import ./people { Address, chosen, id_of, invited }
+import ./people { Address }
 import ./reset
 import ./roles { Role }
-import ./thanks_mail { mails_to }
+import ./testing/accounts {
+  accept, chosen, hire, id_of, invite, Invitee, own_id, reset_password, signed_in,
+}
+import ./testing/inbox { mailed_code, mails_to }
 
 with scenarios
-
-// Invites Ono at onno@example.com, and returns his id and the code that went there.
-fn mistype(admin: TestClient, role: Role = :member) -> (Text, Text) {
-  since = checkpoint()
-  admin.send(
-    Server.people.invite(Profile { name: "ono", department: "Customs" }, "onno@example.com", role)
-  )
-  (id_of(admin, "onno"), mailed_code("onno", since))
-}
 
 fn correction(
   id: Str,
@@ -34,13 +27,11 @@ fn correction(
   Server.people.correct_address(id, Edit.of(Address { email: from }, Address { email: to }))
 }
 
-fn acceptance(code: Str) -> ExportCall<()> { Server.reset.set_password(code, "a-password") }
-
 test "an admin corrects an address, and the clerk gets his points and his mail" {
   play(() => {
-    (admin, (mori, _), (sato, _), (ito, _)) =
-      (signed_in("admin"), invited("mori", :head), invited("sato"), invited("ito"))
-    ((ono_id, old_code), since) = (mistype(admin), checkpoint())
+    (admin, mori, sato, ito) = (signed_in("admin"), hire("mori", :head), hire("sato"), hire("ito"))
+    Invitee { id: ono_id, code: old_code } = invite(admin, "ono", login: "onno")
+    since = checkpoint()
     id = commend(mori, sato)
     sato.send(pass_to(id, chosen(signed_in("admin"), ono_id), 30, "You cleared customs."))
     for other in [copy mori, copy sato] {
@@ -48,12 +39,12 @@ test "an admin corrects an address, and the clerk gets his points and his mail" 
     }
 
     expect admin.send(correction(ono_id)).email == "ono@example.com"
-    expect anonymous().send(acceptance(old_code)) fails e and e.code == "bad-link"
+    expect accept(old_code) fails e and e.code == "bad-link"
     code = mailed_code("ono", since)
     expect mails_to("ono", since)[0].contains("a week of being invited")
     kill()
     start([])
-    anonymous().send(acceptance(code))
+    accept(code)
     wait(1m)
     expect mails_to("ono", since).count(it => it.contains("You cleared customs.")) == 1
     expect mails_to("ono", since).size == 2 and mails_to("onno", since).is_empty()
@@ -69,25 +60,21 @@ test "an admin corrects an address, and the clerk gets his points and his mail" 
 test "a correction keeps the entry and its role, and frees the old address" {
   play(() => {
     admin = signed_in("admin")
-    (id, _) = mistype(admin, each(Role.all))
+    id = invite(admin, "ono", each(Role.all), "Customs", login: "onno").id
     was = copy admin.send(Server.people.list())[1]
     _ = admin.send(correction(id))
     expect admin.send(Server.people.list())[1..]
       == [people.Account { ..was, email: "ono@example.com" }]
-    admin.send(Server.people.invite(Profile { name: "onno" }, "onno@example.com", :member))
-    expect id_of(admin, "onno") != id
+    expect invite(admin, "onno").id != id
   })
 }
 
 test "a new address is refused as an invitation's is, and that changes nothing" {
   play(() => {
-    (admin, _, (_, leaver_id)) = (signed_in("admin"), invited("sato"), invited("leaver"))
-    for name in ["ito", "abe"] {
-      admin.send(Server.people.invite(Profile { name }, "{name}@example.com", :member))
-    }
-
+    (admin, _, leaver_id) = (signed_in("admin"), hire("sato"), own_id(hire("leaver")))
+    for name in ["ito", "abe"] { _ = invite(admin, name) }
     for id in [leaver_id, id_of(admin, "abe")] { admin.send(Server.people.set_disabled(id, true)) }
-    (id, code) = mistype(admin)
+    Invitee { id, code } = invite(admin, "ono", login: "onno")
     start(["INVITE_DOMAINS=example.com"])
     (accounts, since) = (admin.send(Server.people.list()), checkpoint())
     for address in [
@@ -103,14 +90,14 @@ test "a new address is refused as an invitation's is, and that changes nothing" 
 
     wait(1m)
     expect admin.send(Server.people.list()) == accounts and since.outgoing_calls("MAIL").is_empty()
-    anonymous().send(acceptance(code))
+    accept(code)
   })
 }
 
 test "a correction is refused for a leaver, a deleted invitation or an out-of-date form" {
   play(() => {
     admin = signed_in("admin")
-    (id, _) = mistype(admin)
+    id = invite(admin, "ono", login: "onno").id
     admin.send(Server.people.set_disabled(id, true))
     expect admin.send(correction(id)) fails e and e.message == "That person has left the company."
 
@@ -126,7 +113,7 @@ test "a correction is refused for a leaver, a deleted invitation or an out-of-da
 test "no link that went to the old address works, and it can't ask for another" {
   play(() => {
     admin = signed_in("admin")
-    (id, first_code) = mistype(admin)
+    Invitee { id, code: first_code } = invite(admin, "ono", login: "onno")
     wait(1h)
     since = checkpoint()
     anonymous().send(Server.reset.send_link("onno@example.com"))
@@ -142,27 +129,25 @@ test "no link that went to the old address works, and it can't ask for another" 
     anonymous().send(Server.reset.send_link("onno@example.com"))
     wait(1m)
     for code in [first_code, second_code, mailed_code("onno", since)] {
-      expect anonymous().send(acceptance(code)) fails e and e.code == "bad-link"
+      expect accept(code) fails e and e.code == "bad-link"
     }
 
     // The new address has been invited, and can have a lost link replaced.
     expect not mails_to("ono", since).is_empty()
-    later = checkpoint()
-    anonymous().send(Server.reset.send_link("ono@example.com"))
-    anonymous().send(acceptance(mailed_code("ono", later)))
+    reset_password("ono")
   })
 }
 
 test "an invitation that has expired is renewed by a correction" {
   play(() => {
     admin = signed_in("admin")
-    (id, _) = mistype(admin)
+    id = invite(admin, "ono", login: "onno").id
     move_clock(24h * 8)
     since = checkpoint()
     _ = admin.send(correction(id))
     code = mailed_code("ono", since)
     move_clock(24h * 6)
-    anonymous().send(acceptance(code))
+    accept(code)
   })
 }
 
@@ -171,7 +156,8 @@ fn race_with_old_link(lead: Duration) -> Bool {
   var is_corrected = false
   play(() => {
     admin = signed_in("admin")
-    ((id, code), since) = (mistype(admin), checkpoint())
+    Invitee { id, code } = invite(admin, "ono", login: "onno")
+    since = checkpoint()
     (correcting, accepting) = tasks.all(
       () => {
         wait(max(-lead, 0s))
@@ -179,7 +165,7 @@ fn race_with_old_link(lead: Duration) -> Bool {
       },
       () => {
         wait(max(lead, 0s))
-        anonymous().post_call(acceptance(code))
+        anonymous().post_call(Server.reset.set_password(code, "a-password"))
       },
     )
     is_corrected = correcting.status() == 200
@@ -209,8 +195,8 @@ test "if the old link is used as the address is corrected, exactly one goes thro
 test "an admin corrects an address on the People screen, and is told why one is refused"
     with test_tabs {
   play(() => {
-    (admin, _) = (signed_in("admin"), invited("sato"))
-    _ = mistype(admin)
+    (admin, _) = (signed_in("admin"), hire("sato"))
+    _ = invite(admin, "ono", department: "Customs", login: "onno")
     (tab, since) = (admin.open_tab("/people"), checkpoint())
     tab.click("Actions for onno@example.com")
     tab.click("Correct the address")
@@ -228,15 +214,15 @@ test "an admin corrects an address on the People screen, and is told why one is 
     tab.click("Save")
     expect tab.is_visible("The invitation is on its way.") and not tab.is_visible("Their email")
     expect tab.texts(css("tbody tr"))[1] == "ono Customs ono@example.com Colleague Invited"
-    anonymous().send(acceptance(mailed_code("ono", since)))
+    accept(mailed_code("ono", since))
   })
 }
 
 test "a correction is offered only to an admin, for someone who hasn't accepted or left"
     with test_tabs {
   play(() => {
-    (admin, (mori, _)) = (signed_in("admin"), invited("mori", :head))
-    (id, _) = mistype(admin)
+    (admin, mori) = (signed_in("admin"), hire("mori", :head))
+    id = invite(admin, "ono", login: "onno").id
     (viewer, address, has_left) =
       each((copy mori, "onno", false), (copy admin, "mori", false), (copy admin, "onno", true))
     admin.send(Server.people.set_disabled(id, has_left))
@@ -250,11 +236,11 @@ test "an admin is told in Japanese that the invitation was accepted while they t
     with test_tabs {
   play(() => {
     admin = signed_in("admin")
-    ((_, code), tab) = (mistype(admin), admin.open_tab("/people?lang=ja"))
+    (code, tab) = (invite(admin, "ono", login: "onno").code, admin.open_tab("/people?lang=ja"))
     tab.click("onno@example.comの操作")
     tab.click("メールアドレスを訂正")
     tab.type("メールアドレス", "ono@example.com")
-    anonymous().send(acceptance(code))
+    accept(code)
     wait(2s)
     tab.click("保存")
     expect tab.is_visible("招待が承諾済みのため、メールアドレスは変更できません。")

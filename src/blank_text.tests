@@ -3,14 +3,14 @@ import calls { Edit }
 import test_tabs
 import unicode
 import server/scenarios { TestClient }
-import ./account { signed_in }
 import ./commendations { commend, Wording }
 import ./diagram { Note }
 import ./directory { Profile }
 import ./main { play }
 import ./passes { pass, pass_to }
-import ./people { chosen, invited }
+import ./people
 import ./reading
+import ./testing/accounts { chosen, hire, own_id, signed_in }
 
 with scenarios
 
@@ -29,8 +29,8 @@ table Place           | refusal: Str {
 data Deal { id: Text, admin: TestClient, sato: TestClient, ito_id: Text, abe_id: Text }
 
 fn close_deal() -> Deal {
-  (admin, (sato, _), (ito, ito_id), (_, abe_id)) =
-    (signed_in("admin"), invited("sato"), invited("ito"), invited("abe"))
+  (admin, sato, ito, abe_id) = (signed_in("admin"), hire("sato"), hire("ito"), own_id(hire("abe")))
+  ito_id = own_id(ito)
   id = commend(admin, sato)
   sato.send(pass(id, ito, 10))
   Deal { id, admin, sato, ito_id, abe_id }

@@ -1,11 +1,10 @@
 // Scenes in which a commendation has more helpers than its card on the first screen draws.
 import test_tabs { BrowserTab, css }
 import server/scenarios { wait }
-import ./account { signed_in }
 import ./main { play }
 import ./passes { Pass }
-import ./people { chosen, only_invited }
 import ./several_helpers { open_desk }
+import ./testing/accounts { chosen, invite, signed_in }
 
 with scenarios, test_tabs
 
@@ -21,7 +20,7 @@ test "a card draws the first five helpers, and says what the others hold" {
   set_time_limit(2m)
   play(() => {
     desk = open_desk()
-    clerks = List.filled_by(19, at => only_invited(desk.mori, "Clerk {19 - at}"))
+    clerks = List.filled_by(19, at => invite(desk.mori, "Clerk {19 - at}").id)
     desk.sato.send(
       desk.thank(
         [desk.to("ito", 4)] + clerks.map(id => Pass { helper: chosen(desk.mori, id), points: 4 })
@@ -64,7 +63,7 @@ test "five helpers are all drawn, and points that move among the others are coun
     wait(2s)
     expect more(tab) == ["1 more helper holds 1 point. See everyone"]
 
-    ueda = chosen(desk.mori, only_invited(desk.mori, "Ueda"))
+    ueda = chosen(desk.mori, invite(desk.mori, "Ueda").id)
     signed_in("oda").send(desk.thank([Pass { helper: ueda, points: 1 }]))
     wait(2s)
     expect drawn(tab) == ["sato 49"] + five.map(name => "{name} 10")

@@ -2,28 +2,20 @@
 import calls { Edit }
 import test_tabs { BrowserTab, css, role }
 import server/scenarios { checkpoint, wait }
-import ./account { signed_in }
-import ./directory { Profile }
 import ./finding_people { desk_with }
 import ./main { play }
 import ./passes { holdings }
 import ./passing_by_page { send }
-import ./people { invited, only_invited }
 import ./reading
 import ./several_by_page { problems }
 import ./several_helpers { Desk }
-import ./thanks_mail { mails_to }
+import ./testing/accounts { correct_entry, hire, invite, signed_in }
+import ./testing/inbox { mails_to }
 import ./whole_department { choose_first, listed, open_form }
 
 with scenarios, test_tabs
 
 const note = "You found the typo."
-
-// The admin gives a new name and department to whoever was first entered as `who` in Ship.
-fn correct(desk: Desk, who: Str, name: Str, department: Str = "Ship") {
-  change = Edit.of(Profile { name: who, department: "Ship" }, Profile { name, department })
-  _ = signed_in("admin").send(Server.directory.correct(desk.ids[who], change))
-}
 
 // These helpers are all in Ship.
 fn fill_in(desk: Desk, helpers: [(Str, Str)]) -> BrowserTab {
@@ -41,8 +33,8 @@ test "the form and its confirmation follow a renamed helper, and not whoever tak
   play(() => {
     desk = desk_with([("Ueda", "Ship")])
     tab = fill_in(desk, [("Ueda", "40")])
-    correct(desk, "Ueda", "Umeda")
-    _ = only_invited(desk.mori, "Ueda", department: "Ship")
+    correct_entry(signed_in("admin"), desk.ids["Ueda"], "Umeda", "Ship")
+    _ = invite(desk.mori, "Ueda", department: "Ship")
     wait(1m)
     expect listed(tab) == ["Umeda 40"] and tab.value("What they did") == note
     expect tab.is_visible("Remove: Umeda · Ship") and tab.texts(css(".draft .name")) == ["Umeda"]
@@ -58,13 +50,13 @@ test "if a helper changes during the confirmation, nothing is saved until it's s
   play(() => {
     (name, department) = each(("Umeda", "Ship"), ("Ueda", "Foods"))
     desk = desk_with([("Ueda", "Ship")])
-    _ = invited("Abe", department: "Ship")
+    _ = hire("Abe", department: "Ship")
     tab = fill_in(desk, [("Abe", "10"), ("Ueda", "40")])
     tab.click("Write their own note: Ueda · Ship")
     tab.type("A note just for Ueda · Ship", "Quick work.")
     tab.click("Pass the thanks along")
     if each(false, true) { tab.set_network(:offline) }  // The page then doesn't hear of it.
-    correct(desk, "Ueda", name, department)
+    correct_entry(signed_in("admin"), desk.ids["Ueda"], name, department)
     wait(5s)
     since = checkpoint()
     tab.click("Pass them on")
@@ -97,8 +89,8 @@ test "the refusal names every helper who has changed, in Japanese too" {
 
     tab.type("してくれたこと", note)
     tab.click("感謝をつなぐ")
-    correct(desk, "Ueda", "Umeda")
-    correct(desk, "Noda", "Ueda")
+    correct_entry(signed_in("admin"), desk.ids["Ueda"], "Umeda", "Ship")
+    correct_entry(signed_in("admin"), desk.ids["Noda"], "Ueda", "Ship")
     wait(5s)
     tab.click("贈る")
     expect listed(tab) == ["Umeda 40", "Abe 10", "Ueda 5"]
@@ -116,7 +108,7 @@ test "on a phone, the refusal is clear of the bottom bar" {
     tab = fill_in(desk, [("Abe", "10"), ("Ueda", "40")])
     tab.resize(390, 800)
     tab.click("Pass the thanks along")
-    correct(desk, "Ueda", "Umeda")
+    correct_entry(signed_in("admin"), desk.ids["Ueda"], "Umeda", "Ship")
     wait(5s)
 
     // The button is now just above the bar.
@@ -153,8 +145,8 @@ test "saving a helper's entry unchanged, or renaming someone else, doesn't stop 
     desk = desk_with([("Abe", "Ship"), ("Ueda", "Ship"), ("Noda", "Ship")])
     tab = fill_in(desk, [("Abe", "10"), ("Ueda", "40")])
     tab.click("Pass the thanks along")
-    correct(desk, "Ueda", "Ueda")
-    correct(desk, "Noda", "Nomura")
+    correct_entry(signed_in("admin"), desk.ids["Ueda"], "Ueda", "Ship")
+    correct_entry(signed_in("admin"), desk.ids["Noda"], "Nomura", "Ship")
     wait(5s)
     tab.click("Pass them on")
     expect holdings(desk.mori, desk.id) == ["Sato 50", "Abe 10", "Ueda 40"]
@@ -181,8 +173,8 @@ test "the recipient's field follows them, and not whoever takes their name" {
     desk = desk_with([("Noda", "Ship")])
     tab = start_commending_noda(desk)
     if each(false, true) { tab.type("Recipient", "noda · ship") }  // That chooses them too.
-    correct(desk, "Noda", "Nomura")
-    _ = only_invited(desk.mori, "Noda", department: "Ship")
+    correct_entry(signed_in("admin"), desk.ids["Noda"], "Nomura", "Ship")
+    _ = invite(desk.mori, "Noda", department: "Ship")
     wait(1m)
     expect tab.value("Recipient") == "Nomura · Ship"
     tab.click("Post commendation")
@@ -195,8 +187,8 @@ test "a commendation is refused if its recipient has changed unseen, and can be 
     desk = desk_with([("Noda", "Ship")])
     tab = start_commending_noda(desk)
     tab.set_network(:offline)
-    correct(desk, "Noda", "Nomura")
-    _ = only_invited(desk.mori, "Noda", department: "Ship")
+    correct_entry(signed_in("admin"), desk.ids["Noda"], "Nomura", "Ship")
+    _ = invite(desk.mori, "Noda", department: "Ship")
     expect tab.value("Recipient") == "Noda · Ship"
     tab.click("Post commendation")
     tab.set_network(:ok)

@@ -1,10 +1,9 @@
 import test_tabs { css, role }
 import server/scenarios { TestClient, anonymous }
-import ./account { as_chosen, own_id }
 import ./main { play }
 import ./office { open_office }
-import ./people { invited }
 import ./several_by_page { problems }
+import ./testing/accounts { as_chosen, hire }
 
 // Returns the commendation's id.
 pub fn commend(head: TestClient, recipient: TestClient, title: Title = "Steel order") -> Text {
@@ -13,7 +12,7 @@ pub fn commend(head: TestClient, recipient: TestClient, title: Title = "Steel or
 
 test "a head commends a colleague, but not themselves or a stranger" with scenarios {
   play(() => {
-    ((mori, _), (sato, _)) = (invited("mori", :head), invited("sato"))
+    (mori, sato) = (hire("mori", :head), hire("sato"))
     _ = mori.send(Server.commendations.post(as_chosen(sato), "Steel order", "Well done."))
     expect mori.send(
       Server.commendations.post(as_chosen(mori), "Steel order", "Well done.")
@@ -26,7 +25,7 @@ test "a head commends a colleague, but not themselves or a stranger" with scenar
 
 test "nobody but a head can post a commendation" with scenarios {
   play(() => {
-    ((sato, _), (ito, _)) = (invited("sato"), invited("ito"))
+    (sato, ito) = (hire("sato"), hire("ito"))
     posting = Server.commendations.post(as_chosen(ito), "Steel order", "Well done.")
     expect sato.send(posting) fails e and e.kind is :forbidden
     expect anonymous().send(posting) fails e and e.kind is :signed_out
@@ -57,7 +56,7 @@ test "a head writes a commendation, and is told what's missing" with scenarios, 
 
 test "a colleague isn't offered the form for a commendation" with scenarios, test_tabs {
   play(() => {
-    tab = invited("sato").0.open_tab("/")
+    tab = hire("sato").open_tab("/")
     expect not tab.is_visible("Commend someone")
     tab.visit("/commend")
     expect tab.count(css("form")) == 0

@@ -4,14 +4,14 @@ import tasks
 import test_tabs { css, in_row }
 import time
 import server/scenarios { becomes_true, checkpoint, kill, move_clock, start, wait }
-import ./account { joined, own_id, signed_in }
 import ./commendations { commend, Wording }
 import ./diagram { Note }
 import ./main { play }
 import ./office { open_office }
 import ./passes { holdings, pass }
-import ./people { invited }
+import ./people
 import ./reading
+import ./testing/accounts { hire, own_id, signed_in }
 
 with scenarios, test_tabs
 
@@ -39,8 +39,7 @@ fn skip_to_may(day: Int) {
 test "a commendation says when it was last reworded after its first pass" {
   play(() => {
     skip_to_may(1)
-    (mori, sato, ito, abe) =
-      (invited("mori", :head).0, joined("sato"), joined("ito"), joined("abe"))
+    (mori, sato, ito, abe) = (hire("mori", :head), hire("sato"), hire("ito"), hire("abe"))
     id = commend(mori, sato)
     (posted, passed) = (
       Wording { title: "Steel order", note: "Well done." },
@@ -91,7 +90,7 @@ test "a commendation says when it was last reworded after its first pass" {
 
 test "a rewording that overlaps the first pass is marked, unless it was saved first" {
   play(() => {
-    (head, sato, ito) = (signed_in("admin"), joined("sato"), joined("ito"))
+    (head, sato, ito) = (signed_in("admin"), hire("sato"), hire("ito"))
     id = commend(head, sato)
     (passing, posted) = (pass(id, ito, 30), Wording { title: "Steel order", note: "Well done." })
     rewording =
@@ -148,8 +147,8 @@ test "nobody else can reword or withdraw, not even an admin" {
 
 test "a head who is made a colleague can't change their commendation by any route" {
   play(() => {
-    (admin, (mori, mori_id), (sato, sato_id)) =
-      (signed_in("admin"), invited("mori", :head), invited("sato"))
+    (admin, mori, sato) = (signed_in("admin"), hire("mori", :head), hire("sato"))
+    (mori_id, sato_id) = (own_id(mori), own_id(sato))
     (posted, received) = (commend(mori, sato), commend(admin, mori))
     mori.send(pass(received, sato, 10))
     admin.send(Server.people.set_role(mori_id, :member))
@@ -172,7 +171,7 @@ test "a head who is made a colleague can't change their commendation by any rout
 
 test "a head withdraws a mistake, and its recipient's screen says that it's gone" {
   play(() => {
-    (head, sato) = (signed_in("admin"), joined("sato"))
+    (head, sato) = (signed_in("admin"), hire("sato"))
     address = "/commendations/{commend(head, sato)}"
     (tab, satos_tab) = (head.open_tab(address), sato.open_tab(address))
     tab.click("Withdraw")
@@ -185,7 +184,7 @@ test "a head withdraws a mistake, and its recipient's screen says that it's gone
 
 test "a withdrawal is refused if points are passed on while the head is being asked" {
   play(() => {
-    (head, sato, ito) = (signed_in("admin"), joined("sato"), joined("ito"))
+    (head, sato, ito) = (signed_in("admin"), hire("sato"), hire("ito"))
     id = commend(head, sato)
     tab = head.open_tab("/commendations/{id}")
     tab.click("Withdraw")
@@ -200,7 +199,7 @@ test "a withdrawal is refused if points are passed on while the head is being as
 
 test "after a week a commendation can't be withdrawn, but can still be passed on" {
   play(() => {
-    (head, sato, ito) = (signed_in("admin"), joined("sato"), joined("ito"))
+    (head, sato, ito) = (signed_in("admin"), hire("sato"), hire("ito"))
     id = commend(head, sato)
     wait(168h - 1m)
     expect head.send(Server.commendations.may_withdraw(id))

@@ -1,16 +1,16 @@
 import test_tabs { css }
 import server/scenarios { anonymous, checkpoint, kill, start, wait }
-import ./account { mailed_code, signed_in }
+import ./account
 import ./commendations { commend }
 import ./main { play }
 import ./passes { holdings, pass }
-import ./people { chosen, id_of, invited }
-import ./reset
+import ./people
+import ./testing/accounts { accept, chosen, hire, id_of, invite, own_id, signed_in }
 
 test "a colleague corrects no entry, and a head's correction can't undo another" with scenarios {
   play(() => {
-    ((mori, _), (sato, sato_id), (ito, _)) =
-      (invited("mori", :head), invited("sato"), invited("ito"))
+    (mori, sato, ito) = (hire("mori", :head), hire("sato"), hire("ito"))
+    sato_id = own_id(sato)
     (first, second) = (Profile { name: "sato" }, Profile { name: "Ken Sato", department: "Steel" })
     for colleague in [copy sato, copy ito] {
       for wanted in [Profile { name: "Ken Sato" }, Profile { ..first, department: "Steel" }] {
@@ -31,7 +31,8 @@ test "a colleague corrects no entry, and a head's correction can't undo another"
 test "once someone is in a diagram, a head changes their department and an admin their name"
     with scenarios {
   play(() => {
-    ((mori, _), (sato, _), (ono, id)) = (invited("mori", :head), invited("sato"), invited("ono"))
+    (mori, sato, ono) = (hire("mori", :head), hire("sato"), hire("ono"))
+    id = own_id(ono)
     named = Profile { name: "Daichi Ono" }
     _ = mori.send(Server.directory.correct(id, Edit.of(Profile { name: "ono" }, named)))
     sato.send(pass(commend(mori, sato), ono, 30))
@@ -55,8 +56,8 @@ test "once someone is in a diagram, a head changes their department and an admin
 test "a head renames themselves in Settings, except while they head a diagram"
     with scenarios, test_tabs {
   play(() => {
-    mori = invited("mori", :head).0
-    (id, tab) = (commend(mori, invited("sato").0), mori.open_tab("/account"))
+    mori = hire("mori", :head)
+    (id, tab) = (commend(mori, hire("sato")), mori.open_tab("/account"))
     tab.click("Edit details")
     expect tab.has_text(css("form .muted"), "ask an administrator to change their name.")
     tab.type("Name", "Akira Mori")
@@ -81,7 +82,7 @@ test "a new department leaves an earlier build's direction marks in the name" {
 
 test "someone who has left can't be commended until they come back" with scenarios {
   play(() => {
-    (admin, (_, sato_id)) = (signed_in("admin"), invited("sato"))
+    (admin, sato_id) = (signed_in("admin"), own_id(hire("sato")))
     posting = Server.commendations.post(chosen(admin, sato_id), "Steel order", "Well done.")
     admin.send(Server.people.set_disabled(sato_id, true))
     expect admin.send(Server.directory.list()).map(it => it.name) == ["Admin"]
@@ -101,7 +102,8 @@ test "a visitor can't read the directory" with scenarios {
 
 test "two people in one department can't have the same name" with scenarios {
   play(() => {
-    (admin, (ito, ito_id)) = (signed_in("admin"), invited("ito", :head))
+    (admin, ito) = (signed_in("admin"), hire("ito", :head))
+    ito_id = own_id(ito)
     first = Profile { name: "佐藤 健", department: "Steel" }
     lookalike = each(
       Profile { name: "佐藤\u{3000}健 ", department: "STEEL" },
@@ -125,7 +127,8 @@ test "two people in one department can't have the same name" with scenarios {
 
 test "a name that's typed backward isn't turned round to look like another's" with scenarios {
   play(() => {
-    ((sato, _), (abe, abe_id)) = (invited("sato"), invited("abe", :head))
+    (sato, abe) = (hire("sato"), hire("abe", :head))
+    abe_id = own_id(abe)
     backward = Profile { name: "\u{202e}otas" }
     _ = abe.send(Server.directory.correct(abe_id, Edit.of(Profile { name: "abe" }, backward)))
     expect sato.send(Server.directory.list()).map(it => it.name).sorted()
@@ -135,7 +138,7 @@ test "a name that's typed backward isn't turned round to look like another's" wi
 
 test "a pasted name loses its direction marks, and has to have something else" with scenarios {
   play(() => {
-    (admin, (_, id)) = (signed_in("admin"), invited("ito"))
+    (admin, id) = (signed_in("admin"), own_id(hire("ito")))
     pasted = Profile { name: "\u{202a}Sato\u{202c}", department: "\u{2067}Steel\u{200e}" }
     admin.send(Server.people.invite(pasted, "sato@example.com", :member))
     expect admin.send(Server.people.list()).last()?.profile
@@ -150,7 +153,7 @@ test "a pasted name loses its direction marks, and has to have something else" w
 
 test "Settings tells a colleague whom to ask, and offers no form" with scenarios, test_tabs {
   play(() => {
-    tab = invited("sato").0.open_tab("/")
+    tab = hire("sato").open_tab("/")
     expect not tab.is_visible("People")
     tab.click("Your account")
     tab.click("Settings")
@@ -164,8 +167,7 @@ test "Settings tells a colleague whom to ask, and offers no form" with scenarios
 test "correcting a leaver or inviting them again doesn't bring them back" with scenarios {
   play(() => {
     (admin, ito) = (signed_in("admin"), Profile { name: "ito" })
-    admin.send(Server.people.invite(ito, "ito@example.com", :member))
-    id = id_of(admin, "ito")
+    id = invite(admin, "ito").id
     admin.send(Server.people.set_disabled(id, true))
 
     _ = admin.send(Server.directory.correct(id, Edit.of(ito, Profile { name: "Haruka Ito" })))
@@ -179,28 +181,25 @@ test "correcting a leaver or inviting them again doesn't bring them back" with s
 test "someone who was thanked at a mistyped address can be invited again as they were"
     with scenarios {
   play(() => {
-    (admin, sato, since) =
-      (signed_in("admin"), Profile { name: "sato", department: "Steel" }, checkpoint())
-    admin.send(Server.people.invite(sato, "stao@example.com", :member))
-    (mistyped_id, strangers_code) = (id_of(admin, "stao"), mailed_code("stao", since))
+    admin = signed_in("admin")
+    mistyped = invite(admin, "sato", department: "Steel", login: "stao")
     id = admin.send(
-      Server.commendations.post(chosen(admin, mistyped_id), "Steel order", "Well done.")
+      Server.commendations.post(chosen(admin, mistyped.id), "Steel order", "Well done.")
     )
 
-    admin.send(Server.people.set_disabled(mistyped_id, true))
-    (_, sato_id) = invited("sato", department: "Steel")
+    admin.send(Server.people.set_disabled(mistyped.id, true))
+    sato_id = own_id(hire("sato", department: "Steel"))
     offered = admin.send(Server.commendations.possible_recipients())
     expect offered.map(it => it.id) == [sato_id] and holdings(admin, id) == ["sato 100"]
-    expect anonymous().send(Server.reset.set_password(strangers_code, "a-password")) fails e
-      and e.code == "bad-link"
+    expect accept(mistyped.code) fails e and e.code == "bad-link"
   })
 }
 
 test "a leaver whose name has been taken comes back only under another" with scenarios {
   play(() => {
-    (admin, (_, id), sato) = (signed_in("admin"), invited("sato"), Profile { name: "sato" })
+    (admin, id, sato) = (signed_in("admin"), own_id(hire("sato")), Profile { name: "sato" })
     admin.send(Server.people.set_disabled(id, true))
-    admin.send(Server.people.invite(sato, "sato2@example.com", :member))
+    _ = invite(admin, "sato", login: "sato2")
     expect admin.send(Server.people.set_disabled(id, false)) fails e
       and e.message.contains("tell them apart")
     expect admin.send(Server.people.list()).filter(it => it.is_disabled).map(it => it.id) == [id]
@@ -214,8 +213,7 @@ test "a leaver whose name has been taken comes back only under another" with sce
 
 test "an admin whom the settings add gets a name that's free" with scenarios {
   play(() => {
-    signed_in("admin")
-      .send(Server.people.invite(Profile { name: "admin2" }, "ito@example.com", :member))
+    _ = invite(signed_in("admin"), "admin2")
     kill()
     start(["ADMIN_EMAIL=rescue@example.com"])
     expect signed_in("rescue").send(Server.account.me()).profile.name == "Admin 3"

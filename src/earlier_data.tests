@@ -4,28 +4,19 @@
 import calls { Edit }
 import test_tabs
 import server/scenarios { TestClient, anonymous, checkpoint }
-import ./account { mailed_code, signed_in }
 import ./diagram { Note }
 import ./directory { Profile }
 import ./main { play_on }
 import ./passes { holdings, pass_to }
-import ./people { chosen, id_of }
+import ./people
 import ./reading
-import ./reset
+import ./testing/accounts { chosen, id_of, reset_password, signed_in }
 
 with scenarios
 
 const first_file: [u8] = embed "earlier_data/state.0"
 const second_file: [u8] = embed "earlier_data/state.1"
 const end_file: [u8] = embed "earlier_data/state.end"
-
-// A test hashes passwords in its own way, so the saved ones don't work.
-pub fn with_new_password(name: Str) -> TestClient {
-  since = checkpoint()
-  anonymous().send(Server.reset.send_link("{name}@example.com"))
-  anonymous().send(Server.reset.set_password(mailed_code(name, since), "a-password"))
-  signed_in(name)
-}
 
 // The scene is given Mori, Sato and the commendation's id.
 fn play_on_earlier_data(scene: fn(TestClient, TestClient, Text)) {
@@ -35,7 +26,8 @@ fn play_on_earlier_data(scene: fn(TestClient, TestClient, Text)) {
     ("data/state.end", end_file),
   ]
   play_on(files, () => {
-    (mori, sato) = (with_new_password("mori"), with_new_password("sato"))
+    for login in ["mori", "sato"] { reset_password(login) }
+    (mori, sato) = (signed_in("mori"), signed_in("sato"))
     scene(mori, sato, copy sato.send(Server.reading.feed("", none)).commendations[0].id)
   })
 }

@@ -3,14 +3,11 @@
 // then "A clean audit" to Ono, who is only invited. Nothing has been passed on, to Ito, Abe or
 // anyone.
 import server/scenarios { anonymous, checkpoint, wait }
-import ./account { mailed_code, signed_in }
-import ./earlier_data { with_new_password }
 import ./main { play_on }
 import ./passes { holdings, Pass }
-import ./people { chosen, id_of }
-import ./reminders { reminders_to }
-import ./reset
-import ./thanks_mail { mails_to }
+import ./people
+import ./testing/accounts { accept, chosen, id_of, reset_password, signed_in }
+import ./testing/inbox { mailed_code, mails_to, reminders_to }
 import ./waiting { posted_by, received_by }
 
 with scenarios
@@ -29,12 +26,13 @@ fn play_on_waiting_data(scene: fn()) {
 test "an earlier build's commendations are listed, and never cause a reminder" {
   play_on_waiting_data(() => {
     since = checkpoint()
-    (mori, sato) = (with_new_password("mori"), with_new_password("sato"))
+    for login in ["mori", "sato"] { reset_password(login) }
+    (mori, sato) = (signed_in("mori"), signed_in("sato"))
     expect posted_by(mori) == ["Steel order", "A clean audit"]
       and received_by(sato) == ["Steel order"]
 
     mori.send(Server.people.invite_again(id_of(mori, "ono")))
-    anonymous().send(Server.reset.set_password(mailed_code("ono", since), "a-password"))
+    accept(mailed_code("ono", since))
     wait(24h * 30)
     expect mails_to("ono", since).count(mail => mail.contains("mori gave you 100 points.")) == 1
     expect reminders_to("sato", since) == [] and reminders_to("ono", since) == []
@@ -44,7 +42,8 @@ test "an earlier build's commendations are listed, and never cause a reminder" {
 
 test "an earlier build's commendation can be kept, or passed to several helpers" {
   play_on_waiting_data(() => {
-    (mori, sato) = (with_new_password("mori"), with_new_password("sato"))
+    for login in ["mori", "sato"] { reset_password(login) }
+    (mori, sato) = (signed_in("mori"), signed_in("sato"))
     id = copy sato.send(Server.waiting.lists(1, 1)).received.entries[0].id
     if each(true, false) {
       sato.send(Server.waiting.keep_all(id))

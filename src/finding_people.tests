@@ -2,21 +2,19 @@
 import test_tabs { css, role }
 import server/scenarios { wait }
 import ./commendations { commend }
-import ./directory { Profile }
 import ./main { play }
-import ./people { id_of, invited }
 import ./several_helpers { Desk }
+import ./testing/accounts { hire, invite }
 import ./whole_department { choose_first, listed, offers, open_form }
 
 with scenarios, test_tabs
 
 // Mori has commended Sato, and has invited these people to these departments.
 pub fn desk_with(entries: [(Str, Str)]) -> Desk {
-  ((mori, _), (sato, _)) = (invited("Mori", :head), invited("Sato"))
+  (mori, sato) = (hire("Mori", :head), hire("Sato"))
   var ids = Map<Text, Text>()
   for at, (name, department) in entries {
-    mori.send(Server.people.invite(Profile { name, department }, "clerk{at}@example.com", :member))
-    ids[name] = id_of(mori, "clerk{at}")
+    ids[name] = invite(mori, name, department: department, login: "clerk{at}").id
   }
 
   Desk { id: commend(mori, sato), mori, sato, ids }

@@ -1,30 +1,28 @@
 import test_tabs { css }
 import server/scenarios { TestClient, anonymous, checkpoint, start, wait }
-import ./account { mailed_code, signed_in }
-import ./directory { Profile }
+import ./account
+import ./directory
 import ./main { play }
-import ./people { id_of, invited }
+import ./people
 import ./reset
+import ./testing/accounts { accept, hire, id_of, invite, reset_password, signed_in }
+import ./testing/inbox { mailed_code }
 
 const two_domains = "INVITE_DOMAINS=example.co.jp, example.com"
 const refusal = "Invitations can go only to addresses at these domains: example.co.jp, example.com"
 const insiders: List<Text> = ["a@EXAMPLE.co.jp", "b@example.com"]
 const outsiders: List<Text> = ["c@mail.example.com", "d@notexample.com", "e@example.com.test"]
 
-fn invite(staff: TestClient, address: Text) {
-  staff.send(Server.people.invite(Profile { name: address }, address, :member))
-}
-
 test "only an address at a listed domain is invited, even by an admin" with scenarios {
   play(() => {
-    (admin, mori) = (signed_in("admin"), invited("mori", :head).0)
+    (admin, mori) = (signed_in("admin"), hire("mori", :head))
     start([each(two_domains, "INVITE_DOMAINS=\u{3000}example.co.jp\t,, example.com\u{a0},")])
     (staff, since) = (each(copy admin, copy mori), checkpoint())
     for address in outsiders {
       expect invite(staff, address) fails e and e.message == refusal
     }
 
-    for address in insiders { invite(staff, address) }
+    for address in insiders { _ = invite(staff, address) }
 
     wait(1m)
     expect since.outgoing_calls("MAIL").size == 2
@@ -37,7 +35,7 @@ test "any domain will do if the setting is unset or empty" with scenarios {
   play(() => {
     if each(none, some(""), some(" , ")) is some(value) { start(["INVITE_DOMAINS={value}"]) }
     (admin, since) = (signed_in("admin"), checkpoint())
-    for address in insiders + outsiders { invite(admin, address) }
+    for address in insiders + outsiders { _ = invite(admin, address) }
     wait(1m)
     expect since.outgoing_calls("MAIL").size == 5
   })
@@ -65,29 +63,26 @@ test "a domain has to be the whole of what follows the @" {
 test "the setting stops a resend, but no sent link, accepted account or first admin"
     with scenarios {
   play(() => {
-    (admin, (sato, _), since) = (signed_in("admin"), invited("sato"), checkpoint())
-    invite(admin, "ito@example.com")
-    code = mailed_code("ito", since)
+    (admin, sato, since) = (signed_in("admin"), hire("sato"), checkpoint())
+    code = invite(admin, "ito").code
     start(["INVITE_DOMAINS=example.co.jp", "ADMIN_EMAIL=rescue@example.com"])
 
     expect admin.send(Server.people.invite_again(id_of(admin, "ito"))) fails e
       and e.message.ends_with(": example.co.jp")
     wait(1m)
     expect since.outgoing_calls("MAIL").size == 1
-    anonymous().send(Server.reset.set_password(code, "a-password"))
+    accept(code)
     expect signed_in("ito").send(Server.directory.list()).size == 4
     expect signed_in("rescue").send(Server.account.me()).is_admin
 
     expect sato.send(Server.account.me()).profile.name == "sato"
-    later = checkpoint()
-    anonymous().send(Server.reset.send_link("sato@example.com"))
-    anonymous().send(Server.reset.set_password(mailed_code("sato", later), "another-password"))
+    reset_password("sato", "another-password")
   })
 }
 
 test "a lost link from before the setting is replaced, and lasts no longer" with scenarios {
   play(() => {
-    invite(signed_in("admin"), "ito@example.com")
+    _ = invite(signed_in("admin"), "ito")
     wait(24h * 6)
     start(["INVITE_DOMAINS=example.co.jp"])
     since = checkpoint()
@@ -123,7 +118,7 @@ test "the form lists the domains, in both languages" with scenarios, test_tabs {
 test "a refused resend lists the domains, in Japanese alone" with scenarios, test_tabs {
   play(() => {
     admin = signed_in("admin")
-    invite(admin, "ono@home.test")
+    _ = invite(admin, "ono@home.test")
     start([two_domains])
     tab = admin.open_tab("/people?lang=ja")
     tab.click("ono@home.testの操作")

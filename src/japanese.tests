@@ -1,14 +1,12 @@
 // Scenes in which the page is in Japanese.
 import test_tabs { css, open_blank_tab, role }
 import server/scenarios { anonymous, checkpoint, wait }
-import ./account { mailed_code, signed_in }
 import ./commendations { commend }
-import ./directory { Profile }
 import ./main { play }
 import ./office { open_office }
 import ./passes { pass }
-import ./people { id_of, invited }
-import ./reset
+import ./people
+import ./testing/accounts { accept, hire, invite, Invitee, signed_in }
 
 with scenarios, test_tabs
 
@@ -93,11 +91,10 @@ type Meanwhile = accepted | deleted | promoted | left
 // `stet build` doesn't list the account library's refusals among what's untranslated.
 test "whatever overtakes a change to an account, the refusal is in Japanese" {
   play(() => {
-    (admin, (mori, _), since) = (signed_in("admin"), invited("mori", :head), checkpoint())
-    mori.send(Server.people.invite(Profile { name: "sato" }, "sato@example.com", :member))
-    (id, code) = (id_of(mori, "sato"), mailed_code("sato", since))
+    (admin, mori) = (signed_in("admin"), hire("mori", :head))
+    Invitee { id, code } = invite(mori, "sato")
     match each(Meanwhile.all) {
-      :accepted => anonymous().send(Server.reset.set_password(code, "a-password"))
+      :accepted => accept(code)
       :deleted => admin.send(Server.people.withdraw(id))
       :promoted => admin.send(Server.people.set_role(id, :head))
       :left => admin.send(Server.people.set_disabled(id, true))
@@ -119,14 +116,13 @@ test "whatever overtakes a change to an account, the refusal is in Japanese" {
 
 test "a head is told in Japanese that an invitation was accepted before it could be deleted" {
   play(() => {
-    ((mori, _), since) = (invited("mori", :head), checkpoint())
-    mori.send(Server.people.invite(Profile { name: "sato" }, "sato@example.com", :member))
-    (code, tab) = (mailed_code("sato", since), mori.open_tab("/people"))
+    mori = hire("mori", :head)
+    (code, tab) = (invite(mori, "sato").code, mori.open_tab("/people"))
     tab.click("日本語")
     tab.click("sato@example.comの操作")
     tab.set_network(:late_request(2s))
     tab.click("招待を削除")
-    anonymous().send(Server.reset.set_password(code, "a-password"))
+    accept(code)
     wait(3s)
     expect tab.has_text(css("body"), "招待を削除できません。")
   })

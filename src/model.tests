@@ -1,16 +1,16 @@
 // The real server is compared with a plain model of NOTES.md, which uses none of its code.
 import calls { Edit, ExportCall }
 import server/scenarios { Checkpoint, TestClient, checkpoint, kill, start, wait }
-import ./account { signed_in }
 import ./commendations { Wording }
 import ./diagram { Points }
 import ./directory { Chosen, Profile }
 import ./fiscal { Period }
 import ./main { play }
 import ./passes { Pass, pass_to }
-import ./people { Address, chosen, id_of, invited }
+import ./people { Address }
 import ./reading
-import ./reminders { reminders_to }
+import ./testing/accounts { chosen, hire, invite, own_id, signed_in }
+import ./testing/inbox { reminders_to }
 import ./totals
 import ./waiting
 
@@ -182,19 +182,9 @@ pub data Company {
 
 // Mori has just commended Sato.
 pub fn found_company() -> (Company, Model) {
-  joiners = [invited("mori", :head), invited("sato"), invited("ito")]
-  var company = Company {
-    admin: signed_in("admin"),
-    actors: joiners.map(it => it.0),
-    ids: joiners.map(it => it.1),
-    founded: checkpoint(),
-  }
-
-  for name in ["abe", "ono"] {
-    joiners[0].0.send(Server.people.invite(Profile { name }, "{name}@example.com", :member))
-    company.ids.push(id_of(joiners[0].0, name))
-  }
-
+  actors: List<TestClient> = [hire("mori", :head), hire("sato"), hire("ito")]
+  ids = actors.map(actor => own_id(actor)) + ["abe", "ono"].map(name => invite(actors[0], name).id)
+  var company = Company { admin: signed_in("admin"), actors, ids, founded: checkpoint() }
   company.shown = company.ids.map(id => chosen(company.admin, id))
   var model = Model {}
   company.take_step(edit model, :commend(:mori, :sato))

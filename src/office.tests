@@ -1,12 +1,8 @@
 // A small trading house with a few commendations, for scenes and for screenshots.
 import server/scenarios { TestClient, anonymous, checkpoint }
-import ./account { as_chosen, mailed_code, own_id, signed_in }
 import ./commendations
-import ./directory { Profile }
 import ./passes { pass }
-import ./people
-import ./reset
-import ./roles { Role }
+import ./testing/accounts { as_chosen, hire }
 
 pub data Office {
   mori: TestClient,
@@ -22,12 +18,16 @@ pub data Office {
 // From the steel, Sato keeps 45, Ito 20, Abe 20 and Ono 15. From the coffee, Tanaka keeps 70, Ito
 // 22 and Sato 8.
 pub fn open_office() -> Office {
-  mori = hire("mori", "Akira Mori", "Metals Division", :head)
-  (sato, tanaka) =
-    (hire("sato", "Kenji Sato", "Steel Sales"), hire("tanaka", "Yuki Tanaka", "Foods Sales"))
-  (ito, abe) =
-    (hire("ito", "Haruka Ito", "Shipping Documents"), hire("abe", "Naoko Abe", "Trade Finance"))
-  ono = hire("ono", "Daichi Ono", "Customs Desk")
+  mori = hire("Akira Mori", :head, department: "Metals Division", login: "mori")
+  (sato, tanaka) = (
+    hire("Kenji Sato", department: "Steel Sales", login: "sato"),
+    hire("Yuki Tanaka", department: "Foods Sales", login: "tanaka"),
+  )
+  (ito, abe) = (
+    hire("Haruka Ito", department: "Shipping Documents", login: "ito"),
+    hire("Naoko Abe", department: "Trade Finance", login: "abe"),
+  )
+  ono = hire("Daichi Ono", department: "Customs Desk", login: "ono")
 
   steel_id = mori.send(
     Server.commendations.post(
@@ -52,11 +52,4 @@ pub fn open_office() -> Office {
   tanaka.send(pass(coffee_id, ito, 22, "Every plant health certificate was right the first time."))
   tanaka.send(pass(coffee_id, sato, 8, "You introduced me to your forwarder in Buenaventura."))
   Office { mori, sato, tanaka, ito, abe, ono, steel_id, coffee_id }
-}
-
-fn hire(login: Str, name: Str, department: Str, role: Role = :member) -> TestClient {
-  (admin, since) = (signed_in("admin"), checkpoint())
-  admin.send(Server.people.invite(Profile { name, department }, "{login}@example.com", role))
-  anonymous().send(Server.reset.set_password(mailed_code(login, since), "a-password"))
-  signed_in(login)
 }

@@ -1,10 +1,9 @@
 // Scenes in which commendations are withdrawn while a page of them is open.
 import test_tabs { css }
 import server/scenarios { wait }
-import ./account { joined }
 import ./commendations { commend }
 import ./main { play }
-import ./people { invited }
+import ./testing/accounts { hire }
 
 with scenarios, test_tabs
 
@@ -12,9 +11,9 @@ const none_older = "There are no older commendations."
 
 test "an older page that has been emptied says so, and leads to the newest" {
   play(() => {
-    ((mori, _), sato) = (invited("mori", :head), joined("sato"))
+    (mori, sato) = (hire("mori", :head), hire("sato"))
     ids = List.filled_by(11, _ => commend(mori, sato))
-    tab = each(joined("ito"), mori).open_tab(each("/", "/?search=steel"))
+    tab = each(hire("ito"), mori).open_tab(each("/", "/?search=steel"))
     tab.click("Older")
     mori.send(Server.commendations.withdraw(ids[0]))
     wait(2s)
@@ -35,7 +34,7 @@ test "whatever is withdrawn, each page shows its commendations or says truly why
 ) {
   set_time_limit(5m)
   play(() => {
-    ((mori, _), sato) = (invited("mori", :head), joined("sato"))
+    (mori, sato) = (hire("mori", :head), hire("sato"))
     is_steel = List.filled_by(13, at => 0 < at < 12)
     ids = is_steel.map(it => commend(mori, sato, if it { "Steel order" } else { "Coffee order" }))
 

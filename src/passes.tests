@@ -1,12 +1,11 @@
 import calls { ExportCall }
 import tasks
 import server/scenarios { TestClient, kill, start }
-import ./account { as_chosen, joined, own_id, signed_in }
 import ./commendations { commend }
-import ./directory { Profile }
 import ./main { play }
-import ./people { chosen, id_of, invited }
+import ./people
 import ./reading
+import ./testing/accounts { as_chosen, chosen, hire, invite, own_id, signed_in }
 
 pub fn pass(id: Str, helper: TestClient, points: Points, note: Note = "Thanks.") -> ExportCall<()> {
   pass_to(id, as_chosen(helper), points, note)
@@ -24,7 +23,7 @@ pub fn holdings(reader: TestClient, id: Str) -> List<Text> {
 
 test "points are passed on, and on again, and are still there after a restart" with scenarios {
   play(() => {
-    (sato, ito, abe) = (joined("sato"), joined("ito"), joined("abe"))
+    (sato, ito, abe) = (hire("sato"), hire("ito"), hire("abe"))
     id = commend(signed_in("admin"), sato)
     sato.send(pass(id, ito, 30))
     ito.send(pass(id, abe, 30))
@@ -36,7 +35,7 @@ test "points are passed on, and on again, and are still there after a restart" w
 
 test "nobody passes on more than they hold" with scenarios {
   play(() => {
-    (head, sato, ito, abe) = (signed_in("admin"), joined("sato"), joined("ito"), joined("abe"))
+    (head, sato, ito, abe) = (signed_in("admin"), hire("sato"), hire("ito"), hire("abe"))
     id = commend(head, sato)
     for outsider in [copy head, copy ito] {
       expect outsider.send(pass(id, abe, 1)) fails e
@@ -47,7 +46,7 @@ test "nobody passes on more than they hold" with scenarios {
     expect ito.send(pass(id, abe, 31)) fails e
       and e.message == "Nothing was passed on, since you now hold only 30."
     sato.send(pass(id, abe, 70))
-    expect sato.send(pass(id, joined("ono"), 1)) fails e
+    expect sato.send(pass(id, hire("ono"), 1)) fails e
       and e.message == "Nothing was passed on, since you have no points left."
     expect holdings(sato, id) == ["sato 0", "ito 30", "abe 70"]
   })
@@ -55,7 +54,7 @@ test "nobody passes on more than they hold" with scenarios {
 
 test "a caller can't send part of a point, none or a negative number" with scenarios {
   play(() => {
-    (sato, ito) = (joined("sato"), joined("ito"))
+    (sato, ito) = (hire("sato"), hire("ito"))
     id = commend(signed_in("admin"), sato)
     call = pass(id, ito, 7)
     for points in ["2.5", "0", "-7", "101"] {
@@ -69,7 +68,7 @@ test "a caller can't send part of a point, none or a negative number" with scena
 
 test "a caller can't send a pass without a note" with scenarios {
   play(() => {
-    (sato, ito) = (joined("sato"), joined("ito"))
+    (sato, ito) = (hire("sato"), hire("ito"))
     id = commend(signed_in("admin"), sato)
     call = pass(id, ito, 7)
     for note in ["", " ", "\u{3000}"] {
@@ -83,7 +82,7 @@ test "a caller can't send a pass without a note" with scenarios {
 
 test "points never go to someone in the diagram, even on another branch" with scenarios {
   play(() => {
-    (head, sato, ito, abe) = (signed_in("admin"), joined("sato"), joined("ito"), joined("abe"))
+    (head, sato, ito, abe) = (signed_in("admin"), hire("sato"), hire("ito"), hire("abe"))
     id = commend(head, sato)
     sato.send(pass(id, ito, 30))
     sato.send(pass(id, abe, 70))
@@ -99,9 +98,9 @@ test "points never go to someone in the diagram, even on another branch" with sc
 
 test "of four passes of 40 that are sent at once, exactly two go through" with scenarios {
   play(() => {
-    sato = joined("sato")
+    sato = hire("sato")
     id = commend(signed_in("admin"), sato)
-    passes = ["ito", "abe", "ono", "oda"].map(name => pass(id, joined(name), 40))
+    passes = ["ito", "abe", "ono", "oda"].map(name => pass(id, hire(name), 40))
     replies = simulate(only: [], () => tasks.map_index(passes.size, i => sato.post_call(passes[i])))
     expect replies.count(reply => reply.status() == 200) == 2
     expect sato.send(Server.reading.one(id)).branches.map(it => it.held) == [20, 40, 40]
@@ -110,10 +109,10 @@ test "of four passes of 40 that are sent at once, exactly two go through" with s
 
 test "when two people thank the same clerk at once, only one pass goes through" with scenarios {
   play(() => {
-    givers = [joined("sato"), joined("ito")]
+    givers = [hire("sato"), hire("ito")]
     id = commend(signed_in("admin"), givers[0])
     givers[0].send(pass(id, givers[1], 50))
-    to_abe = pass(id, joined("abe"), 10)
+    to_abe = pass(id, hire("abe"), 10)
     replies = simulate(only: [], () => tasks.map_index(2, i => givers[i].post_call(to_abe)))
     expect replies.count(reply => reply.status() == 200) == 1
     expect holdings(givers[0], id).size == 3
@@ -123,7 +122,7 @@ test "when two people thank the same clerk at once, only one pass goes through" 
 test "a pass is saved once, even if the server crashes or its disk fails" with scenarios {
   set_time_limit(5m)
   play(() => {
-    (sato, ito) = (joined("sato"), joined("ito"))
+    (sato, ito) = (hire("sato"), hire("ito"))
     id = commend(signed_in("admin"), sato)
     (same_call, to_ito) = (sato.with_header("idempotency-key", "first-pass"), pass(id, ito, 30))
     _ = simulate(() => same_call.post_call(to_ito))
@@ -134,9 +133,8 @@ test "a pass is saved once, even if the server crashes or its disk fails" with s
 
 test "someone can be thanked before they first sign in, and then isn't deleted" with scenarios {
   play(() => {
-    (admin, sato) = (signed_in("admin"), joined("sato"))
-    admin.send(Server.people.invite(Profile { name: "ito" }, "ito@example.com", :member))
-    (id, ito_id) = (commend(admin, sato), id_of(admin, "ito"))
+    (admin, sato) = (signed_in("admin"), hire("sato"))
+    (ito_id, id) = (invite(admin, "ito").id, commend(admin, sato))
     sato.send(pass_to(id, chosen(signed_in("admin"), ito_id), 30, "Thanks."))
     expect admin.send(Server.people.withdraw(ito_id)) fails e
       and e.message == "They've already been thanked, so mark them as having left instead."
@@ -145,7 +143,8 @@ test "someone can be thanked before they first sign in, and then isn't deleted" 
 
 test "someone who has left keeps their points, and gets no more" with scenarios {
   play(() => {
-    (admin, sato, (ito, ito_id)) = (signed_in("admin"), joined("sato"), invited("ito"))
+    (admin, sato, ito) = (signed_in("admin"), hire("sato"), hire("ito"))
+    ito_id = own_id(ito)
     (first, second) = (commend(admin, sato), commend(admin, sato))
     sato.send(pass(first, ito, 30))
     too_late = pass(second, ito, 30)

@@ -1,40 +1,14 @@
 import calls { Edit }
 import test_tabs { css, role }
 import server/scenarios { TestClient, anonymous, checkpoint, wait }
-import ./account { mailed_code, signed_in }
 import ./commendations
-import ./directory { Chosen }
 import ./main { play }
 import ./passes { holdings }
 import ./people
-import ./reset
-import ./roles { Role }
-
-// Returns someone whom the admin has invited, and their account's id.
-pub fn invited(name: Str, role: Role = :member, department: Str = "") -> (TestClient, Text) {
-  (admin, since, login) = (signed_in("admin"), checkpoint(), name.lower_ascii())
-  admin.send(Server.people.invite(Profile { name, department }, "{login}@example.com", role))
-  anonymous().send(Server.reset.set_password(mailed_code(login, since), "a-password"))
-  (signed_in(login), id_of(admin, login))
+import ./testing/accounts {
+  accept, chosen, correct_entry, hire, id_of, invite, Invitee, own_id, signed_in,
 }
-
-// Returns the id of someone who can be thanked, but hasn't accepted.
-pub fn only_invited(staff: TestClient, name: Str, department: Str = "") -> Text {
-  login = name.lower_ascii().replace(" ", "")
-  staff.send(Server.people.invite(Profile { name, department }, "{login}@example.com", :member))
-  id_of(staff, login)
-}
-
-// Returns someone as a form would show them now, even if they've left.
-pub fn chosen(staff: TestClient, id: Str) -> Chosen {
-  account = staff.send(Server.people.list()).first_where(it => it.id == id) else panic("not listed")
-  Chosen { person_id: id, name: account.profile.name, department: account.profile.department }
-}
-
-pub fn id_of(staff: TestClient, name: Str) -> Text {
-  everyone = staff.send(Server.people.list())
-  copy (everyone.first_where(it => it.email == "{name}@example.com") else panic("not listed")).id
-}
+import ./testing/inbox { mailed_code }
 
 test "an admin invites someone as a head, demotes them, and disables them"
     with scenarios, test_tabs {
@@ -46,7 +20,7 @@ test "an admin invites someone as a head, demotes them, and disables them"
     office.type("Their email", "ann@example.com")
     office.type("Their role", "Department head")
     office.click("Invite")
-    anonymous().send(Server.reset.set_password(mailed_code("ann", since), "a-password"))
+    accept(mailed_code("ann", since))
 
     ann = signed_in("ann")
     expect ann.send(Server.people.list()).size == 2
@@ -62,7 +36,7 @@ test "an admin invites someone as a head, demotes them, and disables them"
 
 test "a head can't give a role, or change their equals or an admin" with scenarios {
   play(() => {
-    ((ann, _), _) = (invited("ann", :head), invited("bo", :head))
+    (ann, _) = (hire("ann", :head), hire("bo", :head))
     inviting = Server.people.invite(Profile { name: "cy" }, "cy@example.com", :head)
     expect ann.send(inviting) fails e and e.kind is :forbidden
     for person in ann.send(Server.people.list()) {
@@ -73,7 +47,8 @@ test "a head can't give a role, or change their equals or an admin" with scenari
 
 test "an admin can disable another, even the first, but not themselves" with scenarios {
   play(() => {
-    ((ann, ann_id), first) = (invited("ann", :admin), signed_in("admin"))
+    (ann, first) = (hire("ann", :admin), signed_in("admin"))
+    ann_id = own_id(ann)
     ann.send(Server.people.set_disabled(id_of(ann, "admin"), true))
     expect first.send(Server.people.list()) fails e and e.kind is :signed_out
     expect ann.send(Server.people.set_disabled(ann_id, true)) fails e and e.kind is :forbidden
@@ -82,8 +57,8 @@ test "an admin can disable another, even the first, but not themselves" with sce
 
 test "a head corrects, resends and deletes an invitation" with scenarios, test_tabs {
   play(() => {
-    mori = invited("mori", :head).0
-    mori.send(Server.people.invite(Profile { name: "ito" }, "ito@example.com", :member))
+    mori = hire("mori", :head)
+    _ = invite(mori, "ito")
     tab = mori.open_tab("/people")
     tab.click("Actions for ito@example.com")
     tab.click("Edit details")
@@ -103,7 +78,7 @@ test "a head corrects, resends and deletes an invitation" with scenarios, test_t
     tab.click("Actions for ito@example.com")
     tab.click("Delete the invitation")
     expect tab.count(css("tbody tr")) == 2
-    expect anonymous().send(Server.reset.set_password(code, "a-password")) fails _
+    expect accept(code) fails _
 
     tab.click("Actions for admin@example.com")
     expect tab.texts(role(:menuitem)) == ["Edit details"]
@@ -121,8 +96,7 @@ test "a new server's first screen leads its admin to the invitations" with scena
 test "inviting someone at another's address doesn't give them that person's points" with scenarios {
   play(() => {
     admin = signed_in("admin")
-    admin.send(Server.people.invite(Profile { name: "sato" }, "sato@example.com", :head))
-    sato = chosen(admin, id_of(admin, "sato"))
+    sato = chosen(admin, invite(admin, "sato", :head).id)
     id = admin.send(Server.commendations.post(sato, "Steel order", "Well done."))
 
     inviting = Server.people.invite(Profile { name: "ito" }, "Sato@example.com", :member)
@@ -135,12 +109,12 @@ test "a resend that arrives late doesn't bring back a deleted invitation"
     with scenarios, test_tabs {
   play(() => {
     admin = signed_in("admin")
-    admin.send(Server.people.invite(Profile { name: "sato" }, "stao@example.com", :admin))
+    id = invite(admin, "sato", :admin, login: "stao").id
     tab = admin.open_tab("/people")
     tab.click("Actions for stao@example.com")
     tab.set_network(:late_request(2s))
     tab.click("Send the invitation again")
-    admin.send(Server.people.withdraw(id_of(admin, "stao")))
+    admin.send(Server.people.withdraw(id))
     wait(10s)
     expect admin.send(Server.people.list()).map(it => it.email) == ["admin@example.com"]
   })
@@ -151,19 +125,18 @@ type Meanwhile = renamed | demoted | left | deleted | accepted
 test "a resend changes nobody's account, whatever has happened to it meanwhile"
     with scenarios, test_tabs {
   play(() => {
-    (admin, sato, since) = (signed_in("admin"), Profile { name: "sato" }, checkpoint())
-    admin.send(Server.people.invite(sato, "sato@example.com", :admin))
-    (id, code, tab) = (id_of(admin, "sato"), mailed_code("sato", since), admin.open_tab("/people"))
+    admin = signed_in("admin")
+    Invitee { id, code } = invite(admin, "sato", :admin)
+    tab = admin.open_tab("/people")
     tab.click("Actions for sato@example.com")
     tab.set_network(:late_request(2s))
     tab.click("Send the invitation again")
     match each(Meanwhile.all) {
-      :renamed =>
-        _ = admin.send(Server.directory.correct(id, Edit.of(sato, Profile { name: "Ken" })))
+      :renamed => correct_entry(admin, id, "Ken")
       :demoted => admin.send(Server.people.set_role(id, :member))
       :left => admin.send(Server.people.set_disabled(id, true))
       :deleted => admin.send(Server.people.withdraw(id))
-      :accepted => anonymous().send(Server.reset.set_password(code, "a-password"))
+      :accepted => accept(code)
     }
 
     accounts = admin.send(Server.people.list())
@@ -174,9 +147,8 @@ test "a resend changes nobody's account, whatever has happened to it meanwhile"
 
 test "a head can't resend an invitation to be a head" with scenarios {
   play(() => {
-    (admin, (mori, _)) = (signed_in("admin"), invited("mori", :head))
-    admin.send(Server.people.invite(Profile { name: "sato" }, "sato@example.com", :head))
-    resending = Server.people.invite_again(id_of(admin, "sato"))
+    (admin, mori) = (signed_in("admin"), hire("mori", :head))
+    resending = Server.people.invite_again(invite(admin, "sato", :head).id)
     expect mori.send(resending) fails e and e.kind is :forbidden
     admin.send(resending)
   })

@@ -1,17 +1,16 @@
 import calls { ExportCall }
 import test_tabs { css }
 import server/scenarios { anonymous, becomes_true }
-import ./account { joined, own_id, signed_in }
 import ./commendations { commend }
-import ./directory { Profile }
 import ./main { play }
 import ./office { open_office }
 import ./passes { pass }
-import ./people { chosen, id_of, invited }
+import ./people
+import ./testing/accounts { chosen, hire, invite, own_id, signed_in }
 
 test "a visitor can't read any commendation" with scenarios {
   play(() => {
-    id = commend(signed_in("admin"), joined("sato"))
+    id = commend(signed_in("admin"), hire("sato"))
     expect anonymous().send(Server.reading.one(id)) fails e and e.kind is :signed_out
     expect anonymous().send(Server.reading.feed("", none)) fails e and e.kind is :signed_out
   })
@@ -19,8 +18,7 @@ test "a visitor can't read any commendation" with scenarios {
 
 test "a search finds titles, names, departments and notes, however they're typed" with scenarios {
   play(() => {
-    (head, sato, (ito, _)) =
-      (signed_in("admin"), joined("sato"), invited("ito", department: "物流部"))
+    (head, sato, ito) = (signed_in("admin"), hire("sato"), hire("ito", department: "物流部"))
     sato.send(pass(commend(head, sato, "Steel order"), ito, 30, "You fixed the L/C."))
     _ = commend(head, sato, "Coffee order")
 
@@ -35,9 +33,8 @@ test "a search finds titles, names, departments and notes, however they're typed
 
 test "a name is found without its space, and so is the head's department" with scenarios {
   play(() => {
-    (mori, _) = invited("mori", :head, department: "Metals")
-    mori.send(Server.people.invite(Profile { name: "佐藤\u{3000}健" }, "sato@example.com", :member))
-    sato = chosen(mori, id_of(mori, "sato"))
+    mori = hire("mori", :head, department: "Metals")
+    sato = chosen(mori, invite(mori, "佐藤\u{3000}健", login: "sato").id)
     _ = mori.send(Server.commendations.post(sato, "Steel order", "Well done."))
     expect mori.send(Server.reading.feed("佐藤健", none)).commendations.size == 1
     expect mori.send(Server.reading.feed("metals", none)).commendations.size == 1
@@ -46,7 +43,8 @@ test "a name is found without its space, and so is the head's department" with s
 
 test "a whole note can be searched for, but nothing longer" with scenarios {
   play(() => {
-    (admin, (sato, sato_id), note) = (signed_in("admin"), invited("sato"), "感 謝 ".repeat(150))
+    (admin, sato, note) = (signed_in("admin"), hire("sato"), "感 謝 ".repeat(150))
+    sato_id = own_id(sato)
     _ = admin.send(
       Server.commendations.post(chosen(admin, sato_id), "Steel order", Note.of(note) else never)
     )
@@ -61,8 +59,8 @@ test "a whole note can be searched for, but nothing longer" with scenarios {
 
 test "the first screen shows new commendations as they're posted" with scenarios, test_tabs {
   play(() => {
-    ((mori, _), sato) = (invited("mori", :head), joined("sato"))
-    tab = joined("ito").open_tab("/")
+    (mori, sato) = (hire("mori", :head), hire("sato"))
+    tab = hire("ito").open_tab("/")
     expect tab.has_text(css(".empty"), "Nobody has been commended yet.")
     _ = commend(mori, sato)
     expect becomes_true(2s, () => tab.is_visible("mori commended sato · Mar 1, 2027"))
@@ -72,7 +70,7 @@ test "the first screen shows new commendations as they're posted" with scenarios
 test "older commendations are on the next page, and a search starts again"
     with scenarios, test_tabs {
   play(() => {
-    (head, sato) = (signed_in("admin"), joined("sato"))
+    (head, sato) = (signed_in("admin"), hire("sato"))
     for number in 1..=12 { _ = commend(head, sato, "Order {number}") }
     (tab, titles) = (sato.open_tab("/"), css("article h2"))
     expect tab.texts(titles).size == 10 and tab.texts(titles)[0] == "Order 12"
@@ -149,7 +147,8 @@ test "no screen is wider than a phone or a tablet, even with long words" with sc
   set_time_limit(2m)
   play(() => {
     (head, long) = (signed_in("admin"), "W".repeat(60))
-    ((sato, sato_id), ito) = (invited("sato", department: long), joined("ito"))
+    (sato, ito) = (hire("sato", department: long), hire("ito"))
+    sato_id = own_id(sato)
     id = commend(head, sato, Title.of(long) else never)
     sato.send(pass(id, ito, 5, Note.of(long) else never))
     tab = head.open_tab("/")

@@ -2,20 +2,15 @@ import calls { Edit }
 import server/scenarios {
   Checkpoint, anonymous, checkpoint, kill, move_clock, set_peer, start, wait,
 }
-import ./account { mailed_code, signed_in }
 import ./commendations { commend, Wording }
 import ./main { play }
 import ./passes { pass }
-import ./people { chosen, invited }
-import ./reset
-import ./thanks_mail { invite, mails_to }
+import ./people
+import ./testing/accounts { accept, chosen, hire, invite, own_id, reset_password, signed_in }
+import ./testing/inbox { mailed_code, mails_to, reminders_to }
 import ./waiting { posted_by, received_by }
 
 with scenarios
-
-pub fn reminders_to(name: Str, since: Checkpoint) -> List<Text> {
-  mails_to(name, since).filter(mail => mail.contains("This is the only reminder."))
-}
 
 // Waits until it's this long after `since`.
 fn wait_until(since: Checkpoint, time: Duration) {
@@ -25,8 +20,7 @@ fn wait_until(since: Checkpoint, time: Duration) {
 // Mori posts A, B, C and D to Sato, a minute apart. A day later only A is waiting, and it has a new
 // title. Returns A's id, and when it was posted.
 fn post_four() -> (Text, Checkpoint) {
-  ((mori, _), (sato, _), (ito, _), (oda, _)) =
-    (invited("mori", :head), invited("sato"), invited("ito"), invited("oda", :head))
+  (mori, sato, ito, oda) = (hire("mori", :head), hire("sato"), hire("ito"), hire("oda", :head))
   since = checkpoint()
   var ids = List<Text>()
   for title in ["A", "B", "C", "D"] {
@@ -86,18 +80,16 @@ test "a reminder that falls due while the server is down goes once it's back" {
 
 test "for someone who was only invited, the hours start when they accept, and only then" {
   play(() => {
-    ((mori, _), (ono_id, code), since) = (invited("mori", :head), invite("ono"), checkpoint())
-    _ = mori.send(Server.commendations.post(chosen(mori, ono_id), "A clean audit", "Well done."))
+    (mori, ono, since) = (hire("mori", :head), invite(signed_in("admin"), "ono"), checkpoint())
+    _ = mori.send(Server.commendations.post(chosen(mori, ono.id), "A clean audit", "Well done."))
     expect posted_by(mori) == ["A clean audit"]
     wait(24h * 4)
     accepted = checkpoint()
-    anonymous().send(Server.reset.set_password(code, "a-password"))
+    accept(ono.code)
     wait(24h)
     expect mails_to("ono", since).size == 1
 
-    later = checkpoint()
-    anonymous().send(Server.reset.send_link("ono@example.com"))
-    anonymous().send(Server.reset.set_password(mailed_code("ono", later), "a-password"))
+    reset_password("ono")
     wait_until(accepted, 168h - 1s)
     expect reminders_to("ono", since) == []
     wait_until(accepted, 169h)
@@ -107,13 +99,13 @@ test "for someone who was only invited, the hours start when they accept, and on
 
 test "someone who accepts weeks later still gets their week, and their reminder" {
   play(() => {
-    ((ono_id, _), since) = (invite("ono"), checkpoint())
     admin = signed_in("admin")
+    (ono_id, since) = (invite(admin, "ono").id, checkpoint())
     _ = admin.send(Server.commendations.post(chosen(admin, ono_id), "A clean audit", "Well done."))
     wait(24h * 20)
     accepted = checkpoint()
     signed_in("admin").send(Server.people.invite_again(ono_id))
-    anonymous().send(Server.reset.set_password(mailed_code("ono", accepted), "a-password"))
+    accept(mailed_code("ono", accepted))
     wait_until(accepted, 168h - 1s)
     expect reminders_to("ono", since) == []
     wait(1h)
@@ -123,7 +115,8 @@ test "someone who accepts weeks later still gets their week, and their reminder"
 
 test "a leaver who is let back in is reminded only if that's before the time" {
   play(() => {
-    ((mori, _), (abe, abe_id), since) = (invited("mori", :head), invited("abe"), checkpoint())
+    (mori, abe, since) = (hire("mori", :head), hire("abe"), checkpoint())
+    abe_id = own_id(abe)
     _ = commend(mori, abe, "A")
     wait(24h * 2)
     mori.send(Server.people.set_disabled(abe_id, true))
@@ -140,7 +133,8 @@ test "a leaver who is let back in is reminded only if that's before the time" {
 
 test "nor are they reminded if they're let back in before the server has noticed the time" {
   play(() => {
-    ((mori, _), (abe, abe_id), since) = (invited("mori", :head), invited("abe"), checkpoint())
+    (mori, abe, since) = (hire("mori", :head), hire("abe"), checkpoint())
+    abe_id = own_id(abe)
     _ = commend(mori, abe)
     mori.send(Server.people.set_disabled(abe_id, true))
     wait(167h)
@@ -155,8 +149,8 @@ type Meanwhile = nothing | passed | kept | left
 
 test "a reminder waits out a mail outage, and is dropped if its commendation stops waiting" {
   play(() => {
-    ((mori, _), (sato, sato_id), (ito, _)) =
-      (invited("mori", :head), invited("sato"), invited("ito"))
+    (mori, sato, ito) = (hire("mori", :head), hire("sato"), hire("ito"))
+    sato_id = own_id(sato)
     (id, meanwhile) = (commend(mori, sato), each(Meanwhile.all))
     wait(167h)
     set_peer("smtp", :down)
@@ -177,8 +171,9 @@ test "a reminder waits out a mail outage, and is dropped if its commendation sto
 
 test "once its head has left or been demoted, only its recipient follows a commendation up" {
   play(() => {
-    ((mori, mori_id), (sato, _), (oda, _), admin) =
-      (invited("mori", :head), invited("sato"), invited("oda", :head), signed_in("admin"))
+    (mori, sato, oda, admin) =
+      (hire("mori", :head), hire("sato"), hire("oda", :head), signed_in("admin"))
+    mori_id = own_id(mori)
     since = checkpoint()
     _ = commend(mori, sato, "A")
     admin.send(

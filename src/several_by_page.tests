@@ -1,13 +1,13 @@
 // Scenes in which someone thanks several helpers with the form.
 import test_tabs { BrowserTab, css, role }
 import server/scenarios { checkpoint, wait }
+import ./commendations
 import ./main { play }
 import ./passes { holdings }
 import ./passing_by_page { send }
-import ./people { chosen, invited, only_invited }
 import ./several_helpers { Desk, open_desk }
-import ./thanks_mail { mails_to }
-import ./commendations
+import ./testing/accounts { chosen, hire, invite, own_id }
+import ./testing/inbox { mails_to }
 
 with scenarios, test_tabs
 
@@ -172,7 +172,7 @@ test "the form takes twenty helpers, and offers no more" {
   set_time_limit(5m)
   play(() => {
     desk = open_desk()
-    for number in 10..30 { _ = only_invited(desk.mori, "Clerk {number}") }
+    for number in 10..30 { _ = invite(desk.mori, "Clerk {number}") }
     tab = open_form(desk)
     for number in 10..30 {
       tab.type("Helpers", "Clerk {number}")
@@ -192,7 +192,7 @@ test "the waiting lists, the form and its question fit a phone, even with long w
   set_time_limit(2m)
   play(() => {
     (desk, long) = (open_desk(), "W".repeat(60))
-    (_, long_id) = invited("w".repeat(40), department: long)
+    long_id = own_id(hire("w".repeat(40), department: long))
     for _ in 0..6 {
       _ = desk.mori.send(Server.commendations.post(chosen(desk.mori, long_id), long, "Well done."))
     }

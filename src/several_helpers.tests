@@ -2,14 +2,14 @@
 import calls { Edit, ExportCall }
 import tasks
 import server/scenarios { TestClient, checkpoint, wait }
-import ./account { signed_in }
 import ./commendations { commend }
+import ./directory { Chosen }
 import ./main { play }
 import ./passes { holdings, Note, Pass, Passes, Points, Words }
-import ./people { chosen, invited, only_invited }
+import ./people
 import ./reading
-import ./thanks_mail { mails_to }
-import ./directory { Chosen }
+import ./testing/accounts { chosen, hire, invite, own_id, signed_in }
+import ./testing/inbox { mails_to }
 
 with scenarios
 
@@ -17,10 +17,11 @@ with scenarios
 pub data Desk { id: Text, mori: TestClient, sato: TestClient, ids: Map<Text, Text> }
 
 pub fn open_desk() -> Desk {
-  ((mori, mori_id), (sato, _)) = (invited("mori", :head), invited("sato"))
+  (mori, sato) = (hire("mori", :head), hire("sato"))
+  mori_id = own_id(mori)
   var ids = Map.of(
     ["ito", "abe", "ono", "tanaka", "kato", "oda"],
-    name => (Text(name), invited(name, department: "Papers").1),
+    name => (Text(name), own_id(hire(name, department: "Papers"))),
   )
   ids["mori"] = mori_id
   Desk { id: commend(mori, sato), mori, sato, ids }
@@ -160,7 +161,7 @@ test "twenty helpers can be thanked at once, but not twenty-one" {
   set_time_limit(2m)
   play(() => {
     desk = open_desk()
-    clerks = List.filled_by(21, at => chosen(desk.mori, only_invited(desk.mori, "Clerk {at}")))
+    clerks = List.filled_by(21, at => chosen(desk.mori, invite(desk.mori, "Clerk {at}").id))
     ones = desk.thank(clerks[..20].map(helper => Pass { helper, points: 1 }))
     last = "\{\"person_id\":\"{clerks[20].person_id}\",\"name\":\"Clerk 20\",\"department\":\"\"}"
     body = ones.body.replace("[", "[\{\"helper\":{last},\"points\":1},")

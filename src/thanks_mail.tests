@@ -2,21 +2,18 @@ import tasks
 import server/scenarios {
   Checkpoint, anonymous, checkpoint, kill, last_as_reply, set_peer, start, wait,
 }
-import ./account { joined, mailed_code, signed_in }
 import ./commendations { commend }
-import ./directory { Profile }
 import ./main { play }
 import ./passes { pass, pass_to }
-import ./people { chosen, id_of, invited }
-import ./reset
-
-pub fn mails_to(name: Str, since: Checkpoint) -> List<Text> {
-  since.outgoing_calls("MAIL {name}@example.com").map(call => copy last_as_reply([call]).body)
+import ./people
+import ./testing/accounts {
+  accept, chosen, hire, invite, Invitee, own_id, reset_password, signed_in,
 }
+import ./testing/inbox { mails_to }
 
 test "the recipient and each helper get one mail, and a refused pass sends none" with scenarios {
   play(() => {
-    (sato, ito, abe, since) = (joined("sato"), joined("ito"), joined("abe"), checkpoint())
+    (sato, ito, abe, since) = (hire("sato"), hire("ito"), hire("abe"), checkpoint())
     id = commend(signed_in("admin"), sato)
     sato.send(pass(id, ito, 30, "You fixed the invoice."))
     expect ito.send(pass(id, abe, 31)) fails _
@@ -33,7 +30,7 @@ test "the recipient and each helper get one mail, and a refused pass sends none"
 
 test "mail waits out an outage, and isn't sent for what's been withdrawn" with scenarios {
   play(() => {
-    (head, sato, ito, since) = (signed_in("admin"), joined("sato"), joined("ito"), checkpoint())
+    (head, sato, ito, since) = (signed_in("admin"), hire("sato"), hire("ito"), checkpoint())
     set_peer("smtp", :down)
     _ = commend(head, sato)
     head.send(Server.commendations.withdraw(commend(head, ito)))
@@ -44,30 +41,24 @@ test "mail waits out an outage, and isn't sent for what's been withdrawn" with s
   })
 }
 
-// Returns their id, and the code with which they can accept.
-pub fn invite(name: Str) -> (Text, Text) {
-  (admin, since) = (signed_in("admin"), checkpoint())
-  admin.send(Server.people.invite(Profile { name }, "{name}@example.com", :member))
-  (id_of(admin, name), mailed_code(name, since))
-}
-
 test "an invited address is told nothing until it accepts, and then everything once"
     with scenarios {
   play(() => {
-    (admin, sato, (ito_id, code)) = (signed_in("admin"), joined("sato"), invite("ito"))
-    ((_, abes_code), since) = (invite("abe"), checkpoint())
+    (admin, sato) = (signed_in("admin"), hire("sato"))
+    Invitee { id: ito_id, code } = invite(admin, "ito")
+    (abes_code, since) = (invite(admin, "abe").code, checkpoint())
     sato.send(pass_to(commend(admin, sato), chosen(admin, ito_id), 30, "You fixed the invoice."))
     _ = admin.send(
       Server.commendations.post(chosen(admin, ito_id), "A secret deal", "You kept it quiet.")
     )
-    anonymous().send(Server.reset.set_password(abes_code, "a-password"))
+    accept(abes_code)
     kill()
     start([])
     wait(24h * 4)  // This is longer than a queue keeps trying.
     expect mails_to("sato", since).size == 1 and mails_to("ito", since).is_empty()
     expect since.places_reached("A secret deal").is_empty()
 
-    anonymous().send(Server.reset.set_password(code, "a-password"))
+    accept(code)
     wait(1m)
     mails = mails_to("ito", since)
     expect mails.size == 2 and mails.count(it => it.contains("You fixed the invoice.")) == 1
@@ -75,8 +66,7 @@ test "an invited address is told nothing until it accepts, and then everything o
 
     // A forgotten password is replaced by the same route.
     later = checkpoint()
-    anonymous().send(Server.reset.send_link("ito@example.com"))
-    anonymous().send(Server.reset.set_password(mailed_code("ito", later), "another-password"))
+    reset_password("ito", "another-password")
     wait(1m)
     expect mails_to("ito", later).size == 1
   })
@@ -84,12 +74,13 @@ test "an invited address is told nothing until it accepts, and then everything o
 
 test "someone who is thanked just as they accept gets one mail" with scenarios {
   play(() => {
-    (admin, (ito_id, code)) = (signed_in("admin"), invite("ito"))
+    admin = signed_in("admin")
+    Invitee { id: ito_id, code } = invite(admin, "ito")
     since = checkpoint()
     set_peer("smtp", each(:ok, :down))
     (ito, delay) = (chosen(admin, ito_id), each(0ms, 5ms, 500ms))
     _ = tasks.all(
-      () => anonymous().send(Server.reset.set_password(code, "a-password")),
+      () => accept(code),
       () => {
         wait(delay)
         admin.send(Server.commendations.post(ito, "Steel order", "Well done."))
@@ -103,7 +94,8 @@ test "someone who is thanked just as they accept gets one mail" with scenarios {
 
 test "someone who leaves while their mail is waiting doesn't get it" with scenarios {
   play(() => {
-    (admin, sato, (ito, ito_id)) = (signed_in("admin"), joined("sato"), invited("ito"))
+    (admin, sato, ito) = (signed_in("admin"), hire("sato"), hire("ito"))
+    ito_id = own_id(ito)
     since = checkpoint()
     set_peer("smtp", :down)
     sato.send(pass(commend(admin, sato), ito, 30))
@@ -116,7 +108,7 @@ test "someone who leaves while their mail is waiting doesn't get it" with scenar
 
 test "a late mail says what they were given, and not what's left" with scenarios {
   play(() => {
-    (sato, ito, since) = (joined("sato"), joined("ito"), checkpoint())
+    (sato, ito, since) = (hire("sato"), hire("ito"), checkpoint())
     set_peer("smtp", :down)
     sato.send(pass(commend(signed_in("admin"), sato), ito, 30))
     set_peer("smtp", :ok)

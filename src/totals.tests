@@ -1,11 +1,10 @@
 import test_tabs { BrowserTab, css }
 import server/scenarios { TestClient, anonymous, wait }
-import ./account { joined, own_id, signed_in }
 import ./commendations { commend }
 import ./main { play }
 import ./office { open_office }
 import ./passes { pass, pass_to }
-import ./people { chosen, only_invited }
+import ./testing/accounts { chosen, hire, invite, own_id, signed_in }
 
 // Returns lines such as "Haruka Ito 42 *", where the star is for being reached only through others.
 fn summary(reader: TestClient, period: Period = Period {}) -> List<Text> {
@@ -87,15 +86,15 @@ test "the totals can be downloaded as a spreadsheet" with scenarios, test_tabs {
 // Returns Sato, who is one of ten recipients. He has thanked "Clerk 01" to "Clerk 30", with 1, 2 or
 // 3 points by the remainder of their number after dividing by three.
 fn forty_people() -> TestClient {
-  (admin, sato) = (signed_in("admin"), joined("sato"))
+  (admin, sato) = (signed_in("admin"), hire("sato"))
   id = commend(admin, sato)
   for number in reverse 1..=30 {
-    clerk_id = only_invited(admin, "Clerk {number.zero_pad(2)}")
+    clerk_id = invite(admin, "Clerk {number.zero_pad(2)}").id
     sato.send(pass_to(id, chosen(admin, clerk_id), 1 + number % 3, "Thanks."))
   }
 
   for number in 1..=9 {
-    seller = chosen(admin, only_invited(admin, "Seller {number}"))
+    seller = chosen(admin, invite(admin, "Seller {number}").id)
     _ = admin.send(Server.commendations.post(seller, "Tea", "Good."))
   }
 

@@ -1,20 +1,20 @@
 import calls { Edit }
 import test_tabs { BrowserTab, css }
 import server/scenarios { TestClient, wait }
-import ./account { own_id, signed_in }
-import ./commendations { commend, Wording }
+import ./commendations { commend }
 import ./fiscal { Period }
 import ./main { play }
 import ./passes { holdings, pass }
-import ./people { invited, only_invited }
+import ./people
 import ./reading
+import ./testing/accounts { hire, own_id, signed_in }
 import ./totals
 
 with scenarios, test_tabs
 
 test "only its recipient can keep a commendation, which moves no points" {
   play(() => {
-    ((mori, _), (sato, _), (ito, _)) = (invited("mori", :head), invited("sato"), invited("ito"))
+    (mori, sato, ito) = (hire("mori", :head), hire("sato"), hire("ito"))
     id = commend(mori, sato)
     (shown, sums) = (ito.send(Server.reading.one(id)), ito.send(Server.totals.over(Period {})))
     for is_kept in [false, true] {
@@ -34,7 +34,7 @@ test "only its recipient can keep a commendation, which moves no points" {
 
 test "only a waiting commendation can be kept, and a kept one can still be withdrawn" {
   play(() => {
-    ((mori, _), (sato, _), (ito, _)) = (invited("mori", :head), invited("sato"), invited("ito"))
+    (mori, sato, ito) = (hire("mori", :head), hire("sato"), hire("ito"))
     (kept, passed) = (commend(mori, sato), commend(mori, sato))
     sato.send(Server.waiting.keep_all(kept))
     sato.send(pass(passed, ito, 1))
@@ -52,7 +52,7 @@ test "only a waiting commendation can be kept, and a kept one can still be withd
 
 test "the recipient is asked before keeping it all, and still has the form afterward" {
   play(() => {
-    ((mori, _), (sato, _), (ito, _)) = (invited("mori", :head), invited("sato"), invited("ito"))
+    (mori, sato, ito) = (hire("mori", :head), hire("sato"), hire("ito"))
     id = commend(mori, sato)
     (tab, heads_tab) = (sato.open_tab("/commendations/{id}"), mori.open_tab("/commendations/{id}"))
     expect not heads_tab.is_visible("Keep all 100")
@@ -85,12 +85,8 @@ fn listed(tab: BrowserTab, list: Str) -> List<Text> {
 
 test "the first screen lists what's waiting for you, and what you posted that's waiting" {
   play(() => {
-    ((mori, _), (sato, _), (ito, _), (oda, _)) = (
-      invited("mori", :head),
-      invited("sato", department: "Steel"),
-      invited("ito"),
-      invited("oda", :head),
-    )
+    (mori, sato, ito, oda) =
+      (hire("mori", :head), hire("sato", department: "Steel"), hire("ito"), hire("oda", :head))
     ids = [
       commend(mori, sato, "A"),
       commend(mori, sato, "B"),
@@ -121,7 +117,8 @@ test "the first screen lists what's waiting for you, and what you posted that's 
 
 test "a head who has been made a colleague no longer has their list" {
   play(() => {
-    ((mori, mori_id), (sato, _)) = (invited("mori", :head), invited("sato"))
+    (mori, sato) = (hire("mori", :head), hire("sato"))
+    mori_id = own_id(mori)
     _ = commend(mori, sato, "A")
     signed_in("admin").send(Server.people.set_role(mori_id, :member))
     expect posted_by(signed_in("mori")) == [] and received_by(sato) == ["A"]
@@ -130,7 +127,7 @@ test "a head who has been made a colleague no longer has their list" {
 
 test "a long list has five to a page, and its last page can go" {
   play(() => {
-    ((mori, _), (sato, _)) = (invited("mori", :head), invited("sato"))
+    (mori, sato) = (hire("mori", :head), hire("sato"))
     ids = List.filled_by(11, at => commend(mori, sato, "Deal {at + 1}"))
     tab = sato.open_tab("/")
     expect tab.texts(css(".waiting h2")) == ["Waiting for you 11"]

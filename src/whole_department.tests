@@ -2,17 +2,15 @@
 import calls { Edit }
 import test_tabs { BrowserTab, css, role }
 import server/scenarios { anonymous, checkpoint, wait }
-import ./account { mailed_code }
 import ./commendations { commend }
-import ./directory { Profile }
 import ./main { play }
 import ./passes { holdings }
 import ./passing_by_page { send }
-import ./people { invited, only_invited }
-import ./reset
+import ./people
 import ./several_by_page { split }
 import ./several_helpers { Desk }
-import ./thanks_mail { mails_to }
+import ./testing/accounts { accept, correct_entry, hire, invite, own_id }
+import ./testing/inbox { mailed_code, mails_to }
 
 with scenarios, test_tabs
 
@@ -20,13 +18,13 @@ const shipping = "Shipping Documents"
 
 // Mori has commended Sato. Shipping Documents has Ito, Kato and Ueda, who is only invited.
 fn open_shipping_desk() -> Desk {
-  ((mori, _), (sato, _)) =
-    (invited("Mori", :head, department: "Metals"), invited("Sato", department: "Steel Sales"))
+  (mori, sato) =
+    (hire("Mori", :head, department: "Metals"), hire("Sato", department: "Steel Sales"))
   var ids = Map<Text, Text>()
-  ids["Kato"] = invited("Kato", department: shipping).1
-  ids["Ueda"] = only_invited(mori, "Ueda", department: shipping)
-  ids["Ito"] = invited("Ito", department: shipping).1
-  ids["Abe"] = invited("Abe", department: "Trade Finance").1
+  ids["Kato"] = own_id(hire("Kato", department: shipping))
+  ids["Ueda"] = invite(mori, "Ueda", department: shipping).id
+  ids["Ito"] = own_id(hire("Ito", department: shipping))
+  ids["Abe"] = own_id(hire("Abe", department: "Trade Finance"))
   Desk { id: commend(mori, sato), mori, sato, ids }
 }
 
@@ -76,7 +74,7 @@ test "choosing a department only fills in the form, and its people are then than
     expect holdings(desk.mori, desk.id) == ["Sato 52", "Ito 16", "Kato 16", "Ueda 16"]
     expect ["ito", "kato", "ueda"].map(name => mails_to(name, since).size) == [1, 1, 0]
 
-    anonymous().send(Server.reset.set_password(code, "a-password"))
+    accept(code)
     wait(1m)
     expect mails_to("ueda", since).count(mail => mail.contains("Sato gave you 16 points.")) == 1
   })
@@ -110,18 +108,13 @@ test "helpers who are already listed keep their place, points and note" {
   })
 }
 
-fn move_person(desk: Desk, name: Str, from: Str, to: Str) {
-  change = Edit.of(Profile { name, department: from }, Profile { name, department: to })
-  _ = desk.mori.send(Server.directory.correct(desk.ids[name], change))
-}
-
 test "points go to just the people in the confirmation, whoever moves before or during it" {
   play(() => {
     desk = open_shipping_desk()
     tab = open_form(desk)
     choose_first(tab, "ship")
-    move_person(desk, "Abe", "Trade Finance", shipping)
-    move_person(desk, "Kato", shipping, "Foods")
+    correct_entry(desk.mori, desk.ids["Abe"], "Abe", shipping)
+    correct_entry(desk.mori, desk.ids["Kato"], "Kato", "Foods")
     wait(2s)
     expect offers(tab, "ship") == ["Everyone in Shipping Documents (1 person)", "Abe · {shipping}"]
     split(tab, "15")
@@ -129,7 +122,7 @@ test "points go to just the people in the confirmation, whoever moves before or 
 
     tab.type("What they did", "Thank you all.")
     tab.click("Pass the thanks along")
-    _ = only_invited(desk.mori, "Sano", department: shipping)
+    _ = invite(desk.mori, "Sano", department: shipping)
     wait(2s)
     expect tab.texts(css("dialog p"))[0].starts_with(
       "Ito · {shipping}: 5 points Kato · Foods: 5 points Ueda · {shipping}: 5 points Everyone will"
@@ -154,7 +147,7 @@ test "a department leaves out its leavers, and whoever is in the diagram" {
 
 fn invite_clerks(desk: Desk, department: Str, count: Int) {
   for number in 10..10 + count {
-    _ = only_invited(desk.mori, "{department} {number}", department: department)
+    _ = invite(desk.mori, "{department} {number}", department: department)
   }
 }
 
@@ -210,7 +203,7 @@ test "a department is offered once however it's spelled, and only to someone pas
       ("Hara", "船積 書類"), ("Noda", "船積書類"), ("Kudo", "ＩＴ"), ("Imai", "it"),
       ("Sano", "Shipping Documents 2"), ("Ota", ""), ("Oda", "\u{200b}"),
     ] {
-      _ = only_invited(desk.mori, name, department: department)
+      _ = invite(desk.mori, name, department: department)
     }
 
     tab = open_form(desk)
@@ -236,8 +229,8 @@ test "a department is offered once however it's spelled, and only to someone pas
 test "Enter chooses the person who is named, even if a department or another name has that in it" {
   play(() => {
     desk = open_shipping_desk()
-    _ = only_invited(desk.mori, "Endo", department: "Auditors")
-    _ = only_invited(desk.mori, "Aito")
+    _ = invite(desk.mori, "Endo", department: "Auditors")
+    _ = invite(desk.mori, "Aito")
     tab = open_form(desk)
     expect offers(tab, "ｉｔｏ")
       == ["Ito · Shipping Documents", "Aito", "Everyone in Auditors (1 person)", "Endo · Auditors"]
