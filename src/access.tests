@@ -2,14 +2,15 @@ import calls { Edit }
 import server/access_test { Customer }
 import server/scenarios { TestClient, anonymous }
 import server/two_worlds
-import ./commendations { commend, Wording }
+import ./commendations { Wording }
 import ./diagram { Note }
 import ./directory { Profile }
 import ./main { play }
-import ./passes { pass, pass_to }
+import ./passes
 import ./people { Address }
 import ./state { Title }
 import ./testing/accounts { chosen, correct_entry, hire, invite, own_id, signed_in }
+import ./testing/points { commend, pass, pass_to }
 import ./waiting
 
 // This fails if a user can see or change what's another's, or use what's only for staff. It finds

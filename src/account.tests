@@ -2,10 +2,10 @@ import test_tabs { BrowserTab, css, open_tab }
 import server/scenarios {
   Checkpoint, Reply, TestClient, anonymous, as_user, becomes_true, checkpoint, last_as_reply,
 }
-import ./commendations { commend }
 import ./main { play }
 import ./testing/accounts { hire, signed_in }
 import ./testing/inbox { mailed_code }
+import ./testing/points { commend }
 
 fn post_join(name: Str, code: Text?) -> Reply {
   anonymous().post_call(Server.account.join(name, "{name}@example.com", "a-password", code))

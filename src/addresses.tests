@@ -5,10 +5,8 @@ import test_tabs { css }
 import server/scenarios {
   TestClient, anonymous, checkpoint, kill, move_clock, set_peer, start, wait,
 }
-import ./commendations { commend }
 import ./directory { Profile }
 import ./main { play }
-import ./passes { holdings, pass, pass_to }
 import ./people { Address }
 import ./reset
 import ./roles { Role }
@@ -16,6 +14,7 @@ import ./testing/accounts {
   accept, chosen, hire, id_of, invite, Invitee, own_id, reset_password, signed_in,
 }
 import ./testing/inbox { mailed_code, mails_to }
+import ./testing/points { commend, holdings, pass, pass_to }
 
 with scenarios
 

@@ -3,14 +3,15 @@ import calls { Edit }
 import test_tabs
 import unicode
 import server/scenarios { TestClient }
-import ./commendations { commend, Wording }
+import ./commendations { Wording }
 import ./diagram { Note }
 import ./directory { Profile }
 import ./main { play }
-import ./passes { pass, pass_to }
+import ./passes
 import ./people
 import ./reading
 import ./testing/accounts { chosen, hire, own_id, signed_in }
+import ./testing/points { commend, pass, pass_to }
 
 with scenarios
 

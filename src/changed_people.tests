@@ -4,13 +4,13 @@ import test_tabs { BrowserTab, css, role }
 import server/scenarios { checkpoint, wait }
 import ./finding_people { desk_with }
 import ./main { play }
-import ./passes { holdings }
 import ./passing_by_page { send }
 import ./reading
 import ./several_by_page { problems }
 import ./several_helpers { Desk }
 import ./testing/accounts { correct_entry, hire, invite, signed_in }
 import ./testing/inbox { mails_to }
+import ./testing/points { holdings }
 import ./whole_department { choose_first, listed, open_form }
 
 with scenarios, test_tabs

@@ -1,14 +1,9 @@
 import test_tabs { css, role }
 import server/scenarios { TestClient, anonymous }
 import ./main { play }
-import ./office { open_office }
 import ./several_by_page { problems }
 import ./testing/accounts { as_chosen, hire }
-
-// Returns the commendation's id.
-pub fn commend(head: TestClient, recipient: TestClient, title: Title = "Steel order") -> Text {
-  head.send(Server.commendations.post(as_chosen(recipient), title, "Well done."))
-}
+import ./testing/office { open_office }
 
 test "a head commends a colleague, but not themselves or a stranger" with scenarios {
   play(() => {

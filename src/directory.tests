@@ -1,11 +1,11 @@
 import test_tabs { css }
 import server/scenarios { anonymous, checkpoint, kill, start, wait }
 import ./account
-import ./commendations { commend }
+import ./commendations
 import ./main { play }
-import ./passes { holdings, pass }
 import ./people
 import ./testing/accounts { accept, chosen, hire, id_of, invite, own_id, signed_in }
+import ./testing/points { commend, holdings, pass }
 
 test "a colleague corrects no entry, and a head's correction can't undo another" with scenarios {
   play(() => {

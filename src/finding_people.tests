@@ -1,10 +1,10 @@
 // Scenes in which someone looks for a colleague by typing their name.
 import test_tabs { css, role }
 import server/scenarios { wait }
-import ./commendations { commend }
 import ./main { play }
 import ./several_helpers { Desk }
 import ./testing/accounts { hire, invite }
+import ./testing/points { commend }
 import ./whole_department { choose_first, listed, offers, open_form }
 
 with scenarios, test_tabs

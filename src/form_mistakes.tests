@@ -3,9 +3,9 @@ import test_tabs { BrowserTab, css }
 import server/scenarios
 import ./finding_people { desk_with }
 import ./main { play }
-import ./passes { holdings }
 import ./passing_by_page { send }
 import ./several_by_page { problems, split }
+import ./testing/points { holdings }
 import ./whole_department { choose_first, listed, open_form }
 
 with scenarios, test_tabs

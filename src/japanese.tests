@@ -1,12 +1,11 @@
 // Scenes in which the page is in Japanese.
 import test_tabs { css, open_blank_tab, role }
 import server/scenarios { anonymous, checkpoint, wait }
-import ./commendations { commend }
 import ./main { play }
-import ./office { open_office }
-import ./passes { pass }
 import ./people
 import ./testing/accounts { accept, hire, invite, Invitee, signed_in }
+import ./testing/office { open_office }
+import ./testing/points { commend, pass }
 
 with scenarios, test_tabs
 

@@ -6,11 +6,12 @@ import ./diagram { Points }
 import ./directory { Chosen, Profile }
 import ./fiscal { Period }
 import ./main { play }
-import ./passes { Pass, pass_to }
+import ./passes { Pass }
 import ./people { Address }
 import ./reading
 import ./testing/accounts { chosen, hire, invite, own_id, signed_in }
 import ./testing/inbox { reminders_to }
+import ./testing/points { commend, pass, pass_to }
 import ./totals
 import ./waiting
 

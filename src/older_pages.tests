@@ -1,9 +1,10 @@
 // Scenes in which commendations are withdrawn while a page of them is open.
 import test_tabs { css }
 import server/scenarios { wait }
-import ./commendations { commend }
+import ./commendations
 import ./main { play }
 import ./testing/accounts { hire }
+import ./testing/points { commend }
 
 with scenarios, test_tabs
 

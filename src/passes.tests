@@ -1,25 +1,11 @@
 import calls { ExportCall }
 import tasks
 import server/scenarios { TestClient, kill, start }
-import ./commendations { commend }
 import ./main { play }
 import ./people
 import ./reading
-import ./testing/accounts { as_chosen, chosen, hire, invite, own_id, signed_in }
-
-pub fn pass(id: Str, helper: TestClient, points: Points, note: Note = "Thanks.") -> ExportCall<()> {
-  pass_to(id, as_chosen(helper), points, note)
-}
-
-// This also suits someone who hasn't signed in.
-pub fn pass_to(id: Str, helper: Chosen, points: Points, note: Note) -> ExportCall<()> {
-  Server.passes.pass_on(id, [Pass { helper, points }], note)
-}
-
-// Returns lines such as "sato 70", in the order that people were given points.
-pub fn holdings(reader: TestClient, id: Str) -> List<Text> {
-  reader.send(Server.reading.one(id)).branches.map(it => "{it.person.name} {it.held}")
-}
+import ./testing/accounts { chosen, hire, invite, own_id, signed_in }
+import ./testing/points { commend, holdings, pass, pass_to }
 
 test "points are passed on, and on again, and are still there after a restart" with scenarios {
   play(() => {

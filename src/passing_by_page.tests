@@ -2,8 +2,8 @@
 import test_tabs { BrowserTab, css, role }
 import server/scenarios { becomes_true, wait }
 import ./main { play }
-import ./office { open_office }
-import ./passes { holdings, pass }
+import ./testing/office { open_office }
+import ./testing/points { holdings, pass }
 
 with scenarios, test_tabs
 

@@ -3,12 +3,12 @@ import test_tabs { css, role }
 import server/scenarios { TestClient, anonymous, checkpoint, wait }
 import ./commendations
 import ./main { play }
-import ./passes { holdings }
 import ./people
 import ./testing/accounts {
   accept, chosen, correct_entry, hire, id_of, invite, Invitee, own_id, signed_in,
 }
 import ./testing/inbox { mailed_code }
+import ./testing/points { holdings }
 
 test "an admin invites someone as a head, demotes them, and disables them"
     with scenarios, test_tabs {

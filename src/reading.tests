@@ -1,12 +1,12 @@
 import calls { ExportCall }
 import test_tabs { css }
 import server/scenarios { anonymous, becomes_true }
-import ./commendations { commend }
+import ./commendations
 import ./main { play }
-import ./office { open_office }
-import ./passes { pass }
 import ./people
 import ./testing/accounts { chosen, hire, invite, own_id, signed_in }
+import ./testing/office { open_office }
+import ./testing/points { commend, pass }
 
 test "a visitor can't read any commendation" with scenarios {
   play(() => {

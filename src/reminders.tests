@@ -2,13 +2,13 @@ import calls { Edit }
 import server/scenarios {
   Checkpoint, anonymous, checkpoint, kill, move_clock, set_peer, start, wait,
 }
-import ./commendations { commend, Wording }
+import ./commendations { Wording }
 import ./main { play }
-import ./passes { pass }
 import ./people
 import ./testing/accounts { accept, chosen, hire, invite, own_id, reset_password, signed_in }
 import ./testing/inbox { mailed_code, mails_to, reminders_to }
-import ./waiting { posted_by, received_by }
+import ./testing/points { commend, pass, posted_by, received_by }
+import ./waiting
 
 with scenarios
 

@@ -3,11 +3,11 @@ import test_tabs { BrowserTab, css, role }
 import server/scenarios { checkpoint, wait }
 import ./commendations
 import ./main { play }
-import ./passes { holdings }
 import ./passing_by_page { send }
 import ./several_helpers { Desk, open_desk }
 import ./testing/accounts { chosen, hire, invite, own_id }
 import ./testing/inbox { mails_to }
+import ./testing/points { holdings }
 
 with scenarios, test_tabs
 

@@ -2,14 +2,14 @@
 import calls { Edit, ExportCall }
 import tasks
 import server/scenarios { TestClient, checkpoint, wait }
-import ./commendations { commend }
 import ./directory { Chosen }
 import ./main { play }
-import ./passes { holdings, Note, Pass, Passes, Points, Words }
+import ./passes { Note, Pass, Passes, Points, Words }
 import ./people
 import ./reading
 import ./testing/accounts { chosen, hire, invite, own_id, signed_in }
 import ./testing/inbox { mails_to }
+import ./testing/points { commend, holdings }
 
 with scenarios
 

@@ -2,14 +2,14 @@ import tasks
 import server/scenarios {
   Checkpoint, anonymous, checkpoint, kill, last_as_reply, set_peer, start, wait,
 }
-import ./commendations { commend }
+import ./commendations
 import ./main { play }
-import ./passes { pass, pass_to }
 import ./people
 import ./testing/accounts {
   accept, chosen, hire, invite, Invitee, own_id, reset_password, signed_in,
 }
 import ./testing/inbox { mails_to }
+import ./testing/points { commend, pass, pass_to }
 
 test "the recipient and each helper get one mail, and a refused pass sends none" with scenarios {
   play(() => {

@@ -1,10 +1,10 @@
 import test_tabs { BrowserTab, css }
 import server/scenarios { TestClient, anonymous, wait }
-import ./commendations { commend }
+import ./commendations
 import ./main { play }
-import ./office { open_office }
-import ./passes { pass, pass_to }
 import ./testing/accounts { chosen, hire, invite, own_id, signed_in }
+import ./testing/office { open_office }
+import ./testing/points { commend, pass, pass_to }
 
 // Returns lines such as "Haruka Ito 42 *", where the star is for being reached only through others.
 fn summary(reader: TestClient, period: Period = Period {}) -> List<Text> {

@@ -1,13 +1,13 @@
 import calls { Edit }
 import test_tabs { BrowserTab, css }
 import server/scenarios { TestClient, wait }
-import ./commendations { commend }
+import ./commendations
 import ./fiscal { Period }
 import ./main { play }
-import ./passes { holdings, pass }
 import ./people
 import ./reading
 import ./testing/accounts { hire, own_id, signed_in }
+import ./testing/points { commend, holdings, pass, posted_by, received_by }
 import ./totals
 
 with scenarios, test_tabs
@@ -68,15 +68,6 @@ test "the recipient is asked before keeping it all, and still has the form after
     expect not tab.screen().contains("eep all 100")
     expect not ito.open_tab("/commendations/{id}").is_visible("Keep all 100")
   })
-}
-
-// These two return the titles on the first page of each list.
-pub fn received_by(reader: TestClient) -> List<Text> {
-  reader.send(Server.waiting.lists(1, 1)).received.entries.map(it => it.title)
-}
-
-pub fn posted_by(reader: TestClient) -> List<Text> {
-  reader.send(Server.waiting.lists(1, 1)).posted.entries.map(it => it.title)
 }
 
 fn listed(tab: BrowserTab, list: Str) -> List<Text> {

@@ -2,15 +2,14 @@
 import calls { Edit }
 import test_tabs { BrowserTab, css, role }
 import server/scenarios { anonymous, checkpoint, wait }
-import ./commendations { commend }
 import ./main { play }
-import ./passes { holdings }
 import ./passing_by_page { send }
 import ./people
 import ./several_by_page { split }
 import ./several_helpers { Desk }
 import ./testing/accounts { accept, correct_entry, hire, invite, own_id }
 import ./testing/inbox { mailed_code, mails_to }
+import ./testing/points { commend, holdings }
 
 with scenarios, test_tabs
 

@@ -1,8 +1,8 @@
 // A small trading house with a few commendations, for scenes and for screenshots.
 import server/scenarios { TestClient, anonymous, checkpoint }
-import ./commendations
-import ./passes { pass }
-import ./testing/accounts { as_chosen, hire }
+import ../commendations
+import ./accounts { as_chosen, hire }
+import ./points { pass }
 
 pub data Office {
   mori: TestClient,
