@@ -4,17 +4,12 @@ import server/scenarios {
 }
 import ./main { play }
 import ./testing/accounts { hire, signed_in }
+import ./testing/forms { sign_in_by_form }
 import ./testing/inbox { mailed_code }
 import ./testing/points { commend }
 
 fn post_join(name: Str, code: Text?) -> Reply {
   anonymous().post_call(Server.account.join(name, "{name}@example.com", "a-password", code))
-}
-
-pub fn sign_in_by_form(tab: BrowserTab, name: Str, password: Str) {
-  tab.type("Email", "{name}@example.com")
-  tab.type("Password", password)
-  tab.click("Sign in")
 }
 
 test "signing in takes the right password, which its owner can change" with scenarios, test_tabs {

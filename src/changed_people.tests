@@ -2,37 +2,23 @@
 import calls { Edit }
 import test_tabs { BrowserTab, css, role }
 import server/scenarios { checkpoint, wait }
-import ./finding_people { desk_with }
 import ./main { play }
-import ./passing_by_page { send }
 import ./reading
-import ./several_by_page { problems }
-import ./several_helpers { Desk }
-import ./testing/accounts { correct_entry, hire, invite, signed_in }
+import ./testing/accounts { correct_entry, invite, signed_in }
+import ./testing/desk { Desk, open_desk }
+import ./testing/forms { choose_first, fill_in, listed, open_form, problems, send, write_own_note }
 import ./testing/inbox { mails_to }
 import ./testing/points { holdings }
-import ./whole_department { choose_first, listed, open_form }
 
 with scenarios, test_tabs
 
 const note = "You found the typo."
 
-// These helpers are all in Ship.
-fn fill_in(desk: Desk, helpers: [(Str, Str)]) -> BrowserTab {
-  tab = open_form(desk)
-  for (name, points) in helpers {
-    choose_first(tab, name)
-    tab.type("Points for {name} · Ship", points)
-  }
-
-  tab.type("What they did", note)
-  tab
-}
-
 test "the form and its confirmation follow a renamed helper, and not whoever takes their name" {
   play(() => {
-    desk = desk_with([("Ueda", "Ship")])
-    tab = fill_in(desk, [("Ueda", "40")])
+    desk = open_desk(invited: [("Ueda", "Ship")])
+    tab = open_form(desk)
+    fill_in(tab, [("Ueda", "40")], note)
     correct_entry(signed_in("admin"), desk.ids["Ueda"], "Umeda", "Ship")
     _ = invite(desk.mori, "Ueda", department: "Ship")
     wait(1m)
@@ -49,11 +35,10 @@ test "the form and its confirmation follow a renamed helper, and not whoever tak
 test "if a helper changes during the confirmation, nothing is saved until it's sent again" {
   play(() => {
     (name, department) = each(("Umeda", "Ship"), ("Ueda", "Foods"))
-    desk = desk_with([("Ueda", "Ship")])
-    _ = hire("Abe", department: "Ship")
-    tab = fill_in(desk, [("Abe", "10"), ("Ueda", "40")])
-    tab.click("Write their own note: Ueda · Ship")
-    tab.type("A note just for Ueda · Ship", "Quick work.")
+    desk = open_desk(hired: [("Abe", "Ship")], invited: [("Ueda", "Ship")])
+    tab = open_form(desk)
+    fill_in(tab, [("Abe", "10"), ("Ueda", "40")], note)
+    write_own_note(tab, "Ueda · Ship", "Quick work.")
     tab.click("Pass the thanks along")
     if each(false, true) { tab.set_network(:offline) }  // The page then doesn't hear of it.
     correct_entry(signed_in("admin"), desk.ids["Ueda"], name, department)
@@ -78,7 +63,7 @@ test "if a helper changes during the confirmation, nothing is saved until it's s
 
 test "the refusal names every helper who has changed, in Japanese too" {
   play(() => {
-    desk = desk_with([("Abe", "Ship"), ("Ueda", "Ship"), ("Noda", "Ship")])
+    desk = open_desk(invited: [("Abe", "Ship"), ("Ueda", "Ship"), ("Noda", "Ship")])
     tab = open_form(desk)
     tab.click("日本語")
     for (name, points) in [("Ueda", "40"), ("Abe", "10"), ("Noda", "5")] {
@@ -104,8 +89,9 @@ test "the refusal names every helper who has changed, in Japanese too" {
 test "on a phone, the refusal is clear of the bottom bar" {
   set_time_limit(2m)
   play(() => {
-    desk = desk_with([("Abe", "Ship"), ("Ueda", "Ship")])
-    tab = fill_in(desk, [("Abe", "10"), ("Ueda", "40")])
+    desk = open_desk(invited: [("Abe", "Ship"), ("Ueda", "Ship")])
+    tab = open_form(desk)
+    fill_in(tab, [("Abe", "10"), ("Ueda", "40")], note)
     tab.resize(390, 800)
     tab.click("Pass the thanks along")
     correct_entry(signed_in("admin"), desk.ids["Ueda"], "Umeda", "Ship")
@@ -123,7 +109,7 @@ test "on a phone, the refusal is clear of the bottom bar" {
 test "a name or a department with odd characters isn't taken for one that has changed" {
   play(() => {
     (name, department) = (" \"U\\e\r\nd\u{0}a\u{304}\u{e0100} ", "\tＳhip ")
-    desk = desk_with([(name, department)])
+    desk = open_desk(invited: [(name, department)])
     (tab, heads_tab) = (open_form(desk), desk.mori.open_tab("/commend"))
     choose_first(tab, "eda")
     tab.type(css(".points input"), "40")
@@ -142,8 +128,9 @@ test "a name or a department with odd characters isn't taken for one that has ch
 
 test "saving a helper's entry unchanged, or renaming someone else, doesn't stop a pass" {
   play(() => {
-    desk = desk_with([("Abe", "Ship"), ("Ueda", "Ship"), ("Noda", "Ship")])
-    tab = fill_in(desk, [("Abe", "10"), ("Ueda", "40")])
+    desk = open_desk(invited: [("Abe", "Ship"), ("Ueda", "Ship"), ("Noda", "Ship")])
+    tab = open_form(desk)
+    fill_in(tab, [("Abe", "10"), ("Ueda", "40")], note)
     tab.click("Pass the thanks along")
     correct_entry(signed_in("admin"), desk.ids["Ueda"], "Ueda", "Ship")
     correct_entry(signed_in("admin"), desk.ids["Noda"], "Nomura", "Ship")
@@ -170,7 +157,7 @@ fn recipients(desk: Desk) -> List<Text> {
 
 test "the recipient's field follows them, and not whoever takes their name" {
   play(() => {
-    desk = desk_with([("Noda", "Ship")])
+    desk = open_desk(invited: [("Noda", "Ship")])
     tab = start_commending_noda(desk)
     if each(false, true) { tab.type("Recipient", "noda · ship") }  // That chooses them too.
     correct_entry(signed_in("admin"), desk.ids["Noda"], "Nomura", "Ship")
@@ -184,7 +171,7 @@ test "the recipient's field follows them, and not whoever takes their name" {
 
 test "a commendation is refused if its recipient has changed unseen, and can be sent again" {
   play(() => {
-    desk = desk_with([("Noda", "Ship")])
+    desk = open_desk(invited: [("Noda", "Ship")])
     tab = start_commending_noda(desk)
     tab.set_network(:offline)
     correct_entry(signed_in("admin"), desk.ids["Noda"], "Nomura", "Ship")

@@ -1,8 +1,8 @@
 import test_tabs { css, role }
 import server/scenarios { TestClient, anonymous }
 import ./main { play }
-import ./several_by_page { problems }
 import ./testing/accounts { as_chosen, hire }
+import ./testing/forms { problems }
 import ./testing/office { open_office }
 
 test "a head commends a colleague, but not themselves or a stranger" with scenarios {

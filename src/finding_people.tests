@@ -2,28 +2,16 @@
 import test_tabs { css, role }
 import server/scenarios { wait }
 import ./main { play }
-import ./several_helpers { Desk }
-import ./testing/accounts { hire, invite }
+import ./testing/desk { open_desk }
+import ./testing/forms { choose_first, listed, offers, open_form }
 import ./testing/points { commend }
-import ./whole_department { choose_first, listed, offers, open_form }
 
 with scenarios, test_tabs
-
-// Mori has commended Sato, and has invited these people to these departments.
-pub fn desk_with(entries: [(Str, Str)]) -> Desk {
-  (mori, sato) = (hire("Mori", :head), hire("Sato"))
-  var ids = Map<Text, Text>()
-  for at, (name, department) in entries {
-    ids[name] = invite(mori, name, department: department, login: "clerk{at}").id
-  }
-
-  Desk { id: commend(mori, sato), mori, sato, ids }
-}
 
 test "whoever has just the name that was typed comes first, accents included" {
   set_time_limit(2m)
   play(() => {
-    desk = desk_with([
+    desk = open_desk(invited: [
       ("Ono", "Steel"), ("Ōno", "Steel"), ("Yuki Kato", "Steel"), ("Yūki Katō", "Foods"),
       ("ナカタ", "Steel"), ("ナカダ", "Steel"), ("Ōta", "Steel"),
     ])
@@ -54,7 +42,7 @@ test "whoever has just the name that was typed comes first, accents included" {
 
 test "typing the name of a helper who is already listed doesn't make Enter list another" {
   play(() => {
-    tab = open_form(desk_with([("Ono", "Steel"), ("Ōno", "Steel"), ("Ono", "Foods")]))
+    tab = open_form(open_desk(invited: [("Ono", "Steel"), ("Ōno", "Steel"), ("Ono", "Foods")]))
     for _ in 0..3 { choose_first(tab, "Ono") }
     expect listed(tab) == ["Ono", "Ono"]
 
@@ -69,18 +57,16 @@ const tsujimoto = "辻\u{e0100}本 誠"
 const kaneko = "Ka\u{200b}neko"
 const ken = "佐藤\u{3000}健"
 
-fn open_register_desk() -> Desk {
-  desk_with([
-    (tsujimoto, "経理"),
-    ("辻本 誠一", "総務"),
-    (kaneko, "船\u{200b}積 書類"),
-    (ken, "Steel"),
-  ])
-}
+const register: [(Str, Str)] = [
+  (tsujimoto, "経理"),
+  ("辻本 誠一", "総務"),
+  (kaneko, "船\u{200b}積 書類"),
+  (ken, "Steel"),
+]
 
 test "someone is offered when their name is typed without its invisible characters" {
   play(() => {
-    desk = open_register_desk()
+    desk = open_desk(invited: register)
     tab = open_form(desk)
     choose_first(tab, "辻本 誠")
     choose_first(tab, "Kaneko")
@@ -95,7 +81,7 @@ test "someone is offered when their name is typed without its invisible characte
 test "each search finds a name or a department without its invisible characters or its spaces" {
   set_time_limit(2m)
   play(() => {
-    desk = open_register_desk()
+    desk = open_desk(invited: register)
     desk.sato.send(desk.thank([tsujimoto, kaneko, ken].map(name => desk.to(name, 5))))
     _ = commend(desk.mori, desk.sato, "Coffee order")
     (home, totals, people) =
@@ -147,7 +133,8 @@ test "all five places find a name and a department, whatever is saved or typed b
   set_time_limit(5m)
   play(() => {
     (name, department): ([Str; 3], [Str; 3]) = (["辻", "本", "誠"], ["経", "ﾘ", "ﾌﾞ"])
-    desk = desk_with([(spelled(name, saved), spelled(department, saved)), ("辻本 明", "総務")])
+    desk =
+      open_desk(invited: [(spelled(name, saved), spelled(department, saved)), ("辻本 明", "総務")])
     searches = [spelled(name, typed), spelled(department, typed)]
     (tab, heads_tab) = (open_form(desk), desk.mori.open_tab("/commend"))
     for search in searches {

@@ -1,12 +1,10 @@
 // Scenes in which the form for passing points is sent with something missing or mistyped.
 import test_tabs { BrowserTab, css }
 import server/scenarios
-import ./finding_people { desk_with }
 import ./main { play }
-import ./passing_by_page { send }
-import ./several_by_page { problems, split }
+import ./testing/desk { open_desk }
+import ./testing/forms { choose_first, listed, open_form, problems, send, split }
 import ./testing/points { holdings }
-import ./whole_department { choose_first, listed, open_form }
 
 with scenarios, test_tabs
 
@@ -14,7 +12,7 @@ const note = "You found the typo."
 
 test "with nobody listed, the form asks for someone from the list, and keeps what was typed" {
   play(() => {
-    desk = desk_with([("Ito", "Ship")])
+    desk = open_desk(invited: [("Ito", "Ship")])
     (tab, typed) = (open_form(desk), each("Suzuki", "Mori", "Ito"))
     tab.type("Helpers", typed)
     tab.type("What they did", note)
@@ -38,7 +36,7 @@ test "with nobody listed, the form asks for someone from the list, and keeps wha
 
 test "text that's left under Helpers is ignored once someone is listed" {
   play(() => {
-    desk = desk_with([("Abe", "Ship")])
+    desk = open_desk(invited: [("Abe", "Ship")])
     tab = open_form(desk)
     choose_first(tab, "Abe")
     tab.type("Points for Abe · Ship", "10")
@@ -106,7 +104,7 @@ test "whatever is typed or left out, sending the form either asks to confirm or 
 ) {
   set_time_limit(5m)
   play(() => {
-    tab = open_form(desk_with([("Ito", "Ship"), ("Abe", "Ship")]))
+    tab = open_form(open_desk(invited: [("Ito", "Ship"), ("Abe", "Ship")]))
     tab.type("What they did", note)
     for step in steps {
       take_step(tab, step)

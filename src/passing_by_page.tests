@@ -2,32 +2,23 @@
 import test_tabs { BrowserTab, css, role }
 import server/scenarios { becomes_true, wait }
 import ./main { play }
+import ./testing/forms { fill_in, send }
 import ./testing/office { open_office }
 import ./testing/points { holdings, pass }
 
 with scenarios, test_tabs
 
+const note = "You stayed late for the invoice."
+
 // This is the only helper's field for their points.
 fn points_field() -> Text { css(".points input") }
-
-fn fill_in(tab: BrowserTab, helper: Str, points: Str) {
-  tab.type("Helpers", helper)
-  tab.click(role(:option))
-  tab.type(points_field(), points)
-  tab.type("What they did", "You stayed late for the invoice.")
-}
-
-pub fn send(tab: BrowserTab) {
-  tab.click("Pass the thanks along")
-  tab.click("Pass them on")
-}
 
 test "a pass is previewed, confirmed, and then seen by everyone" {
   play(() => {
     office = open_office()
     address = "/commendations/{office.coffee_id}"
     (ito, onlooker) = (office.ito.open_tab(address), office.abe.open_tab(address))
-    fill_in(ito, "ono", "7")
+    fill_in(ito, [("ono", "7")], note)
     expect ito.is_visible("You'll keep 15 points.")
     expect ito.texts(css(".holder .held")) == ["70", "15", "8", "7"]
     expect ito.texts(css(".holder.draft .name")) == ["Daichi Ono"]
@@ -41,7 +32,7 @@ test "a pass is previewed, confirmed, and then seen by everyone" {
     expect ito.is_visible("You passed 7 points to Daichi Ono.")
     expect ito.count(css(".draft")) == 0 and ito.count(css(".chip, .points input")) == 0
     expect ito.value("Helpers") == "" and ito.value("What they did") == ""
-    expect becomes_true(2s, () => onlooker.is_visible("You stayed late for the invoice."))
+    expect becomes_true(2s, () => onlooker.is_visible(note))
     expect onlooker.texts(css(".holdings li"))
       == ["Yuki Tanaka 70", "Haruka Ito 15", "Kenji Sato 8", "Daichi Ono 7", "Total 100"]
   })
@@ -51,7 +42,7 @@ test "after one pass, the form offers everyone who is left for the next" {
   play(() => {
     office = open_office()
     tab = office.tanaka.open_tab("/commendations/{office.coffee_id}")
-    fill_in(tab, "ono", "7")
+    fill_in(tab, [("ono", "7")], note)
     send(tab)
     tab.press_in("Helpers", "down")
     expect tab.texts(role(:option)) == ["Admin", "Naoko Abe · Trade Finance"]
@@ -80,7 +71,7 @@ test "too many points or part of one is explained, and what was typed stays" {
   play(() => {
     office = open_office()
     tab = office.sato.open_tab("/commendations/{office.coffee_id}")
-    fill_in(tab, "ono", "9")
+    fill_in(tab, [("ono", "9")], note)
     tab.click("Pass the thanks along")
     expect tab.is_visible("You hold only 8.")
       and tab.is_focused(points_field())
@@ -101,8 +92,8 @@ test "the same points can't be passed from two screens" {
     address = "/commendations/{office.coffee_id}"
     laptop = office.tanaka.open_tab(address)
     phone = office.tanaka.open_tab(address, browser: "phone")
-    fill_in(laptop, "ono", "50")
-    fill_in(phone, "abe", "50")
+    fill_in(laptop, [("ono", "50")], note)
+    fill_in(phone, [("abe", "50")], note)
 
     // Both screens show 70 points when they're pressed, and the laptop's request arrives first.
     phone.set_network(:late_request(2s))
@@ -119,7 +110,7 @@ test "a screen whose points have all gone meanwhile says that its pass was refus
   play(() => {
     office = open_office()
     tab = office.sato.open_tab("/commendations/{office.coffee_id}")
-    fill_in(tab, "ono", "5")
+    fill_in(tab, [("ono", "5")], note)
     tab.set_network(:late_request(2s))
     send(tab)
     office.sato.send(pass(office.coffee_id, office.abe, 8))
@@ -132,7 +123,7 @@ test "someone whose helper has just been thanked by another is told so" {
   play(() => {
     office = open_office()
     tab = office.tanaka.open_tab("/commendations/{office.coffee_id}")
-    fill_in(tab, "ono", "5")
+    fill_in(tab, [("ono", "5")], note)
     tab.click("Pass the thanks along")
     office.ito.send(pass(office.coffee_id, office.ono, 2))
     wait(1s)
@@ -146,7 +137,7 @@ test "a pass is made once, whatever the network does" {
   play(() => {
     office = open_office()
     tab = office.tanaka.open_tab("/commendations/{office.coffee_id}")
-    fill_in(tab, "ono", "5")
+    fill_in(tab, [("ono", "5")], note)
     tab.set_network(each(:lost_request(1), :lost_reply(1), :repeat(5s)))
     send(tab)
     wait(45s)

@@ -70,7 +70,7 @@ test "the recipient is asked before keeping it all, and still has the form after
   })
 }
 
-fn listed(tab: BrowserTab, list: Str) -> List<Text> {
+fn entries_in(tab: BrowserTab, list: Str) -> List<Text> {
   tab.texts(css("section[aria-label='{list}'] li"))
 }
 
@@ -88,17 +88,17 @@ test "the first screen lists what's waiting for you, and what you posted that's 
     _ = commend(signed_in("admin"), mori, "E")
     (satos, moris) = (sato.open_tab("/"), mori.open_tab("/"))
     expect satos.texts(css(".waiting li a")) == ["A", "B", "C", "D"]
-    expect listed(moris, "Posted by you, and waiting")
+    expect entries_in(moris, "Posted by you, and waiting")
       == ["A", "B", "C", "D"].map(title => "{title} sato · Steel Mar 1, 2027")
-    expect listed(moris, "Waiting for you") == ["E Mar 2, 2027"]
+    expect entries_in(moris, "Waiting for you") == ["E Mar 2, 2027"]
     expect posted_by(signed_in("admin")) == ["E"] and satos.count(css(".waiting")) == 1
 
     sato.send(pass(ids[1], ito, 1))
     sato.send(Server.waiting.keep_all(ids[2]))
     mori.send(Server.commendations.withdraw(ids[3]))
     wait(2s)
-    expect listed(satos, "Waiting for you") == ["A Mar 1, 2027"]
-    expect listed(moris, "Posted by you, and waiting") == ["A sato · Steel Mar 1, 2027"]
+    expect entries_in(satos, "Waiting for you") == ["A Mar 1, 2027"]
+    expect entries_in(moris, "Posted by you, and waiting") == ["A sato · Steel Mar 1, 2027"]
     for other in [copy oda, copy ito] { expect other.open_tab("/").count(css(".waiting")) == 0 }
 
     satos.click(css(".waiting li a"))

@@ -3,56 +3,25 @@ import calls { Edit }
 import test_tabs { BrowserTab, css, role }
 import server/scenarios { anonymous, checkpoint, wait }
 import ./main { play }
-import ./passing_by_page { send }
 import ./people
-import ./several_by_page { split }
-import ./several_helpers { Desk }
-import ./testing/accounts { accept, correct_entry, hire, invite, own_id }
-import ./testing/inbox { mailed_code, mails_to }
-import ./testing/points { commend, holdings }
+import ./testing/accounts { accept, correct_entry, invite }
+import ./testing/desk { Desk, open_desk }
+import ./testing/forms { choose_first, listed, offers, open_form, send, split, write_own_note }
+import ./testing/inbox { mails_to }
+import ./testing/points { holdings }
 
 with scenarios, test_tabs
 
 const shipping = "Shipping Documents"
 
-// Mori has commended Sato. Shipping Documents has Ito, Kato and Ueda, who is only invited.
-fn open_shipping_desk() -> Desk {
-  (mori, sato) =
-    (hire("Mori", :head, department: "Metals"), hire("Sato", department: "Steel Sales"))
-  var ids = Map<Text, Text>()
-  ids["Kato"] = own_id(hire("Kato", department: shipping))
-  ids["Ueda"] = invite(mori, "Ueda", department: shipping).id
-  ids["Ito"] = own_id(hire("Ito", department: shipping))
-  ids["Abe"] = own_id(hire("Abe", department: "Trade Finance"))
-  Desk { id: commend(mori, sato), mori, sato, ids }
-}
-
-pub fn open_form(desk: Desk) -> BrowserTab { desk.sato.open_tab("/commendations/{desk.id}") }
-
-pub fn offers(tab: BrowserTab, typed: Str) -> List<Text> {
-  tab.type("Helpers", typed)
-  tab.texts(role(:option))
-}
-
-pub fn choose_first(tab: BrowserTab, typed: Str) {
-  tab.type("Helpers", typed)
-  tab.press_in("Helpers", "enter")
-}
-
-// Returns lines such as "Abe 10", or just the name of a helper who has no points yet.
-pub fn listed(tab: BrowserTab) -> List<Text> {
-  names = tab.texts(css("fieldset.helper strong"))
-  List.filled_by(names.size, at => {
-    points = tab.value(css("fieldset.helper:nth-of-type({at + 1}) .points input"))
-    Text("{names[at]} {points}".trim())
-  })
-}
+// Shipping Documents has Ito, Kato and Ueda, who is only invited.
+const staff: [(Str, Str)] = [("Kato", shipping), ("Ito", shipping), ("Abe", "Trade Finance")]
+const ueda: [(Str, Str)] = [("Ueda", shipping)]
 
 test "choosing a department only fills in the form, and its people are then thanked as usual" {
   play(() => {
-    start = checkpoint()
-    desk = open_shipping_desk()
-    (tab, code) = (open_form(desk), mailed_code("ueda", start))
+    desk = open_desk(hired: staff)
+    (code, tab) = (invite(desk.mori, "Ueda", department: shipping).code, open_form(desk))
     wait(1m)
     since = checkpoint()
     expect offers(tab, "ship") == [
@@ -81,14 +50,13 @@ test "choosing a department only fills in the form, and its people are then than
 
 test "helpers who are already listed keep their place, points and note" {
   play(() => {
-    desk = open_shipping_desk()
+    desk = open_desk(hired: staff, invited: ueda)
     (tab, katos_note) = (open_form(desk), "A note just for Kato · Shipping Documents")
     choose_first(tab, "Abe")
     choose_first(tab, "Kato")
     tab.type("Points for Abe · Trade Finance", "10")
     tab.type("Points for Kato · Shipping Documents", "7")
-    tab.click("Write their own note: Kato · Shipping Documents")
-    tab.type(katos_note, "You found the typo.")
+    write_own_note(tab, "Kato · Shipping Documents", "You found the typo.")
 
     expect offers(tab, "ship")[0] == "Everyone in Shipping Documents (2 people)"
     tab.press_in("Helpers", "enter")
@@ -109,7 +77,7 @@ test "helpers who are already listed keep their place, points and note" {
 
 test "points go to just the people in the confirmation, whoever moves before or during it" {
   play(() => {
-    desk = open_shipping_desk()
+    desk = open_desk(hired: staff, invited: ueda)
     tab = open_form(desk)
     choose_first(tab, "ship")
     correct_entry(desk.mori, desk.ids["Abe"], "Abe", shipping)
@@ -133,7 +101,7 @@ test "points go to just the people in the confirmation, whoever moves before or 
 
 test "a department leaves out its leavers, and whoever is in the diagram" {
   play(() => {
-    desk = open_shipping_desk()
+    desk = open_desk(hired: staff, invited: ueda)
     desk.mori.send(Server.people.set_disabled(desk.ids["Kato"], true))
     desk.sato.send(desk.thank([desk.to("Ito", 1)]))
     tab = open_form(desk)
@@ -153,7 +121,7 @@ fn invite_clerks(desk: Desk, department: Str, count: Int) {
 test "a department that would make more than twenty helpers adds nobody, and the form says why" {
   set_time_limit(5m)
   play(() => {
-    desk = open_shipping_desk()
+    desk = open_desk(hired: staff, invited: ueda)
     invite_clerks(desk, "Accounts", 20)
     invite_clerks(desk, "Logistics", 21)
     (tab, refusal) = (open_form(desk), css(".people-picker .danger"))
@@ -197,7 +165,7 @@ test "a department that would make more than twenty helpers adds nobody, and the
 test "a department is offered once however it's spelled, and only to someone passing points on" {
   set_time_limit(2m)
   play(() => {
-    desk = open_shipping_desk()
+    desk = open_desk(hired: staff, invited: ueda)
     for (name, department) in [
       ("Hara", "船積 書類"), ("Noda", "船積書類"), ("Kudo", "ＩＴ"), ("Imai", "it"),
       ("Sano", "Shipping Documents 2"), ("Ota", ""), ("Oda", "\u{200b}"),
@@ -227,7 +195,7 @@ test "a department is offered once however it's spelled, and only to someone pas
 
 test "Enter chooses the person who is named, even if a department or another name has that in it" {
   play(() => {
-    desk = open_shipping_desk()
+    desk = open_desk(hired: staff, invited: ueda)
     _ = invite(desk.mori, "Endo", department: "Auditors")
     _ = invite(desk.mori, "Aito")
     tab = open_form(desk)
