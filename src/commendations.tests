@@ -1,9 +1,6 @@
-import test_tabs { css, role }
 import server/scenarios { TestClient, anonymous }
 import ./main { play }
 import ./testing/accounts { as_chosen, hire }
-import ./testing/forms { problems }
-import ./testing/office { open_office }
 
 test "a head commends a colleague, but not themselves or a stranger" with scenarios {
   play(() => {
@@ -24,62 +21,5 @@ test "nobody but a head can post a commendation" with scenarios {
     posting = Server.commendations.post(as_chosen(ito), "Steel order", "Well done.")
     expect sato.send(posting) fails e and e.kind is :forbidden
     expect anonymous().send(posting) fails e and e.kind is :signed_out
-  })
-}
-
-test "a head writes a commendation, and is told what's missing" with scenarios, test_tabs {
-  play(() => {
-    tab = open_office().mori.open_tab("/")
-    tab.click("Commend someone")
-    tab.type("Recipient", "Akira")
-    expect tab.count(role(:option)) == 0
-    tab.type("What it's for", "\u{3000}")
-    tab.type("Your words to them", "No shipment was late all year.")
-    tab.click("Post commendation")
-    expect tab.is_visible("Choose a colleague from the list.")
-    expect tab.is_visible("Say what it's for, in up to 100 characters.")
-
-    tab.type("Recipient", "customs")
-    tab.click("Daichi Ono · Customs Desk")
-    tab.type("What it's for", "A clean audit")
-    tab.click("Post commendation")
-    expect tab.texts(css("h1")) == ["A clean audit"]
-    expect tab.texts(css(".holdings li")) == ["Daichi Ono 100", "Total 100"]
-    expect tab.is_visible("No points have been passed on yet.")
-  })
-}
-
-test "a colleague isn't offered the form for a commendation" with scenarios, test_tabs {
-  play(() => {
-    tab = hire("sato").open_tab("/")
-    expect not tab.is_visible("Commend someone")
-    tab.visit("/commend")
-    expect tab.count(css("form")) == 0
-  })
-}
-
-test "typing over the recipient unchooses them, and Escape takes that back"
-    with scenarios, test_tabs {
-  play(() => {
-    tab = open_office().mori.open_tab("/commend")
-    tab.click("Post commendation")
-    expect problems(tab)[0] == "This is required."
-    tab.type("What it's for", "A clean audit")
-    tab.type("Your words to them", "No shipment was late all year.")
-    tab.type("Recipient", "ono")
-    tab.click("Daichi Ono · Customs Desk")
-    tab.type("Recipient", "Abe")
-    tab.press_in("Recipient", "enter")
-    expect problems(tab) == ["Choose a colleague from the list."]
-    tab.press_in("Recipient", "down")
-    tab.press_in("Recipient", "enter")
-    expect tab.value("Recipient") == "Naoko Abe · Trade Finance" and problems(tab) == []
-
-    tab.type("Recipient", "Ito")
-    tab.press_in("Recipient", "escape")  // This only closes the list.
-    expect tab.value("Recipient") == "Ito"
-    tab.press_in("Recipient", "escape")
-    tab.click("Post commendation")
-    expect tab.texts(css(".holdings li")) == ["Naoko Abe 100", "Total 100"]
   })
 }

@@ -1,13 +1,17 @@
 import calls { ExportCall }
 import tasks
-import server/scenarios { TestClient, kill, start }
+import server/scenarios { TestClient, checkpoint, kill, start, wait }
 import ./main { play }
 import ./people
 import ./reading
 import ./testing/accounts { chosen, hire, invite, own_id, signed_in }
+import ./testing/desk { Desk, open_desk, papers }
+import ./testing/inbox { mails_to }
 import ./testing/points { commend, holdings, pass, pass_to }
 
-test "points are passed on, and on again, and are still there after a restart" with scenarios {
+with scenarios
+
+test "points are passed on, and on again, and are still there after a restart" {
   play(() => {
     (sato, ito, abe) = (hire("sato"), hire("ito"), hire("abe"))
     id = commend(signed_in("admin"), sato)
@@ -19,7 +23,7 @@ test "points are passed on, and on again, and are still there after a restart" w
   })
 }
 
-test "nobody passes on more than they hold" with scenarios {
+test "nobody passes on more than they hold" {
   play(() => {
     (head, sato, ito, abe) = (signed_in("admin"), hire("sato"), hire("ito"), hire("abe"))
     id = commend(head, sato)
@@ -38,7 +42,7 @@ test "nobody passes on more than they hold" with scenarios {
   })
 }
 
-test "a caller can't send part of a point, none or a negative number" with scenarios {
+test "a caller can't send part of a point, none or a negative number" {
   play(() => {
     (sato, ito) = (hire("sato"), hire("ito"))
     id = commend(signed_in("admin"), sato)
@@ -52,7 +56,7 @@ test "a caller can't send part of a point, none or a negative number" with scena
   })
 }
 
-test "a caller can't send a pass without a note" with scenarios {
+test "a caller can't send a pass without a note" {
   play(() => {
     (sato, ito) = (hire("sato"), hire("ito"))
     id = commend(signed_in("admin"), sato)
@@ -66,7 +70,7 @@ test "a caller can't send a pass without a note" with scenarios {
   })
 }
 
-test "points never go to someone in the diagram, even on another branch" with scenarios {
+test "points never go to someone in the diagram, even on another branch" {
   play(() => {
     (head, sato, ito, abe) = (signed_in("admin"), hire("sato"), hire("ito"), hire("abe"))
     id = commend(head, sato)
@@ -82,7 +86,7 @@ test "points never go to someone in the diagram, even on another branch" with sc
   })
 }
 
-test "of four passes of 40 that are sent at once, exactly two go through" with scenarios {
+test "of four passes of 40 that are sent at once, exactly two go through" {
   play(() => {
     sato = hire("sato")
     id = commend(signed_in("admin"), sato)
@@ -93,7 +97,7 @@ test "of four passes of 40 that are sent at once, exactly two go through" with s
   })
 }
 
-test "when two people thank the same clerk at once, only one pass goes through" with scenarios {
+test "when two people thank the same clerk at once, only one pass goes through" {
   play(() => {
     givers = [hire("sato"), hire("ito")]
     id = commend(signed_in("admin"), givers[0])
@@ -105,7 +109,7 @@ test "when two people thank the same clerk at once, only one pass goes through" 
   })
 }
 
-test "a pass is saved once, even if the server crashes or its disk fails" with scenarios {
+test "a pass is saved once, even if the server crashes or its disk fails" {
   set_time_limit(5m)
   play(() => {
     (sato, ito) = (hire("sato"), hire("ito"))
@@ -117,7 +121,7 @@ test "a pass is saved once, even if the server crashes or its disk fails" with s
   })
 }
 
-test "someone can be thanked before they first sign in, and then isn't deleted" with scenarios {
+test "someone can be thanked before they first sign in, and then isn't deleted" {
   play(() => {
     (admin, sato) = (signed_in("admin"), hire("sato"))
     (ito_id, id) = (invite(admin, "ito").id, commend(admin, sato))
@@ -127,7 +131,7 @@ test "someone can be thanked before they first sign in, and then isn't deleted" 
   })
 }
 
-test "someone who has left keeps their points, and gets no more" with scenarios {
+test "someone who has left keeps their points, and gets no more" {
   play(() => {
     (admin, sato, ito) = (signed_in("admin"), hire("sato"), hire("ito"))
     ito_id = own_id(ito)
@@ -137,5 +141,140 @@ test "someone who has left keeps their points, and gets no more" with scenarios 
     admin.send(Server.people.set_disabled(ito_id, true))
     expect sato.send(too_late) fails e and e.message == "ito has left the company."
     expect holdings(sato, first) == ["sato 70", "ito 30"]
+  })
+}
+
+// ## Several passes at once
+
+test "passes that are sent together are ordinary passes, in the order listed" {
+  play(() => {
+    (desk, since) = (open_desk(hired: papers), checkpoint())
+    desk.sato.send(desk.thank([
+      desk.to("Ito", 20),
+      desk.to("Abe", 16, "You found the typo."),
+      desk.to("Ono", 16),
+    ]))
+    expect holdings(desk.mori, desk.id) == ["Sato 48", "Ito 20", "Abe 16", "Ono 16"]
+
+    wait(1m)
+    for (name, points, note) in [
+      ("Ito", 20, "Thank you all."),
+      ("Abe", 16, "You found the typo."),
+      ("Ono", 16, "Thank you all."),
+    ] {
+      [mail] = mails_to(name, since) else panic("each should have one mail")
+      expect mail.contains("Sato gave you {points} points.") and mail.contains(note)
+    }
+
+    change = Edit<Note>.of("Thank you all.", "You cleared customs.")
+    _ = desk.sato.send(Server.passes.reword(desk.id, desk.ids["Ono"], change))
+    expect desk.notes() == ["Thank you all.", "You found the typo.", "You cleared customs."]
+  })
+}
+
+test "a blank note of their own gives way to the shared one, which may otherwise be blank" {
+  play(() => {
+    (desk, blank) = (open_desk(hired: papers), each("", " \u{3000}", "\u{200b}"))
+    desk.sato.send(desk.thank([desk.to("Ito", 1, blank)]))
+    desk.sato.send(
+      desk.thank([desk.to("Abe", 1, "Quick work."), desk.to("Ono", 1, "Careful work.")], blank)
+    )
+    expect desk.notes() == ["Thank you all.", "Quick work.", "Careful work."]
+  })
+}
+
+test "one fault refuses all the passes, and the refusal names the first helper at fault" {
+  play(() => {
+    (desk, ito) = (open_desk(hired: papers), signed_in("Ito"))
+    desk.sato.send(desk.thank([desk.to("Ito", 20), desk.to("Abe", 16), desk.to("Ono", 16)]))
+    desk.mori.send(Server.people.set_disabled(desk.ids["Oda"], true))
+    wait(1m)
+
+    (tanaka, since) = (desk.to("Tanaka", 5), checkpoint())
+    for (call, refusal) in [
+      (
+        desk.thank([desk.to("Tanaka", 15), desk.to("Kato", 6)]),
+        "Nothing was passed on, since you now hold only 20.",
+      ),
+      (desk.thank([tanaka, tanaka]), "Tanaka is listed twice."),
+      (desk.thank([tanaka, desk.to("Abe", 5)]), "Abe is already in this diagram."),
+      (desk.thank([tanaka, desk.to("Mori", 5)]), "Mori is already in this diagram."),
+      (desk.thank([tanaka, desk.to("Oda", 5)]), "Oda has left the company."),
+      (desk.thank([tanaka, desk.to("nobody", 5)]), "That person isn't in the directory."),
+      (
+        desk.thank([tanaka, desk.to("Abe", 5), desk.to("Oda", 5)]),
+        "Abe is already in this diagram.",
+      ),
+      (
+        desk.thank([desk.to("Tanaka", 5, "Quick work."), desk.to("Kato", 5)], "\u{200b}"),
+        "Say what Kato did, in up to 600 characters.",
+      ),
+    ] {
+      expect ito.send(call) fails e and e.message == refusal
+    }
+
+    // The parameters' types rule out no points and no helpers, so these are written by hand.
+    two = desk.thank([tanaka, desk.to("Kato", 7)])
+    no_helpers = "\{\"id\":\"{desk.id}\",\"passes\":[],\"note\":\"Thanks.\"}"
+    for (body, refusal) in [
+      (two.body.replace(`"points":7`, `"points":0`), "whole number"),
+      (no_helpers, "1 to 20 helpers"),
+    ] {
+      reply = ito.post_call(ExportCall { ..two, body })
+      expect reply.status() == 400 and reply.contains(refusal)
+    }
+
+    wait(1m)
+    expect holdings(ito, desk.id) == ["Sato 48", "Ito 20", "Abe 16", "Ono 16"]
+    expect since.outgoing_calls("MAIL").is_empty()
+
+    ito.send(desk.thank([desk.to("Tanaka", 15), desk.to("Kato", 5)]))
+    expect holdings(ito, desk.id) == ["Sato 48", "Ito 0", "Abe 16", "Ono 16", "Tanaka 15", "Kato 5"]
+  })
+}
+
+// Sato sends both calls at once. Returns the holdings, and whether the first went through.
+fn race(desk: Desk, calls: [ExportCall<()>]) -> (List<Text>, Bool) {
+  replies = simulate(only: [], () => tasks.map_index(2, at => desk.sato.post_call(calls[at])))
+  expect replies.map(reply => reply.status()).sorted() == [200, 400]
+  (holdings(desk.sato, desk.id), replies[0].status() == 200)
+}
+
+test "of two pairs that come to more than is held, exactly one is saved" {
+  play(() => {
+    desk = open_desk(hired: papers)
+    (held, is_first) = race(desk, [
+      desk.thank([desk.to("Ito", 30), desk.to("Abe", 30)]),
+      desk.thank([desk.to("Ono", 25), desk.to("Tanaka", 25)]),
+    ])
+    expect held
+      == if is_first { ["Sato 40", "Ito 30", "Abe 30"] } else { ["Sato 50", "Ono 25", "Tanaka 25"] }
+  })
+}
+
+test "of two pairs that have a helper in common, exactly one is saved" {
+  play(() => {
+    desk = open_desk(hired: papers)
+    (held, is_first) = race(desk, [
+      desk.thank([desk.to("Ito", 10), desk.to("Abe", 10)]),
+      desk.thank([desk.to("Ono", 10), desk.to("Abe", 10)]),
+    ])
+    expect held == ["Sato 80", if is_first { "Ito 10" } else { "Ono 10" }, "Abe 10"]
+  })
+}
+
+test "twenty helpers can be thanked at once, but not twenty-one" {
+  set_time_limit(2m)
+  play(() => {
+    desk = open_desk(hired: papers)
+    clerks = List.filled_by(21, at => chosen(desk.mori, invite(desk.mori, "Clerk {at}").id))
+    ones = desk.thank(clerks[..20].map(helper => Pass { helper, points: 1 }))
+    last = "\{\"person_id\":\"{clerks[20].person_id}\",\"name\":\"Clerk 20\",\"department\":\"\"}"
+    body = ones.body.replace("[", "[\{\"helper\":{last},\"points\":1},")
+    reply = desk.sato.post_call(ExportCall { ..ones, body })
+    expect reply.status() == 400 and reply.contains("1 to 20 helpers")
+
+    desk.sato.send(desk.thank(clerks[..20].map(helper => Pass { helper, points: 5 })))
+    expect holdings(desk.sato, desk.id) == ["Sato 0"] + List.filled_by(20, at => "Clerk {at} 5")
   })
 }

@@ -57,36 +57,6 @@ test "a whole note can be searched for, but nothing longer" with scenarios {
   })
 }
 
-test "the first screen shows new commendations as they're posted" with scenarios, test_tabs {
-  play(() => {
-    (mori, sato) = (hire("mori", :head), hire("sato"))
-    tab = hire("ito").open_tab("/")
-    expect tab.has_text(css(".empty"), "Nobody has been commended yet.")
-    _ = commend(mori, sato)
-    expect becomes_true(2s, () => tab.is_visible("mori commended sato · Mar 1, 2027"))
-  })
-}
-
-test "older commendations are on the next page, and a search starts again"
-    with scenarios, test_tabs {
-  play(() => {
-    (head, sato) = (signed_in("admin"), hire("sato"))
-    for number in 1..=12 { _ = commend(head, sato, "Order {number}") }
-    (tab, titles) = (sato.open_tab("/"), css("article h2"))
-    expect tab.texts(titles).size == 10 and tab.texts(titles)[0] == "Order 12"
-    tab.click("Older")
-    expect tab.texts(titles) == ["Order 2", "Order 1"]
-    tab.type("Search", "11")
-    expect becomes_true(2s, () => tab.texts(titles) == ["Order 11"])
-    tab.type("Search", "tuna")
-    expect becomes_true(2s, () => tab.is_visible("No commendation matches that."))
-
-    // A link with too long a search still opens the screen.
-    tab.visit("/?search={"x".repeat(601)}")
-    expect tab.texts(titles).size == 10
-  })
-}
-
 test "each diagram shows who gave what to whom, and what they kept" with scenarios, test_tabs {
   play(() => {
     tab = open_office().abe.open_tab("/?search=steel+coil")

@@ -1,10 +1,10 @@
 // Scenes in which someone looks for a colleague by typing their name.
 import test_tabs { css, role }
 import server/scenarios { wait }
-import ./main { play }
-import ./testing/desk { open_desk }
-import ./testing/forms { choose_first, listed, offers, open_form }
-import ./testing/points { commend }
+import ../main { play }
+import ../testing/desk { open_desk }
+import ../testing/forms { choose_first, listed, offers, open_form }
+import ../testing/points { commend }
 
 with scenarios, test_tabs
 

@@ -2,13 +2,13 @@
 import calls { Edit }
 import test_tabs { BrowserTab, css, role }
 import server/scenarios { checkpoint, wait }
-import ./main { play }
-import ./reading
-import ./testing/accounts { correct_entry, invite, signed_in }
-import ./testing/desk { Desk, open_desk }
-import ./testing/forms { choose_first, fill_in, listed, open_form, problems, send, write_own_note }
-import ./testing/inbox { mails_to }
-import ./testing/points { holdings }
+import ../main { play }
+import ../reading
+import ../testing/accounts { correct_entry, invite, signed_in }
+import ../testing/desk { Desk, open_desk }
+import ../testing/forms { choose_first, fill_in, listed, open_form, problems, send, write_own_note }
+import ../testing/inbox { mails_to }
+import ../testing/points { holdings }
 
 with scenarios, test_tabs
 

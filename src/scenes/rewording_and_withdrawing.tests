@@ -4,15 +4,15 @@ import tasks
 import test_tabs { css, in_row }
 import time
 import server/scenarios { becomes_true, checkpoint, kill, move_clock, start, wait }
-import ./commendations { Wording }
-import ./diagram { Note }
-import ./main { play }
-import ./passes
-import ./people
-import ./reading
-import ./testing/accounts { hire, own_id, signed_in }
-import ./testing/office { open_office }
-import ./testing/points { commend, holdings, pass }
+import ../commendations { Wording }
+import ../diagram { Note }
+import ../main { play }
+import ../passes
+import ../people
+import ../reading
+import ../testing/accounts { hire, own_id, signed_in }
+import ../testing/office { open_office }
+import ../testing/points { commend, holdings, pass }
 
 with scenarios, test_tabs
 

@@ -2,16 +2,16 @@
 import calls { Edit }
 import test_tabs
 import server/scenarios { Checkpoint, TestClient, wait }
-import ./diagram { Note }
-import ./directory { Profile }
-import ./main { play_on }
-import ./passes { Pass }
-import ./people
-import ./reading
-import ./testing/accounts { accept, chosen, id_of, reset_password, signed_in }
-import ./testing/inbox { mailed_code, mails_to, reminders_to }
-import ./testing/points { holdings, pass_to, posted_by, received_by }
-import ./waiting
+import ../diagram { Note }
+import ../directory { Profile }
+import ../main { play_on }
+import ../passes { Pass }
+import ../people
+import ../reading
+import ../testing/accounts { accept, chosen, id_of, reset_password, signed_in }
+import ../testing/inbox { mailed_code, mails_to, reminders_to }
+import ../testing/points { holdings, pass_to, posted_by, received_by }
+import ../waiting
 
 with scenarios
 

@@ -2,13 +2,13 @@
 import calls { Edit }
 import test_tabs { BrowserTab, css, role }
 import server/scenarios { anonymous, checkpoint, wait }
-import ./main { play }
-import ./people
-import ./testing/accounts { accept, correct_entry, invite }
-import ./testing/desk { Desk, open_desk }
-import ./testing/forms { choose_first, listed, offers, open_form, send, split, write_own_note }
-import ./testing/inbox { mails_to }
-import ./testing/points { holdings }
+import ../main { play }
+import ../people
+import ../testing/accounts { accept, correct_entry, invite }
+import ../testing/desk { Desk, open_desk }
+import ../testing/forms { choose_first, listed, offers, open_form, send, split, write_own_note }
+import ../testing/inbox { mails_to }
+import ../testing/points { holdings }
 
 with scenarios, test_tabs
 

@@ -1,13 +1,13 @@
 // Scenes in which someone thanks several helpers with the form.
 import test_tabs { BrowserTab, css, role }
 import server/scenarios { checkpoint, wait }
-import ./commendations
-import ./main { play }
-import ./testing/accounts { chosen, hire, invite, own_id }
-import ./testing/desk { open_desk, papers }
-import ./testing/forms { fill_in, open_form, problems, send, split, write_own_note }
-import ./testing/inbox { mails_to }
-import ./testing/points { holdings }
+import ../commendations
+import ../main { play }
+import ../testing/accounts { chosen, hire, invite, own_id }
+import ../testing/desk { open_desk, papers }
+import ../testing/forms { fill_in, open_form, problems, send, split, write_own_note }
+import ../testing/inbox { mails_to }
+import ../testing/points { holdings }
 
 with scenarios, test_tabs
 

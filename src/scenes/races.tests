@@ -2,8 +2,8 @@
 // what's saved have to be what the model gives for some order, and each such outcome has to occur.
 import tasks
 import server/scenarios { wait }
-import ./main { play }
-import ./model { Amount, Clerk, found_company, Model, Step }
+import ../main { play }
+import ../testing/model { Amount, Clerk, found_company, Model, Step }
 
 with scenarios
 

@@ -1,11 +1,11 @@
 // Scenes in which the page is in Japanese.
 import test_tabs { css, open_blank_tab, role }
 import server/scenarios { anonymous, checkpoint, wait }
-import ./main { play }
-import ./people
-import ./testing/accounts { accept, hire, invite, Invitee, signed_in }
-import ./testing/office { open_office }
-import ./testing/points { commend, pass }
+import ../main { play }
+import ../people
+import ../testing/accounts { accept, hire, invite, Invitee, signed_in }
+import ../testing/office { open_office }
+import ../testing/points { commend, pass }
 
 with scenarios, test_tabs
 
@@ -83,7 +83,7 @@ test "switching the language keeps the period of the totals, and a search" {
   })
 }
 
-const catalog: [u8] = embed "../site/catalogs/ja.json"
+const catalog: [u8] = embed "../../site/catalogs/ja.json"
 
 type Meanwhile = accepted | deleted | promoted | left
 

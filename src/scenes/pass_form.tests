@@ -1,10 +1,10 @@
-// Scenes in which people pass points on with the form.
+// Scenes in which someone passes points to one helper with the form.
 import test_tabs { BrowserTab, css, role }
 import server/scenarios { becomes_true, wait }
-import ./main { play }
-import ./testing/forms { fill_in, send }
-import ./testing/office { open_office }
-import ./testing/points { holdings, pass }
+import ../main { play }
+import ../testing/forms { fill_in, send }
+import ../testing/office { open_office }
+import ../testing/points { holdings, pass }
 
 with scenarios, test_tabs
 

@@ -5,16 +5,16 @@ import test_tabs { css }
 import server/scenarios {
   TestClient, anonymous, checkpoint, kill, move_clock, set_peer, start, wait,
 }
-import ./directory { Profile }
-import ./main { play }
-import ./people { Address }
-import ./reset
-import ./roles { Role }
-import ./testing/accounts {
+import ../directory { Profile }
+import ../main { play }
+import ../people { Address }
+import ../reset
+import ../roles { Role }
+import ../testing/accounts {
   accept, chosen, hire, id_of, invite, Invitee, own_id, reset_password, signed_in,
 }
-import ./testing/inbox { mailed_code, mails_to }
-import ./testing/points { commend, holdings, pass, pass_to }
+import ../testing/inbox { mailed_code, mails_to }
+import ../testing/points { commend, holdings, pass, pass_to }
 
 with scenarios
 

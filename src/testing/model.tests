@@ -1,19 +1,20 @@
-// The real server is compared with a plain model of NOTES.md, which uses none of its code.
+// A plain model of NOTES.md, which uses none of the server's code, and a Company that takes the
+// same steps on the real server.
 import calls { Edit, ExportCall }
-import server/scenarios { Checkpoint, TestClient, checkpoint, kill, start, wait }
-import ./commendations { Wording }
-import ./diagram { Points }
-import ./directory { Chosen, Profile }
-import ./fiscal { Period }
-import ./main { play }
-import ./passes { Pass }
-import ./people { Address }
-import ./reading
-import ./testing/accounts { chosen, hire, invite, own_id, signed_in }
-import ./testing/inbox { reminders_to }
-import ./testing/points { commend, pass, pass_to }
-import ./totals
-import ./waiting
+import server/scenarios { Checkpoint, TestClient, checkpoint, wait }
+import ../commendations { Wording }
+import ../diagram { Points }
+import ../directory { Chosen, Profile }
+import ../fiscal { Period }
+import ../passes { Pass }
+import ../people { Address }
+import ../reading
+import ../totals
+import ../waiting
+import ./accounts { chosen, hire, invite, own_id, signed_in }
+import ./forms { send }
+import ./inbox { reminders_to }
+import ./points { commend, pass, pass_to }
 
 // Mori is a head. Abe and Ono are only invited, so they can be thanked but can't act.
 pub type Who = mori | sato | ito | abe | ono
@@ -332,17 +333,4 @@ fn Company.expect_follow_ups_to_match(self, model: Model) {
   for who in Who.all {
     expect reminders_to(who.name, @founded).size == model.reminders[Int(who)]
   }
-}
-
-type Steps = List<Step> where 20 <= it.size <= 60
-
-test "the server accepts, refuses and shows what the model does" (steps: Steps) with scenarios {
-  set_time_limit(5m)
-  play(() => {
-    var (company, model) = found_company()
-    for step in steps { company.take_step(edit model, step) }
-    kill()
-    start([])
-    company.expect_to_match(model)
-  })
 }

@@ -1,10 +1,10 @@
 // Scenes in which the form for passing points is sent with something missing or mistyped.
 import test_tabs { BrowserTab, css }
 import server/scenarios
-import ./main { play }
-import ./testing/desk { open_desk }
-import ./testing/forms { choose_first, listed, open_form, problems, send, split }
-import ./testing/points { holdings }
+import ../main { play }
+import ../testing/desk { open_desk }
+import ../testing/forms { choose_first, listed, open_form, problems, send, split }
+import ../testing/points { holdings }
 
 with scenarios, test_tabs
 
