@@ -5,7 +5,7 @@ import ./main { play }
 import ./people
 import ./reading
 import ./testing/accounts { chosen, hire, invite, own_id, signed_in }
-import ./testing/desk { Desk, open_desk, papers }
+import ./testing/desk { Desk, open_desk, out_of_date, papers }
 import ./testing/inbox { mails_to }
 import ./testing/points { commend, holdings, pass, pass_to }
 
@@ -230,6 +230,34 @@ test "one fault refuses all the passes, and the refusal names the first helper a
 
     ito.send(desk.thank([desk.to("Tanaka", 15), desk.to("Kato", 5)]))
     expect holdings(ito, desk.id) == ["Sato 48", "Ito 0", "Abe 16", "Ono 16", "Tanaka 15", "Kato 5"]
+  })
+}
+
+test "of several faults in one helper, the refusal is of the first, at its field" {
+  play(() => {
+    desk = open_desk(hired: papers)
+    desk.mori.send(Server.people.set_disabled(desk.ids["Oda"], true))
+
+    // Each second pass is of too many points, and has no note unless it's given one here.
+    (first, row) = (desk.to("Ito", 1, "Quick work."), "passes[1].helper.person_id")
+    for (second, refusal, field) in [
+      (desk.to("nobody", 100), "That person isn't in the directory.", row),
+      (out_of_date(desk.to("Oda", 100)), "Oda has left the company.", row),
+      (out_of_date(desk.to("Mori", 100)), "Ken · Metals is now Mori · Metals.", ""),
+      (desk.to("Mori", 100), "Say what Mori did, in up to 600 characters.", "note"),
+      (desk.to("Mori", 100, "Thanks."), "Mori is already in this diagram.", row),
+      (desk.to("Ito", 100, "Thanks."), "Ito is listed twice.", row),
+      (desk.to("Abe", 100, "Thanks."), "Nothing was passed on, since you now hold only 100.", ""),
+    ] {
+      expect desk.sato.send(desk.thank([first, second], "")) fails e
+        and e.message.starts_with(refusal)
+        and (e.field else "") == field
+    }
+
+    // Once a helper has changed, every other who has is named too, even one who has also left.
+    changed = ["Abe", "nobody", "Oda"].map(name => out_of_date(desk.to(name, 1)))
+    reply = desk.sato.post_call(desk.thank(changed))
+    expect reply.contains("is now Abe · Papers") and reply.contains("is now Oda · Papers")
   })
 }
 

@@ -3,6 +3,7 @@ import server/scenarios { TestClient, anonymous, wait }
 import ./commendations
 import ./main { play }
 import ./testing/accounts { chosen, hire, invite, own_id, signed_in }
+import ./testing/desk { open_desk }
 import ./testing/office { open_office }
 import ./testing/points { commend, pass, pass_to }
 
@@ -101,10 +102,15 @@ fn forty_people() -> TestClient {
   sato
 }
 
-fn downloaded_names(tab: BrowserTab) -> List<Text> {
+// Returns the file's name, and its lines.
+fn download(tab: BrowserTab) -> (Text, List<Text>) {
   tab.click("Download")
   file = copy tab.downloads().last() else panic("nothing was downloaded")
-  file.text().lines()[1..].map(line => Text(line.cut(',').0))
+  (file.name, file.text().lines().map(line => Text(line)))
+}
+
+fn downloaded_names(tab: BrowserTab) -> List<Text> {
+  download(tab).1[1..].map(line => Text(line.cut(',').0))
 }
 
 test "the download has just the matching rows, from every page, in the table's order"
@@ -261,4 +267,22 @@ fn shares_of(tab: BrowserTab, target: Str, whole: Int) -> List<Int> {
   var total = 0.0
   for width in widths { total += width }
   widths.map(width => (width / total * F64(whole)).round().to_int() else panic("it has a width"))
+}
+
+test "a download is named for its period, and a spreadsheet doesn't run a name in it"
+    with scenarios, test_tabs {
+  play(() => {
+    desk = open_desk(invited: [("=1+1", "Ship, East")])
+    desk.sato.send(desk.thank([desk.to("=1+1", 5)]))
+    tab = desk.sato.open_tab("/totals")
+    (name, lines) = download(tab)
+    expect name == "thanks-all-time.csv" and lines[2].starts_with(`"'=1+1","Ship, East",`)
+
+    tab.visit("/totals?year=2026&half=second")
+    expect download(tab) == ("thanks-2026-second-half.csv", lines)
+
+    tab.visit("/totals?year=2019")
+    expect tab.value("Year") == "2019" and tab.is_visible("Nobody was commended in this period.")
+    expect download(tab) == ("thanks-2019.csv", lines[..1])
+  })
 }

@@ -1,9 +1,11 @@
 // Scenes in which a head writes a commendation with the form.
 import test_tabs { css, role }
-import server/scenarios
+import server/scenarios { wait }
 import ../main { play }
+import ../people
 import ../testing/accounts { hire }
-import ../testing/forms { problems }
+import ../testing/desk { open_desk }
+import ../testing/forms { problems, start_commending }
 import ../testing/office { open_office }
 
 with scenarios, test_tabs
@@ -61,5 +63,36 @@ test "typing over the recipient unchooses them, and Escape takes that back" {
     tab.press_in("Recipient", "escape")
     tab.click("Post commendation")
     expect tab.texts(css(".holdings li")) == ["Naoko Abe 100", "Total 100"]
+  })
+}
+
+test "a recipient who has left meanwhile is refused, and another can be picked" {
+  play(() => {
+    desk = open_desk(invited: [("Noda", "Ship"), ("Abe", "Ship")])
+    tab = start_commending(desk, "nod")
+    expect tab.value("Recipient") == "Noda · Ship"
+    desk.mori.send(Server.people.set_disabled(desk.ids["Noda"], true))
+    wait(each(0s, 1m))
+    tab.click("Post commendation")
+    expect problems(tab) == ["That person has left the company."]
+    expect tab.value("What it's for") == "A clean audit"
+
+    tab.type("Recipient", "Abe")
+    tab.click("Abe · Ship")
+    expect problems(tab) == []
+    tab.click("Post commendation")
+    expect tab.texts(css(".holdings li")) == ["Abe 100", "Total 100"]
+  })
+}
+
+test "typing a label chooses its owner in any case, but not with other spaces or widths" {
+  play(() => {
+    tab = start_commending(open_desk(invited: [("Noda", "Ship")]), "nod")
+    (typed, is_chosen) = each((" NODA · ship", true), ("Noda·Ship", false), ("Ｎoda · Ship", false))
+    tab.type("Recipient", typed)
+    expect tab.texts(role(:option)) == ["Noda · Ship"]
+    tab.press_in("Post commendation", "enter")
+    expect problems(tab) == if is_chosen { [] } else { ["Choose a colleague from the list."] }
+    expect tab.address().starts_with("/commendations/") == is_chosen
   })
 }

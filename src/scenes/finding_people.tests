@@ -2,8 +2,9 @@
 import test_tabs { css, role }
 import server/scenarios { wait }
 import ../main { play }
+import ../testing/accounts { invite }
 import ../testing/desk { open_desk }
-import ../testing/forms { choose_first, listed, offers, open_form }
+import ../testing/forms { choose_first, listed, offers, open_form, problems }
 import ../testing/points { commend }
 
 with scenarios, test_tabs
@@ -49,6 +50,32 @@ test "typing the name of a helper who is already listed doesn't make Enter list 
     expect offers(tab, "ono") == ["Ono is already listed", "Ōno · Steel"]
     tab.click("Ōno · Steel")
     expect listed(tab) == ["Ono", "Ono", "Ōno"]
+  })
+}
+
+test "clicking the entry that says a helper is already listed changes nothing, in Japanese too" {
+  play(() => {
+    tab = open_form(open_desk(invited: [("Ono", "Steel"), ("Ōno", "Steel")]))
+    choose_first(tab, "Ono")
+    tab.click("日本語")
+    tab.type("贈る相手", "Ono")
+    expect tab.texts(role(:option)) == ["Onoさんはすでに選ばれています", "Ōno · Steel"]
+    tab.click("Onoさんはすでに選ばれています")
+    expect listed(tab) == ["Ono"] and problems(tab) == [] and tab.count(css(".danger")) == 0
+  })
+}
+
+test "both lists offer the first fifty people, and a closer search finds the rest" {
+  set_time_limit(5m)
+  play(() => {
+    desk = open_desk()
+    for number in reverse 10..=64 { _ = invite(desk.mori, "Clerk {number}", department: "Ship") }
+    (tab, heads_tab) = (open_form(desk), desk.mori.open_tab("/commend"))
+    fifty = List.filled_by(50, at => "Clerk {10 + at} · Ship")
+    expect offers(tab, "ship") == ["Everyone in Ship (55 people)"] + fifty
+    expect offers(tab, "Clerk 64") == ["Clerk 64 · Ship"]
+    heads_tab.type("Recipient", "ship")
+    expect heads_tab.texts(role(:option)) == fifty
   })
 }
 

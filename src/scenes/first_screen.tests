@@ -4,7 +4,7 @@ import server/scenarios { becomes_true, wait }
 import ../commendations
 import ../main { play }
 import ../passes { Pass }
-import ../testing/accounts { chosen, hire, invite, signed_in }
+import ../testing/accounts { as_chosen, chosen, hire, invite, signed_in }
 import ../testing/desk { open_desk, papers }
 import ../testing/points { commend }
 
@@ -17,6 +17,21 @@ test "the first screen shows new commendations as they're posted" {
     expect tab.has_text(css(".empty"), "Nobody has been commended yet.")
     _ = commend(mori, sato)
     expect becomes_true(2s, () => tab.is_visible("mori commended sato · Mar 1, 2027"))
+  })
+}
+
+test "a title or a note is found with the invisible characters that it was written with" {
+  play(() => {
+    (mori, sato, bow) = (hire("mori", :head), hire("sato"), "🙇\u{200d}♀\u{fe0f}")
+    _ = commend(mori, sato, "辻\u{e0100}本商店 order")
+    _ = mori.send(Server.commendations.post(as_chosen(sato), "Tea order", "Thank you {bow}"))
+    _ = commend(mori, sato, "Steel order")
+    tab = sato.open_tab("/")
+    for (search, title) in [("辻\u{e0100}本商店", "辻\u{e0100}本商店 order"), (bow, "Tea order")] {
+      tab.type("Search", search)
+      wait(2s)
+      expect tab.texts(css("article h2")) == [title]
+    }
   })
 }
 

@@ -2,7 +2,10 @@
 import test_tabs { BrowserTab, css, role }
 import server/scenarios { becomes_true, wait }
 import ../main { play }
-import ../testing/forms { fill_in, send }
+import ../people
+import ../testing/accounts { own_id }
+import ../testing/desk { open_desk }
+import ../testing/forms { fill_in, listed, open_form, send, sign_in_by_form }
 import ../testing/office { open_office }
 import ../testing/points { holdings, pass }
 
@@ -143,5 +146,25 @@ test "a pass is made once, whatever the network does" {
     wait(45s)
     expect tab.texts(css(".holder .held")) == ["65", "22", "8", "5"]
     expect tab.count(points_field()) == 0 and tab.count(css(".field-error")) == 0
+  })
+}
+
+test "a session that ends hides the screen, and signing in again brings back the form" {
+  play(() => {
+    desk = open_desk(hired: [("Ito", "Ship")])
+    (tab, sato_id) = (open_form(desk), own_id(desk.sato))
+    fill_in(tab, [("Ito", "10")], note)
+    desk.mori.send(Server.people.set_disabled(sato_id, true))
+    wait(1m)
+    expect tab.is_visible("Your session has ended.") and tab.title() == "Sign in again"
+    expect not tab.screen().contains("Steel order")
+
+    heads_tab = desk.mori.open_tab("/people")
+    heads_tab.click("Actions for sato@example.com")
+    heads_tab.click("Let them back in")
+    sign_in_by_form(tab, "Sato", "a-password")
+    expect listed(tab) == ["Ito 10"] and tab.value("What they did") == note
+    send(tab)
+    expect holdings(desk.mori, desk.id) == ["Sato 90", "Ito 10"]
   })
 }

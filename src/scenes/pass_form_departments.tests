@@ -6,7 +6,9 @@ import ../main { play }
 import ../people
 import ../testing/accounts { accept, correct_entry, invite }
 import ../testing/desk { Desk, open_desk }
-import ../testing/forms { choose_first, listed, offers, open_form, send, split, write_own_note }
+import ../testing/forms {
+  choose_first, listed, offers, open_form, problems, send, split, write_own_note,
+}
 import ../testing/inbox { mails_to }
 import ../testing/points { holdings }
 
@@ -203,5 +205,25 @@ test "Enter chooses the person who is named, even if a department or another nam
       == ["Ito · Shipping Documents", "Aito", "Everyone in Auditors (1 person)", "Endo · Auditors"]
     tab.press_in("Helpers", "enter")
     expect listed(tab) == ["Ito"]
+  })
+}
+
+test "a helper whose invitation was deleted is refused at their row, and can be removed" {
+  play(() => {
+    desk = open_desk(invited: [("Abe", "Ship"), ("Noda", "Ship")])
+    tab = open_form(desk)
+    tab.type("Helpers", "ship")
+    tab.click("Everyone in Ship (2 people)")
+    split(tab, "20")
+    tab.type("What they did", "Thank you both.")
+    desk.mori.send(Server.people.withdraw(desk.ids["Noda"]))
+    wait(each(0s, 1m))
+    send(tab)
+    expect problems(tab) == ["That person isn't in the directory."]
+    expect tab.is_focused("Points for Noda · Ship") and holdings(desk.mori, desk.id) == ["Sato 100"]
+
+    tab.click("Remove: Noda · Ship")
+    send(tab)
+    expect holdings(desk.mori, desk.id) == ["Sato 90", "Abe 10"]
   })
 }

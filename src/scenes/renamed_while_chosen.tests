@@ -6,7 +6,9 @@ import ../main { play }
 import ../reading
 import ../testing/accounts { correct_entry, invite, signed_in }
 import ../testing/desk { Desk, open_desk }
-import ../testing/forms { choose_first, fill_in, listed, open_form, problems, send, write_own_note }
+import ../testing/forms {
+  choose_first, fill_in, listed, open_form, problems, send, start_commending, write_own_note,
+}
 import ../testing/inbox { mails_to }
 import ../testing/points { holdings }
 
@@ -140,15 +142,6 @@ test "saving a helper's entry unchanged, or renaming someone else, doesn't stop 
   })
 }
 
-fn start_commending_noda(desk: Desk) -> BrowserTab {
-  tab = desk.mori.open_tab("/commend")
-  tab.type("Recipient", "nod")
-  tab.click("Noda · Ship")
-  tab.type("What it's for", "A clean audit")
-  tab.type("Your words to them", note)
-  tab
-}
-
 // The newest is first.
 fn recipients(desk: Desk) -> List<Text> {
   feed = desk.mori.send(Server.reading.feed("", none))
@@ -158,7 +151,7 @@ fn recipients(desk: Desk) -> List<Text> {
 test "the recipient's field follows them, and not whoever takes their name" {
   play(() => {
     desk = open_desk(invited: [("Noda", "Ship")])
-    tab = start_commending_noda(desk)
+    tab = start_commending(desk, "nod")
     if each(false, true) { tab.type("Recipient", "noda · ship") }  // That chooses them too.
     correct_entry(signed_in("admin"), desk.ids["Noda"], "Nomura", "Ship")
     _ = invite(desk.mori, "Noda", department: "Ship")
@@ -172,7 +165,7 @@ test "the recipient's field follows them, and not whoever takes their name" {
 test "a commendation is refused if its recipient has changed unseen, and can be sent again" {
   play(() => {
     desk = open_desk(invited: [("Noda", "Ship")])
-    tab = start_commending_noda(desk)
+    tab = start_commending(desk, "nod")
     tab.set_network(:offline)
     correct_entry(signed_in("admin"), desk.ids["Noda"], "Nomura", "Ship")
     _ = invite(desk.mori, "Noda", department: "Ship")
@@ -183,7 +176,8 @@ test "a commendation is refused if its recipient has changed unseen, and can be 
     expect recipients(desk) == ["Sato"] and tab.value("Recipient") == "Nomura · Ship"
     expect problems(tab)
       == ["Noda · Ship is now Nomura · Ship. Nothing was sent. Check, and send again."]
-    expect tab.value("What it's for") == "A clean audit" and tab.value("Your words to them") == note
+    expect tab.value("What it's for") == "A clean audit"
+      and tab.value("Your words to them") == "Well done."
 
     tab.click("Post commendation")
     expect recipients(desk) == ["Nomura", "Sato"]

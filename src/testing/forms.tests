@@ -12,6 +12,16 @@ pub fn sign_in_by_form(tab: BrowserTab, login: Str, password: Str) {
 // Returns what any form on the screen says is wrong.
 pub fn problems(tab: BrowserTab) -> List<Text> { tab.texts(css(".field-error, .form-error")) }
 
+// Has Mori fill in "Commend someone", picking the only person whom the search finds.
+pub fn start_commending(desk: Desk, search: Str) -> BrowserTab {
+  tab = desk.mori.open_tab("/commend")
+  tab.type("Recipient", search)
+  tab.click(role(:option))
+  tab.type("What it's for", "A clean audit")
+  tab.type("Your words to them", "Well done.")
+  tab
+}
+
 // ## The form for passing points
 
 pub fn open_form(desk: Desk) -> BrowserTab { desk.sato.open_tab("/commendations/{desk.id}") }
