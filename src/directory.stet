@@ -1,10 +1,10 @@
 // The names and departments that everyone in the company may see.
 import calls { CallError, Edit }
 import server/backend { Staff, Tx, User }
-import ../share/names { label }
+import ../share/names { label, namesake_key }
 import ./access
 import ./blank_text { is_all_blank }
-import ./namesakes { without_direction_marks }
+import ./direction_marks { without_direction_marks }
 import ./state { Department, Person, State, UserName }
 
 pub data Colleague { key id: Text, name: Text, department: Text, has_left: Bool }
@@ -83,8 +83,7 @@ pub fn save(edit db: State, id: Str, person: Person) {
     other_id != id
       and (old db).people.row(other_id) is some(other)
       and not other.has_left
-      and namesakes.key(other.name, other.department)
-        == namesakes.key(person.name, person.department)
+      and namesake_key(other.name, other.department) == namesake_key(person.name, person.department)
   }
 
   spec is_made_blank = is_all_blank(person.name) and (old db).people.row(id)?.name != person.name

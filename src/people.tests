@@ -4,7 +4,9 @@ import server/scenarios { TestClient, anonymous, checkpoint, wait }
 import ./commendations
 import ./main { play }
 import ./people
-import ./testing/accounts { accept, chosen, correct_entry, hire, id_of, invite, Invitee, own_id, signed_in }
+import ./testing/accounts {
+  accept, chosen, correct_entry, hire, id_of, invite, Invitee, own_id, signed_in,
+}
 import ./testing/inbox { mailed_code }
 import ./testing/points { holdings }
 

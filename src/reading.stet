@@ -1,9 +1,7 @@
 // Commendations as the page shows them, with names in place of ids.
-import text_search
-import unicode
 import server/backend { User }
 import server/store
-import ../share/invisible { without_blanks }
+import ../share/names { has_every_word, search_words, SearchTerms, SearchWord }
 import ./access
 import ./diagram { Note }
 import ./directory { Colleague, colleague }
@@ -103,7 +101,7 @@ export query feed(_user: User, db: State, search: Search, before: Text?) -> Feed
     every commendation in result.commendations { commendation.branches.sum(it => it.held) == 100 }
   }
 
-  words = words_of(search)
+  words = search_words(search)
   page = matching_ids(db, words, before else "")
   Feed {
     commendations: page.items.map(id => shown(db, id)),
@@ -114,31 +112,18 @@ export query feed(_user: User, db: State, search: Search, before: Text?) -> Feed
   }
 }
 
-fn matching_ids(db: State, words: [Word], cursor: Str) -> store.Page<Text> {
+fn matching_ids(db: State, words: [SearchWord], cursor: Str) -> store.Page<Text> {
   db.commendations.all().reversed().page(cursor, page_size, (id, _) => {
     if words.is_empty() or shown(db, id).mentions(words) { some(id) } else { none }
   })
 }
 
-// A title or a note is searched as it was written, and a name without its invisible characters.
-data Word { typed: Text, visible: Text }
-
-fn words_of(search: Search) -> List<Word> {
-  Set.of(unicode.words(folded(search)).map(word => Text(word)))
-    .into_list()
-    .map(typed => Word { visible: without_blanks(typed), typed })
+fn Commendation.mentions(self, words: [SearchWord]) -> Bool {
+  parts = @branches.map(it => "{searched_as(it.person)} {it.note}")
+  has_every_word("{@title} {searched_as(@head)} {parts.join(" ")}", words)
 }
 
-fn Commendation.mentions(self, words: [Word]) -> Bool {
-  parts = @branches.map(it => "{search_terms(it.person)} {it.note}")
-  text = folded("{@title} {search_terms(@head)} {parts.join(" ")}")
-  words.all(word => text.contains(word.visible) or text.contains(word.typed))
+fn searched_as(person: Colleague) -> Text {
+  terms = SearchTerms(person.name, person.department)
+  "{terms.name} {terms.department}"
 }
-
-// A Japanese name is written with a wide space, a narrow one or none.
-fn search_terms(person: Colleague) -> Text {
-  "{without_blanks(person.name)} {without_blanks(person.department)}"
-}
-
-// A Japanese keyboard types full-width letters and spaces, which NFKC turns into ordinary ones.
-fn folded(text: Str) -> Text { text_search.fold(unicode.nfkc(text)) }

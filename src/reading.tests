@@ -169,11 +169,11 @@ test "everyone's name and department is found, however it's spaced" (saved: Spac
   }
 
   for (start, end) in parts {
-    expect commendation.mentions(words_of(Search.of("{start}{typed.text}{end}") else never))
+    expect commendation.mentions(search_words("{start}{typed.text}{end}"))
   }
 
   // A name doesn't run on into a department, nor one word of a note into the next.
   for absent in ["健鉄鋼", "ito", "佐藤{typed.text}明子"] {
-    expect not commendation.mentions(words_of(Search.of(absent) else never))
+    expect not commendation.mentions(search_words(absent))
   }
 }

@@ -4,10 +4,11 @@ import unicode
 import server/members
 import server/saved_state
 import server/store
+import ../share/names { namesake_key }
 import ./blank_text { is_all_blank }
 import ./changes
 import ./diagram { Diagram }
-import ./namesakes { is_in_typed_order }
+import ./direction_marks { is_in_typed_order }
 import ./roles { Role }
 
 // A form shows the message that follows each `where`.
@@ -26,7 +27,7 @@ pub data Person { name: UserName, department: Department = "", has_left: Bool = 
 
 // Someone who has left can't be chosen, so their name is free for another.
 pub fn Person.chosen_by(self) -> Text? {
-  if @has_left { none } else { namesakes.key(@name, @department) }
+  if @has_left { none } else { namesake_key(@name, @department) }
 }
 
 // This isn't a unique index, since then the server wouldn't start if an earlier build had let two

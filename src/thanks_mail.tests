@@ -5,7 +5,9 @@ import server/scenarios {
 import ./commendations
 import ./main { play }
 import ./people
-import ./testing/accounts { accept, chosen, hire, invite, Invitee, own_id, reset_password, signed_in }
+import ./testing/accounts {
+  accept, chosen, hire, invite, Invitee, own_id, reset_password, signed_in,
+}
 import ./testing/inbox { mails_to }
 import ./testing/points { commend, pass, pass_to }
 

@@ -1,7 +1,6 @@
 // Departments, whose people can all be listed as helpers at once.
 import locale
-import text_search
-import ../../share/names { key_of }
+import ../../share/names { exact_key, loose_key }
 import ../../src/directory { Colleague }
 
 // `name` is as the first of its people has it, and they're in order of name.
@@ -12,7 +11,7 @@ pub fn departments_of(take people: List<Colleague>) -> List<Department> {
   locale.sort_by(edit people, person => person.name)
   var by_key = Map<Text, Department>()
   for person in people {
-    key = key_of(person.department)
+    key = exact_key(person.department)
     if key.is_empty() { continue }
     edit department =
       by_key.get_or_insert(key, Department { key, name: person.department, people: [] })
@@ -45,9 +44,10 @@ pub fn with_only(departments: [Department], ids: Set<Text>) -> List<Department> 
 
 // One whose whole name was typed comes first.
 pub fn search(departments: [Department], typed: Str) -> List<Department> {
-  wanted = key_of(typed)
-  if wanted.is_empty() { return [] }
+  exact = exact_key(typed)
+  if exact.is_empty() { return [] }
+  loose = loose_key(exact)
   departments
-    .filter(department => text_search.contains(department.key, wanted))
-    .sorted_by(department => department.key != wanted)
+    .filter(department => loose_key(department.key).contains(loose))
+    .sorted_by(department => department.key != exact)
 }

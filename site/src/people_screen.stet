@@ -6,12 +6,12 @@ import extra/data_table { Column, DataTable, FilterOption, Query }
 import widgets/dialog
 import widgets/menus
 import widgets/toasts
+import ../../share/names { for_table_search, SearchTerms }
 import ../../src/account
 import ../../src/people { Account }
 import ../../src/roles { Role }
 import ./layout { Shell }
 import ./people_forms { AddressDialog, InviteDialog, ProfileDialog, role_text }
-import ./table_search { SearchTerms, with_visible_search }
 
 table Say                 | text: Literal? {
   actions_for(name: Text) | `Actions for {name}`
@@ -21,6 +21,7 @@ table Say                 | text: Literal? {
 
 Say is translated
 
+// The columns list `terms` in `also_shows`, so that the search looks there too.
 data Row { person: Account, terms: SearchTerms }
 
 Row is fields.Fields
@@ -40,7 +41,7 @@ view PeopleScreen() at "/people" in Shell {
     columns(),
     @query,
     default_sort: "person.profile.name",
-    on.query: @query = with_visible_search(value),
+    on.query: @query = Query { ..value, search: for_table_search(value.search) },
   )
   var is_inviting = false
   var editing_id: Text? = none

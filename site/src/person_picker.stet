@@ -1,9 +1,8 @@
 // A form's fields for choosing one colleague, or several.
 import locale
 import messages { translate }
-import unicode
 import widgets/combobox { Combobox, MultiSelect, Option }
-import ../../share/names { key_of, search_key }
+import ../../share/names { exact_key, is_whole_label, loose_key }
 import ../../src/directory { Colleague }
 import ./departments { Department, search, with_only }
 import ./person { as_now, label_of }
@@ -55,8 +54,7 @@ pub view PersonPicker(label: Str, people: List<Colleague>) {
         }
         on.input={
           @typed = value
-          @chosen =
-            people.first_where(it => unicode.name_key(label_of(it)) == unicode.name_key(value))
+          @chosen = people.first_where(it => is_whole_label(value, label_of(it)))
         }
         on.pick={
           @last_pick = value.value
@@ -147,7 +145,8 @@ data Candidate { option: Option, name: Keys, label: Keys }
 data Keys { exact: Text, loose: Text }
 
 fn Keys.new(spelling: Str) -> Keys {
-  Keys { exact: key_of(spelling), loose: search_key(spelling) }
+  exact = exact_key(spelling)
+  Keys { loose: loose_key(exact), exact }
 }
 
 fn option_for(person: Colleague) -> Option { Option { value: person.id, label: label_of(person) } }
@@ -185,8 +184,8 @@ fn helper_options(
   chosen: [Colleague],
   typed: Str,
 ) -> List<Option> {
-  (options, key) = (options_with_departments(others, departments, typed), key_of(typed))
-  helper = chosen.first_where(person => key_of(person.name) == key) else return options
+  (options, key) = (options_with_departments(others, departments, typed), exact_key(typed))
+  helper = chosen.first_where(person => exact_key(person.name) == key) else return options
   if options.is_empty() or others.any(it => it.name.exact == key) { return options }
   [Option { value: "nobody", label: say(:already_listed(helper.name)) }] + options
 }
@@ -198,7 +197,7 @@ fn options_with_departments(
   departments: [Department],
   typed: Str,
 ) -> List<Option> {
-  wanted = search_key(typed)
+  wanted = Keys(typed).loose
   found = matching(candidates, typed).sorted_by(it => not it.name.loose.contains(wanted))
   options = options_for(found)
   named = found[..options.size].count(it => it.name.loose.contains(wanted))

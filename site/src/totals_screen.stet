@@ -2,10 +2,10 @@
 import icons { Icon }
 import messages { translate }
 import extra/data_table { Query }
+import ../../share/names { for_table_search }
 import ../../src/fiscal { Half, Period }
 import ../../src/totals { Totals }
 import ./layout { Figure, Shell }
-import ./table_search { with_visible_search }
 import ./totals_table { columns, download, Row, TotalsTable }
 
 table Say                 | text: Literal? {
@@ -24,7 +24,7 @@ view TotalsScreen(edit year: Int? = none, edit half: Half? = none) at "/totals" 
     columns(),
     @query,
     default_sort: "-kept",
-    on.query: @query = with_visible_search(value),
+    on.query: @query = Query { ..value, search: for_table_search(value.search) },
   )
 
   <title>{translate("Totals")}</title>

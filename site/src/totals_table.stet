@@ -5,12 +5,13 @@ import csv
 import fields
 import messages { translate }
 import extra/data_table { Column, DataTable, FilterOption }
+import ../../share/names { SearchTerms }
 import ../../src/directory { Colleague }
 import ../../src/fiscal { Period }
 import ../../src/totals { Standing }
 import ./person { OnlyThroughOthers, PersonLink }
-import ./table_search { SearchTerms }
 
+// The columns list `terms` in `also_shows`, so that the search looks there too.
 pub data Row {
   person: Colleague,
   terms: SearchTerms,

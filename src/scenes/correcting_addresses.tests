@@ -10,7 +10,9 @@ import ../main { play }
 import ../people { Address }
 import ../reset
 import ../roles { Role }
-import ../testing/accounts { accept, chosen, hire, id_of, invite, Invitee, own_id, reset_password, signed_in }
+import ../testing/accounts {
+  accept, chosen, hire, id_of, invite, Invitee, own_id, reset_password, signed_in,
+}
 import ../testing/inbox { mailed_code, mails_to }
 import ../testing/points { commend, holdings, pass, pass_to }
 

@@ -39,7 +39,9 @@ pub fn Desk.to(self, name: Str, points: Points, own_note: Words = "") -> Pass {
 }
 
 // Returns the same pass, from a form that still shows its helper by a former name, Ken.
-pub fn out_of_date(pass: Pass) -> Pass { Pass { ..pass, helper: Chosen { ..pass.helper, name: "Ken" } } }
+pub fn out_of_date(pass: Pass) -> Pass {
+  Pass { ..pass, helper: Chosen { ..pass.helper, name: "Ken" } }
+}
 
 // Returns the call, for the giver to send.
 pub fn Desk.thank(self, passes: Passes, note: Words = "Thank you all.") -> ExportCall<()> {
