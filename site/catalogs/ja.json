@@ -62,9 +62,9 @@
   "site/src/people_screen.Say.actions_for: Actions for {name}": "{name}の操作",
   "site/src/people_screen.Say.has_left: Has {name} left the company?": "{name}さんを退職済みにしますか？",
   "site/src/people_screen.Say.make: Change role to: {role}": "役割を「{role}」に変更",
-  "site/src/person_picker.Say.everyone: Everyone in {department} ({count, plural, one {# person} other {# people}})": "{department}の全員（{count, number}人）",
-  "site/src/person_picker.Say.too_many: Nobody was added. Everyone in {department} would make {total, number} helpers, and you can thank up to {most} at a time.": "{department}の全員を加えると{total, number}人になるため、誰も追加しませんでした。一度に贈れるのは{most}人までです。",
-  "site/src/person_picker.Say.already_listed: {name} is already listed": "{name}さんはすでに選ばれています",
+  "site/src/helper_picker.Say.everyone: Everyone in {department} ({count, plural, one {# person} other {# people}})": "{department}の全員（{count, number}人）",
+  "site/src/helper_picker.Say.too_many: Nobody was added. Everyone in {department} would make {total, number} helpers, and you can thank up to {most} at a time.": "{department}の全員を加えると{total, number}人になるため、誰も追加しませんでした。一度に贈れるのは{most}人までです。",
+  "site/src/helper_picker.Say.already_listed: {name} is already listed": "{name}さんはすでに選ばれています",
   "site/src/totals_screen.Say.fiscal_year: Fiscal {year}": "{year}年度",
   "site/src/words.Say.points: {count, plural, one {# point} other {# points}}": "{count}ポイント",
   "document: Pass the Thanks Along": "感謝のバトン",

@@ -3,7 +3,7 @@ import messages { translate }
 import router
 import ../../src/commendations
 import ./layout { Field, Shell }
-import ./person_picker { PersonPicker }
+import ./recipient_picker { RecipientPicker }
 
 view CommendScreen() at "/commend" in Shell {
   live people = await Server.commendations.possible_recipients()
@@ -22,7 +22,7 @@ view CommendScreen() at "/commend" in Shell {
         router.replace("/commendations/{id}")
       }
     >
-      <PersonPicker label={translate("Recipient")} people={@people}/>
+      <RecipientPicker people={@people}/>
       <Field
         label={translate("What it's for")}
         name="title"

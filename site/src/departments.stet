@@ -1,6 +1,6 @@
 // Departments, whose people can all be listed as helpers at once.
 import locale
-import ../../share/names { exact_key, loose_key }
+import ../../share/names { exact_key }
 import ../../src/directory { Colleague }
 
 // `name` is as the first of its people has it, and they're in order of name.
@@ -40,14 +40,4 @@ pub fn with_only(departments: [Department], ids: Set<Text>) -> List<Department> 
   departments
     .map(it => Department { ..it, people: it.people.filter(person => ids.has(person.id)) })
     .filter(department => not department.people.is_empty())
-}
-
-// One whose whole name was typed comes first.
-pub fn search(departments: [Department], typed: Str) -> List<Department> {
-  exact = exact_key(typed)
-  if exact.is_empty() { return [] }
-  loose = loose_key(exact)
-  departments
-    .filter(department => loose_key(department.key).contains(loose))
-    .sorted_by(department => department.key != exact)
 }

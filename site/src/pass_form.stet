@@ -1,20 +1,18 @@
 // The form with which someone passes some of their points to their helpers.
-import calls
 import messages { translate }
 import unicode
 import widgets/dialog
 import widgets/toasts
-import ../../share/helpers { most_helpers }
 import ../../share/names
+import ../../src/directory
 import ../../src/passes { Pass, Passes, Words }
 import ../../src/reading { Commendation }
 import ./departments { departments_of }
 import ./even_split { EvenSplit }
+import ./helper_picker { ask_for_a_helper, HelperPicker }
 import ./pass_plan { Helper, is_in, Plan }
 import ./person { label_of }
-import ./person_picker { PeoplePicker }
 import ./words { points_text }
-import ../../src/directory
 
 table Say                                        | text: Literal? {
   you_hold(held: Int)                            | `You hold {held, plural, one {# point} other {# points}}. Pass some to a colleague who made this possible.`
@@ -51,10 +49,7 @@ pub view PassForm(commendation: Commendation, held: Int, edit plan: Plan) {
   fn send(passes: List<Pass>, note: Words) -> Bool {
     // Any text under "Helpers" satisfies `required`, though it lists nobody. The picker stops
     // at 20.
-    if passes.is_empty() {
-      Window.focus("people-picker")
-      fail calls.invalid("Choose a colleague from the list.", field: "person_ids")
-    }
+    if passes.is_empty() { fail ask_for_a_helper() }
 
     if @left < 0 {
       // The line under the last helper is already saying what's wrong.
@@ -83,13 +78,10 @@ pub view PassForm(commendation: Commendation, held: Int, edit plan: Plan) {
       <h2>{translate("Did someone help you?")}</h2>
       <p>{say(:you_hold(held))}</p>
     </hgroup>
-    <PeoplePicker
-      label={translate("Helpers")}
+    <HelperPicker
       people={@newcomers}
       departments={@departments}
-      chosen={@people}
-      most={most_helpers}
-      when_full={translate("Choose from 1 to 20 helpers.")}
+      listed={@people}
       on.choose={@plan.choose(value)}
     />
     if @people.size > 1 { <EvenSplit held={held} plan={edit @plan}/> }

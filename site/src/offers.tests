@@ -37,10 +37,11 @@ fn both_lists(entries: [Entry], search: Str) -> List<List<Entry?>> {
     has_left: false,
   })
 
+  helpers = for_helpers(candidates_of(people), departments.departments_of(people), [], search)
   [
-    helper_options(candidates_of(people), departments.departments_of(people), [], search),
-    options_for(matching(candidates_of(people), search)),
-  ].map(options => options.map(option => option.value.to_int().map(at => copy entries[at])))
+    helpers.map(offer => if offer is :person(person) { person.id.to_int() } else { none }),
+    for_recipient(candidates_of(people), search).map(person => person.id.to_int()),
+  ].map(positions => positions.map(position => position.map(at => copy entries[at])))
 }
 
 type Entries = List<Entry> where it.size <= 12
