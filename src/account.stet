@@ -1,15 +1,9 @@
-// Joining, signing in, and a user's own account.
+// Signing in, and a user's own account.
 import calls
-import error
 import server/backend { Password, Session, User }
-import ../share/joining { anyone_may_join }
 import ./access
-import ./account_mail
-import ./blank_text
 import ./directory { Profile }
-import ./state { database, Person, State }
-
-pub type UserName = state.UserName
+import ./state { database, State, UserName }
 
 // Who is signed in, and what the page should offer them.
 pub data Me { id: Text, profile: Profile, is_head: Bool, is_admin: Bool }
@@ -23,12 +17,10 @@ export query me(user: User, db: State) -> Me {
   }
 }
 
-// The page calls this twice: the first call mails a code, and the second brings it. Without that, a
-// stranger could take someone's address, and be given their records by staff who go by it. The
-// function that's passed last runs in the transaction that adds the user. It can refuse them or
-// save rows.
+// Nobody joins by themselves, since commendations name customers and deals. The page never calls
+// this, and it's here only to tell a direct caller so.
 export mutation join(
-  edit session: Session,
+  edit _session: Session,
   name: UserName,
   email: Text,
   password: Password,
@@ -36,17 +28,8 @@ export mutation join(
 ) by anyone {
   safe to repeat
 
-  if not anyone_may_join { fail calls.forbidden("You need an invitation to join.") }
-  account_mail.check_can_send()
-  blank_text.check_name(name)
-  person = Profile { name }.to_new_person()
-  backend.sign_up_with_code(edit session, email, password, code, database, (draft, user) => {
-    directory.add(edit draft.state, user.id, person) catch _ {
-      fail error.conflict(
-        "Someone in that department has that name. Add something to tell them apart."
-      )
-    }
-  })
+  _ = (name, email, password, code)  // A caller sends these by name, so they keep their names.
+  fail calls.forbidden("You need an invitation to join.")
 }
 
 export mutation sign_in(edit session: Session, email: Text, password: Password) by anyone {

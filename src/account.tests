@@ -1,16 +1,10 @@
+import calls { ExportCall }
 import test_tabs { BrowserTab, css, open_tab }
-import server/scenarios {
-  Checkpoint, Reply, TestClient, anonymous, as_user, becomes_true, checkpoint, last_as_reply,
-}
+import server/scenarios { anonymous, checkpoint, wait }
 import ./main { play }
 import ./testing/accounts { hire, signed_in }
 import ./testing/forms { sign_in_by_form }
-import ./testing/inbox { mailed_code }
 import ./testing/points { commend }
-
-fn post_join(name: Str, code: Text?) -> Reply {
-  anonymous().post_call(Server.account.join(name, "{name}@example.com", "a-password", code))
-}
 
 test "signing in takes the right password, which its owner can change" with scenarios, test_tabs {
   play(() => {
@@ -26,21 +20,23 @@ test "signing in takes the right password, which its owner can change" with scen
   })
 }
 
-test "nobody joins without the code that was mailed to their address" with scenarios {
+test "nobody joins without an invitation, whether or not they bring a code" with scenarios {
   play(() => {
     since = checkpoint()
-    _ = post_join("ann", none)
-    code = if anyone_may_join { mailed_code("ann", since) } else { "" }
-    refusal = if anyone_may_join { "That code is wrong" } else { "You need an invitation" }
-    expect post_join("bo", code).contains(refusal)
-    expect anonymous().send(Server.account.sign_in("bo@example.com", "a-password")) fails _
-  })
-}
+    for code in [none, some(""), some("k7qm-2x9d")] {
+      joining = Server.account.join("ann", "ann@example.com", "a-password", code)
+      expect anonymous().send(joining) fails e
+        and e.kind is :forbidden
+        and e.message == "You need an invitation to join."
+    }
 
-// The other tests follow `anyone_may_join`, so they'd all pass if it were turned on.
-test "nobody joins without an invitation" with scenarios {
-  play(() => {
-    expect post_join("ann", none).contains("You need an invitation to join.")
+    by_hand = `{"name":"ann","email":"ann@example.com","password":"a-password"}`
+    joining_by_hand = ExportCall { ..Server.account.join("bo", "", "x", none), body: by_hand }
+    expect anonymous().post_call(joining_by_hand).contains("You need an invitation to join.")
+
+    wait(1m)
+    expect since.outgoing_calls("MAIL").is_empty()
+    expect anonymous().send(Server.account.sign_in("ann@example.com", "a-password")) fails _
   })
 }
 

@@ -99,21 +99,17 @@ pub fn save(edit db: State, id: Str, person: Person) {
   db.people.put(id, person)
 }
 
-// This is for an account that has just been made.
-pub fn add(edit db: State, id: Str, person: Person) {
-  if db.people.has(id) { panic("a new account has no entry") }
-  save(edit db, id, person)
-}
-
-// This never refuses, or a colleague called Admin could keep the server from getting an admin.
+// This is for an account that has just been made. It never refuses, or a colleague called Admin
+// could keep the server from getting an admin.
 pub fn add_admin(edit db: State, id: Str) {
+  if db.people.has(id) { panic("a new account has no entry") }
   var person = Person { name: "Admin" }, number = 1
   while is_taken(db, id, person) {
     number += 1
     person.name = "Admin {number}"
   }
 
-  add(edit db, id, person) catch _ { panic("that name is free, and isn't blank") }
+  save(edit db, id, person) catch _ { panic("that name is free, and isn't blank") }
 }
 
 fn is_taken(db: State, id: Str, person: Person) -> Bool {

@@ -34,7 +34,6 @@ pub fn add(edit router: backend.Router) {
   totals.add_routes(edit router)
   waiting.add_routes(edit router)
   backend.add_sign_out(edit router, database)
-  router.background(() => account_mail.send_codes(database))
   router.background(() => account_mail.send_links(database))
   router.background(() => thanks_mail.send_queued())
   router.background(() => reminders.queue_when_due())

@@ -113,15 +113,14 @@ pub State is saved_state.Stored {
   keeps_jobs = true
   staff_role = Role.head.rank()  // The lowest rank for an export that takes `Staff`.
 
-  // This runs after every change, whichever mutation, job or sign-up made it. If a rule is broken,
+  // This runs after every change, whichever mutation or job made it. If a rule is broken,
   // nothing is saved, and `stet prove` shows that no change breaks a `keeps_rule`. The rules about
   // the points themselves are claims on Diagram.
   fn rules(before: State, after: State, edit tx: saved_state.Tx) {
     State { people, commendations, held_mails: _, reminders } = after
 
-    // The exception is for `account.join`, where someone's entry is made with their account.
-    may_edit_entries = tx.role >= Role.head.rank()
-      or people.all_changes(before.people, (id, was, _) => was is none and id == tx.user_id)
+    may_edit_entries =
+      tx.role >= Role.head.rank() or people.all_changes(before.people, (_, _, _) => false)
     kept_entries = tx.keeps_rule("a colleague changes no directory entry", may_edit_entries)
     proved require kept_entries
 

@@ -42,6 +42,7 @@ fn is_allowed(
 test "a colleague changes no directory entry, not even their own" {
   changed = each(Person { name: "Abe" }, Person { name: "abe", department: "Steel" })
   expect not is_allowed(each("abe", "ito"), db => db.people.put("abe", changed))
+  expect not is_allowed("new", db => db.people.put("new", Person { name: "Ken" }))
   expect is_allowed("mori", :head, db => db.people.put("abe", changed))
 }
 

@@ -268,10 +268,6 @@
   "text: New here? Ask your department head for an invitation.": "はじめての方は、部長に招待を依頼してください。",
   "text: Your session has ended.": "ログインの有効期限が切れました。",
   "text: Continue as a visitor": "ログインせずに続ける",
-  "text: Your account may have been created. If you can't sign in, try again.": "アカウントは作成済みの可能性があります。ログインできない場合は、もう一度お試しください。",
-  "text: We've emailed you a code.": "確認コードをメールでお送りしました。",
-  "text: Code": "確認コード",
-  "text: Join": "登録",
   "text: Year": "年度",
   "text: All time": "全期間",
   "text: Part of the year": "期間",
