@@ -24,15 +24,6 @@ pub fn check_may_rename(db: State, rank: Int, id: Str) {
   }
 }
 
-// Refuses to let points go to someone who couldn't receive them.
-pub fn check_can_be_thanked(db: State, person_id: Str) {
-  found = db.people.get(person_id)
-    else fail calls.invalid("That person isn't in the directory.", field: "recipient.person_id")
-  if found.has_left {
-    fail calls.invalid("That person has left the company.", field: "recipient.person_id")
-  }
-}
-
 pub fn commendation(db: State, id: Str) -> Commendation {
   db.commendations.get(id)
     else fail calls.not_found("There's no such commendation. It may have been withdrawn.")

@@ -1,10 +1,10 @@
 // What a department head does with a commendation.
-import calls { Edit }
+import calls { CallError, Edit }
 import server/backend { Now, Staff, Tx }
 import ./access
 import ./blank_text { is_all_blank }
 import ./diagram { Diagram, Note }
-import ./directory { Chosen, Colleague }
+import ./directory { Chosen, Colleague, Obstacle }
 import ./reminders
 import ./state { Commendation, State, Title }
 import ./thanks_mail
@@ -52,11 +52,9 @@ export mutation post(
   blank_text.check_title(title)
   blank_text.check_note(note)
   _ = access.person(db, tx.user_id)  // The head will be in the diagram too.
-  access.check_can_be_thanked(db, recipient.person_id)
-  person = access.person(db, recipient.person_id)
-  if recipient.change_to(person) is some(refusal) { fail refusal }
+  if recipient.obstacle(db) is some(obstacle) { fail refusal_of_recipient(recipient, obstacle) }
   diagram = Diagram(tx.user_id, recipient.person_id, note, tx.now) catch _ {
-    fail calls.invalid("You can't commend yourself.", field: "recipient.person_id")
+    fail calls.invalid("You can't commend yourself.", field: recipient_field)
   }
 
   id = tx.new_id()
@@ -64,6 +62,16 @@ export mutation post(
   reminders.schedule(edit db, tx, recipient.person_id, id)
   thanks_mail.queue(edit db, edit tx, id, recipient.person_id)
   id
+}
+
+const recipient_field = "recipient.person_id"
+
+fn refusal_of_recipient(recipient: Chosen, obstacle: Obstacle) -> CallError {
+  match obstacle {
+    :not_listed => calls.invalid("That person isn't in the directory.", field: recipient_field)
+    :has_left(_) => calls.invalid("That person has left the company.", field: recipient_field)
+    :has_changed(now) => recipient.refusal_of_change(now)
+  }
 }
 
 pub data Wording { title: Title, note: Note }

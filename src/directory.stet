@@ -18,13 +18,28 @@ pub spec fn Chosen.is_as_listed(self, db: State) -> Bool {
     and @department == person.department
 }
 
-// Returns the refusal to give if this is no longer their name or their department. It names no
-// field, since a field's message would vanish as the form caught up with the change.
-pub fn Chosen.change_to(self, person: Person) -> CallError? {
-  if @name == person.name and @department == person.department { return none }
+// Why someone can't be given points. If there are several reasons, the first of these is given.
+pub type Obstacle = not_listed | has_left(name: Text) | has_changed(now: Person)
+
+// A commendation and a pass both ask this, and each words its own refusal.
+pub fn Chosen.obstacle(self, db: State) -> Obstacle? {
+  claim (result is none) == (db.people.row(@person_id)?.has_left == false and @is_as_listed(db))
+
+  person = db.people.get(@person_id) else return :not_listed
+  if person.has_left { return :has_left(person.name) }
+  if @differs_from(person) { return :has_changed(person) }
+  none
+}
+
+pub fn Chosen.differs_from(self, person: Person) -> Bool {
+  @name != person.name or @department != person.department
+}
+
+// This names no field, since a field's message would vanish as the form caught up with the change.
+pub fn Chosen.refusal_of_change(self, now: Person) -> CallError {
   calls.invalid(`{was} is now {now}. Nothing was sent. Check, and send again.`)
     .with_value("was", label(@name, @department))
-    .with_value("now", label(person.name, person.department))
+    .with_value("now", label(now.name, now.department))
 }
 
 // The part of a directory entry that people type.

@@ -5,7 +5,7 @@ import ../share/helpers { most_helpers }
 import ./access
 import ./blank_text { is_all_blank }
 import ./diagram { Diagram, Refusal, Share }
-import ./directory { Chosen }
+import ./directory { Chosen, Obstacle }
 import ./state { State }
 import ./thanks_mail
 
@@ -69,40 +69,15 @@ fn with_passes(
     invariant are_allowed(db, earlier, giver_id, passes[..at], shared_note)
     invariant are_added(earlier, later, giver_id, passes[..at], shared_note, now)
 
-    field: Text = "passes[{at}].helper.person_id"
-    helper = db.people.get(pass.helper.person_id)
-      else fail calls.invalid("That person isn't in the directory.", field: field)
-    if helper.has_left {
-      fail calls.invalid(`{name} has left the company.`, field: field)
-        .with_value("name", helper.name)
-    }
-
-    if pass.helper.change_to(helper) is not none { fail changed_helpers(db, passes) }
-    note = note_for(pass, shared_note)
-      else fail calls.invalid(`Say what {name} did, in up to 600 characters.`, field: "note")
-        .with_value("name", helper.name)
-    later.pass_on(giver_id, pass.helper.person_id, pass.points, note, now) catch refusal {
-      fail match refusal {
-        :not_a_holder => panic("the giver has a share")
-        :holds_only(_) => holds_only(earlier.shares[giver].held)
-        :already_in if earlier.includes(pass.helper.person_id) => {
-          calls.invalid(`{name} is already in this diagram.`, field: field)
-            .with_value("name", helper.name)
-        }
-        :already_in =>
-          calls.invalid(`{name} is listed twice.`, field: field).with_value("name", helper.name)
-      }
+    helper = pass.helper
+    if helper.obstacle(db) is some(obstacle) { fail refusal_of_helper(db, passes, at, obstacle) }
+    note = note_for(pass, shared_note) else fail refusal_of_no_note(helper)
+    later.pass_on(giver_id, helper.person_id, pass.points, note, now) catch reason {
+      fail refusal_of_pass(earlier, earlier.shares[giver].held, helper, at, reason)
     }
   }
 
   later
-}
-
-// This names them all, since the form will then follow them all, and the next try will go through.
-fn changed_helpers(db: State, passes: Passes) -> CallError {
-  calls.invalid_fields(
-    passes.filter_map(pass => pass.helper.change_to(try db.people.get(pass.helper.person_id)))
-  )
 }
 
 // Returns none if both notes are blank.
@@ -110,15 +85,6 @@ fn note_for(pass: Pass, shared_note: Words) -> Note? {
   words = if is_all_blank(pass.own_note) { shared_note } else { pass.own_note }
   if is_all_blank(words) { return none }
   Note.of(words) else panic("white space is blank")
-}
-
-fn holds_only(held: Int) -> CallError {
-  if held == 0 {
-    return calls.invalid("Nothing was passed on, since you have no points left.")
-  }
-
-  calls.invalid(`Nothing was passed on, since you now hold only {held}.`)
-    .with_value("held", "{held}")
 }
 
 export mutation reword(
@@ -136,6 +102,57 @@ export mutation reword(
   db.commendations.put(id, commendation)
   note
 }
+
+// ## How passes are refused
+
+fn refusal_of_helper(db: State, passes: Passes, at: Size, obstacle: Obstacle) -> CallError {
+  match obstacle {
+    :not_listed => calls.invalid("That person isn't in the directory.", field: row_field(at))
+    :has_left(name) =>
+      calls.invalid(`{name} has left the company.`, field: row_field(at)).with_value("name", name)
+    :has_changed(_) => refusal_of_changes(db, passes)
+  }
+}
+
+// This names them all, since the form will then follow them all, and the next try will go through.
+fn refusal_of_changes(db: State, passes: Passes) -> CallError {
+  calls.invalid_fields(passes.filter_map(pass => {
+    now = try db.people.get(pass.helper.person_id)
+    if pass.helper.differs_from(now) { pass.helper.refusal_of_change(now) } else { none }
+  }))
+}
+
+fn refusal_of_no_note(helper: Chosen) -> CallError {
+  calls.invalid(`Say what {name} did, in up to 600 characters.`, field: "note")
+    .with_value("name", helper.name)
+}
+
+// This goes by the `earlier` diagram and what the giver `held` in it, since the passes before this
+// one won't be saved either.
+fn refusal_of_pass(
+  earlier: Diagram,
+  held: Int,
+  helper: Chosen,
+  at: Size,
+  reason: Refusal,
+) -> CallError {
+  match reason {
+    :not_a_holder => panic("the giver has a share")
+    :holds_only(_) if held == 0 =>
+      calls.invalid("Nothing was passed on, since you have no points left.")
+    :holds_only(_) => calls.invalid(`Nothing was passed on, since you now hold only {held}.`)
+      .with_value("held", "{held}")
+    :already_in if earlier.includes(helper.person_id) => {
+      calls.invalid(`{name} is already in this diagram.`, field: row_field(at))
+        .with_value("name", helper.name)
+    }
+    :already_in =>
+      calls.invalid(`{name} is listed twice.`, field: row_field(at)).with_value("name", helper.name)
+  }
+}
+
+// The form shows a refusal that has this field at that helper's row.
+fn row_field(at: Size) -> Text { "passes[{at}].helper.person_id" }
 
 // ## What the claims mean
 
