@@ -128,14 +128,14 @@ Invitation is backend.Change {
 }
 
 // Mails a new link to someone who hasn't accepted, and ends their old one.
-export mutation invite_again(_: Staff, id: Text) -> After<Reminder, ()> {
+export mutation invite_again(_: Staff, id: Text) -> After<ResentInvitation, ()> {
   account_mail.check_can_send()
-  After(Reminder { id })
+  After(ResentInvitation { id })
 }
 
-data Reminder { id: Text }
+data ResentInvitation { id: Text }
 
-Reminder is backend.Change {
+ResentInvitation is backend.Change {
   fn save(self, staff: Staff, edit _db: State, edit tx: Tx) {
     member = tx.members.get(@id) else fail calls.not_found("That person isn't in the directory.")
     _ = send_invitation(staff, edit tx, member.name)

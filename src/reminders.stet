@@ -1,9 +1,9 @@
 // Reminds a recipient once, by email, of a commendation that's still waiting after a week.
 import server/backend { Tx }
 import server/jobs
+import ./colleague_mail
 import ./mail_settings { Mailer }
 import ./state { database, Reminder, State }
-import ./thanks_mail
 
 const delay = 168h
 
@@ -70,7 +70,7 @@ pub fn send_queued() {
 
 // If this fails, it's called again later. By then the commendation may have stopped waiting.
 fn send(mailer: Mailer, site_url: Href, job: jobs.Job<Text>) {
-  claim before thanks_mail.send_to(_, person_id, _, _, _) {
+  claim before colleague_mail.send(_, person_id, _, _, _) {
     last still_waiting(_, job.value) returned some(waiting) and waiting.0 == person_id
   }
 
@@ -79,7 +79,7 @@ fn send(mailer: Mailer, site_url: Href, job: jobs.Job<Text>) {
   subject = "表彰のポイントについてのご案内 / A reminder about your commendation"
 
   // The key lets a mailbox drop a second copy, as after a crash.
-  thanks_mail.send_to(mailer, recipient_id, subject, letter(title, link), job.idempotency_key)
+  colleague_mail.send(mailer, recipient_id, subject, letter(title, link), job.idempotency_key)
 }
 
 // Returns its recipient's id and its title.

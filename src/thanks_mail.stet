@@ -1,12 +1,9 @@
 // Tells people by email that points have reached them, since a clerk may have no other reason to
 // open the app.
-import error
 import json { Json }
-import smtp
 import server/backend { Tx }
 import server/jobs
-import server/mail
-import server/members
+import ./colleague_mail
 import ./directory { colleague }
 import ./mail_settings { Mailer }
 import ./state { database, HeldMail, State }
@@ -49,31 +46,8 @@ pub fn send_queued() {
 // person may have left.
 fn send(mailer: Mailer, site_url: Href, thanked: Thanked) {
   text = letter(site_url, thanked.commendation_id, thanked.person_id) else return
-  send_to(mailer, thanked.person_id, "感謝のポイントが届きました / You've been thanked", text)
-}
-
-// Reminders go this way too. Mails that have the same `key` count as copies, unless it's empty.
-pub fn send_to(mailer: Mailer, person_id: Str, subject: Str, text: Str, key: Str = "") {
-  // Whatever is in a queue, nothing goes to someone who hasn't accepted, or who has left.
-  claim before mail.try_send(_, _) {
-    last members.Members.get(_, person_id) returned some(account)
-      and not account.invited
-      and not account.disabled
-  }
-
-  member = database.members().get(person_id) else return
-  if member.disabled or member.invited { return }
-
-  address = smtp.Address.parse_international(member.name)
-    else fail jobs.give_up(error.other("the account's address can't be mailed"))
-  message = smtp.Mail {
-    sender: smtp.Mailbox { name: "Pass the Thanks Along", address: mailer.sender },
-    to: [smtp.Mailbox { name: "", address }],
-    subject,
-    text,
-  }
-
-  with mail.Transport = mailer.relay { jobs.require_sent(mail.try_send(key, message)) }
+  subject = "感謝のポイントが届きました / You've been thanked"
+  colleague_mail.send(mailer, thanked.person_id, subject, text)
 }
 
 // The server doesn't know which language the reader prefers, so this has both.

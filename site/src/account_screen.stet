@@ -3,7 +3,8 @@ import avatar { Avatar }
 import messages { translate }
 import ../../src/account
 import ../../src/directory { Profile }
-import ./layout { Field, Shell }
+import ./form_parts { Field }
+import ./layout { Shell }
 import ./people_forms { ProfileDialog }
 
 view AccountScreen() at "/account" in Shell {

@@ -3,7 +3,8 @@ import avatar { Avatar }
 import messages { translate }
 import ../../src/account
 import ../../src/totals { Thanks }
-import ./layout { Figure, Shell }
+import ./figure { Figure }
+import ./layout { Shell }
 import ./person { OnlyThroughOthers, PersonLink }
 import ./words { japan_date }
 

@@ -2,7 +2,8 @@
 import messages { translate }
 import router
 import ../../src/commendations
-import ./layout { Field, Shell }
+import ./form_parts { Field }
+import ./layout { Shell }
 import ./recipient_picker { RecipientPicker }
 
 view CommendScreen() at "/commend" in Shell {

@@ -7,7 +7,7 @@ import widgets/dialog
 import widgets/toasts
 import ../../src/commendations { Wording }
 import ../../src/reading { Commendation }
-import ./layout { Field, SaveOrCancel }
+import ./form_parts { Field, SaveOrCancel }
 
 pub view HeadActions(commendation: Commendation) {
   live may_withdraw = Server.commendations.may_withdraw(commendation.id)

@@ -96,19 +96,3 @@ view AccountMenu(me: Me) {
     <menus.MenuItem on.click={Server.sign_out("/")}>{translate("Sign out")}</menus.MenuItem>
   </menus.Menu>
 }
-
-// An input and its label. If what's typed is refused, Stet puts the reason after the label, inside
-// the div.
-pub view Field(label: Str, ...input) {<div><label>{label} <input .../></label></div>}
-
-// One of the numbers in a `<dl class="stats">`.
-pub view Figure(label: Str, amount: Int) {
-  <div><dt>{label}</dt><dd>{locale.number(amount)}</dd></div>
-}
-
-pub view SaveOrCancel(on.cancel) {
-  <footer>
-    <button type="button" on.click={on.cancel()}>{translate("Cancel")}</button>
-    <button class="primary">{translate("Save")}</button>
-  </footer>
-}

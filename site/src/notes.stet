@@ -6,7 +6,7 @@ import messages { translate }
 import ../../src/passes
 import ../../src/reading { Branch, Commendation }
 import ./diagram { giver_of }
-import ./layout { SaveOrCancel }
+import ./form_parts { SaveOrCancel }
 import ./person { PersonLink }
 import ./words { japan_date, points_text }
 

@@ -6,7 +6,7 @@ import widgets/toasts
 import ../../src/directory { Profile }
 import ../../src/people { Account, Address }
 import ../../src/roles { Role }
-import ./layout { Field, SaveOrCancel }
+import ./form_parts { Field, SaveOrCancel }
 
 pub fn role_text(role: Role) -> Text {
   match role {

@@ -2,7 +2,8 @@
 import messages { translate }
 import router
 import ../../src/reset
-import ./layout { Doorstep, Field }
+import ./form_parts { Field }
+import ./layout { Doorstep }
 
 view ForgotPassword() at "/forgot-password" in Doorstep {
   var is_sent = false

@@ -5,7 +5,8 @@ import extra/data_table { Query }
 import ../../share/names { for_table_search }
 import ../../src/fiscal { Half, Period }
 import ../../src/totals { Totals }
-import ./layout { Figure, Shell }
+import ./figure { Figure }
+import ./layout { Shell }
 import ./totals_table { columns, download, Row, TotalsTable }
 
 table Say                 | text: Literal? {

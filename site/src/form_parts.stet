@@ -1,0 +1,13 @@
+// The parts that several forms share.
+import messages { translate }
+
+// An input and its label. If what's typed is refused, Stet puts the reason after the label, inside
+// the div.
+pub view Field(label: Str, ...input) {<div><label>{label} <input .../></label></div>}
+
+pub view SaveOrCancel(on.cancel) {
+  <footer>
+    <button type="button" on.click={on.cancel()}>{translate("Cancel")}</button>
+    <button class="primary">{translate("Save")}</button>
+  </footer>
+}
