@@ -5,11 +5,9 @@ import server/members
 import server/saved_state
 import server/store
 import ../share/names { namesake_key }
-import ./blank_text { is_all_blank }
-import ./changes
 import ./diagram { Diagram }
-import ./direction_marks { is_in_typed_order }
 import ./roles { Role }
+import ./rules
 
 // A form shows the message that follows each `where`.
 pub type UserName = Text
@@ -113,140 +111,13 @@ pub State is saved_state.Stored {
   keeps_jobs = true
   staff_role = Role.head.rank()  // The lowest rank for an export that takes `Staff`.
 
-  // This runs after every change, whichever mutation or job made it. If a rule is broken,
-  // nothing is saved, and `stet prove` shows that no change breaks a `keeps_rule`. The rules about
-  // the points themselves are claims on Diagram.
+  // This runs after every change, whichever mutation or job made it.
   fn rules(before: State, after: State, edit tx: saved_state.Tx) {
-    State { people, commendations, held_mails: _, reminders } = after
-
-    may_edit_entries =
-      tx.role >= Role.head.rank() or people.all_changes(before.people, (_, _, _) => false)
-    kept_entries = tx.keeps_rule("a colleague changes no directory entry", may_edit_entries)
-    proved require kept_entries
-
-    credit_stays = tx.role >= Role.admin.rank()
-      or people.all_changes(before.people, (id, was, now) => {
-        (some(earlier), some(later)) = (was, now) else return true
-        later.name == earlier.name or not after.is_in_a_diagram(id)
-      })
-
-    kept_credit = tx.keeps_rule("only an admin renames someone who is in a diagram", credit_stays)
-    proved require kept_credit
-
-    no_namesakes = people.all_changes(before.people, (id, was, now) => {
-      key = now?.chosen_by() else return true
-      was?.chosen_by() == some(key)
-        or people.all_with_key(it => it.chosen_by, key).keys().all(holder_id => holder_id == id)
-    })
-
-    kept_names = tx.keeps_rule("nobody takes another's name and department", no_namesakes)
-    proved require kept_names
-
-    in_typed_order = people.all_new_values(
-      before.people,
-      it => it.name,
-      name => is_in_typed_order(name),
-    ) and people.all_new_values(before.people, it => it.department, text => is_in_typed_order(text))
-    tx.guard_rule("a name and a department are shown in the order they're typed", in_typed_order)
-
-    visible_names =
-      people.all_new_values(before.people, person => person.name, name => not is_all_blank(name))
-    kept_names_visible = tx.keeps_rule("nobody is given a blank name", visible_names)
-    proved require kept_names_visible
-
-    visible_words = commendations.all_changes(
-      before.commendations,
-      (_, was, now) => changes.adds_no_blank_words(was, now),
-    )
-    kept_words_visible = tx.keeps_rule("no blank title or note is written", visible_words)
-    proved require kept_words_visible
-
-    fair_posts = commendations.all_changes(
-      before.commendations,
-      (_, was, now) => changes.is_posted_fairly(was, now, tx),
-    )
-    kept_posts = tx.keeps_rule("only a head posts a commendation, in their own name", fair_posts)
-    proved require kept_posts
-
-    own_passes = commendations.all_changes(
-      before.commendations,
-      (_, was, now) => changes.only_adds_own_passes(was, now, tx),
-    )
-    kept_passes = tx.keeps_rule("nobody passes on another's points, or undoes a pass", own_passes)
-    proved require kept_passes
-
-    true_dates = commendations.all_changes(
-      before.commendations,
-      (_, was, now) => changes.dates_new_passes_now(was, now, tx),
-    )
-    kept_dates = tx.keeps_rule("a pass is dated when it's made", true_dates)
-    proved require kept_dates
-
-    own_words = commendations.all_changes(
-      before.commendations,
-      (_, was, now) => changes.only_changes_own_words(was, now, tx),
-    )
-    kept_words = tx.keeps_rule("only its writer rewords something", own_words)
-    proved require kept_words
-
-    true_marks = commendations.all_changes(
-      before.commendations,
-      (_, was, now) => changes.marks_late_rewording(was, now, tx),
-    )
-    kept_marks =
-      tx.keeps_rule("a commendation is marked just when it's reworded after a pass", true_marks)
-    proved require kept_marks
-
-    still_a_head = tx.role >= Role.head.rank()
-      or commendations.all_changes(
-        before.commendations,
-        (_, was, now) => changes.leaves_heads_part(was, now),
-      )
-    kept_rank = tx.keeps_rule("only a head rewords or withdraws a commendation", still_a_head)
-    proved require kept_rank
-
-    fair_withdrawals = commendations.all_changes(
-      before.commendations,
-      (_, was, now) => changes.is_withdrawn_fairly(was, now, tx),
-    )
-    kept_withdrawals = tx.keeps_rule(
-      "only its head withdraws a commendation, within a week and before any pass",
-      fair_withdrawals,
-    )
-    proved require kept_withdrawals
-
-    to_colleagues = commendations.all_changes(
-      before.commendations,
-      (_, was, now) => changes.only_adds_colleagues(was, now, after),
-    )
-    kept_colleagues = tx.keeps_rule("points go only to colleagues who haven't left", to_colleagues)
-    proved require kept_colleagues
-
-    own_choice = commendations.all_changes(
-      before.commendations,
-      (_, was, now) => changes.is_kept_fairly(was, now, tx, before),
-    )
-    kept_choice = tx.keeps_rule(
-      "only its recipient keeps a waiting commendation, for good and moving no points",
-      own_choice,
-    )
-    proved require kept_choice
-
-    only_once = reminders.all_changes(before.reminders, (key, was, now) => {
-      was is not none
-        or now is none
-        or (not before.commendations.has(key.1) and commendations.has(key.1))
-    })
-
-    kept_once = tx.keeps_rule("a reminder is only added as its commendation is posted", only_once)
-    proved require kept_once
-
-    not_early = reminders.all_changes(
-      before.reminders,
-      (key, was, now) => changes.is_timed_fairly(key.0, was, now, tx),
-    )
-    kept_time = tx.keeps_rule("a reminder's time is set once, to 168 hours later", not_early)
-    proved require kept_time
+    // A new table won't compile until it's listed here, so that its rules aren't forgotten.
+    State { people: _, commendations: _, held_mails: _, reminders: _ } = after
+    rules.check_people(before, after, edit tx)
+    rules.check_commendations(before, after, edit tx)
+    rules.check_reminders(before, after, edit tx)
 
     // No mutation needs the guards in `invariants` to stop it.
     if not tx.skips_proof {
@@ -262,8 +133,8 @@ pub State is saved_state.Stored {
       now is not none or not after.is_in_a_diagram(id)
     })
 
-    kept_people = checks.keeps_rule("everyone in a diagram stays in the directory", nobody_is_lost)
-    proved require kept_people
+    holds = checks.keeps_rule("everyone in a diagram stays in the directory", nobody_is_lost)
+    proved require holds
 
     no_strangers = commendations.all_changes(before.commendations, (_, _, now) => {
       saved = now else return true

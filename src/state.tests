@@ -1,6 +1,8 @@
 // These tests break each rule in `State.rules` on purpose. The mutations never do, so nothing else
 // would notice if a rule were weakened or removed.
 
+import ./changes
+
 const posted_at = Moment.epoch()
 
 fn commendation(head_id: Str, recipient_id: Str, at: Moment = posted_at) -> Commendation {
