@@ -37,7 +37,7 @@ None.
 ### Names and text
 - Names and departments are compared without regard to case, width, spaces or invisible characters, but accents count. Two people are compared as the lists show them, so "Sato · Steel" with no department is Sato in Steel. Both lists of people and all three searches find a name or a department with or without its spaces and invisible characters, whichever of those were saved or typed.
 - Invisible characters are saved as they were typed, since an emoji may need them. Only Unicode's direction marks are dropped, from a name or a department, since they could make it look like someone else's.
-- An edit checks and changes only the fields that were edited. So blank text that an earlier build saved stays until it's edited, and blocks nothing. Its direction marks stay in a name until that's retyped, and in a department until its entry is corrected. Namesakes that it let in stay until one is renamed.
+- Only the fields that an edit changes are checked, and a name that isn't edited is left exactly as it is. So blank text that an earlier build saved stays until it's edited, and blocks nothing. Its direction marks stay in a name until that's retyped, and in a department until its entry is corrected. Namesakes that it let in stay until one is renamed.
 
 ### People and invitations
 - Someone who has been invited can be thanked before they first sign in. Their invitation can't be deleted after that.

@@ -32,11 +32,11 @@ Sato could instead have thanked up to 20 helpers at once, listed a whole departm
 These are the main things that are proved, taking Stet's store and accounts at their word:
 - The points held from a commendation add up to exactly 100. Everyone holds what they were given less what they passed on, which is never negative, and nobody is in a diagram twice.
 - Passes that reach the server together are all saved just as they were sent, or none is. Points go only to someone who hasn't left, and whose name and department are the ones that were sent. That the page sends what it showed is only tested.
-- No saved change lets the wrong person post, pass on, reword, withdraw or keep a commendation, or rename someone who is in a diagram. No pass is ever undone.
+- Only a head or an admin posts a commendation, and only its poster withdraws it. Nobody passes on another's points, rewords another's words or undoes a pass. Only the recipient chooses "Keep all 100", and only an admin renames someone who is in a diagram.
 - No saved change gives two current colleagues the same name and department, or makes a name, a title or a note blank. Which spellings count as the same, or as blank, is only tested.
 - Each row that the server sends for the Totals has that person's own figures, and the rows come to 100 for each commendation. Which dates are in a period is only tested.
 - The code that mails thanks and reminders first checks that the person has accepted their invitation and isn't shut out. A reminder is queued only once its time has come, and only if its commendation is still waiting. That mail does arrive is only tested.
-- An invitation goes only to an address that has passed the check against INVITE_DOMAINS. Which addresses pass it is only tested.
+- An invitation goes only to an address that has passed the check against INVITE_DOMAINS. Which addresses pass it is only tested, and "Forgot your password?" doesn't make that check.
 
 One rule is checked on every save but isn't proved: a name or a department is never given one of Unicode's direction marks.
 

@@ -1,5 +1,5 @@
 // Text that has nothing to see. The types of a title, a note and a name only rule out white space,
-// and can't be narrowed, since earlier builds saved such text. `State.rules` keeps out any more.
+// and can't be narrowed, since earlier builds saved such text. rules.stet keeps out any more.
 import calls
 import ../share/invisible { is_blank }
 

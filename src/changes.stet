@@ -1,4 +1,4 @@
-// What a change may do to a commendation or its reminder, for `State.rules`. `was` is none if it's
+// What a change may do to a commendation or its reminder, for rules.stet. `was` is none if it's
 // being added, and `now` is none if it's being removed. These don't call the mutations' helpers, so
 // that a mistake in one of those can't be in a rule too.
 import server/saved_state { Tx }

@@ -93,7 +93,7 @@ pub fn current_colleagues(db: State) -> List<Colleague> {
 // Adds or replaces an entry, unless that would give them a blank name, or make them someone's
 // namesake.
 pub fn save(edit db: State, id: Str, person: Person) {
-  // This doesn't go by the index, as the rule in `State.rules` does.
+  // This doesn't go by the index, as the rule in rules.stet does.
   spec has_namesake = any other_id: Text {
     other_id != id
       and (old db).people.row(other_id) is some(other)

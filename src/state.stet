@@ -29,7 +29,7 @@ pub fn Person.chosen_by(self) -> Text? {
 }
 
 // This isn't a unique index, since then the server wouldn't start if an earlier build had let two
-// namesakes in. `State.rules` keeps out any more.
+// namesakes in. rules.stet keeps out any more.
 pub data PersonIndexes { chosen_by: store.Index<Text> }
 
 pub PersonIndexes is store.Indexes<Text, Person> {
