@@ -9,7 +9,7 @@ import ./main { play }
 import ./passes
 import ./people { Address }
 import ./state { Title }
-import ./testing/accounts { chosen, correct_entry, hire, invite, own_id, signed_in }
+import ./testing/accounts { chosen, correct_entry, hire, id_of, invite, own_id, signed_in }
 import ./testing/points { commend, pass, pass_to }
 import ./waiting
 
@@ -109,7 +109,9 @@ fn set_up_users(name: Str) -> Customer {
   (user, signed_out, admin) = (hire(name), hire("old-{name}"), signed_in("admin"))
   expect signed_out.post("/_calls/sign_out", "").status() == 204
   (head, leaver) = (hire("head-{name}", :head), hire("left-{name}", :head))
-  leaver_id = own_id(leaver)
+
+  // With `own_id` the leaver would send a call twice, and the test would skip their try at a pass.
+  leaver_id = id_of(admin, "left-{name}")
   correct_entry(head, own_id(user), name)
   correct_entry(head, leaver_id, "left-{name}")
   id = commend(head, user, "Order for {name}")

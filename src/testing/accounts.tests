@@ -23,7 +23,7 @@ pub fn hire(
   department: Str = "",
   login: Str? = none,
 ) -> TestClient {
-  accept(invite(signed_in("admin"), name, role, department, login).code)
+  accept(send_invitation(signed_in("admin"), Profile { name, department }, role, login else name))
   signed_in(login else name)
 }
 
@@ -38,9 +38,15 @@ pub fn invite(
   department: Str = "",
   login: Str? = none,
 ) -> Invitee {
-  (address, since) = (address_of(login else name), checkpoint())
-  staff.send(Server.people.invite(Profile { name, department }, address, role))
-  Invitee { id: id_of(staff, address), code: mailed_code(address, since) }
+  code = send_invitation(staff, Profile { name, department }, role, login else name)
+  Invitee { id: id_of(staff, login else name), code }
+}
+
+// Returns the code that was mailed.
+fn send_invitation(staff: TestClient, profile: Profile, role: Role, login: Str) -> Text {
+  since = checkpoint()
+  staff.send(Server.people.invite(profile, address_of(login), role))
+  mailed_code(login, since)
 }
 
 // Uses the link in an invitation, or one for a forgotten password.
